@@ -1,0 +1,46 @@
+// A path begins with a slash, and a folder's also ends with one: "/Finance/payroll.xlsx" is in
+// "/Finance/". The last slash is what keeps "/Finance old/" from counting as part of "/Finance/".
+
+pub const top = "/"
+
+pub fn is_folder(path: Str) -> Bool { path.size > 0 and path[path.size - 1] == '/' }
+
+// A folder counts as inside itself.
+pub fn is_inside(path: Str, folder: Str) -> Bool { is_folder(folder) and path.starts_with(folder) }
+
+// Returns every folder that `path` is inside, from the top down.
+pub fn folders_of(path: Str) -> List<Text> {
+  claim every folder in result { is_inside(path, folder) }
+  claim every folder: Text {
+    if is_inside(path, folder) { result.has(folder) }
+  }
+
+  claim every later in 0..result.size {
+    every earlier in 0..later { result[earlier].size < result[later].size }
+  }
+
+  var folders = List<Text>()
+  for at in 0..path.size {
+    if path[at] == '/' { folders.push(path[..at + 1]) }
+  }
+
+  folders
+}
+
+// Returns the folder that holds a file or a folder. Nothing holds the top.
+pub fn parent_of(path: Str) -> Text? {
+  (before, some(_)) = path.trim_suffix("/").cut_last('/') else return none
+  "{before}/"
+}
+
+pub fn name_of(path: Str) -> Str {
+  (before, after) = path.trim_suffix("/").cut_last('/')
+  after else before
+}
+
+// A file's type is what follows the last dot in its name, in lower case, as cameras write ".JPG".
+pub fn type_of(path: Str) -> Text? {
+  (_, some(ending)) = path.cut_last('.') else return none
+  if ending.is_empty() or ending.has('/') { return none }
+  ending.lower_ascii()
+}

@@ -1,0 +1,95 @@
+// What the administrator has chosen, and what that means for any file, now or in the future.
+import json { Json }
+import ./paths { is_folder, is_inside, type_of }
+
+// `folders` and `files` hold explicit choices, where true is a tick. `exceptions` are the files
+// that were ticked although their type is excluded.
+pub data Plan {
+  folders: Map<Text, Bool> = Map(),
+  files: Map<Text, Bool> = Map(),
+  excluded_types: Set<Text> = Set(),
+  exceptions: Set<Text> = Set(),
+  vital: Set<Text> = Set(),
+}
+
+pub Plan is Json
+
+// The reason why a file is in the backup or out of it. The cases go from strongest to weakest.
+pub type Rule =
+  | exception(path: Text)
+  | excluded_type(file_type: Text)
+  | file(path: Text, is_ticked: Bool)
+  | folder(path: Text, is_ticked: Bool)
+  | everything_else
+
+pub table Rule.includes(self) -> Bool {
+  :exception(_)                                => true
+  :file(_, is_ticked) or :folder(_, is_ticked) => is_ticked
+  :excluded_type(_) or :everything_else        => false
+}
+
+// Whether `folder` is the nearest one round `path` that has an explicit choice.
+pub spec fn Plan.is_nearest_choice(self, folder: Str, path: Str) -> Bool {
+  @folders.has(folder) and is_inside(path, folder) and every other, _ in @folders {
+    if is_inside(path, other) { other.size <= folder.size }
+  }
+}
+
+// Returns the rule that folders alone give to a path.
+pub fn Plan.folder_rule(self, path: Str) -> Rule {
+  claim match result {
+    :folder(folder, is_ticked) =>
+      @is_nearest_choice(folder, path) and @folders.get(folder) == is_ticked
+    :everything_else => every folder, _ in @folders { not is_inside(path, folder) }
+    else => false
+  }
+
+  for folder in reverse paths.folders_of(path) {
+    if @folders.get(folder) is some(is_ticked) { return :folder(folder, is_ticked) }
+  }
+
+  :everything_else
+}
+
+// Whether a file that's added to this folder would be backed up, if its type isn't excluded.
+pub fn Plan.takes_new_files(self, folder: Str) -> Bool { @folder_rule(folder).includes() }
+
+pub fn Plan.has_excluded_type(self, path: Str) -> Bool {
+  type_of(path) is some(file_type) and @excluded_types.has(file_type)
+}
+
+// Whether a choice was made for this very file, which is never so for a new one.
+pub fn Plan.names(self, path: Str) -> Bool { @files.has(path) or @exceptions.has(path) }
+
+pub fn Plan.rule_for(self, path: Str) -> Rule {
+  if @exceptions.has(path) { return :exception(path) }
+  if type_of(path) is some(file_type) and @excluded_types.has(file_type) {
+    return :excluded_type(file_type)
+  }
+
+  if @files.get(path) is some(is_ticked) { return :file(path, is_ticked) }
+  @folder_rule(path)
+}
+
+pub fn Plan.is_ticked(self, path: Str) -> Bool { @rule_for(path).includes() }
+
+pub fn Plan.is_vital(self, path: Str) -> Bool {
+  claim result == any folder in @vital { is_inside(path, folder) }
+
+  @vital.any(folder => is_inside(path, folder))
+}
+
+// A new file follows its nearest explicit folder choice, unless its type is excluded. If no folder
+// round it has a choice, it's left out.
+pub proof fn new_files_follow_their_folder(plan: Plan, path: Str) {
+  require not plan.names(path)
+  claim every folder, is_ticked in plan.folders {
+    if plan.is_nearest_choice(folder, path) {
+      plan.is_ticked(path) == (is_ticked and not plan.has_excluded_type(path))
+    }
+  }
+
+  claim if every folder, _ in plan.folders { not is_inside(path, folder) } {
+    not plan.is_ticked(path)
+  }
+}
