@@ -8,6 +8,16 @@ pub fn is_folder(path: Str) -> Bool { path.size > 0 and path[path.size - 1] == '
 // A folder counts as inside itself.
 pub fn is_inside(path: Str, folder: Str) -> Bool { is_folder(folder) and path.starts_with(folder) }
 
+pub fn depth_of(folder: Str) -> Int { folder.bytes.count(byte => byte == '/') }
+
+// Of two folders round a path, the one with the longer name is the deeper.
+pub proof fn nearer_is_deeper(path: Str, outer: Str, inner: Str) {
+  require is_inside(path, outer) and is_inside(path, inner) and outer.size <= inner.size
+  claim outer == inner or depth_of(outer) < depth_of(inner)
+
+  prove inner.bytes == outer.bytes + inner.bytes[outer.size..]
+}
+
 // Returns every folder that `path` is inside, from the top down.
 pub fn folders_of(path: Str) -> List<Text> {
   claim every folder in result { is_inside(path, folder) }

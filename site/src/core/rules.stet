@@ -1,0 +1,95 @@
+// A plan as an ordered list of rules, in which the first that matches a file decides it.
+import ./paths { depth_of, is_inside, type_of }
+import ./plan { Plan, Rule }
+
+pub fn matches(rule: Rule, path: Str) -> Bool {
+  match rule {
+    :exception(named) | :file(named, _) => named == path
+    :excluded_type(file_type) => type_of(path) == file_type
+    :folder(folder, _) => is_inside(path, folder)
+    :everything_else => true
+  }
+}
+
+pub spec fn first_match(rules: [Rule], path: Str) -> Rule? {
+  rules.first_where(rule => matches(rule, path))
+}
+
+pub fn in_order(plan: Plan) -> List<Rule> {
+  // For every path, listed or not, the rule that decides is the one that the page shows.
+  claim every path: Text { first_match(result, path) == plan.rule_for(path) }
+
+  exception_rules(plan)
+    + type_rules(plan)
+    + file_rules(plan)
+    + folder_rules(plan)
+    + [:everything_else]
+}
+
+fn exception_rules(plan: Plan) -> List<Rule> {
+  claim every path: Text {
+    first_match(result, path)
+      == if plan.exceptions.has(path) { some(Rule.exception(path)) } else { none }
+  }
+
+  plan.exceptions.keys().sorted().map(path => :exception(path))
+}
+
+fn type_rules(plan: Plan) -> List<Rule> {
+  claim every path: Text {
+    first_match(result, path)
+      == if type_of(path) is some(file_type) and plan.excluded_types.has(file_type) {
+        some(Rule.excluded_type(file_type))
+      } else {
+        none
+      }
+  }
+
+  plan.excluded_types.keys().sorted().map(file_type => :excluded_type(file_type))
+}
+
+// A choice for a file of an excluded type is kept in the plan, but its rule would never be reached.
+fn file_rules(plan: Plan) -> List<Rule> {
+  claim every path: Text {
+    if not plan.has_excluded_type(path) {
+      first_match(result, path)
+        == if plan.files.get(path) is some(is_ticked) {
+          some(Rule.file(path, is_ticked))
+        } else {
+          none
+        }
+    }
+  }
+
+  named = plan.files.keys().filter(path => not plan.has_excluded_type(path))
+  named.sorted().map(path => :file(path, plan.files[path]))
+}
+
+// The deepest folders come first, so a file meets its nearest choice before any other.
+fn folder_rules(plan: Plan) -> List<Rule> {
+  claim every path: Text {
+    (first_match(result, path) else :everything_else) == plan.folder_rule(path)
+  }
+
+  folders = plan.folders.keys().sorted().sorted_by(folder => -depth_of(folder))
+  rules = folders.map(folder => Rule.folder(folder, plan.folders[folder]))
+  prove every path: Text {
+    (first_match(rules, path) else :everything_else) == plan.folder_rule(path)
+  } by {
+    if plan.folder_rule(path) is :folder(nearest, _) {
+      prove folders.has(nearest)
+      if folders.find(nearest) is some(place) {
+        prove matches(rules[place], path)
+        prove every earlier in 0..place {
+          if is_inside(path, folders[earlier]) { folders[earlier] == nearest }
+        } by {
+          paths.nearer_is_deeper(path, folders[earlier], nearest)
+        }
+
+        prove first_match(rules, path) == rules[place]
+      }
+    }
+  }
+
+  rules
+}
