@@ -3,6 +3,8 @@
 
 pub const top = "/"
 
+pub fn is_path(text: Str) -> Bool { text.size > 0 and text[0] == '/' }
+
 pub fn is_folder(path: Str) -> Bool { path.size > 0 and path[path.size - 1] == '/' }
 
 // A folder counts as inside itself.
@@ -53,4 +55,9 @@ pub fn type_of(path: Str) -> Text? {
   (_, some(ending)) = path.cut_last('.') else return none
   if ending.is_empty() or ending.has('/') { return none }
   ending.lower_ascii()
+}
+
+// Whether some file could have this type.
+pub fn is_type(text: Str) -> Bool {
+  text.size > 0 and text.bytes.all(byte => byte is not '.' | '/' | 'A'..='Z')
 }

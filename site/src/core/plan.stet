@@ -1,18 +1,26 @@
 // What the administrator has chosen, and what that means for any file, now or in the future.
 import json { Json }
-import ./paths { is_folder, is_inside, type_of }
+import ./paths { is_folder, is_inside, is_path, is_type, type_of }
+
+part ticking
 
 // `folders` and `files` hold explicit choices, where true is a tick. `exceptions` are the files
 // that were ticked although their type is excluded.
-pub data Plan {
-  folders: Map<Text, Bool> = Map(),
-  files: Map<Text, Bool> = Map(),
-  excluded_types: Set<Text> = Set(),
-  exceptions: Set<Text> = Set(),
-  vital: Set<Text> = Set(),
+pub type Plan {
+  pub readonly folders: Map<Text, Bool> = Map(),
+  pub readonly files: Map<Text, Bool> = Map(),
+  pub readonly excluded_types: Set<Text> = Set(),
+  pub readonly exceptions: Set<Text> = Set(),
+  pub readonly vital: Set<Text> = Set(),
 }
+  claim every folder, _ in @folders { is_path(folder) and is_folder(folder) }
+  claim every path, _ in @files { is_path(path) }
+  claim every path in @exceptions { is_path(path) }
+  claim every file_type in @excluded_types { is_type(file_type) }
 
 pub Plan is Json
+
+pub fn Plan.new() -> Plan { Plan {} }
 
 // The reason why a file is in the backup or out of it. The cases go from strongest to weakest.
 pub type Rule =
@@ -26,6 +34,15 @@ pub table Rule.includes(self) -> Bool {
   :exception(_)                                => true
   :file(_, is_ticked) or :folder(_, is_ticked) => is_ticked
   :excluded_type(_) or :everything_else        => false
+}
+
+pub spec fn Rule.is_well_formed(self) -> Bool {
+  match self {
+    :exception(path) | :file(path, _) => is_path(path)
+    :excluded_type(file_type) => is_type(file_type)
+    :folder(path, _) => is_path(path) and is_folder(path)
+    :everything_else => true
+  }
 }
 
 // Whether `folder` is the nearest one round `path` that has an explicit choice.

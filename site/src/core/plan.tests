@@ -29,3 +29,46 @@ test "everything beneath a vital folder is vital" {
   expect plan.is_vital("/Finance/2026/a.pdf")
   expect not plan.is_vital("/Finance old/a.pdf")
 }
+
+const listed: List<Text> = ["/Cases/a.pdf", "/Cases/2026/b.pdf", "/Cases/c.tmp", "/Photos/d.jpg"]
+
+fn ticked(plan: Plan) -> List<Text> { listed.filter(path => plan.is_ticked(path)) }
+
+test "ticking a folder and ticking everything in it differ only for new files" {
+  var by_folder = Plan {}, by_file = Plan {}
+  by_folder.tick_folder("/Cases/")
+  by_file.tick_contents("/Cases/", listed)
+  expect ticked(by_folder) == listed[..3] and ticked(by_file) == listed[..3]
+  expect by_folder.is_ticked("/Cases/2026/new.pdf")
+  expect not by_file.is_ticked("/Cases/2026/new.pdf")
+}
+
+test "excluding a type unticks files that were ticked by name, until it's allowed again" {
+  var plan = Plan {}
+  plan.tick_contents("/Cases/", listed)
+  plan.set_type_excluded("tmp", true)
+  expect ticked(plan) == listed[..2]
+  plan.set_type_excluded("tmp", false)
+  expect ticked(plan) == listed[..3]
+}
+
+test "a file of an excluded type can be ticked, and stays so until its folder is unticked" {
+  var plan = Plan {}
+  plan.set_type_excluded("tmp", true)
+  plan.set_file("/Cases/c.tmp", true)
+  plan.tick_folder("/")
+  expect ticked(plan) == listed
+  plan.untick_folder("/Cases/")
+  expect ticked(plan) == ["/Photos/d.jpg"]
+}
+
+test "a choice that's taken back leaves no rule behind" {
+  var plan = Plan {}
+  plan.tick_folder("/Cases/")
+  start = copy plan
+  plan.set_file("/Cases/a.pdf", false)
+  plan.set_file("/Cases/a.pdf", true)
+  plan.untick_folder("/Cases/2026/")
+  plan.tick_folder("/Cases/2026/")
+  expect plan == start
+}

@@ -18,6 +18,7 @@ pub spec fn first_match(rules: [Rule], path: Str) -> Rule? {
 pub fn in_order(plan: Plan) -> List<Rule> {
   // For every path, listed or not, the rule that decides is the one that the page shows.
   claim every path: Text { first_match(result, path) == plan.rule_for(path) }
+  claim every rule in result { rule.is_well_formed() }
 
   exception_rules(plan)
     + type_rules(plan)
@@ -27,6 +28,7 @@ pub fn in_order(plan: Plan) -> List<Rule> {
 }
 
 fn exception_rules(plan: Plan) -> List<Rule> {
+  claim every rule in result { rule.is_well_formed() }
   claim every path: Text {
     first_match(result, path)
       == if plan.exceptions.has(path) { some(Rule.exception(path)) } else { none }
@@ -36,6 +38,7 @@ fn exception_rules(plan: Plan) -> List<Rule> {
 }
 
 fn type_rules(plan: Plan) -> List<Rule> {
+  claim every rule in result { rule.is_well_formed() }
   claim every path: Text {
     first_match(result, path)
       == if type_of(path) is some(file_type) and plan.excluded_types.has(file_type) {
@@ -50,6 +53,7 @@ fn type_rules(plan: Plan) -> List<Rule> {
 
 // A choice for a file of an excluded type is kept in the plan, but its rule would never be reached.
 fn file_rules(plan: Plan) -> List<Rule> {
+  claim every rule in result { rule.is_well_formed() }
   claim every path: Text {
     if not plan.has_excluded_type(path) {
       first_match(result, path)
@@ -67,6 +71,7 @@ fn file_rules(plan: Plan) -> List<Rule> {
 
 // The deepest folders come first, so a file meets its nearest choice before any other.
 fn folder_rules(plan: Plan) -> List<Rule> {
+  claim every rule in result { rule.is_well_formed() }
   claim every path: Text {
     (first_match(result, path) else :everything_else) == plan.folder_rule(path)
   }

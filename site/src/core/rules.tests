@@ -1,10 +1,13 @@
 test "rules go from the most particular to the least, whatever order they were chosen in" {
-  var plan = Plan { excluded_types: Set.of(["tmp", "iso"]), exceptions: Set.of(["/Zoo/a.iso"]) }
-  plan.folders["/Zoo/"] = true
-  plan.folders["/Zoo/A/"] = false
-  plan.folders["/Administration/"] = true
-  plan.files["/Zoo/b.pdf"] = false
-  plan.files["/never reached.tmp"] = true
+  var plan = Plan()
+  plan.tick_folder("/Zoo/")
+  plan.untick_folder("/Zoo/A/")
+  plan.tick_folder("/Administration/")
+  plan.set_file("/Zoo/b.pdf", false)
+  plan.set_file("/never reached.tmp", true)
+  plan.set_type_excluded("tmp", true)
+  plan.set_type_excluded("iso", true)
+  plan.set_file("/Zoo/a.iso", true)
   expect in_order(plan) == [
     :exception("/Zoo/a.iso"),
     :excluded_type("iso"),
