@@ -27,3 +27,10 @@ pub spec fn last_name(path: [u8]) -> [u8] {
 pub spec fn catches(pattern: [u8], path: [u8]) -> Bool {
   if pattern.first() == '/' { fits(pattern, path) } else { fits(pattern, last_name(path)) }
 }
+
+// A line is "+ " or "- " and then a pattern. The first line that catches a file decides it, and a
+// file that none catches is copied.
+pub spec fn copies(lines: [List<u8>], path: [u8]) -> Bool {
+  at = lines.find_where(line => line.size >= 2 and catches(line[2..], path)) else return true
+  lines[at].first() == '+'
+}

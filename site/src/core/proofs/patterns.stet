@@ -132,3 +132,10 @@ proof fn type_is_ending(file_type: Str, path: Str) {
     prove path.bytes.find_last('.') == dot
   }
 }
+
+// No file's name ends with a slash.
+pub proof fn folders_only(path: Str) {
+  claim not catches("*/".bytes, path.bytes)
+
+  prove not last_name(path.bytes).has('/')
+}
