@@ -1,0 +1,82 @@
+// Reads one line of a listing, in any of the shapes that the usual tools print.
+import csv
+import time { Date }
+import ./sizes { ByteCount }
+
+// `path` is still as the tool wrote it.
+pub data Line { path: Text, size: ByteCount, modified: Date }
+
+// Where the size, the date and the path may be among three columns, likeliest first.
+const column_orders = [(0, 1, 2), (1, 2, 0), (2, 1, 0), (0, 2, 1), (1, 0, 2), (2, 0, 1)]
+
+pub fn read(line: Str) -> Line? {
+  if line.has('\t') {
+    return read_columns(line.split('\t').list().map(cell => "{cell}"))
+  }
+
+  read_csv(line, ',') else read_csv(line, ';') else read_spaced(line)
+}
+
+// Blank lines, comments and rsync's lines for folders have no file in them to lose.
+pub fn is_filler(line: Str) -> Bool {
+  line.is_blank() or line.starts_with("#TYPE ") or (line.starts_with("d") and has_permissions(line))
+}
+
+pub fn is_header(line: Str) -> Bool {
+  words = line.lower_ascii()
+  not line.bytes.any(byte => byte.is_digit())
+    and (words.contains("size") or words.contains("length") or words.contains("bytes"))
+}
+
+fn has_permissions(line: Str) -> Bool {
+  line.get(10) == ' ' and line.bytes[1..10].all(byte => "rwxsStT-".has(byte))
+}
+
+fn read_csv(line: Str, separator: csv.Separator) -> Line? {
+  if not line.has(separator) { return none }
+  rows = csv.rows(line, separator) catch _ { return none }
+  read_columns(try rows.first())
+}
+
+fn read_columns(cells: [Text]) -> Line? {
+  if cells.size != 3 { return none }
+  for (size_at, date_at, path_at) in column_orders {
+    if sizes.read(cells[size_at].trim()) is some(size)
+        and read_date(cells[date_at].trim()) is some(modified) {
+      return Line { path: cells[path_at], size, modified }
+    }
+  }
+
+  none
+}
+
+// Reads "[permissions] size [unit] date [time] path", where the path may have spaces in it.
+fn read_spaced(line: Str) -> Line? {
+  var rest = if line.starts_with("-") and has_permissions(line) { line[10..] } else { line }
+  var size = "{next_word(edit rest)}", date = next_word(edit rest)
+  if read_date(date) is none {
+    size.add(date)
+    date = next_word(edit rest)
+  }
+
+  var after_time = rest
+  if is_time(next_word(edit after_time)) and not after_time.is_blank() { rest = after_time }
+  if rest.is_blank() { return none }
+  Line { path: rest.trim_start(), size: try sizes.read(size), modified: try read_date(date) }
+}
+
+fn next_word(edit rest: Str) -> Str {
+  (word, after) = rest.trim_start().cut(' ')
+  rest = after else ""
+  word
+}
+
+fn is_time(word: Str) -> Bool {
+  word.has(':') and word.bytes.all(byte => byte.is_digit() or byte is ':' | '.')
+}
+
+// The year has to come first, since 03/04/2026 could be in March or April. A time may follow.
+fn read_date(text: Str) -> Date? {
+  if text.size > 10 and text[10] is not ' ' | 'T' | '+' { return none }
+  Date.parse(text.first_bytes(10).replace("/", "-"))
+}

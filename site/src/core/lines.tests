@@ -1,0 +1,33 @@
+fn summary(line: Str) -> Text? { read(line).map(it => "{it.size}|{it.modified}|{it.path}") }
+
+test "each tool's line gives the same file" {
+  line = each(
+    "1500\t2026-12-01\tMinutes, May.docx",
+    "1500 2026-12-01 Minutes, May.docx",
+    "  1.5 kB   2026-12-01   Minutes, May.docx",
+    "     1500 2026-12-01 09:30:00.000000000 Minutes, May.docx",
+    "-rw-r--r--          1,500 2026/12/01 09:30:00 Minutes, May.docx",
+    `"Minutes, May.docx","1500","2026-12-01T09:30:00"`,
+    "Minutes, May.docx;2026-12-01 09:30;1500",
+    "Minutes, May.docx\t1,500\t2026-12-01",
+  )
+
+  expect summary(line) == "1500|2026-12-01|Minutes, May.docx"
+}
+
+test "a name that looks like a number, a time or a date is still a name" {
+  expect summary("7\t2026-12-01\t2026") == "7|2026-12-01|2026"
+  expect summary("7\t2026-12-01\t10:30 call.txt ") == "7|2026-12-01|10:30 call.txt "
+  expect summary("7 2026-12-01 10:30") == "7|2026-12-01|10:30"
+  expect summary("2025-01-01 notes.txt,7,2026-12-01") == "7|2026-12-01|2025-01-01 notes.txt"
+  expect summary("7 2025-01-01 notes.txt,9,2026-12-01") == "9|2026-12-01|7 2025-01-01 notes.txt"
+}
+
+test "a line without a size, a clear date and a path is refused" {
+  expect read(each("a.txt", "7 a.txt", "7 2026-12-01", "7 01/12/2026 a.txt", "7 2026-02-30 a.txt"))
+    is none
+}
+
+test "no line makes the reader panic" (line: Text) {
+  _ = (read(line), is_filler(line), is_header(line))
+}
