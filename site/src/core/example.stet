@@ -34,11 +34,11 @@ const december: List<Batch> = [
   one("Governance/Insurance certificate.pdf", 860, "2026-04-01"),
   one("Governance/Lease.pdf", 12_400, "2023-09-18"),
   many("IT/Installers/Windows #.iso", 5_600_000, "2025-03-10", 3, 400),
-  many("IT/Old server/Mailbox #.pst", 9_800_000, "2021-06-30", 7, 2),
-  many("Photos/Summer fair/IMG_10#.JPG", 96_000, "2026-07-18", 60, 0),
-  many("Photos/Food bank/IMG_20#.jpg", 88_000, "2026-11-21", 45, 5),
-  many("Photos/Camera originals/DSC_30#.NEF", 480_000, "2026-11-21", 70, 3),
-  many("Photos/Camera originals/Clip #.mp4", 2_900_000, "2026-07-18", 8, 0),
+  many("IT/Old server/Mailbox #.pst", 2_800_000, "2021-06-30", 7, 2),
+  many("Photos/Summer fair/IMG_10#.JPG", 14_000, "2026-07-18", 90, 0),
+  many("Photos/Food bank/IMG_20#.jpg", 12_000, "2026-11-21", 45, 5),
+  many("Photos/Camera originals/DSC_30#.NEF", 58_000, "2026-11-21", 70, 3),
+  many("Photos/Camera originals/Clip #.mp4", 1_400_000, "2026-07-18", 8, 0),
   one("Scratch/Lunch rota.xlsx", 40, "2026-12-01"),
 ]
 
@@ -49,8 +49,8 @@ const added_in_january: List<Batch> = [
   one("Finance/2027/Budget.xlsx", 1_700, "2027-01-05"),
   one("Fundraising/Grants/Lottery bid.docx", 7_900, "2027-01-04"),
   many("Fundraising/Spring appeal/Donor list #.xlsx", 2_600, "2027-01-06", 2, 3),
-  many("Photos/Christmas party/IMG_40#.JPG", 91_000, "2026-12-19", 12, 0),
-  one("Photos/Camera originals/DSC_3099.NEF", 470_000, "2026-12-19"),
+  many("Photos/Christmas party/IMG_40#.JPG", 13_000, "2026-12-19", 12, 0),
+  one("Photos/Camera originals/DSC_3099.NEF", 57_000, "2026-12-19"),
 ]
 
 table moved_in_january(path: Str) -> Str? {

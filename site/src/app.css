@@ -1,0 +1,1 @@
+.files { display: flex; flex-direction: column; height: 80dvh; overflow: hidden }

@@ -1,0 +1,33 @@
+.target { display: grid; flex: none; place-items: center; width: 28px; height: 32px; cursor: pointer }
+.target:hover :global(.tick) { box-shadow: 0 0 0 3px color-mix(in srgb, var(--kept) 25%, transparent) }
+.kind { flex: none; margin-right: 2px; color: var(--muted-foreground) }
+.name { min-width: 3ch; overflow: hidden; text-overflow: ellipsis; white-space: pre }
+.folder { font-weight: 550 }
+.omitted { color: var(--muted-foreground); font-weight: 400 }
+.notes { flex: none; margin-left: auto; padding-left: 8px }
+.future { color: var(--muted-foreground); font-size: 0.75rem }
+.joins { color: var(--kept) }
+.missed { padding: 2px 8px; border-radius: 99px; background: var(--for-now-wash); color: var(--for-now) }
+
+.weight {
+  flex: none;
+  width: 8.5rem;
+  font-size: 0.8125rem;
+  font-variant-numeric: tabular-nums;
+  text-align: right;
+}
+
+.weight small { color: var(--muted-foreground); font-size: inherit }
+.scale { flex: none; width: 80px; margin-left: 8px }
+.all { display: block; min-width: 3px; height: 8px; overflow: hidden; border-radius: 2px; background: var(--track) }
+.kept { display: block; height: 100%; background: var(--kept); transition: width 200ms }
+
+@container (max-width: 620px) {
+  .scale, .weight small { display: none }
+  .weight { width: 4rem }
+}
+
+@container (max-width: 460px) {
+  .notes, .kind { display: none }
+  .weight { margin-left: auto }
+}
