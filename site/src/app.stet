@@ -1,12 +1,13 @@
 import icons { Icon }
 import ./desk
 import ./views/tree { FolderTree }
+import ./views/welcome { Welcome }
 
 view Page() {
   if desk.is_loading {
     <p class="sr-only" role="status">"Opening your plan…"</p>
   } else if desk.current is none {
-    <button on.click={desk.open_example()}>"Try an example"</button>
+    <Welcome/>
   } else {
     <main class="workbench">
       <header class="top-bar">

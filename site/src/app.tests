@@ -1,7 +1,28 @@
 import test_tabs { css, open_tab }
-import ./page_helpers { click_row, open_example, row_names, tick, tick_state }
+import ./page_helpers { click_row, office, open_example, open_with, row_names, tick, tick_state }
 
 with test_tabs
+
+test "a parent is partly ticked until all its files are, and even then takes no new ones" {
+  tab = open_with(office)
+  click_row(tab, "Photos")
+  tick(tab, "Photos/fair.jpg")
+  expect tick_state(tab, "Photos") == "mixed" and tick_state(tab, "All files") == "mixed"
+  expect tab.texts(css(".picked .weight")) == ["50 MB"]
+  expect tab.texts(css(".weight"))[3] == "50 MB of 4.05 GB"
+
+  tick(tab, "Photos/fair.MP4")
+  expect tick_state(tab, "Photos") == "true"
+  expect tab.texts(css(".future")) == ["new files missed", "new files missed"]
+  expect tab.count(css(".tree .ticked_folder")) == 0
+
+  // One more click ticks the folder itself, and the next unticks it.
+  tick(tab, "Photos")
+  expect tab.texts(css(".future")) == ["new files missed", "new files join"]
+  expect tab.count(css(".tree .ticked_folder")) == 1
+  tick(tab, "Photos")
+  expect tick_state(tab, "Photos/fair.jpg") == "false" and tick_state(tab, "All files") == "false"
+}
 
 test "the tree is in order of name, or of size" {
   tab = open_example()

@@ -24,6 +24,11 @@ pub var picked: Text? = none
 
 pub fn pick(path: Str) { @picked = path }
 
+pub fn start(first: Listing) {
+  @plans.set("current", Plan())
+  @listings.set("current", Frozen.of(first))
+}
+
 pub fn open_example() {
   @plans.set("current", example.first_plan())
   @listings.set("current", Frozen.of(example.first_listing()))

@@ -16,3 +16,20 @@ pub fn tick_state(tab: BrowserTab, place: Str) -> Text? {
 pub fn click_row(tab: BrowserTab, name: Str) { tab.click(css(".tree .name", text: name)) }
 
 pub fn row_names(tab: BrowserTab) -> List<Text> { tab.texts(css(".tree .name")) }
+
+// A listing whose sizes are easy to add up by hand. Its newest date is February 20.
+pub const office = """
+  1000000000 2027-02-20 Cases/clients.db
+  200000000 2026-06-01 Cases/2026/Deep/interview.mp4
+  30000000 2027-02-10 Cases/2026/notes.docx
+  600000000 2027-01-25 Money/ledger.xlsx
+  4000000000 2025-01-01 Photos/fair.MP4
+  50000000 2025-01-01 Photos/fair.jpg
+  """
+
+pub fn open_with(listing: Str) -> BrowserTab {
+  tab = open_tab("/")
+  tab.paste("Listing", listing)
+  tab.click("Show the folders")
+  tab
+}

@@ -1,0 +1,47 @@
+import test_tabs { css, open_tab }
+import ../page_helpers { office, row_names }
+
+with test_tabs
+
+test "a pasted listing is summed up, and then drawn as a tree" {
+  tab = open_tab("/")
+  expect tab.is_disabled("Show the folders")
+  tab.paste("Listing", office)
+  expect tab.texts(css(".preview")) == ["Found 6 files, 5.88 GB in all."]
+  tab.click("Show the folders")
+  expect row_names(tab) == ["All files", "Cases", "Money", "Photos"]
+  expect tab.texts(css(".weight")) == ["5.88 GB", "1.23 GB", "600 MB", "4.05 GB"]
+}
+
+test "lines that can't be read are named, and alone they can't be used" {
+  tab = open_tab("/")
+  tab.paste("Listing", "\n12 31/01/2027 a.txt")
+  expect tab.texts(css(".preview")) == ["No files were found in this."]
+  expect tab.texts(css(".skipped li"))
+    == ["Line 2 needs a size, a date such as 2027-01-31, and a path: 12 31/01/2027 a.txt"]
+  expect tab.is_disabled("Show the folders")
+}
+
+test "a listing can be dropped as a file, if it's text" {
+  tab = open_tab("/")
+  tab.add_file("photo.jpg", "image/jpeg", [0xff, 0xd8, 0xff])
+  tab.drop_files(css(".drop"), ["photo.jpg"])
+  expect tab.is_visible("That file isn't UTF-8 text. Open it, and paste what's in it.")
+  windows = "\u{feff}#TYPE Selected.System.IO.FileInfo\r\n\"FullName\",\"Length\",\"Date\"\r\n"
+    + `"D:\Share\a.txt","5","2027-01-02T10:00:00"`
+  tab.add_file("listing.txt", "text/plain", windows.bytes)
+  tab.drop_files(css(".drop"), ["listing.txt"])
+  expect tab.texts(css(".preview")) == ["Found 1 file, 5 B in all, in D:/Share/."]
+  expect tab.count(css("p.danger")) == 0 and tab.count(css(".skipped")) == 0
+}
+
+test "a long listing is read without being shown" {
+  tab = open_tab("/")
+  tab.paste(
+    "Listing",
+    List.filled_by(3000, n => "1000 2027-01-01 {"Folder/".repeat(8)}{n}.txt").join("\n"),
+  )
+  expect tab.texts(css(".preview")) == ["Found 3,000 files, 3 MB in all."]
+  tab.click("Clear it")
+  expect tab.value("Listing") == "" and tab.is_disabled("Show the folders")
+}
