@@ -26,25 +26,3 @@ h1, h2, h3 { font-family: var(--font-heading) }
   border: 1px solid var(--border);
   border-radius: 14px;
 }
-
-.top-bar {
-  display: flex;
-  flex-wrap: wrap;
-  align-items: center;
-  gap: 8px 16px;
-
-  h1 { display: flex; align-items: center; gap: 8px; margin: 0; font-size: 1.4rem }
-  h1 svg { color: var(--kept) }
-}
-
-.workbench {
-  display: grid;
-  gap: 14px;
-  max-width: 1560px;
-  margin: 0 auto;
-  padding: 16px 20px 20px;
-}
-
-@media (max-width: 600px) {
-  .workbench { padding: 12px 10px }
-}

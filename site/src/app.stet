@@ -1,19 +1,48 @@
-import icons { Icon }
+import widgets/dialog
+import widgets/shortcuts { Command }
+import widgets/toasts
+import widgets/tooltips
+import ./core/listing { Listing }
 import ./desk
+import ./saved
+import ./views/top_bar { TopBar }
 import ./views/tree { FolderTree }
 import ./views/welcome { Welcome }
 
+type Shortcut = undo | redo
+
+const commands = [
+  Command { id: Shortcut.undo, label: "Undo", keys: "mod+z" },
+  Command { id: Shortcut.redo, label: "Redo", keys: "mod+shift+z" },
+]
+
 view Page() {
-  if desk.is_loading {
-    <p class="sr-only" role="status">"Opening your plan…"</p>
-  } else if desk.current is none {
-    <Welcome/>
-  } else {
-    <main class="workbench">
-      <header class="top-bar">
-        <h1><Icon name={icons.folder_check}/>"What Gets Backed Up"</h1>
-      </header>
-      <section class="sheet files" aria-label="Files"><FolderTree/></section>
-    </main>
+  var listener = shortcuts.Listener()
+
+  fn press(event: KeyEvent) {
+    match @listener.press(event, commands) else return {
+      :undo => desk.undo()
+      :redo => saved.redo()
+    }
   }
+
+  <div on.keydown={press(event)}>
+    if saved.is_loading {
+      <p class="sr-only" role="status">"Opening your plan…"</p>
+    } else if saved.current is some(listing) {
+      <Workbench listing={listing}/>
+    } else {
+      <Welcome/>
+    }
+    <dialog.ConfirmDialog/>
+    <toasts.ToastList/>
+    <tooltips.Tooltips/>
+  </div>
+}
+
+view Workbench(listing: Listing) {
+  <main class="workbench">
+    <TopBar listing={listing}/>
+    <section class="sheet files" aria-label="Files"><FolderTree/></section>
+  </main>
 }

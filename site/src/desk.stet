@@ -1,51 +1,87 @@
-// The page's state: what's saved, what follows from it, and the only ways to change it.
-import storage
+// What follows from the saved workspace, and the things that a person can do to it.
+import widgets/dialog
+import widgets/toasts
 import ./core/example
 import ./core/listing { Entry, Listing }
 import ./core/paths
 import ./core/plan { Plan }
-import ./core/script { Script }
 import ./core/survey { survey }
+import ./core/workspace { Workspace }
+import ./saved
+import ./words
 
-// A plan and its listings are saved apart, so that a tick doesn't write every file out again.
-live plans = storage.records<Plan>("plans")
-live listings = storage.records<Frozen<Listing>>("listings")
-
-pub live is_loading = @plans.is_loading or @listings.is_loading
-pub live plan: Plan = @plans.all.get("current") else Plan()
-pub live current: Frozen<Listing>? = @listings.all.get("current")
-pub live entries: List<Entry> = @current?.entries else []
+pub live plan = saved.plan
+pub live entries: List<Entry> = saved.current?.entries else []
 pub live by_path = Map.of(@entries, entry => (entry.path, entry))
 pub live found = survey(@plan, @entries)
-pub live total = @found.tally("/")
+pub live total = @found.tally(paths.top)
 
 // The path of the row that's picked in the tree.
-pub var picked: Text? = none
+pub var picked: Text = paths.top
 
 pub fn pick(path: Str) { @picked = path }
 
-pub fn start(first: Listing) {
-  @plans.set("current", Plan())
-  @listings.set("current", Frozen.of(first))
+// An offer to undo is withdrawn at the next change, or it would undo that one instead.
+action offer_undo(news: Text) {
+  restart if running
+
+  if await toasts.show_with_button(news, "Undo that") { saved.undo() }
 }
+
+fn change(make_change: fn(edit Workspace)) {
+  offer_undo.stop()
+  saved.change(make_change)
+}
+
+pub fn undo() {
+  offer_undo.stop()
+  saved.undo()
+}
+
+pub fn start(first: Listing) { change(it => it = Workspace.starting(first)) }
 
 pub fn open_example() {
-  @plans.set("current", example.first_plan())
-  @listings.set("current", Frozen.of(example.first_listing()))
+  change(it => it = Workspace.starting(example.first_listing(), plan: example.first_plan()))
 }
 
-pub fn change_plan(change: fn(edit Plan)) {
-  var changed = copy @plan
-  change(edit changed)
-  @plans.set("current", changed)
+pub action start_over() {
+  skip if running
+
+  detail = "This browser will forget your listings, your ticks and your vital folders."
+  if await dialog.confirm(
+    "Start over?",
+    detail: detail,
+    accept: "Forget them",
+    is_destructive: true,
+  ) {
+    change(it => it = Workspace {})
+    @picked = paths.top
+    offer_undo("Everything was cleared.")
+  }
 }
 
 // A ticked folder with nothing more to tick is unticked, and any other is ticked.
 pub fn toggle(path: Str) {
   if not paths.is_folder(path) {
-    return change_plan(it => it.set_file(path, not it.is_ticked(path)))
+    set_file(path, not @plan.is_ticked(path))
+  } else if @plan.takes_new_files(path) and @found.tally(path).is_complete() {
+    untick_folder(path)
+  } else {
+    tick_folder(path)
   }
+}
 
-  is_done = @plan.takes_new_files(path) and @found.tally(path).is_complete()
-  change_plan(it => if is_done { it.untick_folder(path) } else { it.tick_folder(path) })
+pub fn set_file(path: Str, is_ticked: Bool) { change(it => it.plan.set_file(path, is_ticked)) }
+pub fn tick_folder(folder: Str) { choose(folder, it => it.tick_folder(folder)) }
+pub fn untick_folder(folder: Str) { choose(folder, it => it.untick_folder(folder)) }
+
+// The choices that this replaces may be in closed branches, so the person is told of them.
+fn choose(folder: Str, make_choice: fn(edit Plan)) {
+  replaced = @plan.choices_inside(folder)
+  change(it => make_choice(edit it.plan))
+  if replaced > 0 {
+    offer_undo(
+      "That replaced {replaced.with_noun("choice", "choices")} inside {words.name(folder)}."
+    )
+  }
 }

@@ -110,3 +110,9 @@ pub proof fn new_files_follow_their_folder(plan: Plan, path: Str) {
     not plan.is_ticked(path)
   }
 }
+
+// Counts the choices that a new one for the whole folder would replace.
+pub fn Plan.choices_inside(self, folder: Str) -> Int {
+  @files.count((path, _) => is_inside(path, folder))
+    + @folders.count((path, _) => path != folder and is_inside(path, folder))
+}

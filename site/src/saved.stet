@@ -1,0 +1,49 @@
+// Keeps the workspace in the browser, with a history of it for Undo.
+import storage
+import extra/undo
+import ./core/listing { Listing }
+import ./core/plan { Plan }
+import ./core/workspace { Workspace }
+
+const undo_steps = 100
+
+var history = undo.History<Workspace>.new(undo_steps)
+
+// The plan is saved apart from the listing, so that a tick doesn't write every file out again.
+// After another tab's change, Undo here would erase it.
+live plans = storage.records<Plan>("plans", on.outside_change: @history.clear())
+live listings = storage.records<Frozen<Listing>>("listings", on.outside_change: @history.clear())
+
+pub live is_loading = @plans.is_loading or @listings.is_loading
+pub live plan: Plan = @plans.all.get("current") else Plan()
+pub live current: Frozen<Listing>? = @listings.all.get("current")
+pub live can_undo = @history.can_undo()
+pub live can_redo = @history.can_redo()
+
+fn workspace() -> Workspace { Workspace { plan: @plan, current: @current } }
+
+pub fn change(make_change: fn(edit Workspace)) {
+  var changed = workspace()
+  @history.change(edit changed, make_change)
+  store(changed)
+}
+
+pub fn undo() {
+  var changed = workspace()
+  if @history.undo(edit changed) { store(changed) }
+}
+
+pub fn redo() {
+  var changed = workspace()
+  if @history.redo(edit changed) { store(changed) }
+}
+
+fn store(changed: Workspace) {
+  if changed.plan != @plan { @plans.set("current", changed.plan) }
+  store_listing("current", changed.current)
+}
+
+fn store_listing(key: Str, listing: Frozen<Listing>?) {
+  if listing == @listings.all.get(key) { return }
+  if listing is some(it) { @listings.set(key, it) } else { @listings.remove(key) }
+}

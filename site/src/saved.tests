@@ -1,0 +1,51 @@
+import test_tabs { css, open_tab }
+import ./page_helpers { click_row, office, open_with, tick, tick_state }
+
+with test_tabs
+
+test "ticks are undone and redone, by button or by key" {
+  tab = open_with(office)
+  tick(tab, "Cases")
+  tick(tab, "Money")
+  tab.click("Undo")
+  expect tick_state(tab, "Money") == "false" and tick_state(tab, "Cases") == "true"
+  tab.press("ctrl+z")
+  expect tick_state(tab, "Cases") == "false"
+  tab.press("ctrl+shift+z")
+  tab.click("Redo")
+  expect tick_state(tab, "Money") == "true" and tab.is_disabled("Redo")
+}
+
+test "a tick that replaces choices out of sight offers to undo, but only until the next change" {
+  tab = open_with(office)
+  tick(tab, "Cases")
+  tick(tab, "All files")
+  expect tab.is_visible("That replaced 1 choice inside All files.")
+  tab.click("Undo that")
+  expect tick_state(tab, "Cases") == "true" and tick_state(tab, "Money") == "false"
+  tick(tab, "All files")
+  tick(tab, "Money")
+  expect not tab.is_visible("Undo that")
+}
+
+test "starting over asks first, and can be undone" {
+  tab = open_with(office)
+  tick(tab, "Cases")
+  tab.click("Start over")
+  tab.click("Cancel")
+  expect tick_state(tab, "Cases") == "true"
+  tab.click("Start over")
+  tab.click("Forget them")
+  expect tab.is_visible("Try an example")
+  tab.click("Undo that")
+  expect tick_state(tab, "Cases") == "true"
+}
+
+test "two tabs share one plan, and neither can undo the other's work" {
+  first = open_with(office)
+  second = open_tab("/")
+  tick(first, "Cases")
+  tick(second, "Money")
+  expect tick_state(first, "Money") == "true" and tick_state(second, "Cases") == "true"
+  expect first.is_disabled("Undo")
+}
