@@ -5,6 +5,7 @@ import widgets/tooltips
 import ./core/listing { Listing }
 import ./desk
 import ./saved
+import ./views/inspector { Inspector }
 import ./views/top_bar { TopBar }
 import ./views/tree { FolderTree }
 import ./views/welcome { Welcome }
@@ -43,6 +44,6 @@ view Page() {
 view Workbench(listing: Listing) {
   <main class="workbench">
     <TopBar listing={listing}/>
-    <section class="sheet files" aria-label="Files"><FolderTree/></section>
+    <section class="sheet files" aria-label="Files"><FolderTree/><Inspector/></section>
   </main>
 }

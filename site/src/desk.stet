@@ -75,10 +75,18 @@ pub fn set_file(path: Str, is_ticked: Bool) { change(it => it.plan.set_file(path
 pub fn tick_folder(folder: Str) { choose(folder, it => it.tick_folder(folder)) }
 pub fn untick_folder(folder: Str) { choose(folder, it => it.untick_folder(folder)) }
 
+pub fn tick_contents(folder: Str) {
+  listed = @by_path.keys()
+  choose(folder, it => it.tick_contents(folder, listed))
+}
+
 // The choices that this replaces may be in closed branches, so the person is told of them.
 fn choose(folder: Str, make_choice: fn(edit Plan)) {
   replaced = @plan.choices_inside(folder)
-  change(it => make_choice(edit it.plan))
+  var changed = copy @plan
+  make_choice(edit changed)
+  if changed == @plan { return }
+  change(it => it.plan = copy changed)
   if replaced > 0 {
     offer_undo(
       "That replaced {replaced.with_noun("choice", "choices")} inside {words.name(folder)}."

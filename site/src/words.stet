@@ -1,5 +1,6 @@
 // How the page words things that several views mention.
 import ./core/paths
+import ./core/plan { Rule }
 
 // A path as a person would write it, such as "Finance/2026".
 pub fn place(path: Str) -> Text {
@@ -15,4 +16,16 @@ pub fn files(count: Int) -> Text { count.with_noun("file", "files") }
 // `part` as a percentage of `whole`, for the length of a bar.
 pub fn percent(part: Int, whole: Int) -> F64 {
   if whole == 0 { 0.0 } else { F64(part) * 100.0 / F64(whole) }
+}
+
+// Why a rule keeps a file in or out, as the end of a sentence.
+pub fn reason(rule: Rule) -> Text {
+  match rule {
+    :exception(_) | :file(_, true) => "it's ticked by name"
+    :file(_, false) => "it's unticked by name"
+    :excluded_type(file_type) => ".{file_type} files are excluded"
+    :folder(folder, true) => "{name(folder)} is ticked"
+    :folder(folder, false) => "{name(folder)} is unticked"
+    :everything_else => "no folder above it is ticked"
+  }
 }

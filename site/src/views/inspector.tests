@@ -1,0 +1,43 @@
+import test_tabs { BrowserTab, css }
+import ../page_helpers { click_row, office, open_with, tick, tick_state }
+
+with test_tabs
+
+fn chosen(tab: BrowserTab) -> List<Text> { tab.texts(css(".choices [aria-pressed=true]")) }
+
+test "a folder can be ticked, have only its files ticked, or be left out" {
+  tab = open_with(office)
+  click_row(tab, "Cases")
+  expect chosen(tab) == ["Leave it out"] and tab.is_visible("0 of 3 files ticked")
+
+  tab.click("Tick only today's files")
+  expect chosen(tab) == ["Tick only today's files"] and tab.is_visible("3 of 3 files ticked")
+  expect tab.has_text(
+    css(".why"),
+    "A new file here would be missed, since no folder above it is ticked.",
+  )
+
+  tab.click("Tick the folder")
+  expect chosen(tab) == ["Tick the folder"]
+  click_row(tab, "2026")
+  expect tab.has_text(
+    css(".why"),
+    "joins the backup unless its type is excluded, since Cases is ticked.",
+  )
+
+  tab.click("Leave it out")
+  expect tick_state(tab, "Cases") == "mixed"
+    and tab.has_text(css(".why"), "since 2026 is unticked.")
+}
+
+test "a file says why it's in or out" {
+  tab = open_with(office)
+  tick(tab, "All files")
+  click_row(tab, "Money")
+  click_row(tab, "ledger.xlsx")
+  expect tab.is_visible("600 MB, changed Jan 25, 2027")
+  expect tab.has_text(css(".why"), "Backed up, since All files is ticked.")
+  tab.click("Leave it out")
+  expect tab.has_text(css(".why"), "Left out, since it's unticked by name.")
+  expect tick_state(tab, "Money/ledger.xlsx") == "false"
+}
