@@ -6,6 +6,7 @@ import ./core/listing { Listing }
 import ./desk
 import ./saved
 import ./views/inspector { Inspector }
+import ./views/side { Side }
 import ./views/top_bar { TopBar }
 import ./views/tree { FolderTree }
 import ./views/welcome { Welcome }
@@ -44,6 +45,9 @@ view Page() {
 view Workbench(listing: Listing) {
   <main class="workbench">
     <TopBar listing={listing}/>
-    <section class="sheet files" aria-label="Files"><FolderTree/><Inspector/></section>
+    <div class="halves">
+      <section class="sheet files" aria-label="Files"><FolderTree/><Inspector/></section>
+      <section class="sheet"><Side/></section>
+    </div>
   </main>
 }

@@ -5,6 +5,7 @@ import ./core/example
 import ./core/listing { Entry, Listing }
 import ./core/paths
 import ./core/plan { Plan }
+import ./core/script { Script }
 import ./core/survey { survey }
 import ./core/workspace { Workspace }
 import ./saved
@@ -14,6 +15,7 @@ pub live plan = saved.plan
 pub live entries: List<Entry> = saved.current?.entries else []
 pub live by_path = Map.of(@entries, entry => (entry.path, entry))
 pub live found = survey(@plan, @entries)
+pub live script = Script(@plan)
 pub live total = @found.tally(paths.top)
 
 // The path of the row that's picked in the tree.

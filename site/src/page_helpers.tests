@@ -1,4 +1,4 @@
-import test_tabs { BrowserTab, css, open_tab }
+import test_tabs { BrowserTab, css, open_tab, role }
 
 pub fn open_example() -> BrowserTab {
   tab = open_tab("/")
@@ -32,4 +32,12 @@ pub fn open_with(listing: Str) -> BrowserTab {
   tab.paste("Listing", listing)
   tab.click("Show the folders")
   tab
+}
+
+pub fn written_rules(tab: BrowserTab) -> List<Text> {
+  tab.click(role(:tab, "Rules"))
+  tab.click("Download")
+  file = tab.downloads().last() else panic("nothing was downloaded")
+  expect file.name == "backup-rules.txt"
+  file.text().lines().map(line => "{line}")
 }

@@ -6,6 +6,7 @@ import ../core/paths
 import ../core/sizes
 import ../desk
 import ../words
+import ./rules_panel { RuleLink }
 import ./tick { Tick }
 
 pub view Inspector() {
@@ -31,10 +32,11 @@ view AboutFolder(folder: Str) {
   </div>
   <p class="why">
     if @is_open_ended {
-      "A new file here joins the backup unless its type is excluded, since {words.reason(@rule)}."
+      "A new file here joins the backup unless its type is excluded, since {words.reason(@rule)}. "
     } else {
-      "A new file here would be missed, since {words.reason(@rule)}."
+      "A new file here would be missed, since {words.reason(@rule)}. "
     }
+    <RuleLink rule={@rule} path={folder}/>
   </p>
   <div class="choices">
     <button
@@ -67,7 +69,8 @@ view AboutFile(entry: Entry) {
     <span class="facts">"{sizes.show(entry.size)}, changed {locale.date(entry.modified)}"</span>
   </div>
   <p class="why">
-    "{if @is_ticked { "Backed up" } else { "Left out" }}, since {words.reason(@rule)}."
+    "{if @is_ticked { "Backed up" } else { "Left out" }}, since {words.reason(@rule)}. "
+    <RuleLink rule={@rule} path={entry.path}/>
   </p>
   <div class="choices">
     <button aria-pressed={@is_ticked} on.click={desk.set_file(entry.path, true)}>

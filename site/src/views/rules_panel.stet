@@ -1,0 +1,72 @@
+import browser
+import icons { Icon }
+import extra/code_view
+import ../core/paths
+import ../core/plan { Rule }
+import ../core/script
+import ../desk
+import ../saved
+import ../words
+import ./side
+
+pub view RulesPanel() {
+  live deciding = desk.script.number_of(
+    if paths.is_folder(desk.picked) {
+      desk.plan.folder_rule(desk.picked)
+    } else {
+      desk.plan.rule_for(desk.picked)
+    }
+  )
+
+  task keep_in_sight {
+    restart on @deciding
+
+    if @deciding is some(number) { Window.scroll_to_row("rules", "{number}", -96.0) }
+  }
+
+  <div class="row">
+    <h2>{desk.script.rule_count().with_noun("rule", "rules")}", in order"</h2>
+    <button class="end" on.click={Files.download(File([desk.script.text], script.file_name))}>
+      <Icon name={icons.download}/>"Download"
+    </button>
+  </div>
+  <p class="muted">
+    "The first rule that matches a file decides it: + copies it, and - leaves it out. "
+    "Rule 1 only lets rsync look inside every folder. "
+    "The highlighted one decides {if paths.is_folder(desk.picked) { "new files in " } else { "" }}{words.name(desk.picked)}."
+  </p>
+  <div class="rules">
+    <code_view.Code
+      id="rules"
+      text={desk.script.text}
+      title={script.file_name}
+      marked={@deciding.map(number => (number, number))}
+    />
+  </div>
+  <div class="command">
+    <code_view.Code
+      text={script.command(saved.current?.root else "")}
+      title="To run it"
+      line_numbers={false}
+      wrap
+    />
+  </div>
+  <p class="muted">
+    "Download the rules again whenever you change a tick. Add --dry-run -v to try them first."
+  </p>
+}
+
+// Names the rule that decides `path`, and shows it among the others when it's pressed.
+pub view RuleLink(rule: Rule, path: Str) {
+  if desk.script.number_of(rule) is some(number) {
+    <button
+      class="link rule-link"
+      on.click={
+        desk.pick(path)
+        side.show(:rules)
+      }
+    >
+      "Rule {number}"
+    </button>
+  }
+}

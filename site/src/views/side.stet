@@ -1,0 +1,29 @@
+// The tabs beside the tree.
+import widgets/tabs
+import ./rules_panel { RulesPanel }
+
+pub table Panel | title: Str {
+  rules         | "Rules"
+}
+
+var shown = Panel.rules
+
+pub fn show(panel: Panel) { @shown = panel }
+
+pub view Side() {
+  <tabs.Tabs
+    id="side"
+    class="tabs"
+    aria-label="About this backup"
+    items={Panel.all}
+    selected={@shown}
+    on.select={@shown = value}
+  >
+    view label(panel) { {panel.title} }
+  </tabs.Tabs>
+  <tabs.Panel id="side" class="panel" key={@shown.name}>
+    match @shown {
+      :rules => <RulesPanel/>
+    }
+  </tabs.Panel>
+}
