@@ -21,6 +21,8 @@ html, body { background: var(--desk) }
 h1, h2, h3 { font-family: var(--font-heading) }
 
 .sheet {
+  --background: var(--card);
+
   min-width: 0;
   background: var(--card);
   border: 1px solid var(--border);

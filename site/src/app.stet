@@ -7,6 +7,7 @@ import ./desk
 import ./saved
 import ./views/inspector { Inspector }
 import ./views/side { Side }
+import ./views/summary { Summary }
 import ./views/top_bar { TopBar }
 import ./views/tree { FolderTree }
 import ./views/welcome { Welcome }
@@ -45,6 +46,7 @@ view Page() {
 view Workbench(listing: Listing) {
   <main class="workbench">
     <TopBar listing={listing}/>
+    <Summary/>
     <div class="halves">
       <section class="sheet files" aria-label="Files"><FolderTree/><Inspector/></section>
       <section class="sheet"><Side/></section>

@@ -77,6 +77,12 @@ pub fn set_file(path: Str, is_ticked: Bool) { change(it => it.plan.set_file(path
 pub fn tick_folder(folder: Str) { choose(folder, it => it.tick_folder(folder)) }
 pub fn untick_folder(folder: Str) { choose(folder, it => it.untick_folder(folder)) }
 
+pub fn tick_files(files: [Text]) {
+  change(it => for path in files { it.plan.set_file(path, true) })
+}
+
+pub fn set_vital(folder: Str, is_vital: Bool) { change(it => it.plan.set_vital(folder, is_vital)) }
+
 pub fn tick_contents(folder: Str) {
   listed = @by_path.keys()
   choose(folder, it => it.tick_contents(folder, listed))

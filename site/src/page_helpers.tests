@@ -41,3 +41,8 @@ pub fn written_rules(tab: BrowserTab) -> List<Text> {
   expect file.name == "backup-rules.txt"
   file.text().lines().map(line => "{line}")
 }
+
+// One of the figures along the top, and the words under it.
+pub fn figure(tab: BrowserTab, panel: Str) -> List<Text> {
+  tab.texts(css(".of-{panel} :is(strong, small)"))
+}

@@ -14,3 +14,4 @@ h2 { margin: 0; font-size: 1.125rem; overflow-wrap: anywhere }
 .choices { display: flex; flex-wrap: wrap; align-items: center; gap: 6px; margin-top: 4px }
 .choices button { border: 1px solid var(--border); background: var(--card) }
 .choices button[aria-pressed="true"] { border-color: var(--foreground); box-shadow: 0 0 0 0.5px var(--foreground); color: var(--foreground) }
+.vital { margin-left: auto; font-weight: 550 }

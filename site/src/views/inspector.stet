@@ -57,6 +57,15 @@ view AboutFolder(folder: Str) {
     >
       <Tick box={:unticked_folder} fullness={:empty}/>"Leave it out"
     </button>
+    <label class="vital">
+      <input
+        type="checkbox"
+        role="switch"
+        checked={desk.plan.vital.has(folder)}
+        on.change={desk.set_vital(folder, checked)}
+      />
+      "Vital"
+    </label>
   </div>
 }
 

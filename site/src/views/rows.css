@@ -4,6 +4,22 @@
 .name { min-width: 3ch; overflow: hidden; text-overflow: ellipsis; white-space: pre }
 .folder { font-weight: 550 }
 .omitted { color: var(--muted-foreground); font-weight: 400 }
+.vital { display: flex; flex: none; color: var(--for-now) }
+.vital :global(svg) { width: 14px; height: 14px; fill: currentColor }
+
+.exposed {
+  flex: none;
+  margin-left: 4px;
+  padding: 1px 8px;
+  border-radius: 99px;
+  background: var(--risk-wash);
+  color: var(--risk);
+  font-size: 0.75rem;
+  font-weight: 600;
+  line-height: 1.5;
+}
+
+.exposed :global(svg) { display: inline; width: 12px; height: 12px; margin-right: 4px; vertical-align: -2px }
 .notes { flex: none; margin-left: auto; padding-left: 8px }
 .future { color: var(--muted-foreground); font-size: 0.75rem }
 .joins { color: var(--kept) }
@@ -29,5 +45,6 @@
 
 @container (max-width: 460px) {
   .notes, .kind { display: none }
+  .detail { position: absolute; width: 1px; overflow: hidden; clip-path: inset(50%) }
   .weight { margin-left: auto }
 }

@@ -19,6 +19,20 @@ pub view FolderRow(folder: Str, on.tick) {
   />
   <Icon name={icons.folder} class="kind"/>
   <span class="name folder" class.omitted={@tally.ticked_files == 0}>{words.name(folder)}</span>
+  if desk.plan.vital.has(folder) {
+    <span class="vital" role="img" aria-label="Vital" data-tip="Vital">
+      <Icon name={icons.star}/>
+    </span>
+  }
+  if @tally.exposed > 0 {
+    <span class="exposed">
+      <Icon name={icons.triangle_alert}/>
+      {@tally.exposed.with_commas()}
+      <span class="detail">
+        " vital {if @tally.exposed == 1 { "file" } else { "files" }} left out"
+      </span>
+    </span>
+  }
   <span class="notes">
     if @takes_new_files {
       <span class="future joins">"new files join"</span>
@@ -41,6 +55,11 @@ pub view FileRow(entry: Entry, on.tick) {
   />
   <Icon name={icons.file} class="kind"/>
   <span class="name" class.omitted={not @is_ticked}>{words.name(entry.path)}</span>
+  if @verdict.is_exposed {
+    <span class="exposed">
+      <Icon name={icons.triangle_alert}/><span class="detail">"vital"</span>
+    </span>
+  }
   <span class="notes">
     match @verdict.rule {
       :excluded_type(_) => <span class="future">"excluded type"</span>

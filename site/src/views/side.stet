@@ -1,8 +1,10 @@
 // The tabs beside the tree.
 import widgets/tabs
 import ./rules_panel { RulesPanel }
+import ./vital_panel { VitalPanel }
 
 pub table Panel | title: Str {
+  vital         | "Vital folders"
   rules         | "Rules"
 }
 
@@ -23,6 +25,7 @@ pub view Side() {
   </tabs.Tabs>
   <tabs.Panel id="side" class="panel" key={@shown.name}>
     match @shown {
+      :vital => <VitalPanel/>
       :rules => <RulesPanel/>
     }
   </tabs.Panel>

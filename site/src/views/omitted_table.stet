@@ -1,0 +1,68 @@
+// A table of files that are left out, each with the rule that's responsible.
+import fields
+import extra/data_table
+import ../core/paths
+import ../core/sizes
+import ../core/survey { Verdict }
+import ../desk
+import ../words
+import ./rules_panel { RuleLink }
+
+data Row { path: Text, why: Text, bytes: Int }
+Row is fields.Fields
+
+const rows_per_page = 25
+
+// `note` draws whatever else there is to say of a file, given its path.
+pub view OmittedTable(verdicts: List<Verdict>, label: Str, note: view(Text)) {
+  live rows = verdicts.map(verdict => Row {
+    path: verdict.entry.path,
+    why: "Rule {desk.script.number_of(verdict.rule) else panic("a rule that decides is written")}",
+    bytes: verdict.entry.size,
+  })
+
+  live columns = [
+    data_table.column("path", "File", cell_class: "wrap"),
+    data_table.column("why", "Left out by", cell_class: "wrap"),
+    data_table.column("bytes", "Size"),
+    data_table.actions_column("Tick", width: 64),
+  ]
+  live table = data_table.table(@rows, row => row.path, @columns)
+
+  if @rows.size > rows_per_page { <data_table.Search table={@table}/> }
+  <data_table.Table table={@table} label={label} class="omitted-files">
+    view cell(row, field) {
+      match field {
+        "path" => <FileCell path={row.path}>note(row.path)</FileCell>
+        "why" => <WhyCell path={row.path}/>
+        "bytes" => "{sizes.show(row.bytes)}"
+        else => <button
+          class="small"
+          aria-label="Tick {words.place(row.path)}"
+          on.click={desk.set_file(row.path, true)}
+        >
+          "Tick"
+        </button>
+      }
+    }
+  </data_table.Table>
+  if @rows.size > rows_per_page { <data_table.Footer table={@table}/> }
+}
+
+view FileCell(path: Str, children: view()) {
+  <div class="lines">
+    <button class="plain file" aria-label="Show {words.place(path)}" on.click={desk.pick(path)}>
+      {words.name(path)}
+    </button>
+    <small>"in {words.place(paths.parent_of(path) else paths.top)}"</small>
+    children()
+  </div>
+}
+
+view WhyCell(path: Str) {
+  rule = desk.plan.rule_for(path)
+
+  <div class="lines why-out">
+    <RuleLink rule={rule} path={path}/><small>{words.reason(rule)}</small>
+  </div>
+}

@@ -1,0 +1,53 @@
+import test_tabs { BrowserTab, css, role }
+import ../page_helpers { click_row, figure, office, open_with, row_names, tick, tick_state }
+
+with test_tabs
+
+fn with_a_deep_file_left_out() -> BrowserTab {
+  tab = open_with(office)
+  tick(tab, "Cases")
+  tab.click("Vital")
+  for name in ["Cases", "2026", "Deep"] { click_row(tab, name) }
+  expect figure(tab, "vital") == ["Nothing left out", "In Cases"]
+  expect tab.count(css(".exposed")) == 0
+  tick(tab, "Cases/2026/Deep/interview.mp4")
+  tab
+}
+
+test "an omitted vital file is warned of even when its branch is closed" {
+  tab = with_a_deep_file_left_out()
+  expect tab.count(css(".exposed")) == 5
+  click_row(tab, "Cases")
+  expect row_names(tab) == ["All files", "Cases", "Money", "Photos"]
+  expect tab.texts(css(".exposed")) == ["1 vital file left out", "1 vital file left out"]
+  click_row(tab, "All files")
+  expect row_names(tab) == ["All files"] and tab.count(css(".exposed")) == 1
+  expect figure(tab, "vital") == ["1 file left out", "In Cases"]
+  expect figure(tab, "rules") == ["1.03 GB", "2 of 6 files, leaving out 4.85 GB"]
+}
+
+test "the warning leads to the file and its rule, and goes once the file is ticked" {
+  tab = with_a_deep_file_left_out()
+  click_row(tab, "All files")
+  tab.click(css(".of-vital"))
+  expect tab.texts(css(".status")) == ["1 of 3 files left out"]
+  expect tab.texts(css(".why-out > *")) == ["Rule 2", "it's unticked by name"]
+  tab.click("Show Cases/2026/Deep/interview.mp4")
+  expect tab.texts(css(".picked .name")) == ["interview.mp4"]
+  tab.click("Tick Cases/2026/Deep/interview.mp4")
+  expect figure(tab, "vital")[0] == "Nothing left out"
+  expect tab.texts(css(".status")) == ["Every file is ticked"]
+}
+
+test "ticking every vital file doesn't pass for ticking the folder" {
+  tab = open_with(office)
+  expect figure(tab, "vital")[0] == "None marked"
+  click_row(tab, "Photos")
+  tab.click("Vital")
+  tab.click(css(".of-vital"))
+  tab.click("Tick them all")
+  expect tick_state(tab, "Photos") == "true" and tick_state(tab, "Money") == "false"
+  expect tab.texts(css(".status")) == ["Every file is ticked, but new ones would be missed"]
+  tab.click("Unmark Photos")
+  expect figure(tab, "vital")[0] == "None marked" and not tab.is_checked("Vital")
+}
