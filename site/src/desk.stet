@@ -83,6 +83,10 @@ pub fn tick_files(files: [Text]) {
 
 pub fn set_vital(folder: Str, is_vital: Bool) { change(it => it.plan.set_vital(folder, is_vital)) }
 
+pub fn set_type_excluded(file_type: Str, is_excluded: Bool) {
+  change(it => it.plan.set_type_excluded(file_type, is_excluded))
+}
+
 pub fn tick_contents(folder: Str) {
   listed = @by_path.keys()
   choose(folder, it => it.tick_contents(folder, listed))

@@ -1,10 +1,12 @@
 // The tabs beside the tree.
 import widgets/tabs
 import ./rules_panel { RulesPanel }
+import ./types_panel { TypesPanel }
 import ./vital_panel { VitalPanel }
 
 pub table Panel | title: Str {
   vital         | "Vital folders"
+  types         | "File types"
   rules         | "Rules"
 }
 
@@ -26,6 +28,7 @@ pub view Side() {
   <tabs.Panel id="side" class="panel" key={@shown.name}>
     match @shown {
       :vital => <VitalPanel/>
+      :types => <TypesPanel/>
       :rules => <RulesPanel/>
     }
   </tabs.Panel>
