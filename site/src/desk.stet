@@ -6,16 +6,25 @@ import ./core/listing { Entry, Listing }
 import ./core/paths
 import ./core/plan { Plan }
 import ./core/script { Script }
+import ./core/space { Load, Schedule }
 import ./core/survey { survey }
 import ./core/workspace { Workspace }
 import ./saved
 import ./words
 
 pub live plan = saved.plan
+pub live schedule = saved.schedule
 pub live entries: List<Entry> = saved.current?.entries else []
 pub live by_path = Map.of(@entries, entry => (entry.path, entry))
 pub live found = survey(@plan, @entries)
 pub live script = Script(@plan)
+
+pub live load = if saved.current is some(listing) {
+  space.load_of(@found.verdicts, listing.as_of)
+} else {
+  Load {}
+}
+
 pub live total = @found.tally(paths.top)
 
 // The path of the row that's picked in the tree.
@@ -42,9 +51,7 @@ pub fn undo() {
 
 pub fn start(first: Listing) { change(it => it = Workspace.starting(first)) }
 
-pub fn open_example() {
-  change(it => it = Workspace.starting(example.first_listing(), plan: example.first_plan()))
-}
+pub fn open_example() { change(it => it = example.workspace()) }
 
 pub action start_over() {
   skip if running
@@ -86,6 +93,8 @@ pub fn set_vital(folder: Str, is_vital: Bool) { change(it => it.plan.set_vital(f
 pub fn set_type_excluded(file_type: Str, is_excluded: Bool) {
   change(it => it.plan.set_type_excluded(file_type, is_excluded))
 }
+
+pub fn set_schedule(chosen: Schedule) { change(it => it.schedule = chosen) }
 
 pub fn tick_contents(folder: Str) {
   listed = @by_path.keys()

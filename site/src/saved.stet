@@ -3,6 +3,7 @@ import storage
 import extra/undo
 import ./core/listing { Listing }
 import ./core/plan { Plan }
+import ./core/space { Schedule }
 import ./core/workspace { Workspace }
 
 const undo_steps = 100
@@ -12,15 +13,19 @@ var history = undo.History<Workspace>.new(undo_steps)
 // The plan is saved apart from the listing, so that a tick doesn't write every file out again.
 // After another tab's change, Undo here would erase it.
 live plans = storage.records<Plan>("plans", on.outside_change: @history.clear())
+live schedules = storage.records<Schedule>("schedules", on.outside_change: @history.clear())
 live listings = storage.records<Frozen<Listing>>("listings", on.outside_change: @history.clear())
 
-pub live is_loading = @plans.is_loading or @listings.is_loading
+pub live is_loading = @plans.is_loading or @schedules.is_loading or @listings.is_loading
 pub live plan: Plan = @plans.all.get("current") else Plan()
+pub live schedule: Schedule = @schedules.all.get("current") else Schedule {}
 pub live current: Frozen<Listing>? = @listings.all.get("current")
 pub live can_undo = @history.can_undo()
 pub live can_redo = @history.can_redo()
 
-fn workspace() -> Workspace { Workspace { plan: @plan, current: @current } }
+fn workspace() -> Workspace {
+  Workspace { plan: @plan, schedule: @schedule, current: @current }
+}
 
 pub fn change(make_change: fn(edit Workspace)) {
   var changed = workspace()
@@ -40,6 +45,7 @@ pub fn redo() {
 
 fn store(changed: Workspace) {
   if changed.plan != @plan { @plans.set("current", changed.plan) }
+  if changed.schedule != @schedule { @schedules.set("current", changed.schedule) }
   store_listing("current", changed.current)
 }
 

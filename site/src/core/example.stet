@@ -2,6 +2,8 @@
 import time { Date }
 import ./listing { Listing }
 import ./plan { Plan }
+import ./space { Schedule }
+import ./workspace { Workspace }
 
 // A run of `count` files. A # in the path stands for each one's number, and each is `days_apart`
 // older than the next, back from `newest`.
@@ -89,7 +91,15 @@ pub fn later_listing() -> Listing {
   listing.read(lines.join(""), today).listing
 }
 
-pub fn first_plan() -> Plan {
+pub fn workspace() -> Workspace {
+  Workspace {
+    ..Workspace.starting(first_listing()),
+    plan: first_plan(),
+    schedule: Schedule { capacity: 35 },
+  }
+}
+
+fn first_plan() -> Plan {
   var chosen = Plan()
   for folder in [
     "/Casework/",

@@ -1,12 +1,14 @@
 // The tabs beside the tree.
 import widgets/tabs
 import ./rules_panel { RulesPanel }
+import ./space_panel { SpacePanel }
 import ./types_panel { TypesPanel }
 import ./vital_panel { VitalPanel }
 
 pub table Panel | title: Str {
   vital         | "Vital folders"
   types         | "File types"
+  space         | "Space"
   rules         | "Rules"
 }
 
@@ -29,6 +31,7 @@ pub view Side() {
     match @shown {
       :vital => <VitalPanel/>
       :types => <TypesPanel/>
+      :space => <SpacePanel/>
       :rules => <RulesPanel/>
     }
   </tabs.Panel>

@@ -8,6 +8,7 @@ import ./side { Panel }
 pub view Summary() {
   <div class="summary">
     <Selection/>
+    <Space/>
     <Vital/>
   </div>
 }
@@ -17,6 +18,30 @@ view Selection() {
 
   <Figure panel={:rules} label="In the backup" value={sizes.show(total.ticked_bytes)}>
     "{total.ticked_files.with_commas()} of {words.files(total.files)}, leaving out {sizes.show(total.bytes - total.ticked_bytes)}"
+  </Figure>
+}
+
+view Space() {
+  schedule = desk.schedule
+  needed = desk.load.after(schedule.nights, schedule.method)
+  full_on = desk.load.runs_out_on(schedule)
+
+  <Figure
+    panel={:space}
+    label="Space for {schedule.nights.with_noun("night", "nights")}"
+    value={sizes.show(needed)}
+    is_alarm={full_on is not none}
+  >
+    if schedule.capacity is some(gigabytes) {
+      room = gigabytes * sizes.gigabyte
+      if full_on is some(night) {
+        "Your {sizes.show(room)} runs out on night {night}"
+      } else {
+        "Fits in {sizes.show(room)}, with {sizes.show(room - needed)} to spare"
+      }
+    } else {
+      "Say how much you have, to see if it fits"
+    }
   </Figure>
 }
 

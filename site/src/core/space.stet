@@ -1,0 +1,84 @@
+// Estimates the room that a run of nightly copies needs.
+import json { Json }
+import time { Date }
+import ./sizes
+import ./survey { Verdict }
+
+pub type Nights = Int where 1 <= it <= 366, "Give from 1 to 366 nights."
+pub type Gigabytes = Int where 1 <= it <= 1_000_000, "Give a whole number of gigabytes."
+
+pub table Method | title: Str {
+  changes        | "Only what changed"
+  full           | "A full copy"
+}
+
+pub data Schedule { nights: Nights = 30, method: Method = :changes, capacity: Gigabytes? = none }
+
+pub Schedule is Json
+
+pub const recent_days = 30
+
+// A listing shows only each file's last change, so a database that's rewritten daily would pass for
+// one change a month. Whatever changed in the last two days is taken to change every night.
+pub type Pace = nightly | monthly | still
+
+pub fn pace_of(modified: Date, as_of: Date) -> Pace {
+  age = time.days_between(modified, as_of)
+  if 0 <= age < 2 { :nightly } else if 2 <= age < recent_days { :monthly } else { :still }
+}
+
+// The bytes that are ticked, and how many of them change at each pace.
+pub data Load { bytes: Int = 0, nightly: Int = 0, monthly: Int = 0 }
+  where nightly >= 0 and monthly >= 0 and monthly <= bytes - nightly
+
+pub fn load_of(verdicts: [Verdict], as_of: Date) -> Load {
+  claim result.bytes == verdicts.sum(it => if it.is_ticked() { it.entry.size } else { 0 })
+
+  var bytes = 0, nightly = 0, monthly = 0
+  for verdict in verdicts {
+    if not verdict.is_ticked() { continue }
+    bytes += verdict.entry.size
+    match pace_of(verdict.entry.modified, as_of) {
+      :nightly => nightly += verdict.entry.size
+      :monthly => monthly += verdict.entry.size
+      :still => {}
+    }
+  }
+
+  Load { bytes, nightly, monthly }
+}
+
+// What each night after the first adds.
+pub fn Load.per_night(self, method: Method) -> Int {
+  match method {
+    :full => @bytes
+    :changes => @nightly + @monthly.ceil_div(recent_days)
+  }
+}
+
+pub fn Load.after(self, nights: Int, method: Method) -> Int {
+  require nights >= 1
+
+  // It's never less than one copy of what's ticked, nor more than a full copy each night.
+  claim @bytes <= result <= @bytes * nights
+  claim if method == :full { result == @bytes * nights }
+
+  @bytes + (nights - 1) * @per_night(method)
+}
+
+// Returns the first night whose copy doesn't fit, if there's one in the run.
+pub fn Load.runs_out_on(self, schedule: Schedule) -> Int? {
+  claim if schedule.capacity is some(capacity) {
+    every night in 1..=schedule.nights {
+      (@bytes + (night - 1) * @per_night(schedule.method) > capacity * sizes.gigabyte)
+        == (result is some(first) and first <= night)
+    }
+  }
+
+  room = try schedule.capacity * sizes.gigabyte
+  for night in 1..schedule.nights + 1 {
+    if @after(night, schedule.method) > room { return night }
+  }
+
+  none
+}
