@@ -49,7 +49,7 @@ view Workbench(listing: Listing) {
     <Summary/>
     <div class="halves">
       <section class="sheet files" aria-label="Files"><FolderTree/><Inspector/></section>
-      <section class="sheet"><Side/></section>
+      <section class="sheet"><Side listing={listing}/></section>
     </div>
   </main>
 }

@@ -2,6 +2,7 @@
 import widgets/dialog
 import widgets/toasts
 import ./core/example
+import ./core/gaps { find_gaps }
 import ./core/listing { Entry, Listing }
 import ./core/paths
 import ./core/plan { Plan }
@@ -25,6 +26,7 @@ pub live load = if saved.current is some(listing) {
   Load {}
 }
 
+pub live gaps = find_gaps(@plan, @found)
 pub live total = @found.tally(paths.top)
 
 // The path of the row that's picked in the tree.

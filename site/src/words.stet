@@ -13,6 +13,11 @@ pub fn name(path: Str) -> Text {
 
 pub fn files(count: Int) -> Text { count.with_noun("file", "files") }
 
+pub fn some_of(names: [Text]) -> Text {
+  shown = names.first_items(3).join(", ")
+  if names.size > 3 { "{shown} and {(names.size - 3).with_commas()} more" } else { shown }
+}
+
 // `part` as a percentage of `whole`, for the length of a bar.
 pub fn percent(part: Int, whole: Int) -> F64 {
   if whole == 0 { 0.0 } else { F64(part) * 100.0 / F64(whole) }

@@ -11,6 +11,11 @@ pub data Verdict { entry: Entry, rule: Rule, is_exposed: Bool }
 
 pub fn Verdict.is_ticked(self) -> Bool { @rule.includes() }
 
+// Whether it's left out now, and would be taken in by ticking a folder above it.
+pub fn Verdict.is_left_out_by_choice(self) -> Bool {
+  not @is_ticked() and @rule is not :excluded_type(_)
+}
+
 // The totals for a folder and all that's beneath it. `of_excluded_type` counts the files that
 // ticking the folder would still leave out.
 pub data Tally {

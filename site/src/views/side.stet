@@ -1,22 +1,25 @@
 // The tabs beside the tree.
 import widgets/tabs
+import ../core/listing { Listing }
+import ./future_panel { FuturePanel }
 import ./rules_panel { RulesPanel }
 import ./space_panel { SpacePanel }
 import ./types_panel { TypesPanel }
 import ./vital_panel { VitalPanel }
 
 pub table Panel | title: Str {
+  future        | "Next month"
   vital         | "Vital folders"
   types         | "File types"
   space         | "Space"
   rules         | "Rules"
 }
 
-var shown = Panel.rules
+var shown = Panel.future
 
 pub fn show(panel: Panel) { @shown = panel }
 
-pub view Side() {
+pub view Side(listing: Listing) {
   <tabs.Tabs
     id="side"
     class="tabs"
@@ -29,6 +32,7 @@ pub view Side() {
   </tabs.Tabs>
   <tabs.Panel id="side" class="panel" key={@shown.name}>
     match @shown {
+      :future => <FuturePanel as_of={listing.as_of}/>
       :vital => <VitalPanel/>
       :types => <TypesPanel/>
       :space => <SpacePanel/>

@@ -13,6 +13,8 @@
 small { overflow: hidden; text-overflow: ellipsis; white-space: nowrap }
 strong { display: flex; align-items: center; gap: 8px; font-family: var(--font-heading); font-size: 1.55rem; line-height: 1.3 }
 strong :global(svg) { flex: none; width: 0.8em; height: 0.8em }
+.caution { border-color: color-mix(in srgb, var(--for-now) 40%, transparent); background: var(--for-now-wash) }
+.caution strong { color: var(--for-now) }
 .alarm { border-color: color-mix(in srgb, var(--risk) 40%, transparent); background: var(--risk-wash) }
 .alarm strong { color: var(--risk) }
 

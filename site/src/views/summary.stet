@@ -10,6 +10,7 @@ pub view Summary() {
     <Selection/>
     <Space/>
     <Vital/>
+    <Future/>
   </div>
 }
 
@@ -30,7 +31,7 @@ view Space() {
     panel={:space}
     label="Space for {schedule.nights.with_noun("night", "nights")}"
     value={sizes.show(needed)}
-    is_alarm={full_on is not none}
+    tone={if full_on is none { :calm } else { :alarm }}
   >
     if schedule.capacity is some(gigabytes) {
       room = gigabytes * sizes.gigabyte
@@ -55,13 +56,13 @@ view Vital() {
       panel={:vital}
       label="Vital folders"
       value="{words.files(desk.total.exposed)} left out"
-      is_alarm
+      tone={:alarm}
     >
-      "In {@exposed.map(words.name).join(", ")}"
+      "In {words.some_of(@exposed.map(words.name))}"
     </Figure>
   } else if not @lost.is_empty() {
-    <Figure panel={:vital} label="Vital folders" value="{@lost.size} not found" is_alarm>
-      "{@lost.map(words.name).join(", ")} may have moved"
+    <Figure panel={:vital} label="Vital folders" value="{@lost.size} not found" tone={:alarm}>
+      "{words.some_of(@lost.map(words.name))} may have moved"
     </Figure>
   } else if @vital.is_empty() {
     <Figure panel={:vital} label="Vital folders" value="None marked">
@@ -69,21 +70,45 @@ view Vital() {
     </Figure>
   } else {
     <Figure panel={:vital} label="Vital folders" value="Nothing left out">
-      "In {@vital.map(words.name).join(", ")}"
+      "In {words.some_of(@vital.map(words.name))}"
     </Figure>
   }
 }
 
-view Figure(panel: Panel, label: Str, value: Str, is_alarm: Bool = false, children: view()) {
+view Future() {
+  live blind_spots = desk.gaps.filter(gap => gap.is_blind_spot()).map(gap => words.name(gap.folder))
+
+  if @blind_spots.is_empty() and desk.total.ticked_files == 0 {
+    <Figure panel={:future} label="Next month" value="Nothing ticked">
+      "Tick a folder to begin"
+    </Figure>
+  } else if @blind_spots.is_empty() {
+    <Figure panel={:future} label="Next month" value="No blind spots">
+      "No folder looks safer than it is"
+    </Figure>
+  } else {
+    <Figure
+      panel={:future}
+      label="Next month"
+      value={@blind_spots.size.with_noun("blind spot", "blind spots")}
+      tone={:caution}
+    >
+      "New files in {words.some_of(@blind_spots)}"
+    </Figure>
+  }
+}
+
+type Tone = calm | caution | alarm
+
+view Figure(panel: Panel, label: Str, value: Str, tone: Tone = :calm, children: view()) {
   <button
-    class="plain sheet figure of-{panel.name}"
-    class.alarm={is_alarm}
+    class="plain sheet figure of-{panel.name} {tone.name}"
     aria-live="polite"
     on.click={side.show(panel)}
   >
     <span class="label">{label}</span>
     <strong>
-      if is_alarm { <Icon name={icons.triangle_alert}/> }{value}
+      if tone == :alarm { <Icon name={icons.triangle_alert}/> }{value}
     </strong>
     <small>children()</small>
   </button>

@@ -1,0 +1,113 @@
+// What next month's backup would miss, as far as today's ticks can tell.
+import time { Date }
+import ../core/gaps { Gap }
+import ../core/paths
+import ../core/sizes
+import ../core/space
+import ../desk
+import ../words
+import ./rules_panel { RuleLink }
+import ./tick { Tick }
+
+const most_shown = 12
+
+pub view FuturePanel(as_of: Date) {
+  live blind_spots = desk.gaps.filter(gap => gap.is_blind_spot())
+  live others = desk.gaps.filter(gap => not gap.is_blind_spot())
+  live types = desk.plan.excluded_types.keys().sorted()
+
+  <h2>"What next month's backup would miss"</h2>
+  if desk.total.ticked_files == 0 {
+    <p class="muted">"Everything, so far. Tick a folder in the tree to begin."</p>
+  } else if desk.gaps.is_empty() and @types.is_empty() {
+    <p class="muted">"No new file would be missed, wherever it's put."</p>
+  }
+  for gap in @blind_spots.first_items(most_shown) { <BlindSpot gap={gap} as_of={as_of}/> }
+  if @blind_spots.size > most_shown {
+    <p class="muted">
+      "There are {(@blind_spots.size - most_shown).with_commas()} more, which will show as you deal with these."
+    </p>
+  }
+  <dl>
+    <Places
+      title="Anything new, or any new folder, directly in"
+      gaps={@others.filter(gap => gap.kind == :partly_ticked)}
+    />
+    <Places title="Anything at all in" gaps={@others.filter(gap => gap.kind == :left_out)}/>
+    if not @types.is_empty() {
+      <div>
+        <dt>"New files of these types, even in vital folders"</dt>
+        <dd class="types">
+          for name in @types { <span class="badge">".{name}"</span> }
+        </dd>
+      </div>
+    }
+  </dl>
+}
+
+view BlindSpot(gap: Gap, as_of: Date) {
+  live tally = desk.found.tally(gap.folder)
+  live inside = desk.found.verdicts.filter(it => paths.is_inside(it.entry.path, gap.folder))
+  live recent = @inside.count(it => space.pace_of(it.entry.modified, as_of) != :still)
+  live more_bytes =
+    @inside.sum(it => if it.is_left_out_by_choice() { Int(it.entry.size) } else { 0 })
+
+  <article class="blind-spot">
+    <h3>
+      <Tick box={:unticked_folder} fullness={@tally.fullness()}/>
+      <button
+        class="plain"
+        aria-label="Show {words.place(gap.folder)}"
+        on.click={desk.pick(gap.folder)}
+      >
+        {words.place(gap.folder)}
+      </button>
+      if gap.kind == :vital { <span class="badge danger">"vital"</span> }
+    </h3>
+    <p>
+      if @tally.is_complete() and @tally.ticked_files > 0 {
+        "What's in it is ticked, but the folder isn't, so a file or folder put straight into it will be missed. "
+      } else {
+        "The folder isn't ticked, so a file or folder put straight into it will be missed. "
+      }
+      if @recent > 0 {
+        "{words.files(@recent)} changed here in the last {space.recent_days} days. "
+      }
+      <RuleLink rule={desk.plan.folder_rule(gap.folder)} path={gap.folder}/>
+    </p>
+    <div class="row">
+      <button
+        class="small"
+        aria-label="Tick the folder {words.place(gap.folder)}"
+        on.click={desk.tick_folder(gap.folder)}
+      >
+        "Tick the folder"
+      </button>
+      <small class="cost">
+        if @more_bytes == 0 { "Takes no more room today" } else { "Adds {sizes.show(@more_bytes)}" }
+      </small>
+    </div>
+  </article>
+}
+
+view Places(title: Str, gaps: [Gap]) {
+  if not gaps.is_empty() {
+    <div>
+      <dt>{title}</dt>
+      <dd class="places">
+        for gap in gaps.first_items(most_shown) {
+          <button
+            class="small"
+            aria-label="Show {words.place(gap.folder)}"
+            on.click={desk.pick(gap.folder)}
+          >
+            {words.place(gap.folder)}
+          </button>
+        }
+        if gaps.size > most_shown {
+          <span>"and {(gaps.size - most_shown).with_commas()} more"</span>
+        }
+      </dd>
+    </div>
+  }
+}
