@@ -109,3 +109,12 @@ pub fn Plan.set_type_excluded(edit self, file_type: Str, is_excluded: Bool) {
 pub fn Plan.set_vital(edit self, folder: Str, is_vital: Bool) {
   if is_vital { @vital.add(folder) } else { _ = @vital.swap_remove(folder) }
 }
+
+pub fn Plan.forget_files_except(edit self, kept: Set<Text>) {
+  claim every path: Text {
+    if kept.has(path) { @rule_for(path) == (old self).rule_for(path) } else { not @names(path) }
+  }
+
+  @files.retain((path, _) => kept.has(path))
+  @exceptions.retain(path => kept.has(path))
+}

@@ -1,0 +1,73 @@
+// What a later listing has that an earlier one didn't.
+import time { Date }
+import ./listing { Entry, Listing }
+import ./paths { name_of }
+import ./plan { Plan }
+import ./survey { Verdict }
+
+// Returns the files that are at a new path and outside the selection. That doesn't depend on
+// telling a move from a new file, which is only a guess.
+pub fn slipped(earlier_paths: Set<Text>, verdicts: [Verdict]) -> List<Verdict> {
+  claim every it in verdicts {
+    if not earlier_paths.has(it.entry.path) and not it.is_ticked() { result.has(it) }
+  }
+
+  claim every it in result {
+    verdicts.has(it) and not earlier_paths.has(it.entry.path) and not it.is_ticked()
+  }
+
+  verdicts.filter(it => not it.is_ticked() and not earlier_paths.has(it.entry.path))
+}
+
+// `moves` gives the old path of each file that seems to have moved, by its new one.
+pub data Comparison {
+  since: Date,
+  earlier_paths: Set<Text>,
+  moves: Map<Text, Text>,
+  arrived: Int,
+  deleted: Int,
+}
+
+pub fn compare(earlier: Listing, later: Listing) -> Comparison {
+  (earlier_paths, later_paths) = (Set.of(earlier.paths()), Set.of(later.paths()))
+  gone = earlier.entries.filter(entry => not later_paths.has(entry.path))
+  arrived = later.entries.filter(entry => not earlier_paths.has(entry.path))
+  moves = find_moves(gone, arrived)
+  Comparison {
+    since: earlier.as_of,
+    earlier_paths,
+    moves,
+    arrived: arrived.size,
+    deleted: gone.size - moves.size,
+  }
+}
+
+// Moving a file keeps its size and its date, and usually its name.
+fn find_moves(gone: [Entry], arrived: [Entry]) -> Map<Text, Text> {
+  var moves = Map<Text, Text>()
+  var namesakes = gone.reversed().group_by(entry => (signature(entry), "{name_of(entry.path)}"))
+  for entry in arrived {
+    if edit namesakes.get((signature(entry), "{name_of(entry.path)}")) is some(group) {
+      if group.pop() is some(origin) { moves[entry.path] = origin.path }
+    }
+  }
+
+  add_renames(
+    edit moves,
+    namesakes.values().flatten(),
+    arrived.filter(it => not moves.has(it.path)),
+  )
+  moves
+}
+
+// Without a name to go by, a pair has to be the only one of its size and date, and not empty.
+fn add_renames(edit moves: Map<Text, Text>, gone: [Entry], arrived: [Entry]) {
+  origins = gone.group_by(signature)
+  for shared, group in arrived.group_by(signature) {
+    if group is [entry] and entry.size > 0 and origins.get(shared) is some([origin]) {
+      moves[entry.path] = origin.path
+    }
+  }
+}
+
+fn signature(entry: Entry) -> (Int, Int) { (entry.size, entry.modified.day_number()) }
