@@ -1,6 +1,7 @@
 // What follows from the saved workspace, and the things that a person can do to it.
 import widgets/dialog
 import widgets/toasts
+import ./core/arrivals { Comparison }
 import ./core/example
 import ./core/gaps { find_gaps }
 import ./core/listing { Entry, Listing }
@@ -8,7 +9,7 @@ import ./core/paths
 import ./core/plan { Plan }
 import ./core/script { Script }
 import ./core/space { Load, Schedule }
-import ./core/survey { survey }
+import ./core/survey { Verdict, survey }
 import ./core/workspace { Workspace }
 import ./saved
 import ./words
@@ -28,6 +29,21 @@ pub live load = if saved.current is some(listing) {
 
 pub live gaps = find_gaps(@plan, @found)
 pub live total = @found.tally(paths.top)
+
+pub live comparison: Comparison? = if saved.earlier is some(earlier)
+    and saved.current is some(current) {
+  arrivals.compare(earlier, current)
+} else {
+  none
+}
+
+pub live slipped: List<Verdict> = if @comparison is some(it) {
+  arrivals.slipped(it.earlier_paths, @found.verdicts)
+} else {
+  []
+}
+
+pub live can_skip_ahead = @entries == example.first_listing().entries
 
 // The path of the row that's picked in the tree.
 pub var picked: Text = paths.top
@@ -52,6 +68,10 @@ pub fn undo() {
 }
 
 pub fn start(first: Listing) { change(it => it = Workspace.starting(first)) }
+
+pub fn move_on(later: Listing) { change(it => it.move_on(later)) }
+pub fn correct(corrected: Listing) { change(it => it.correct(corrected)) }
+pub fn skip_ahead() { move_on(example.later_listing()) }
 
 pub fn open_example() { change(it => it = example.workspace()) }
 

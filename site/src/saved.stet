@@ -20,11 +20,12 @@ pub live is_loading = @plans.is_loading or @schedules.is_loading or @listings.is
 pub live plan: Plan = @plans.all.get("current") else Plan()
 pub live schedule: Schedule = @schedules.all.get("current") else Schedule {}
 pub live current: Frozen<Listing>? = @listings.all.get("current")
+pub live earlier: Frozen<Listing>? = @listings.all.get("earlier")
 pub live can_undo = @history.can_undo()
 pub live can_redo = @history.can_redo()
 
 fn workspace() -> Workspace {
-  Workspace { plan: @plan, schedule: @schedule, current: @current }
+  Workspace { plan: @plan, schedule: @schedule, current: @current, earlier: @earlier }
 }
 
 pub fn change(make_change: fn(edit Workspace)) {
@@ -47,6 +48,7 @@ fn store(changed: Workspace) {
   if changed.plan != @plan { @plans.set("current", changed.plan) }
   if changed.schedule != @schedule { @schedules.set("current", changed.schedule) }
   store_listing("current", changed.current)
+  store_listing("earlier", changed.earlier)
 }
 
 fn store_listing(key: Str, listing: Frozen<Listing>?) {

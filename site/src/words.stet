@@ -11,6 +11,14 @@ pub fn name(path: Str) -> Text {
   if path == paths.top { "All files" } else { paths.name_of(path) }
 }
 
+pub fn move(from: Str, to: Str) -> Text {
+  if paths.name_of(from) == paths.name_of(to) {
+    "moved from {place(paths.parent_of(from) else paths.top)}"
+  } else {
+    "renamed from {place(from)}"
+  }
+}
+
 pub fn files(count: Int) -> Text { count.with_noun("file", "files") }
 
 pub fn some_of(names: [Text]) -> Text {

@@ -7,6 +7,7 @@ import ../core/space
 import ../desk
 import ../words
 import ./rules_panel { RuleLink }
+import ./slipped_panel { SkipAhead }
 import ./tick { Tick }
 
 const most_shown = 12
@@ -43,6 +44,7 @@ pub view FuturePanel(as_of: Date) {
       </div>
     }
   </dl>
+  <SkipAhead/>
 }
 
 view BlindSpot(gap: Gap, as_of: Date) {

@@ -20,6 +20,7 @@
 }
 
 .exposed :global(svg) { display: inline; width: 12px; height: 12px; margin-right: 4px; vertical-align: -2px }
+.arrival { flex: none; margin-left: 4px; padding: 1px 8px; border-radius: 99px; background: var(--muted); font-size: 0.75rem; line-height: 1.5 }
 .notes { flex: none; margin-left: auto; padding-left: 8px }
 .future { color: var(--muted-foreground); font-size: 0.75rem }
 .joins { color: var(--kept) }

@@ -3,12 +3,14 @@ import widgets/tabs
 import ../core/listing { Listing }
 import ./future_panel { FuturePanel }
 import ./rules_panel { RulesPanel }
+import ./slipped_panel { SlippedPanel }
 import ./space_panel { SpacePanel }
 import ./types_panel { TypesPanel }
 import ./vital_panel { VitalPanel }
 
 pub table Panel | title: Str {
   future        | "Next month"
+  slipped       | "Slipped"
   vital         | "Vital folders"
   types         | "File types"
   space         | "Space"
@@ -33,6 +35,7 @@ pub view Side(listing: Listing) {
   <tabs.Panel id="side" class="panel" key={@shown.name}>
     match @shown {
       :future => <FuturePanel as_of={listing.as_of}/>
+      :slipped => <SlippedPanel/>
       :vital => <VitalPanel/>
       :types => <TypesPanel/>
       :space => <SpacePanel/>

@@ -1,5 +1,7 @@
 // The figures that stay in sight, whatever is open below them.
 import icons { Icon }
+import locale
+import time { Date }
 import ../core/sizes
 import ../desk
 import ../words
@@ -10,7 +12,11 @@ pub view Summary() {
     <Selection/>
     <Space/>
     <Vital/>
-    <Future/>
+    if not desk.slipped.is_empty() and desk.comparison is some(comparison) {
+      <Slipped since={comparison.since}/>
+    } else {
+      <Future/>
+    }
   </div>
 }
 
@@ -96,6 +102,17 @@ view Future() {
       "New files in {words.some_of(@blind_spots)}"
     </Figure>
   }
+}
+
+view Slipped(since: Date) {
+  <Figure
+    panel={:slipped}
+    label="Since {locale.date(since)}"
+    value="{words.files(desk.slipped.size)} slipped"
+    tone={:caution}
+  >
+    "{sizes.show(desk.slipped.sum(it => it.entry.size))} that's new or moved isn't backed up"
+  </Figure>
 }
 
 type Tone = calm | caution | alarm

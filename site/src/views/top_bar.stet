@@ -4,6 +4,7 @@ import ../core/listing { Listing }
 import ../desk
 import ../saved
 import ../words
+import ./later { LaterButton }
 
 pub view TopBar(listing: Listing) {
   <header>
@@ -36,6 +37,7 @@ pub view TopBar(listing: Listing) {
         <Icon name={icons.redo_2}/>
       </button>
       <button class="ghost" on.click={desk.start_over()}>"Start over"</button>
+      <LaterButton current={listing}/>
     </div>
   </header>
 }

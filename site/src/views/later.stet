@@ -1,0 +1,76 @@
+// Asks for a later listing.
+import icons { Icon }
+import locale
+import widgets/dialog
+import ../core/listing { Listing }
+import ../desk
+import ../saved
+import ./paste { PasteForm }
+import ./side
+
+pub view LaterButton(current: Listing) {
+  var is_open = false
+
+  <button class="primary" on.click={@is_open = true}>
+    <Icon name={icons.clipboard_paste}/>"Paste a later listing"
+  </button>
+  if @is_open {
+    <LaterDialog current={current} on.close={@is_open = false}/>
+  }
+}
+
+// A stray click outside mustn't throw a pasted listing away, so this is an AlertDialog.
+view LaterDialog(current: Listing, on.close) {
+  var is_correction = false
+  live base: Listing = if @is_correction and saved.earlier is some(earlier) {
+    earlier
+  } else {
+    current
+  }
+
+  fn use(later: Listing) {
+    if later.entries == current.entries { return }
+    if @is_correction { desk.correct(later) } else { desk.move_on(later) }
+    if saved.earlier is not none { side.show(:slipped) }
+    on.close()
+  }
+
+  <dialog.AlertDialog class="later" aria-labelledby="later-title" on.close={on.close()}>
+    <h2 id="later-title">"Paste a later listing"</h2>
+    <p class="muted">"Make it in the same folder as before. Your ticks stay as they are."</p>
+    <PasteForm known_root={@base.root} on.use={use(value)}>
+      view finish(found) {
+        is_same = found?.entries == current.entries
+        if is_same {
+          <p class="doubt" role="alert">"This is the listing that you already have."</p>
+        } else if found is some(later) {
+          <Doubts base={@base} later={later}/>
+        }
+        <label>
+          <input type="checkbox" checked={edit @is_correction}/>
+          "It replaces the listing of {locale.date(current.as_of)}, which was wrong"
+        </label>
+        <footer>
+          <button type="button" on.click={on.close()}>"Cancel"</button>
+          <button class="primary" disabled={found is none or is_same}>
+            if @is_correction { "Replace it" } else { "See what slipped" }
+          </button>
+        </footer>
+      }
+    </PasteForm>
+  </dialog.AlertDialog>
+}
+
+view Doubts(base: Listing, later: Listing) {
+  live known = Set.of(base.paths())
+
+  if not later.entries.any(entry => @known.has(entry.path)) {
+    <p class="doubt" role="alert">
+      "None of these files was listed before. Was this made in a different folder?"
+    </p>
+  } else if later.as_of < base.as_of {
+    <p class="doubt" role="alert">
+      "Its newest file is from {locale.date(later.as_of)}, so it may be an older listing."
+    </p>
+  }
+}

@@ -1,0 +1,125 @@
+import test_tabs { BrowserTab, css, role }
+import ../page_helpers {
+  click_row, figure, office, open_example, open_with, tick, tick_state, written_rules,
+}
+
+with test_tabs
+
+// The notes have moved, the fair's photo is deleted, and four files are new.
+const a_month_on = """
+  1000000000 2027-02-28 Cases/clients.db
+  200000000 2026-06-01 Cases/2026/Deep/interview.mp4
+  1000 2027-02-27 Cases/2027/letter.docx
+  2000 2027-02-27 Cases/2027/call.MP4
+  600000000 2027-01-25 Money/ledger.xlsx
+  3000 2027-02-27 Money/budget.xlsx
+  4000000000 2025-01-01 Photos/fair.MP4
+  30000000 2027-02-10 Photos/notes.docx
+  4000 2027-02-27 Volunteers/rota.xlsx
+  """
+
+fn planned() -> BrowserTab {
+  tab = open_with(office)
+  tick(tab, "All files")
+  tick(tab, "Photos")
+  click_row(tab, "Money")
+  tab.click("Tick only today's files")
+  click_row(tab, "Cases")
+  tab.click("Vital")
+  tab.click(role(:tab, "File types"))
+  tab.click("Exclude .mp4")
+  tab
+}
+
+fn paste_later(tab: BrowserTab, listing: Str) {
+  tab.click(role(:button, "Paste a later listing"))
+  tab.paste("Listing", listing)
+}
+
+fn slipped_names(tab: BrowserTab) -> List<Text> { tab.texts(css(".omitted-files .file")) }
+
+test "a later listing reveals each new or moved file that slipped, with its rule" {
+  tab = planned()
+  paste_later(tab, a_month_on)
+  tab.click("See what slipped")
+  expect tab.is_visible("3 files slipped since Feb 20, 2027")
+  expect tab.texts(css(".changes"))
+    == ["4 new, 1 moved and 1 deleted. Your ticks cover 2 of the 5 new or moved."]
+  expect figure(tab, "slipped") == ["3 files slipped", "30 MB that's new or moved isn't backed up"]
+  expect slipped_names(tab) == ["notes.docx", "call.MP4", "budget.xlsx"]
+  expect tab.texts(css(".history > *"))
+    == ["was vital", "moved from Cases/2026, and out of the backup", "vital", "new", "new"]
+  expect tab.texts(css(".why-out > *")) == [
+    "Rule 5",
+    "Photos is unticked",
+    "Rule 2",
+    ".mp4 files are excluded",
+    "Rule 4",
+    "Money is unticked",
+  ]
+  expect written_rules(tab) == [
+    "+ */",
+    "- *.[mM][pP]4",
+    "+ /Money/ledger.xlsx",
+    "- /Money/**",
+    "- /Photos/**",
+    "+ /**",
+    "- *",
+  ]
+  expect tick_state(tab, "Volunteers") == "true" and figure(tab, "vital")[0] == "2 files left out"
+}
+
+test "a slip goes once it's covered, and the comparison outlasts a reload" {
+  tab = planned()
+  paste_later(tab, a_month_on)
+  tab.click("See what slipped")
+  expect tab.texts(css(".tree .arrival")) == ["new"]
+  tick(tab, "Money")
+  tab.click("Tick Cases/2027/call.MP4")
+  tab.reload()
+  tab.click(role(:tab, "Slipped"))
+  expect slipped_names(tab) == ["notes.docx"]
+}
+
+test "pasting the same listing twice doesn't wipe out the comparison" {
+  tab = planned()
+  paste_later(tab, a_month_on)
+  tab.click("See what slipped")
+  paste_later(tab, a_month_on)
+  expect tab.is_visible("This is the listing that you already have.")
+    and tab.is_disabled("See what slipped")
+  tab.press("escape")
+  expect slipped_names(tab).size == 3
+}
+
+test "a listing from the wrong folder is doubted, and can be undone or replaced" {
+  tab = planned()
+  paste_later(tab, "5 2027-02-28 Elsewhere/a.txt")
+  expect tab.has_text(css(".doubt"), "None of these files was listed before.")
+  tab.click("See what slipped")
+  expect figure(tab, "vital") == ["1 not found", "Cases may have moved"]
+  tab.click("Undo")
+  expect tab.is_visible("6 files as of Feb 20, 2027")
+    and tab.is_visible("What slipped past the rules")
+  tab.click("Redo")
+
+  paste_later(tab, a_month_on)
+  tab.click("It replaces the listing of Feb 28, 2027, which was wrong")
+  expect tab.count(css(".doubt")) == 0
+  tab.click("Replace it")
+  expect slipped_names(tab) == ["notes.docx", "call.MP4", "budget.xlsx"]
+}
+
+test "an older listing is doubted" {
+  tab = planned()
+  paste_later(tab, "5 2026-01-01 Cases/clients.db")
+  expect tab.has_text(css(".doubt"), "from Jan 1, 2026, so it may be an older listing")
+}
+
+test "the example skips ahead once" {
+  tab = open_example()
+  tab.click("Skip ahead to January")
+  expect figure(tab, "slipped")[0] == "8 files slipped"
+  tab.click(role(:tab, "Next month"))
+  expect not tab.is_visible("Skip ahead to January")
+}
