@@ -4,6 +4,7 @@
 
 :root {
   --radius: 10px;
+  --background: var(--card);
   --font-heading: Charter, "Bitstream Charter", "Iowan Old Style", Georgia, serif;
 
   /* Each color has one meaning: kept, kept for today only, and at risk. */
@@ -21,8 +22,6 @@ html, body { background: var(--desk) }
 h1, h2, h3 { font-family: var(--font-heading) }
 
 .sheet {
-  --background: var(--card);
-
   min-width: 0;
   background: var(--card);
   border: 1px solid var(--border);

@@ -48,8 +48,8 @@ view Workbench(listing: Listing) {
     <TopBar listing={listing}/>
     <Summary/>
     <div class="halves">
-      <section class="sheet files" aria-label="Files"><FolderTree/><Inspector/></section>
-      <section class="sheet"><Side listing={listing}/></section>
+      <section id="files" class="sheet files" aria-label="Files"><FolderTree/><Inspector/></section>
+      <section id="panels" class="sheet"><Side listing={listing}/></section>
     </div>
   </main>
 }

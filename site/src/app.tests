@@ -1,4 +1,4 @@
-import test_tabs { css, open_tab }
+import test_tabs { BrowserTab, css, open_tab, role }
 import ./page_helpers { click_row, office, open_example, open_with, row_names, tick, tick_state }
 
 with test_tabs
@@ -57,4 +57,39 @@ test "ticks are still there after a reload" {
   tick(tab, "IT")
   tab.reload()
   expect tick_state(tab, "IT") == "true"
+}
+
+fn is_on_screen(tab: BrowserTab, selector: Str) -> Bool {
+  -1.0 <= tab.bounding_box(css(selector)).y < 760.0
+}
+
+test "every panel fits a phone" {
+  tab = open_example()
+  tab.resize(360, 800)
+  tab.click("Skip ahead to January")
+  for panel in ["Next month", "Slipped", "Vital", "Types", "Space", "Rules"] {
+    tab.click(role(:tab, panel))
+    expect not tab.overflows_horizontally(css("html"))
+    expect not tab.overflows_horizontally(css("[role=tabpanel]"))
+  }
+}
+
+test "on a phone, a link brings the other half into sight, and a tick doesn't" {
+  tab = open_example()
+  tab.resize(390, 800)
+  tab.click(css(".of-vital"))
+  expect is_on_screen(tab, "[role=tabpanel] > h2")
+  tab.click("Show Casework/Safeguarding/Interviews/Interview 02.mp4")
+  expect is_on_screen(tab, ".picked")
+  tab.click(css(".why .rule-link"))
+  expect is_on_screen(tab, "#panels h2")
+  tick(tab, "Casework/Safeguarding/Interviews/Notes.docx")
+  expect is_on_screen(tab, ".picked")
+}
+
+test "a session of random steps doesn't break the page" {
+  set_time_limit(120s)
+  tab = open_example()
+  tab.click("Skip ahead to January")
+  tab.run_random_steps(80)
 }

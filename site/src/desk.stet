@@ -50,6 +50,12 @@ pub var picked: Text = paths.top
 
 pub fn pick(path: Str) { @picked = path }
 
+// On a narrow screen, the tree may be well above whatever names the path.
+pub fn show_in_tree(path: Str) {
+  @picked = path
+  Window.scroll_into_view("files")
+}
+
 // An offer to undo is withdrawn at the next change, or it would undo that one instead.
 action offer_undo(news: Text) {
   restart if running

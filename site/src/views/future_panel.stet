@@ -60,7 +60,7 @@ view BlindSpot(gap: Gap, as_of: Date) {
       <button
         class="plain"
         aria-label="Show {words.place(gap.folder)}"
-        on.click={desk.pick(gap.folder)}
+        on.click={desk.show_in_tree(gap.folder)}
       >
         {words.place(gap.folder)}
       </button>
@@ -101,7 +101,7 @@ view Places(title: Str, gaps: [Gap]) {
           <button
             class="small"
             aria-label="Show {words.place(gap.folder)}"
-            on.click={desk.pick(gap.folder)}
+            on.click={desk.show_in_tree(gap.folder)}
           >
             {words.place(gap.folder)}
           </button>

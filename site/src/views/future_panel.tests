@@ -28,7 +28,7 @@ test "ticking the folder closes a blind spot" {
 test "a vital folder that isn't ticked says what ticking it would add" {
   tab = open_with(office)
   click_row(tab, "Photos")
-  tab.click("Vital")
+  tab.click("Vital folder")
   tick(tab, "Photos/fair.jpg")
   expect tab.texts(css(".cost")) == ["Adds 4 GB"]
 }

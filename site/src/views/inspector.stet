@@ -64,7 +64,7 @@ view AboutFolder(folder: Str) {
         checked={desk.plan.vital.has(folder)}
         on.change={desk.set_vital(folder, checked)}
       />
-      "Vital"
+      "Vital folder"
     </label>
   </div>
 }

@@ -51,7 +51,11 @@ pub view OmittedTable(verdicts: List<Verdict>, label: Str, note: view(Text)) {
 
 view FileCell(path: Str, children: view()) {
   <div class="lines">
-    <button class="plain file" aria-label="Show {words.place(path)}" on.click={desk.pick(path)}>
+    <button
+      class="plain file"
+      aria-label="Show {words.place(path)}"
+      on.click={desk.show_in_tree(path)}
+    >
       {words.name(path)}
     </button>
     <small>"in {words.place(paths.parent_of(path) else paths.top)}"</small>

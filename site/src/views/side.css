@@ -1,5 +1,9 @@
 .tabs { flex: none; margin: 0; padding: 2px 16px 0 }
 
+@media (max-width: 420px) {
+  .tabs { gap: 0; justify-content: space-between; padding-inline: 10px; font-size: 0.8125rem }
+}
+
 .panel {
   display: grid;
   flex: 1;

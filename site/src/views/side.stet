@@ -11,15 +11,18 @@ import ./vital_panel { VitalPanel }
 pub table Panel | title: Str {
   future        | "Next month"
   slipped       | "Slipped"
-  vital         | "Vital folders"
-  types         | "File types"
+  vital         | "Vital"
+  types         | "Types"
   space         | "Space"
   rules         | "Rules"
 }
 
 var shown = Panel.future
 
-pub fn show(panel: Panel) { @shown = panel }
+pub fn show(panel: Panel) {
+  @shown = panel
+  Window.scroll_into_view("panels")
+}
 
 pub view Side(listing: Listing) {
   <tabs.Tabs

@@ -25,8 +25,8 @@ fn planned() -> BrowserTab {
   click_row(tab, "Money")
   tab.click("Tick only today's files")
   click_row(tab, "Cases")
-  tab.click("Vital")
-  tab.click(role(:tab, "File types"))
+  tab.click("Vital folder")
+  tab.click(role(:tab, "Types"))
   tab.click("Exclude .mp4")
   tab
 }

@@ -11,7 +11,7 @@ pub view TypesPanel() {
     data_table.column("files", "Files"),
     data_table.column("bytes", "Size"),
     data_table.column("ticked_bytes", "Ticked"),
-    data_table.column("exclude", "Exclude", has_data: false),
+    data_table.column("exclude", "Exclude", width: 72, has_data: false),
   ]
   live table = data_table.table(@totals, total => total.name, @columns, default_sort: "-bytes")
 

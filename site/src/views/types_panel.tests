@@ -11,8 +11,8 @@ test "excluding a type unticks it in either case, and one file can be an excepti
   tab = open_with(office)
   tick(tab, "All files")
   click_row(tab, "Cases")
-  tab.click("Vital")
-  tab.click(role(:tab, "File types"))
+  tab.click("Vital folder")
+  tab.click(role(:tab, "Types"))
   expect row(tab, 1) == [".mp4", "2", "4.2 GB", "4.2 GB"]
   expect tab.texts(css(".type")) == [".mp4", ".db", ".xlsx", ".jpg", ".docx"]
 
@@ -29,7 +29,7 @@ test "excluding a type unticks it in either case, and one file can be an excepti
 
 test "a type that no file has yet can be excluded, and allowed again" {
   tab = open_with(office)
-  tab.click(role(:tab, "File types"))
+  tab.click(role(:tab, "Types"))
   tab.type("Another type", "tar.gz")
   tab.press("enter")
   expect tab.is_visible("Give one ending, from a name's last dot: .gz for site.tar.gz.")

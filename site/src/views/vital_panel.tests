@@ -6,7 +6,7 @@ with test_tabs
 fn with_a_deep_file_left_out() -> BrowserTab {
   tab = open_with(office)
   tick(tab, "Cases")
-  tab.click("Vital")
+  tab.click("Vital folder")
   for name in ["Cases", "2026", "Deep"] { click_row(tab, name) }
   expect figure(tab, "vital") == ["Nothing left out", "In Cases"]
   expect tab.count(css(".exposed")) == 0
@@ -43,11 +43,11 @@ test "ticking every vital file doesn't pass for ticking the folder" {
   tab = open_with(office)
   expect figure(tab, "vital")[0] == "None marked"
   click_row(tab, "Photos")
-  tab.click("Vital")
+  tab.click("Vital folder")
   tab.click(css(".of-vital"))
   tab.click("Tick them all")
   expect tick_state(tab, "Photos") == "true" and tick_state(tab, "Money") == "false"
   expect tab.texts(css(".status")) == ["Every file is ticked, but new ones would be missed"]
   tab.click("Unmark Photos")
-  expect figure(tab, "vital")[0] == "None marked" and not tab.is_checked("Vital")
+  expect figure(tab, "vital")[0] == "None marked" and not tab.is_checked("Vital folder")
 }
