@@ -28,6 +28,7 @@ pub live load = if saved.current is some(listing) {
 }
 
 pub live gaps = find_gaps(@plan, @found)
+pub live is_download_stale = saved.downloaded_rules is some(text) and text != @script.text
 pub live total = @found.tally(paths.top)
 
 pub live comparison: Comparison? = if saved.earlier is some(earlier)

@@ -16,11 +16,15 @@ live plans = storage.records<Plan>("plans", on.outside_change: @history.clear())
 live schedules = storage.records<Schedule>("schedules", on.outside_change: @history.clear())
 live listings = storage.records<Frozen<Listing>>("listings", on.outside_change: @history.clear())
 
+// Undo can't take back a download, so this isn't part of the workspace.
+live downloads = storage.records<Text>("downloads")
+
 pub live is_loading = @plans.is_loading or @schedules.is_loading or @listings.is_loading
 pub live plan: Plan = @plans.all.get("current") else Plan()
 pub live schedule: Schedule = @schedules.all.get("current") else Schedule {}
 pub live current: Frozen<Listing>? = @listings.all.get("current")
 pub live earlier: Frozen<Listing>? = @listings.all.get("earlier")
+pub live downloaded_rules: Text? = @downloads.all.get("rules")
 pub live can_undo = @history.can_undo()
 pub live can_redo = @history.can_redo()
 
@@ -43,6 +47,8 @@ pub fn redo() {
   var changed = workspace()
   if @history.redo(edit changed) { store(changed) }
 }
+
+pub fn note_download(rules: Text) { @downloads.set("rules", rules) }
 
 fn store(changed: Workspace) {
   if changed.plan != @plan { @plans.set("current", changed.plan) }

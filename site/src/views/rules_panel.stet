@@ -9,6 +9,11 @@ import ../saved
 import ../words
 import ./side
 
+fn download() {
+  Files.download(File([desk.script.text], script.file_name))
+  saved.note_download(desk.script.text)
+}
+
 pub view RulesPanel() {
   live deciding = desk.script.number_of(
     if paths.is_folder(desk.picked) {
@@ -26,10 +31,15 @@ pub view RulesPanel() {
 
   <div class="row">
     <h2>{desk.script.rule_count().with_noun("rule", "rules")}", in order"</h2>
-    <button class="end" on.click={Files.download(File([desk.script.text], script.file_name))}>
+    <button class="end" on.click={download()}>
       <Icon name={icons.download}/>"Download"
     </button>
   </div>
+  if desk.is_download_stale {
+    <p class="stale">
+      "These have changed since you downloaded them. Your backup won't know until you give it the new ones."
+    </p>
+  }
   <p class="muted">
     "The first rule that matches a file decides it: + copies it, and - leaves it out. "
     "Rule 1 only lets rsync look inside every folder. "
@@ -51,9 +61,7 @@ pub view RulesPanel() {
       wrap
     />
   </div>
-  <p class="muted">
-    "Download the rules again whenever you change a tick. Add --dry-run -v to try them first."
-  </p>
+  <p class="muted">"Add --dry-run -v to see what it would copy, without copying anything."</p>
 }
 
 // Names the rule that decides `path`, and shows it among the others when it's pressed.

@@ -28,3 +28,20 @@ test "a row names the line that decides it" {
   click_row(tab, "Cases")
   expect tab.texts(css(".why .rule-link")) == ["Rule 4"]
 }
+
+test "the page says when the downloaded rules are no longer those of the ticks" {
+  reminder = "The rules need downloading again"
+  tab = open_with(office)
+  tick(tab, "Cases")
+  expect not tab.is_visible(reminder)
+  _ = written_rules(tab)
+  tick(tab, "Money")
+  expect tab.is_visible(reminder) and tab.count(css(".stale")) == 1
+  tab.click("Undo")
+  expect not tab.is_visible(reminder)
+  tab.click("Redo")
+  tab.reload()
+  tab.click(reminder)
+  tab.click("Download")
+  expect not tab.is_visible(reminder)
+}

@@ -5,6 +5,7 @@ import ../desk
 import ../saved
 import ../words
 import ./later { LaterButton }
+import ./side
 
 pub view TopBar(listing: Listing) {
   <header>
@@ -16,6 +17,9 @@ pub view TopBar(listing: Listing) {
       <span class="badge warning">
         "{listing.skipped_lines.with_noun("line", "lines")} passed over"
       </span>
+    }
+    if desk.is_download_stale {
+      <button class="link" on.click={side.show(:rules)}>"The rules need downloading again"</button>
     }
     <div class="tools">
       <button
