@@ -30,6 +30,11 @@ view Page() {
   }
 
   <div on.keydown={press(event)}>
+    if saved.is_damaged {
+      <p class="alert danger" role="alert">
+        "Part of what this browser had saved can't be read. Check your ticks, or start over from a saved copy."
+      </p>
+    }
     if saved.is_loading {
       <p class="sr-only" role="status">"Opening your plan…"</p>
     } else if saved.current is some(listing) {

@@ -76,6 +76,7 @@ pub fn undo() {
 
 pub fn start(first: Listing) { change(it => it = Workspace.starting(first)) }
 
+pub fn restore(copied: Workspace) { change(it => it = copy copied) }
 pub fn move_on(later: Listing) { change(it => it.move_on(later)) }
 pub fn correct(corrected: Listing) { change(it => it.correct(corrected)) }
 pub fn skip_ahead() { move_on(example.later_listing()) }

@@ -20,6 +20,10 @@ live listings = storage.records<Frozen<Listing>>("listings", on.outside_change: 
 live downloads = storage.records<Text>("downloads")
 
 pub live is_loading = @plans.is_loading or @schedules.is_loading or @listings.is_loading
+
+pub live is_damaged =
+  not (@plans.unreadable + @schedules.unreadable + @listings.unreadable).is_empty()
+
 pub live plan: Plan = @plans.all.get("current") else Plan()
 pub live schedule: Schedule = @schedules.all.get("current") else Schedule {}
 pub live current: Frozen<Listing>? = @listings.all.get("current")
@@ -28,7 +32,7 @@ pub live downloaded_rules: Text? = @downloads.all.get("rules")
 pub live can_undo = @history.can_undo()
 pub live can_redo = @history.can_redo()
 
-fn workspace() -> Workspace {
+pub fn workspace() -> Workspace {
   Workspace { plan: @plan, schedule: @schedule, current: @current, earlier: @earlier }
 }
 

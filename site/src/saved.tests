@@ -49,3 +49,11 @@ test "two tabs share one plan, and neither can undo the other's work" {
   expect tick_state(first, "Money") == "true" and tick_state(second, "Cases") == "true"
   expect first.is_disabled("Undo")
 }
+
+test "a plan that can't be read isn't passed off as an empty one" {
+  tab = open_with(office)
+  expect tab.count(css(".alert")) == 0
+  tab.store_file("plans/current", `{"folders": 7}`.bytes)
+  tab.reload()
+  expect tab.has_text(css(".alert"), "can't be read")
+}

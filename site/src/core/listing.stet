@@ -27,6 +27,10 @@ pub data Reading { listing: Listing, skipped: List<Skipped> }
 pub fn Listing.paths(self) -> List<Text> { @entries.map(entry => entry.path) }
 pub fn Listing.bytes(self) -> Int { @entries.sum(entry => entry.size) }
 
+pub fn Listing.is_usable(self) -> Bool {
+  not @entries.is_empty() and Set.of(@paths()).size == @entries.size
+}
+
 // A later listing is given the `known_root` of the one before, so that their paths line up.
 pub fn read(text: Str, today: Date, known_root: Str = "") -> Reading {
   (files, skipped) = read_lines(text)

@@ -3,7 +3,10 @@
 
 pub const top = "/"
 
-pub fn is_path(text: Str) -> Bool { text.size > 0 and text[0] == '/' }
+pub fn is_path(text: Str) -> Bool { text.size > 0 and text[0] == '/' and is_one_line(text) }
+
+// A line break in a name would begin another rule.
+fn is_one_line(text: Str) -> Bool { not text.has('\n') and not text.has('\r') }
 
 pub fn is_folder(path: Str) -> Bool { path.size > 0 and path[path.size - 1] == '/' }
 
@@ -59,5 +62,5 @@ pub fn type_of(path: Str) -> Text? {
 
 // Whether some file could have this type.
 pub fn is_type(text: Str) -> Bool {
-  text.size > 0 and text.bytes.all(byte => byte is not '.' | '/' | 'A'..='Z')
+  text.size > 0 and is_one_line(text) and text.bytes.all(byte => byte is not '.' | '/' | 'A'..='Z')
 }

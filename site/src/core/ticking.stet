@@ -60,6 +60,7 @@ pub fn Plan.untick_folder(edit self, folder: Str) {
 // same as with `tick_folder`, and next month's isn't.
 pub fn Plan.tick_contents(edit self, folder: Str, listed: [Text]) {
   require is_path(folder) and is_folder(folder)
+  require every path in listed { is_path(path) }
   claim every path: Text {
     if is_inside(path, folder) {
       @is_ticked(path)

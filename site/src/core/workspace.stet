@@ -1,4 +1,5 @@
 // All that Undo can bring back. The listings are frozen so that its steps can share them.
+import json { Json }
 import ./listing { Listing }
 import ./plan { Plan }
 import ./space { Schedule }
@@ -8,6 +9,15 @@ pub data Workspace {
   schedule: Schedule = Schedule {},
   current: Frozen<Listing>? = none,
   earlier: Frozen<Listing>? = none,
+}
+
+pub Workspace is Json
+
+// Reads a copy that was saved to a file, unless it's damaged or is some other file.
+pub fn Workspace.from_copy(text: Str) -> Workspace? {
+  copied = try json.try_decode<Workspace>(text)
+  current = try copied.current
+  if current.is_usable() and (copied.earlier?.is_usable() else true) { copied } else { none }
 }
 
 pub fn Workspace.starting(first: Listing) -> Workspace { Workspace { current: Frozen.of(first) } }

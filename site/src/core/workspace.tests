@@ -17,3 +17,13 @@ test "a wrong listing that's corrected loses no choices" {
   workspace.correct(listing_of(["2 2026-11-01 a"]))
   expect workspace.plan.is_ticked("/a") and workspace.earlier == Frozen.of(first)
 }
+
+test "a copy reads back, unless it has been damaged" {
+  var workspace = Workspace.starting(listing_of(["1 2026-10-01 a", "1 2026-10-01 b"]))
+  workspace.plan.tick_folder("/Cases/")
+  text = json.encode(workspace)
+  expect Workspace.from_copy(text) == workspace
+  expect Workspace.from_copy(
+    each("", `{}`, text.replace(`"/b"`, `"/a"`), text.replace("/Cases/", `/Cases\n- /`))
+  ) is none
+}

@@ -4,6 +4,7 @@ import ../core/listing { Listing }
 import ../desk
 import ../saved
 import ../words
+import ./copies { SaveCopyButton }
 import ./later { LaterButton }
 import ./side
 
@@ -40,6 +41,7 @@ pub view TopBar(listing: Listing) {
       >
         <Icon name={icons.redo_2}/>
       </button>
+      <SaveCopyButton/>
       <button class="ghost" on.click={desk.start_over()}>"Start over"</button>
       <LaterButton current={listing}/>
     </div>

@@ -1,6 +1,7 @@
 // The first screen, which shows the page's one idea and asks for a listing.
 import icons { Icon }
 import ../desk
+import ./copies { OpenCopyButton }
 import ./paste { PasteForm }
 import ./tick { Box, Tick }
 
@@ -19,9 +20,12 @@ pub view Welcome() {
         "Tick what matters, exclude what doesn't, and mark the folders that must never be missed. "
         "You get the rules for your backup, the space that it needs, and a list of whatever slips past it later."
       </p>
-      <button class="primary" on.click={desk.open_example()}>
-        "Try an example"<Icon name={icons.arrow_right}/>
-      </button>
+      <div class="row">
+        <button class="primary" on.click={desk.open_example()}>
+          "Try an example"<Icon name={icons.arrow_right}/>
+        </button>
+        <OpenCopyButton/>
+      </div>
     </div>
     <section class="sheet start" aria-labelledby="start">
       <h2 id="start">"Start with a list of your files"</h2>
