@@ -35,7 +35,11 @@ fn has_permissions(line: Str) -> Bool {
 fn read_csv(line: Str, separator: csv.Separator) -> Line? {
   if not line.has(separator) { return none }
   rows = csv.rows(line, separator) catch _ { return none }
-  read_columns(try rows.first())
+  cells = try rows.first()
+
+  // If every separator has a space after it, that space isn't part of the path.
+  is_padded = cells.size > 1 and cells[1..].all(cell => cell.starts_with(" "))
+  read_columns(cells.map(cell => "{if is_padded { cell.trim() } else { cell }}"))
 }
 
 fn read_columns(cells: [Text]) -> Line? {
@@ -50,7 +54,8 @@ fn read_columns(cells: [Text]) -> Line? {
   none
 }
 
-// Reads "[permissions] size [unit] date [time] path", where the path may have spaces in it.
+// Reads "[permissions] size [unit] date [time] path", where the path may have spaces in it. Those
+// at its end are taken for a terminal's padding, so a name that has them needs tabs.
 fn read_spaced(line: Str) -> Line? {
   var rest = if line.starts_with("-") and has_permissions(line) { line[10..] } else { line }
   var size = "{next_word(edit rest)}", date = next_word(edit rest)
@@ -62,7 +67,7 @@ fn read_spaced(line: Str) -> Line? {
   var after_time = rest
   if is_time(next_word(edit after_time)) and not after_time.is_blank() { rest = after_time }
   if rest.is_blank() { return none }
-  Line { path: rest.trim_start(), size: try sizes.read(size), modified: try read_date(date) }
+  Line { path: rest.trim(), size: try sizes.read(size), modified: try read_date(date) }
 }
 
 fn next_word(edit rest: Str) -> Str {

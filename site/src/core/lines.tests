@@ -8,6 +8,8 @@ test "each tool's line gives the same file" {
     "     1500 2026-12-01 09:30:00.000000000 Minutes, May.docx",
     "-rw-r--r--          1,500 2026/12/01 09:30:00 Minutes, May.docx",
     `"Minutes, May.docx","1500","2026-12-01T09:30:00"`,
+    "1500; 2026-12-01; Minutes, May.docx",
+    "1500 2026-12-01 Minutes, May.docx      ",
     "Minutes, May.docx;2026-12-01 09:30;1500",
     "Minutes, May.docx\t1,500\t2026-12-01",
   )

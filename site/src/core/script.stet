@@ -59,8 +59,14 @@ fn line_of(rule: Rule) -> List<u8> {
   concat([if rule.includes() { "+ " } else { "- " }, pattern_of(rule)])
 }
 
-// `root` is the folder that the listing's paths start from, or "" if it didn't say.
+// `root` is the folder that the listing's paths start from, or "" if it didn't say. A lone slash is
+// likelier to be a way of writing paths than a wish to copy the whole disk.
 pub fn command(root: Str) -> Text {
-  source = if root.starts_with("/") { "'{root.replace("'", `'\''`)}'" } else { "SOURCE/" }
+  source = if root.starts_with("/") and root != "/" {
+    "'{root.replace("'", `'\''`)}'"
+  } else {
+    "SOURCE/"
+  }
+
   "rsync -a --prune-empty-dirs --filter='merge {file_name}' {source} DESTINATION/"
 }

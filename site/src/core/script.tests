@@ -25,7 +25,7 @@ test "a plan is written as rsync's filter rules" {
 
 test "the command names the listing's own folder, safely quoted" {
   expect command("/srv/Jo's share/").contains(` '/srv/Jo'\''s share/' `)
-  expect command("").contains(" SOURCE/ ")
+  expect command(each("", "/", "D:/Share/")).contains(" SOURCE/ ")
 }
 
 // A small rsync that reads the finished text. Unlike the model in the proofs, it splits the lines

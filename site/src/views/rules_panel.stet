@@ -61,7 +61,9 @@ pub view RulesPanel() {
       wrap
     />
   </div>
-  <p class="muted">"Add --dry-run -v to see what it would copy, without copying anything."</p>
+  <p class="muted">
+    "Add --dry-run -v to see what it would copy. To keep a run of nights, give each its own destination, " "and point --link-dest at the night before to store only what changed."
+  </p>
 }
 
 // Names the rule that decides `path`, and shows it among the others when it's pressed.

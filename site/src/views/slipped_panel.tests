@@ -123,3 +123,13 @@ test "the example skips ahead once" {
   tab.click(role(:tab, "Next month"))
   expect not tab.is_visible("Skip ahead to January")
 }
+
+test "a vital folder that has gone is mentioned beside one that has lost a file" {
+  tab = planned()
+  click_row(tab, "Photos")
+  tab.click("Vital folder")
+  paste_later(tab, "4000000000 2027-02-25 Photos/fair.MP4")
+  tab.click("See what slipped")
+  expect figure(tab, "vital") == ["1 file left out", "In Photos, and Cases may have moved"]
+  expect tab.is_visible("Nothing slipped since Feb 20, 2027")
+}

@@ -65,6 +65,9 @@ view Vital() {
       tone={:alarm}
     >
       "In {words.some_of(@exposed.map(words.name))}"
+      if not @lost.is_empty() {
+        ", and {words.some_of(@lost.map(words.name))} may have moved"
+      }
     </Figure>
   } else if not @lost.is_empty() {
     <Figure panel={:vital} label="Vital folders" value="{@lost.size} not found" tone={:alarm}>
