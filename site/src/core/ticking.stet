@@ -99,6 +99,13 @@ fn Plan.choose_folder(edit self, folder: Str, is_ticked: Bool) {
 
 pub fn Plan.set_type_excluded(edit self, file_type: Str, is_excluded: Bool) {
   require is_type(file_type)
+  claim every path: Text {
+    if type_of(path) != file_type {
+      @rule_for(path) == (old self).rule_for(path)
+    } else {
+      @has_excluded_type(path) == is_excluded
+    }
+  }
 
   if is_excluded {
     @excluded_types.add(file_type)
@@ -108,10 +115,19 @@ pub fn Plan.set_type_excluded(edit self, file_type: Str, is_excluded: Bool) {
 }
 
 pub fn Plan.set_vital(edit self, folder: Str, is_vital: Bool) {
+  claim @vital.has(folder) == is_vital
+  claim every other: Text {
+    other == folder or @vital.has(other) == (old @vital).has(other)
+  }
+
+  // Marking a folder only watches it, and ticks nothing.
+  claim identical(self, Plan { ..old self, vital: @vital })
+
   if is_vital { @vital.add(folder) } else { _ = @vital.swap_remove(folder) }
 }
 
 pub fn Plan.forget_files_except(edit self, kept: Set<Text>) {
+  claim identical(@vital, old @vital)
   claim every path: Text {
     if kept.has(path) { @rule_for(path) == (old self).rule_for(path) } else { not @names(path) }
   }
