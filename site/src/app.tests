@@ -1,5 +1,7 @@
 import test_tabs { BrowserTab, css, open_tab, role }
-import ./page_helpers { click_row, office, open_example, open_with, row_names, tick, tick_state }
+import ./page_helpers {
+  click_row, figure, office, open_example, open_with, row_names, tick, tick_state, written_rules,
+}
 
 with test_tabs
 
@@ -85,6 +87,17 @@ test "on a phone, a link brings the other half into sight, and a tick doesn't" {
   expect is_on_screen(tab, "#panels h2")
   tick(tab, "Casework/Safeguarding/Interviews/Notes.docx")
   expect is_on_screen(tab, ".picked")
+}
+
+test "a charity's whole file server can be ticked and written out" {
+  set_time_limit(120s)
+  lines = List.filled_by(30_000, n => "1000 2026-01-01 Team {n % 10}/Project {n % 300}/{n}.pdf")
+  tab = open_with(lines.join("\n"))
+  tab.click("Tick only today's files")
+  tick(tab, "Team 3")
+  tick(tab, "Team 3")
+  expect figure(tab, "rules") == ["27 MB", "27,000 of 30,000 files, leaving out 3 MB"]
+  expect written_rules(tab).size == 27_002
 }
 
 test "a session of random steps doesn't break the page" {

@@ -19,17 +19,16 @@ pub live schedule = saved.schedule
 pub live entries: List<Entry> = saved.current?.entries else []
 pub live by_path = Map.of(@entries, entry => (entry.path, entry))
 pub live found = survey(@plan, @entries)
+pub live total = @found.tally(paths.top)
+pub live gaps = find_gaps(@plan, @found)
 pub live script = Script(@plan)
+pub live is_download_stale = saved.downloaded_rules is some(text) and text != @script.text
 
 pub live load = if saved.current is some(listing) {
   space.load_of(@found.verdicts, listing.as_of)
 } else {
   Load {}
 }
-
-pub live gaps = find_gaps(@plan, @found)
-pub live is_download_stale = saved.downloaded_rules is some(text) and text != @script.text
-pub live total = @found.tally(paths.top)
 
 pub live comparison: Comparison? = if saved.earlier is some(earlier)
     and saved.current is some(current) {
@@ -75,12 +74,10 @@ pub fn undo() {
 }
 
 pub fn start(first: Listing) { change(it => it = Workspace.starting(first)) }
-
 pub fn restore(copied: Workspace) { change(it => it = copy copied) }
 pub fn move_on(later: Listing) { change(it => it.move_on(later)) }
 pub fn correct(corrected: Listing) { change(it => it.correct(corrected)) }
 pub fn skip_ahead() { move_on(example.later_listing()) }
-
 pub fn open_example() { change(it => it = example.workspace()) }
 
 pub action start_over() {
@@ -114,18 +111,6 @@ pub fn set_file(path: Str, is_ticked: Bool) { change(it => it.plan.set_file(path
 pub fn tick_folder(folder: Str) { choose(folder, it => it.tick_folder(folder)) }
 pub fn untick_folder(folder: Str) { choose(folder, it => it.untick_folder(folder)) }
 
-pub fn tick_files(files: [Text]) {
-  change(it => for path in files { it.plan.set_file(path, true) })
-}
-
-pub fn set_vital(folder: Str, is_vital: Bool) { change(it => it.plan.set_vital(folder, is_vital)) }
-
-pub fn set_type_excluded(file_type: Str, is_excluded: Bool) {
-  change(it => it.plan.set_type_excluded(file_type, is_excluded))
-}
-
-pub fn set_schedule(chosen: Schedule) { change(it => it.schedule = chosen) }
-
 pub fn tick_contents(folder: Str) {
   listed = @by_path.keys()
   choose(folder, it => it.tick_contents(folder, listed))
@@ -144,3 +129,15 @@ fn choose(folder: Str, make_choice: fn(edit Plan)) {
     )
   }
 }
+
+pub fn tick_files(files: [Text]) {
+  change(it => for path in files { it.plan.set_file(path, true) })
+}
+
+pub fn set_vital(folder: Str, is_vital: Bool) { change(it => it.plan.set_vital(folder, is_vital)) }
+
+pub fn set_type_excluded(file_type: Str, is_excluded: Bool) {
+  change(it => it.plan.set_type_excluded(file_type, is_excluded))
+}
+
+pub fn set_schedule(chosen: Schedule) { change(it => it.schedule = chosen) }
