@@ -1,4 +1,4 @@
-import test_tabs { BrowserTab, css, open_tab, role }
+import test_tabs { BrowserTab, becomes_true, css, open_tab, role }
 import ./page_helpers {
   click_row, figure, office, open_example, open_with, row_names, tick, tick_state, written_rules,
 }
@@ -24,6 +24,18 @@ test "a parent is partly ticked until all its files are, and even then takes no 
   expect tab.count(css(".tree .ticked_folder")) == 1
   tick(tab, "Photos")
   expect tick_state(tab, "Photos/fair.jpg") == "false" and tick_state(tab, "All files") == "false"
+}
+
+fn bar_widths(tab: BrowserTab) -> List<F64> {
+  [".scale", ".all", ".kept"].map(part => tab.bounding_box(css(".picked {part}")).width.round())
+}
+
+test "a row's bar shows its share of the listing, and how much of it is ticked" {
+  tab = open_with("600 2027-01-01 A/in\n200 2027-01-01 A/out\n200 2027-01-01 B/out")
+  click_row(tab, "A")
+  tick(tab, "A/in")
+  tab.press("left")
+  expect becomes_true(2s, () => bar_widths(tab) == [80.0, 64.0, 48.0])
 }
 
 test "the tree is in order of name, or of size" {

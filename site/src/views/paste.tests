@@ -1,5 +1,5 @@
 import test_tabs { css, open_tab }
-import ../page_helpers { office, row_names }
+import ../page_helpers { office, open_with, row_names }
 
 with test_tabs
 
@@ -20,6 +20,11 @@ test "lines that can't be read are named, and alone they can't be used" {
   expect tab.texts(css(".skipped li"))
     == ["Line 2 needs a size, a date such as 2027-01-31, and a path: 12 31/01/2027 a.txt"]
   expect tab.is_disabled("Show the folders")
+}
+
+test "a line that was passed over isn't forgotten once the tree is drawn" {
+  tab = open_with("{office}\nfind: './Private': Permission denied")
+  expect tab.is_visible("1 line passed over")
 }
 
 test "a listing can be dropped as a file, if it's text" {

@@ -24,6 +24,7 @@ test "a row names the line that decides it" {
   expect tab.texts(css(".why .rule-link")) == ["Rule 3"]
   tab.click("Rule 3")
   expect tab.is_visible("4 rules, in order")
+  expect tab.texts(css(".rules [aria-current=true]")) == ["+ /Photos/**"]
   expect written_rules(tab)[2] == "+ /Photos/**"
   click_row(tab, "Cases")
   expect tab.texts(css(".why .rule-link")) == ["Rule 4"]

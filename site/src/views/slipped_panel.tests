@@ -133,3 +133,12 @@ test "a vital folder that has gone is mentioned beside one that has lost a file"
   expect figure(tab, "vital") == ["1 file left out", "In Photos, and Cases may have moved"]
   expect tab.is_visible("Nothing slipped since Feb 20, 2027")
 }
+
+test "absolute paths line up when only one folder is left, and a rename is told as one" {
+  tab = open_with("5 2027-01-01 /srv/share/A/old.txt\n6 2027-01-01 /srv/share/B/b.txt")
+  paste_later(tab, "5 2027-01-01 /srv/share/A/new.txt")
+  tab.click("See what slipped")
+  expect tab.is_visible("in A") and tab.texts(css(".origin")) == ["renamed from A/old.txt"]
+  tab.click(role(:tab, "Rules"))
+  expect tab.has_text(css(".command"), "'/srv/share/' DESTINATION/")
+}

@@ -39,6 +39,10 @@ test "the chart shows the night on which full copies run out of room" {
   expect becomes_true(2s, () => tab.bounding_box(css(".night:nth-of-type(6)")).y < line)
   expect tab.bounding_box(css(".night:nth-of-type(5)")).y > line
 
+  // The first copy is the same height in every bar.
+  heights = tab.bounding_boxes(css(".night .first")).map(box => box.height)
+  expect heights.all(height => (height - heights[6]).abs() < 1.0)
+
   tab.reload()
   expect figure(tab, "space")[0] == "12.8 GB"
 }

@@ -32,6 +32,7 @@ test "the warning leads to the file and its rule, and goes once the file is tick
   tab.click(css(".of-vital"))
   expect tab.texts(css(".status")) == ["1 of 3 files left out"]
   expect tab.texts(css(".why-out > *")) == ["Rule 2", "it's unticked by name"]
+  expect tab.texts(css(".omitted-files tbody td:nth-child(3)")) == ["200 MB"]
   tab.click("Show Cases/2026/Deep/interview.mp4")
   expect tab.texts(css(".picked .name")) == ["interview.mp4"]
   tab.click("Tick Cases/2026/Deep/interview.mp4")
