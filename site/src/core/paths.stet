@@ -19,8 +19,6 @@ pub fn depth_of(folder: Str) -> Int { folder.bytes.count(byte => byte == '/') }
 pub proof fn nearer_is_deeper(path: Str, outer: Str, inner: Str) {
   require is_inside(path, outer) and is_inside(path, inner) and outer.size <= inner.size
   claim outer == inner or depth_of(outer) < depth_of(inner)
-
-  prove inner.bytes == outer.bytes + inner.bytes[outer.size..]
 }
 
 // Returns every folder that `path` is inside, from the top down.

@@ -74,6 +74,7 @@ fn roll_up(verdicts: [Verdict]) -> Map<Text, Tally> {
 
   var tallies = Map<Text, Tally>()
   for at, verdict in verdicts {
+    // Every folder's totals are right for the files that have been counted so far.
     invariant every folder: Text { adds_up(tally_in(tallies, folder), folder, verdicts[..at]) }
 
     spec before = tallies
@@ -81,7 +82,6 @@ fn roll_up(verdicts: [Verdict]) -> Map<Text, Tally> {
     prove every folder: Text {
       adds_up(tally_in(tallies, folder), folder, verdicts[..at + 1])
     } by {
-      prove verdicts[..at + 1] == verdicts[..at] + [verdict]
       still_adds_up(
         tally_in(before, folder),
         tally_in(tallies, folder),

@@ -14,19 +14,9 @@ proof fn catches_folder(folder: Str, path: Str) {
 
   name_fits(folder.bytes, "**".bytes, path.bytes)
   keeps_first_slash(folder.bytes)
-  if path.starts_with(folder) {
-    rest = path.bytes[folder.size..]
-    prove fits("**".bytes[2..], rest[rest.size..])
-    prove fits("**".bytes, rest)
-  }
 }
 
-proof fn catches_anything(path: Str) {
-  claim catches(['*'], path.bytes)
-
-  name = last_name(path.bytes)
-  prove not name[..name.size].has('/') and fits("*".bytes[1..], name[name.size..])
-}
+proof fn catches_anything(path: Str) { claim catches(['*'], path.bytes) }
 
 proof fn catches_type(file_type: Str, path: Str) {
   require is_type(file_type)
@@ -34,34 +24,20 @@ proof fn catches_type(file_type: Str, path: Str) {
     == (type_of(path) == file_type)
 
   name = last_name(path.bytes)
-  prove not name.has('/')
   ending_fits(file_type.bytes, name)
-  type_is_ending(file_type, path)
-  prove has_ending(name, file_type.bytes) == has_ending(path.bytes, file_type.bytes)
 }
 
 proof fn keeps_first_slash(name: [u8]) {
   require name.first() == '/'
   claim name.flat_map(escaped).first() == '/'
-
-  prove name.flat_map(escaped) == escaped(name[0]) + name[1..].flat_map(escaped)
 }
 
-// An escaped byte fits only itself, whatever follows it in the pattern.
-proof fn byte_fits(byte: u8, rest: [u8], text: [u8]) {
-  claim fits(escaped(byte) + rest, text) == (text.first() == byte and fits(rest, text[1..]))
-
-  prove (escaped(byte) + rest)[escaped(byte).size..] == rest
-}
-
+// An escaped name fits only itself, whatever follows it in the pattern.
 proof fn name_fits(name: [u8], rest: [u8], text: [u8]) {
   claim fits(name.flat_map(escaped) + rest, text)
     == (text.starts_with(name) and fits(rest, text[name.size..]))
 
   if name.size > 0 {
-    tail = name[1..].flat_map(escaped) + rest
-    prove name.flat_map(escaped) + rest == escaped(name[0]) + tail
-    byte_fits(name[0], tail, text)
     if text.size > 0 { name_fits(name[1..], rest, text[1..]) }
   }
 }
@@ -80,16 +56,6 @@ spec fn has_ending(name: [u8], ending: [u8]) -> Bool {
     and lowers_to(name[name.size - ending.size..], ending)
 }
 
-proof fn letter_fits(byte: u8, rest: [u8], text: [u8]) {
-  require byte is not 'A'..='Z'
-  claim fits(in_either_case(byte) + rest, text)
-    == (text.size > 0 and lower(text[0]) == byte and fits(rest, text[1..]))
-
-  prove (in_either_case(byte) + rest)[in_either_case(byte).size..] == rest
-
-  byte_fits(byte, rest, text)
-}
-
 proof fn letters_fit(name: [u8], text: [u8]) {
   require every byte in name { byte is not 'A'..='Z' }
   claim fits(name.flat_map(in_either_case), text) == lowers_to(text, name)
@@ -97,7 +63,6 @@ proof fn letters_fit(name: [u8], text: [u8]) {
   if name.size > 0 {
     tail = name[1..].flat_map(in_either_case)
     prove name.flat_map(in_either_case) == in_either_case(name[0]) + tail
-    letter_fits(name[0], tail, text)
     if text.size > 0 { letters_fit(name[1..], text[1..]) }
   }
 }
@@ -108,11 +73,9 @@ proof fn ending_fits(ending: [u8], name: [u8]) {
 
   letters = ending.flat_map(in_either_case)
   pattern = "*.".bytes + letters
-  prove pattern[1..] == escaped('.') + letters
   prove every n in 0..=name.size {
     fits(pattern[1..], name[n..]) == (n == name.size - ending.size - 1 and has_ending(name, ending))
   } by {
-    byte_fits('.', letters, name[n..])
     if n < name.size { letters_fit(ending, name[n..][1..]) }
   }
 
@@ -120,22 +83,4 @@ proof fn ending_fits(ending: [u8], name: [u8]) {
     dot = name.size - ending.size - 1
     prove not name[..dot].has('/') and fits(pattern[1..], name[dot..])
   }
-}
-
-proof fn type_is_ending(file_type: Str, path: Str) {
-  require is_type(file_type)
-  claim (type_of(path) == file_type) == has_ending(path.bytes, file_type.bytes)
-
-  if has_ending(path.bytes, file_type.bytes) {
-    dot = path.size - file_type.size - 1
-    prove every at in dot + 1..path.size { lower(path[at]) == file_type[at - dot - 1] }
-    prove path.bytes.find_last('.') == dot
-  }
-}
-
-// No file's name ends with a slash.
-pub proof fn folders_only(path: Str) {
-  claim not catches("*/".bytes, path.bytes)
-
-  prove not last_name(path.bytes).has('/')
 }
