@@ -1,3 +1,93 @@
 # What Gets Backed Up
 
-A web page, written in Stet, for choosing what goes into a backup. SPEC.md has the brief.
+A web page for someone who has more files than backup space. It shows the difference between ticking
+a folder and ticking everything in it, which is what next month's backup will miss.
+
+It's written in Stet, whose pages are experimental, and it has been tried only in Chromium. There's
+no server: the listings and the plan stay in the browser.
+
+    stet run --watch    # serves it at http://127.0.0.1:8080
+    stet prove          # proves the claims
+    stet test           # runs the tests, some of them in Chromium
+    stet release        # writes the site to site/dist
+
+## Using it
+
+Press **Try an example**, or:
+
+1. **Paste a listing** with a size, a year-first date and a path for each file. The page gives
+   commands that make one. It also reads `rsync --list-only`, `rclone lsl` and three columns of CSV.
+2. **Tick.** A box's mark tells of today's files, and its fill of tomorrow's. A solid box is a ticked
+   folder, which new files join. A dashed one has ticked files, but new ones will be missed. The
+   arrow keys move, Space ticks, and Ctrl+Z undoes.
+3. **Exclude types, and mark vital folders.** *Next month* lists where a new file would be missed.
+4. **Check the space** for a run of nightly copies, and **download the rules**, which are for rsync.
+5. **Paste a later listing.** *Slipped* lists each new or moved file that's left out, and its rule.
+
+**Save a copy** keeps it all in a file, since a browser may clear its storage within the month.
+
+## The rules that it keeps
+
+The first of these that applies decides a file:
+
+1. It was ticked as an exception, while its type was excluded.
+2. Its type is excluded. A type is what follows the last dot in a name, in either case.
+3. It was ticked or unticked by name.
+4. The nearest folder round it that has a choice.
+5. Otherwise it's left out.
+
+These are proved, for every plan and every path:
+
+- **The written rules select exactly the ticked files,** however oddly they're named. That's by a
+  short model of rsync's matching, in `core/rsync_model.stet`.
+- **A new file follows its nearest explicit folder choice, unless its type is excluded.** A later
+  listing's new file never inherits the choice for a deleted one of the same name.
+- **An omitted file beneath a vital folder is counted on every folder above it.** The count doesn't
+  depend on which branches are open.
+- The rule that's blamed for a file is the first in the list that matches it.
+- A folder's totals are those of the files beneath it, and it's full, partial or empty accordingly.
+- Ticking or unticking changes nothing outside that file or folder, and ticking a folder never takes
+  a file out.
+- The slipped files are exactly the unticked ones whose paths weren't in the earlier listing.
+- The estimate is between one copy of what's ticked and a full copy each night, and the night on
+  which space runs out is the first whose estimate doesn't fit.
+
+These are only tested:
+
+- All that the page draws, including the warning on a closed branch, and that each control makes the
+  right change. So are Undo, saving, and sharing a plan between tabs.
+- Joining the rules into a file, and numbering them. A second small rsync, in `core/script.tests`,
+  reads the finished text and stays out of excluded folders, as the real one does.
+- Reading listings, telling a moved file from a new one, finding next month's blind spots, the totals
+  for each type, and how much is expected to change each night.
+
+**The rules haven't been run through a real rsync,** and both models were written from knowledge of
+its manual. So try them with `--dry-run` first. The listing commands for macOS and Windows haven't
+been run either.
+
+## What the brief left open
+
+- Marking a folder as vital ticks nothing, and doesn't override an excluded type. It warns.
+- A choice for a folder replaces those inside it, and the page says so and offers Undo. Exceptions
+  last until their folder is unticked.
+- For "only what changed", a file from the listing's last two days is taken to change every night,
+  and the rest of its last 30 days is spread over a month. The listing's date is that of its newest
+  file, leaving out any that's more than a day in the future. A kilobyte is 1,000 bytes.
+- A file has moved if one of the same name, size and date has gone. It has been renamed if it's the
+  only match by size and date.
+- A later listing is compared with the one before it, under the ticks as they are now.
+- Absolute paths lose the folder that they all share, and the rules start from there.
+- A line that can't be read is reported and passed over, so its file can't raise a warning. A date
+  such as 03/04/2026 isn't guessed at. Empty folders aren't shown.
+
+## The code
+
+In `site/src`, `core/` has the rules and their proofs, with no vars or views. `saved.stet` keeps the
+workspace, `desk.stet` has what follows from it, and `views/` draws it.
+
+The page uses Stet's look, tree_view, data_table, code_view, undo, uploads, icons, dialog, toasts,
+tabs, tooltips and shortcuts. It leaves three parts that might have fitted:
+
+- **panes,** since the two halves have to become one scrolling column on a phone.
+- **diff_view,** since a diff of two listings would bury the few slips among the harmless changes.
+- **combobox's MultiSelect** for types, since choosing one needs its size beside it, as in a table.
