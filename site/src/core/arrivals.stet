@@ -29,6 +29,8 @@ pub data Comparison {
 }
 
 pub fn compare(earlier: Listing, later: Listing) -> Comparison {
+  claim every path: Text { result.earlier_paths.has(path) == earlier.paths().has(path) }
+
   (earlier_paths, later_paths) = (Set.of(earlier.paths()), Set.of(later.paths()))
   gone = earlier.entries.filter(entry => not later_paths.has(entry.path))
   arrived = later.entries.filter(entry => not earlier_paths.has(entry.path))
