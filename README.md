@@ -69,8 +69,8 @@ been run either.
 
 - Marking a folder as vital ticks nothing, and doesn't override an excluded type. It warns.
 - A choice for a folder replaces those inside it, and the page says so and offers Undo. Exceptions
-  last until their folder is unticked.
-- For "only what changed", a file from the listing's last two days is taken to change every night,
+  last until they or their folder are unticked.
+- For "Changes only", a file from the listing's last two days is taken to change every night,
   and the rest of its last 30 days is spread over a month. The listing's date is that of its newest
   file, leaving out any that's more than a day in the future. A kilobyte is 1,000 bytes.
 - A file has moved if one of the same name, size and date has gone. It has been renamed if it's the

@@ -86,6 +86,18 @@ test "every panel fits a phone" {
     expect not tab.overflows_horizontally(css("html"))
     expect not tab.overflows_horizontally(css("[role=tabpanel]"))
   }
+
+  tab.click(role(:tab, "Types"))
+  switch = tab.bounding_box("Exclude .mp4")
+  expect switch.x + switch.width < 350.0
+}
+
+test "the buttons in a table stay in sight in a small window" {
+  tab = open_example()
+  tab.resize(1024, 720)
+  tab.click("Skip ahead to January")
+  button = tab.bounding_box("Tick Scratch/Case 07.docx")
+  expect button.x + button.width < 1000.0
 }
 
 test "on a phone, a link brings the other half into sight, and a tick doesn't" {

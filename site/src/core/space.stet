@@ -8,7 +8,7 @@ pub type Nights = Int where 1 <= it <= 366, "Give from 1 to 366 nights."
 pub type Gigabytes = Int where 1 <= it <= 1_000_000, "Give a whole number of gigabytes."
 
 pub table Method | title: Str {
-  changes        | "Only what changed"
+  changes        | "Changes only"
   full           | "A full copy"
 }
 

@@ -38,7 +38,7 @@ view LaterDialog(current: Listing, on.close) {
   <dialog.AlertDialog class="later" aria-labelledby="later-title" on.close={on.close()}>
     <h2 id="later-title">"Paste a later listing"</h2>
     <p class="muted">"Make it in the same folder as before. Your ticks stay as they are."</p>
-    <PasteForm known_root={@base.root} on.use={use(value)}>
+    <PasteForm known_root={@base.root} takes_focus on.use={use(value)}>
       view finish(found) {
         is_same = found?.entries == current.entries
         if is_same {

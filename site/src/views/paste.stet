@@ -12,7 +12,12 @@ const most_lines_shown = 4
 const most_bytes_shown = 200_000
 
 // `finish` draws the end of the form, given the listing if there's one to use.
-pub view PasteForm(known_root: Str = "", finish: view(Listing?), on.use: Listing) {
+pub view PasteForm(
+  known_root: Str = "",
+  takes_focus: Bool = false,
+  finish: view(Listing?),
+  on.use: Listing,
+) {
   var text = ""
   var file_problem = ""
   var today = time.date(Clock.now())
@@ -46,7 +51,7 @@ pub view PasteForm(known_root: Str = "", finish: view(Listing?), on.use: Listing
       } else {
         <textarea
           id="listing"
-          autofocus
+          autofocus={takes_focus}
           wrap="off"
           spellcheck="false"
           placeholder="48213  2026-11-30  Finance/Budget.xlsx\n3.2 MB  2026-12-02  Photos/Food bank/IMG_2041.jpg"

@@ -7,8 +7,14 @@
 .vital { display: flex; flex: none; color: var(--for-now) }
 .vital :global(svg) { width: 14px; height: 14px; fill: currentColor }
 
+/* In a crowded row, this gives up its words before the name does. */
 .exposed {
-  flex: none;
+  flex: 0 1000 auto;
+  box-sizing: border-box;
+  min-width: 3rem;
+  overflow: hidden;
+  text-overflow: ellipsis;
+  white-space: nowrap;
   margin-left: 4px;
   padding: 1px 8px;
   border-radius: 99px;
@@ -45,7 +51,9 @@
 }
 
 @container (max-width: 460px) {
-  .notes, .kind { display: none }
+  .notes, .kind, .arrival { display: none }
+  .exposed { flex: none; min-width: 0; margin: 0; padding-inline: 5px }
+  .exposed :global(svg) { margin-inline: 1px }
   .detail { position: absolute; width: 1px; overflow: hidden; clip-path: inset(50%) }
-  .weight { margin-left: auto }
+  .weight { width: auto; margin-left: auto }
 }

@@ -10,7 +10,7 @@
 
 .figure:hover { border-color: var(--muted-foreground) }
 .label, small { color: var(--muted-foreground); font-size: 0.8125rem }
-small { overflow: hidden; text-overflow: ellipsis; white-space: nowrap }
+small { overflow-wrap: anywhere }
 strong { display: flex; align-items: center; gap: 8px; font-family: var(--font-heading); font-size: 1.55rem; line-height: 1.3 }
 strong :global(svg) { flex: none; width: 0.8em; height: 0.8em }
 .caution { border-color: color-mix(in srgb, var(--for-now) 40%, transparent); background: var(--for-now-wash) }
@@ -22,5 +22,4 @@ strong :global(svg) { flex: none; width: 0.8em; height: 0.8em }
   .summary { grid-template-columns: repeat(2, minmax(0, 1fr)); gap: 8px }
   .figure { padding: 8px 12px 10px }
   strong { font-size: 1.15rem }
-  small { white-space: normal }
 }

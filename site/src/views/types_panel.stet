@@ -23,6 +23,7 @@ pub view TypesPanel() {
   <data_table.Table
     table={@table}
     label="File types"
+    class="types"
     cards={false}
     empty="No file's name has an ending."
   >
