@@ -14,10 +14,11 @@ import ./core/workspace { Workspace }
 import ./saved
 import ./words
 
-pub live plan = saved.plan
 pub live schedule = saved.schedule
 pub live entries: List<Entry> = saved.current?.entries else []
 pub live by_path = Map.of(@entries, entry => (entry.path, entry))
+live listed = Set.of(@by_path.keys())
+pub live plan = saved.plan.in_force(@listed)
 pub live found = survey(@plan, @entries)
 pub live total = @found.tally(paths.top)
 pub live gaps = find_gaps(@plan, @found)
@@ -44,6 +45,13 @@ pub live slipped: List<Verdict> = if @comparison is some(it) {
 }
 
 pub live can_skip_ahead = @entries == example.first_listing().entries
+
+// Whatever was done, no rule names a file that the tree doesn't show.
+tested claim (every path, _ in @plan.files { @by_path.has(path) })
+  and every path in @plan.exceptions { @by_path.has(path) }
+
+// Whether a file of the earlier listing would be in the backup if it had stayed where it was.
+pub fn would_be_ticked(path: Str) -> Bool { saved.plan.is_ticked(path) }
 
 // The path of the row that's picked in the tree.
 pub var picked: Text = paths.top
@@ -112,16 +120,16 @@ pub fn tick_folder(folder: Str) { choose(folder, it => it.tick_folder(folder)) }
 pub fn untick_folder(folder: Str) { choose(folder, it => it.untick_folder(folder)) }
 
 pub fn tick_contents(folder: Str) {
-  listed = @by_path.keys()
-  choose(folder, it => it.tick_contents(folder, listed))
+  files = @by_path.keys()
+  choose(folder, it => it.tick_contents(folder, files))
 }
 
 // The choices that this replaces may be in closed branches, so the person is told of them.
 fn choose(folder: Str, make_choice: fn(edit Plan)) {
   replaced = @plan.choices_inside(folder)
-  var changed = copy @plan
+  var changed = copy saved.plan
   make_choice(edit changed)
-  if changed == @plan { return }
+  if changed == saved.plan { return }
   change(it => it.plan = copy changed)
   if replaced > 0 {
     offer_undo(

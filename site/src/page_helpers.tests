@@ -34,6 +34,11 @@ pub fn open_with(listing: Str) -> BrowserTab {
   tab
 }
 
+pub fn paste_later(tab: BrowserTab, listing: Str) {
+  tab.click(role(:button, "Paste a later listing"))
+  tab.paste("Listing", listing)
+}
+
 pub fn written_rules(tab: BrowserTab) -> List<Text> {
   tab.click(role(:tab, "Rules"))
   tab.click("Download")

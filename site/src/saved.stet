@@ -24,6 +24,7 @@ pub live is_loading = @plans.is_loading or @schedules.is_loading or @listings.is
 pub live is_damaged =
   not (@plans.unreadable + @schedules.unreadable + @listings.unreadable).is_empty()
 
+// This may remember files that have gone. The page shows and writes `desk.plan`.
 pub live plan: Plan = @plans.all.get("current") else Plan()
 pub live schedule: Schedule = @schedules.all.get("current") else Schedule {}
 pub live current: Frozen<Listing>? = @listings.all.get("current")

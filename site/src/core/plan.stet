@@ -75,7 +75,7 @@ pub fn Plan.has_excluded_type(self, path: Str) -> Bool {
   type_of(path) is some(file_type) and @excluded_types.has(file_type)
 }
 
-// Whether a choice was made for this very file, which is never so for a new one.
+// Whether a choice was made for this very file.
 pub fn Plan.names(self, path: Str) -> Bool { @files.has(path) or @exceptions.has(path) }
 
 pub fn Plan.rule_for(self, path: Str) -> Rule {
@@ -96,19 +96,38 @@ pub fn Plan.is_vital(self, path: Str) -> Bool {
   @vital.any(folder => is_inside(path, folder))
 }
 
-// A new file follows its nearest explicit folder choice, unless its type is excluded. If no folder
-// round it has a choice, it's left out.
-pub proof fn new_files_follow_their_folder(plan: Plan, path: Str) {
+// Whether a file follows its nearest explicit folder choice, unless its type is excluded. If no
+// folder round it has a choice, it's left out.
+pub spec fn Plan.follows_its_folder(self, path: Str) -> Bool {
+  if every folder, _ in @folders { not is_inside(path, folder) } { return not @is_ticked(path) }
+  every folder, is_ticked in @folders {
+    if @is_nearest_choice(folder, path) {
+      @is_ticked(path) == (is_ticked and not @has_excluded_type(path))
+    }
+  }
+}
+
+pub proof fn unnamed_files_follow_their_folder(plan: Plan, path: Str) {
   require not plan.names(path)
-  claim every folder, is_ticked in plan.folders {
-    if plan.is_nearest_choice(folder, path) {
-      plan.is_ticked(path) == (is_ticked and not plan.has_excluded_type(path))
+  claim plan.follows_its_folder(path)
+}
+
+// Returns the plan that's shown and written, given the files that exist. The choice for a file that
+// has gone is remembered, in case the listing was wrong, but it mustn't catch a new one.
+pub fn Plan.in_force(self, listed: Set<Text>) -> Plan {
+  claim every path: Text {
+    if listed.has(path) {
+      result.rule_for(path) == @rule_for(path)
+    } else {
+      not result.names(path) and result.follows_its_folder(path)
     }
   }
 
-  claim if every folder, _ in plan.folders { not is_inside(path, folder) } {
-    not plan.is_ticked(path)
-  }
+  claim identical(result, Plan { ..self, files: result.files, exceptions: result.exceptions })
+
+  var applied = copy self
+  applied.forget_files_except(listed)
+  applied
 }
 
 // Counts the choices that a new one for the whole folder would replace.

@@ -127,7 +127,7 @@ pub fn Plan.set_vital(edit self, folder: Str, is_vital: Bool) {
 }
 
 pub fn Plan.forget_files_except(edit self, kept: Set<Text>) {
-  claim identical(@vital, old @vital)
+  claim identical(self, Plan { ..old self, files: @files, exceptions: @exceptions })
   claim every path: Text {
     if kept.has(path) { @rule_for(path) == (old self).rule_for(path) } else { not @names(path) }
   }

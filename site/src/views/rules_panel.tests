@@ -1,5 +1,5 @@
-import test_tabs { css }
-import ../page_helpers { click_row, office, open_with, tick, written_rules }
+import test_tabs { BrowserTab, css, open_tab, role }
+import ../page_helpers { click_row, office, open_with, paste_later, tick, written_rules }
 
 with test_tabs
 
@@ -45,4 +45,38 @@ test "the page says when the downloaded rules are no longer those of the ticks" 
   tab.click(reminder)
   tab.click("Download")
   expect not tab.is_visible(reminder)
+}
+
+fn with_one_file_unticked() -> BrowserTab {
+  tab = open_with("1 2027-01-01 Finance/a.xlsx\n2 2027-01-01 Finance/k")
+  tick(tab, "All files")
+  click_row(tab, "Finance")
+  tick(tab, "Finance/a.xlsx")
+  expect written_rules(tab) == ["+ */", "- /Finance/a.xlsx", "+ /**", "- *"]
+  tab
+}
+
+test "a deleted file's rule goes with it, so a new file of that name isn't missed" {
+  tab = with_one_file_unticked()
+  other = open_tab("/")
+  paste_later(tab, "2 2027-01-01 Finance/k")
+  tab.click("See what slipped")
+  tab.click(role(:tab, "Next month"))
+  expect tab.is_visible("No new file would be missed, wherever it's put.")
+  expect tab.is_visible("The rules need downloading again")
+  expect written_rules(tab) == ["+ */", "+ /**", "- *"]
+  expect written_rules(other) == ["+ */", "+ /**", "- *"]
+  tab.click("Undo")
+  expect written_rules(tab) == ["+ */", "- /Finance/a.xlsx", "+ /**", "- *"]
+}
+
+test "a file's rule comes back if it was only missing from a wrong listing" {
+  tab = with_one_file_unticked()
+  paste_later(tab, "2 2027-01-01 Finance/k\n3 2027-01-01 Photos/p")
+  tab.click("See what slipped")
+  tick(tab, "Photos")
+  paste_later(tab, "1 2027-01-01 Finance/a.xlsx\n3 2027-01-01 Photos/p")
+  tab.click("It replaces the listing of Jan 1, 2027, which was wrong")
+  tab.click("Replace it")
+  expect written_rules(tab) == ["+ */", "- /Finance/a.xlsx", "- /Photos/**", "+ /**", "- *"]
 }

@@ -42,7 +42,7 @@ view Slips(comparison: Comparison) {
     origin = comparison.moves.get(it.entry.path) else it.entry.path
     (
       not (it.is_exposed or desk.plan.is_vital(origin)),
-      not desk.plan.is_ticked(origin),
+      not desk.would_be_ticked(origin),
       it.entry.path[..],
     )
   })
@@ -74,7 +74,7 @@ view History(path: Str, origin: Str?) {
         <span class="badge danger">"was vital"</span>
       }
       <span class="origin">
-        "{words.move(old_path, path)}{if desk.plan.is_ticked(old_path) { ", and out of the backup" } else { "" }}"
+        "{words.move(old_path, path)}{if desk.would_be_ticked(old_path) { ", and out of the backup" } else { "" }}"
       </span>
     } else {
       <span class="badge">"new"</span>

@@ -1,6 +1,6 @@
 import test_tabs { BrowserTab, css, role }
 import ../page_helpers {
-  click_row, figure, office, open_example, open_with, tick, tick_state, written_rules,
+  click_row, figure, office, open_example, open_with, paste_later, tick, tick_state, written_rules,
 }
 
 with test_tabs
@@ -29,11 +29,6 @@ fn planned() -> BrowserTab {
   tab.click(role(:tab, "Types"))
   tab.click("Exclude .mp4")
   tab
-}
-
-fn paste_later(tab: BrowserTab, listing: Str) {
-  tab.click(role(:button, "Paste a later listing"))
-  tab.paste("Listing", listing)
 }
 
 fn slipped_names(tab: BrowserTab) -> List<Text> { tab.texts(css(".omitted-files .file")) }
@@ -141,4 +136,14 @@ test "absolute paths line up when only one folder is left, and a rename is told 
   expect tab.is_visible("in A") and tab.texts(css(".origin")) == ["renamed from A/old.txt"]
   tab.click(role(:tab, "Rules"))
   expect tab.has_text(css(".command"), "'/srv/share/' DESTINATION/")
+}
+
+test "a file that was ticked by name is known to have moved out of the backup" {
+  tab = open_with("5 2027-01-01 A/ticked\n6 2027-01-01 A/also moved")
+  click_row(tab, "A")
+  tick(tab, "A/ticked")
+  paste_later(tab, "5 2027-01-01 B/ticked\n6 2027-01-01 B/also moved")
+  tab.click("See what slipped")
+  expect slipped_names(tab) == ["ticked", "also moved"]
+  expect tab.texts(css(".origin")) == ["moved from A, and out of the backup", "moved from A"]
 }
