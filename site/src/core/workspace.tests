@@ -27,3 +27,100 @@ test "a copy reads back, unless it has been damaged" {
     each("", `{}`, text.replace(`"/b"`, `"/a"`), text.replace("/Cases/", `/Cases\n- /`))
   ) is none
 }
+
+const files: List<Text> = ["/a.txt", "/A/a.tmp", "/A/b.txt", "/A/B/a.txt", "/A/B/c.TMP"]
+const folders: List<Text> = ["/", "/A/", "/A/B/"]
+
+type FileAt = Int where 0 <= it < 5
+type FolderAt = Int where 0 <= it < 3
+
+type Step =
+  | toggle_file(FileAt)
+  | set_folder(FolderAt, Bool)
+  | tick_contents(FolderAt)
+  | toggle_type
+  | move_on([Bool; 5])
+  | correct([Bool; 5])
+
+// What README.md says of ticks, kept as an answer for each file and folder, with no rules at all.
+data Model {
+  listed: List<Text>,
+  takes_new_files: List<Bool> = [false, false, false],
+  is_chosen: Map<Text, Bool> = Map(),
+  exceptions: Set<Text> = Set(),
+  excludes_tmp: Bool = false,
+}
+
+fn Model.is_excluded(self, path: Str) -> Bool {
+  @excludes_tmp and path.lower_ascii().ends_with(".tmp")
+}
+
+fn Model.is_ticked(self, path: Str) -> Bool {
+  by_folder = @takes_new_files[path.count("/") - 1]
+  if not @listed.has(path) { return by_folder and not @is_excluded(path) }
+  @exceptions.has(path) or ((@is_chosen.get(path) else by_folder) and not @is_excluded(path))
+}
+
+fn Model.set_folder(edit self, at: FolderAt, is_ticked: Bool) {
+  for inner in at..3 { @takes_new_files[inner] = is_ticked }
+  @is_chosen.retain((path, _) => not path.starts_with(folders[at]))
+}
+
+fn Model.follow(edit self, step: Step) {
+  match step {
+    :toggle_file(at) => {
+      is_ticked = not @is_ticked(files[at])
+      @is_chosen[files[at]] = is_ticked
+      _ = @exceptions.swap_remove(files[at])
+      if is_ticked and @is_excluded(files[at]) { @exceptions.add(files[at]) }
+    }
+    :set_folder(at, is_ticked) => {
+      @set_folder(at, is_ticked)
+      if not is_ticked {
+        @exceptions.retain(path => not path.starts_with(folders[at]))
+      }
+    }
+    :tick_contents(at) => {
+      @set_folder(at, false)
+      for path in @listed.filter(it => it.starts_with(folders[at])) { @is_chosen[path] = true }
+    }
+    :toggle_type => @excludes_tmp = not @excludes_tmp
+    :move_on(exists) => {
+      @is_chosen.retain((path, _) => @listed.has(path))
+      @exceptions.retain(path => @listed.has(path))
+      @listed = those_that(exists)
+    }
+    :correct(exists) => @listed = those_that(exists)
+  }
+}
+
+fn those_that(exists: [Bool]) -> List<Text> {
+  files.filter(path => exists[files.find(path) else panic("it's one of them")])
+}
+
+fn listing_with(paths: [Text]) -> Listing {
+  lines = paths.map(path => "1 2026-10-01 .{path}")
+  listing_of(lines.map(line => line[..]))
+}
+
+test "over the months, listed files keep their ticks and all others follow their folders" (
+  steps: [Step; 12],
+) {
+  var workspace = Workspace.starting(listing_with(files)), model = Model { listed: files }
+  for step in steps {
+    match step {
+      :toggle_file(at) if not model.listed.has(files[at]) => continue
+      :toggle_file(at) => workspace.plan.set_file(files[at], not model.is_ticked(files[at]))
+      :set_folder(at, true) => workspace.plan.tick_folder(folders[at])
+      :set_folder(at, false) => workspace.plan.untick_folder(folders[at])
+      :tick_contents(at) => workspace.plan.tick_contents(folders[at], model.listed)
+      :toggle_type => workspace.plan.set_type_excluded("tmp", not model.excludes_tmp)
+      :move_on(exists) => workspace.move_on(listing_with(those_that(exists)))
+      :correct(exists) => workspace.correct(listing_with(those_that(exists)))
+    }
+
+    model.follow(step)
+    shown = workspace.plan.in_force(Set.of(workspace.current?.paths() else []))
+    expect files.filter(it => shown.is_ticked(it)) == files.filter(it => model.is_ticked(it))
+  }
+}
