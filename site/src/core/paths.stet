@@ -10,6 +10,8 @@ fn is_one_line(text: Str) -> Bool { not text.has('\n') and not text.has('\r') }
 
 pub fn is_folder(path: Str) -> Bool { path.size > 0 and path[path.size - 1] == '/' }
 
+pub fn is_file(text: Str) -> Bool { is_path(text) and not is_folder(text) }
+
 // A folder counts as inside itself.
 pub fn is_inside(path: Str, folder: Str) -> Bool { is_folder(folder) and path.starts_with(folder) }
 

@@ -16,7 +16,7 @@ pub fn pattern_of(rule: Rule) -> List<u8> {
       match rule {
         :exception(named) | :file(named, _) => catches_file(named, path)
         :excluded_type(file_type) => catches_type(file_type, path)
-        :folder(folder, _) => catches_folder(folder, path)
+        :folder(folder, _) => catches_contents(folder, path)
         :everything_else => catches_anything(path)
       }
     }

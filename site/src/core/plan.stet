@@ -1,6 +1,6 @@
 // What the administrator has chosen, and what that means for any file, now or in the future.
 import json { Json }
-import ./paths { is_folder, is_inside, is_path, is_type, type_of }
+import ./paths { is_file, is_folder, is_inside, is_path, is_type, type_of }
 
 part ticking
 
@@ -14,9 +14,10 @@ pub type Plan {
   pub readonly vital: Set<Text> = Set(),
 }
   claim every folder, _ in @folders { is_path(folder) and is_folder(folder) }
-  claim every path, _ in @files { is_path(path) }
-  claim every path in @exceptions { is_path(path) }
+  claim every path, _ in @files { is_file(path) }
+  claim every path in @exceptions { is_file(path) }
   claim every file_type in @excluded_types { is_type(file_type) }
+  claim every folder in @vital { is_path(folder) and is_folder(folder) }
 
 pub Plan is Json
 
@@ -38,7 +39,7 @@ pub table Rule.includes(self) -> Bool {
 
 pub spec fn Rule.is_well_formed(self) -> Bool {
   match self {
-    :exception(path) | :file(path, _) => is_path(path)
+    :exception(path) | :file(path, _) => is_file(path)
     :excluded_type(file_type) => is_type(file_type)
     :folder(path, _) => is_path(path) and is_folder(path)
     :everything_else => true

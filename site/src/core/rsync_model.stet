@@ -22,15 +22,42 @@ pub spec fn last_name(path: [u8]) -> [u8] {
   if path.find_last('/') is some(slash) { path[slash + 1..] } else { path }
 }
 
-// A pattern that begins with a slash is held against a file's whole path, and one that has no slash
-// against its name.
-pub spec fn catches(pattern: [u8], path: [u8]) -> Bool {
+// A pattern that begins with a slash is held against the whole path, and one that has no slash
+// against the last name in it.
+pub spec fn fits_path(pattern: [u8], path: [u8]) -> Bool {
   if pattern.first() == '/' { fits(pattern, path) } else { fits(pattern, last_name(path)) }
 }
 
-// A line is "+ " or "- " and then a pattern. The first line that catches a file decides it, and a
-// file that none catches is copied.
-pub spec fn copies(lines: [List<u8>], path: [u8]) -> Bool {
-  at = lines.find_where(line => line.size >= 2 and catches(line[2..], path)) else return true
+// A slash at the end of a pattern keeps it to folders.
+pub spec fn catches(pattern: [u8], file: [u8]) -> Bool {
+  pattern.last() != '/' and fits_path(pattern, file)
+}
+
+// Here a folder's path has no slash at its end.
+pub spec fn catches_folder(pattern: [u8], folder: [u8]) -> Bool {
+  fits_path(if pattern.last() == '/' { pattern[..pattern.size - 1] } else { pattern }, folder)
+}
+
+// A line is "+ " or "- " and then a pattern. The first line that catches a file decides it.
+pub spec fn deciding_line(lines: [[u8]], file: [u8]) -> Int? {
+  lines.find_where(line => line.size >= 2 and catches(line[2..], file))
+}
+
+// A file or a folder that no line catches is let through.
+pub spec fn lets_through(lines: [[u8]], file: [u8]) -> Bool {
+  at = deciding_line(lines, file) else return true
   lines[at].first() == '+'
+}
+
+pub spec fn enters(lines: [[u8]], folder: [u8]) -> Bool {
+  at = lines.find_where(line => line.size >= 2 and catches_folder(line[2..], folder))
+    else return true
+  lines[at].first() == '+'
+}
+
+// rsync never sees a file unless it has entered each folder on the way down to it.
+pub spec fn copies(lines: [[u8]], file: [u8]) -> Bool {
+  lets_through(lines, file) and every at in 1..file.size {
+    if file[at] == '/' { enters(lines, file[..at]) }
+  }
 }

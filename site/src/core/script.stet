@@ -1,7 +1,7 @@
 // The file of rules that rsync is given.
 import ./patterns { pattern_of }
 import ./plan { Plan, Rule }
-import ./rsync_model { catches, copies }
+import ./rsync_model { catches, catches_folder, copies, enters }
 import ./rules
 
 pub const file_name = "backup-rules.txt"
@@ -33,6 +33,10 @@ fn lines_of(plan: Plan) -> List<List<u8>> {
 
   ordered = rules.in_order(plan)
   lines = [concat([enter_every_folder])] + ordered.map(line_of)
+  prove every folder: List<u8> { enters(lines, folder) } by {
+    prove catches_folder(lines[0][2..], folder)
+  }
+
   prove every path: Text { copies(lines, path.bytes) == plan.is_ticked(path) } by {
     // The first line catches no file, so the rest decide just as their rules do.
     prove not catches(lines[0][2..], path.bytes)

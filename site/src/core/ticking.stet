@@ -3,7 +3,7 @@
 part of plan
 
 pub fn Plan.set_file(edit self, path: Str, is_ticked: Bool) {
-  require is_path(path)
+  require is_file(path)
   claim @is_ticked(path) == is_ticked
   claim every other: Text {
     other == path or @rule_for(other) == (old self).rule_for(other)
@@ -60,7 +60,7 @@ pub fn Plan.untick_folder(edit self, folder: Str) {
 // same as with `tick_folder`, and next month's isn't.
 pub fn Plan.tick_contents(edit self, folder: Str, listed: [Text]) {
   require is_path(folder) and is_folder(folder)
-  require every path in listed { is_path(path) }
+  require every path in listed { is_file(path) }
   claim every path: Text {
     if is_inside(path, folder) {
       @is_ticked(path)
@@ -115,6 +115,7 @@ pub fn Plan.set_type_excluded(edit self, file_type: Str, is_excluded: Bool) {
 }
 
 pub fn Plan.set_vital(edit self, folder: Str, is_vital: Bool) {
+  require is_path(folder) and is_folder(folder)
   claim @vital.has(folder) == is_vital
   claim every other: Text {
     other == folder or @vital.has(other) == (old @vital).has(other)

@@ -28,6 +28,16 @@ test "a copy reads back, unless it has been damaged" {
   ) is none
 }
 
+test "a copy can't name a folder as a file, or a file as a vital folder" {
+  var workspace = Workspace.starting(listing_of(["1 2026-10-01 a"]))
+  workspace.plan.set_file("/named", true)
+  workspace.plan.set_vital("/Vital/", true)
+  text = json.encode(workspace)
+  expect Workspace.from_copy(text) == workspace
+  expect Workspace.from_copy(text.replace("/named", "/named/")) is none
+  expect Workspace.from_copy(text.replace("/Vital/", "/Vital")) is none
+}
+
 const files: List<Text> = ["/a.txt", "/A/a.tmp", "/A/b.txt", "/A/B/a.txt", "/A/B/c.TMP"]
 const folders: List<Text> = ["/", "/A/", "/A/B/"]
 

@@ -1,14 +1,15 @@
 part of patterns
 
 proof fn catches_file(named: Str, path: Str) {
-  require paths.is_path(named)
+  require paths.is_file(named)
   claim catches(named.bytes.flat_map(escaped), path.bytes) == (named == path)
 
   name_fits(named.bytes, [], path.bytes)
   keeps_first_slash(named.bytes)
+  gains_no_last_slash(named.bytes)
 }
 
-proof fn catches_folder(folder: Str, path: Str) {
+proof fn catches_contents(folder: Str, path: Str) {
   require paths.is_path(folder)
   claim catches(folder.bytes.flat_map(escaped) + "**".bytes, path.bytes) == path.starts_with(folder)
 
@@ -25,11 +26,17 @@ proof fn catches_type(file_type: Str, path: Str) {
 
   name = last_name(path.bytes)
   ending_fits(file_type.bytes, name)
+  gains_no_last_slash(file_type.bytes)
 }
 
 proof fn keeps_first_slash(name: [u8]) {
   require name.first() == '/'
   claim name.flat_map(escaped).first() == '/'
+}
+
+proof fn gains_no_last_slash(name: [u8]) {
+  require name.last() != '/'
+  claim name.flat_map(escaped).last() != '/' and name.flat_map(in_either_case).last() != '/'
 }
 
 // An escaped name fits only itself, whatever follows it in the pattern.
