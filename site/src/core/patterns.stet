@@ -1,7 +1,7 @@
 // Spells a rule as one of rsync's patterns, in which `*`, `?`, `[` and `\` have meanings.
 import ./paths { is_type, type_of }
 import ./plan { Rule }
-import ./rsync_model { catches, fits, last_name }
+import ./rsync_model { catches, fits, is_unbroken, last_name }
 import ./rules
 
 part proofs/patterns
@@ -21,6 +21,8 @@ pub fn pattern_of(rule: Rule) -> List<u8> {
       }
     }
   }
+
+  claim if rule.is_well_formed() { result.size > 0 and is_unbroken(result) }
 
   match rule {
     :exception(path) | :file(path, _) => path.bytes.flat_map(escaped)

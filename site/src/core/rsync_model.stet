@@ -38,7 +38,19 @@ pub spec fn catches_folder(pattern: [u8], folder: [u8]) -> Bool {
   fits_path(if pattern.last() == '/' { pattern[..pattern.size - 1] } else { pattern }, folder)
 }
 
-// A line is "+ " or "- " and then a pattern. The first line that catches a file decides it.
+// The model covers only a file whose every line is "+ " or "- " and then a pattern. rsync would
+// also end a line at a carriage return.
+pub spec fn is_understood(text: [u8]) -> Bool {
+  every line in text.line_list() { is_rule(line) }
+}
+
+pub spec fn is_rule(line: [u8]) -> Bool {
+  line.size > 2 and line[0] is '+' | '-' and line[1] == ' ' and is_unbroken(line)
+}
+
+pub spec fn is_unbroken(line: [u8]) -> Bool { not line.has('\n') and not line.has('\r') }
+
+// The first line that catches a file decides it.
 pub spec fn deciding_line(lines: [[u8]], file: [u8]) -> Int? {
   lines.find_where(line => line.size >= 2 and catches(line[2..], file))
 }

@@ -18,7 +18,7 @@ test "a plan is written as rsync's filter rules" {
     "- *",
   ]
 
-  expect script.rule_count() == 7
+  expect script.rule_count == 7
   expect script.number_of(:excluded_type("mp4")) == 3
   expect script.number_of(:everything_else) == 7
 }

@@ -52,7 +52,8 @@ pub fn survey(plan: Plan, entries: [Entry]) -> Survey {
 }
 
 pub fn judge(plan: Plan, entry: Entry) -> Verdict {
-  claim result.entry == entry and result.is_ticked() == plan.is_ticked(entry.path)
+  claim result.entry == entry and result.rule == plan.rule_for(entry.path)
+  claim result.is_ticked() == plan.is_ticked(entry.path)
   claim result.is_exposed == (not plan.is_ticked(entry.path) and plan.is_vital(entry.path))
 
   rule = plan.rule_for(entry.path)

@@ -30,7 +30,7 @@ pub view RulesPanel() {
   }
 
   <div class="row">
-    <h2>{desk.script.rule_count().with_noun("rule", "rules")}", in order"</h2>
+    <h2>{desk.script.rule_count.with_noun("rule", "rules")}", in order"</h2>
     <button class="end" on.click={download()}>
       <Icon name={icons.download}/>"Download"
     </button>
