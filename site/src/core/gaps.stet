@@ -13,29 +13,56 @@ pub fn Gap.is_blind_spot(self) -> Bool { @kind is :vital | :looks_ticked }
 
 // Returns the worst first. A gap stands for the folders in it, unless it's only partly ticked.
 pub fn find_gaps(plan: Plan, found: Survey) -> List<Gap> {
-  var kinds = Map<Text, Kind>()
-  for folder, tally in found.tallies {
-    if not plan.takes_new_files(folder) { kinds[folder] = kind_of(plan.is_vital(folder), tally) }
-  }
-
+  kinds = kinds_of(plan, found)
   var gaps = List<Gap>()
   for folder, kind in kinds {
-    if paths.parent_of(folder) is some(parent)
-        and kinds.get(parent) is some(outer)
-        and stands_for(outer, kind) {
-      continue
-    }
-
-    gaps.push(Gap { folder, kind })
+    if not is_stood_for(folder, kind, kinds) { gaps.push(Gap { folder, kind }) }
   }
 
   gaps.sorted_by(gap => (Int(gap.kind), gap.folder[..]))
 }
 
-fn kind_of(is_vital: Bool, tally: Tally) -> Kind {
+// A folder that has been emptied or deleted isn't listed, but its choice or its mark still holds.
+fn known_folders(plan: Plan, found: Survey) -> List<Text> {
+  [paths.top] + found.tallies.keys() + plan.folders.keys() + plan.vital.keys()
+}
+
+fn kinds_of(plan: Plan, found: Survey) -> Map<Text, Kind> {
+  holders = holders_of_ticked_folders(plan)
+  var kinds = Map<Text, Kind>()
+  for folder in known_folders(plan, found) {
+    if not plan.takes_new_files(folder) {
+      kinds[folder] = kind_of(plan.is_vital(folder), holders.has(folder), found.tally(folder))
+    }
+  }
+
+  kinds
+}
+
+fn holders_of_ticked_folders(plan: Plan) -> Set<Text> {
+  var holders = Set<Text>()
+  for folder, is_ticked in plan.folders {
+    if is_ticked {
+      for outer in paths.folders_of(folder) { holders.add(outer) }
+    }
+  }
+
+  holders
+}
+
+fn kind_of(is_vital: Bool, holds_ticked_folder: Bool, tally: Tally) -> Kind {
   if is_vital { return :vital }
-  if tally.ticked_files == 0 { return :left_out }
+  if tally.ticked_files == 0 {
+    return if holds_ticked_folder { :partly_ticked } else { :left_out }
+  }
+
   if tally.is_complete() { :looks_ticked } else { :partly_ticked }
+}
+
+fn is_stood_for(folder: Str, kind: Kind, kinds: Map<Text, Kind>) -> Bool {
+  paths.parent_of(folder) is some(parent)
+    and kinds.get(parent) is some(outer)
+    and stands_for(outer, kind)
 }
 
 table stands_for(outer: Kind, inner: Kind) -> Bool {

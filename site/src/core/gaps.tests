@@ -28,6 +28,22 @@ test "a vital folder isn't hidden by the gap that it's in" {
   expect gaps_of(plan).map(gap => (gap.folder, gap.kind)) == [("/A/B/", :vital), ("/", :left_out)]
 }
 
+test "a folder that's no longer listed is a gap if it's unticked, or vital and not ticked" {
+  var plan = Plan()
+  plan.tick_folder("/A/")
+  plan.untick_folder("/A/Emptied/")
+  plan.set_vital("/Inbox/", true)
+  expect gaps_of(plan).map(gap => (gap.folder, gap.kind))
+    == [("/Inbox/", :vital), ("/", :partly_ticked), ("/A/Emptied/", :left_out), ("/E/", :left_out)]
+}
+
+test "a folder isn't said to miss everything if it holds a ticked one that's empty" {
+  var plan = Plan()
+  plan.tick_folder("/E/Inbox/")
+  expect gaps_of(plan).map(gap => (gap.folder, gap.kind))
+    == [("/", :partly_ticked), ("/E/", :partly_ticked), ("/A/", :left_out)]
+}
+
 type Place = Int where 0 <= it < 6
 type Step = tick(Place) | untick(Place) | tick_contents(Place) | mark(Place)
 

@@ -65,6 +65,7 @@ view BlindSpot(gap: Gap, as_of: Date) {
         {words.place(gap.folder)}
       </button>
       if gap.kind == :vital { <span class="badge danger">"vital"</span> }
+      <Unlisted folder={gap.folder}/>
     </h3>
     <p>
       if @tally.is_complete() and @tally.ticked_files > 0 {
@@ -103,7 +104,7 @@ view Places(title: Str, gaps: [Gap]) {
             aria-label="Show {words.place(gap.folder)}"
             on.click={desk.show_in_tree(gap.folder)}
           >
-            {words.place(gap.folder)}
+            {words.place(gap.folder)}<Unlisted folder={gap.folder}/>
           </button>
         }
         if gaps.size > most_shown {
@@ -112,4 +113,9 @@ view Places(title: Str, gaps: [Gap]) {
       </dd>
     </div>
   }
+}
+
+// Says why a folder can't be found in the tree.
+view Unlisted(folder: Str) {
+  if desk.found.tally(folder).files == 0 { <span class="badge">"empty or gone"</span> }
 }

@@ -1,5 +1,5 @@
-import test_tabs { css }
-import ../page_helpers { click_row, figure, office, open_example, open_with, tick }
+import test_tabs { css, role }
+import ../page_helpers { click_row, figure, office, open_example, open_with, paste_later, tick }
 
 with test_tabs
 
@@ -31,4 +31,21 @@ test "a vital folder that isn't ticked says what ticking it would add" {
   tab.click("Vital folder")
   tick(tab, "Photos/fair.jpg")
   expect tab.texts(css(".cost")) == ["Adds 4 GB"]
+}
+
+test "an unticked folder that has gone is still named, and can be ticked" {
+  all_clear = "No new file would be missed, wherever it's put."
+  tab = open_with("1 2027-01-01 Finance/Old/a.xlsx\n2 2027-01-01 Finance/k")
+  tick(tab, "All files")
+  click_row(tab, "Finance")
+  tick(tab, "Finance/Old")
+  paste_later(tab, "2 2027-01-01 Finance/k")
+  tab.click("See what slipped")
+  tab.click(role(:tab, "Next month"))
+  expect not tab.is_visible(all_clear)
+  expect tab.texts(css(".places .badge")) == ["empty or gone"]
+  tab.click("Show Finance/Old")
+  expect tab.texts(css(".inspector h2")) == ["Finance/Old"]
+  tab.click("Tick the folder")
+  expect tab.is_visible(all_clear)
 }
