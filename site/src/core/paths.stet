@@ -44,6 +44,8 @@ pub fn folders_of(path: Str) -> List<Text> {
 
 // Returns the folder that holds a file or a folder. Nothing holds the top.
 pub fn parent_of(path: Str) -> Text? {
+  claim if result is some(parent) { is_inside(path, parent) and parent.size < path.size }
+
   (before, some(_)) = path.trim_suffix("/").cut_last('/') else return none
   "{before}/"
 }

@@ -1,6 +1,6 @@
 // What next month's backup would miss, as far as today's ticks can tell.
 import time { Date }
-import ../core/gaps { Gap }
+import ../core/gaps { Gap, is_all_clear }
 import ../core/paths
 import ../core/sizes
 import ../core/space
@@ -20,7 +20,7 @@ pub view FuturePanel(as_of: Date) {
   <h2>"What next month's backup would miss"</h2>
   if desk.total.ticked_files == 0 {
     <p class="muted">"Everything, so far. Tick a folder in the tree to begin."</p>
-  } else if desk.gaps.is_empty() and @types.is_empty() {
+  } else if is_all_clear(desk.plan, desk.gaps) {
     <p class="muted">"No new file would be missed, wherever it's put."</p>
   }
   for gap in @blind_spots.first_items(most_shown) { <BlindSpot gap={gap} as_of={as_of}/> }
