@@ -10,9 +10,10 @@ import ./rules_panel { RuleLink }
 import ./slipped_panel { SkipAhead }
 import ./tick { Tick }
 
-const most_shown = 12
+const shown_at_once = 12
 
 pub view FuturePanel(as_of: Date) {
+  var most_shown = shown_at_once
   live blind_spots = desk.gaps.filter(gap => gap.is_blind_spot())
   live others = desk.gaps.filter(gap => not gap.is_blind_spot())
   live types = desk.plan.excluded_types.keys().sorted()
@@ -23,12 +24,8 @@ pub view FuturePanel(as_of: Date) {
   } else if is_all_clear(desk.plan, desk.gaps) {
     <p class="muted">"No new file would be missed, wherever it's put."</p>
   }
-  for gap in @blind_spots.first_items(most_shown) { <BlindSpot gap={gap} as_of={as_of}/> }
-  if @blind_spots.size > most_shown {
-    <p class="muted">
-      "There are {(@blind_spots.size - most_shown).with_commas()} more, which will show as you deal with these."
-    </p>
-  }
+  for gap in @blind_spots.first_items(@most_shown) { <BlindSpot gap={gap} as_of={as_of}/> }
+  <More total={@blind_spots.size} most_shown={edit @most_shown}/>
   <dl>
     <Places
       title="Anything new, or any new folder, directly in"
@@ -94,11 +91,13 @@ view BlindSpot(gap: Gap, as_of: Date) {
 }
 
 view Places(title: Str, gaps: [Gap]) {
+  var most_shown = shown_at_once
+
   if not gaps.is_empty() {
     <div>
       <dt>{title}</dt>
       <dd class="places">
-        for gap in gaps.first_items(most_shown) {
+        for gap in gaps.first_items(@most_shown) {
           <button
             class="small"
             aria-label="Show {words.place(gap.folder)}"
@@ -107,11 +106,18 @@ view Places(title: Str, gaps: [Gap]) {
             {words.place(gap.folder)}<Unlisted folder={gap.folder}/>
           </button>
         }
-        if gaps.size > most_shown {
-          <span>"and {(gaps.size - most_shown).with_commas()} more"</span>
-        }
+        <More total={gaps.size} most_shown={edit @most_shown}/>
       </dd>
     </div>
+  }
+}
+
+// A long list is shown a part at a time, but every gap in it can be reached.
+view More(total: Int, edit most_shown: Int) {
+  if total > @most_shown {
+    <button class="link" on.click={@most_shown *= 2}>
+      "and {(total - @most_shown).with_commas()} more"
+    </button>
   }
 }
 

@@ -49,3 +49,33 @@ test "an unticked folder that has gone is still named, and can be ticked" {
   tab.click("Tick the folder")
   expect tab.is_visible(all_clear)
 }
+
+test "every gap in a long list can be reached" {
+  tab = open_with(List.filled_by(14, n => "1 2027-01-01 F{n + 10}/a").join("\n"))
+  names = List.filled_by(14, n => "F{n + 10}")
+  tick(tab, "F10")
+  expect tab.texts(css(".places .small")) == ["All files"] + names[1..13]
+  tab.click("and 1 more")
+  expect tab.texts(css(".places button")) == ["All files"] + names[1..]
+
+  for name in names {
+    click_row(tab, name)
+    tab.click("Vital folder")
+    tab.click("Leave it out")
+    click_row(tab, name)
+  }
+
+  expect tab.texts(css(".blind-spot h3 button")) == names[..12]
+  tab.click("and 2 more")
+  expect tab.texts(css(".blind-spot h3 button")) == names
+}
+
+test "the all clear isn't given while a type is excluded" {
+  tab = open_with(office)
+  tick(tab, "All files")
+  tab.click(role(:tab, "Types"))
+  tab.click("Exclude .mp4")
+  tab.click(role(:tab, "Next month"))
+  expect not tab.is_visible("No new file would be missed, wherever it's put.")
+  expect tab.texts(css(".types .badge")) == [".mp4"]
+}
