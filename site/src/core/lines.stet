@@ -17,16 +17,41 @@ pub fn read(line: Str) -> Line? {
   read_csv(line, ',') else read_csv(line, ';') else read_spaced(line)
 }
 
-// Blank lines, comments and rsync's lines for folders have no file in them to lose.
+// Blank lines, PowerShell's note of a type and rsync's lines for folders have no file to lose.
 pub fn is_filler(line: Str) -> Bool {
-  line.is_blank() or line.starts_with("#TYPE ") or (line.starts_with("d") and has_permissions(line))
+  line.is_blank() or is_type_note(line) or is_rsync_folder(line)
 }
 
-pub fn is_header(line: Str) -> Bool {
-  words = line.lower_ascii()
-  not line.bytes.any(byte => byte.is_digit())
-    and (words.contains("size") or words.contains("length") or words.contains("bytes"))
+fn is_type_note(line: Str) -> Bool {
+  line.starts_with("#TYPE ") and line.bytes[6..].all(byte => is_letter(byte) or byte == '.')
 }
+
+fn is_rsync_folder(line: Str) -> Bool {
+  line.starts_with("d") and has_permissions(line) and read_spaced(line[10..]) is not none
+}
+
+type Title = size | date | path | any_column
+
+table title_of(word: Str) -> Title? {
+  "size" or "filesize" or "length" or "bytes" => :size
+  "date" or "modified" or "changed" or "mtime" or "lastwritetime" => :date
+  "path" or "name" or "file" or "filename" or "fullname" => :path
+  "full" or "last" or "time" or "in" or "of"  => :any_column
+  else                                        => none
+}
+
+const between_titles = ascii_set(" \t,;\"()_")
+
+// A header names all three columns and says nothing else. One that's worded in some other way gets
+// reported, which does less harm than taking a file or a tool's complaint for a header.
+pub fn is_header(line: Str) -> Bool {
+  if not line.bytes.all(byte => is_letter(byte) or between_titles.has(byte)) { return false }
+  words = line.split_in(between_titles).filter(word => not word.is_empty())
+  titles = words.map(word => title_of(word.lower_ascii()))
+  not titles.has(none) and titles.has(:size) and titles.has(:date) and titles.has(:path)
+}
+
+fn is_letter(byte: u8) -> Bool { byte is 'a'..='z' | 'A'..='Z' }
 
 fn has_permissions(line: Str) -> Bool {
   line.get(10) == ' ' and line.bytes[1..10].all(byte => "rwxsStT-".has(byte))

@@ -43,9 +43,8 @@ pub fn read(text: Str, today: Date, known_root: Str = "") -> Reading {
 fn read_lines(text: Str) -> (List<Line>, List<Skipped>) {
   var files = Map<Text, Line>(), skipped = List<Skipped>(), total = 0
   for at, line in text.trim_suffix("\r").lines() {
-    if lines.is_filler(line) { continue }
     problem: Problem = match lines.read(line) {
-      none if files.is_empty() and lines.is_header(line) => continue
+      none if lines.is_filler(line) or (files.is_empty() and lines.is_header(line)) => continue
       none => :shape
       some(file) => match tidy(file.path) {
         none => :path

@@ -48,6 +48,73 @@ test "every line that's passed over is reported" {
   expect (reading.listing.bytes(), reading.listing.skipped_lines) == (1, 4)
 }
 
+test "a line that may stand for a file is reported, even where a header could be" {
+  line = each(
+    "find: './Class sizes': Permission denied",
+    "stat: ./Length of service.xlsx: No such file or directory",
+    "Class sizes.xlsx",
+    "Class sizes,unknown,unknown",
+    "Size,,",
+    "Size/Date/Name",
+    "#TYPE notes.txt,5,03/04/2026",
+    "drwxr-xr-x notes.txt,5,03/04/2026",
+  )
+
+  reading = read("{line}\n1 2026-12-01 a.txt", day("2027-01-09"))
+  expect reading.skipped == [Skipped { number: 1, text: line, problem: :shape }]
+}
+
+test "a file isn't dropped for being named like a comment or like rsync's line for a folder" {
+  name = each("#TYPE notes.txt", "drwxr-xr-x notes.txt", "Size")
+  expect listing_of(["{name},5,2026-12-01"]).paths() == ["/{name}"]
+}
+
+test "column titles are passed over quietly, but only above the files" {
+  titles = each(
+    "Size Date Path",
+    "File name\tLast modified\tSize (bytes)",
+    "full_path;size_in_bytes;mtime",
+    `"FullName","Length","LastWriteTime"`,
+  )
+
+  reading = read("{titles}\n1 2026-12-01 a.txt\n{titles}", day("2027-01-09"))
+  expect reading.skipped.map(it => it.number) == [3]
+}
+
+type Name = Int where 0 <= it < 5
+type Shape = tabs | spaces | csv | rsync
+type Written = file(Name, u8, Shape) | folder(Name) | complaint(Name) | undated(Name) | blank
+
+test "each line's file is listed or its line is reported, whichever tool wrote it" (
+  written: List<Written>,
+) {
+  names = ["a.txt", "Class sizes", "#TYPE x", "drwxr-xr-x y", "Bytes, 2026/b.txt"]
+  var text = "", sizes_by_path = Map<Text, Int>(), reported = List<Int>()
+  for at, line in written {
+    text.add(match line {
+      :file(name, size, :tabs) => "{size}\t2026-12-01\t./{names[name]}\n"
+      :file(name, size, :spaces) => "{size} 2026-12-01 {names[name]}\n"
+      :file(name, size, :csv) => "\"{names[name]}\",{size},2026-12-01\r\n"
+      :file(name, size, :rsync) => "-rw-r--r-- {size} 2026/12/01 09:00:00 {names[name]}\n"
+      :folder(name) => "drwxr-xr-x 4,096 2026/12/01 09:00:00 {names[name]}\n"
+      :complaint(name) => "find: './{names[name]}': Permission denied\n"
+      :undated(name) => "{names[name]}\t5\t03/04/2026\n"
+      :blank => " \n"
+    })
+
+    match line {
+      :file(name, size, _) if not sizes_by_path.has("/{names[name]}") =>
+        sizes_by_path["/{names[name]}"] = size
+      :folder(_) | :blank => {}
+      else => reported.push(at + 1)
+    }
+  }
+
+  reading = read(text, day("2027-01-09"))
+  expect Map.of(reading.listing.entries, it => (it.path, Int(it.size))) == sizes_by_path
+  expect reading.skipped.map(it => it.number) == reported
+}
+
 test "a date in the future doesn't become the listing's own" {
   found = listing_of(["1 2027-01-05 a.txt", "1 2099-01-01 b.jpg"])
   expect found.as_of == day("2027-01-05") and found.entries.size == 2

@@ -27,6 +27,11 @@ test "a line that was passed over isn't forgotten once the tree is drawn" {
   expect tab.is_visible("1 line passed over")
 }
 
+test "a folder that couldn't be listed raises a doubt, even on the first line" {
+  tab = open_with("find: './Class sizes': Permission denied\n{office}")
+  expect tab.is_visible("1 line passed over")
+}
+
 test "a listing can be dropped as a file, if it's text" {
   tab = open_tab("/")
   tab.add_file("photo.jpg", "image/jpeg", [0xff, 0xd8, 0xff])
