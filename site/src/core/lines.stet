@@ -45,10 +45,22 @@ const between_titles = ascii_set(" \t,;\"()_")
 // A header names all three columns and says nothing else. One that's worded in some other way gets
 // reported, which does less harm than taking a file or a tool's complaint for a header.
 pub fn is_header(line: Str) -> Bool {
+  // No line with a number, a path, a file's type or a message in it is a header.
+  claim if result {
+    every byte in line.bytes { byte is not '0'..='9' | '/' | '\\' | '.' | ':' }
+  }
+
   if not line.bytes.all(byte => is_letter(byte) or between_titles.has(byte)) { return false }
   words = line.split_in(between_titles).filter(word => not word.is_empty())
   titles = words.map(word => title_of(word.lower_ascii()))
   not titles.has(none) and titles.has(:size) and titles.has(:date) and titles.has(:path)
+}
+
+// A tool's complaint, such as "find: './Class sizes': Permission denied", is never passed over
+// quietly, whatever the folder is called.
+pub proof fn complaints_are_heard(line: Str) {
+  require line.starts_with("find: ") or line.starts_with("stat: ") or line.starts_with("rsync: ")
+  claim not is_filler(line) and not is_header(line)
 }
 
 fn is_letter(byte: u8) -> Bool { byte is 'a'..='z' | 'A'..='Z' }

@@ -5,6 +5,8 @@ import ./lines { Line }
 import ./paths { is_folder, is_path }
 import ./sizes { ByteCount }
 
+part proofs/listing
+
 pub data Entry { key path: Text, size: ByteCount, modified: Date }
   where is_path(path) and not is_folder(path)
 
@@ -31,18 +33,74 @@ pub fn Listing.is_usable(self) -> Bool {
   not @entries.is_empty() and Set.of(@paths()).size == @entries.size
 }
 
-// A later listing is given the `known_root` of the one before, so that their paths line up.
-pub fn read(text: Str, today: Date, known_root: Str = "") -> Reading {
-  (files, skipped) = read_lines(text)
-  root = root_of(files, known_root)
-  entries = without_folders(files.map(file => entry_for(file, root)))
-  as_of = newest_date(entries, today)
-  Reading { listing: Listing { entries, root, as_of, skipped_lines: skipped.size }, skipped }
+pub spec fn is_listed(line: Str, found: Listing) -> Bool {
+  lines.read(line) is some(file)
+    and tidy(file.path) is some(path)
+    and has_entry(found, Line { ..file, path })
 }
 
-fn read_lines(text: Str) -> (List<Line>, List<Skipped>) {
+// Whether a line is blank, a header or a tool's note, or is for a folder. Some tools give a folder
+// away only by listing files inside it.
+pub spec fn has_no_file(line: Str, found: Listing) -> Bool {
+  file = lines.read(line) else return lines.is_filler(line) or lines.is_header(line)
+  path = tidy(file.path) else return false
+  path.is_empty() or is_folder(path) or has_entry_beneath(found, path)
+}
+
+spec fn has_entry(found: Listing, file: Line) -> Bool {
+  any entry in found.entries {
+    entry.path == path_from(found.root, file.path)
+      and entry.size == file.size
+      and entry.modified == file.modified
+  }
+}
+
+spec fn has_entry_beneath(found: Listing, path: Str) -> Bool {
+  any entry in found.entries { is_beneath(entry.path, path_from(found.root, path)) }
+}
+
+spec fn is_beneath(path: Str, outer: Str) -> Bool {
+  path.size > outer.size and path.starts_with(outer) and path[outer.size] == '/'
+}
+
+// A later listing is given the `known_root` of the one before, so that their paths line up.
+pub fn read(text: Str, today: Date, known_root: Str = "") -> Reading {
+  // Each line is read, or is reported by its number, or has no file in it.
+  claim every at, line in lines_in(text) {
+    is_listed(line, result.listing)
+      or (any it in result.skipped { it.number == at + 1 and it.text == line })
+      or has_no_file(line, result.listing)
+  }
+
+  claim result.listing.skipped_lines == result.skipped.size
+
+  (files, skipped) = read_lines(lines_in(text))
+  root = root_of(files, known_root)
+  candidates = files.map(file => entry_for(file, root))
+  entries = without_folders(candidates)
+  as_of = newest_date(entries, today)
+  found = Listing { entries, root, as_of, skipped_lines: skipped.size }
+  prove every at, file in files {
+    has_entry(found, file) or has_entry_beneath(found, file.path)
+  } by {
+    prove candidates[at].path == path_from(found.root, file.path)
+    prove candidates.has(candidates[at])
+  }
+
+  Reading { listing: found, skipped }
+}
+
+fn lines_in(text: Str) -> List<Str> { text.trim_suffix("\r").lines() }
+
+fn read_lines(written: [Str]) -> (List<Line>, List<Skipped>) {
+  claim every at, line in written { is_accounted_for(line, at + 1, result.0, result.1) }
+
   var files = Map<Text, Line>(), skipped = List<Skipped>(), total = 0
-  for at, line in text.trim_suffix("\r").lines() {
+  for at, line in written {
+    invariant every done in 0..at {
+      is_accounted_for(written[done], done + 1, files.values(), skipped)
+    }
+
     problem: Problem = match lines.read(line) {
       none if lines.is_filler(line) or (files.is_empty() and lines.is_header(line)) => continue
       none => :shape
@@ -92,14 +150,30 @@ fn root_of(files: [Line], known_root: Str) -> Text {
 }
 
 fn entry_for(file: Line, root: Str) -> Entry {
-  path = without_first_slashes(file.path.trim_prefix(root))
-  Entry { path: "/{path}", size: file.size, modified: file.modified }
+  Entry { path: path_from(root, file.path), size: file.size, modified: file.modified }
 }
+
+fn path_from(root: Str, path: Str) -> Text { "/{without_first_slashes(path.trim_prefix(root))}" }
 
 // Some tools list a folder just as they do a file. It gives itself away by having files inside.
 fn without_folders(entries: [Entry]) -> List<Entry> {
+  claim every entry in entries {
+    result.has(entry) or any inner in result { is_beneath(inner.path, entry.path) }
+  }
+
   folders = Set.of(entries.flat_map(entry => paths.folders_of(entry.path)))
-  entries.filter(entry => not folders.has("{entry.path}/"))
+  files = entries.filter(entry => not folders.has("{entry.path}/"))
+  prove every entry in entries {
+    files.has(entry) or any inner in entries { is_beneath(inner.path, entry.path) }
+  }
+
+  prove every entry in entries {
+    files.has(entry) or any inner in files { is_beneath(inner.path, entry.path) }
+  } by {
+    leads_to_a_file(entry, entries, files)
+  }
+
+  files
 }
 
 // One file from a camera with a wrong clock mustn't make all the others look years old. Tomorrow is

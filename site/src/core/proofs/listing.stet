@@ -1,0 +1,27 @@
+part of listing
+
+spec fn is_accounted_for(line: Str, number: Int, files: [Line], skipped: [Skipped]) -> Bool {
+  if any it in skipped { it.number == number and it.text == line } { return true }
+  file = lines.read(line) else return lines.is_filler(line) or lines.is_header(line)
+  path = tidy(file.path) else return false
+  path.is_empty() or is_folder(path) or files.has(Line { ..file, path })
+}
+
+// The longest path beneath a folder has nothing beneath it, so it's a file's.
+proof fn leads_to_a_file(entry: Entry, entries: [Entry], files: [Entry]) {
+  require entries.has(entry)
+  require every outer in entries {
+    files.has(outer) or any inner in entries { is_beneath(inner.path, outer.path) }
+  }
+
+  claim files.has(entry) or any inner in files { is_beneath(inner.path, entry.path) }
+
+  beneath = entries.filter(inner => is_beneath(inner.path, entry.path))
+  if beneath.max_by(inner => inner.path.size) is some(longest) {
+    prove every inner in entries { not is_beneath(inner.path, longest.path) } by {
+      prove if is_beneath(inner.path, longest.path) { beneath.has(inner) }
+    }
+
+    prove files.has(longest)
+  }
+}
