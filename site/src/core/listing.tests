@@ -17,6 +17,11 @@ test "a listing from Windows loses its header and its drive" {
   expect (found.root, found.skipped_lines) == ("D:/Share/", 0)
 }
 
+test "paths on two drives keep their drives" {
+  found = listing_of([`1 2026-12-01 C:\a.txt`, `2 2026-12-01 D:\a.txt`])
+  expect (found.root, found.paths()) == ("", ["/C:/a.txt", "/D:/a.txt"])
+}
+
 test "a later listing keeps the earlier root when only one folder is left" {
   later = read("1 2026-12-01 /srv/share/Cases/a.txt", day("2027-01-09"), known_root: "/srv/share/")
   expect later.listing.paths() == ["/Cases/a.txt"]

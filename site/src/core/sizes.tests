@@ -4,6 +4,7 @@ test "sizes are read with or without units" {
   expect read("4.5 MB") == 4_500_000
   expect read("1.5K") == 1536
   expect read("2GiB") == 2_147_483_648
+  expect read("3M") == 3_145_728 and read("1T") == 1_099_511_627_776
 }
 
 test "what might not be the size that it seems is refused" {

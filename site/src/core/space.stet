@@ -75,6 +75,11 @@ pub fn Load.runs_out_on(self, schedule: Schedule) -> Int? {
     }
   }
 
+  // There's no alarm without a limit, or for a night outside the run.
+  claim if result is some(first) {
+    schedule.capacity is not none and 1 <= first <= schedule.nights
+  }
+
   room = try schedule.capacity * sizes.gigabyte
   for night in 1..schedule.nights + 1 {
     if @after(night, schedule.method) > room { return night }

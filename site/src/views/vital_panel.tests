@@ -1,5 +1,7 @@
 import test_tabs { BrowserTab, css, role }
-import ../page_helpers { click_row, figure, office, open_with, row_names, tick, tick_state }
+import ../page_helpers {
+  click_row, figure, office, open_with, paste_later, row_names, tick, tick_state,
+}
 
 with test_tabs
 
@@ -51,4 +53,17 @@ test "ticking every vital file doesn't pass for ticking the folder" {
   expect tab.texts(css(".status")) == ["Every file is ticked, but new ones would be missed"]
   tab.click("Unmark Photos")
   expect figure(tab, "vital")[0] == "None marked" and not tab.is_checked("Vital folder")
+}
+
+test "a vital folder that has gone isn't called safe, and is a blind spot if it's not ticked" {
+  tab = open_with(office)
+  click_row(tab, "Money")
+  tab.click("Vital folder")
+  tab.click("Tick only today's files")
+  paste_later(tab, "1000000000 2027-02-25 Cases/clients.db")
+  tab.click("See what slipped")
+  tab.click(css(".of-vital"))
+  expect tab.texts(css(".status")) == ["Not in this listing. Was it moved or renamed?"]
+  tab.click(css(".of-future"))
+  expect tab.texts(css(".blind-spot h3 :is(button, .badge)")) == ["Money", "vital", "empty or gone"]
 }
