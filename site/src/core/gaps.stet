@@ -106,7 +106,6 @@ pub proof fn full_folders_are_blind_spots(plan: Plan, entries: [Entry], folder: 
   }
 
   if survey.survey(plan, entries) returns found and found.tally(folder).ticked_files > 0 {
-    prove is_known(folder, plan, found)
     prove every outer: Text {
       if is_inside(folder, outer) { found.tally(outer).ticked_files > 0 }
     } by {

@@ -17,11 +17,6 @@ proof fn some_gap_covers(folder: Str, plan: Plan, kinds: Map<Text, Kind>, gaps: 
 
   if is_stood_for(folder, kinds[folder], kinds) and paths.parent_of(folder) is some(parent) {
     some_gap_covers(parent, plan, kinds, gaps)
-    prove kinds[parent] != :partly_ticked
-    prove (kinds[parent] == :vital) == (kinds[folder] == :vital)
-    prove every gap in gaps {
-      if gap.covers(parent) and gap.folder != parent { gap.covers(folder) }
-    }
   }
 }
 
@@ -40,5 +35,4 @@ proof fn ticks_show_above(found: Survey, folder: Str, outer: Str) {
   claim found.tally(outer).ticked_files > 0
 
   survey.parents_show_their_files(found.tally(folder), folder, found.verdicts)
-  survey.parents_show_their_files(found.tally(outer), outer, found.verdicts)
 }

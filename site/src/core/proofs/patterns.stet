@@ -26,7 +26,6 @@ proof fn catches_type(file_type: Str, path: Str) {
 
   name = last_name(path.bytes)
   ending_fits(file_type.bytes, name)
-  gains_no_last_slash(file_type.bytes)
 }
 
 proof fn keeps_first_slash(name: [u8]) {
@@ -36,7 +35,7 @@ proof fn keeps_first_slash(name: [u8]) {
 
 proof fn gains_no_last_slash(name: [u8]) {
   require name.last() != '/'
-  claim name.flat_map(escaped).last() != '/' and name.flat_map(in_either_case).last() != '/'
+  claim name.flat_map(escaped).last() != '/'
 }
 
 // An escaped name fits only itself, whatever follows it in the pattern.
