@@ -113,6 +113,14 @@ pub proof fn unnamed_files_follow_their_folder(plan: Plan, path: Str) {
   claim plan.follows_its_folder(path)
 }
 
+// What the page says of a folder, and the rule that it names, is what a new file there gets.
+pub proof fn folders_foretell_new_files(plan: Plan, folder: Str, path: Str) {
+  require is_inside(path, folder) and not path.bytes[folder.size..].has('/')
+  require not plan.names(path) and not plan.has_excluded_type(path)
+  claim plan.rule_for(path) == plan.folder_rule(folder)
+  claim plan.is_ticked(path) == plan.takes_new_files(folder)
+}
+
 // Returns the plan that's shown and written, given the files that exist. The choice for a file that
 // has gone is remembered, in case the listing was wrong, but it mustn't catch a new one.
 pub fn Plan.in_force(self, listed: Set<Text>) -> Plan {
