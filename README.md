@@ -38,13 +38,25 @@ The first of these that applies decides a file:
 
 These are proved, for every plan and every path:
 
-- **The written rules select exactly the ticked files,** however oddly they're named. That's by a
-  short model of rsync's matching, in `core/rsync_model.stet`.
-- **A new file follows its nearest explicit folder choice, unless its type is excluded.** A later
-  listing's new file never inherits the choice for a deleted one of the same name.
+- **The written rules select exactly the ticked files,** however oddly they're named. That's of the
+  finished text, as it's read by a short model of rsync that stays out of excluded folders. The
+  proof stops at that model, in `core/rsync_model.stet`.
+- **A new file follows its nearest explicit folder choice, unless its type is excluded.** That holds
+  of every path that isn't in the current listing, and of a later listing's new files when it's
+  pasted. Neither inherits the choice for a deleted file of the same name.
 - **An omitted file beneath a vital folder is counted on every folder above it.** The count doesn't
   depend on which branches are open.
-- The rule that's blamed for a file is the first in the list that matches it.
+- ***Next month* is complete.** Each listed folder that would miss a new file is found, or lies in
+  one that stands for it, and so is each unticked or vital folder that's no longer listed. None is a
+  false alarm. One whose files are all ticked is in a blind spot. If the page may say that no new file
+  would be missed, none would be.
+- A file's rule number is the line of the text by which that rsync decides the file.
+- Correcting a listing loses no choice, and correcting a later one gives just what pasting the right
+  one at first would have.
+- Each line of a listing is read, or is reported by its number, or is taken for a folder, a blank, a
+  header or a tool's note. Telling which is only tested, except that a header has no digit, slash,
+  dot or colon, and that a line beginning `find: `, `stat: ` or `rsync: ` is never a blank, a header
+  or a note.
 - A folder's totals are those of the files beneath it, and it's full, partial or empty accordingly.
 - Ticking or unticking changes nothing outside that file or folder, and ticking a folder never takes
   a file out.
@@ -52,14 +64,22 @@ These are proved, for every plan and every path:
 - The estimate is between one copy of what's ticked and a full copy each night, and the night on
   which space runs out is the first whose estimate doesn't fit.
 
-These are only tested:
+The proofs are of the functions in `core/`, and say nothing of a call that panics. These are only
+tested:
 
 - All that the page draws, including the warning on a closed branch, and that each control makes the
   right change. So are Undo, saving, and sharing a plan between tabs.
-- Joining the rules into a file, and numbering them. A second small rsync, in `core/script.tests`,
-  reads the finished text and stays out of excluded folders, as the real one does.
-- Reading listings, telling a moved file from a new one, finding next month's blind spots, the totals
-  for each type, and how much is expected to change each night.
+- That `desk.stet` gives those functions the current listing and the plan that's in force. After
+  each event in a test, it's checked that no rule names a file that isn't listed.
+- Finding the size, the date and the path in a line, and that no path is listed twice.
+- Telling a moved file from a new one, the order of *Next month*, the totals for each type, how much
+  is expected to change each night, and the command that runs rsync.
+
+The tests also have two models of their own. `core/script.tests` runs the finished text through a
+second small rsync, and `core/workspace.tests` follows months of ticks and listings with no rules.
+
+These are checked at run time: a saved plan or a copy is refused if a path or a type in it couldn't
+be written as a rule, and a copy is refused if it lists a path twice.
 
 **The rules haven't been run through a real rsync,** and both models were written from knowledge of
 its manual. So try them with `--dry-run` first. The listing commands for macOS and Windows haven't
@@ -76,9 +96,17 @@ been run either.
 - A file has moved if one of the same name, size and date has gone. It has been renamed if it's the
   only match by size and date.
 - A later listing is compared with the one before it, under the ticks as they are now.
+- When a file goes from the listing, its own rule goes too, whether it was ticked or unticked. That's
+  also so if it's only missing because its folder couldn't be listed. Correcting the listing brings
+  the rule back, and moving on to another forgets it.
+- A folder's choice outlasts its files, since it may only be empty for now. *Next month* marks such a
+  folder "empty or gone".
 - Absolute paths lose the folder that they all share, and the rules start from there.
 - A line that can't be read is reported and passed over, so its file can't raise a warning. A date
   such as 03/04/2026 isn't guessed at. Empty folders aren't shown.
+- A header has to name the size, the date and the path, in common English words. Any other is
+  reported as a line that was passed over.
+- In a path with no forward slash, a backslash is taken to end a folder's name, as on Windows.
 
 ## The code
 
