@@ -25,6 +25,14 @@ test "a name that looks like a number, a time or a date is still a name" {
   expect summary("7 2025-01-01 notes.txt,9,2026-12-01") == "9|2026-12-01|7 2025-01-01 notes.txt"
 }
 
+test "a name that begins with a date isn't taken for the date" {
+  line = each("2026-12-01,7,2025-01-01 Minutes.docx", "7\t2025-01-01 Minutes.docx\t2026-12-01")
+
+  expect summary(line) == "7|2026-12-01|2025-01-01 Minutes.docx"
+  expect summary("1,500 2026-12-01 Report, 2026-01-01 final.docx")
+    == "1500|2026-12-01|Report, 2026-01-01 final.docx"
+}
+
 test "a line without a size, a clear date and a path is refused" {
   expect read(each("a.txt", "7 a.txt", "7 2026-12-01", "7 01/12/2026 a.txt", "7 2026-02-30 a.txt"))
     is none
