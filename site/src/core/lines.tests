@@ -33,6 +33,42 @@ test "a name that begins with a date isn't taken for the date" {
     == "1500|2026-12-01|Report, 2026-01-01 final.docx"
 }
 
+// Each of these could be mistaken for some other part of a line.
+const pieces: List<Text> = ["2025-01-01", " ", "10.30", "7", ",", ";", "T", "Minutes", "/"]
+
+const times: List<Text> = [
+  "",
+  " 09:30",
+  " 9:30:00 AM",
+  " 9:30 p.m.",
+  "T09:30:00Z",
+  "T09:30:00.123+01:00",
+  "+09:30:00.0000000000",
+  " 09:30:00 -0500",
+  " 09.30.00 EEST",
+]
+
+type Piece = Int where 0 <= it < 9
+type TimeAt = Int where 0 <= it < 9
+
+fn name_from(spelling: [Piece]) -> Text { "{spelling.map(at => pieces[at]).join("")}.docx" }
+
+test "three columns give back what was written, in any order" (
+  spelling: [Piece; 3],
+  time: TimeAt,
+  size: u32,
+) {
+  name = name_from(spelling)
+  cells: List<Text> = ["{size}", "2026-12-01{times[time]}", name]
+  for order in [[0, 1, 2], [0, 2, 1], [1, 0, 2], [1, 2, 0], [2, 0, 1], [2, 1, 0]] {
+    ordered = order.map(at => cells[at])
+    quoted = ordered.map(cell => "\"{cell}\"")
+    for line in [ordered.join("\t"), quoted.join(","), quoted.join(";")] {
+      expect summary(line) == "{size}|2026-12-01|{name}"
+    }
+  }
+}
+
 test "a line without a size, a clear date and a path is refused" {
   expect read(each("a.txt", "7 a.txt", "7 2026-12-01", "7 01/12/2026 a.txt", "7 2026-02-30 a.txt"))
     is none
