@@ -119,6 +119,20 @@ fn is_time(word: Str) -> Bool {
 
 // The year has to come first, since 03/04/2026 could be in March or April. A time may follow.
 fn read_date(text: Str) -> Date? {
-  if text.size > 10 and text[10] is not ' ' | 'T' | '+' { return none }
-  Date.parse(text.first_bytes(10).replace("/", "-"))
+  day = text.first_bytes(10)
+  if text != day and not is_time_of_day(text.trim_prefix(day)) { return none }
+  Date.parse(day.replace("/", "-"))
+}
+
+const in_clock = ascii_set("0123456789:.,+- ")
+
+// Whether this is all that follows a date, as " 9:30 AM" or "T09:30:00Z" is. Anything more, and the
+// date is only the start of a name such as "2025-01-01 Minutes.docx".
+fn is_time_of_day(text: Str) -> Bool {
+  if text.get(0) is not some(' ' | 'T' | '+') { return false }
+  ending = text[1..].trim_start_chars(in_clock)
+  clock = text.trim_suffix(ending)
+  is_zone = ending.bytes.all(byte => byte is 'A'..='Z' | ' ') and not clock.ends_with(".")
+  clock.bytes.any(byte => byte.is_digit())
+    and (is_zone or ending.lower_ascii().replace(".", "") is "am" | "pm")
 }
