@@ -120,6 +120,17 @@ test "each line's file is listed or its line is reported, whichever tool wrote i
   expect reading.skipped.map(it => it.number) == reported
 }
 
+test "a file is listed by the name that it has on disk" {
+  (line, path) = each(
+    ("-rw-r--r--  5 2026/12/01 09:00:00  Urgent/a.txt", "/ Urgent/a.txt"),
+    (`-rw-r--r--  5 2026/12/01 09:00:00 Caf\#303\#251/a.txt`, "/Café/a.txt"),
+    (`        5 2026-12-01 09:00:00.000000000 in\out.txt`, `/in\out.txt`),
+    ("5 2026-12-01 09:00:00.000000000 +0000 ./Cases/a.txt", "/Cases/a.txt"),
+  )
+
+  expect listing_of([line]).paths() == [path]
+}
+
 test "a date in the future doesn't become the listing's own" {
   found = listing_of(["1 2027-01-05 a.txt", "1 2099-01-01 b.jpg"])
   expect found.as_of == day("2027-01-05") and found.entries.size == 2
