@@ -131,6 +131,27 @@ test "a file is listed by the name that it has on disk" {
   expect listing_of([line]).paths() == [path]
 }
 
+// How rsync prints a name where it doesn't expect UTF-8, from "--8-bit-output" in its manual.
+fn as_rsync_prints(name: Str) -> Text {
+  escaped = name.replace(`\#101`, `\#134#101`).bytes
+    .map(byte => if byte < 128 { "{Char(byte)}" } else { "\\#{byte / 64}{byte / 8 % 8}{byte % 8}" })
+
+  escaped.join("")
+}
+
+test "each tool's line gives the very name that the tool was given" (spelling: [Piece; 3]) {
+  pieces = [" ", `\`, `\#101`, "é", "a/", "10:30", "-2024", ","]
+  name = "{spelling.map(at => pieces[at]).join("")}.txt"
+  for line in [
+    "1500\t2026-12-01\t./{name}",
+    "-rw-r--r--          1,500 2026/12/01 09:00:00 {as_rsync_prints(name)}",
+    "     1500 2026-12-01 09:00:00.000000000 {name}",
+    "1500 2026-12-01 09:00:00.000000000 -0330 ./{name}",
+  ] {
+    expect listing_of([line]).paths() == ["/{name}"]
+  }
+}
+
 test "a date in the future doesn't become the listing's own" {
   found = listing_of(["1 2027-01-05 a.txt", "1 2099-01-01 b.jpg"])
   expect found.as_of == day("2027-01-05") and found.entries.size == 2
