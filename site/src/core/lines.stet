@@ -3,7 +3,7 @@ import csv
 import time { Date }
 import ./sizes { ByteCount }
 
-// `path` is still as the tool wrote it.
+// `path` still has the tool's own slashes.
 pub data Line { path: Text, size: ByteCount, modified: Date }
 
 // Where the size, the date and the path may be among three columns, likeliest first.
@@ -101,10 +101,44 @@ fn read_spaced(line: Str) -> Line? {
     date = next_word(edit rest)
   }
 
-  var after_time = rest
-  if is_time(next_word(edit after_time)) and not after_time.is_blank() { rest = after_time }
   if rest.is_blank() { return none }
-  Line { path: rest.trim(), size: try sizes.read(size), modified: try read_date(date) }
+  is_from_rsync = has_permissions(line) and date.has('/')
+  path = try path_after_date(rest.trim_end(), is_from_rsync)
+  Line { path, size: try sizes.read(size), modified: try read_date(date) }
+}
+
+// rsync and rclone put just one space before a path, so any other is part of a name.
+fn path_after_date(text: Str, is_from_rsync: Bool) -> Text? {
+  var after_time = text
+  time = next_word(edit after_time)
+  if not is_time(time) or after_time.is_empty() { return text.trim() }
+  if is_from_rsync { return with_a_slash(try unescaped(after_time)) }
+
+  var after_zone = after_time
+  if is_zone(next_word(edit after_zone)) and not after_zone.is_empty() { return after_zone.trim() }
+  is_from_rclone = time.size == "09:30:00.000000000".size
+  if is_from_rclone { with_a_slash(after_time) } else { after_time.trim() }
+}
+
+// Keeps a backslash in a name from being taken for the end of a Windows folder.
+fn with_a_slash(path: Str) -> Text {
+  if path.has('\\') and not path.has('/') { "./{path}" } else { path }
+}
+
+// rsync writes a byte that it won't print as `\#` and three octal digits.
+fn unescaped(path: Str) -> Text? {
+  parts = path.split_text(`\#`)
+  var bytes = concat([parts[0]])
+  for part in parts[1..] {
+    if part.slice(0, 3)?.parse_digits(8) is some(code) {
+      bytes.push(try u8.of(code))
+      bytes.extend(part[3..])
+    } else {
+      bytes.extend(`\#` + part)
+    }
+  }
+
+  bytes.utf8()
 }
 
 fn next_word(edit rest: Str) -> Str {
@@ -115,6 +149,11 @@ fn next_word(edit rest: Str) -> Str {
 
 fn is_time(word: Str) -> Bool {
   word.has(':') and word.bytes.all(byte => byte.is_digit() or byte is ':' | '.')
+}
+
+// As `stat` prints one, such as "+0100".
+fn is_zone(word: Str) -> Bool {
+  word.bytes is ['+' | '-', '0' | '1', '0'..='9', '0' | '3' | '4', '0' | '5']
 }
 
 // The year has to come first, since 03/04/2026 could be in March or April. A time may follow.
@@ -132,7 +171,7 @@ fn is_time_of_day(text: Str) -> Bool {
   if text.get(0) is not some(' ' | 'T' | '+') { return false }
   ending = text[1..].trim_start_chars(in_clock)
   clock = text.trim_suffix(ending)
-  is_zone = ending.bytes.all(byte => byte is 'A'..='Z' | ' ') and not clock.ends_with(".")
+  names_a_zone = ending.bytes.all(byte => byte is 'A'..='Z' | ' ') and not clock.ends_with(".")
   clock.bytes.any(byte => byte.is_digit())
-    and (is_zone or ending.lower_ascii().replace(".", "") is "am" | "pm")
+    and (names_a_zone or ending.lower_ascii().replace(".", "") is "am" | "pm")
 }
