@@ -147,3 +147,17 @@ test "a file that was ticked by name is known to have moved out of the backup" {
   expect slipped_names(tab) == ["ticked", "also moved"]
   expect tab.texts(css(".origin")) == ["moved from A, and out of the backup", "moved from A"]
 }
+
+test "a file that's moved over an older one of its name has slipped" {
+  tab = open_with("5 2027-01-01 Money/ledger\n1 2027-01-01 Money/k\n3 2025-01-01 Scratch/ledger")
+  tick(tab, "Money")
+  tab.click("Vital folder")
+  paste_later(tab, "1 2027-01-01 Money/k\n5 2027-01-01 Scratch/ledger")
+  tab.click("See what slipped")
+  expect slipped_names(tab) == ["ledger"]
+  expect tab.texts(css(".history > *")) == ["was vital", "moved from Money, and out of the backup"]
+  expect tab.texts(css(".changes"))
+    == ["0 new, 1 moved and 1 deleted. Your ticks cover 0 of the 1 new or moved."]
+  click_row(tab, "Scratch")
+  expect tab.texts(css(".tree .arrival")) == ["moved"]
+}
