@@ -44,6 +44,19 @@ pub fn compare(earlier: Listing, later: Listing) -> Comparison {
   }
 }
 
+// A file that's moved to where it isn't ticked has slipped, whatever was there before, unless that
+// can't be told from it.
+pub proof fn moves_out_are_seen(earlier: Listing, later: Listing, from: Entry, to: Verdict) {
+  require earlier.entries.has(from) and not later.paths().has(from.path)
+  require later.entries.has(to.entry) and not earlier.entries.has(to.entry)
+  require to.entry.size == from.size and to.entry.modified == from.modified and not to.is_ticked()
+  claim if compare(earlier, later) returns found {
+    every verdicts: List<Verdict> {
+      if verdicts.has(to) and slipped(found.earlier_paths, verdicts) returns slips { slips.has(to) }
+    }
+  }
+}
+
 // Moving a file keeps its size and its date, and usually its name.
 fn find_moves(gone: [Entry], arrived: [Entry]) -> Map<Text, Text> {
   var moves = Map<Text, Text>()
