@@ -39,7 +39,7 @@ pub live comparison: Comparison? = if saved.earlier is some(earlier)
 }
 
 pub live slipped: List<Verdict> = if @comparison is some(it) {
-  arrivals.slipped(it.earlier_paths, @found.verdicts)
+  arrivals.slipped(it.arrived, @found.verdicts)
 } else {
   []
 }

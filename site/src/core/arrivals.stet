@@ -5,43 +5,68 @@ import ./paths { name_of }
 import ./plan { Plan }
 import ./survey { Verdict }
 
-// Returns the files that are at a new path and outside the selection. That doesn't depend on
-// telling a move from a new file, which is only a guess.
-pub fn slipped(earlier_paths: Set<Text>, verdicts: [Verdict]) -> List<Verdict> {
+// Returns the files that have arrived outside the selection. That doesn't depend on pairing each
+// move with its origin, which is only a guess.
+pub fn slipped(arrived: Set<Text>, verdicts: [Verdict]) -> List<Verdict> {
   claim every it in verdicts {
-    if not earlier_paths.has(it.entry.path) and not it.is_ticked() { result.has(it) }
+    if arrived.has(it.entry.path) and not it.is_ticked() { result.has(it) }
   }
 
   claim every it in result {
-    verdicts.has(it) and not earlier_paths.has(it.entry.path) and not it.is_ticked()
+    verdicts.has(it) and arrived.has(it.entry.path) and not it.is_ticked()
   }
 
-  verdicts.filter(it => not it.is_ticked() and not earlier_paths.has(it.entry.path))
+  verdicts.filter(it => not it.is_ticked() and arrived.has(it.entry.path))
 }
 
 // `moves` gives the old path of each file that seems to have moved, by its new one.
-pub data Comparison {
-  since: Date,
-  earlier_paths: Set<Text>,
-  moves: Map<Text, Text>,
-  arrived: Int,
-  deleted: Int,
+pub data Comparison { since: Date, arrived: Set<Text>, moves: Map<Text, Text>, deleted: Int }
+
+// A file has arrived if its path is new, or if it has changed to match one that has gone.
+spec fn has_arrived(entry: Entry, earlier: Listing, later: Listing) -> Bool {
+  not earlier.paths().has(entry.path)
+    or (not earlier.entries.has(entry) and any it in earlier.entries {
+      not later.paths().has(it.path) and it.size == entry.size and it.modified == entry.modified
+    })
 }
 
 pub fn compare(earlier: Listing, later: Listing) -> Comparison {
-  claim every path: Text { result.earlier_paths.has(path) == earlier.paths().has(path) }
+  claim every path: Text {
+    result.arrived.has(path)
+      == any entry in later.entries { entry.path == path and has_arrived(entry, earlier, later) }
+  }
+
+  (gone, arrived) = gone_and_arrived(earlier, later)
+  moves = find_moves(gone, arrived)
+  added = arrived.size - moves.size
+  Comparison {
+    since: earlier.as_of,
+    arrived: Set.of(arrived.map(entry => entry.path)),
+    moves,
+    deleted: earlier.entries.size + added - later.entries.size,
+  }
+}
+
+fn gone_and_arrived(earlier: Listing, later: Listing) -> (List<Entry>, List<Entry>) {
+  claim every entry: Entry {
+    result.1.has(entry) == (later.entries.has(entry) and has_arrived(entry, earlier, later))
+  }
 
   (earlier_paths, later_paths) = (Set.of(earlier.paths()), Set.of(later.paths()))
   gone = earlier.entries.filter(entry => not later_paths.has(entry.path))
-  arrived = later.entries.filter(entry => not earlier_paths.has(entry.path))
-  moves = find_moves(gone, arrived)
-  Comparison {
-    since: earlier.as_of,
-    earlier_paths,
-    moves,
-    arrived: arrived.size,
-    deleted: gone.size - moves.size,
+  (earlier_entries, gone_signatures) = (Set.of(earlier.entries), Set.of(gone.map(signature)))
+  prove every entry: Entry {
+    gone_signatures.has(signature(entry)) == any it in earlier.entries {
+      not later.paths().has(it.path) and it.size == entry.size and it.modified == entry.modified
+    }
   }
+
+  arrived = later.entries.filter(entry => {
+    is_replaced = not earlier_entries.has(entry) and gone_signatures.has(signature(entry))
+    is_replaced or not earlier_paths.has(entry.path)
+  })
+
+  (gone, arrived)
 }
 
 // A file that's moved to where it isn't ticked has slipped, whatever was there before, unless that
@@ -52,7 +77,7 @@ pub proof fn moves_out_are_seen(earlier: Listing, later: Listing, from: Entry, t
   require to.entry.size == from.size and to.entry.modified == from.modified and not to.is_ticked()
   claim if compare(earlier, later) returns found {
     every verdicts: List<Verdict> {
-      if verdicts.has(to) and slipped(found.earlier_paths, verdicts) returns slips { slips.has(to) }
+      if verdicts.has(to) and slipped(found.arrived, verdicts) returns slips { slips.has(to) }
     }
   }
 }
@@ -85,4 +110,4 @@ fn add_renames(edit moves: Map<Text, Text>, gone: [Entry], arrived: [Entry]) {
   }
 }
 
-fn signature(entry: Entry) -> (Int, Int) { (entry.size, entry.modified.day_number()) }
+fn signature(entry: Entry) -> (Int, Date) { (entry.size, entry.modified) }

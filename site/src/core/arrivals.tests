@@ -20,5 +20,11 @@ test "a rename is believed only when nothing else fits" {
 test "one file moves to one place at most" {
   earlier = listing_of(["5 2026-01-01 A/x", "9 2026-01-01 A/deleted"])
   found = compare(earlier, listing_of(["5 2026-01-01 B/x", "5 2026-01-01 C/x", "5 2026-01-01 C/y"]))
-  expect (found.arrived, found.moves.size, found.deleted) == (3, 1, 1)
+  expect (found.arrived.size, found.moves.size, found.deleted) == (3, 1, 1)
+}
+
+test "a file that's only edited, or happens to match one that has gone, hasn't arrived" {
+  earlier = listing_of(["5 2026-01-01 A/x", "5 2026-01-01 B/x", "9 2026-01-01 B/edited"])
+  found = compare(earlier, listing_of(["5 2026-01-01 B/x", "5 2026-02-01 B/edited"]))
+  expect found.arrived.is_empty() and found.deleted == 1
 }

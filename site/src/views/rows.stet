@@ -55,7 +55,7 @@ pub view FileRow(entry: Entry, on.tick) {
   />
   <Icon name={icons.file} class="kind"/>
   <span class="name" class.omitted={not @is_ticked}>{words.name(entry.path)}</span>
-  if desk.comparison is some(it) and not it.earlier_paths.has(entry.path) {
+  if desk.comparison is some(it) and it.arrived.has(entry.path) {
     <span class="arrival">
       if it.moves.has(entry.path) { "moved" } else { "new" }
     </span>

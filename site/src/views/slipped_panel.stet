@@ -48,13 +48,13 @@ view Slips(comparison: Comparison) {
   })
 
   count = if @worst_first.is_empty() { "Nothing" } else { words.files(@worst_first.size) }
-  moved = comparison.moves.size
+  (arrived, moved) = (comparison.arrived.size, comparison.moves.size)
 
   <h2>"{count} slipped since {locale.date(comparison.since)}"</h2>
   <p class="changes muted">
-    "{(comparison.arrived - moved).with_commas()} new, {moved.with_commas()} moved and {comparison.deleted.with_commas()} deleted. "
-    if comparison.arrived > 0 {
-      "Your ticks cover {(comparison.arrived - @worst_first.size).with_commas()} of the {comparison.arrived.with_commas()} new or moved."
+    "{(arrived - moved).with_commas()} new, {moved.with_commas()} moved and {comparison.deleted.with_commas()} deleted. "
+    if arrived > 0 {
+      "Your ticks cover {(arrived - @worst_first.size).with_commas()} of the {arrived.with_commas()} new or moved."
     }
   </p>
   if not @worst_first.is_empty() {
