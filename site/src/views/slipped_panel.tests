@@ -161,3 +161,18 @@ test "a file that's moved over an older one of its name has slipped" {
   click_row(tab, "Scratch")
   expect tab.texts(css(".tree .arrival")) == ["moved"]
 }
+
+// Everything is in Office, so that's taken for the top.
+const one_folder = "5 2027-01-01 D:/Share/Office/Cases/a\n6 2027-01-01 D:/Share/Office/Money/b"
+
+test "a new file above the folder that held all the others slips, and moves no ticks" {
+  tab = open_with(one_folder)
+  tick(tab, "Cases")
+  tab.click("Vital folder")
+  paste_later(tab, "{one_folder}\n7 2027-01-02 D:/Share/new")
+  expect not tab.has_text(css("dialog"), "None of these files was listed before.")
+  tab.click("See what slipped")
+  expect slipped_names(tab) == ["new"]
+  expect figure(tab, "vital") == ["Nothing left out", "In Cases"]
+  expect written_rules(tab) == ["+ */", "+ /Office/Cases/**", "- *"]
+}
