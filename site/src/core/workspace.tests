@@ -1,4 +1,4 @@
-import ./helpers { listing_of }
+import ./helpers { day, listing_of }
 
 test "a new file isn't left out for having a deleted file's name" {
   var workspace = Workspace.starting(listing_of(["1 2026-10-01 a", "1 2026-10-01 draft"]))
@@ -133,4 +133,74 @@ test "over the months, listed files keep their ticks and all others follow their
     shown = workspace.plan.in_force(Set.of(workspace.current?.paths() else []))
     expect files.filter(it => shown.is_ticked(it)) == files.filter(it => model.is_ticked(it))
   }
+}
+
+// Every listing has the first of these. The others make it start from one folder or another.
+const on_disk: List<Text> = [
+  "/srv/share/A/B/kept.tmp",
+  "/srv/share/A/B/A/b",
+  "/srv/share/A/c",
+  "/srv/share/B/kept.tmp",
+  "/srv/A/d",
+]
+
+fn read_disk(exists: [Bool], known_root: Str) -> Listing {
+  listed = [on_disk[0]] + on_disk[1..].filter(path => exists[(on_disk.find(path) else 0) - 1])
+  text = listed.map(path => "1 2026-10-01 {path}").join("\n")
+  listing.read(text, day("2027-01-09"), known_root: known_root).listing
+}
+
+// Pastes a listing as the page does.
+fn Workspace.paste(edit self, exists: [Bool], is_correction: Bool) {
+  base = (if is_correction and @earlier is not none { @earlier } else { @current })?.root else ""
+  pasted = read_disk(exists, base)
+  if is_correction { @correct(pasted) } else { @move_on(pasted) }
+}
+
+// Whether each file on the disk is ticked, and whether it's vital.
+fn fates(workspace: Workspace) -> List<(Bool, Bool)> {
+  root = workspace.current?.root else panic("there's a listing")
+  on_disk.map(path => if path.strip_prefix(root) is some(rest) {
+    (workspace.plan.is_ticked("/{rest}"), workspace.plan.is_vital("/{rest}"))
+  } else {
+    (false, false)
+  })
+}
+
+fn planned_on_disk(exists: [Bool], choices: [Bool]) -> Workspace {
+  first = read_disk(exists, "")
+  var workspace = Workspace.starting(first)
+  kept = first.entries[0].path
+  if choices[0] { workspace.plan.tick_folder("/") }
+  workspace.plan.set_type_excluded("tmp", choices[1])
+  workspace.plan.set_file(kept, choices[2])
+  workspace.plan.set_vital(kept.trim_suffix("kept.tmp"), choices[3])
+  if choices[4] { workspace.plan.tick_folder("/A/") } else { workspace.plan.untick_folder("/A/") }
+  workspace
+}
+
+test "no listing changes which files on the disk are ticked or vital" (
+  first: [Bool; 4],
+  choices: [Bool; 5],
+  pastes: [([Bool; 4], Bool); 3],
+) {
+  var workspace = planned_on_disk(first, choices)
+  before = fates(workspace)
+  for (exists, is_correction) in pastes {
+    workspace.paste(exists, is_correction)
+    expect fates(workspace) == before
+  }
+}
+
+test "a wrong listing leaves no trace, whatever folder it starts from" (
+  first: [Bool; 4],
+  choices: [Bool; 5],
+  wrong: [Bool; 4],
+  right: [Bool; 4],
+) {
+  var mistaken = planned_on_disk(first, choices), direct = planned_on_disk(first, choices)
+  mistaken.paste(wrong, false)
+  mistaken.paste(right, true)
+  direct.paste(right, false)
+  expect mistaken == direct
 }
