@@ -33,7 +33,7 @@ pub live load = if saved.current is some(listing) {
 
 pub live comparison: Comparison? = if saved.earlier is some(earlier)
     and saved.current is some(current) {
-  arrivals.compare(earlier, current)
+  arrivals.compare(earlier.lined_up_with(current), current)
 } else {
   none
 }

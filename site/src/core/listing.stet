@@ -33,6 +33,24 @@ pub fn Listing.is_usable(self) -> Bool {
   not @entries.is_empty() and Set.of(@paths()).size == @entries.size
 }
 
+// Returns the folder here that was the top of `before`. That's still the top, unless this listing
+// has absolute paths that start higher up.
+pub fn Listing.place_of(self, before: Listing) -> Text {
+  claim is_path(result) and is_folder(result)
+
+  if @root.is_empty() { return paths.top }
+  folder = paths.seen_from(before.root, @root) else return paths.top
+  has_files = @entries.any(entry => paths.is_inside(entry.path, folder))
+  if has_files and is_path(folder) { folder } else { paths.top }
+}
+
+// Returns this listing with its paths spelled as they are in `later`.
+pub fn Listing.lined_up_with(self, later: Listing) -> Listing {
+  folder = later.place_of(self)
+  entries = @entries.map(entry => Entry { ..entry, path: paths.put_beneath(entry.path, folder) })
+  Listing { ..self, entries, root: later.root }
+}
+
 pub spec fn is_listed(line: Str, found: Listing) -> Bool {
   lines.read(line) is some(file)
     and tidy(file.path) is some(path)

@@ -15,6 +15,28 @@ pub fn is_file(text: Str) -> Bool { is_path(text) and not is_folder(text) }
 // A folder counts as inside itself.
 pub fn is_inside(path: Str, folder: Str) -> Bool { is_folder(folder) and path.starts_with(folder) }
 
+// Whether `outer` is what a path is called in a larger tree, in which its top is `folder`.
+pub spec fn is_same_place(path: Str, folder: Str, outer: Str) -> Bool {
+  is_path(path) and is_inside(outer, folder) and outer.bytes[folder.size..] == path.bytes[1..]
+}
+
+pub fn put_beneath(path: Str, folder: Str) -> Text {
+  claim if is_path(path) and is_path(folder) and is_folder(folder) {
+    is_same_place(path, folder, result) and is_path(result) and is_folder(result) == is_folder(path)
+  }
+
+  "{folder}{path.trim_prefix("/")}"
+}
+
+// Returns a path as it would be if `folder` were the top, unless it's outside.
+pub fn seen_from(path: Str, folder: Str) -> Text? {
+  claim if is_path(path) and is_folder(folder) and result is some(inner) {
+    is_path(inner) and is_folder(inner) == is_folder(path)
+  }
+
+  "/{try path.strip_prefix(folder)}"
+}
+
 pub fn depth_of(folder: Str) -> Int { folder.bytes.count(byte => byte == '/') }
 
 // Of two folders round a path, the one with the longer name is the deeper.

@@ -204,3 +204,15 @@ test "a wrong listing leaves no trace, whatever folder it starts from" (
   direct.paste(right, false)
   expect mistaken == direct
 }
+
+test "choices made in a listing that started too high outlast its correction" {
+  (share, too_high) = ([false, false, true, false], [false, false, true, true])
+  var workspace = Workspace.starting(read_disk(share, ""))
+  workspace.paste(too_high, false)
+  workspace.plan.tick_folder("/")
+  workspace.plan.untick_folder("/share/B/")
+  workspace.plan.set_vital("/", true)
+  workspace.paste(share, true)
+  expect workspace.plan.folders == Map.of_pairs([("/", true), ("/B/", false)])
+  expect workspace.plan.vital.keys() == ["/"]
+}

@@ -62,7 +62,7 @@ view LaterDialog(current: Listing, on.close) {
 }
 
 view Doubts(base: Listing, later: Listing) {
-  live known = Set.of(base.paths())
+  live known = Set.of(base.lined_up_with(later).paths())
 
   if not later.entries.any(entry => @known.has(entry.path)) {
     <p class="doubt" role="alert">

@@ -1,0 +1,78 @@
+// Carries a plan to a tree with a higher or lower top, so that each choice stays with its file.
+part of plan
+
+// Returns the same choices for a larger tree, in which the old top is `folder`.
+pub fn Plan.put_beneath(self, folder: Str) -> Plan {
+  require is_path(folder) and is_folder(folder)
+  claim every path: Text {
+    every outer: Text {
+      if is_same_place(path, folder, outer) { treats_alike(self, path, result, outer) }
+    }
+  } by {
+    if is_same_place(path, folder, outer) { carries_over(self, result, path, folder, outer) }
+  }
+
+  claim every outer: Text {
+    if not is_inside(outer, folder) { not result.is_ticked(outer) and not result.names(outer) }
+  }
+
+  Plan {
+    folders: choices_beneath(@folders, folder),
+    files: choices_beneath(@files, folder),
+    excluded_types: copy @excluded_types,
+    exceptions: paths_beneath(@exceptions, folder),
+    vital: paths_beneath(@vital, folder),
+  }
+}
+
+pub spec fn treats_alike(plan: Plan, path: Str, other: Plan, other_path: Str) -> Bool {
+  other.is_ticked(other_path) == plan.is_ticked(path)
+    and other.names(other_path) == plan.names(path)
+    and other.is_vital(other_path) == plan.is_vital(path)
+}
+
+fn choices_beneath(choices: Map<Text, Bool>, folder: Str) -> Map<Text, Bool> {
+  proved require is_path(folder) and is_folder(folder)
+  proved require every path, _ in choices { is_path(path) }
+  claim are_choices_carried(choices, folder, result)
+
+  var carried = Map<Text, Bool>()
+  for path, is_ticked in choices { carried[paths.put_beneath(path, folder)] = is_ticked }
+  carried
+}
+
+fn paths_beneath(marked: Set<Text>, folder: Str) -> Set<Text> {
+  proved require is_path(folder) and is_folder(folder)
+  proved require every path in marked { is_path(path) }
+  claim are_paths_carried(marked, folder, result)
+
+  var carried = Set<Text>()
+  for path in marked { carried.add(paths.put_beneath(path, folder)) }
+  carried
+}
+
+// Returns the choices that bear on `folder`, for a tree that has it as its top.
+pub fn Plan.seen_from(self, folder: Str) -> Plan {
+  require is_path(folder) and is_folder(folder)
+
+  var inner = Plan { excluded_types: copy @excluded_types }
+  if @takes_new_files(folder) { inner.folders[paths.top] = true }
+  if @is_vital(folder) { inner.vital.add(paths.top) }
+  for path, is_ticked in @folders {
+    if paths.seen_from(path, folder) is some(it) { inner.folders[it] = is_ticked }
+  }
+
+  for path, is_ticked in @files {
+    if paths.seen_from(path, folder) is some(it) { inner.files[it] = is_ticked }
+  }
+
+  for path in @exceptions {
+    if paths.seen_from(path, folder) is some(it) { inner.exceptions.add(it) }
+  }
+
+  for path in @vital {
+    if paths.seen_from(path, folder) is some(it) { inner.vital.add(it) }
+  }
+
+  inner
+}
