@@ -80,3 +80,12 @@ test "a file's rule comes back if it was only missing from a wrong listing" {
   tab.click("Replace it")
   expect written_rules(tab) == ["+ */", "- /Finance/a.xlsx", "- /Photos/**", "+ /**", "- *"]
 }
+
+test "the page says which folder the rules start from, when that isn't the one that was listed" {
+  tab = open_with(
+    `"D:\Share\Office\Cases\a","5","2027-01-01"` + "\n" + `"D:\Share\Office\b","6","2027-01-01"`
+  )
+  tick(tab, "Cases")
+  expect written_rules(tab) == ["+ */", "+ /Cases/**", "- *"]
+  expect tab.has_text(css("[role=tabpanel]"), "D:/Share/Office/")
+}
