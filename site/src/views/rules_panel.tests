@@ -89,3 +89,22 @@ test "the page says which folder the rules start from, when that isn't the one t
   expect written_rules(tab) == ["+ */", "+ /Cases/**", "- *"]
   expect tab.has_text(css("[role=tabpanel]"), "D:/Share/Office/")
 }
+
+test "whatever folder the rules start from is named, and so is any change to it" {
+  (before, after) = each(
+    ("/srv/share/Office/", "/srv/share/Admin/"),
+    ("D:/Share/Office/", "D:/Share/"),
+    ("//server/share/", "Z:/"),
+  )
+
+  tab = open_with("1 2027-01-01 {before}a\n1 2027-01-01 {before}b")
+  tab.click(role(:tab, "Rules"))
+  expect tab.texts(css(".source code")) == [before]
+  paste_later(tab, "1 2027-01-02 {before}a\n1 2027-01-01 {before}b")
+  expect tab.count(css(".doubt")) == 0
+  tab.type("Listing", "1 2027-01-01 {after}a\n1 2027-01-02 {after}c")
+  expect tab.texts(css(".doubt code")) == [after, before]
+  tab.click("See what slipped")
+  tab.click(role(:tab, "Rules"))
+  expect tab.texts(css(".source code")) == [after]
+}
