@@ -73,4 +73,10 @@ view Doubts(base: Listing, later: Listing) {
       "Its newest file is from {locale.date(later.as_of)}, so it may be an older listing."
     </p>
   }
+  if later.root != base.root and not later.root.is_empty() and not base.root.is_empty() {
+    <p class="doubt" role="alert">
+      "The rules will start from "<code>{later.root}</code>" and not from "<code>{base.root}</code>
+      ". If that's right, give your backup that folder and the rules for it."
+    </p>
+  }
 }

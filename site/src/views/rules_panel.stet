@@ -15,6 +15,7 @@ fn download() {
 }
 
 pub view RulesPanel() {
+  live root: Text = saved.current?.root else ""
   live deciding = desk.script.number_of(
     if paths.is_folder(desk.picked) {
       desk.plan.folder_rule(desk.picked)
@@ -53,13 +54,13 @@ pub view RulesPanel() {
       marked={@deciding.map(number => (number, number))}
     />
   </div>
+  <p class="source">
+    "The rules start from "
+    if @root.is_empty() { "the folder in which the listing was made" } else { <code>{@root}</code> }
+    ", so that has to be the source."
+  </p>
   <div class="command">
-    <code_view.Code
-      text={script.command(saved.current?.root else "")}
-      title="To run it"
-      line_numbers={false}
-      wrap
-    />
+    <code_view.Code text={script.command(@root)} title="To run it" line_numbers={false} wrap/>
   </div>
   <p class="muted">
     "Add --dry-run -v to see what it would copy. To keep a run of nights, give each its own destination, " "and point --link-dest at the night before to store only what changed."
