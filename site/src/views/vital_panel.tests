@@ -67,3 +67,11 @@ test "a vital folder that has gone isn't called safe, and is a blind spot if it'
   tab.click(css(".of-future"))
   expect tab.texts(css(".blind-spot h3 :is(button, .badge)")) == ["Money", "vital", "empty or gone"]
 }
+
+test "a vital folder isn't called safe while a line of the listing was passed over" {
+  tab = open_with("1 2027-01-01 Cases/a.txt\n1 03/01/2027 Cases/b.txt")
+  click_row(tab, "Cases")
+  tab.click("Tick only today's files")
+  tab.click("Vital folder")
+  expect figure(tab, "vital") == ["Not sure", "1 line of the listing was passed over"]
+}
