@@ -75,3 +75,23 @@ test "a vital folder isn't called safe while a line of the listing was passed ov
   tab.click("Vital folder")
   expect figure(tab, "vital") == ["Not sure", "1 line of the listing was passed over"]
 }
+
+test "whatever made a line unreadable, each answer that could be wrong says so" {
+  listing = "1 2027-01-01 Cases/a.txt"
+  unread = each("1 03/01/2027 Cases/b", "find: './Cases/B': Permission denied", "1 2027-01-01 ../b")
+  tab = open_with(listing)
+  tick(tab, "Cases")
+  tab.click("Vital folder")
+  tab.click(css(".of-vital"))
+  expect tab.count(css(".status.success")) == 1 and tab.count(css(".passed-over")) == 0
+
+  paste_later(tab, "{listing}\n2 2027-01-02 Cases/new.txt\n{unread}")
+  tab.click("See what slipped")
+  expect tab.count(css(".of-vital.caution")) == 1
+  for panel in ["Slipped", "Vital"] {
+    tab.click(role(:tab, panel))
+    expect tab.has_text(css(".passed-over"), "1 line of the listing was passed over")
+  }
+
+  expect tab.count(css(".status.success")) == 0
+}
