@@ -16,6 +16,7 @@ import ./words
 
 pub live schedule = saved.schedule
 pub live entries: List<Entry> = saved.current?.entries else []
+pub live skipped_lines = saved.current?.skipped_lines else 0
 pub live by_path = Map.of(@entries, entry => (entry.path, entry))
 live listed = Set.of(@by_path.keys())
 pub live plan = saved.plan.in_force(@listed)

@@ -21,6 +21,10 @@ pub fn move(from: Str, to: Str) -> Text {
 
 pub fn files(count: Int) -> Text { count.with_noun("file", "files") }
 
+pub fn passed_over(lines: Int) -> Text {
+  "{lines.with_noun("line", "lines")} of the listing {if lines == 1 { "was" } else { "were" }} passed over"
+}
+
 pub fn some_of(names: [Text]) -> Text {
   shown = names.first_items(3).join(", ")
   if names.size > 3 { "{shown} and {(names.size - 3).with_commas()} more" } else { shown }

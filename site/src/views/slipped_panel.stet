@@ -4,6 +4,7 @@ import ../core/paths
 import ../desk
 import ../words
 import ./omitted_table { OmittedTable }
+import ./passed_over { PassedOver }
 import ./side
 
 pub view SlippedPanel() {
@@ -57,6 +58,7 @@ view Slips(comparison: Comparison) {
       "Your ticks cover {(arrived - @worst_first.size).with_commas()} of the {arrived.with_commas()} new or moved."
     }
   </p>
+  <PassedOver/>
   if not @worst_first.is_empty() {
     <OmittedTable verdicts={@worst_first} label="Files that slipped">
       view note(path) {

@@ -77,6 +77,10 @@ view Vital() {
     <Figure panel={:vital} label="Vital folders" value="None marked">
       "Mark what must never be missed"
     </Figure>
+  } else if desk.skipped_lines > 0 {
+    <Figure panel={:vital} label="Vital folders" value="Not sure" tone={:caution}>
+      {words.passed_over(desk.skipped_lines)}
+    </Figure>
   } else {
     <Figure panel={:vital} label="Vital folders" value="Nothing left out">
       "In {words.some_of(@vital.map(words.name))}"

@@ -2,6 +2,7 @@ import icons { Icon }
 import ../desk
 import ../words
 import ./omitted_table { OmittedTable }
+import ./passed_over { PassedOver }
 
 pub view VitalPanel() {
   live exposed = desk.found.verdicts.filter(verdict => verdict.is_exposed)
@@ -15,6 +16,7 @@ pub view VitalPanel() {
     <ul class="list">
       for folder in desk.plan.vital.keys().sorted() { <VitalFolder folder={folder}/> }
     </ul>
+    <PassedOver/>
   }
   if not @exposed.is_empty() {
     <div class="row">
@@ -41,6 +43,8 @@ view VitalFolder(folder: Str) {
         </span>
       } else if not desk.plan.takes_new_files(folder) {
         <span class="status warning">"Every file is ticked, but new ones would be missed"</span>
+      } else if desk.skipped_lines > 0 {
+        <span class="status warning">"Every file that was read is ticked"</span>
       } else {
         <span class="status success">"Every file is ticked"</span>
       }
