@@ -55,3 +55,10 @@ test "a long listing is read without being shown" {
   tab.click("Clear it")
   expect tab.value("Listing") == "" and tab.is_disabled("Show the folders")
 }
+
+test "the fifth line that's passed over can be seen" {
+  tab = open_tab("/")
+  tab.paste("Listing", "{"link\n".repeat(4)}find: './Cases': Permission denied\n{office}")
+  tab.click("and 1 more")
+  expect tab.texts(css(".skipped code")).last() == "find: './Cases': Permission denied"
+}
