@@ -62,3 +62,12 @@ test "the fifth line that's passed over can be seen" {
   tab.click("and 1 more")
   expect tab.texts(css(".skipped code")).last() == "find: './Cases': Permission denied"
 }
+
+test "every line that's passed over can be reached, without using the listing" {
+  count = each(1, 4, 5, 9, 40)
+  tab = open_tab("/")
+  tab.paste("Listing", "{"link\n".repeat(count)}{office}")
+  while tab.count(css(".skipped button")) > 0 { tab.click(css(".skipped button")) }
+  expect tab.texts(css(".skipped li")).map(it => "{it.cut_text(" needs").0}")
+    == List.filled_by(count, at => "Line {at + 1}")
+}
