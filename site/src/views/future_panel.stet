@@ -6,6 +6,7 @@ import ../core/sizes
 import ../core/space
 import ../desk
 import ../words
+import ./more { More }
 import ./rules_panel { RuleLink }
 import ./slipped_panel { SkipAhead }
 import ./tick { Tick }
@@ -109,15 +110,6 @@ view Places(title: Str, gaps: [Gap]) {
         <More total={gaps.size} most_shown={edit @most_shown}/>
       </dd>
     </div>
-  }
-}
-
-// A long list is shown a part at a time, but every gap in it can be reached.
-view More(total: Int, edit most_shown: Int) {
-  if total > @most_shown {
-    <button class="link" on.click={@most_shown *= 2}>
-      "and {(total - @most_shown).with_commas()} more"
-    </button>
   }
 }
 

@@ -5,8 +5,9 @@ import ../core/listing { Listing, Reading }
 import ../core/sizes
 import ../words
 import ./listing_help { ListingHelp }
+import ./more { More }
 
-const most_lines_shown = 4
+const lines_shown_at_first = 4
 
 // A browser takes seconds to lay out more than this in a field, so such a listing isn't shown.
 const most_bytes_shown = 200_000
@@ -73,6 +74,7 @@ pub view PasteForm(
 }
 
 view Preview(reading: Reading) {
+  var most_shown = lines_shown_at_first
   found = reading.listing
 
   <p class="preview" role="status">
@@ -88,13 +90,14 @@ view Preview(reading: Reading) {
     <div class="skipped">
       <strong>"{reading.skipped.size.with_noun("line", "lines")} will be passed over"</strong>
       <ul>
-        for line in reading.skipped.first_items(most_lines_shown) {
+        for line in reading.skipped.first_items(@most_shown) {
           <li>
             "Line {line.number} {line.problem.explanation}: "
             <code>{line.text.first_chars(80)}</code>
           </li>
         }
       </ul>
+      <More total={reading.skipped.size} most_shown={edit @most_shown}/>
     </div>
   }
 }
