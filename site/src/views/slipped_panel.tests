@@ -176,3 +176,12 @@ test "a new file above the folder that held all the others slips, and moves no t
   expect figure(tab, "vital") == ["Nothing left out", "In Cases"]
   expect written_rules(tab) == ["+ */", "+ /Office/Cases/**", "- *"]
 }
+
+test "a listing can be corrected by taking out a line that wasn't a file's" {
+  tab = open_with("receiving file list\n{office}")
+  paste_later(tab, office)
+  tab.click("It replaces the listing of Feb 20, 2027, which was wrong")
+  expect not tab.is_disabled("Replace it")
+  tab.click("Replace it")
+  expect not tab.is_visible("1 line passed over")
+}
