@@ -185,3 +185,19 @@ test "a listing can be corrected by taking out a line that wasn't a file's" {
   tab.click("Replace it")
   expect not tab.is_visible("1 line passed over")
 }
+
+test "a correction is refused only if it would change nothing" {
+  first = "1 2027-01-01 /mirror/a\n1 2027-01-01 /mirror/b"
+  corrected = each(
+    first,
+    first.replace("/mirror/", "/share/"),
+    first.replace("/b", "/c"),
+    first.replace_first("1 ", "2 "),
+    "{first}\nunread",
+  )
+
+  tab = open_with(first)
+  paste_later(tab, corrected)
+  tab.click("It replaces the listing of Jan 1, 2027, which was wrong")
+  expect tab.is_disabled("Replace it") == (corrected == first)
+}
