@@ -29,7 +29,7 @@ view LaterDialog(current: Listing, on.close) {
   }
 
   fn use(later: Listing) {
-    if later.entries == current.entries { return }
+    if is_repeat(later, current, @is_correction) { return }
     if @is_correction { desk.correct(later) } else { desk.move_on(later) }
     if saved.earlier is not none { side.show(:slipped) }
     on.close()
@@ -40,7 +40,7 @@ view LaterDialog(current: Listing, on.close) {
     <p class="muted">"Make it in the same folder as before. Your ticks stay as they are."</p>
     <PasteForm known_root={@base.root} takes_focus on.use={use(value)}>
       view finish(found) {
-        is_same = found?.entries == current.entries
+        is_same = found is some(pasted) and is_repeat(pasted, current, @is_correction)
         if is_same {
           <p class="doubt" role="alert">"This is the listing that you already have."</p>
         } else if found is some(later) {
@@ -59,6 +59,12 @@ view LaterDialog(current: Listing, on.close) {
       }
     </PasteForm>
   </dialog.AlertDialog>
+}
+
+// Moving on to the same files would wipe out the comparison, but a correction may only mend the
+// folder that they're in or a line that was passed over.
+fn is_repeat(pasted: Listing, current: Listing, is_correction: Bool) -> Bool {
+  if is_correction { pasted == current } else { pasted.entries == current.entries }
 }
 
 view Doubts(base: Listing, later: Listing) {
