@@ -1,4 +1,4 @@
-import test_tabs { css, open_tab }
+import test_tabs { css, open_tab, role }
 import ./page_helpers { click_row, office, open_with, tick, tick_state }
 
 with test_tabs
@@ -26,6 +26,20 @@ test "a tick that replaces choices out of sight offers to undo, but only until t
   tick(tab, "All files")
   tick(tab, "Money")
   expect not tab.is_visible("Undo that")
+}
+
+test "unticking a folder says that it replaced an exception, and only then" {
+  tab = open_with(office)
+  tab.click(role(:tab, "Types"))
+  tab.click("Exclude .mp4")
+  click_row(tab, "Photos")
+  tick(tab, "Photos")
+  tick(tab, "Photos/fair.MP4")
+  tick(tab, "Photos")
+  expect tab.is_visible("That replaced 1 choice inside Photos.")
+  tick(tab, "Photos/fair.MP4")
+  tick(tab, "Photos")
+  expect tick_state(tab, "Photos/fair.MP4") == "true" and not tab.is_visible("Undo that")
 }
 
 test "starting over asks first, and can be undone" {
