@@ -143,6 +143,13 @@ pub fn Plan.in_force(self, listed: Set<Text>) -> Plan {
 
 // Counts the choices that a new one for the whole folder would replace.
 pub fn Plan.choices_inside(self, folder: Str) -> Int {
+  // If none is counted, nothing in the folder has a choice of its own to lose.
+  claim if result == 0 {
+    every path: Text {
+      if is_inside(path, folder) and path != folder { not @names(path) and not @folders.has(path) }
+    }
+  }
+
   @files.count((path, _) => is_inside(path, folder))
     + @folders.count((path, _) => path != folder and is_inside(path, folder))
 }
