@@ -127,10 +127,10 @@ pub fn tick_contents(folder: Str) {
 
 // The choices that this replaces may be in closed branches, so the person is told of them.
 fn choose(folder: Str, make_choice: fn(edit Plan)) {
-  replaced = @plan.choices_inside(folder)
   var changed = copy saved.plan
   make_choice(edit changed)
   if changed == saved.plan { return }
+  replaced = @plan.choices_replaced(changed, folder)
   change(it => it.plan = copy changed)
   if replaced > 0 {
     offer_undo(

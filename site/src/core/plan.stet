@@ -141,15 +141,18 @@ pub fn Plan.in_force(self, listed: Set<Text>) -> Plan {
   applied
 }
 
-// Counts the choices that a new one for the whole folder would replace.
-pub fn Plan.choices_inside(self, folder: Str) -> Int {
-  // If none is counted, nothing in the folder has a choice of its own to lose.
-  claim if result == 0 {
+// Counts the choices that were replaced when one for the whole folder gave the `changed` plan.
+pub fn Plan.choices_replaced(self, changed: Plan, folder: Str) -> Int {
+  // If none is counted, all that had a choice of its own in the folder is still an exception.
+  claim if result <= 0 {
     every path: Text {
-      if is_inside(path, folder) and path != folder { not @names(path) and not @folders.has(path) }
+      if is_inside(path, folder) and path != folder and (@names(path) or @folders.has(path)) {
+        changed.exceptions.has(path)
+      }
     }
   }
 
-  @files.count((path, _) => is_inside(path, folder))
+  @files.count((path, _) => is_inside(path, folder) and not @exceptions.has(path))
+    + @exceptions.keys().count(path => not changed.exceptions.has(path))
     + @folders.count((path, _) => path != folder and is_inside(path, folder))
 }
