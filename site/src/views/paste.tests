@@ -71,3 +71,14 @@ test "every line that's passed over can be reached, without using the listing" {
   expect tab.texts(css(".skipped li")).map(it => "{it.cut_text(" needs").0}")
     == List.filled_by(count, at => "Line {at + 1}")
 }
+
+fn long_listing(folder: Str) -> Text {
+  List.filled_by(3000, n => "1000 2027-01-01 {"{folder}/".repeat(8)}{n}.txt\n").join("")
+}
+
+test "a long listing that's pasted after a short one is added to it" {
+  tab = open_tab("/")
+  tab.paste("Listing", "1000 2027-01-01 Cases/a.txt\n")
+  tab.paste("Listing", long_listing("Photos"))
+  expect tab.texts(css(".preview")) == ["Found 3,001 files, 3 MB in all."]
+}
