@@ -60,8 +60,9 @@ pub view PasteForm(
           on.input={@file_problem = ""}
           on.paste={
             if event.text.size <= most_bytes_shown { return }
+            (from, to) = event.selection else return
             event.prevent_default()
-            (@text, @file_problem) = (event.text, "")
+            (@text, @file_problem) = ("{value[..from]}{event.text}{value[to..]}", "")
           }
         ></textarea>
       }
