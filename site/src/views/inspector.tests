@@ -1,5 +1,5 @@
-import test_tabs { BrowserTab, css }
-import ../page_helpers { click_row, office, open_with, tick, tick_state }
+import test_tabs { BrowserTab, css, role }
+import ../page_helpers { click_row, office, open_with, paste_later, tick, tick_state }
 
 with test_tabs
 
@@ -40,4 +40,24 @@ test "a file says why it's in or out" {
   tab.click("Leave it out")
   expect tab.has_text(css(".why"), "Left out, since it's unticked by name.")
   expect tick_state(tab, "Money/ledger.xlsx") == "false"
+}
+
+// Has the inspector show Finance/Old, which has gone, while the tree is on Finance/k.
+fn showing_a_gone_folder() -> BrowserTab {
+  tab = open_with("1 2027-01-01 Finance/Old/a.xlsx\n2 2027-01-01 Finance/k")
+  tick(tab, "All files")
+  click_row(tab, "Finance")
+  tick(tab, "Finance/Old")
+  paste_later(tab, "2 2027-01-01 Finance/k")
+  tab.click("See what slipped")
+  click_row(tab, "k")
+  tab.click(role(:tab, "Next month"))
+  tab.click("Show Finance/Old")
+  tab
+}
+
+test "a click on a row brings the inspector back from a folder that has gone" {
+  tab = showing_a_gone_folder()
+  click_row(tab, "k")
+  expect tab.texts(css(".inspector h2")) == ["Finance/k"]
 }
