@@ -61,3 +61,16 @@ test "a click on a row brings the inspector back from a folder that has gone" {
   click_row(tab, "k")
   expect tab.texts(css(".inspector h2")) == ["Finance/k"]
 }
+
+test "the highlighted row is the inspector's, however a row is used" {
+  tab = showing_a_gone_folder()
+  expect tab.texts(css(".inspector h2")) == ["Finance/Old"] and tab.count(css(".picked")) == 0
+  match each("click", "tick", "space", "enter") {
+    "click" => click_row(tab, "k")
+    "tick" => tick(tab, "Finance/k")
+    key => tab.press_in("Folders and files", key)
+  }
+
+  expect tab.texts(css(".picked .name")) == ["k"]
+  expect tab.texts(css(".inspector h2")) == ["Finance/k"]
+}
