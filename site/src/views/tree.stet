@@ -17,6 +17,11 @@ pub view FolderTree() {
   task follow_the_keys {
     restart on @current
 
+    pick_current()
+  }
+
+  // A folder that has gone can be picked from a panel, which leaves the tree's own row as it was.
+  fn pick_current() {
     if @current is some(path) { desk.pick(path) }
   }
 
@@ -24,12 +29,14 @@ pub view FolderTree() {
   fn tick_by_key() {
     path = @current else return
     if paths.is_folder(path) { @tree.toggle(@tree.shown.current) }
+    desk.pick(path)
     desk.toggle(path)
   }
 
   fn tick(row: tree_view.Row) {
     @tree.go_to(row.position)
     Window.focus(@tree.id)
+    desk.pick(row.id)
     desk.toggle(row.id)
   }
 
@@ -44,10 +51,11 @@ pub view FolderTree() {
       tree={@tree}
       label="Folders and files"
       class="tree"
+      on.keydown.enter={pick_current()}
       on.keydown.space.prevent={tick_by_key()}
     >
       view row(it) {
-        <tree_view.TreeRow tree={@tree} row={it} class="tree-line" class.picked={it.is_current}>
+        <tree_view.TreeRow tree={@tree} row={it} class="tree-line" class.picked={it.id == desk.picked} on.click={desk.pick(it.id)}>
           if paths.is_folder(it.id) {
             <FolderRow folder={it.id} on.tick={tick(it)}/>
           } else if desk.by_path.get(it.id) is some(entry) {
