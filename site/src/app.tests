@@ -59,6 +59,14 @@ test "Space ticks the current row without opening it" {
   expect tick_state(tab, "Scratch") == "false"
 }
 
+test "typing a name that has a space in it doesn't untick it" {
+  tab = open_example()
+  click_row(tab, "Photos")
+  for key in ["f", "o", "o", "d", "space", "b"] { tab.press(key) }
+  expect tab.texts(css(".picked .name")) == ["Food bank"]
+  expect tick_state(tab, "Photos/Food bank") == "true"
+}
+
 test "after a click on a tick, Space acts on that row, once" {
   tab = open_example()
   tick(tab, "IT")
