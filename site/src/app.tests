@@ -1,4 +1,4 @@
-import test_tabs { BrowserTab, becomes_true, css, open_tab, role }
+import test_tabs { BrowserTab, becomes_true, css, open_tab, role, wait }
 import ./page_helpers {
   click_row, figure, office, open_example, open_with, row_names, tick, tick_state, written_rules,
 }
@@ -65,6 +65,22 @@ test "typing a name that has a space in it doesn't untick it" {
   for key in ["f", "o", "o", "d", "space", "b"] { tab.press(key) }
   expect tab.texts(css(".picked .name")) == ["Food bank"]
   expect tick_state(tab, "Photos/Food bank") == "true"
+}
+
+test "a space is either part of a typed name or a tick, and never opens a folder" {
+  (pause, is_typing) = each((0ms, true), (750ms, true), (850ms, false))
+  tab = open_with("1 2027-01-01 A b c/x\n1 2027-01-01 A b d/x")
+  tab.focus("Folders and files")
+  for key in ["a", "space", "b"] { tab.press(key) }
+  expect tick_state(tab, "A b c") == "false"
+  wait(pause)
+  tab.press("space")
+  expect tick_state(tab, "A b c") == if is_typing { "false" } else { "true" }
+  expect row_names(tab) == ["All files", "A b c", "A b d"]
+
+  // The tree has to agree on whether the name goes on.
+  tab.press("d")
+  expect tab.texts(css(".picked .name")) == [if is_typing { "A b d" } else { "A b c" }]
 }
 
 test "after a click on a tick, Space acts on that row, once" {
