@@ -8,8 +8,12 @@ import ../words
 import ./rows { FileRow, FolderRow }
 import ./tick { Legend }
 
+// The tree takes keys that come sooner than this for one name, and goes to its row.
+const typing_pause_ms = 800.0
+
 pub view FolderTree() {
   var is_by_size = false
+  var last_typed_at: F64? = none
   live outline = outline_of(desk.entries, @is_by_size)
   live tree = tree_view.tree(@outline, selected: desk.picked)
   live current = @tree.shown.nodes.get(@tree.shown.current)?.value.id
@@ -23,6 +27,18 @@ pub view FolderTree() {
   // A folder that has gone can be picked from a panel, which leaves the tree's own row as it was.
   fn pick_current() {
     if @current is some(path) { desk.pick(path) }
+  }
+
+  fn press(event: KeyEvent) {
+    if event.key == "Enter" { pick_current() }
+    if event.key.char_count() != 1 or event.ctrl or event.meta or event.alt { return }
+    is_typing = @last_typed_at is some(at) and event.time_stamp - at < typing_pause_ms
+    if is_typing or event.key != " " {
+      @last_typed_at = event.time_stamp
+    } else if not event.shift {
+      event.prevent_default()
+      tick_by_key()
+    }
   }
 
   // The tree also takes Space for opening or closing a folder, so that's put back as it was.
@@ -51,8 +67,7 @@ pub view FolderTree() {
       tree={@tree}
       label="Folders and files"
       class="tree"
-      on.keydown.enter={pick_current()}
-      on.keydown.space.prevent={tick_by_key()}
+      on.keydown={press(event)}
     >
       view row(it) {
         <tree_view.TreeRow tree={@tree} row={it} class="tree-line" class.picked={it.id == desk.picked} on.click={desk.pick(it.id)}>
