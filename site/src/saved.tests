@@ -71,3 +71,13 @@ test "a plan that can't be read isn't passed off as an empty one" {
   tab.reload()
   expect tab.has_text(css(".alert"), "can't be read")
 }
+
+test "the ticks outlast a listing that can't be read" {
+  tab = open_with(office)
+  tick(tab, "Cases")
+  tab.store_file("listings/current", `{"entries": 7}`.bytes)
+  tab.reload()
+  tab.paste("Listing", office)
+  tab.click("Show the folders")
+  expect tick_state(tab, "Cases") == "true"
+}
