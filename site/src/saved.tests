@@ -81,3 +81,25 @@ test "the ticks outlast a listing that can't be read" {
   tab.click("Show the folders")
   expect tick_state(tab, "Cases") == "true"
 }
+
+test "damage to one saved part loses no other, and starting over clears it" {
+  damaged = each("plans/current", "schedules/current", "listings/current", "listings/earlier")
+  tab = open_with(office)
+  tick(tab, "Cases")
+  tab.click(role(:tab, "Space"))
+  tab.type("Nights to keep", "7")
+  tab.press("enter")
+  tab.store_file(damaged, "[".bytes)
+  tab.reload()
+  expect tab.has_text(css(".alert"), "can't be read")
+  if damaged == "listings/current" {
+    tab.paste("Listing", office)
+    tab.click("Show the folders")
+  }
+
+  expect (tick_state(tab, "Cases") == "true") == (damaged != "plans/current")
+  expect tab.is_visible("Space for 7 nights") == (damaged != "schedules/current")
+  tab.click("Start over")
+  tab.click("Forget them")
+  expect tab.count(css(".alert")) == 0
+}
