@@ -82,8 +82,16 @@ pub fn undo() {
   saved.undo()
 }
 
-pub fn start(first: Listing) { change(it => it = Workspace.starting(first)) }
-pub fn restore(copied: Workspace) { change(it => it = copy copied) }
+// There's already a plan only if its listing couldn't be read.
+pub fn start(first: Listing) {
+  change(it => it = Workspace { ..it, current: Frozen.of(first), earlier: none })
+}
+
+pub fn restore(copied: Workspace) {
+  saved.forget_unreadable()
+  change(it => it = copy copied)
+}
+
 pub fn move_on(later: Listing) { change(it => it.move_on(later)) }
 pub fn correct(corrected: Listing) { change(it => it.correct(corrected)) }
 pub fn skip_ahead() { move_on(example.later_listing()) }
@@ -99,7 +107,7 @@ pub action start_over() {
     accept: "Forget them",
     is_destructive: true,
   ) {
-    change(it => it = Workspace {})
+    restore(Workspace {})
     @picked = paths.top
     offer_undo("Everything was cleared.")
   }

@@ -55,6 +55,12 @@ pub fn redo() {
 
 pub fn note_download(rules: Text) { @downloads.set("rules", rules) }
 
+pub fn forget_unreadable() {
+  for key in copy @plans.unreadable { @plans.remove(key) }
+  for key in copy @schedules.unreadable { @schedules.remove(key) }
+  for key in copy @listings.unreadable { @listings.remove(key) }
+}
+
 fn store(changed: Workspace) {
   if changed.plan != @plan { @plans.set("current", changed.plan) }
   if changed.schedule != @schedule { @schedules.set("current", changed.schedule) }
