@@ -102,7 +102,6 @@ pub fn read(text: Str, today: Date, known_root: Str = "") -> Reading {
     has_entry(found, file) or has_entry_beneath(found, file.path)
   } by {
     prove candidates[at].path == path_from(found.root, file.path)
-    prove candidates.has(candidates[at])
   }
 
   Reading { listing: found, skipped }

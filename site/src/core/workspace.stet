@@ -116,8 +116,6 @@ pub proof fn corrections_leave_no_trace(start: Workspace, wrong: Listing, right:
   claim if moved_on(start, wrong) is some(mistaken) and moved_on(start, right) is some(direct) {
     identical(corrected(mistaken, right), direct)
   }
-
-  maps_go_by_entries()
 }
 
 // To a proof, this is none only if the call runs out of memory.
