@@ -159,11 +159,15 @@ fn is_zone(word: Str) -> Bool {
 // The year has to come first, since 03/04/2026 could be in March or April. A time may follow.
 fn read_date(text: Str) -> Date? {
   day = text.first_bytes(10)
-  if text != day and not is_time_of_day(text.trim_prefix(day)) { return none }
+  rest = text.trim_prefix(day).replace(narrow_space, " ")
+  if not rest.is_empty() and not is_time_of_day(rest) { return none }
   Date.parse(day.replace("/", "-"))
 }
 
 const in_clock = ascii_set("0123456789:.,+- ")
+
+// Some spreadsheets put this before "AM".
+const narrow_space = "\u{202f}"
 
 // Whether this is all that follows a date, as " 9:30 AM" or "T09:30:00Z" is. Anything more, and the
 // date is only the start of a name such as "2025-01-01 Minutes.docx".

@@ -41,6 +41,7 @@ const times: List<Text> = [
   " 09:30",
   " 9:30:00 AM",
   " 9:30 p.m.",
+  " 9:30\u{202f}PM",
   "T09:30:00Z",
   "T09:30:00.123+01:00",
   "+09:30:00.0000000000",
@@ -49,7 +50,7 @@ const times: List<Text> = [
 ]
 
 type Piece = Int where 0 <= it < 9
-type TimeAt = Int where 0 <= it < 9
+type TimeAt = Int where 0 <= it < 10
 
 fn name_from(spelling: [Piece]) -> Text { "{spelling.map(at => pieces[at]).join("")}.docx" }
 
