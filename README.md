@@ -11,6 +11,24 @@ no server: the listings and the plan stay in the browser.
     stet test           # runs the tests, some of them in Chromium
     stet release        # writes the site to site/dist
 
+## Questions for the owner
+
+Each of these can let a file be missed, or the space run out, and the brief doesn't settle it.
+
+- **Should a slip stay listed until it's dealt with?** A later listing is compared only with the one
+  before it, so a slip that's ignored for a month becomes an ordinary unticked file.
+- **Should a tick outlast its file?** A file that's ticked by name loses its rule when it leaves the
+  listing, even if that's only because its folder couldn't be listed. Keeping the rule would keep
+  copying it, but the rules would name files that the tree doesn't show.
+- **Should the estimate be more cautious?** A database that changed on Friday counts as changing
+  once a month in a listing made on Monday, and nothing is allowed for growth.
+- **Should these lines be refused, and not guessed at?** With spaces between the columns, a space at
+  the end of a name is dropped, and "AM" after a time is taken for part of the path. With tabs or
+  commas, a name that's nothing but a date or a size can be swapped with that column. The page's own
+  commands have none of these faults.
+- **Should Start over forget the last rules that were downloaded?** They have files' names in them,
+  but they're how the page knows that the backup's rules are out of date.
+
 ## Using it
 
 Press **Try an example**, or:
@@ -51,8 +69,11 @@ These are proved, for every plan and every path:
   false alarm. One whose files are all ticked is in a blind spot. If the page may say that no new file
   would be missed, none would be.
 - A file's rule number is the line of the text by which that rsync decides the file.
-- Correcting a listing loses no choice, and correcting a later one gives just what pasting the right
-  one at first would have.
+- When a later listing starts from a higher folder, each tick and vital mark stays with its file,
+  and nothing outside the old top is ticked. Finding the old top is only tested.
+- Correcting a listing loses no choice if the old top stays in the same place. Correcting a later one
+  that started no higher gives just what pasting the right one at first would have. Carrying the
+  plan back from one that started too high is only tested.
 - Each line of a listing is read, or is reported by its number, or is taken for a folder, a blank, a
   header or a tool's note. Telling which is only tested, except that a header has no digit, slash,
   dot or colon, and that a line beginning `find: `, `stat: ` or `rsync: ` is never a blank, a header
@@ -60,7 +81,12 @@ These are proved, for every plan and every path:
 - A folder's totals are those of the files beneath it, and it's full, partial or empty accordingly.
 - Ticking or unticking changes nothing outside that file or folder, and ticking a folder never takes
   a file out.
-- The slipped files are exactly the unticked ones whose paths weren't in the earlier listing.
+- If a choice for a folder is said to replace nothing, nothing in it had a choice of its own, apart
+  from exceptions that still stand. The number that's given otherwise is only tested.
+- The slipped files are exactly the unticked ones that have arrived. A file has arrived if its path
+  is new, or if it has changed to the size and date of one that has gone. So a file that's moved out
+  of the backup is always seen at a new path. If it replaces another, it's seen as long as it hasn't
+  been edited, its old path is empty, and the two differ in size or date.
 - The estimate is between one copy of what's ticked and a full copy each night, and the night on
   which space runs out is the first whose estimate doesn't fit.
 
@@ -69,8 +95,9 @@ tested:
 
 - All that the page draws, including the warning on a closed branch, and that each control makes the
   right change. So are Undo, saving, and sharing a plan between tabs.
-- That `desk.stet` gives those functions the current listing and the plan that's in force. After
-  each event in a test, it's checked that no rule names a file that isn't listed.
+- That `desk.stet` gives those functions the current listing, the earlier one lined up with it, and
+  the plan that's in force. After each event in a test, it's checked that no rule names a file that
+  isn't listed.
 - Finding the size, the date and the path in a line, and that no path is listed twice.
 - Telling a moved file from a new one, the order of *Next month*, the totals for each type, how much
   is expected to change each night, and the command that runs rsync.
@@ -83,7 +110,7 @@ be written as a rule, and a copy is refused if it lists a path twice.
 
 **The rules haven't been run through a real rsync,** and both models were written from knowledge of
 its manual. So try them with `--dry-run` first. The listing commands for macOS and Windows haven't
-been run either.
+been run either, and nor have rsync and rclone, to see what they list.
 
 ## What the brief left open
 
@@ -94,19 +121,25 @@ been run either.
   and the rest of its last 30 days is spread over a month. The listing's date is that of its newest
   file, leaving out any that's more than a day in the future. A kilobyte is 1,000 bytes.
 - A file has moved if one of the same name, size and date has gone. It has been renamed if it's the
-  only match by size and date.
+  only match by size and date. One that replaces another takes over its tick, and the other counts
+  as deleted.
 - A later listing is compared with the one before it, under the ticks as they are now.
 - When a file goes from the listing, its own rule goes too, whether it was ticked or unticked. That's
   also so if it's only missing because its folder couldn't be listed. Correcting the listing brings
   the rule back, and moving on to another forgets it.
 - A folder's choice outlasts its files, since it may only be empty for now. *Next month* marks such a
   folder "empty or gone".
-- Absolute paths lose the folder that they all share, and the rules start from there.
-- A line that can't be read is reported and passed over, so its file can't raise a warning. A date
-  such as 03/04/2026 isn't guessed at. Empty folders aren't shown.
+- Absolute paths lose the folder that they all share, and the rules start from there, as *Rules*
+  says. A later listing with files outside that folder moves the start up, after a warning. If that
+  listing is corrected, the start moves back, and any choices outside it are dropped.
+- A line that can't be read is reported and passed over. While there's one, the page doesn't say that
+  nothing vital is left out. A date such as 03/04/2026 isn't guessed at. Empty folders aren't shown.
 - A header has to name the size, the date and the path, in common English words. Any other is
   reported as a line that was passed over.
-- In a path with no forward slash, a backslash is taken to end a folder's name, as on Windows.
+- In a path with no forward slash, a backslash is taken to end a folder's name, as on Windows,
+  unless the line is rsync's or rclone's.
+- Typing a name in the tree goes to its row. Space ticks only once the typing has paused.
+- If the browser's copy of the listing can't be read, the plan is kept for the next that's pasted.
 
 ## The code
 
