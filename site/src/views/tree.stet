@@ -63,14 +63,15 @@ pub view FolderTree() {
     </label>
   </header>
   <div class="rows">
-    <tree_view.Rows
-      tree={@tree}
-      label="Folders and files"
-      class="tree"
-      on.keydown={press(event)}
-    >
+    <tree_view.Rows tree={@tree} label="Folders and files" class="tree" on.keydown={press(event)}>
       view row(it) {
-        <tree_view.TreeRow tree={@tree} row={it} class="tree-line" class.picked={it.id == desk.picked} on.click={desk.pick(it.id)}>
+        <tree_view.TreeRow
+          tree={@tree}
+          row={it}
+          class="tree-line"
+          class.picked={it.id == desk.picked}
+          on.click={desk.pick(it.id)}
+        >
           if paths.is_folder(it.id) {
             <FolderRow folder={it.id} on.tick={tick(it)}/>
           } else if desk.by_path.get(it.id) is some(entry) {
