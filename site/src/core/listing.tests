@@ -27,6 +27,11 @@ test "a later listing keeps the earlier root when only one folder is left" {
   expect later.listing.paths() == ["/Cases/a.txt"]
 }
 
+test "an earlier root that's a file's path, from a damaged copy, is ignored" {
+  later = read("1 2026-12-01 /srv/a.txt", day("2027-01-09"), known_root: "/srv/a.txt")
+  expect later.listing.paths() == ["/a.txt"]
+}
+
 test "folders aren't taken for files" {
   found = listing_of([
     "drwxr-xr-x  4,096 2026/12/01 09:00:00 Empty",
