@@ -32,6 +32,13 @@ test "an earlier root that's a file's path, from a damaged copy, is ignored" {
   expect later.listing.paths() == ["/a.txt"]
 }
 
+test "whatever the earlier root was, the root and a path make up the file's whole name" {
+  whole = "/srv/share/a.txt"
+  known_root = whole[..each(0..=whole.size)]
+  found = read("1 2026-12-01 {whole}", day("2027-01-09"), known_root: known_root).listing
+  expect found.paths().map(path => "{found.root.trim_suffix("/")}{path}") == [whole]
+}
+
 test "folders aren't taken for files" {
   found = listing_of([
     "drwxr-xr-x  4,096 2026/12/01 09:00:00 Empty",
