@@ -161,7 +161,7 @@ fn root_of(files: [Line], known_root: Str) -> Text {
   if not files.all(file => is_absolute(file.path)) { return "" }
   var shared: Str = first.path
   for file in files { shared = shared.common_prefix(file.path) }
-  if not known_root.is_empty() and shared.starts_with(known_root) { return known_root }
+  if is_folder(known_root) and shared.starts_with(known_root) { return known_root }
   (folder, some(_)) = shared.cut_last('/') else return ""
   "{folder}/"
 }
