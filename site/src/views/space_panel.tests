@@ -61,3 +61,31 @@ test "nothing ticked needs no room, and the largest listing still adds up" {
   enter(tab, "Nights to keep", "366")
   expect figure(tab, "space")[0] == "366 PB"
 }
+
+// The database was last changed on a Friday, and the photos on the Thursday.
+fn open_listed_on(date: Str) -> BrowserTab {
+  tab = open_with(
+    "5000000000 2026-11-27 Casework/clients.db\n3000000000 2026-11-26 Photos/gala.zip\n"
+      + "1000 {date} Finance/a.xlsx"
+  )
+
+  tick(tab, "All files")
+  tab.click(role(:tab, "Space"))
+  enter(tab, "Your space, in GB", "50")
+  tab
+}
+
+test "Friday's changes count as nightly in Sunday's listing and in Monday's" {
+  tab = open_listed_on(each("2026-11-30", "2026-11-29"))
+  expect tab.texts(css("dt"))[1] == "29 more nights at 5.1 GB"
+  expect tab.texts(css("dd")) == ["8 GB", "148 GB", "156 GB"]
+  expect figure(tab, "space") == ["156 GB", "Your 50 GB runs out on night 10"]
+  expect tab.has_text(css("[role=tabpanel]"), "The 5 GB that changed on or after Nov 27, 2026 is")
+}
+
+test "by Tuesday, Friday's changes are spread over the month" {
+  tab = open_listed_on("2026-12-01")
+  expect tab.texts(css("dt"))[1] == "29 more nights at 267 MB"
+  expect figure(tab, "space") == ["15.7 GB", "Fits in 50 GB, with 34.3 GB to spare"]
+  expect tab.has_text(css("[role=tabpanel]"), "The 1 kB that changed on or after Nov 30, 2026 is")
+}
