@@ -23,9 +23,20 @@ pub const recent_days = 30
 pub type Pace = nightly | monthly | still
 
 pub fn pace_of(modified: Date, as_of: Date) -> Pace {
+  // A file that's changed on every working day is nightly, whichever day it's listed on. One that
+  // has sat unchanged through a whole working day isn't.
+  claim (result == :nightly) == (modified <= as_of and not has_weekday_between(modified, as_of))
+
   age = time.days_between(modified, as_of)
   if 0 <= age < 2 { :nightly } else if 2 <= age < recent_days { :monthly } else { :still }
 }
+
+spec fn has_weekday_between(first: Date, last: Date) -> Bool {
+  any back in 1..time.days_between(first, last) { was_weekday(last, back) }
+}
+
+// Whether it was a weekday this many days before `day`.
+spec fn was_weekday(day: Date, back: Int) -> Bool { (day.weekday() - back - 1).floor_mod(7) < 5 }
 
 // The bytes that are ticked, and how many of them change at each pace.
 pub data Load { bytes: Int = 0, nightly: Int = 0, monthly: Int = 0 }
@@ -33,6 +44,8 @@ pub data Load { bytes: Int = 0, nightly: Int = 0, monthly: Int = 0 }
 
 pub fn load_of(verdicts: [Verdict], as_of: Date) -> Load {
   claim result.bytes == verdicts.sum(it => if it.is_ticked() { it.entry.size } else { 0 })
+  claim result.nightly == verdicts.sum(it => bytes_at(:nightly, it, as_of))
+  claim result.monthly == verdicts.sum(it => bytes_at(:monthly, it, as_of))
 
   var bytes = 0, nightly = 0, monthly = 0
   for verdict in verdicts {
@@ -46,6 +59,11 @@ pub fn load_of(verdicts: [Verdict], as_of: Date) -> Load {
   }
 
   Load { bytes, nightly, monthly }
+}
+
+spec fn bytes_at(pace: Pace, verdict: Verdict, as_of: Date) -> Int {
+  is_counted = verdict.is_ticked() and pace_of(verdict.entry.modified, as_of) == pace
+  if is_counted { verdict.entry.size } else { 0 }
 }
 
 // What each night after the first adds.
@@ -62,6 +80,9 @@ pub fn Load.after(self, nights: Int, method: Method) -> Int {
   // It's never less than one copy of what's ticked, nor more than a full copy each night.
   claim @bytes <= result <= @bytes * nights
   claim if method == :full { result == @bytes * nights }
+
+  // There's room for a fresh copy of each nightly file on every night.
+  claim result >= @bytes + (nights - 1) * @nightly
 
   @bytes + (nights - 1) * @per_night(method)
 }
