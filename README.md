@@ -20,8 +20,6 @@ Each of these can let a file be missed, or the space run out, and the brief does
 - **Should a tick outlast its file?** A file that's ticked by name loses its rule when it leaves the
   listing, even if that's only because its folder couldn't be listed. Keeping the rule would keep
   copying it, but the rules would name files that the tree doesn't show.
-- **Should the estimate be more cautious?** A database that changed on Friday counts as changing
-  once a month in a listing made on Monday, and nothing is allowed for growth.
 - **Should these lines be refused, and not guessed at?** With spaces between the columns, a space at
   the end of a name is dropped, and "AM" after a time is taken for part of the path. With tabs or
   commas, a name that's nothing but a date or a size can be swapped with that column. The page's own
@@ -89,6 +87,8 @@ These are proved, for every plan and every path:
   been edited, its old path is empty, and the two differ in size or date.
 - The estimate is between one copy of what's ticked and a full copy each night, and the night on
   which space runs out is the first whose estimate doesn't fit.
+- A file counts as nightly just if it's no later than the listing, and no weekday lies between their
+  dates. The estimate has room for each such ticked file on every night.
 
 The proofs are of the functions in `core/`, and say nothing of a call that panics. These are only
 tested:
@@ -99,8 +99,9 @@ tested:
   the plan that's in force. After each event in a test, it's checked that no rule names a file that
   isn't listed.
 - Finding the size, the date and the path in a line, and that no path is listed twice.
-- Telling a moved file from a new one, the order of *Next month*, the totals for each type, how much
-  is expected to change each night, and the command that runs rsync.
+- Telling a moved file from a new one, the order of *Next month*, the totals for each type, the
+  listing's date, the share of a month's changes that falls on each night, and the command that runs
+  rsync.
 
 The tests also have two models of their own. `core/script.tests` runs the finished text through a
 second small rsync, and `core/workspace.tests` follows months of ticks and listings with no rules.
@@ -117,9 +118,12 @@ been run either, and nor have rsync and rclone, to see what they list.
 - Marking a folder as vital ticks nothing, and doesn't override an excluded type. It warns.
 - A choice for a folder replaces those inside it, and the page says so and offers Undo. Exceptions
   last until they or their folder are unticked.
-- For "Changes only", a file from the listing's last two days is taken to change every night,
-  and the rest of its last 30 days is spread over a month. The listing's date is that of its newest
-  file, leaving out any that's more than a day in the future. A kilobyte is 1,000 bytes.
+- For "Changes only", a file is taken to change every night if it's dated from the last weekday
+  (Monday to Friday) before the listing's date, up to that date. So Sunday's and Monday's listings
+  reach back to Friday, and *Space* names the day. The rest of the last 30 days is spread over a
+  month. Holidays and growth aren't allowed for.
+- The listing's date is that of its newest file, leaving out any that's more than a day in the
+  future. A kilobyte is 1,000 bytes.
 - A file has moved if one of the same name, size and date has gone. It has been renamed if it's the
   only match by size and date. One that replaces another takes over its tick, and the other counts
   as deleted.

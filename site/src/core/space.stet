@@ -19,7 +19,8 @@ pub Schedule is Json
 pub const recent_days = 30
 
 // A listing shows only each file's last change, so a database that's rewritten daily would pass for
-// one change a month. Whatever changed in the last two days is taken to change every night.
+// one change a month. Whatever changed on or after the last weekday before the listing's date is
+// taken to change every night.
 pub type Pace = nightly | monthly | still
 
 pub fn pace_of(modified: Date, as_of: Date) -> Pace {
@@ -28,7 +29,27 @@ pub fn pace_of(modified: Date, as_of: Date) -> Pace {
   claim (result == :nightly) == (modified <= as_of and not has_weekday_between(modified, as_of))
 
   age = time.days_between(modified, as_of)
-  if 0 <= age < 2 { :nightly } else if 2 <= age < recent_days { :monthly } else { :still }
+  prove was_weekday(as_of, days_since_weekday(as_of))
+  if not 0 <= age < recent_days { return :still }
+  if age <= days_since_weekday(as_of) { :nightly } else { :monthly }
+}
+
+pub fn first_nightly_day(as_of: Date) -> Date {
+  claim every modified: Date {
+    (pace_of(modified, as_of) == :nightly) == (result <= modified <= as_of)
+  }
+
+  // The calendar begins on a Saturday, so its first weekend has no Friday before it.
+  as_of.plus_days(-days_since_weekday(as_of)) else as_of.with_day(1)
+}
+
+// Monday and Sunday reach back to Friday, and any other day to the one before it.
+fn days_since_weekday(day: Date) -> Int {
+  match day.weekday() {
+    1 => 3
+    7 => 2
+    else => 1
+  }
 }
 
 spec fn has_weekday_between(first: Date, last: Date) -> Bool {

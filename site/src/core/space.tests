@@ -7,6 +7,14 @@ test "a file's pace goes by its age on the listing's own day" {
     == [:nightly, :nightly, :monthly, :monthly, :still, :still]
 }
 
+test "each day of the week reaches back to the weekday before it" {
+  // November 23 is a Monday.
+  week = day("2026-11-23").through(day("2026-11-29"))
+  expect week.map(as_of => first_nightly_day(as_of).day) == [20, 23, 24, 25, 26, 27, 27]
+  expect first_nightly_day(day("2029-01-01")) == day("2028-12-29")
+  expect first_nightly_day(day(each("0000-01-01", "0000-01-02", "0000-01-03"))) == day("0000-01-01")
+}
+
 test "only ticked files count, and a month's changes are spread over its nights" {
   files =
     listing_of(["1000 2027-01-09 a.db", "301 2026-12-20 b", "50000 2020-01-01 c", "7 2027-01-09 d"])

@@ -41,7 +41,7 @@ pub view Side(listing: Listing) {
       :slipped => <SlippedPanel/>
       :vital => <VitalPanel/>
       :types => <TypesPanel/>
-      :space => <SpacePanel/>
+      :space => <SpacePanel as_of={listing.as_of}/>
       :rules => <RulesPanel/>
     }
   </tabs.Panel>

@@ -1,13 +1,15 @@
+import locale
+import time { Date }
 import ../core/sizes
 import ../core/space { Gigabytes, Load, Method, Schedule }
 import ../desk
 import ../words
 
-pub view SpacePanel() {
+pub view SpacePanel(as_of: Date) {
   <h2>"Room for a run of nightly copies"</h2>
   <ScheduleFields schedule={desk.schedule}/>
   <Chart load={desk.load} schedule={desk.schedule}/>
-  <Workings load={desk.load} schedule={desk.schedule}/>
+  <Workings load={desk.load} schedule={desk.schedule} as_of={as_of}/>
 }
 
 view ScheduleFields(schedule: Schedule) {
@@ -80,7 +82,7 @@ view Chart(load: Load, schedule: Schedule) {
   </figure>
 }
 
-view Workings(load: Load, schedule: Schedule) {
+view Workings(load: Load, schedule: Schedule, as_of: Date) {
   per_night = load.per_night(schedule.method)
   later_nights = schedule.nights - 1
 
@@ -101,8 +103,8 @@ view Workings(load: Load, schedule: Schedule) {
   </dl>
   <p class="muted">
     if schedule.method == :changes {
-      "This is a guess from the dates. The {sizes.show(load.nightly)} that changed in the listing's last two days is copied every night, "
-      "and the other {sizes.show(load.monthly)} from its last {space.recent_days} days is spread over a month. "
+      "This is a guess from the dates. The {sizes.show(load.nightly)} that changed on or after {locale.date(space.first_nightly_day(as_of))} is copied every night, "
+      "and the other {sizes.show(load.monthly)} from the listing's last {space.recent_days} days is spread over a month. "
     }
     "It assumes no compression, and that the ticked files don't grow."
   </p>
