@@ -181,3 +181,14 @@ test "however paths are spelled, no two entries share one" (spellings: List<List
 test "a path is the same file with or without its first slash" {
   expect listing_of(["1 2026-12-01 a.txt", "1 2026-12-01 /a.txt"]).paths() == ["/a.txt"]
 }
+
+test "AM and PM are read where they can mean only one thing" {
+  found = listing_of([
+    "200 2026-11-01 14:30 PM reports/b.doc",
+    "-rw-r--r-- 300 2026/11/01 09:30:00 PM reports/c.doc",
+    "100,2026-11-01 9:30 AM,Finance/a.xlsx",
+  ])
+
+  expect found.paths() == ["/PM reports/b.doc", "/PM reports/c.doc", "/Finance/a.xlsx"]
+  expect found.skipped_lines == 0
+}

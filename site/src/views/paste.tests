@@ -1,5 +1,5 @@
 import test_tabs { css, open_tab }
-import ../page_helpers { office, open_with, row_names }
+import ../page_helpers { click_row, office, open_with, row_names }
 
 with test_tabs
 
@@ -92,4 +92,16 @@ test "a paste replaces just what's selected, however long it is" {
   tab.paste("Listing", pasted)
   expect tab.has_text(css(".preview"), "Found {words.files(kept + count)},")
   expect tab.count(css(".skipped")) == 0
+}
+
+test "a line whose AM or PM may be part of the path is passed over, with a way to settle it" {
+  lines = ["100 2026-11-01 9:30 AM Finance/a.xlsx", "100 2026-11-01 12:05pm Finance/b.xlsx"]
+  tab = open_tab("/")
+  tab.paste("Listing", "{lines.join("\n")}\n7 2026-11-01 9:30 Finance/k")
+  expect tab.texts(css(".preview")) == ["Found 1 file, 7 B in all."]
+  why = "has an AM or PM that could be part of the time or of the path. Tabs or commas between the columns would settle it"
+  expect tab.texts(css(".skipped li")) == ["Line 1 {why}: {lines[0]}", "Line 2 {why}: {lines[1]}"]
+  tab.click("Show the folders")
+  click_row(tab, "Finance")
+  expect row_names(tab) == ["All files", "Finance", "k"]
 }
