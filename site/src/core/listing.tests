@@ -192,3 +192,59 @@ test "AM and PM are read where they can mean only one thing" {
   expect found.paths() == ["/PM reports/b.doc", "/PM reports/c.doc", "/Finance/a.xlsx"]
   expect found.skipped_lines == 0
 }
+
+type Hour = Int where 0 <= it < 24
+
+// What may come between a time and the next word. The last three aren't ASCII.
+const gaps: List<Text> = ["", " ", "   ", " \u{a0}", "\u{202f}", "\u{2009}"]
+
+const halves_of_the_day: List<Text> = ["AM", "PM", "am", "pm", "Pm", "a.m.", "P.M."]
+
+fn clock(hour: Hour, has_seconds: Bool) -> Text {
+  if has_seconds { "{hour.zero_pad(2)}:05:59" } else { "{hour}:30" }
+}
+
+test "a 12-hour time is reported between spaces, and tabs or commas settle it" (
+  hour: Hour,
+  has_seconds: Bool,
+) {
+  time = clock(hour % 12 + 1, has_seconds)
+  for start in ["2026-11-01 ", "2026/11/01  ", "2026-11-01T"] {
+    for gap in gaps {
+      for half in halves_of_the_day {
+        line = "1.5 kB {start}{time}{gap}{half} Finance/a.xlsx"
+        reading = read(line, day("2027-01-09"))
+        expect reading.listing.entries.is_empty() and reading.skipped.map(it => it.text) == [line]
+        for separator in ["\t", ","] {
+          cells: List<Text> = ["1.5 kB", "{start}{time}{gap}{half}", "Finance/a.xlsx"]
+          expect listing_of([cells.join(separator)]).paths() == ["/Finance/a.xlsx"]
+        }
+      }
+    }
+  }
+}
+
+test "a name that begins like AM or PM is kept whole, unless it could end the time" (
+  hour: Hour,
+  has_seconds: Bool,
+) {
+  for name in ["PM reports/a", "am dram/a", "PM/a", "Amy/a", "pm.txt", "AM-PM rota"] {
+    is_in_doubt = 1 <= hour <= 12 and name.get(2) == ' '
+    found = listing_of(["7 2026-11-01 {clock(hour, has_seconds)} {name}"])
+    expect found.paths() == if is_in_doubt { [] } else { ["/{name}"] }
+    expect found.skipped_lines == if is_in_doubt { 1 } else { 0 }
+
+    // rsync, rclone and stat keep a 24-hour clock.
+    time = clock(hour, true)
+    for line in [
+      "7 2026-11-01 {name}",
+      "-rw-r--r--  7 2026/11/01 {time} {name}",
+      "        7 2026-11-01 {time}.000000000 {name}",
+      "7 2026-11-01 {time}.000000000 +0100 {name}",
+    ] {
+      expect listing_of([line]).paths() == ["/{name}"]
+    }
+
+    expect listing_of(["drwxr-xr-x  4,096 2026/11/01 {time} {name}"]).skipped_lines == 0
+  }
+}
