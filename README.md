@@ -21,7 +21,7 @@ Each of these can let a file be missed, or the space run out, and the brief does
   listing, even if that's only because its folder couldn't be listed. Keeping the rule would keep
   copying it, but the rules would name files that the tree doesn't show.
 - **Should these lines be refused, and not guessed at?** With spaces between the columns, a space at
-  the end of a name is dropped, and "AM" after a time is taken for part of the path. With tabs or
+  the end of a name is dropped. With tabs or
   commas, a name that's nothing but a date or a size can be swapped with that column. The page's own
   commands have none of these faults.
 - **Should Start over forget the last rules that were downloaded?** They have files' names in them,
@@ -138,6 +138,10 @@ been run either, and nor have rsync and rclone, to see what they list.
   listing is corrected, the start moves back, and any choices outside it are dropped.
 - A line that can't be read is reported and passed over. While there's one, the page doesn't say that
   nothing vital is left out. A date such as 03/04/2026 isn't guessed at. Empty folders aren't shown.
+- With spaces between the columns, "9:30 PM reports/a" could be in "reports" or in "PM reports". So a
+  line is reported if a time with a colon, and an hour from 1 to 12, is followed by the word AM or PM
+  (in either case, with dots or without, after any space or none). Tabs or commas settle it. Lines
+  from rsync and rclone have a 24-hour clock, and are read.
 - A header has to name the size, the date and the path, in common English words. Any other is
   reported as a line that was passed over.
 - In a path with no forward slash, a backslash is taken to end a folder's name, as on Windows,

@@ -1,20 +1,24 @@
 // Reads one line of a listing, in any of the shapes that the usual tools print.
 import csv
 import time { Date }
+import unicode
 import ./sizes { ByteCount }
 
 // `path` still has the tool's own slashes.
 pub data Line { path: Text, size: ByteCount, modified: Date }
 
+// With `am_or_pm`, the line has a file, but there's no telling where its path begins.
+pub type Parsed = file(Line) | am_or_pm | no_file
+
 // Where the size, the date and the path may be among three columns, likeliest first.
 const column_orders = [(0, 1, 2), (1, 2, 0), (2, 1, 0), (0, 2, 1), (1, 0, 2), (2, 0, 1)]
 
-pub fn read(line: Str) -> Line? {
+pub fn read(line: Str) -> Parsed {
   if line.has('\t') {
-    return read_columns(line.split('\t').list().map(cell => "{cell}"))
+    return read_columns(line.split('\t').list().map(cell => "{cell}")) else :no_file
   }
 
-  read_csv(line, ',') else read_csv(line, ';') else read_spaced(line)
+  read_csv(line, ',') else read_csv(line, ';') else read_spaced(line) else :no_file
 }
 
 // Blank lines, PowerShell's note of a type and rsync's lines for folders have no file to lose.
@@ -69,7 +73,7 @@ fn has_permissions(line: Str) -> Bool {
   line.get(10) == ' ' and line.bytes[1..10].all(byte => "rwxsStT-".has(byte))
 }
 
-fn read_csv(line: Str, separator: csv.Separator) -> Line? {
+fn read_csv(line: Str, separator: csv.Separator) -> Parsed? {
   if not line.has(separator) { return none }
   rows = csv.rows(line, separator) catch _ { return none }
   cells = try rows.first()
@@ -79,12 +83,12 @@ fn read_csv(line: Str, separator: csv.Separator) -> Line? {
   read_columns(cells.map(cell => "{if is_padded { cell.trim() } else { cell }}"))
 }
 
-fn read_columns(cells: [Text]) -> Line? {
+fn read_columns(cells: [Text]) -> Parsed? {
   if cells.size != 3 { return none }
   for (size_at, date_at, path_at) in column_orders {
     if sizes.read(cells[size_at].trim()) is some(size)
         and read_date(cells[date_at].trim()) is some(modified) {
-      return Line { path: cells[path_at], size, modified }
+      return :file(Line { path: cells[path_at], size, modified })
     }
   }
 
@@ -93,7 +97,7 @@ fn read_columns(cells: [Text]) -> Line? {
 
 // Reads "[permissions] size [unit] date [time] path", where the path may have spaces in it. Those
 // at its end are taken for a terminal's padding, so a name that has them needs tabs.
-fn read_spaced(line: Str) -> Line? {
+fn read_spaced(line: Str) -> Parsed? {
   var rest = if line.starts_with("-") and has_permissions(line) { line[10..] } else { line }
   var size = "{next_word(edit rest)}", date = next_word(edit rest)
   if read_date(date) is none {
@@ -104,8 +108,31 @@ fn read_spaced(line: Str) -> Line? {
   if rest.is_blank() { return none }
   is_from_rsync = has_permissions(line) and date.has('/')
   path = try path_after_date(rest.trim_end(), is_from_rsync)
-  Line { path, size: try sizes.read(size), modified: try read_date(date) }
+  file = Line { path, size: try sizes.read(size), modified: try read_date(date) }
+  if has_am_or_pm(date, rest, is_from_rsync) { :am_or_pm } else { :file(file) }
 }
+
+// "9:30 PM reports/a" may be in "reports" or "PM reports", unless its tool keeps a 24-hour clock.
+fn has_am_or_pm(date: Str, rest: Str, is_from_rsync: Bool) -> Bool {
+  // As in "2026-11-01T9:30", the time may be joined to the date.
+  joined = date.trim_prefix(date.first_bytes(10)).trim_prefix("T").trim_prefix("+")
+  if not joined.is_empty() { return starts_with_twelve_hour_time("{joined} {rest}") }
+
+  time = rest.trim_start().cut(' ').0
+  if is_time(time) and (is_from_rsync or is_rclone_time(time)) { return false }
+  starts_with_twelve_hour_time(rest)
+}
+
+fn starts_with_twelve_hour_time(text: Str) -> Bool {
+  trimmed = unicode.trim(text)
+  time = trimmed[..trimmed.bytes.skip(0, in_time)]
+  is_time(time)
+    and time.cut(':').0.to_int() is some(1..=12)
+    and unicode.words(trimmed[time.size..]).first() is some(word)
+    and is_am_or_pm(word)
+}
+
+fn is_am_or_pm(word: Str) -> Bool { word.lower_ascii().replace(".", "") is "am" | "pm" }
 
 // rsync and rclone put just one space before a path, so any other is part of a name.
 fn path_after_date(text: Str, is_from_rsync: Bool) -> Text? {
@@ -116,8 +143,7 @@ fn path_after_date(text: Str, is_from_rsync: Bool) -> Text? {
 
   var after_zone = after_time
   if is_zone(next_word(edit after_zone)) and not after_zone.is_empty() { return after_zone.trim() }
-  is_from_rclone = time.size == "09:30:00.000000000".size
-  if is_from_rclone { with_a_slash(after_time) } else { after_time.trim() }
+  if is_rclone_time(time) { with_a_slash(after_time) } else { after_time.trim() }
 }
 
 // Keeps a backslash in a name from being taken for the end of a Windows folder.
@@ -147,9 +173,11 @@ fn next_word(edit rest: Str) -> Str {
   word
 }
 
-fn is_time(word: Str) -> Bool {
-  word.has(':') and word.bytes.all(byte => byte.is_digit() or byte is ':' | '.')
-}
+const in_time = ascii_set("0123456789:.")
+
+fn is_time(word: Str) -> Bool { word.has(':') and word.bytes.all(byte => in_time.has(byte)) }
+
+fn is_rclone_time(time: Str) -> Bool { time.size == "09:30:00.000000000".size }
 
 // As `stat` prints one, such as "+0100".
 fn is_zone(word: Str) -> Bool {
@@ -176,6 +204,5 @@ fn is_time_of_day(text: Str) -> Bool {
   ending = text[1..].trim_start_chars(in_clock)
   clock = text.trim_suffix(ending)
   names_a_zone = ending.bytes.all(byte => byte is 'A'..='Z' | ' ') and not clock.ends_with(".")
-  clock.bytes.any(byte => byte.is_digit())
-    and (names_a_zone or ending.lower_ascii().replace(".", "") is "am" | "pm")
+  clock.bytes.any(byte => byte.is_digit()) and (names_a_zone or is_am_or_pm(unicode.trim(ending)))
 }

@@ -1,4 +1,7 @@
-fn summary(line: Str) -> Text? { read(line).map(it => "{it.size}|{it.modified}|{it.path}") }
+fn summary(line: Str) -> Text? {
+  :file(file) = read(line) else return none
+  "{file.size}|{file.modified}|{file.path}"
+}
 
 test "each tool's line gives the same file" {
   line = each(
@@ -72,7 +75,7 @@ test "three columns give back what was written, in any order" (
 
 test "a line without a size, a clear date and a path is refused" {
   expect read(each("a.txt", "7 a.txt", "7 2026-12-01", "7 01/12/2026 a.txt", "7 2026-02-30 a.txt"))
-    is none
+    is :no_file
 }
 
 test "no line makes the reader panic" (line: Text) {

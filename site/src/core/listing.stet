@@ -18,6 +18,7 @@ pub Listing is Json
 
 pub table Problem | explanation: Str {
   shape           | "needs a size, a date such as 2027-01-31, and a path"
+  am_or_pm        | "has an AM or PM that could be part of the time or of the path (tabs or commas between the columns would settle it)"
   path            | "has a path that a rule can't name"
   repeat          | "repeats an earlier path"
   size            | "takes the total past a petabyte"
@@ -52,7 +53,7 @@ pub fn Listing.lined_up_with(self, later: Listing) -> Listing {
 }
 
 pub spec fn is_listed(line: Str, found: Listing) -> Bool {
-  lines.read(line) is some(file)
+  lines.read(line) is :file(file)
     and tidy(file.path) is some(path)
     and has_entry(found, Line { ..file, path })
 }
@@ -60,7 +61,8 @@ pub spec fn is_listed(line: Str, found: Listing) -> Bool {
 // Whether a line is blank, a header or a tool's note, or is for a folder. Some tools give a folder
 // away only by listing files inside it.
 pub spec fn has_no_file(line: Str, found: Listing) -> Bool {
-  file = lines.read(line) else return lines.is_filler(line) or lines.is_header(line)
+  if lines.read(line) == :no_file { return lines.is_filler(line) or lines.is_header(line) }
+  :file(file) = lines.read(line) else return false
   path = tidy(file.path) else return false
   path.is_empty() or is_folder(path) or has_entry_beneath(found, path)
 }
@@ -119,9 +121,10 @@ fn read_lines(written: [Str]) -> (List<Line>, List<Skipped>) {
     }
 
     problem: Problem = match lines.read(line) {
-      none if lines.is_filler(line) or (files.is_empty() and lines.is_header(line)) => continue
-      none => :shape
-      some(file) => match tidy(file.path) {
+      :no_file if lines.is_filler(line) or (files.is_empty() and lines.is_header(line)) => continue
+      :no_file => :shape
+      :am_or_pm => :am_or_pm
+      :file(file) => match tidy(file.path) {
         none => :path
         some(path) if path.is_empty() or is_folder(path) => continue
         some(path) if files.has(without_first_slashes(path)) => :repeat

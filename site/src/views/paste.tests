@@ -99,7 +99,7 @@ test "a line whose AM or PM may be part of the path is passed over, with a way t
   tab = open_tab("/")
   tab.paste("Listing", "{lines.join("\n")}\n7 2026-11-01 9:30 Finance/k")
   expect tab.texts(css(".preview")) == ["Found 1 file, 7 B in all."]
-  why = "has an AM or PM that could be part of the time or of the path. Tabs or commas between the columns would settle it"
+  why = "has an AM or PM that could be part of the time or of the path (tabs or commas between the columns would settle it)"
   expect tab.texts(css(".skipped li")) == ["Line 1 {why}: {lines[0]}", "Line 2 {why}: {lines[1]}"]
   tab.click("Show the folders")
   click_row(tab, "Finance")
