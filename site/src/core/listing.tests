@@ -248,3 +248,28 @@ test "a name that begins like AM or PM is kept whole, unless it could end the ti
     expect listing_of(["drwxr-xr-x  4,096 2026/11/01 {time} {name}"]).skipped_lines == 0
   }
 }
+
+fn summaries(found: Listing) -> List<Text> {
+  found.entries.map(it => "{it.size}|{it.modified}|{it.path}")
+}
+
+test "a name that's only a size or a date is in the column where the other names are" {
+  expect summaries(listing_of([
+    "Path,Date,Size", "2024,2026-11-01,500", "Finance/a.xlsx,2026-11-01,100",
+  ])) == ["500|2026-11-01|/2024", "100|2026-11-01|/Finance/a.xlsx"]
+  expect summaries(listing_of(["2026-11-01,100,Finance/a.xlsx", "2026-11-01,500,2025-01-01"]))
+    == ["100|2026-11-01|/Finance/a.xlsx", "500|2026-11-01|/2025-01-01"]
+}
+
+test "a line that could be two files is reported, unless the clear lines settle it" {
+  (others, count) = each(
+    ("", 0),
+    ("Finance/a.xlsx,2026-11-01,100\n7,2026-11-01,Finance/k", 2),
+    ("2026-11-01,100,Finance/a.xlsx", 1),
+    ("7 2026-11-01 Finance/k", 1),
+    ("Path,Date,Size", 0),
+  )
+
+  reading = read("2024,2026-11-01,500\n{others}", day("2027-01-09"))
+  expect reading.skipped.map(it => it.number) == [1] and reading.listing.entries.size == count
+}

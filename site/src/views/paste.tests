@@ -105,3 +105,18 @@ test "a line whose AM or PM may be part of the path is passed over, with a way t
   click_row(tab, "Finance")
   expect row_names(tab) == ["All files", "Finance", "k"]
 }
+
+test "a line whose name could be its size is passed over, until another shows the order" {
+  tab = open_tab("/")
+  tab.paste("Listing", "2024,2026-11-01,500")
+  expect tab.texts(css(".preview")) == ["No files were found in this."]
+  expect tab.texts(css(".skipped li")) == [
+    "Line 1 could be read as two different files, and the other lines don't settle which column is the path: 2024,2026-11-01,500",
+  ]
+
+  tab.type("Listing", "Path,Date,Size\n2024,2026-11-01,500\nFinance/a.xlsx,2026-11-01,100")
+  expect tab.texts(css(".preview")) == ["Found 2 files, 600 B in all."]
+  tab.click("Show the folders")
+  expect row_names(tab) == ["All files", "Finance", "2024"]
+  expect tab.texts(css(".weight")) == ["600 B", "100 B", "500 B"]
+}
