@@ -254,9 +254,8 @@ fn summaries(found: Listing) -> List<Text> {
 }
 
 test "a name that's only a size or a date is in the column where the other names are" {
-  expect summaries(listing_of([
-    "Path,Date,Size", "2024,2026-11-01,500", "Finance/a.xlsx,2026-11-01,100",
-  ])) == ["500|2026-11-01|/2024", "100|2026-11-01|/Finance/a.xlsx"]
+  headed = listing_of(["Path,Date,Size", "2024,2026-11-01,500", "Finance/a.xlsx,2026-11-01,100"])
+  expect summaries(headed) == ["500|2026-11-01|/2024", "100|2026-11-01|/Finance/a.xlsx"]
   expect summaries(listing_of(["2026-11-01,100,Finance/a.xlsx", "2026-11-01,500,2025-01-01"]))
     == ["100|2026-11-01|/Finance/a.xlsx", "500|2026-11-01|/2025-01-01"]
 }
@@ -272,4 +271,58 @@ test "a line that could be two files is reported, unless the clear lines settle 
 
   reading = read("2024,2026-11-01,500\n{others}", day("2027-01-09"))
   expect reading.skipped.map(it => it.number) == [1] and reading.listing.entries.size == count
+}
+
+type Arrangement = Int where 0 <= it < 6
+type Separator = Int where 0 <= it < 3
+type NameKind = plain | like_a_size | like_a_date
+
+// Writes a file's size, date and name in one of their six orders.
+fn row(file: Entry, arrangement: Arrangement, separator: Separator) -> Text {
+  cells: List<Text> = ["{file.size}", "{file.modified}", file.path[1..]]
+  order = [[0, 1, 2], [0, 2, 1], [1, 0, 2], [1, 2, 0], [2, 0, 1], [2, 1, 0]][arrangement]
+  order.map(at => cells[at]).join(["\t", ",", ";"][separator])
+}
+
+fn file_named(kind: NameKind, at: Int) -> Entry {
+  path = match kind {
+    :plain => "/Finance/{at}.xlsx"
+    :like_a_size => "/{2024 + at}"
+    :like_a_date => "/{2024 + at}-01-01"
+  }
+
+  Entry { path, size: 500 + at, modified: day("2026-11-01") }
+}
+
+test "in any order of columns, one plain name anywhere gives back every file as it was written" (
+  kinds: [NameKind; 4],
+  arrangement: Arrangement,
+  separator: Separator,
+) {
+  files = List.filled_by(4, at => file_named(kinds[at], at))
+  text = files.map(file => row(file, arrangement, separator)).join("\n")
+  reading = read(text, day("2027-01-09"))
+  expect reading.listing.entries == if kinds.has(:plain) { files } else { [] }
+  expect reading.skipped.size == if kinds.has(:plain) { 0 } else { 4 }
+}
+
+test "where plain names are in two orders, they're read and all the others are reported" (
+  rows: [(NameKind, Arrangement, Separator); 4],
+  arrangement: Arrangement,
+  other: Arrangement,
+) {
+  if arrangement == other { return }
+  all_rows = rows[..] + [(NameKind.plain, arrangement, 0), (NameKind.plain, other, 1)]
+  files = List.filled_by(6, at => file_named(all_rows[at].0, at))
+  written = List.filled_by(6, at => row(files[at], all_rows[at].1, all_rows[at].2))
+  reading = read(written.join("\n"), day("2027-01-09"))
+  expect reading.listing.entries == files.filter(file => file.path.ends_with(".xlsx"))
+  expect reading.skipped.size == rows.count(it => it.0 != :plain)
+}
+
+test "a line that's the same file either way is read, and settles only what it can" {
+  expect summaries(listing_of(["500,2026-11-01,500", "2024,2026-11-01,7"]))
+    == ["500|2026-11-01|/500"]
+  expect summaries(listing_of(["500,2026-11-01,500", "2024,2026-11-01,7", "a,2026-11-01,1"]))
+    == ["500|2026-11-01|/500", "7|2026-11-01|/2024", "1|2026-11-01|/a"]
 }
