@@ -21,9 +21,7 @@ Each of these can let a file be missed, or the space run out, and the brief does
   listing, even if that's only because its folder couldn't be listed. Keeping the rule would keep
   copying it, but the rules would name files that the tree doesn't show.
 - **Should these lines be refused, and not guessed at?** With spaces between the columns, a space at
-  the end of a name is dropped. With tabs or
-  commas, a name that's nothing but a date or a size can be swapped with that column. The page's own
-  commands have none of these faults.
+  the end of a name is dropped. The page's own commands don't have this fault.
 - **Should Start over forget the last rules that were downloaded?** They have files' names in them,
   but they're how the page knows that the backup's rules are out of date.
 
@@ -98,7 +96,8 @@ tested:
 - That `desk.stet` gives those functions the current listing, the earlier one lined up with it, and
   the plan that's in force. After each event in a test, it's checked that no rule names a file that
   isn't listed.
-- Finding the size, the date and the path in a line, and that no path is listed twice.
+- Finding the size, the date and the path in a line, telling when that's in doubt, and that no path is
+  listed twice.
 - Telling a moved file from a new one, the order of *Next month*, the totals for each type, the
   listing's date, the share of a month's changes that falls on each night, and the command that runs
   rsync.
@@ -142,6 +141,10 @@ been run either, and nor have rsync and rclone, to see what they list.
   line is reported if a time with a colon, and an hour from 1 to 12, is followed by the word AM or PM
   (in either case, with dots or without, after any space or none). Tabs or commas settle it. Lines
   from rsync and rclone have a 24-hour clock, and are read.
+- Where a line's three cells could be two different files, as in `2024,2026-11-01,500`, it's read in
+  the column order that all the clear three-column lines share, wherever they come. It's reported if
+  there are none, or they differ, or it doesn't fit their order. Only lines with tabs, commas or
+  semicolons between the columns count, and a header doesn't.
 - A header has to name the size, the date and the path, in common English words. Any other is
   reported as a line that was passed over.
 - In a path with no forward slash, a backslash is taken to end a folder's name, as on Windows,

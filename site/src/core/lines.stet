@@ -1,4 +1,4 @@
-// Reads one line of a listing, in any of the shapes that the usual tools print.
+// Reads the lines of a listing, in any of the shapes that the usual tools print.
 import csv
 import time { Date }
 import unicode
@@ -7,13 +7,51 @@ import ./sizes { ByteCount }
 // `path` still has the tool's own slashes.
 pub data Line { path: Text, size: ByteCount, modified: Date }
 
-// With `am_or_pm`, the line has a file, but there's no telling where its path begins.
-pub type Parsed = file(Line) | am_or_pm | no_file
+// Where the size, the date and the path are among three columns.
+type Order = (Int, Int, Int)
 
-// Where the size, the date and the path may be among three columns, likeliest first.
 const column_orders = [(0, 1, 2), (1, 2, 0), (2, 1, 0), (0, 2, 1), (1, 0, 2), (2, 0, 1)]
 
-pub fn read(line: Str) -> Parsed {
+// The file that three cells stand for, if they're in this order.
+pub type Guess { order: Order, file: Line }
+
+// `cells` has a guess for each order that fits, until it's settled which file they stand for. With
+// `am_or_pm`, the line has a file, but there's no telling where its path begins.
+pub type Parsed = file(Line) | cells(List<Guess>) | am_or_pm | no_file
+
+// "2024,2026-11-01,500" could be either of two files, so it takes the order of the clear lines.
+pub fn read_all(written: [Str]) -> List<Parsed> {
+  claim result.size == written.size
+
+  parsed = written.map(read)
+  orders = shared_orders(parsed)
+  parsed.map(line => settled(line, orders))
+}
+
+// Returns the orders that fit every clear line. If no line is clear, that's all of them.
+fn shared_orders(parsed: [Parsed]) -> List<Order> {
+  var orders: List<Order> = column_orders
+  for line in parsed {
+    if line is :cells(guesses) and is_clear(guesses) {
+      orders.retain(order => guesses.any(guess => guess.order == order))
+    }
+  }
+
+  orders
+}
+
+fn settled(line: Parsed, orders: [Order]) -> Parsed {
+  :cells(guesses) = line else return line
+  if is_clear(guesses) { return :file(guesses[0].file) }
+  fitting = guesses.filter(guess => orders.has(guess.order))
+  if is_clear(fitting) { :file(fitting[0].file) } else { line }
+}
+
+fn is_clear(guesses: [Guess]) -> Bool {
+  guesses is [first, ..] and guesses[1..].all(guess => guess.file == first.file)
+}
+
+fn read(line: Str) -> Parsed {
   if line.has('\t') {
     return read_columns(line.split('\t').list().map(cell => "{cell}")) else :no_file
   }
@@ -85,14 +123,15 @@ fn read_csv(line: Str, separator: csv.Separator) -> Parsed? {
 
 fn read_columns(cells: [Text]) -> Parsed? {
   if cells.size != 3 { return none }
-  for (size_at, date_at, path_at) in column_orders {
-    if sizes.read(cells[size_at].trim()) is some(size)
-        and read_date(cells[date_at].trim()) is some(modified) {
-      return :file(Line { path: cells[path_at], size, modified })
-    }
-  }
+  as_sizes = cells.map(cell => sizes.read(cell.trim()))
+  as_dates = cells.map(cell => read_date(cell.trim()))
+  guesses = column_orders.filter_map(order => {
+    (size_at, date_at, path_at) = order
+    (size, modified) = (try as_sizes[size_at], try as_dates[date_at])
+    Guess { order, file: Line { path: cells[path_at], size, modified } }
+  })
 
-  none
+  if guesses.is_empty() { none } else { :cells(guesses) }
 }
 
 // Reads "[permissions] size [unit] date [time] path", where the path may have spaces in it. Those
@@ -186,6 +225,7 @@ fn is_zone(word: Str) -> Bool {
 
 // The year has to come first, since 03/04/2026 could be in March or April. A time may follow.
 fn read_date(text: Str) -> Date? {
+  if text.get(4) is not some('-' | '/') { return none }
   day = text.first_bytes(10)
   rest = text.trim_prefix(day).replace(narrow_space, " ")
   if not rest.is_empty() and not is_time_of_day(rest) { return none }

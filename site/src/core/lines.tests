@@ -1,5 +1,5 @@
-fn summary(line: Str) -> Text? {
-  :file(file) = read(line) else return none
+fn summary(line: Str, after: Str = "") -> Text? {
+  :file(file) = read_all([after, line])[1] else return none
   "{file.size}|{file.modified}|{file.path}"
 }
 
@@ -21,7 +21,7 @@ test "each tool's line gives the same file" {
 }
 
 test "a name that looks like a number, a time or a date is still a name" {
-  expect summary("7\t2026-12-01\t2026") == "7|2026-12-01|2026"
+  expect summary("7\t2026-12-01\t2026", after: "1\t2026-12-01\ta") == "7|2026-12-01|2026"
   expect summary("7\t2026-12-01\t10:30 call.txt ") == "7|2026-12-01|10:30 call.txt "
   expect summary("7 2026-12-01 10:30") == "7|2026-12-01|10:30"
   expect summary("2025-01-01 notes.txt,7,2026-12-01") == "7|2026-12-01|2025-01-01 notes.txt"
@@ -79,5 +79,5 @@ test "a line without a size, a clear date and a path is refused" {
 }
 
 test "no line makes the reader panic" (line: Text) {
-  _ = (read(line), is_filler(line), is_header(line))
+  _ = (read_all([line]), is_filler(line), is_header(line))
 }

@@ -1,7 +1,7 @@
 // The files that existed on one day, read from what the administrator pasted.
 import json { Json }
 import time { Date }
-import ./lines { Line }
+import ./lines { Line, Parsed }
 import ./paths { is_folder, is_path }
 import ./sizes { ByteCount }
 
@@ -19,6 +19,7 @@ pub Listing is Json
 pub table Problem | explanation: Str {
   shape           | "needs a size, a date such as 2027-01-31, and a path"
   am_or_pm        | "has an AM or PM that could be part of the time or of the path (tabs or commas between the columns would settle it)"
+  column_order    | "could be read as two different files, and the other lines don't settle which column is the path"
   path            | "has a path that a rule can't name"
   repeat          | "repeats an earlier path"
   size            | "takes the total past a petabyte"
@@ -52,17 +53,17 @@ pub fn Listing.lined_up_with(self, later: Listing) -> Listing {
   Listing { ..self, entries, root: later.root }
 }
 
-pub spec fn is_listed(line: Str, found: Listing) -> Bool {
-  lines.read(line) is :file(file)
+pub spec fn is_listed(parsed: Parsed, found: Listing) -> Bool {
+  parsed is :file(file)
     and tidy(file.path) is some(path)
     and has_entry(found, Line { ..file, path })
 }
 
 // Whether a line is blank, a header or a tool's note, or is for a folder. Some tools give a folder
 // away only by listing files inside it.
-pub spec fn has_no_file(line: Str, found: Listing) -> Bool {
-  if lines.read(line) == :no_file { return lines.is_filler(line) or lines.is_header(line) }
-  :file(file) = lines.read(line) else return false
+pub spec fn has_no_file(line: Str, parsed: Parsed, found: Listing) -> Bool {
+  if parsed is :no_file { return lines.is_filler(line) or lines.is_header(line) }
+  :file(file) = parsed else return false
   path = tidy(file.path) else return false
   path.is_empty() or is_folder(path) or has_entry_beneath(found, path)
 }
@@ -85,16 +86,19 @@ spec fn is_beneath(path: Str, outer: Str) -> Bool {
 
 // A later listing is given the `known_root` of the one before, so that their paths line up.
 pub fn read(text: Str, today: Date, known_root: Str = "") -> Reading {
+  spec parsed = lines.read_all(lines_in(text))
+
   // Each line is read, or is reported by its number, or has no file in it.
   claim every at, line in lines_in(text) {
-    is_listed(line, result.listing)
+    is_listed(parsed[at], result.listing)
       or (any it in result.skipped { it.number == at + 1 and it.text == line })
-      or has_no_file(line, result.listing)
+      or has_no_file(line, parsed[at], result.listing)
   }
 
   claim result.listing.skipped_lines == result.skipped.size
 
-  (files, skipped) = read_lines(lines_in(text))
+  written = lines_in(text)
+  (files, skipped) = read_lines(written, lines.read_all(written))
   root = root_of(files, known_root)
   candidates = files.map(file => entry_for(file, root))
   entries = without_folders(candidates)
@@ -111,19 +115,23 @@ pub fn read(text: Str, today: Date, known_root: Str = "") -> Reading {
 
 fn lines_in(text: Str) -> List<Str> { text.trim_suffix("\r").lines() }
 
-fn read_lines(written: [Str]) -> (List<Line>, List<Skipped>) {
-  claim every at, line in written { is_accounted_for(line, at + 1, result.0, result.1) }
+fn read_lines(written: [Str], parsed: [Parsed]) -> (List<Line>, List<Skipped>) {
+  require parsed.size == written.size
+  claim every at, line in written {
+    is_accounted_for(line, parsed[at], at + 1, result.0, result.1)
+  }
 
   var files = Map<Text, Line>(), skipped = List<Skipped>(), total = 0
   for at, line in written {
     invariant every done in 0..at {
-      is_accounted_for(written[done], done + 1, files.values(), skipped)
+      is_accounted_for(written[done], parsed[done], done + 1, files.values(), skipped)
     }
 
-    problem: Problem = match lines.read(line) {
+    problem: Problem = match parsed[at] {
       :no_file if lines.is_filler(line) or (files.is_empty() and lines.is_header(line)) => continue
       :no_file => :shape
       :am_or_pm => :am_or_pm
+      :cells(_) => :column_order
       :file(file) => match tidy(file.path) {
         none => :path
         some(path) if path.is_empty() or is_folder(path) => continue

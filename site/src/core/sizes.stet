@@ -23,6 +23,7 @@ table bytes_in(unit: Str) -> Int? {
 // Reads "48213", "48,213", "4.5 MB" or "12K".
 pub fn read(text: Str) -> ByteCount? {
   number_size = text.bytes.skip(0, ascii_set("0123456789,."))
+  if number_size == 0 { return none }
   (whole, fraction) = text[..number_size].cut('.')
   unit = try bytes_in(text[number_size..].trim().lower_ascii())
   if not is_grouped(whole) or (unit == 1 and fraction is not none) { return none }

@@ -1,9 +1,15 @@
 part of listing
 
-spec fn is_accounted_for(line: Str, number: Int, files: [Line], skipped: [Skipped]) -> Bool {
+spec fn is_accounted_for(
+  line: Str,
+  parsed: Parsed,
+  number: Int,
+  files: [Line],
+  skipped: [Skipped],
+) -> Bool {
   if any it in skipped { it.number == number and it.text == line } { return true }
-  if lines.read(line) == :no_file { return lines.is_filler(line) or lines.is_header(line) }
-  :file(file) = lines.read(line) else return false
+  if parsed is :no_file { return lines.is_filler(line) or lines.is_header(line) }
+  :file(file) = parsed else return false
   path = tidy(file.path) else return false
   path.is_empty() or is_folder(path) or files.has(Line { ..file, path })
 }
