@@ -1,5 +1,5 @@
-import test_tabs { css, open_tab, role }
-import ./page_helpers { click_row, office, open_with, tick, tick_state }
+import test_tabs { BrowserTab, css, open_tab, role }
+import ./page_helpers { click_row, office, open_with, tick, tick_state, written_rules }
 
 with test_tabs
 
@@ -102,4 +102,50 @@ test "damage to one saved part loses no other, and starting over clears it" {
   tab.click("Start over")
   tab.click("Forget them")
   expect tab.count(css(".alert")) == 0
+}
+
+const reminder = "The rules need downloading again"
+const clients = "100 2026-11-01 Casework/Smith.docx\n7 2026-11-01 Photos/p.jpg"
+
+// A test can't list a browser's files, so these have to be all that saved.stet keeps.
+const records: List<Text> = [
+  "plans/current",
+  "schedules/current",
+  "listings/current",
+  "listings/earlier",
+  "downloads/rules",
+]
+
+fn everything_stored(tab: BrowserTab) -> Text {
+  var stored = records.filter_map(key => tab.stored_file(key)?.text())
+  for area in test_tabs.TabStorageArea.all {
+    for key in tab.stored_keys(area) { stored.push("{key} {tab.stored(area, key) else ""}") }
+  }
+
+  stored.join("\n")
+}
+
+fn with_smith_ticked() -> BrowserTab {
+  tab = open_with(clients)
+  click_row(tab, "Casework")
+  tick(tab, "Casework/Smith.docx")
+  tab
+}
+
+fn start_over(tab: BrowserTab) {
+  tab.click("Start over")
+  tab.click("Forget them")
+}
+
+test "starting over forgets the names in the downloaded rules, but not what was downloaded" {
+  tab = with_smith_ticked()
+  _ = written_rules(tab)
+  expect everything_stored(tab).contains("Casework/Smith")
+  start_over(tab)
+  stored = everything_stored(tab)
+  expect not stored.contains("Smith") and not stored.contains("Casework")
+  tab.click("Undo that")
+  expect tick_state(tab, "Casework") == "true" and not tab.is_visible(reminder)
+  tick(tab, "Photos")
+  expect tab.is_visible(reminder)
 }
