@@ -1,5 +1,5 @@
 import test_tabs { BrowserTab, css, open_tab, role }
-import ./page_helpers { click_row, office, open_with, tick, tick_state, written_rules }
+import ./page_helpers { click_row, office, open_with, paste_later, tick, tick_state, written_rules }
 
 with test_tabs
 
@@ -148,4 +148,68 @@ test "starting over forgets the names in the downloaded rules, but not what was 
   expect tick_state(tab, "Casework") == "true" and not tab.is_visible(reminder)
   tick(tab, "Photos")
   expect tab.is_visible(reminder)
+}
+
+// The rules for `with_smith_ticked`, as an older version of the page stored them.
+const old_download = `"+ */\n+ /Casework/Smith.docx\n- *\n"`
+
+type Trace = download | old_download | old_download_in_another_tab | damaged_records
+
+test "however a name came to be stored, none is left after starting over" {
+  tab = open_with(
+    "1 2026-11-01 /Charity/Casework/Smith.docx\n1 2026-11-01 /Charity/Appeal/Jones.mp4"
+  )
+  tick(tab, "Appeal")
+  click_row(tab, "Casework")
+  tab.click("Vital folder")
+  tick(tab, "Casework/Smith.docx")
+  paste_later(tab, "2 2026-12-01 /Charity/Casework/Smith.docx")
+  tab.click("See what slipped")
+  match each(Trace.all) {
+    :download => _ = written_rules(tab)
+    :old_download => {
+      tab.store_file("downloads/rules", old_download.bytes)
+      tab.reload()
+    }
+    :old_download_in_another_tab => tab.store_file("downloads/rules", old_download.bytes)
+    :damaged_records => {
+      for key in records.filter(key => key != "listings/current") {
+        tab.store_file(key, `["/Casework/Smith.docx`.bytes)
+      }
+
+      tab.reload()
+    }
+  }
+
+  names = ["Charity", "Casework", "Smith", "Appeal", "Jones"]
+  expect names.any(name => everything_stored(tab).contains(name))
+  start_over(tab)
+  stored = everything_stored(tab)
+  expect names.filter(name => stored.contains(name)) == []
+}
+
+test "the reminder goes by the last download, old or new, through Start over and its Undo" {
+  tab = with_smith_ticked()
+  if each(true, false) {
+    _ = written_rules(tab)
+  } else {
+    tab.store_file("downloads/rules", old_download.bytes)
+  }
+
+  tab.reload()
+  expect not tab.is_visible(reminder)
+  tick(tab, "Photos")
+  start_over(tab)
+  tab.click("Undo that")
+  expect tab.is_visible(reminder)
+
+  // Her backup still has the old rules, until the same ticks are made again.
+  start_over(tab)
+  tab.reload()
+  tab.paste("Listing", clients)
+  tab.click("Show the folders")
+  expect tab.is_visible(reminder)
+  click_row(tab, "Casework")
+  tick(tab, "Casework/Smith.docx")
+  expect not tab.is_visible(reminder)
 }
