@@ -22,8 +22,6 @@ Each of these can let a file be missed, or the space run out, and the brief does
   copying it, but the rules would name files that the tree doesn't show.
 - **Should these lines be refused, and not guessed at?** With spaces between the columns, a space at
   the end of a name is dropped. The page's own commands don't have this fault.
-- **Should Start over forget the last rules that were downloaded?** They have files' names in them,
-  but they're how the page knows that the backup's rules are out of date.
 
 ## Using it
 
@@ -92,7 +90,7 @@ The proofs are of the functions in `core/`, and say nothing of a call that panic
 tested:
 
 - All that the page draws, including the warning on a closed branch, and that each control makes the
-  right change. So are Undo, saving, and sharing a plan between tabs.
+  right change. So are Undo, saving, what Start over forgets, and sharing a plan between tabs.
 - That `desk.stet` gives those functions the current listing, the earlier one lined up with it, and
   the plan that's in force. After each event in a test, it's checked that no rule names a file that
   isn't listed.
@@ -150,6 +148,11 @@ been run either, and nor have rsync and rclone, to see what they list.
 - In a path with no forward slash, a backslash is taken to end a folder's name, as on Windows,
   unless the line is rsync's or rclone's.
 - Typing a name in the tree goes to its row. Space ticks only once the typing has paused.
+- After Start over, nothing that the browser stores has a file's or a folder's name. Undo works from
+  memory, until the tab is closed or reloaded. The backup still has the last rules that were
+  downloaded, so the reminder goes on, from their SHA-256 hash. That could confirm a guess at the
+  whole of the rules, but can't be read. Rules that an older version stored are replaced by their
+  hash as the page opens.
 - If the browser's copy of the listing can't be read, the plan is kept for the next that's pasted.
 
 ## The code

@@ -24,7 +24,7 @@ pub live found = survey(@plan, @entries)
 pub live total = @found.tally(paths.top)
 pub live gaps = find_gaps(@plan, @found)
 pub live script = Script(@plan)
-pub live is_download_stale = saved.downloaded_rules is some(text) and text != @script.text
+pub live is_download_stale = saved.has_downloaded_other_than(@script.text)
 
 pub live load = if saved.current is some(listing) {
   space.load_of(@found.verdicts, listing.as_of)

@@ -1,4 +1,6 @@
 // Keeps the workspace in the browser, with a history of it for Undo.
+import codec
+import sha256
 import storage
 import extra/undo
 import ./core/listing { Listing }
@@ -16,7 +18,8 @@ live plans = storage.records<Plan>("plans", on.outside_change: @history.clear())
 live schedules = storage.records<Schedule>("schedules", on.outside_change: @history.clear())
 live listings = storage.records<Frozen<Listing>>("listings", on.outside_change: @history.clear())
 
-// Undo can't take back a download, so this isn't part of the workspace.
+// Undo can't take back a download, so this isn't part of the workspace. It outlasts Start over, so
+// it holds only a fingerprint of the rules, which have files' names in them.
 live downloads = storage.records<Text>("downloads")
 
 pub live is_loading = @plans.is_loading or @schedules.is_loading or @listings.is_loading
@@ -29,7 +32,7 @@ pub live plan: Plan = @plans.all.get("current") else Plan()
 pub live schedule: Schedule = @schedules.all.get("current") else Schedule {}
 pub live current: Frozen<Listing>? = @listings.all.get("current")
 pub live earlier: Frozen<Listing>? = @listings.all.get("earlier")
-pub live downloaded_rules: Text? = @downloads.all.get("rules")
+live last_download: Text? = @downloads.all.get("rules")
 pub live can_undo = @history.can_undo()
 pub live can_redo = @history.can_redo()
 
@@ -53,12 +56,26 @@ pub fn redo() {
   if @history.redo(edit changed) { store(changed) }
 }
 
-pub fn note_download(rules: Text) { @downloads.set("rules", rules) }
+pub fn note_download(rules: Str) { @downloads.set("rules", fingerprint_of(rules)) }
+
+pub fn has_downloaded_other_than(rules: Str) -> Bool {
+  @last_download is some(last) and last != fingerprint_of(rules)
+}
+
+fn fingerprint_of(rules: Str) -> Text { codec.hex(sha256.sha256(rules)) }
+
+// Older versions of the page stored the rules themselves.
+task replace_stored_rules {
+  restart on @last_download
+
+  if @last_download is some(last) and codec.from_hex(last) is none { note_download(copy last) }
+}
 
 pub fn forget_unreadable() {
   for key in copy @plans.unreadable { @plans.remove(key) }
   for key in copy @schedules.unreadable { @schedules.remove(key) }
   for key in copy @listings.unreadable { @listings.remove(key) }
+  for key in copy @downloads.unreadable { @downloads.remove(key) }
 }
 
 fn store(changed: Workspace) {
