@@ -31,8 +31,10 @@ pub fn put_beneath(path: Str, folder: Str) -> Text {
 // Returns a path as it would be if `folder` were the top, unless it's outside.
 pub fn seen_from(path: Str, folder: Str) -> Text? {
   claim if is_path(path) and is_folder(folder) and result is some(inner) {
-    is_path(inner) and is_folder(inner) == is_folder(path)
+    is_same_place(inner, folder, path) and is_folder(inner) == is_folder(path)
   }
+
+  claim if is_folder(folder) { (result is none) == not is_inside(path, folder) }
 
   "/{try path.strip_prefix(folder)}"
 }

@@ -54,25 +54,59 @@ fn paths_beneath(marked: Set<Text>, folder: Str) -> Set<Text> {
 // Returns the choices that bear on `folder`, for a tree that has it as its top.
 pub fn Plan.seen_from(self, folder: Str) -> Plan {
   require is_path(folder) and is_folder(folder)
+  claim every path: Text {
+    every outer: Text {
+      if is_same_place(path, folder, outer) { treats_alike(self, outer, result, path) }
+    }
+  } by {
+    if is_same_place(path, folder, outer) { carries_back(self, result, path, folder, outer) }
+  }
 
-  var inner = Plan { excluded_types: copy @excluded_types }
+  // A choice is kept even while another hides it, as one vital folder does inside another.
+  claim keeps_choices_inside(self, folder, result)
+
+  var inner = Plan {
+    folders: choices_inside(@folders, folder),
+    files: choices_inside(@files, folder),
+    excluded_types: copy @excluded_types,
+    exceptions: paths_inside(@exceptions, folder),
+    vital: paths_inside(@vital, folder),
+  }
+
+  // The new top also stands for the folders round it.
   if @takes_new_files(folder) { inner.folders[paths.top] = true }
   if @is_vital(folder) { inner.vital.add(paths.top) }
-  for path, is_ticked in @folders {
-    if paths.seen_from(path, folder) is some(it) { inner.folders[it] = is_ticked }
-  }
-
-  for path, is_ticked in @files {
-    if paths.seen_from(path, folder) is some(it) { inner.files[it] = is_ticked }
-  }
-
-  for path in @exceptions {
-    if paths.seen_from(path, folder) is some(it) { inner.exceptions.add(it) }
-  }
-
-  for path in @vital {
-    if paths.seen_from(path, folder) is some(it) { inner.vital.add(it) }
-  }
-
   inner
+}
+
+fn choices_inside(choices: Map<Text, Bool>, folder: Str) -> Map<Text, Bool> {
+  proved require is_path(folder) and is_folder(folder)
+  proved require every path, _ in choices { is_path(path) }
+  claim are_choices_kept(choices, folder, result)
+  claim every path, _ in result {
+    any outer, _ in choices { is_same_place(path, folder, outer) }
+  }
+
+  var kept = Map<Text, Bool>()
+  for outer, is_ticked in choices {
+    if paths.seen_from(outer, folder) is some(path) { kept[path] = is_ticked }
+  }
+
+  kept
+}
+
+fn paths_inside(marked: Set<Text>, folder: Str) -> Set<Text> {
+  proved require is_path(folder) and is_folder(folder)
+  proved require every path in marked { is_path(path) }
+  claim are_paths_kept(marked, folder, result)
+  claim every path in result {
+    any outer in marked { is_same_place(path, folder, outer) }
+  }
+
+  var kept = Set<Text>()
+  for outer in marked {
+    if paths.seen_from(outer, folder) is some(path) { kept.add(path) }
+  }
+
+  kept
 }

@@ -201,3 +201,48 @@ test "a correction is refused only if it would change nothing" {
   tab.click("It replaces the listing of Jan 1, 2027, which was wrong")
   expect tab.is_disabled("Replace it") == (corrected == first)
 }
+
+fn in_share(names: [Str]) -> Text {
+  names.map(name => "100 2026-11-02 /srv/share/{name}").join("\n")
+}
+
+fn replace_listing(tab: BrowserTab, date: Str, listing: Str) {
+  paste_later(tab, listing)
+  tab.click("It replaces the listing of {date}, which was wrong")
+  tab.click("Replace it")
+}
+
+test "correcting a listing that started too high keeps every tick, exception and vital folder" {
+  kept = ["Finance/a.xlsx", "Casework/one.mp4", "Casework/two.mp4", "Photos/p.jpg", "Photos/q.jpg"]
+  six = in_share(kept[..] + ["Photos/r.jpg"])
+  tab = open_with(six)
+  for folder in ["Finance", "Casework"] {
+    tick(tab, folder)
+    click_row(tab, folder)
+    tab.click("Vital folder")
+  }
+
+  click_row(tab, "Photos")
+  tab.click(role(:tab, "Types"))
+  tab.click("Exclude .mp4")
+  for path in kept[1..] { tick(tab, path) }
+  rules = written_rules(tab)
+  expect rules == [
+    "+ */",
+    "+ /Casework/one.mp4",
+    "+ /Casework/two.mp4",
+    "- *.[mM][pP]4",
+    "+ /Photos/p.jpg",
+    "+ /Photos/q.jpg",
+    "+ /Casework/**",
+    "+ /Finance/**",
+    "- *",
+  ]
+
+  paste_later(tab, "{six}\n5 2026-12-01 /srv/note.txt")
+  tab.click("See what slipped")
+  replace_listing(tab, "Dec 1, 2026", six)
+  expect figure(tab, "vital") == ["Nothing left out", "In Casework, Finance"]
+  expect figure(tab, "rules") == ["500 B", "5 of 6 files, leaving out 100 B"]
+  expect written_rules(tab) == rules
+}

@@ -84,3 +84,76 @@ proof fn same_folder_choice(plan: Plan, larger: Plan, path: Str, folder: Str, ou
 
   same_nesting(path, folder, outer)
 }
+
+// Whether `inner` has all the choices that `plan` has inside `folder`, and no others but for its
+// top.
+pub spec fn keeps_choices_inside(plan: Plan, folder: Str, inner: Plan) -> Bool {
+  inner.excluded_types == plan.excluded_types
+    and are_choices_kept(plan.folders, folder, inner.folders)
+    and are_choices_kept(plan.files, folder, inner.files)
+    and are_paths_kept(plan.exceptions, folder, inner.exceptions)
+    and are_paths_kept(plan.vital, folder, inner.vital)
+    and (inner.folders.get(paths.top) == true) == plan.takes_new_files(folder)
+    and inner.vital.has(paths.top) == plan.is_vital(folder)
+}
+
+spec fn are_choices_kept(choices: Map<Text, Bool>, folder: Str, kept: Map<Text, Bool>) -> Bool {
+  spec keeps_all = every outer, is_ticked in choices {
+    if is_inside(outer, folder) {
+      any path, it in kept { is_same_place(path, folder, outer) and it == is_ticked }
+    }
+  }
+
+  keeps_all and every path, _ in kept {
+    path == paths.top or any outer, _ in choices { is_same_place(path, folder, outer) }
+  }
+}
+
+spec fn are_paths_kept(marked: Set<Text>, folder: Str, kept: Set<Text>) -> Bool {
+  spec keeps_all = every outer in marked {
+    if is_inside(outer, folder) {
+      any path in kept { is_same_place(path, folder, outer) }
+    }
+  }
+
+  keeps_all and every path in kept {
+    path == paths.top or any outer in marked { is_same_place(path, folder, outer) }
+  }
+}
+
+proof fn carries_back(plan: Plan, inner: Plan, path: Str, folder: Str, outer: Str) {
+  require is_same_place(path, folder, outer) and keeps_choices_inside(plan, folder, inner)
+  claim treats_alike(plan, outer, inner, path)
+
+  same_type(path, folder, outer)
+  same_folder_choice_back(plan, inner, path, folder, outer)
+  same_names_back(plan, inner, path, folder, outer)
+  same_vital_back(plan, inner, path, folder, outer)
+}
+
+proof fn same_names_back(plan: Plan, inner: Plan, path: Str, folder: Str, outer: Str) {
+  require is_same_place(path, folder, outer)
+  require are_choices_kept(plan.files, folder, inner.files)
+  require are_paths_kept(plan.exceptions, folder, inner.exceptions)
+  claim inner.files.get(path) == plan.files.get(outer)
+  claim inner.exceptions.has(path) == plan.exceptions.has(outer)
+
+  same_nesting(path, folder, outer)
+}
+
+proof fn same_vital_back(plan: Plan, inner: Plan, path: Str, folder: Str, outer: Str) {
+  require is_same_place(path, folder, outer) and are_paths_kept(plan.vital, folder, inner.vital)
+  require inner.vital.has(paths.top) == plan.is_vital(folder)
+  claim inner.is_vital(path) == plan.is_vital(outer)
+
+  same_nesting(path, folder, outer)
+}
+
+proof fn same_folder_choice_back(plan: Plan, inner: Plan, path: Str, folder: Str, outer: Str) {
+  require is_same_place(path, folder, outer)
+  require are_choices_kept(plan.folders, folder, inner.folders)
+  require (inner.folders.get(paths.top) == true) == plan.takes_new_files(folder)
+  claim inner.folder_rule(path).includes() == plan.folder_rule(outer).includes()
+
+  same_nesting(path, folder, outer)
+}
