@@ -246,3 +246,18 @@ test "correcting a listing that started too high keeps every tick, exception and
   expect figure(tab, "rules") == ["500 B", "5 of 6 files, leaving out 100 B"]
   expect written_rules(tab) == rules
 }
+
+test "a correction keeps what was chosen beside the old top, inside the right folder" {
+  right = in_share(["Office/a.xlsx", "Casework/b.docx"])
+  tab = open_with(in_share(["Office/a.xlsx"]))
+  tick(tab, "All files")
+  paste_later(tab, "{right}\n5 2026-12-01 /srv/note.txt")
+  tab.click("See what slipped")
+  click_row(tab, "share")
+  tick(tab, "share/Casework")
+  click_row(tab, "Casework")
+  tab.click("Vital folder")
+  replace_listing(tab, "Dec 1, 2026", right)
+  expect written_rules(tab) == ["+ */", "+ /Casework/**", "+ /Office/**", "- *"]
+  expect figure(tab, "vital") == ["Nothing left out", "In Casework"]
+}
