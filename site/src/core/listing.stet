@@ -35,6 +35,9 @@ pub fn Listing.is_usable(self) -> Bool {
   not @entries.is_empty() and Set.of(@paths()).size == @entries.size
 }
 
+// What a path here is called on the disk.
+pub spec fn Listing.on_disk(self, path: Str) -> [u8] { @root.bytes + path.bytes[1..] }
+
 // Returns the folder here that was the top of `before`. That's still the top, unless this listing
 // has absolute paths that start higher up.
 pub fn Listing.place_of(self, before: Listing) -> Text {

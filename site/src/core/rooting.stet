@@ -13,7 +13,7 @@ pub fn Plan.put_beneath(self, folder: Str) -> Plan {
   }
 
   claim every outer: Text {
-    if not is_inside(outer, folder) { not result.is_ticked(outer) and not result.names(outer) }
+    if not is_inside(outer, folder) { result.passes_over(outer) }
   }
 
   Plan {
@@ -29,6 +29,16 @@ pub spec fn treats_alike(plan: Plan, path: Str, other: Plan, other_path: Str) ->
   other.is_ticked(other_path) == plan.is_ticked(path)
     and other.names(other_path) == plan.names(path)
     and other.is_vital(other_path) == plan.is_vital(path)
+}
+
+pub spec fn Plan.stays_inside(self, folder: Str) -> Bool {
+  every path: Text {
+    if is_path(path) and not is_inside(path, folder) { @passes_over(path) }
+  }
+}
+
+pub spec fn Plan.passes_over(self, path: Str) -> Bool {
+  not @is_ticked(path) and not @names(path) and not @is_vital(path)
 }
 
 fn choices_beneath(choices: Map<Text, Bool>, folder: Str) -> Map<Text, Bool> {

@@ -1,8 +1,8 @@
 // All that Undo can bring back. The listings are frozen so that its steps can share them.
 import json { Json }
 import ./listing { Listing }
-import ./paths
-import ./plan { Plan }
+import ./paths { is_path, is_same_place }
+import ./plan { Plan, treats_alike }
 import ./space { Schedule }
 
 pub data Workspace {
@@ -63,9 +63,7 @@ pub fn Workspace.move_on(edit self, later: Listing) {
   }
 
   // What's outside the old top wasn't being backed up, and still isn't.
-  claim every path: Text {
-    if paths.is_path(path) and not paths.is_inside(path, top) { not @plan.is_ticked(path) }
-  }
+  claim @plan.stays_inside(top)
 
   claim @current == Frozen.of(later) and @earlier == old @current and @schedule == old @schedule
 
@@ -81,13 +79,43 @@ pub fn Workspace.move_on(edit self, later: Listing) {
 
 // Puts a corrected listing in place of the current one.
 pub fn Workspace.correct(edit self, corrected: Listing) {
+  spec top_before = (old self).top_in_current()
+  spec top_after = (old self).top_in(corrected)
+
   // The comparison is still with the same earlier listing.
   claim identical(self, Workspace { ..old self, current: Frozen.of(corrected), plan: @plan })
 
   // No choice is lost if the two have the old top in the same place.
-  claim if (old self).top_in_current() == (old self).top_in(corrected) {
-    identical(@plan, old @plan)
+  claim if top_before == top_after { identical(@plan, old @plan) }
+
+  // Whatever the wrong listing was, each file in the old top is ticked and vital just as it was.
+  claim every path: Text {
+    every before: Text {
+      every after: Text {
+        if is_same_place(path, top_before, before) and is_same_place(path, top_after, after) {
+          treats_alike(old @plan, before, @plan, after)
+        }
+      }
+    }
   }
+
+  // So is every other file on the disk that's inside the right folder and was inside the wrong one,
+  // unless the two disagree on where the old top is.
+  claim if old @current is some(wrong)
+      and wrong.on_disk(top_before) == corrected.on_disk(top_after) {
+    every before: Text {
+      every after: Text {
+        if is_path(before)
+            and is_path(after)
+            and wrong.on_disk(before) == corrected.on_disk(after) {
+          treats_alike(old @plan, before, @plan, after)
+        }
+      }
+    }
+  }
+
+  // If nothing outside the old top was ticked or vital, nothing becomes so.
+  claim if (old @plan).stays_inside(top_before) { @plan.stays_inside(top_after) }
 
   (from, to) = (@top_in_current(), @top_in(corrected))
   if from != to and from != paths.top { @plan = @plan.seen_from(from) }
@@ -110,23 +138,37 @@ fn Workspace.top_in_current(self) -> Text {
 }
 
 // A wrong listing leaves no trace once it's corrected. So what `move_on` claims of new files holds
-// for those of the corrected listing too. One that starts from a higher folder is only tested.
+// for those of the corrected listing too.
 pub proof fn corrections_leave_no_trace(start: Workspace, wrong: Listing, right: Listing) {
-  require start.current is some(before) and wrong.place_of(before) == paths.top
-  claim if moved_on(start, wrong) is some(mistaken) and moved_on(start, right) is some(direct) {
-    identical(corrected(mistaken, right), direct)
+  require start.current is not none
+
+  // Whatever the wrong listing was, every file is ticked and vital as if it had never been pasted.
+  claim if moved_on(start, wrong) is some(mistaken)
+      and corrected(mistaken, right) is some(mended)
+      and moved_on(start, right) is some(direct) {
+    identical(mended, Workspace { ..direct, plan: mended.plan }) and every path: Text {
+      if is_path(path) { treats_alike(direct.plan, path, mended.plan, path) }
+    }
+  }
+
+  // If it started no higher, the plan is the very same.
+  claim if moved_on(start, wrong) is some(mistaken)
+      and mistaken.top_in_current() == paths.top
+      and corrected(mistaken, right) is some(mended)
+      and moved_on(start, right) is some(direct) {
+    identical(mended, direct)
   }
 }
 
-// To a proof, this is none only if the call runs out of memory.
+// To a proof, these two are none only if the call runs out of memory.
 fn moved_on(start: Workspace, later: Listing) -> Workspace? {
   var changed = copy start
   changed.move_on(later)
   changed
 }
 
-spec fn corrected(start: Workspace, right: Listing) -> Workspace {
-  var changed = start
+fn corrected(start: Workspace, right: Listing) -> Workspace? {
+  var changed = copy start
   changed.correct(right)
   changed
 }

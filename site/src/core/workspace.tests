@@ -205,6 +205,44 @@ test "a wrong listing leaves no trace, whatever folder it starts from" (
   expect mistaken == direct
 }
 
+type DiskAt = Int where 0 <= it < 5
+type Choice = file(DiskAt, Bool) | folder(DiskAt, up: FolderAt, Bool) | vital(DiskAt, up: FolderAt)
+
+// Makes a choice for a file on the disk or a folder round it, if that's under the listing's top.
+fn Workspace.choose(edit self, choice: Choice) {
+  (at, up) = match choice {
+    :file(at, _) => (at, 0)
+    :folder(at, up, _) | :vital(at, up) => (at, up)
+  }
+
+  path = paths.seen_from(on_disk[at], @current?.root else panic("there's a listing")) else return
+  folder = paths.folders_of(path).reversed().get(up) else paths.top
+  match choice {
+    :file(_, is_ticked) => @plan.set_file(path, is_ticked)
+    :folder(_, _, true) => @plan.tick_folder(folder)
+    :folder(_, _, false) => @plan.untick_folder(folder)
+    :vital(_, _) => @plan.set_vital(folder, true)
+  }
+}
+
+test "whatever was chosen under a wrong listing, its correction changes no file in the right folder" (
+  first: [Bool; 4],
+  choices: [Bool; 5],
+  wrong: [Bool; 4],
+  later_choices: [Choice; 8],
+  right: [Bool; 4],
+) {
+  var workspace = planned_on_disk(first, choices)
+  workspace.paste(wrong, false)
+  for choice in later_choices { workspace.choose(choice) }
+  before = fates(workspace)
+  workspace.paste(right, true)
+  root = workspace.current?.root else panic("there's a listing")
+  for at, path in on_disk {
+    if path.starts_with(root) { expect fates(workspace)[at] == before[at] }
+  }
+}
+
 test "choices made in a listing that started too high outlast its correction" {
   (share, too_high) = ([false, false, true, false], [false, false, true, true])
   var workspace = Workspace.starting(read_disk(share, ""))
