@@ -65,9 +65,11 @@ These are proved, for every plan and every path:
 - A file's rule number is the line of the text by which that rsync decides the file.
 - When a later listing starts from a higher folder, each tick and vital mark stays with its file,
   and nothing outside the old top is ticked. Finding the old top is only tested.
-- Correcting a listing loses no choice if the old top stays in the same place. Correcting a later one
-  that started no higher gives just what pasting the right one at first would have. Carrying the
-  plan back from one that started too high is only tested.
+- **Correcting a listing never changes whether a file inside the right folder is ticked or vital.**
+  That's of each file in the old top, whatever the wrong listing was. It's also of every other file
+  that's under both listings' tops, if the two agree on where the old top is on the disk.
+- Correcting a later listing, wherever it started, leaves every file ticked and vital as if the right
+  one had been pasted at first. If it started no higher, the plan is the very same.
 - Each line of a listing is read, or is reported by its number, or is taken for a folder, a blank, a
   header or a tool's note. Telling which is only tested, except that a header has no digit, slash,
   dot or colon, and that a line beginning `find: `, `stat: ` or `rsync: ` is never a blank, a header
@@ -132,7 +134,12 @@ been run either, and nor have rsync and rclone, to see what they list.
   folder "empty or gone".
 - Absolute paths lose the folder that they all share, and the rules start from there, as *Rules*
   says. A later listing with files outside that folder moves the start up, after a warning. If that
-  listing is corrected, the start moves back, and any choices outside it are dropped.
+  listing is corrected, the start moves to the right folder, and only choices outside that are
+  dropped.
+- If a listing has relative paths, or no file where the old top was, its own top is taken for the old
+  one, which may have moved. A correction then keeps each choice with its place under that top, and
+  not with its place on the disk. So a choice made for some other folder's files, while they were
+  listed by mistake, has to be made again.
 - A line that can't be read is reported and passed over. While there's one, the page doesn't say that
   nothing vital is left out. A date such as 03/04/2026 isn't guessed at. Empty folders aren't shown.
 - With spaces between the columns, "9:30 PM reports/a" could be in "reports" or in "PM reports". So a

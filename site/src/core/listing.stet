@@ -42,8 +42,10 @@ pub spec fn Listing.on_disk(self, path: Str) -> [u8] { @root.bytes + path.bytes[
 // has absolute paths that start higher up.
 pub fn Listing.place_of(self, before: Listing) -> Text {
   claim is_path(result) and is_folder(result)
+  claim result == paths.top or (is_folder(@root) and @on_disk(result) == before.root.bytes)
+  claim result == paths.top or before.root.ends_with(result)
 
-  if @root.is_empty() { return paths.top }
+  if not is_folder(@root) { return paths.top }
   folder = paths.seen_from(before.root, @root) else return paths.top
   has_files = @entries.any(entry => paths.is_inside(entry.path, folder))
   if has_files and is_path(folder) { folder } else { paths.top }

@@ -20,6 +20,20 @@ pub spec fn is_same_place(path: Str, folder: Str, outer: Str) -> Bool {
   is_path(path) and is_inside(outer, folder) and outer.bytes[folder.size..] == path.bytes[1..]
 }
 
+// Whether two paths are one file's, in two trees where one folder is called `from` and `to`.
+pub spec fn is_same_file(before: Str, from: Str, after: Str, to: Str) -> Bool {
+  is_path(before)
+    and is_path(after)
+    and if from.size > to.size {
+      before.bytes == from.bytes[..from.size - to.size] + after.bytes
+    } else {
+      after.bytes == to.bytes[..to.size - from.size] + before.bytes
+    }
+}
+
+// A proof's paths have no limit, but two that are to be joined have to fit in a Text.
+pub spec fn fit_in_memory(one: Str, other: Str) -> Bool { one.size + other.size < 1 << 48 }
+
 pub fn put_beneath(path: Str, folder: Str) -> Text {
   claim if is_path(path) and is_path(folder) and is_folder(folder) {
     is_same_place(path, folder, result) and is_path(result) and is_folder(result) == is_folder(path)
@@ -37,6 +51,14 @@ pub fn seen_from(path: Str, folder: Str) -> Text? {
   claim if is_folder(folder) { (result is none) == not is_inside(path, folder) }
 
   "/{try path.strip_prefix(folder)}"
+}
+
+// Given what one folder is called in a larger tree and in a smaller, returns the smaller one's top.
+pub fn inner_top(outer: Str, inner: Str) -> Text {
+  proved require is_path(outer) and is_path(inner) and outer.ends_with(inner)
+  claim is_path(result) and is_same_place(inner, result, outer)
+
+  "{outer.trim_suffix(inner)}/"
 }
 
 pub fn depth_of(folder: Str) -> Int { folder.bytes.count(byte => byte == '/') }

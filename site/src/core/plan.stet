@@ -1,6 +1,8 @@
 // What the administrator has chosen, and what that means for any file, now or in the future.
 import json { Json }
-import ./paths { is_file, is_folder, is_inside, is_path, is_same_place, is_type, type_of }
+import ./paths {
+  is_file, is_folder, is_inside, is_path, is_same_file, is_same_place, is_type, type_of,
+}
 
 part proofs/rooting
 part rooting

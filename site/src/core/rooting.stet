@@ -1,6 +1,27 @@
 // Carries a plan to a tree with a higher or lower top, so that each choice stays with its file.
 part of plan
 
+// Returns the same choices for a tree with another top, in which the folder `from` is called `to`.
+// They go straight there, since a way through that folder would drop the choices beside it.
+pub fn Plan.carried(self, from: Str, to: Str) -> Plan {
+  proved require is_path(from) and is_folder(from) and is_path(to) and is_folder(to)
+  proved require from.ends_with(to) or to.ends_with(from)
+  claim every before: Text {
+    every after: Text {
+      if is_same_file(before, from, after, to) { treats_alike(self, before, result, after) }
+    }
+  }
+
+  claim treats_folder_alike(self, from, result, to) by { alike_in_folder(self, from, result, to) }
+  claim if @stays_inside(from) { result.stays_inside(to) }
+
+  if from.size > to.size {
+    @seen_from(paths.inner_top(from, to))
+  } else {
+    @put_beneath(paths.inner_top(to, from))
+  }
+}
+
 // Returns the same choices for a larger tree, in which the old top is `folder`.
 pub fn Plan.put_beneath(self, folder: Str) -> Plan {
   require is_path(folder) and is_folder(folder)
@@ -12,9 +33,7 @@ pub fn Plan.put_beneath(self, folder: Str) -> Plan {
     if is_same_place(path, folder, outer) { carries_over(self, result, path, folder, outer) }
   }
 
-  claim every outer: Text {
-    if not is_inside(outer, folder) { result.passes_over(outer) }
-  }
+  claim result.stays_inside(folder)
 
   Plan {
     folders: choices_beneath(@folders, folder),
@@ -31,14 +50,25 @@ pub spec fn treats_alike(plan: Plan, path: Str, other: Plan, other_path: Str) ->
     and other.is_vital(other_path) == plan.is_vital(path)
 }
 
-pub spec fn Plan.stays_inside(self, folder: Str) -> Bool {
+// Whether what's inside the folder `from` is treated by `plan` as what's inside `to` is by `other`.
+pub spec fn treats_folder_alike(plan: Plan, from: Str, other: Plan, to: Str) -> Bool {
   every path: Text {
-    if is_path(path) and not is_inside(path, folder) { @passes_over(path) }
+    every before: Text {
+      every after: Text {
+        if is_same_place(path, from, before) and is_same_place(path, to, after) {
+          treats_alike(plan, before, other, after)
+        }
+      }
+    }
   }
 }
 
-pub spec fn Plan.passes_over(self, path: Str) -> Bool {
-  not @is_ticked(path) and not @names(path) and not @is_vital(path)
+// Whether every choice is for something inside `folder`.
+pub spec fn Plan.stays_inside(self, folder: Str) -> Bool {
+  (every path, _ in @folders { is_inside(path, folder) })
+    and (every path, _ in @files { is_inside(path, folder) })
+    and (every path in @exceptions { is_inside(path, folder) })
+    and every path in @vital { is_inside(path, folder) }
 }
 
 fn choices_beneath(choices: Map<Text, Bool>, folder: Str) -> Map<Text, Bool> {

@@ -1,7 +1,7 @@
 // All that Undo can bring back. The listings are frozen so that its steps can share them.
 import json { Json }
 import ./listing { Listing }
-import ./paths { is_path, is_same_place }
+import ./paths { is_path }
 import ./plan { Plan, treats_alike }
 import ./space { Schedule }
 
@@ -53,9 +53,11 @@ pub fn Workspace.move_on(edit self, later: Listing) {
         if paths.is_same_place(path, top, outer) {
           @plan.is_vital(outer) == (old @plan).is_vital(path)
             and if before.paths().has(path) {
-              @plan.is_ticked(outer) == (old @plan).is_ticked(path)
+              treats_alike(old @plan, path, @plan, outer)
             } else {
               not @plan.names(outer)
+                and @plan.is_ticked(outer)
+                  == ((old @plan).takes_new_files(path) and not @plan.has_excluded_type(path))
             }
         }
       }
@@ -64,6 +66,9 @@ pub fn Workspace.move_on(edit self, later: Listing) {
 
   // What's outside the old top wasn't being backed up, and still isn't.
   claim @plan.stays_inside(top)
+  claim every path: Text {
+    if is_path(path) and not paths.is_inside(path, top) { not @plan.is_ticked(path) }
+  }
 
   claim @current == Frozen.of(later) and @earlier == old @current and @schedule == old @schedule
 
@@ -89,15 +94,7 @@ pub fn Workspace.correct(edit self, corrected: Listing) {
   claim if top_before == top_after { identical(@plan, old @plan) }
 
   // Whatever the wrong listing was, each file in the old top is ticked and vital just as it was.
-  claim every path: Text {
-    every before: Text {
-      every after: Text {
-        if is_same_place(path, top_before, before) and is_same_place(path, top_after, after) {
-          treats_alike(old @plan, before, @plan, after)
-        }
-      }
-    }
-  }
+  claim plan.treats_folder_alike(old @plan, top_before, @plan, top_after)
 
   // So is every other file on the disk that's inside the right folder and was inside the wrong one,
   // unless the two disagree on where the old top is.
@@ -114,12 +111,11 @@ pub fn Workspace.correct(edit self, corrected: Listing) {
     }
   }
 
-  // If nothing outside the old top was ticked or vital, nothing becomes so.
+  // If there was no choice outside the old top, there's none now.
   claim if (old @plan).stays_inside(top_before) { @plan.stays_inside(top_after) }
 
   (from, to) = (@top_in_current(), @top_in(corrected))
-  if from != to and from != paths.top { @plan = @plan.seen_from(from) }
-  if from != to and to != paths.top { @plan = @plan.put_beneath(to) }
+  if from != to { @plan = @plan.carried(from, to) }
   @current = Frozen.of(corrected)
 }
 
@@ -147,7 +143,9 @@ pub proof fn corrections_leave_no_trace(start: Workspace, wrong: Listing, right:
       and corrected(mistaken, right) is some(mended)
       and moved_on(start, right) is some(direct) {
     identical(mended, Workspace { ..direct, plan: mended.plan }) and every path: Text {
-      if is_path(path) { treats_alike(direct.plan, path, mended.plan, path) }
+      if is_path(path) and paths.fit_in_memory(mistaken.top_in_current(), path) {
+        treats_alike(direct.plan, path, mended.plan, path)
+      }
     }
   }
 
@@ -157,6 +155,22 @@ pub proof fn corrections_leave_no_trace(start: Workspace, wrong: Listing, right:
       and corrected(mistaken, right) is some(mended)
       and moved_on(start, right) is some(direct) {
     identical(mended, direct)
+  }
+
+  mistaken = moved_on(start, wrong) else return
+  mended = corrected(mistaken, right) else return
+  direct = moved_on(start, right) else return
+  (from, to) = (mistaken.top_in_current(), mistaken.top_in(right))
+  later_listings_agree(start, wrong, right)
+  plan.agree_everywhere(mistaken.plan, from, mended.plan, direct.plan, to)
+}
+
+// Whichever listing she moves on to, the files in the old top are treated alike.
+proof fn later_listings_agree(start: Workspace, one: Listing, other: Listing) {
+  claim if start.current is some(before)
+      and moved_on(start, one) is some(first)
+      and moved_on(start, other) is some(second) {
+    plan.treats_folder_alike(first.plan, one.place_of(before), second.plan, other.place_of(before))
   }
 }
 

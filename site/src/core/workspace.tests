@@ -254,3 +254,16 @@ test "choices made in a listing that started too high outlast its correction" {
   expect workspace.plan.folders == Map.of_pairs([("/", true), ("/B/", false)])
   expect workspace.plan.vital.keys() == ["/"]
 }
+
+test "a wrong listing with nothing in the old top is taken for that folder, moved" {
+  share = [false, false, true, false]
+  var workspace = Workspace.starting(read_disk(share, ""))
+  workspace.plan.tick_folder("/B/")
+  workspace.move_on(listing_of(["1 2026-10-01 /srv/A/d", "1 2026-10-01 /srv/B/e"]))
+  expect workspace.plan.is_ticked("/B/e")
+
+  // The right listing shows that it hadn't moved, so the tick goes back to the folder it was made
+  // for.
+  workspace.paste([false, false, true, true], true)
+  expect workspace.plan.folders.keys() == ["/share/B/"]
+}

@@ -157,3 +157,41 @@ proof fn same_folder_choice_back(plan: Plan, inner: Plan, path: Str, folder: Str
 
   same_nesting(path, folder, outer)
 }
+
+// Two plans that both carry one folder's choices to the same place, and have no others, agree.
+pub proof fn agree_everywhere(plan: Plan, from: Str, one: Plan, other: Plan, to: Str) {
+  require is_path(from) and is_folder(from) and is_path(to) and is_folder(to)
+  require treats_folder_alike(plan, from, one, to) and treats_folder_alike(plan, from, other, to)
+  require one.stays_inside(to) and other.stays_inside(to)
+  claim every after: Text {
+    if is_path(after) and paths.fit_in_memory(from, after) {
+      treats_alike(other, after, one, after)
+    }
+  } by {
+    if paths.fit_in_memory(from, after) and paths.seen_from(after, to) is some(path) {
+      prove is_same_place(path, to, after)
+      prove is_same_place(path, from, paths.put_beneath(path, from))
+    }
+  }
+}
+
+proof fn alike_in_folder(plan: Plan, from: Str, other: Plan, to: Str) {
+  require is_path(from) and is_path(to) and (from.ends_with(to) or to.ends_with(from))
+  require every before: Text {
+    every after: Text {
+      if is_same_file(before, from, after, to) { treats_alike(plan, before, other, after) }
+    }
+  }
+
+  claim treats_folder_alike(plan, from, other, to)
+
+  prove every path: Text {
+    every before: Text {
+      every after: Text {
+        if is_same_place(path, from, before) and is_same_place(path, to, after) {
+          is_same_file(before, from, after, to)
+        }
+      }
+    }
+  }
+}
