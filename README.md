@@ -11,18 +11,6 @@ no server: the listings and the plan stay in the browser.
     stet test           # runs the tests, some of them in Chromium
     stet release        # writes the site to site/dist
 
-## Questions for the owner
-
-Each of these can let a file be missed, or the space run out, and the brief doesn't settle it.
-
-- **Should a slip stay listed until it's dealt with?** A later listing is compared only with the one
-  before it, so a slip that's ignored for a month becomes an ordinary unticked file.
-- **Should a tick outlast its file?** A file that's ticked by name loses its rule when it leaves the
-  listing, even if that's only because its folder couldn't be listed. Keeping the rule would keep
-  copying it, but the rules would name files that the tree doesn't show.
-- **Should these lines be refused, and not guessed at?** With spaces between the columns, a space at
-  the end of a name is dropped. The page's own commands don't have this fault.
-
 ## Using it
 
 Press **Try an example**, or:
@@ -65,9 +53,10 @@ These are proved, for every plan and every path:
 - A file's rule number is the line of the text by which that rsync decides the file.
 - When a later listing starts from a higher folder, each tick and vital mark stays with its file,
   and nothing outside the old top is ticked. Finding the old top is only tested.
-- **Correcting a listing never changes whether a file inside the right folder is ticked or vital.**
-  That's of each file in the old top, whatever the wrong listing was. It's also of every other file
-  that's under both listings' tops, if the two agree on where the old top is on the disk.
+- **Correcting a listing doesn't change whether a file inside the right folder is ticked or vital.**
+  That's proved of each file in the old top, whatever the wrong listing was. If the two listings agree
+  on where the old top is on the disk, it's proved of every file that's under both their tops, and
+  tested of the rest. For when they don't agree, see the limits below.
 - Correcting a later listing, wherever it started, leaves every file ticked and vital as if the right
   one had been pasted at first. If it started no higher, the plan is the very same.
 - Each line of a listing is read, or is reported by its number, or is taken for a folder, a blank, a
@@ -112,7 +101,7 @@ be written as a rule, and a copy is refused if it lists a path twice.
 its manual. So try them with `--dry-run` first. The listing commands for macOS and Windows haven't
 been run either, and nor have rsync and rclone, to see what they list.
 
-## What the brief left open
+## Its other rules and limits
 
 - Marking a folder as vital ticks nothing, and doesn't override an excluded type. It warns.
 - A choice for a folder replaces those inside it, and the page says so and offers Undo. Exceptions
@@ -126,7 +115,8 @@ been run either, and nor have rsync and rclone, to see what they list.
 - A file has moved if one of the same name, size and date has gone. It has been renamed if it's the
   only match by size and date. One that replaces another takes over its tick, and the other counts
   as deleted.
-- A later listing is compared with the one before it, under the ticks as they are now.
+- A later listing is compared with the one before it, under the ticks as they are now. So a slip
+  that's ignored until the next listing becomes an ordinary unticked file.
 - When a file goes from the listing, its own rule goes too, whether it was ticked or unticked. That's
   also so if it's only missing because its folder couldn't be listed. Correcting the listing brings
   the rule back, and moving on to another forgets it.
@@ -142,6 +132,8 @@ been run either, and nor have rsync and rclone, to see what they list.
   listed by mistake, has to be made again.
 - A line that can't be read is reported and passed over. While there's one, the page doesn't say that
   nothing vital is left out. A date such as 03/04/2026 isn't guessed at. Empty folders aren't shown.
+- With spaces between the columns, a space at the end of a name is padding, and is dropped. The page's
+  own commands keep it.
 - With spaces between the columns, "9:30 PM reports/a" could be in "reports" or in "PM reports". So a
   line is reported if a time with a colon, and an hour from 1 to 12, is followed by the word AM or PM
   (in either case, with dots or without, after any space or none). Tabs or commas settle it. Lines
@@ -150,8 +142,8 @@ been run either, and nor have rsync and rclone, to see what they list.
   the column order that all the clear three-column lines share, wherever they come. It's reported if
   there are none, or they differ, or it doesn't fit their order. Only lines with tabs, commas or
   semicolons between the columns count, and a header doesn't.
-- A header has to name the size, the date and the path, in common English words. Any other is
-  reported as a line that was passed over.
+- A header has to name the size, the date and the path, in common English words. One in other
+  words is reported as a line that was passed over.
 - In a path with no forward slash, a backslash is taken to end a folder's name, as on Windows,
   unless the line is rsync's or rclone's.
 - Typing a name in the tree goes to its row. Space ticks only once the typing has paused.
