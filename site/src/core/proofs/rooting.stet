@@ -169,7 +169,6 @@ pub proof fn agree_everywhere(plan: Plan, from: Str, one: Plan, other: Plan, to:
     }
   } by {
     if paths.fit_in_memory(from, after) and paths.seen_from(after, to) is some(path) {
-      prove is_same_place(path, to, after)
       prove is_same_place(path, from, paths.put_beneath(path, from))
     }
   }
