@@ -57,8 +57,9 @@ These are proved, for every plan and every path:
   That's proved of each file in the old top, whatever the wrong listing was. If the two listings agree
   on where the old top is on the disk, it's proved of every file that's under both their tops, and
   tested of the rest. For when they don't agree, see the limits below.
-- Correcting a later listing, wherever it started, leaves every file ticked and vital as if the right
-  one had been pasted at first. If it started no higher, the plan is the very same.
+- Pasting a wrong later listing and then correcting it leaves every file ticked and vital as if the
+  right one had been pasted at first, wherever the wrong one started. If that was no higher, the plan
+  is the very same.
 - Each line of a listing is read, or is reported by its number, or is taken for a folder, a blank, a
   header or a tool's note. Telling which is only tested, except that a header has no digit, slash,
   dot or colon, and that a line beginning `find: `, `stat: ` or `rsync: ` is never a blank, a header
@@ -128,8 +129,8 @@ been run either, and nor have rsync and rclone, to see what they list.
   dropped.
 - If a listing has relative paths, or no file where the old top was, its own top is taken for the old
   one, which may have moved. A correction then keeps each choice with its place under that top, and
-  not with its place on the disk. So a choice made for some other folder's files, while they were
-  listed by mistake, has to be made again.
+  not with its place on the disk. That's what gives the old ticks back to their own files. But if
+  either listing is like that, a choice that was made under the wrong one may have to be made again.
 - A line that can't be read is reported and passed over. While there's one, the page doesn't say that
   nothing vital is left out. A date such as 03/04/2026 isn't guessed at. Empty folders aren't shown.
 - With spaces between the columns, a space at the end of a name is padding, and is dropped. The page's
