@@ -22,7 +22,8 @@ Press **Try an example**, or:
    arrow keys move, Space ticks, and Ctrl+Z undoes.
 3. **Exclude types, and mark vital folders.** *Next month* lists where a new file would be missed.
 4. **Check the space** for a run of nightly copies, and **download the rules**, which are for rsync.
-5. **Paste a later listing.** *Slipped* lists each new or moved file that's left out, and its rule.
+5. **Paste a later listing.** *Slipped* groups the new or moved files that are left out, each with
+   its rule. Tick them, or set aside those that you meant to leave out. The rest wait for you.
 
 **Save a copy** keeps it all in a file, since a browser may clear its storage within the month.
 
@@ -102,9 +103,39 @@ be written as a rule, and a copy is refused if it lists a path twice.
 its manual. So try them with `--dry-run` first. The listing commands for macOS and Windows haven't
 been run either, and nor have rsync and rclone, to see what they list.
 
+## Slips
+
+A slip is a new or moved file that's left out. These always hold:
+
+- However many listings follow, a slip that stays listed and unticked is waiting, unless one of her
+  marks covers it.
+- No slip beneath a vital folder is set aside.
+- Setting aside changes no tick, written rule, estimate or vital warning.
+
+**They wait.** A slip that's unticked when another listing is pasted stays a slip while its path is
+listed, with its notes as they stood at that paste, and today's rule. One that's ticked then becomes
+an ordinary file. Its date is that of the listing before it arrived. A file that arrives again, as by
+moving, is a fresh slip. The summary and the heading count those that wait, since their earliest date.
+
+**They're grouped** under their type if it's excluded. Any other goes under the highest folder round
+it, below All files, that has no ticked file, or else under its own. Groups with a vital or "was
+vital" slip come first, then those with one that moved out of the backup. In each lot, folders come by
+path, and then types by name. Search finds any slip, waiting or not.
+
+**They can be set aside.** "Set aside" marks just the slips of a row or a group, and not a fresh one at
+the same path. "Always set aside" covers a type or a folder, now and later, but never a slip that
+moved out of the backup or a vital folder, in one step or several. All files doesn't offer it, and a
+type's mark ends with its exclusion. Any mark can be taken back, in the closed section of *Slipped*.
+
+Slips and marks are saved, copied, undone and forgotten with the ticks, and stay with their files when
+the start moves. Replacing a wrong listing leaves the slips that the right one would have. Data from
+before slips were kept opens with its present slips waiting.
+
 ## Its other rules and limits
 
-- Marking a folder as vital ticks nothing, and doesn't override an excluded type. It warns.
+- Marking a folder as vital ticks nothing, and doesn't override an excluded type. It warns. A folder
+  beneath it says that it's vital already.
+- The summary gives a folder's path where its name alone could be another's.
 - A choice for a folder replaces those inside it, and the page says so and offers Undo. Exceptions
   last until they or their folder are unticked.
 - For "Changes only", a file is taken to change every night if it's dated from the last weekday
@@ -116,8 +147,7 @@ been run either, and nor have rsync and rclone, to see what they list.
 - A file has moved if one of the same name, size and date has gone. It has been renamed if it's the
   only match by size and date. One that replaces another takes over its tick, and the other counts
   as deleted.
-- A later listing is compared with the one before it, under the ticks as they are now. So a slip
-  that's ignored until the next listing becomes an ordinary unticked file.
+- A later listing is compared with the one before it, under the ticks as they are now.
 - When a file goes from the listing, its own rule goes too, whether it was ticked or unticked. That's
   also so if it's only missing because its folder couldn't be listed. Correcting the listing brings
   the rule back, and moving on to another forgets it.
