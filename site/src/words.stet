@@ -25,9 +25,15 @@ pub fn passed_over(lines: Int) -> Text {
   "{lines.with_noun("line", "lines")} of the listing {if lines == 1 { "was" } else { "were" }} passed over"
 }
 
-pub fn some_of(names: [Text]) -> Text {
+fn some_of(names: [Text]) -> Text {
   shown = names.first_items(3).join(", ")
   if names.size > 3 { "{shown} and {(names.size - 3).with_commas()} more" } else { shown }
+}
+
+// Names some folders, each by its path if another of those that it's `among` has the same name.
+pub fn some_folders(folders: [Text], among: [Text]) -> Text {
+  namesakes = among.group_by(name)
+  some_of(folders.map(it => if namesakes.get(name(it)) is some([_]) { name(it) } else { place(it) }))
 }
 
 // `part` as a percentage of `whole`, for the length of a bar.

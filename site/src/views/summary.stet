@@ -64,14 +64,14 @@ view Vital() {
       value="{words.files(desk.total.exposed)} left out"
       tone={:alarm}
     >
-      "In {words.some_of(@exposed.map(words.name))}"
+      "In {words.some_folders(@exposed, @vital)}"
       if not @lost.is_empty() {
-        ", and {words.some_of(@lost.map(words.name))} may have moved"
+        ", and {words.some_folders(@lost, @vital)} may have moved"
       }
     </Figure>
   } else if not @lost.is_empty() {
     <Figure panel={:vital} label="Vital folders" value="{@lost.size} not found" tone={:alarm}>
-      "{words.some_of(@lost.map(words.name))} may have moved"
+      "{words.some_folders(@lost, @vital)} may have moved"
     </Figure>
   } else if @vital.is_empty() {
     <Figure panel={:vital} label="Vital folders" value="None marked">
@@ -83,13 +83,13 @@ view Vital() {
     </Figure>
   } else {
     <Figure panel={:vital} label="Vital folders" value="Nothing left out">
-      "In {words.some_of(@vital.map(words.name))}"
+      "In {words.some_folders(@vital, @vital)}"
     </Figure>
   }
 }
 
 view Future() {
-  live blind_spots = desk.gaps.filter(gap => gap.is_blind_spot()).map(gap => words.name(gap.folder))
+  live blind_spots = desk.gaps.filter(gap => gap.is_blind_spot()).map(gap => gap.folder)
 
   if @blind_spots.is_empty() and desk.total.ticked_files == 0 {
     <Figure panel={:future} label="Next month" value="Nothing ticked">
@@ -106,7 +106,7 @@ view Future() {
       value={@blind_spots.size.with_noun("blind spot", "blind spots")}
       tone={:caution}
     >
-      "New files in {words.some_of(@blind_spots)}"
+      "New files in {words.some_folders(@blind_spots, @blind_spots)}"
     </Figure>
   }
 }

@@ -95,3 +95,21 @@ test "whatever made a line unreadable, each answer that could be wrong says so" 
 
   expect tab.count(css(".status.success")) == 0
 }
+
+test "the summary tells two folders of one name apart" {
+  others = "1 2027-01-01 South/Finance/b\n1 2027-01-01 South/Legal/c\n1 2027-01-01 South/z"
+  tab = open_with("1 2027-01-01 North/Finance/a\n1 2027-01-01 North/z\n{others}")
+  for name in ["North", "South"] { click_row(tab, name) }
+  for place in ["North/Finance", "South/Finance", "South/Legal"] {
+    tick(tab, place)
+    tab.click("Vital folder")
+    tab.click("Tick only today's files")
+  }
+
+  expect figure(tab, "vital") == ["Nothing left out", "In North/Finance, South/Finance, Legal"]
+  expect figure(tab, "future")[1] == "New files in North/Finance, South/Finance, Legal"
+  tab.click("Leave it out")
+  paste_later(tab, others)
+  tab.click("See what slipped")
+  expect figure(tab, "vital") == ["1 file left out", "In Legal, and North/Finance may have moved"]
+}
