@@ -29,10 +29,13 @@ pub view FuturePanel(as_of: Date) {
   <More total={@blind_spots.size} most_shown={edit @most_shown}/>
   <dl>
     <Places
-      title="Anything new, or any new folder, directly in"
+      title="Folders that would miss a file or folder put straight into them"
       gaps={@others.filter(gap => gap.kind == :partly_ticked)}
     />
-    <Places title="Anything at all in" gaps={@others.filter(gap => gap.kind == :left_out)}/>
+    <Places
+      title="Folders that are left out altogether"
+      gaps={@others.filter(gap => gap.kind == :left_out)}
+    />
     if not @types.is_empty() {
       <div>
         <dt>"New files of these types, even in vital folders"</dt>

@@ -8,6 +8,10 @@ test "the example's blind spots are listed, vital first, with the places that ar
   expect tab.texts(css(".blind-spot h3 button")) == ["Finance", "Fundraising"]
   expect tab.texts(css(".places button"))
     == ["All files", "IT", "Photos/Camera originals", "Scratch"]
+  expect tab.texts(css("dt:has(+ .places)")) == [
+    "Folders that would miss a file or folder put straight into them",
+    "Folders that are left out altogether",
+  ]
   expect tab.texts(css(".types .badge")) == [".mp4", ".tmp"]
   expect figure(tab, "future") == ["2 blind spots", "New files in Finance, Fundraising"]
 }
