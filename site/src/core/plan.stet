@@ -101,6 +101,14 @@ pub fn Plan.is_vital(self, path: Str) -> Bool {
   @vital.any(folder => is_inside(path, folder))
 }
 
+// Returns the highest vital folder that a path is inside.
+pub fn Plan.vital_folder_of(self, path: Str) -> Text? {
+  claim (result is not none) == @is_vital(path)
+  claim if result is some(folder) { @vital.has(folder) and is_inside(path, folder) }
+
+  paths.folders_of(path).first_where(folder => @vital.has(folder))
+}
+
 // Whether a file follows its nearest explicit folder choice, unless its type is excluded. If no
 // folder round it has a choice, it's left out.
 pub spec fn Plan.follows_its_folder(self, path: Str) -> Bool {

@@ -38,6 +38,9 @@ view AboutFolder(folder: Str) {
     }
     <RuleLink rule={@rule} path={folder}/>
   </p>
+  if desk.plan.vital_folder_of(folder) is some(outer) and outer != folder {
+    <p class="vital-already">"It's vital already, since it's beneath {words.place(outer)}."</p>
+  }
   <div class="choices">
     <button
       aria-pressed={@is_open_ended and @tally.is_complete()}

@@ -74,3 +74,17 @@ test "the highlighted row is the inspector's, however a row is used" {
   expect tab.texts(css(".picked .name")) == ["k"]
   expect tab.texts(css(".inspector h2")) == ["Finance/k"]
 }
+
+test "a folder beneath a vital one says that it's vital already" {
+  said: List<Text> = ["It's vital already, since it's beneath Cases."]
+  tab = open_with(office)
+  click_row(tab, "Cases")
+  tab.click("Vital folder")
+  expect tab.count(css(".vital-already")) == 0
+  for name in ["2026", "Deep"] { click_row(tab, name) }
+  expect tab.texts(css(".vital-already")) == said
+  tab.click("Vital folder")
+  expect tab.texts(css(".vital-already")) == said
+  click_row(tab, "Money")
+  expect tab.count(css(".vital-already")) == 0
+}
