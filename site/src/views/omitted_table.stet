@@ -6,6 +6,7 @@ import ../core/sizes
 import ../core/survey { Verdict }
 import ../desk
 import ../words
+import ./breakable { Breakable }
 import ./rules_panel { RuleLink }
 
 data Row { path: Text, why: Text, bytes: Int }
@@ -58,7 +59,7 @@ view FileCell(path: Str, children: view()) {
     >
       {words.name(path)}
     </button>
-    <small>"in {words.place(paths.parent_of(path) else paths.top)}"</small>
+    <small><Breakable text="in {words.place(paths.parent_of(path) else paths.top)}"/></small>
     children()
   </div>
 }

@@ -3,6 +3,7 @@ import ../core/arrivals { Comparison }
 import ../core/paths
 import ../desk
 import ../words
+import ./breakable { Breakable }
 import ./omitted_table { OmittedTable }
 import ./passed_over { PassedOver }
 import ./side
@@ -76,7 +77,8 @@ view History(path: Str, origin: Str?) {
         <span class="badge danger">"was vital"</span>
       }
       <span class="origin">
-        "{words.move(old_path, path)}{if desk.would_be_ticked(old_path) { ", and out of the backup" } else { "" }}"
+        <Breakable text={words.move(old_path, path)}/>
+        if desk.would_be_ticked(old_path) { ", and out of the backup" }
       </span>
     } else {
       <span class="badge">"new"</span>

@@ -113,3 +113,13 @@ test "the summary tells two folders of one name apart" {
   tab.click("See what slipped")
   expect figure(tab, "vital") == ["1 file left out", "In Legal, and North/Finance may have moved"]
 }
+
+test "a long path in a table breaks at its slashes, and not inside a name" {
+  names = ["Safeguarding", "Referrals", "Correspondence", "Authorities", "Responses", "Archived"]
+  tab = open_with("1 2027-01-01 Cases/{names.join("/")}/Letters/a.txt")
+  tab.resize(1024, 720)
+  tab.click("Vital folder")
+  tab.click(css(".of-vital"))
+  boxes = names.map(name => tab.bounding_box(css(".omitted-files small span", text: "{name}/")))
+  expect boxes[0].y < boxes[5].y and boxes.all(box => box.height < 20.0)
+}
