@@ -8,8 +8,9 @@ import ./core/listing { Entry, Listing }
 import ./core/paths
 import ./core/plan { Plan }
 import ./core/script { Script }
+import ./core/slips { Backlog }
 import ./core/space { Load, Schedule }
-import ./core/survey { Verdict, survey }
+import ./core/survey { survey }
 import ./core/workspace { Workspace }
 import ./saved
 import ./words
@@ -39,20 +40,14 @@ pub live comparison: Comparison? = if saved.earlier is some(earlier)
   none
 }
 
-pub live slipped: List<Verdict> = if @comparison is some(it) {
-  arrivals.slipped(it.arrived, @found.verdicts)
-} else {
-  []
-}
+live backlog = if saved.current is some(current) { saved.backlog.lined_up_with(current) } else { Backlog() }
+pub live slipped = slips.find(saved.plan, @found.verdicts, @comparison, @backlog)
 
 pub live can_skip_ahead = @entries == example.first_listing().entries
 
 // Whatever was done, no rule names a file that the tree doesn't show.
 tested claim (every path, _ in @plan.files { @by_path.has(path) })
   and every path in @plan.exceptions { @by_path.has(path) }
-
-// Whether a file of the earlier listing would be in the backup if it had stayed where it was.
-pub fn would_be_ticked(path: Str) -> Bool { saved.plan.is_ticked(path) }
 
 // The path of the row that's picked in the tree.
 pub var picked: Text = paths.top

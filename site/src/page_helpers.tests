@@ -51,3 +51,49 @@ pub fn written_rules(tab: BrowserTab) -> List<Text> {
 pub fn figure(tab: BrowserTab, panel: Str) -> List<Text> {
   tab.texts(css(".of-{panel} :is(strong, small)"))
 }
+
+pub const october = """
+  100 2026-10-01 Finance/a.xlsx
+  1 2026-10-01 Finance/k
+  200 2026-10-01 Casework/c.docx
+  300 2026-10-01 Scratch/s.txt
+  """
+
+pub const november = """
+  {october}
+  10 2026-11-02 HR/pay.xlsx
+  20 2026-11-02 HR/Staff/rota.docx
+  35 2026-11-02 Scratch/t.txt
+  40 2026-11-02 Casework/d.docx
+  6 2026-11-02 Casework/y.tmp
+  """
+
+pub const december = "{november}\n50 2026-12-01 Scratch/Old/u.txt\n7 2026-12-01 Casework/z.tmp"
+
+// Ticks Finance and Casework, marks Finance vital and excludes .tmp.
+pub fn planned_in(first: Str) -> BrowserTab {
+  tab = open_with(first)
+  tick(tab, "Finance")
+  tab.click("Vital folder")
+  tick(tab, "Casework")
+  tab.click(role(:tab, "Types"))
+  tab.type("Another type", "tmp")
+  tab.click("Exclude it")
+  tab
+}
+
+pub fn move_on(tab: BrowserTab, listing: Str) {
+  paste_later(tab, listing)
+  tab.click("See what slipped")
+}
+
+pub fn in_november() -> BrowserTab {
+  tab = planned_in(october)
+  move_on(tab, november)
+  tab
+}
+
+// What the summary says of the slips that wait: since when, how many and how large.
+pub fn waiting(tab: BrowserTab) -> Text {
+  tab.texts(css(".of-slipped > *")).join(", ").trim_suffix(" that's new or moved isn't backed up")
+}

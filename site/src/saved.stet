@@ -5,6 +5,7 @@ import storage
 import extra/undo
 import ./core/listing { Listing }
 import ./core/plan { Plan }
+import ./core/slips { Backlog }
 import ./core/space { Schedule }
 import ./core/workspace { Workspace }
 
@@ -17,27 +18,37 @@ var history = undo.History<Workspace>.new(undo_steps)
 live plans = storage.records<Plan>("plans", on.outside_change: @history.clear())
 live schedules = storage.records<Schedule>("schedules", on.outside_change: @history.clear())
 live listings = storage.records<Frozen<Listing>>("listings", on.outside_change: @history.clear())
+live backlogs = storage.records<Frozen<Backlog>>("backlogs", on.outside_change: @history.clear())
 
 // Undo can't take back a download, so this isn't part of the workspace. It outlasts Start over, so
 // it holds only a fingerprint of the rules, which have files' names in them.
 live downloads = storage.records<Text>("downloads")
 
-pub live is_loading = @plans.is_loading or @schedules.is_loading or @listings.is_loading
+pub live is_loading =
+  @plans.is_loading or @schedules.is_loading or @listings.is_loading or @backlogs.is_loading
 
-pub live is_damaged =
-  not (@plans.unreadable + @schedules.unreadable + @listings.unreadable).is_empty()
+pub live is_damaged = not (
+  @plans.unreadable + @schedules.unreadable + @listings.unreadable + @backlogs.unreadable
+).is_empty()
 
 // This may remember files that have gone. The page shows and writes `desk.plan`.
 pub live plan: Plan = @plans.all.get("current") else Plan()
 pub live schedule: Schedule = @schedules.all.get("current") else Schedule {}
 pub live current: Frozen<Listing>? = @listings.all.get("current")
 pub live earlier: Frozen<Listing>? = @listings.all.get("earlier")
+pub live backlog: Frozen<Backlog> = @backlogs.all.get("current") else Frozen.of(Backlog())
 live last_download: Text? = @downloads.all.get("rules")
 pub live can_undo = @history.can_undo()
 pub live can_redo = @history.can_redo()
 
 pub fn workspace() -> Workspace {
-  Workspace { plan: @plan, schedule: @schedule, current: @current, earlier: @earlier }
+  Workspace {
+    plan: @plan,
+    schedule: @schedule,
+    current: @current,
+    earlier: @earlier,
+    backlog: @backlog,
+  }
 }
 
 pub fn change(make_change: fn(edit Workspace)) {
@@ -75,12 +86,14 @@ pub fn forget_unreadable() {
   for key in copy @plans.unreadable { @plans.remove(key) }
   for key in copy @schedules.unreadable { @schedules.remove(key) }
   for key in copy @listings.unreadable { @listings.remove(key) }
+  for key in copy @backlogs.unreadable { @backlogs.remove(key) }
   for key in copy @downloads.unreadable { @downloads.remove(key) }
 }
 
 fn store(changed: Workspace) {
   if changed.plan != @plan { @plans.set("current", changed.plan) }
   if changed.schedule != @schedule { @schedules.set("current", changed.schedule) }
+  if changed.backlog != @backlog { @backlogs.set("current", changed.backlog) }
   store_listing("current", changed.current)
   store_listing("earlier", changed.earlier)
 }

@@ -83,7 +83,13 @@ test "the ticks outlast a listing that can't be read" {
 }
 
 test "damage to one saved part loses no other, and starting over clears it" {
-  damaged = each("plans/current", "schedules/current", "listings/current", "listings/earlier")
+  damaged = each(
+    "plans/current",
+    "schedules/current",
+    "listings/current",
+    "listings/earlier",
+    "backlogs/current",
+  )
   tab = open_with(office)
   tick(tab, "Cases")
   tab.click(role(:tab, "Space"))
@@ -113,6 +119,7 @@ const records: List<Text> = [
   "schedules/current",
   "listings/current",
   "listings/earlier",
+  "backlogs/current",
   "downloads/rules",
 ]
 

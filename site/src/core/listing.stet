@@ -45,8 +45,15 @@ pub fn Listing.place_of(self, before: Listing) -> Text {
   claim result == paths.top or (is_folder(@root) and @on_disk(result) == before.root.bytes)
   claim result == paths.top or before.root.ends_with(result)
 
+  @place_of_root(before.root)
+}
+
+// The same, given only the `root` of the listing before.
+pub fn Listing.place_of_root(self, old_root: Str) -> Text {
+  claim is_path(result) and is_folder(result)
+
   if not is_folder(@root) { return paths.top }
-  folder = paths.seen_from(before.root, @root) else return paths.top
+  folder = paths.seen_from(old_root, @root) else return paths.top
   has_files = @entries.any(entry => paths.is_inside(entry.path, folder))
   if has_files and is_path(folder) { folder } else { paths.top }
 }

@@ -1,15 +1,19 @@
-// All that Undo can bring back. The listings are frozen so that its steps can share them.
+// All that Undo can bring back. The large parts are frozen so that its steps can share them.
 import json { Json }
+import ./arrivals
 import ./listing { Listing }
 import ./paths { is_path }
 import ./plan { Plan, treats_alike }
+import ./slips { Backlog, Slip }
 import ./space { Schedule }
+import ./survey
 
 pub data Workspace {
   plan: Plan = Plan(),
   schedule: Schedule = Schedule {},
   current: Frozen<Listing>? = none,
   earlier: Frozen<Listing>? = none,
+  backlog: Frozen<Backlog> = Frozen.of(Backlog()),
 }
 
 pub Workspace is Json
@@ -22,6 +26,14 @@ pub fn Workspace.from_copy(text: Str) -> Workspace? {
 }
 
 pub fn Workspace.starting(first: Listing) -> Workspace { Workspace { current: Frozen.of(first) } }
+
+// Returns every slip. The page works out the same in parts, so that a tick doesn't redo them all.
+pub fn Workspace.slips(self) -> List<Slip> {
+  current = @current else return []
+  verdicts = current.entries.map(entry => survey.judge(@plan, entry))
+  comparison = @earlier.map(earlier => arrivals.compare(earlier.lined_up_with(current), current))
+  slips.find(@plan, verdicts, comparison, @backlog.lined_up_with(current))
+}
 
 // Moves on to a later listing, which is compared with the one that was current.
 pub fn Workspace.move_on(edit self, later: Listing) {
@@ -73,6 +85,7 @@ pub fn Workspace.move_on(edit self, later: Listing) {
   claim @current == Frozen.of(later) and @earlier == old @current and @schedule == old @schedule
 
   if @current is some(before) {
+    @backlog = Frozen.of(Backlog.of(@slips(), before.root))
     @plan.forget_files_except(Set.of(before.paths()))
     folder = later.place_of(before)
     if folder != paths.top { @plan = @plan.put_beneath(folder) }

@@ -1,6 +1,7 @@
 import locale
+import time { Date }
 import ../core/arrivals { Comparison }
-import ../core/paths
+import ../core/slips { Slip }
 import ../desk
 import ../words
 import ./breakable { Breakable }
@@ -9,8 +10,8 @@ import ./passed_over { PassedOver }
 import ./side
 
 pub view SlippedPanel() {
-  if desk.comparison is some(comparison) {
-    <Slips comparison={comparison}/>
+  if (slips.earliest(desk.slipped) else desk.comparison?.since) is some(since) {
+    <Slips since={since}/>
   } else {
     <h2>"What slipped past the rules"</h2>
     <p class="muted">
@@ -38,50 +39,52 @@ pub view SkipAhead() {
   }
 }
 
-view Slips(comparison: Comparison) {
-  // What was vital, or was being backed up until it moved, comes first.
-  live worst_first = desk.slipped.sorted_by(it => {
-    origin = comparison.moves.get(it.entry.path) else it.entry.path
-    (
-      not (it.is_exposed or desk.plan.is_vital(origin)),
-      not desk.would_be_ticked(origin),
-      it.entry.path[..],
-    )
-  })
-
-  count = if @worst_first.is_empty() { "Nothing" } else { words.files(@worst_first.size) }
+// The heading goes back to the oldest slip, but this line is only about the last two listings.
+view Changes(comparison: Comparison, heading_since: Date) {
   (arrived, moved) = (comparison.arrived.size, comparison.moves.size)
+  covered = arrived - desk.slipped.count(it => it.is_fresh)
 
-  <h2>"{count} slipped since {locale.date(comparison.since)}"</h2>
   <p class="changes muted">
     "{(arrived - moved).with_commas()} new, {moved.with_commas()} moved and {comparison.deleted.with_commas()} deleted. "
     if arrived > 0 {
-      "Your ticks cover {(arrived - @worst_first.size).with_commas()} of the {arrived.with_commas()} new or moved."
+      "Your ticks cover {covered.with_commas()} of the {arrived.with_commas()} new or moved. "
     }
+    if comparison.since != heading_since { "That's since {locale.date(comparison.since)}." }
   </p>
+}
+
+view Slips(since: Date) {
+  live worst_first = desk.slipped.sorted_by(it => (it.lot(), not it.notes.left_backup, it.path()))
+  live by_path = Map.of(desk.slipped, it => (it.verdict.entry.path, it))
+
+  count = if @worst_first.is_empty() { "Nothing" } else { words.files(@worst_first.size) }
+
+  <h2>"{count} slipped since {locale.date(since)}"</h2>
+  if desk.comparison is some(comparison) {
+    <Changes comparison={comparison} heading_since={since}/>
+  }
   <PassedOver/>
   if not @worst_first.is_empty() {
-    <OmittedTable verdicts={@worst_first} label="Files that slipped">
+    <OmittedTable verdicts={@worst_first.map(it => it.verdict)} label="Files that slipped">
       view note(path) {
-        <History path={path} origin={comparison.moves.get(path)}/>
+        if @by_path.get(path) is some(slip) { <History slip={slip}/> }
       }
     </OmittedTable>
   }
 }
 
-view History(path: Str, origin: Str?) {
+view History(slip: Slip) {
   <div class="history">
-    if desk.plan.is_vital(path) { <span class="badge danger">"vital"</span> }
-    if origin is some(old_path) {
-      if desk.plan.is_vital(old_path) and not desk.plan.is_vital(path) {
-        <span class="badge danger">"was vital"</span>
-      }
+    if slip.is_vital() { <span class="badge danger">"vital"</span> }
+    if slip.notes.was_vital { <span class="badge danger">"was vital"</span> }
+    if slip.notes.origin is some(origin) {
       <span class="origin">
-        <Breakable text={words.move(old_path, path)}/>
-        if desk.would_be_ticked(old_path) { ", and out of the backup" }
+        <Breakable text={words.move(origin, slip.path())}/>
+        if slip.notes.left_backup { ", and out of the backup" }
       </span>
     } else {
       <span class="badge">"new"</span>
     }
   </div>
+  <small class="since">"slipped since {locale.date(slip.notes.since)}"</small>
 }

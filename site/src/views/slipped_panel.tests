@@ -1,6 +1,7 @@
 import test_tabs { BrowserTab, css, role }
 import ../page_helpers {
-  click_row, figure, office, open_example, open_with, paste_later, tick, tick_state, written_rules,
+  click_row, december, figure, in_november, move_on, waiting, office, open_example, open_with,
+  paste_later, tick, tick_state, written_rules,
 }
 
 with test_tabs
@@ -260,4 +261,24 @@ test "a correction keeps what was chosen beside the old top, inside the right fo
   replace_listing(tab, "Dec 1, 2026", right)
   expect written_rules(tab) == ["+ */", "+ /Casework/**", "+ /Office/**", "- *"]
   expect figure(tab, "vital") == ["Nothing left out", "In Casework"]
+}
+
+test "slips wait through a later listing, each with its own date" {
+  tab = in_november()
+  expect waiting(tab) == "Since Oct 1, 2026, 4 files slipped, 71 B"
+  move_on(tab, december)
+  tab.reload()
+  tab.click(role(:tab, "Slipped"))
+  expect waiting(tab) == "Since Oct 1, 2026, 6 files slipped, 128 B"
+  expect tab.is_visible("6 files slipped since Oct 1, 2026")
+  expect tab.texts(css(".changes")) == [
+    "2 new, 0 moved and 0 deleted. Your ticks cover 0 of the 2 new or moved. That's since Nov 2, 2026.",
+  ]
+  names = slipped_names(tab)
+  dates = tab.texts(css(".since"))
+  expect names
+      .filter(name => dates[names.find(name) else 0] == "slipped since Nov 2, 2026")
+      .sorted()
+    == ["u.txt", "z.tmp"]
+  expect dates.count(date => date == "slipped since Oct 1, 2026") == 4
 }

@@ -3,6 +3,7 @@ import icons { Icon }
 import locale
 import time { Date }
 import ../core/sizes
+import ../core/slips
 import ../desk
 import ../words
 import ./side { Panel }
@@ -12,8 +13,8 @@ pub view Summary() {
     <Selection/>
     <Space/>
     <Vital/>
-    if not desk.slipped.is_empty() and desk.comparison is some(comparison) {
-      <Slipped since={comparison.since}/>
+    if slips.earliest(desk.slipped) is some(since) {
+      <Slipped since={since}/>
     } else {
       <Future/>
     }
@@ -118,7 +119,7 @@ view Slipped(since: Date) {
     value="{words.files(desk.slipped.size)} slipped"
     tone={:caution}
   >
-    "{sizes.show(desk.slipped.sum(it => it.entry.size))} that's new or moved isn't backed up"
+    "{sizes.show(slips.bytes_in(desk.slipped))} that's new or moved isn't backed up"
   </Figure>
 }
 

@@ -1,0 +1,96 @@
+// The files that arrived outside the selection, in this listing or in any before it.
+import json { Json }
+import time { Date }
+import ./arrivals { Comparison }
+import ./listing { Listing }
+import ./paths { is_file }
+import ./plan { Plan }
+import ./survey { Verdict }
+
+// How a file came to slip. `since` is the date of the listing before it arrived, and `origin` is
+// where it last moved from.
+pub data Notes {
+  since: Date,
+  origin: Text? = none,
+  was_vital: Bool = false,
+  left_backup: Bool = false,
+}
+
+// A fresh slip arrived with the current listing, and any other was kept from before.
+pub data Slip { verdict: Verdict, notes: Notes, is_fresh: Bool }
+
+pub fn Slip.path(self) -> Str { @verdict.entry.path }
+
+// Whether it's beneath a vital folder today.
+pub fn Slip.is_vital(self) -> Bool { @verdict.is_exposed }
+
+// What is or was vital comes first, and then what was being backed up until it moved.
+pub fn Slip.lot(self) -> Int {
+  if @is_vital() or @notes.was_vital { 0 } else if @notes.left_backup { 1 } else { 2 }
+}
+
+pub fn earliest(slips: [Slip]) -> Date? { slips.map(it => it.notes.since).min() }
+
+pub fn bytes_in(slips: [Slip]) -> Int { slips.sum(it => it.verdict.entry.size) }
+
+// The slips that there were when the current listing was pasted. Their paths are spelled as they
+// were then, from `root`, so correcting that listing changes nothing here.
+pub type Backlog { root: Text = "", pub readonly notes: Map<Text, Notes> = Map() }
+  claim every path, _ in @notes { is_file(path) }
+
+pub Backlog is Json
+
+pub fn Backlog.new() -> Backlog { Backlog {} }
+
+pub fn Backlog.of(slips: [Slip], root: Str) -> Backlog {
+  Backlog { root, notes: Map.of(slips, it => (it.verdict.entry.path, it.notes)) }
+}
+
+// Returns this backlog with its paths spelled as they are in `later`.
+pub fn Backlog.lined_up_with(self, later: Listing) -> Backlog {
+  folder = later.place_of_root(@root)
+  var notes = Map<Text, Notes>()
+  for path, kept in @notes {
+    origin = kept.origin.map(it => paths.put_beneath(it, folder))
+    notes[paths.put_beneath(path, folder)] = Notes { ..kept, origin }
+  }
+
+  Backlog { root: later.root, notes }
+}
+
+// Returns the slips among the current listing's files. The plan has to remember the files that have
+// just gone, and the backlog has to be lined up with that listing.
+pub fn find(
+  plan: Plan,
+  verdicts: [Verdict],
+  comparison: Comparison?,
+  backlog: Backlog,
+) -> List<Slip> {
+  kept = verdicts.filter_map(verdict => {
+    if verdict.is_ticked() or has_arrived(verdict.entry.path, comparison) { return none }
+    Slip { verdict, notes: try backlog.notes.get(verdict.entry.path), is_fresh: false }
+  })
+
+  latest = comparison else return kept
+  kept + arrivals.slipped(latest.arrived, verdicts).map(verdict => Slip {
+    verdict,
+    notes: fresh_notes(verdict.entry.path, plan, latest, backlog),
+    is_fresh: true,
+  })
+}
+
+fn has_arrived(path: Str, comparison: Comparison?) -> Bool {
+  comparison is some(latest) and latest.arrived.has(path)
+}
+
+// A slip that moves on is a fresh one, but where it first came from isn't forgotten.
+fn fresh_notes(path: Str, plan: Plan, latest: Comparison, backlog: Backlog) -> Notes {
+  origin = latest.moves.get(path) else return Notes { since: latest.since }
+  before = backlog.notes.get(origin) else Notes { since: latest.since }
+  Notes {
+    since: latest.since,
+    origin,
+    was_vital: (before.was_vital or plan.is_vital(origin)) and not plan.is_vital(path),
+    left_backup: before.left_backup or plan.is_ticked(origin),
+  }
+}
