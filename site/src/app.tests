@@ -1,6 +1,7 @@
 import test_tabs { BrowserTab, becomes_true, css, open_tab, role, wait }
 import ./page_helpers {
-  click_row, figure, office, open_example, open_with, row_names, tick, tick_state, written_rules,
+  click_row, figure, office, open_example, open_groups, open_with, row_names, tick, tick_state,
+  written_rules,
 }
 
 with test_tabs
@@ -107,6 +108,7 @@ test "every panel fits a phone" {
   tab.click("Skip ahead to January")
   for panel in ["Next month", "Slipped", "Vital", "Types", "Space", "Rules"] {
     tab.click(role(:tab, panel))
+    open_groups(tab)
     expect not tab.overflows_horizontally(css("html"))
     expect not tab.overflows_horizontally(css("[role=tabpanel]"))
   }
@@ -120,6 +122,7 @@ test "the buttons in a table stay in sight in a small window" {
   tab = open_example()
   tab.resize(1024, 720)
   tab.click("Skip ahead to January")
+  open_groups(tab)
   button = tab.bounding_box("Tick Scratch/Case 07.docx")
   expect button.x + button.width < 1000.0
 }

@@ -97,3 +97,14 @@ pub fn in_november() -> BrowserTab {
 pub fn waiting(tab: BrowserTab) -> Text {
   tab.texts(css(".of-slipped > *")).join(", ").trim_suffix(" that's new or moved isn't backed up")
 }
+
+// The line of each group of slips that waits, as in "HR: 2 files, 30 B".
+pub fn groups(tab: BrowserTab) -> List<Text> {
+  tab.texts(css(".waiting .opener > :is(strong, small)")).chunks(2).map(it => it.join(": "))
+}
+
+pub fn open_groups(tab: BrowserTab) {
+  for name in tab.texts(css(".opener[aria-expanded=false] > strong")) {
+    tab.click(css(".opener[aria-expanded=false] > strong", text: name))
+  }
+}

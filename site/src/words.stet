@@ -1,6 +1,7 @@
 // How the page words things that several views mention.
 import ./core/paths
 import ./core/plan { Rule }
+import ./core/slip_groups { Scope }
 
 // A path as a person would write it, such as "Finance/2026".
 pub fn place(path: Str) -> Text {
@@ -9,6 +10,13 @@ pub fn place(path: Str) -> Text {
 
 pub fn name(path: Str) -> Text {
   if path == paths.top { "All files" } else { paths.name_of(path) }
+}
+
+pub fn scope(of: Scope) -> Text {
+  match of {
+    :folder(folder) => place(folder)
+    :file_type(file_type) => ".{file_type}"
+  }
 }
 
 pub fn move(from: Str, to: Str) -> Text {

@@ -31,6 +31,14 @@ pub data Survey { verdicts: List<Verdict>, tallies: Map<Text, Tally> }
 
 pub fn Survey.tally(self, folder: Str) -> Tally { tally_in(@tallies, folder) }
 
+// The room that ticking a folder would add to the backup.
+pub fn Survey.bytes_to_tick(self, folder: Str) -> Int {
+  @verdicts.sum(it => {
+    is_added = it.is_left_out_by_choice() and is_inside(it.entry.path, folder)
+    if is_added { Int(it.entry.size) } else { 0 }
+  })
+}
+
 fn tally_in(tallies: Map<Text, Tally>, folder: Str) -> Tally { tallies.get(folder) else Tally {} }
 
 pub fn survey(plan: Plan, entries: [Entry]) -> Survey {

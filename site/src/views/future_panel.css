@@ -3,8 +3,6 @@ h3 { display: flex; align-items: center; gap: 8px; margin: 0; font-size: 1.05rem
 h3 button { text-align: start; overflow-wrap: anywhere }
 h3 button:hover { text-decoration: underline }
 .badge { font-family: var(--font-sans) }
-.row button { border: 1px solid var(--border); background: var(--card) }
-.cost { color: var(--muted-foreground) }
 dl { display: grid; grid-template-columns: minmax(0, 1fr); gap: 10px; margin: 0 }
 dl div { display: block }
 dt { margin-bottom: 4px; color: var(--muted-foreground); font-size: 0.8125rem; font-weight: 400 }

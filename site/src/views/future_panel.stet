@@ -2,7 +2,6 @@
 import time { Date }
 import ../core/gaps { Gap, is_all_clear }
 import ../core/paths
-import ../core/sizes
 import ../core/space
 import ../desk
 import ../words
@@ -10,6 +9,7 @@ import ./more { More }
 import ./rules_panel { RuleLink }
 import ./slipped_panel { SkipAhead }
 import ./tick { Tick }
+import ./tick_folder { TickFolder }
 
 const shown_at_once = 12
 
@@ -52,8 +52,6 @@ view BlindSpot(gap: Gap, as_of: Date) {
   live tally = desk.found.tally(gap.folder)
   live inside = desk.found.verdicts.filter(it => paths.is_inside(it.entry.path, gap.folder))
   live recent = @inside.count(it => space.pace_of(it.entry.modified, as_of) != :still)
-  live more_bytes =
-    @inside.sum(it => if it.is_left_out_by_choice() { Int(it.entry.size) } else { 0 })
 
   <article class="blind-spot">
     <h3>
@@ -79,18 +77,7 @@ view BlindSpot(gap: Gap, as_of: Date) {
       }
       <RuleLink rule={desk.plan.folder_rule(gap.folder)} path={gap.folder}/>
     </p>
-    <div class="row">
-      <button
-        class="small"
-        aria-label="Tick the folder {words.place(gap.folder)}"
-        on.click={desk.tick_folder(gap.folder)}
-      >
-        "Tick the folder"
-      </button>
-      <small class="cost">
-        if @more_bytes == 0 { "Takes no more room today" } else { "Adds {sizes.show(@more_bytes)}" }
-      </small>
-    </div>
+    <div class="row"><TickFolder folder={gap.folder}/></div>
   </article>
 }
 

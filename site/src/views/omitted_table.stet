@@ -16,22 +16,42 @@ const rows_per_page = 25
 
 // `note` draws whatever else there is to say of a file, given its path.
 pub view OmittedTable(verdicts: List<Verdict>, label: Str, note: view(Text)) {
-  live rows = verdicts.map(verdict => Row {
+  live rows = verdicts.map(row_for)
+  live table = data_table.table(@rows, row => row.path, columns())
+
+  if @rows.size > rows_per_page { <data_table.Search table={@table}/> }
+  <Rows table={@table} label={label} note={note}/>
+}
+
+// A search of the files. What it finds is drawn in place of the children.
+pub view OmittedSearch(verdicts: List<Verdict>, label: Str, note: view(Text), children: view()) {
+  live rows = verdicts.map(row_for)
+  live table = data_table.table(@rows, row => row.path, columns())
+  live is_searching = not @table.shown_query.search.is_blank()
+
+  if @is_searching or not @rows.is_empty() { <data_table.Search table={@table} label={label}/> }
+  if @is_searching { <Rows table={@table} label="Files that were found" note={note}/> } else { children() }
+}
+
+fn row_for(verdict: Verdict) -> Row {
+  Row {
     path: verdict.entry.path,
     why: "Rule {desk.script.number_of(verdict.rule) else panic("a rule that decides is written")}",
     bytes: verdict.entry.size,
-  })
+  }
+}
 
-  live columns = [
+fn columns() -> List<data_table.Column> {
+  [
     data_table.column("path", "File", cell_class: "wrap"),
     data_table.column("why", "Left out by", cell_class: "wrap"),
     data_table.column("bytes", "Size"),
     data_table.actions_column("Tick", width: 64),
   ]
-  live table = data_table.table(@rows, row => row.path, @columns)
+}
 
-  if @rows.size > rows_per_page { <data_table.Search table={@table}/> }
-  <data_table.Table table={@table} label={label} class="omitted-files">
+view Rows(table: data_table.table<Row>, label: Str, note: view(Text)) {
+  <data_table.Table table={table} label={label} class="omitted-files">
     view cell(row, field) {
       match field {
         "path" => <FileCell path={row.path}>note(row.path)</FileCell>
@@ -47,7 +67,7 @@ pub view OmittedTable(verdicts: List<Verdict>, label: Str, note: view(Text)) {
       }
     }
   </data_table.Table>
-  if @rows.size > rows_per_page { <data_table.Footer table={@table}/> }
+  if table.records.size > rows_per_page { <data_table.Footer table={table}/> }
 }
 
 view FileCell(path: Str, children: view()) {

@@ -1,13 +1,13 @@
 import locale
 import time { Date }
 import ../core/arrivals { Comparison }
-import ../core/slips { Slip }
+import ../core/slips
 import ../desk
 import ../words
-import ./breakable { Breakable }
-import ./omitted_table { OmittedTable }
 import ./passed_over { PassedOver }
 import ./side
+import ./slip_lines { Groups }
+import ./slip_rows { SlipSearch }
 
 pub view SlippedPanel() {
   if (slips.earliest(desk.slipped) else desk.comparison?.since) is some(since) {
@@ -54,37 +54,12 @@ view Changes(comparison: Comparison, heading_since: Date) {
 }
 
 view Slips(since: Date) {
-  live worst_first = desk.slipped.sorted_by(it => (it.lot(), not it.notes.left_backup, it.path()))
-  live by_path = Map.of(desk.slipped, it => (it.verdict.entry.path, it))
-
-  count = if @worst_first.is_empty() { "Nothing" } else { words.files(@worst_first.size) }
+  count = if desk.slipped.is_empty() { "Nothing" } else { words.files(desk.slipped.size) }
 
   <h2>"{count} slipped since {locale.date(since)}"</h2>
   if desk.comparison is some(comparison) {
     <Changes comparison={comparison} heading_since={since}/>
   }
   <PassedOver/>
-  if not @worst_first.is_empty() {
-    <OmittedTable verdicts={@worst_first.map(it => it.verdict)} label="Files that slipped">
-      view note(path) {
-        if @by_path.get(path) is some(slip) { <History slip={slip}/> }
-      }
-    </OmittedTable>
-  }
-}
-
-view History(slip: Slip) {
-  <div class="history">
-    if slip.is_vital() { <span class="badge danger">"vital"</span> }
-    if slip.notes.was_vital { <span class="badge danger">"was vital"</span> }
-    if slip.notes.origin is some(origin) {
-      <span class="origin">
-        <Breakable text={words.move(origin, slip.path())}/>
-        if slip.notes.left_backup { ", and out of the backup" }
-      </span>
-    } else {
-      <span class="badge">"new"</span>
-    }
-  </div>
-  <small class="since">"slipped since {locale.date(slip.notes.since)}"</small>
+  <SlipSearch><div class="waiting"><Groups members={desk.slipped}/></div></SlipSearch>
 }

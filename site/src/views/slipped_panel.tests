@@ -1,7 +1,7 @@
-import test_tabs { BrowserTab, css, role }
+import test_tabs { BrowserTab, becomes_true, css, role }
 import ../page_helpers {
-  click_row, december, figure, in_november, move_on, waiting, office, open_example, open_with,
-  paste_later, tick, tick_state, written_rules,
+  click_row, december, groups, november, october, open_groups, planned_in, figure, in_november,
+  move_on, waiting, office, open_example, open_with, paste_later, tick, tick_state, written_rules,
 }
 
 with test_tabs
@@ -32,7 +32,10 @@ fn planned() -> BrowserTab {
   tab
 }
 
-fn slipped_names(tab: BrowserTab) -> List<Text> { tab.texts(css(".omitted-files .file")) }
+fn slipped_names(tab: BrowserTab) -> List<Text> {
+  open_groups(tab)
+  tab.texts(css(".omitted-files .file"))
+}
 
 test "a later listing reveals each new or moved file that slipped, with its rule" {
   tab = planned()
@@ -71,6 +74,7 @@ test "a slip goes once it's covered, and the comparison outlasts a reload" {
   tab.click("See what slipped")
   expect tab.texts(css(".tree .arrival")) == ["new"]
   tick(tab, "Money")
+  open_groups(tab)
   tab.click("Tick Cases/2027/call.MP4")
   tab.reload()
   tab.click(role(:tab, "Slipped"))
@@ -134,6 +138,7 @@ test "absolute paths line up when only one folder is left, and a rename is told 
   tab = open_with("5 2027-01-01 /srv/share/A/old.txt\n6 2027-01-01 /srv/share/B/b.txt")
   paste_later(tab, "5 2027-01-01 /srv/share/A/new.txt")
   tab.click("See what slipped")
+  open_groups(tab)
   expect tab.is_visible("in A") and tab.texts(css(".origin")) == ["renamed from A/old.txt"]
   tab.click(role(:tab, "Rules"))
   expect tab.has_text(css(".command"), "'/srv/share/' DESTINATION/")
@@ -274,11 +279,53 @@ test "slips wait through a later listing, each with its own date" {
   expect tab.texts(css(".changes")) == [
     "2 new, 0 moved and 0 deleted. Your ticks cover 0 of the 2 new or moved. That's since Nov 2, 2026.",
   ]
-  names = slipped_names(tab)
-  dates = tab.texts(css(".since"))
-  expect names
-      .filter(name => dates[names.find(name) else 0] == "slipped since Nov 2, 2026")
-      .sorted()
-    == ["u.txt", "z.tmp"]
-  expect dates.count(date => date == "slipped since Oct 1, 2026") == 4
+  expect groups(tab) == ["HR: 2 files, 30 B", "Scratch: 2 files, 85 B", ".tmp: 2 files, 13 B"]
+  expect slipped_names(tab) == ["rota.docx", "pay.xlsx", "u.txt", "t.txt", "y.tmp", "z.tmp"]
+  expect tab.texts(css(".since"))
+      .map(it => "{it.trim_prefix("slipped since ").trim_suffix(", 2026")}")
+    == ["Oct 1", "Oct 1", "Nov 2", "Oct 1", "Oct 1", "Nov 2"]
+}
+
+test "a group is one line, and a folder's says what ticking it would add" {
+  tab = in_november()
+  expect groups(tab) == ["HR: 2 files, 30 B", "Scratch: 1 file, 35 B", ".tmp: 1 file, 6 B"]
+  expect tab.count(css(".omitted-files")) == 0
+  expect tab.texts(css(".cost")) == ["Adds 30 B", "Adds 335 B"]
+  expect figure(tab, "rules")[0] == "341 B"
+  tab.click("Tick the folder Scratch")
+  expect figure(tab, "rules")[0] == "676 B"
+  expect groups(tab) == ["HR: 2 files, 30 B", ".tmp: 1 file, 6 B"]
+}
+
+test "groups follow today's ticks, and a slip that was ticked at a paste is an ordinary file" {
+  tab = planned_in(october)
+  tab.click("Tick only today's files")
+  move_on(tab, "{november}\n9 2026-11-02 top.txt")
+  open_groups(tab)
+  tab.click("Tick HR/pay.xlsx")
+  expect groups(tab) == [
+    "All files: 1 file, 9 B",
+    "Casework: 1 file, 40 B",
+    "HR/Staff: 1 file, 20 B",
+    "Scratch: 1 file, 35 B",
+    ".tmp: 1 file, 6 B",
+  ]
+  move_on(tab, december)
+  click_row(tab, "HR")
+  tick(tab, "HR/pay.xlsx")
+  expect waiting(tab) == "Since Oct 1, 2026, 6 files slipped, 158 B"
+  expect groups(tab)[1] == "HR: 1 file, 20 B"
+  expect slipped_names(tab) == ["d.docx", "rota.docx", "u.txt", "t.txt", "y.tmp", "z.tmp"]
+}
+
+test "every group in a long list can be reached, and search finds a slip in any of them" {
+  tab = open_with("1 2026-10-01 k")
+  move_on(tab, List.filled_by(30, n => "2 2026-11-01 F{n}/note{n}x").join("\n"))
+  expect groups(tab).size == 25
+  tab.type("Search every slip", "note29x")
+  expect becomes_true(2s, () => tab.texts(css(".omitted-files .file")) == ["note29x"])
+  tab.type("Search every slip", "")
+  expect becomes_true(2s, () => groups(tab).size == 25)
+  tab.click("and 5 more")
+  expect groups(tab)[29] == "F29: 1 file, 2 B"
 }

@@ -1,0 +1,56 @@
+// Slips in groups, a line each.
+import icons { Icon }
+import ../core/sizes
+import ../core/slip_groups { Group }
+import ../core/slips { Slip }
+import ../desk
+import ../words
+import ./breakable { Breakable }
+import ./more { More }
+import ./slip_rows { SlipTable }
+import ./tick_folder { TickFolder }
+
+const shown_at_once = 25
+
+pub view Groups(members: List<Slip>) {
+  var most_shown = shown_at_once
+  live groups = slip_groups.group(members, desk.found)
+
+  if not @groups.is_empty() {
+    <div class="groups">
+      for group in @groups.first_items(@most_shown) { <Line group={group}/> }
+    </div>
+  }
+  <More total={@groups.size} most_shown={edit @most_shown}/>
+}
+
+view Line(group: Group) {
+  var is_open = false
+  name = words.scope(group.scope)
+
+  <div class="group">
+    <div class="line">
+      <button class="plain opener" aria-expanded={@is_open} on.click={@is_open = not @is_open}>
+        <Icon name={if @is_open { icons.chevron_down } else { icons.chevron_right }}/>
+        <strong><Breakable text={name}/></strong>
+        <small>"{words.files(group.slips.size)}, {sizes.show(slips.bytes_in(group.slips))}"</small>
+        <Worst members={group.slips}/>
+      </button>
+      <div class="offers">
+        if group.scope is :folder(folder) { <TickFolder folder={folder}/> }
+      </div>
+    </div>
+    if @is_open { <SlipTable members={group.slips} label="Files that slipped: {name}"/> }
+  </div>
+}
+
+// Says why a group comes early, without its having to be opened.
+view Worst(members: [Slip]) {
+  if members.any(it => it.is_vital()) {
+    <span class="badge danger">"vital"</span>
+  } else if members.any(it => it.notes.was_vital) {
+    <span class="badge danger">"was vital"</span>
+  } else if members.any(it => it.notes.left_backup) {
+    <span class="badge warning">"moved out"</span>
+  }
+}

@@ -1,0 +1,2 @@
+button { border: 1px solid var(--border); background: var(--card) }
+.cost { color: var(--muted-foreground) }
