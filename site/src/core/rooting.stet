@@ -81,7 +81,7 @@ fn choices_beneath(choices: Map<Text, Bool>, folder: Str) -> Map<Text, Bool> {
   carried
 }
 
-fn paths_beneath(marked: Set<Text>, folder: Str) -> Set<Text> {
+pub fn paths_beneath(marked: Set<Text>, folder: Str) -> Set<Text> {
   proved require is_path(folder) and is_folder(folder)
   proved require every path in marked { is_path(path) }
   claim are_paths_carried(marked, folder, result)
@@ -135,7 +135,7 @@ fn choices_inside(choices: Map<Text, Bool>, folder: Str) -> Map<Text, Bool> {
   kept
 }
 
-fn paths_inside(marked: Set<Text>, folder: Str) -> Set<Text> {
+pub fn paths_inside(marked: Set<Text>, folder: Str) -> Set<Text> {
   proved require is_path(folder) and is_folder(folder)
   proved require every path in marked { is_path(path) }
   claim are_paths_kept(marked, folder, result)

@@ -3,17 +3,19 @@ import json { Json }
 import time { Date }
 import ./arrivals { Comparison }
 import ./listing { Listing }
-import ./paths { is_file }
+import ./paths { is_file, is_inside }
 import ./plan { Plan }
 import ./survey { Verdict }
 
 // How a file came to slip. `since` is the date of the listing before it arrived, and `origin` is
-// where it last moved from.
+// where it last moved from. `may_be_astray` means that it has moved out of the backup or a vital
+// folder. The notes can't stand in for that, since they follow the plan until the next listing.
 pub data Notes {
   since: Date,
   origin: Text? = none,
   was_vital: Bool = false,
   left_backup: Bool = false,
+  may_be_astray: Bool = false,
 }
 
 // A fresh slip arrived with the current listing, and any other was kept from before.
@@ -33,17 +35,21 @@ pub fn earliest(slips: [Slip]) -> Date? { slips.map(it => it.notes.since).min() 
 
 pub fn bytes_in(slips: [Slip]) -> Int { slips.sum(it => it.verdict.entry.size) }
 
-// The slips that there were when the current listing was pasted. Their paths are spelled as they
-// were then, from `root`, so correcting that listing changes nothing here.
-pub type Backlog { root: Text = "", pub readonly notes: Map<Text, Notes> = Map() }
+// The slips that there were when the current listing was pasted, and the plan. Their paths are
+// spelled as they were then, from `root`, so correcting that listing changes nothing here.
+pub type Backlog {
+  pub readonly root: Text = "",
+  pub readonly notes: Map<Text, Notes> = Map(),
+  pub readonly plan: Plan = Plan(),
+}
   claim every path, _ in @notes { is_file(path) }
 
 pub Backlog is Json
 
 pub fn Backlog.new() -> Backlog { Backlog {} }
 
-pub fn Backlog.of(slips: [Slip], root: Str) -> Backlog {
-  Backlog { root, notes: Map.of(slips, it => (it.verdict.entry.path, it.notes)) }
+pub fn Backlog.of(slips: [Slip], plan: Plan, root: Str) -> Backlog {
+  Backlog { root, plan, notes: Map.of(slips, it => (it.verdict.entry.path, it.notes)) }
 }
 
 // Returns this backlog with its paths spelled as they are in `later`.
@@ -55,7 +61,7 @@ pub fn Backlog.lined_up_with(self, later: Listing) -> Backlog {
     notes[paths.put_beneath(path, folder)] = Notes { ..kept, origin }
   }
 
-  Backlog { root: later.root, notes }
+  Backlog { root: later.root, notes, plan: @plan.put_beneath(folder) }
 }
 
 // Returns the slips among the current listing's files. The plan has to remember the files that have
@@ -92,5 +98,14 @@ fn fresh_notes(path: Str, plan: Plan, latest: Comparison, backlog: Backlog) -> N
     origin,
     was_vital: (before.was_vital or plan.is_vital(origin)) and not plan.is_vital(path),
     left_backup: before.left_backup or plan.is_ticked(origin),
+    may_be_astray: before.may_be_astray
+      or is_way_out(plan, origin, path)
+      or is_way_out(backlog.plan, origin, path),
   }
+}
+
+// Whether a move takes a file out of the backup, or out of a vital folder.
+fn is_way_out(plan: Plan, from: Str, to: Str) -> Bool {
+  (plan.is_ticked(from) and not plan.is_ticked(to))
+    or plan.vital.any(folder => is_inside(from, folder) and not is_inside(to, folder))
 }

@@ -47,7 +47,14 @@ test "a slip keeps its notes as they stood, through changes of plan and further 
   for number in 2..=3 { desk.move_on(month(number, ["Out/x"])) }
   desk.plan.set_vital("/Vital/", false)
   desk.plan.untick_folder("/")
-  first = Notes { since: day("2026-01-01"), origin: "/Vital/x", was_vital: true, left_backup: true }
+  first = Notes {
+    since: day("2026-01-01"),
+    origin: "/Vital/x",
+    was_vital: true,
+    left_backup: true,
+    may_be_astray: true,
+  }
+
   expect notes_of(desk) == [first]
   desk.move_on(month(4, ["Out/Old/x"]))
   expect notes_of(desk) == [Notes { ..first, since: day("2026-03-01"), origin: "/Out/x" }]

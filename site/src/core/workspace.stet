@@ -2,6 +2,7 @@
 import json { Json }
 import ./arrivals
 import ./listing { Listing }
+import ./marks { Marks }
 import ./paths { is_path }
 import ./plan { Plan, treats_alike }
 import ./slips { Backlog, Slip }
@@ -14,6 +15,7 @@ pub data Workspace {
   current: Frozen<Listing>? = none,
   earlier: Frozen<Listing>? = none,
   backlog: Frozen<Backlog> = Frozen.of(Backlog()),
+  marks: Marks = Marks(),
 }
 
 pub Workspace is Json
@@ -26,6 +28,14 @@ pub fn Workspace.from_copy(text: Str) -> Workspace? {
 }
 
 pub fn Workspace.starting(first: Listing) -> Workspace { Workspace { current: Frozen.of(first) } }
+
+// A type's mark ends with its exclusion.
+pub fn Workspace.set_type_excluded(edit self, file_type: Str, is_excluded: Bool) {
+  require paths.is_type(file_type)
+
+  @plan.set_type_excluded(file_type, is_excluded)
+  if not is_excluded { @marks.set_always(:file_type(file_type), false) }
+}
 
 // Returns every slip. The page works out the same in parts, so that a tick doesn't redo them all.
 pub fn Workspace.slips(self) -> List<Slip> {
@@ -85,9 +95,11 @@ pub fn Workspace.move_on(edit self, later: Listing) {
   claim @current == Frozen.of(later) and @earlier == old @current and @schedule == old @schedule
 
   if @current is some(before) {
-    @backlog = Frozen.of(Backlog.of(@slips(), before.root))
-    @plan.forget_files_except(Set.of(before.paths()))
     folder = later.place_of(before)
+    still_out = @slips()
+    @marks = @marks.kept_for(still_out).put_beneath(folder)
+    @plan.forget_files_except(Set.of(before.paths()))
+    @backlog = Frozen.of(Backlog.of(still_out, @plan, before.root))
     if folder != paths.top { @plan = @plan.put_beneath(folder) }
   }
 
@@ -128,7 +140,11 @@ pub fn Workspace.correct(edit self, corrected: Listing) {
   claim if (old @plan).stays_inside(top_before) { @plan.stays_inside(top_after) }
 
   (from, to) = (@top_in_current(), @top_in(corrected))
-  if from != to { @plan = @plan.carried(from, to) }
+  if from != to {
+    @plan = @plan.carried(from, to)
+    @marks = @marks.carried(from, to)
+  }
+
   @current = Frozen.of(corrected)
 }
 

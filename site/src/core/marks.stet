@@ -1,0 +1,124 @@
+// What she has said that she meant to leave out. Marks are kept apart from the plan, so no tick,
+// rule, estimate or warning can depend on them.
+import json { Json }
+import ./paths { is_file, is_folder, is_inside, is_path, is_type }
+import ./plan
+import ./slip_groups { Scope }
+import ./slips { Slip }
+
+// `folders` and `file_types` are always set aside. The others are single slips, in two sets since a
+// fresh slip can have the path of one that was kept, and a correction can bring that one back.
+pub type Marks {
+  pub readonly folders: Set<Text> = Set(),
+  pub readonly file_types: Set<Text> = Set(),
+  pub readonly kept: Set<Text> = Set(),
+  pub readonly fresh: Set<Text> = Set(),
+}
+  claim every folder in @folders { is_path(folder) and is_folder(folder) }
+  claim every file_type in @file_types { is_type(file_type) }
+  claim every path in @kept { is_file(path) }
+  claim every path in @fresh { is_file(path) }
+
+pub Marks is Json
+
+pub fn Marks.new() -> Marks { Marks {} }
+
+// Whether this very slip was marked.
+pub fn Marks.names(self, slip: Slip) -> Bool {
+  if slip.is_fresh { @fresh.has(slip.path()) } else { @kept.has(slip.path()) }
+}
+
+// Whether a slip is of a type, or beneath a folder, that's always set aside.
+pub fn Marks.reaches(self, slip: Slip) -> Bool {
+  (slip.verdict.rule is :excluded_type(file_type) and @file_types.has(file_type))
+    or @folders.any(folder => is_inside(slip.path(), folder))
+}
+
+pub fn Marks.sets_aside(self, slip: Slip) -> Bool {
+  not slip.is_vital() and (@names(slip) or (@reaches(slip) and not slip.notes.may_be_astray))
+}
+
+pub data Triage { waiting: List<Slip>, set_aside: List<Slip> }
+
+pub fn Marks.triage(self, slips: [Slip]) -> Triage {
+  Triage {
+    waiting: slips.filter(it => not @sets_aside(it)),
+    set_aside: slips.filter(it => @sets_aside(it)),
+  }
+}
+
+pub fn Marks.set_named(edit self, slips: [Slip], is_marked: Bool) {
+  for slip in slips {
+    if slip.is_fresh {
+      put(edit @fresh, slip.path(), is_marked)
+    } else {
+      put(edit @kept, slip.path(), is_marked)
+    }
+  }
+}
+
+pub fn Marks.is_always(self, scope: Scope) -> Bool {
+  match scope {
+    :folder(folder) => @folders.has(folder)
+    :file_type(file_type) => @file_types.has(file_type)
+  }
+}
+
+pub fn Marks.set_always(edit self, scope: Scope, is_marked: Bool) {
+  require match scope {
+    :folder(folder) => is_path(folder) and is_folder(folder)
+    :file_type(file_type) => is_type(file_type)
+  }
+
+  match scope {
+    :folder(folder) => put(edit @folders, folder, is_marked)
+    :file_type(file_type) => put(edit @file_types, file_type, is_marked)
+  }
+}
+
+fn put(edit marked: Set<Text>, name: Str, is_marked: Bool) {
+  if is_marked { marked.add(name) } else { _ = marked.swap_remove(name) }
+}
+
+// Returns the marks for when these slips go into the backlog. Those on any other file end.
+pub fn Marks.kept_for(self, slips: [Slip]) -> Marks {
+  kept = Set.of(slips.filter(it => @names(it)).map(it => it.verdict.entry.path))
+  Marks { ..copy self, kept, fresh: Set() }
+}
+
+// Returns the same marks for a tree with another top, in which the folder `from` is called `to`.
+pub fn Marks.carried(self, from: Str, to: Str) -> Marks {
+  if from.size > to.size {
+    @seen_from(paths.inner_top(from, to))
+  } else {
+    @put_beneath(paths.inner_top(to, from))
+  }
+}
+
+// Returns the same marks for a larger tree, in which the old top is `folder`.
+pub fn Marks.put_beneath(self, folder: Str) -> Marks {
+  require is_path(folder) and is_folder(folder)
+
+  Marks {
+    ..copy self,
+    folders: plan.paths_beneath(@folders, folder),
+    kept: plan.paths_beneath(@kept, folder),
+    fresh: plan.paths_beneath(@fresh, folder),
+  }
+}
+
+// Returns the marks that bear on `folder`, for a tree that has it as its top.
+fn Marks.seen_from(self, folder: Str) -> Marks {
+  require is_path(folder) and is_folder(folder)
+
+  var inner = Marks {
+    ..copy self,
+    folders: plan.paths_inside(@folders, folder),
+    kept: plan.paths_inside(@kept, folder),
+    fresh: plan.paths_inside(@fresh, folder),
+  }
+
+  // The new top also stands for the folders round it.
+  if @folders.any(outer => is_inside(folder, outer)) { inner.folders.add(paths.top) }
+  inner
+}
