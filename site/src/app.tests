@@ -125,6 +125,8 @@ test "the buttons in a table stay in sight in a small window" {
   open_groups(tab)
   button = tab.bounding_box("Tick Scratch/Case 07.docx")
   expect button.x + button.width < 1000.0
+  other = tab.bounding_box("Set aside Scratch/Case 07.docx")
+  expect other.x + other.width < 1000.0
 }
 
 test "on a phone, a link brings the other half into sight, and a tick doesn't" {

@@ -8,7 +8,8 @@ import ./core/listing { Entry, Listing }
 import ./core/paths
 import ./core/plan { Plan }
 import ./core/script { Script }
-import ./core/slips { Backlog }
+import ./core/slip_groups { Scope }
+import ./core/slips { Backlog, Slip }
 import ./core/space { Load, Schedule }
 import ./core/survey { survey }
 import ./core/workspace { Workspace }
@@ -42,6 +43,8 @@ pub live comparison: Comparison? = if saved.earlier is some(earlier)
 
 live backlog = if saved.current is some(current) { saved.backlog.lined_up_with(current) } else { Backlog() }
 pub live slipped = slips.find(saved.plan, @found.verdicts, @comparison, @backlog)
+pub live marks = saved.marks
+pub live triage = @marks.triage(@slipped)
 
 pub live can_skip_ahead = @entries == example.first_listing().entries
 
@@ -95,7 +98,7 @@ pub fn open_example() { change(it => it = example.workspace()) }
 pub action start_over() {
   skip if running
 
-  detail = "This browser will forget your listings, your ticks and your vital folders."
+  detail = "This browser will forget your listings, your ticks, your vital folders and what you've set aside."
   if await dialog.confirm(
     "Start over?",
     detail: detail,
@@ -149,7 +152,15 @@ pub fn tick_files(files: [Text]) {
 pub fn set_vital(folder: Str, is_vital: Bool) { change(it => it.plan.set_vital(folder, is_vital)) }
 
 pub fn set_type_excluded(file_type: Str, is_excluded: Bool) {
-  change(it => it.plan.set_type_excluded(file_type, is_excluded))
+  change(it => it.set_type_excluded(file_type, is_excluded))
+}
+
+pub fn set_named(chosen: [Slip], is_marked: Bool) {
+  change(it => it.marks.set_named(chosen, is_marked))
+}
+
+pub fn set_always(scope: Scope, is_marked: Bool) {
+  change(it => it.marks.set_always(scope, is_marked))
 }
 
 pub fn set_schedule(chosen: Schedule) { change(it => it.schedule = chosen) }

@@ -108,3 +108,21 @@ pub fn open_groups(tab: BrowserTab) {
     tab.click(css(".opener[aria-expanded=false] > strong", text: name))
   }
 }
+
+pub fn replace_listing(tab: BrowserTab, date: Str, listing: Str) {
+  paste_later(tab, listing)
+  tab.click("It replaces the listing of {date}, which was wrong")
+  tab.click("Replace it")
+}
+
+pub fn with_two_marks(tab: BrowserTab) -> BrowserTab {
+  for name in ["Scratch", ".tmp"] { tab.click("Always set aside {name}") }
+  tab
+}
+
+// The count and the size on the closed section, or nothing if there's no such section.
+pub fn set_aside(tab: BrowserTab) -> Text {
+  tab.texts(css(".set-aside > summary")).join("").trim_prefix("Set aside: ")
+}
+
+pub fn open_set_aside(tab: BrowserTab) { tab.click(css(".set-aside > summary")) }

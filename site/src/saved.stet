@@ -4,6 +4,7 @@ import sha256
 import storage
 import extra/undo
 import ./core/listing { Listing }
+import ./core/marks { Marks }
 import ./core/plan { Plan }
 import ./core/slips { Backlog }
 import ./core/space { Schedule }
@@ -19,16 +20,17 @@ live plans = storage.records<Plan>("plans", on.outside_change: @history.clear())
 live schedules = storage.records<Schedule>("schedules", on.outside_change: @history.clear())
 live listings = storage.records<Frozen<Listing>>("listings", on.outside_change: @history.clear())
 live backlogs = storage.records<Frozen<Backlog>>("backlogs", on.outside_change: @history.clear())
+live markings = storage.records<Marks>("marks", on.outside_change: @history.clear())
 
 // Undo can't take back a download, so this isn't part of the workspace. It outlasts Start over, so
 // it holds only a fingerprint of the rules, which have files' names in them.
 live downloads = storage.records<Text>("downloads")
 
 pub live is_loading =
-  @plans.is_loading or @schedules.is_loading or @listings.is_loading or @backlogs.is_loading
+  @plans.is_loading or @schedules.is_loading or @listings.is_loading or @backlogs.is_loading or @markings.is_loading
 
 pub live is_damaged = not (
-  @plans.unreadable + @schedules.unreadable + @listings.unreadable + @backlogs.unreadable
+  @plans.unreadable + @schedules.unreadable + @listings.unreadable + @backlogs.unreadable + @markings.unreadable
 ).is_empty()
 
 // This may remember files that have gone. The page shows and writes `desk.plan`.
@@ -37,6 +39,7 @@ pub live schedule: Schedule = @schedules.all.get("current") else Schedule {}
 pub live current: Frozen<Listing>? = @listings.all.get("current")
 pub live earlier: Frozen<Listing>? = @listings.all.get("earlier")
 pub live backlog: Frozen<Backlog> = @backlogs.all.get("current") else Frozen.of(Backlog())
+pub live marks: Marks = @markings.all.get("current") else Marks()
 live last_download: Text? = @downloads.all.get("rules")
 pub live can_undo = @history.can_undo()
 pub live can_redo = @history.can_redo()
@@ -48,6 +51,7 @@ pub fn workspace() -> Workspace {
     current: @current,
     earlier: @earlier,
     backlog: @backlog,
+    marks: @marks,
   }
 }
 
@@ -87,6 +91,7 @@ pub fn forget_unreadable() {
   for key in copy @schedules.unreadable { @schedules.remove(key) }
   for key in copy @listings.unreadable { @listings.remove(key) }
   for key in copy @backlogs.unreadable { @backlogs.remove(key) }
+  for key in copy @markings.unreadable { @markings.remove(key) }
   for key in copy @downloads.unreadable { @downloads.remove(key) }
 }
 
@@ -94,6 +99,7 @@ fn store(changed: Workspace) {
   if changed.plan != @plan { @plans.set("current", changed.plan) }
   if changed.schedule != @schedule { @schedules.set("current", changed.schedule) }
   if changed.backlog != @backlog { @backlogs.set("current", changed.backlog) }
+  if changed.marks != @marks { @markings.set("current", changed.marks) }
   store_listing("current", changed.current)
   store_listing("earlier", changed.earlier)
 }

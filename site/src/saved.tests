@@ -89,6 +89,7 @@ test "damage to one saved part loses no other, and starting over clears it" {
     "listings/current",
     "listings/earlier",
     "backlogs/current",
+    "marks/current",
   )
   tab = open_with(office)
   tick(tab, "Cases")
@@ -120,6 +121,7 @@ const records: List<Text> = [
   "listings/current",
   "listings/earlier",
   "backlogs/current",
+  "marks/current",
   "downloads/rules",
 ]
 

@@ -64,6 +64,11 @@ pub fn Marks.is_always(self, scope: Scope) -> Bool {
   }
 }
 
+// Returns all that's always set aside.
+pub fn Marks.scopes(self) -> List<Scope> {
+  @folders.keys().sorted().map(it => Scope.folder(it)) + @file_types.keys().sorted().map(it => Scope.file_type(it))
+}
+
 pub fn Marks.set_always(edit self, scope: Scope, is_marked: Bool) {
   require match scope {
     :folder(folder) => is_path(folder) and is_folder(folder)

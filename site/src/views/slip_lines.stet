@@ -8,23 +8,23 @@ import ../words
 import ./breakable { Breakable }
 import ./more { More }
 import ./slip_rows { SlipTable }
-import ./tick_folder { TickFolder }
 
 const shown_at_once = 25
 
-pub view Groups(members: List<Slip>) {
+// `offers` draws the buttons on a group's line.
+pub view Groups(members: List<Slip>, offers: view(Group)) {
   var most_shown = shown_at_once
   live groups = slip_groups.group(members, desk.found)
 
   if not @groups.is_empty() {
     <div class="groups">
-      for group in @groups.first_items(@most_shown) { <Line group={group}/> }
+      for group in @groups.first_items(@most_shown) { <Line group={group}>offers(group)</Line> }
     </div>
   }
   <More total={@groups.size} most_shown={edit @most_shown}/>
 }
 
-view Line(group: Group) {
+view Line(group: Group, children: view()) {
   var is_open = false
   name = words.scope(group.scope)
 
@@ -36,9 +36,7 @@ view Line(group: Group) {
         <small>"{words.files(group.slips.size)}, {sizes.show(slips.bytes_in(group.slips))}"</small>
         <Worst members={group.slips}/>
       </button>
-      <div class="offers">
-        if group.scope is :folder(folder) { <TickFolder folder={folder}/> }
-      </div>
+      <div class="offers">children()</div>
     </div>
     if @is_open { <SlipTable members={group.slips} label="Files that slipped: {name}"/> }
   </div>

@@ -8,3 +8,5 @@
   border: 1px dashed var(--kept);
   border-radius: 10px;
 }
+
+.waiting:empty { display: none }

@@ -1,17 +1,22 @@
 import locale
 import time { Date }
 import ../core/arrivals { Comparison }
+import ../core/paths
+import ../core/slip_groups { Group }
 import ../core/slips
 import ../desk
 import ../words
 import ./passed_over { PassedOver }
+import ./set_aside { SetAside }
 import ./side
 import ./slip_lines { Groups }
 import ./slip_rows { SlipSearch }
+import ./tick_folder { TickFolder }
 
 pub view SlippedPanel() {
-  if (slips.earliest(desk.slipped) else desk.comparison?.since) is some(since) {
-    <Slips since={since}/>
+  // Slips outlast an earlier listing that can't be read, though there's then no comparison.
+  if (desk.comparison?.since else slips.earliest(desk.slipped)) is some(latest) {
+    <Heading latest={latest}/>
   } else {
     <h2>"What slipped past the rules"</h2>
     <p class="muted">
@@ -19,6 +24,10 @@ pub view SlippedPanel() {
     </p>
     <SkipAhead/>
   }
+  <SlipSearch>
+    <div class="waiting"><Groups members={desk.triage.waiting} offers={Offers}/></div>
+    <SetAside/>
+  </SlipSearch>
 }
 
 // The example has a later listing ready.
@@ -53,13 +62,43 @@ view Changes(comparison: Comparison, heading_since: Date) {
   </p>
 }
 
-view Slips(since: Date) {
-  count = if desk.slipped.is_empty() { "Nothing" } else { words.files(desk.slipped.size) }
+view Heading(latest: Date) {
+  (waiting, set_aside) = (desk.triage.waiting.size, desk.triage.set_aside.size)
+  since = slips.earliest(desk.triage.waiting) else latest
 
-  <h2>"{count} slipped since {locale.date(since)}"</h2>
+  if waiting == 0 and set_aside > 0 {
+    <h2>"No slip is waiting, and {set_aside.with_noun("is", "are")} set aside"</h2>
+  } else {
+    <h2>
+      "{if waiting == 0 { "Nothing" } else { words.files(waiting) }} slipped since {locale.date(since)}"
+    </h2>
+  }
   if desk.comparison is some(comparison) {
     <Changes comparison={comparison} heading_since={since}/>
   }
   <PassedOver/>
-  <SlipSearch><div class="waiting"><Groups members={desk.slipped}/></div></SlipSearch>
+}
+
+view Offers(group: Group) {
+  name = words.scope(group.scope)
+
+  if group.scope is :folder(folder) { <TickFolder folder={folder}/> }
+  if not group.slips.all(it => desk.marks.names(it)) {
+    <button
+      class="small"
+      aria-label="Set aside {name}"
+      on.click={desk.set_named(group.slips, true)}
+    >
+      "Set aside"
+    </button>
+  }
+  if group.scope != :folder(paths.top) and not desk.marks.is_always(group.scope) {
+    <button
+      class="small"
+      aria-label="Always set aside {name}"
+      on.click={desk.set_always(group.scope, true)}
+    >
+      "Always set aside"
+    </button>
+  }
 }

@@ -1,7 +1,8 @@
 import test_tabs { BrowserTab, becomes_true, css, role }
 import ../page_helpers {
-  click_row, december, groups, november, october, open_groups, planned_in, figure, in_november,
-  move_on, waiting, office, open_example, open_with, paste_later, tick, tick_state, written_rules,
+  click_row, december, groups, november, october, open_groups, planned_in, replace_listing, figure,
+  in_november, move_on, waiting, office, open_example, open_with, paste_later, tick, tick_state,
+  written_rules,
 }
 
 with test_tabs
@@ -210,12 +211,6 @@ test "a correction is refused only if it would change nothing" {
 
 fn in_share(names: [Str]) -> Text {
   names.map(name => "100 2026-11-02 /srv/share/{name}").join("\n")
-}
-
-fn replace_listing(tab: BrowserTab, date: Str, listing: Str) {
-  paste_later(tab, listing)
-  tab.click("It replaces the listing of {date}, which was wrong")
-  tab.click("Replace it")
 }
 
 test "correcting a listing that started too high keeps every tick, exception and vital folder" {

@@ -13,7 +13,7 @@ pub view Summary() {
     <Selection/>
     <Space/>
     <Vital/>
-    if slips.earliest(desk.slipped) is some(since) {
+    if slips.earliest(desk.triage.waiting) is some(since) {
       <Slipped since={since}/>
     } else {
       <Future/>
@@ -116,10 +116,10 @@ view Slipped(since: Date) {
   <Figure
     panel={:slipped}
     label="Since {locale.date(since)}"
-    value="{words.files(desk.slipped.size)} slipped"
+    value="{words.files(desk.triage.waiting.size)} slipped"
     tone={:caution}
   >
-    "{sizes.show(slips.bytes_in(desk.slipped))} that's new or moved isn't backed up"
+    "{sizes.show(slips.bytes_in(desk.triage.waiting))} that's new or moved isn't backed up"
   </Figure>
 }
 

@@ -1,0 +1,140 @@
+import test_tabs { BrowserTab, becomes_true, css, role }
+import ../page_helpers {
+  click_row, december, figure, groups, in_november, move_on, november, october, open_groups,
+  open_set_aside, planned_in, replace_listing, set_aside, waiting, with_two_marks, written_rules,
+}
+
+with test_tabs
+
+const hr_alone = "Since Oct 1, 2026, 2 files slipped, 30 B"
+
+test "Always covers later slips and changes no rule, and taking it back brings back every month's" {
+  tab = in_november()
+  rules = written_rules(tab)
+  figures = ["rules", "space", "vital"].map(it => figure(tab, it))
+  tab.click(role(:tab, "Slipped"))
+  for name in ["Scratch", ".tmp"] { tab.click("Always set aside {name}") }
+  expect not tab.is_visible("The rules need downloading again")
+  expect written_rules(tab) == rules
+  expect ["rules", "space", "vital"].map(it => figure(tab, it)) == figures
+
+  move_on(tab, december)
+  expect waiting(tab) == hr_alone and set_aside(tab) == "4 files, 98 B"
+  expect not tab.is_visible("Take back the mark on Scratch")
+  tab.click("Tick the folder HR")
+  expect tab.is_visible("No slip is waiting, and 4 are set aside")
+  expect waiting(tab) == "" and tab.count(css(".of-future")) == 1
+  open_set_aside(tab)
+  expect tab.texts(css(".always .scope")) == ["Scratch", ".tmp"]
+  tab.click("Take back the mark on Scratch")
+  expect waiting(tab) == "Since Oct 1, 2026, 2 files slipped, 85 B"
+  expect groups(tab) == ["Scratch: 2 files, 85 B"]
+}
+
+test "Set aside marks one slip, and not a fresh one at its path" {
+  tab = in_november()
+  open_groups(tab)
+  tab.click("Set aside Scratch/t.txt")
+  move_on(tab, december)
+  expect waiting(tab) == "Since Oct 1, 2026, 5 files slipped, 93 B"
+  expect groups(tab)[1] == "Scratch: 1 file, 50 B" and set_aside(tab) == "1 file, 35 B"
+  move_on(tab, december.replace("35 2026-11-02 Scratch/t.txt\n", ""))
+  move_on(tab, december)
+  expect groups(tab)[1] == "Scratch: 2 files, 85 B" and set_aside(tab) == ""
+  open_groups(tab)
+  expect tab.texts(css("tr:has([aria-label='Show Scratch/t.txt']) .since"))
+    == ["slipped since Dec 1, 2026"]
+}
+
+test "a group's slips are marked together, and are taken back together or singly" {
+  tab = in_november()
+  tab.click("Set aside HR")
+  move_on(tab, "{november}\n3 2026-12-01 HR/later")
+  expect groups(tab)[0] == "HR: 1 file, 3 B" and set_aside(tab) == "2 files, 30 B"
+  open_set_aside(tab)
+  tab.click(css(".set-aside .opener"))
+  tab.click("Take back the mark on HR/pay.xlsx")
+  expect groups(tab)[0] == "HR: 2 files, 13 B"
+  tab.click("Take back the files' own marks under HR")
+  expect groups(tab)[0] == "HR: 3 files, 33 B" and set_aside(tab) == ""
+}
+
+test "a slip beneath a vital folder waits whatever its marks, and says why" {
+  tab = with_two_marks(in_november())
+  move_on(tab, "{december}\n8 2026-12-01 Finance/w.tmp")
+  expect groups(tab) == [".tmp: 1 file, 8 B", "HR: 2 files, 30 B"]
+  expect figure(tab, "vital")[0] == "1 file left out"
+  tab.click("Set aside .tmp")
+  open_groups(tab)
+  expect tab.texts(css(".standing")) == ["Waits whatever its marks, since Finance is vital"]
+  click_row(tab, "Scratch")
+  tab.click("Vital folder")
+  expect groups(tab) == ["Scratch: 2 files, 85 B", ".tmp: 1 file, 8 B", "HR: 2 files, 30 B"]
+  expect figure(tab, "vital")[0] == "4 files left out"
+  tab.click("Vital folder")
+  expect waiting(tab) == "Since Oct 1, 2026, 3 files slipped, 38 B"
+
+  // Its mark does nothing for now, but is there to be seen with the others.
+  open_set_aside(tab)
+  expect tab.texts(css(".set-aside .file")) == ["w.tmp"]
+}
+
+test "Always doesn't cover a slip that left a vital folder, however far it goes" {
+  tab = with_two_marks(in_november())
+  for folder in ["Scratch", "Scratch/Old"] {
+    move_on(tab, december.replace("Finance/a.xlsx", "{folder}/a.xlsx"))
+    expect groups(tab) == ["Scratch: 1 file, 100 B", "HR: 2 files, 30 B"]
+    open_groups(tab)
+    expect tab.texts(css(".history .badge")) == ["was vital", "new", "new"]
+    expect tab.texts(css(".standing"))
+      == ["“Always” doesn't cover it, since it may have been moved by mistake"]
+  }
+
+  tab.click("Set aside Scratch/Old/a.xlsx")
+  expect waiting(tab) == hr_alone and set_aside(tab) == "5 files, 198 B"
+}
+
+test "All files can be ticked or set aside, but not always" {
+  tab = in_november()
+  move_on(tab, "{november}\n9 2026-11-02 top.txt")
+  expect tab.is_visible("Tick the folder All files") and tab.is_visible("Set aside All files")
+  expect tab.is_visible("Always set aside HR") and not tab.is_visible("Always set aside All files")
+}
+
+test "allowing a type again ends its mark" {
+  tab = with_two_marks(in_november())
+  tab.click(role(:tab, "Types"))
+  for _ in 0..2 { tab.click("Exclude .tmp") }
+  expect waiting(tab) == "Since Oct 1, 2026, 3 files slipped, 36 B"
+}
+
+test "search finds a slip that's set aside" {
+  tab = with_two_marks(in_november())
+  tab.type("Search every slip", "t.txt")
+  expect becomes_true(
+    2s,
+    () => tab.texts(css(".omitted-files :is(.file, .standing)")) == ["t.txt", "Always set aside"],
+  )
+}
+
+fn in_share(listing: Str) -> Text {
+  listing.lines()
+    .map(line => {
+      (start, path) = line.cut_last(' ')
+      "{start} /srv/share/{path else panic("each line has a path")}"
+    })
+    .join("\n")
+}
+
+test "slips and marks stay with their files when the start moves, and through corrections" {
+  tab = planned_in(in_share(october))
+  move_on(tab, in_share(november))
+  _ = with_two_marks(tab)
+  move_on(tab, "{in_share(december)}\n5 2026-12-01 /srv/note.txt")
+  expect groups(tab) == ["All files: 1 file, 5 B", "share/HR: 2 files, 30 B"]
+  expect set_aside(tab) == "4 files, 98 B"
+  replace_listing(tab, "Dec 1, 2026", in_share(october))
+  expect waiting(tab) == "" and set_aside(tab) == "0 files, 0 B"
+  replace_listing(tab, "Oct 1, 2026", in_share(december))
+  expect waiting(tab) == hr_alone and set_aside(tab) == "4 files, 98 B"
+}
