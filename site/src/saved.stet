@@ -26,11 +26,18 @@ live markings = storage.records<Marks>("marks", on.outside_change: @history.clea
 // it holds only a fingerprint of the rules, which have files' names in them.
 live downloads = storage.records<Text>("downloads")
 
-pub live is_loading =
-  @plans.is_loading or @schedules.is_loading or @listings.is_loading or @backlogs.is_loading or @markings.is_loading
+pub live is_loading = @plans.is_loading
+  or @schedules.is_loading
+  or @listings.is_loading
+  or @backlogs.is_loading
+  or @markings.is_loading
 
 pub live is_damaged = not (
-  @plans.unreadable + @schedules.unreadable + @listings.unreadable + @backlogs.unreadable + @markings.unreadable
+  @plans.unreadable
+    + @schedules.unreadable
+    + @listings.unreadable
+    + @backlogs.unreadable
+    + @markings.unreadable
 ).is_empty()
 
 // This may remember files that have gone. The page shows and writes `desk.plan`.

@@ -1,5 +1,8 @@
 import test_tabs { BrowserTab, css, open_tab, role }
-import ./page_helpers { click_row, office, open_with, paste_later, tick, tick_state, written_rules }
+import ./page_helpers {
+  click_row, december, in_november, move_on, open_groups, open_set_aside, set_aside, waiting,
+  with_two_marks, office, open_with, paste_later, tick, tick_state, written_rules,
+}
 
 with test_tabs
 
@@ -221,4 +224,82 @@ test "the reminder goes by the last download, old or new, through Start over and
   click_row(tab, "Casework")
   tick(tab, "Casework/Smith.docx")
   expect not tab.is_visible(reminder)
+}
+
+const two_wait = "Since Oct 1, 2026, 2 files slipped, 30 B"
+
+test "slips and marks are saved, copied, forgotten and undone with the ticks" {
+  tab = with_two_marks(in_november())
+  move_on(tab, december)
+  tab.reload()
+  tab.click(role(:tab, "Slipped"))
+  expect waiting(tab) == two_wait and set_aside(tab) == "4 files, 98 B"
+  tab.click("Save a copy")
+  file = tab.downloads()[0]
+  for key in ["backlogs/current", "marks/current"] {
+    expect tab.stored_file(key)?.text().contains("Scratch") == true
+  }
+
+  start_over(tab)
+  stored = everything_stored(tab)
+  expect not stored.contains("Scratch") and not stored.contains("rota")
+  tab.add_file(file.name, "application/json", file.body)
+  tab.type("Open a saved copy…", file.name)
+  expect waiting(tab) == two_wait and set_aside(tab) == "4 files, 98 B"
+  open_set_aside(tab)
+  tab.click("Take back the mark on .tmp")
+  expect waiting(tab) == "Since Oct 1, 2026, 4 files slipped, 43 B"
+  tab.click("Undo")
+  expect waiting(tab) == two_wait
+}
+
+test "two tabs share their marks, and neither can undo the other's" {
+  first = in_november()
+  second = open_tab("/")
+  second.click(role(:tab, "Slipped"))
+  first.click("Always set aside Scratch")
+  second.click("Set aside .tmp")
+  expect waiting(first) == two_wait and waiting(second) == two_wait
+  expect first.is_disabled("Undo")
+}
+
+test "the slips that were kept outlast a listing that can't be read" {
+  damaged = each("listings/current", "listings/earlier")
+  tab = with_two_marks(in_november())
+  move_on(tab, december)
+  tab.store_file(damaged, "[".bytes)
+  tab.reload()
+  if damaged == "listings/current" {
+    tab.paste("Listing", december)
+    tab.click("Show the folders")
+  }
+
+  tab.click(role(:tab, "Slipped"))
+  expect waiting(tab) == two_wait and set_aside(tab) == "2 files, 41 B"
+}
+
+// As the page wrote them before it kept slips.
+const old_plan = `{"folders":{"/Finance/":true},"files":{},"excluded_types":[],"exceptions":[],"vital":["/Finance/"]}`
+const old_earlier = `{"entries":[{"path":"/Finance/a","size":5,"modified":"2026-10-01"}],"root":"","as_of":"2026-10-01","skipped_lines":0}`
+
+const old_current =
+  old_earlier.replace("/Finance/", "/HR/").replace(`"as_of":"2026-10`, `"as_of":"2026-11`)
+
+test "data from before slips were kept opens with its slips waiting, and keeps them" {
+  tab = open_tab("/")
+  if each(true, false) {
+    tab.store_file("plans/current", old_plan.bytes)
+    tab.store_file("listings/earlier", old_earlier.bytes)
+    tab.store_file("listings/current", old_current.bytes)
+    tab.reload()
+  } else {
+    text = `{"plan":` + old_plan + `,"current":` + old_current + `,"earlier":` + old_earlier + "}"
+    tab.add_file("old.json", "application/json", text.bytes)
+    tab.type("Open a saved copy…", "old.json")
+  }
+
+  expect waiting(tab) == "Since Oct 1, 2026, 1 file slipped, 5 B" and tab.count(css(".alert")) == 0
+  move_on(tab, "5 2026-10-01 HR/a\n6 2026-12-01 Finance/b")
+  open_groups(tab)
+  expect waiting(tab) == "Since Oct 1, 2026, 1 file slipped, 5 B" and tab.is_visible("was vital")
 }
