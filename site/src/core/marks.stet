@@ -66,7 +66,8 @@ pub fn Marks.is_always(self, scope: Scope) -> Bool {
 
 // Returns all that's always set aside.
 pub fn Marks.scopes(self) -> List<Scope> {
-  @folders.keys().sorted().map(it => Scope.folder(it)) + @file_types.keys().sorted().map(it => Scope.file_type(it))
+  @folders.keys().sorted().map(it => Scope.folder(it))
+    + @file_types.keys().sorted().map(it => Scope.file_type(it))
 }
 
 pub fn Marks.set_always(edit self, scope: Scope, is_marked: Bool) {

@@ -1,4 +1,4 @@
-import ./helpers { listing_of }
+import ./helpers { day, listing_of }
 import ./listing { Listing }
 import ./workspace { Workspace }
 
@@ -78,4 +78,174 @@ test "a mark on the folder that a correction makes the top stays with its files"
   desk.marks.set_always(:folder(each("/srv/", "/srv/share/")), true)
   desk.correct(listing_of([right]))
   expect desk.marks.folders.keys() == ["/"] and waiting(desk).is_empty()
+}
+
+// The rest follows three files round a disk, month after month, and knows which is which.
+const names: List<Text> = ["a.txt", "bb.txt", "ccc.tmp"]
+const folders: List<Text> = ["/srv/share/A/", "/srv/share/A/B/", "/srv/share/C/"]
+
+type File = Int where 0 <= it < 3
+type Folder = Int where 0 <= it < 3
+
+// `is_high` adds a file that moves the start up to /srv/.
+data Disk { places: [Folder?; 3], is_high: Bool }
+
+type Step =
+  | set_file(File, Bool)
+  | set_folder(Folder, Bool)
+  | set_vital(Folder, Bool)
+  | set_type(Bool)
+  | mark_file(File, Bool)
+  | mark_folder(Folder, Bool)
+  | mark_type(Bool)
+  | move(File, Folder?)
+  | move_on(Disk)
+  | correct(Disk)
+
+fn Disk.path(self, file: File) -> Text? { "{folders[try @places[file]]}{names[file]}" }
+
+fn Disk.listing(self, month: Int, known_root: Str) -> Listing {
+  var lines: List<Text> = ["99 {first_of(month)} /srv/share/diary"]
+  if @is_high { lines.push("98 2020-01-01 /srv/note") }
+  for file in 0..3 {
+    if @path(file) is some(path) { lines.push("{file + 1} 2020-01-01 {path}") }
+  }
+
+  listing.read(lines.join("\n"), day("2027-01-09"), known_root: known_root).listing
+}
+
+fn first_of(month: Int) -> Text { "{2021 + month / 12}-{(month % 12 + 1).zero_pad(2)}-01" }
+
+// The ticks have a model of their own, so this one asks the plan.
+fn local(desk: Workspace, path: Str) -> Text {
+  paths.seen_from(path, desk.current?.root else "") else panic("every listing has the share")
+}
+
+fn is_in(desk: Workspace, path: Str) -> Bool { desk.plan.is_ticked(local(desk, path)) }
+
+fn vital_round(desk: Workspace, path: Str) -> List<Text> {
+  folders.filter(it => path.starts_with(it) and desk.plan.vital.has(local(desk, it)))
+}
+
+data Stray {
+  month: Int,
+  was_vital: Bool = false,
+  left_backup: Bool = false,
+  is_risky: Bool = false,
+}
+
+// A slip is known by its file, its path and the month in which it arrived.
+data Model {
+  month: Int = 0,
+  before: Disk,
+  now: Disk,
+  at_paste: Workspace,
+  kept: List<Stray?> = [none, none, none],
+  named: Set<(Int, Text, Int)> = Set(),
+  always: Set<Text> = Set(),
+}
+
+fn Model.stray(self, file: File, desk: Workspace) -> Stray? {
+  path = try @now.path(file)
+  if is_in(desk, path) { return none }
+  if @month == 0 or @before.path(file) == path { return @kept[file] }
+  from = @before.path(file) else return Stray { month: @month }
+  earlier = @kept[file] else Stray { month: @month }
+  Stray {
+    month: @month,
+    was_vital: vital_round(desk, path).is_empty()
+      and (earlier.was_vital or not vital_round(desk, from).is_empty()),
+    left_backup: earlier.left_backup or is_in(desk, from),
+    is_risky: earlier.is_risky or goes_out(desk, from, path) or goes_out(@at_paste, from, path),
+  }
+}
+
+fn goes_out(desk: Workspace, from: Str, to: Str) -> Bool {
+  (is_in(desk, from) and not is_in(desk, to))
+    or vital_round(desk, from).any(it => not to.starts_with(it))
+}
+
+// What the page would say of a file's slip: its date, its two notes and whether it waits.
+fn Model.told(self, file: File, desk: Workspace) -> (Text, Bool, Bool, Bool)? {
+  (stray, path) = (try @stray(file, desk), try @now.path(file))
+  is_always = @always.keys().any(it => path.starts_with(it) or path.ends_with(it))
+  is_covered = @named.has((file, path, stray.month)) or (is_always and not stray.is_risky)
+  waits = not is_covered or not vital_round(desk, path).is_empty()
+  (first_of(stray.month - 1), stray.was_vital, stray.left_backup, waits)
+}
+
+fn Model.move_on(edit self, edit desk: Workspace, disk: Disk) {
+  @kept = List.filled_by(3, file => @stray(file, desk))
+  @at_paste = copy desk
+  @at_paste.plan.forget_files_except(Set.of(desk.current?.paths() else []))
+  (@month, @before, @now) = (@month + 1, copy @now, disk)
+  desk.move_on(disk.listing(@month, desk.current?.root else ""))
+}
+
+fn Model.set_always(edit self, name: Str, is_marked: Bool) {
+  if is_marked { @always.add(name) } else { _ = @always.swap_remove(name) }
+}
+
+fn slips_of(desk: Workspace, file: File) -> List<Slip> {
+  desk.slips().filter(it => paths.name_of(it.path()) == names[file])
+}
+
+fn Model.follow(edit self, edit desk: Workspace, step: Step) {
+  match step {
+    :set_file(file, is_on) => desk.plan.set_file(local(desk, @now.path(file) else return), is_on)
+    :set_folder(at, true) => desk.plan.tick_folder(local(desk, folders[at]))
+    :set_folder(at, false) => desk.plan.untick_folder(local(desk, folders[at]))
+    :set_vital(at, is_on) => desk.plan.set_vital(local(desk, folders[at]), is_on)
+    :set_type(is_on) => {
+      desk.set_type_excluded("tmp", is_on)
+      if not is_on { @set_always(".tmp", false) }
+    }
+    :mark_file(file, is_on) => {
+      slip = (Int(file), @now.path(file) else return, @stray(file, desk)?.month else return)
+      if is_on { @named.add(slip) } else { _ = @named.swap_remove(slip) }
+      desk.marks.set_named(slips_of(desk, file), is_on)
+    }
+    :mark_folder(at, is_on) => {
+      desk.marks.set_always(:folder(local(desk, folders[at])), is_on)
+      @set_always(folders[at], is_on)
+    }
+    :mark_type(is_on) => {
+      if desk.plan.excluded_types.is_empty() { return }
+      desk.marks.set_always(:file_type("tmp"), is_on)
+      @set_always(".tmp", is_on)
+    }
+    :move(file, place) => {
+      var disk = copy @now
+      disk.places[file] = place
+      @move_on(edit desk, disk)
+    }
+    :move_on(disk) => @move_on(edit desk, disk)
+    :correct(disk) => {
+      desk.correct(disk.listing(@month, (desk.earlier else desk.current)?.root else ""))
+      @now = disk
+    }
+  }
+}
+
+test "over the months, the slips and those that wait are the plain model's" (
+  first: Disk,
+  steps: [Step; 30],
+) {
+  var desk = Workspace.starting(first.listing(0, ""))
+  var model = Model { before: first, now: first, at_paste: copy desk }
+  for step in steps {
+    model.follow(edit desk, step)
+    for file in 0..3 {
+      told = slips_of(desk, file).map(it => {
+        (
+          "{it.notes.since}",
+          it.notes.was_vital,
+          it.notes.left_backup,
+          desk.marks.triage([it]).set_aside.is_empty(),
+        )
+      })
+
+      expect told.size <= 1 and told.first() == model.told(file, desk)
+    }
+  }
 }
