@@ -41,7 +41,12 @@ pub live comparison: Comparison? = if saved.earlier is some(earlier)
   none
 }
 
-live backlog = if saved.current is some(current) { saved.backlog.lined_up_with(current) } else { Backlog() }
+live backlog = if saved.current is some(current) {
+  saved.backlog.lined_up_with(current)
+} else {
+  Backlog()
+}
+
 pub live slipped = slips.find(saved.plan, @found.verdicts, @comparison, @backlog)
 pub live marks = saved.marks
 pub live triage = @marks.triage(@slipped)

@@ -41,7 +41,11 @@ fn some_of(names: [Text]) -> Text {
 // Names some folders, each by its path if another of those that it's `among` has the same name.
 pub fn some_folders(folders: [Text], among: [Text]) -> Text {
   namesakes = among.group_by(name)
-  some_of(folders.map(it => if namesakes.get(name(it)) is some([_]) { name(it) } else { place(it) }))
+  some_of(folders.map(it => if namesakes.get(name(it)) is some([_]) {
+    name(it)
+  } else {
+    place(it)
+  }))
 }
 
 // `part` as a percentage of `whole`, for the length of a bar.

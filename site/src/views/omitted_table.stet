@@ -14,8 +14,8 @@ Row is fields.Fields
 
 const rows_per_page = 25
 
-// `note` draws whatever else there is to say of a file, given its path, and `offer` any button to go
-// with Tick.
+// `note` draws whatever else there is to say of a file, given its path, and `offer` any button to
+// go with Tick.
 pub view OmittedTable(verdicts: List<Verdict>, label: Str, note: view(Text), offer: view(Text)) {
   live rows = verdicts.map(row_for)
   live table = data_table.table(@rows, row => row.path, columns())
@@ -25,13 +25,23 @@ pub view OmittedTable(verdicts: List<Verdict>, label: Str, note: view(Text), off
 }
 
 // A search of the files. What it finds is drawn in place of the children.
-pub view OmittedSearch(verdicts: List<Verdict>, label: Str, note: view(Text), offer: view(Text), children: view()) {
+pub view OmittedSearch(
+  verdicts: List<Verdict>,
+  label: Str,
+  note: view(Text),
+  offer: view(Text),
+  children: view(),
+) {
   live rows = verdicts.map(row_for)
   live table = data_table.table(@rows, row => row.path, columns())
   live is_searching = not @table.shown_query.search.is_blank()
 
   if @is_searching or not @rows.is_empty() { <data_table.Search table={@table} label={label}/> }
-  if @is_searching { <Rows table={@table} label="Files that were found" note={note} offer={offer}/> } else { children() }
+  if @is_searching {
+    <Rows table={@table} label="Files that were found" note={note} offer={offer}/>
+  } else {
+    children()
+  }
 }
 
 fn row_for(verdict: Verdict) -> Row {

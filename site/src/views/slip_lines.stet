@@ -38,7 +38,9 @@ view Line(group: Group, children: view()) {
       </button>
       <div class="offers">children()</div>
     </div>
-    if @is_open { <SlipTable members={group.slips} label="Files that slipped: {name}"/> }
+    if @is_open {
+      <SlipTable members={group.slips} label="Files that slipped: {name}"/>
+    }
   </div>
 }
 

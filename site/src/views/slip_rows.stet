@@ -9,13 +9,20 @@ import ./omitted_table { OmittedSearch, OmittedTable }
 pub view SlipTable(members: List<Slip>, label: Str) {
   live worst_first = members.sorted_by(it => (it.lot(), not it.notes.left_backup, it.path()))
 
-  <OmittedTable verdicts={@worst_first.map(it => it.verdict)} label={label} note={About} offer={Offer}/>
+  <OmittedTable
+    verdicts={@worst_first.map(it => it.verdict)}
+    label={label}
+    note={About}
+    offer={Offer}
+  />
 }
 
 pub view SlipSearch(children: view()) {
   live verdicts = desk.slipped.map(it => it.verdict)
 
-  <OmittedSearch verdicts={@verdicts} label="Search every slip" note={About} offer={Offer}>children()</OmittedSearch>
+  <OmittedSearch verdicts={@verdicts} label="Search every slip" note={About} offer={Offer}>
+    children()
+  </OmittedSearch>
 }
 
 live by_path = Map.of(desk.slipped, it => (it.verdict.entry.path, it))
@@ -27,9 +34,21 @@ view About(path: Text) {
 view Offer(path: Text) {
   if @by_path.get(path) is some(slip) {
     if desk.marks.names(slip) {
-      <button class="small" aria-label="Take back the mark on {words.place(path)}" on.click={desk.set_named([slip], false)}>"Take back"</button>
+      <button
+        class="small"
+        aria-label="Take back the mark on {words.place(path)}"
+        on.click={desk.set_named([slip], false)}
+      >
+        "Take back"
+      </button>
     } else if not desk.marks.sets_aside(slip) {
-      <button class="small" aria-label="Set aside {words.place(path)}" on.click={desk.set_named([slip], true)}>"Set aside"</button>
+      <button
+        class="small"
+        aria-label="Set aside {words.place(path)}"
+        on.click={desk.set_named([slip], true)}
+      >
+        "Set aside"
+      </button>
     }
   }
 }
@@ -39,9 +58,13 @@ view Standing(slip: Slip) {
   if desk.plan.vital_folder_of(slip.path()) is some(folder) {
     <small class="standing">"Waits whatever its marks, since {words.name(folder)} is vital"</small>
   } else if desk.marks.sets_aside(slip) {
-    <small class="standing">if desk.marks.names(slip) { "Set aside" } else { "Always set aside" }</small>
+    <small class="standing">
+      if desk.marks.names(slip) { "Set aside" } else { "Always set aside" }
+    </small>
   } else if desk.marks.reaches(slip) {
-    <small class="standing">"“Always” doesn't cover it, since it may have been moved by mistake"</small>
+    <small class="standing">
+      "“Always” doesn't cover it, since it may have been moved by mistake"
+    </small>
   }
 }
 

@@ -66,9 +66,7 @@ view Vital() {
       tone={:alarm}
     >
       "In {words.some_folders(@exposed, @vital)}"
-      if not @lost.is_empty() {
-        ", and {words.some_folders(@lost, @vital)} may have moved"
-      }
+      if not @lost.is_empty() { ", and {words.some_folders(@lost, @vital)} may have moved" }
     </Figure>
   } else if not @lost.is_empty() {
     <Figure panel={:vital} label="Vital folders" value="{@lost.size} not found" tone={:alarm}>
