@@ -1,7 +1,7 @@
 // What she has said that she meant to leave out. Marks are kept apart from the plan, so no tick,
 // rule, estimate or warning can depend on them.
 import json { Json }
-import ./paths { is_file, is_folder, is_inside, is_path, is_type }
+import ./paths { is_file, is_folder, is_inside, is_path, is_same_place, is_type }
 import ./plan
 import ./slip_groups { Scope }
 import ./slips { Slip }
@@ -31,7 +31,13 @@ pub fn Marks.names(self, slip: Slip) -> Bool {
 // Whether a slip is of a type, or beneath a folder, that's always set aside.
 pub fn Marks.reaches(self, slip: Slip) -> Bool {
   (slip.verdict.rule is :excluded_type(file_type) and @file_types.has(file_type))
-    or @folders.any(folder => is_inside(slip.path(), folder))
+    or @is_in_marked_folder(slip.path())
+}
+
+pub fn Marks.is_in_marked_folder(self, path: Str) -> Bool {
+  claim result == any folder in @folders { is_inside(path, folder) }
+
+  @folders.any(folder => is_inside(path, folder))
 }
 
 pub fn Marks.sets_aside(self, slip: Slip) -> Bool {
@@ -41,6 +47,26 @@ pub fn Marks.sets_aside(self, slip: Slip) -> Bool {
 pub data Triage { waiting: List<Slip>, set_aside: List<Slip> }
 
 pub fn Marks.triage(self, slips: [Slip]) -> Triage {
+  // Each slip either waits or is set aside.
+  claim every slip in slips { result.waiting.has(slip) != result.set_aside.has(slip) }
+
+  // Only a mark of hers keeps a slip from waiting, and nothing keeps a vital one from it.
+  claim every slip in result.set_aside {
+    slips.has(slip) and not slip.verdict.is_exposed and (@names(slip) or @reaches(slip))
+  }
+
+  // What may have been dragged by mistake needs a mark of its own.
+  claim every slip in result.set_aside {
+    if slip.notes.may_be_astray { @names(slip) }
+  }
+
+  // Otherwise a mark does what it says.
+  claim every slip in result.waiting {
+    slips.has(slip)
+      and (slip.verdict.is_exposed
+        or (not @names(slip) and (slip.notes.may_be_astray or not @reaches(slip))))
+  }
+
   Triage {
     waiting: slips.filter(it => not @sets_aside(it)),
     set_aside: slips.filter(it => @sets_aside(it)),
@@ -48,6 +74,14 @@ pub fn Marks.triage(self, slips: [Slip]) -> Triage {
 }
 
 pub fn Marks.set_named(edit self, slips: [Slip], is_marked: Bool) {
+  // It changes just these slips, and not a fresh one at a kept one's path.
+  claim every other: Slip {
+    is_chosen = any it in slips { it.path() == other.path() and it.is_fresh == other.is_fresh }
+    @names(other) == if is_chosen { is_marked } else { (old self).names(other) }
+  }
+
+  claim identical(self, Marks { ..old self, kept: @kept, fresh: @fresh })
+
   for slip in slips {
     if slip.is_fresh {
       put(edit @fresh, slip.path(), is_marked)
@@ -76,6 +110,12 @@ pub fn Marks.set_always(edit self, scope: Scope, is_marked: Bool) {
     :file_type(file_type) => is_type(file_type)
   }
 
+  claim every other: Scope {
+    @is_always(other) == if other == scope { is_marked } else { (old self).is_always(other) }
+  }
+
+  claim identical(@kept, old @kept) and identical(@fresh, old @fresh)
+
   match scope {
     :folder(folder) => put(edit @folders, folder, is_marked)
     :file_type(file_type) => put(edit @file_types, file_type, is_marked)
@@ -88,12 +128,35 @@ fn put(edit marked: Set<Text>, name: Str, is_marked: Bool) {
 
 // Returns the marks for when these slips go into the backlog. Those on any other file end.
 pub fn Marks.kept_for(self, slips: [Slip]) -> Marks {
+  claim every path: Text {
+    result.kept.has(path) == any it in slips { it.path() == path and @names(it) }
+  }
+
+  claim result.fresh.is_empty()
+  claim identical(result, Marks { ..self, kept: result.kept, fresh: result.fresh })
+
   kept = Set.of(slips.filter(it => @names(it)).map(it => it.verdict.entry.path))
   Marks { ..copy self, kept, fresh: Set() }
 }
 
+// Whether a path has the marks that `other_path` has among some others.
+pub spec fn Marks.treats_alike(self, path: Str, other: Marks, other_path: Str) -> Bool {
+  other.kept.has(other_path) == @kept.has(path)
+    and other.fresh.has(other_path) == @fresh.has(path)
+    and other.file_types == @file_types
+    and other.is_in_marked_folder(other_path) == @is_in_marked_folder(path)
+}
+
 // Returns the same marks for a tree with another top, in which the folder `from` is called `to`.
 pub fn Marks.carried(self, from: Str, to: Str) -> Marks {
+  proved require is_path(from) and is_folder(from) and is_path(to) and is_folder(to)
+  proved require from.ends_with(to) or to.ends_with(from)
+  claim every before: Text {
+    every after: Text {
+      if paths.is_same_file(before, from, after, to) { @treats_alike(before, result, after) }
+    }
+  }
+
   if from.size > to.size {
     @seen_from(paths.inner_top(from, to))
   } else {
@@ -104,6 +167,13 @@ pub fn Marks.carried(self, from: Str, to: Str) -> Marks {
 // Returns the same marks for a larger tree, in which the old top is `folder`.
 pub fn Marks.put_beneath(self, folder: Str) -> Marks {
   require is_path(folder) and is_folder(folder)
+  claim every path: Text {
+    every outer: Text {
+      if is_same_place(path, folder, outer) { @treats_alike(path, result, outer) }
+    }
+  } by {
+    if is_same_place(path, folder, outer) { plan.same_nesting(path, folder, outer) }
+  }
 
   Marks {
     ..copy self,
@@ -116,6 +186,13 @@ pub fn Marks.put_beneath(self, folder: Str) -> Marks {
 // Returns the marks that bear on `folder`, for a tree that has it as its top.
 fn Marks.seen_from(self, folder: Str) -> Marks {
   require is_path(folder) and is_folder(folder)
+  claim every path: Text {
+    every outer: Text {
+      if is_same_place(path, folder, outer) { @treats_alike(outer, result, path) }
+    }
+  } by {
+    if is_same_place(path, folder, outer) { plan.same_nesting(path, folder, outer) }
+  }
 
   var inner = Marks {
     ..copy self,
@@ -125,6 +202,6 @@ fn Marks.seen_from(self, folder: Str) -> Marks {
   }
 
   // The new top also stands for the folders round it.
-  if @folders.any(outer => is_inside(folder, outer)) { inner.folders.add(paths.top) }
+  if @is_in_marked_folder(folder) { inner.folders.add(paths.top) }
   inner
 }

@@ -1,7 +1,7 @@
 // All that Undo can bring back. The large parts are frozen so that its steps can share them.
 import json { Json }
 import ./arrivals
-import ./listing { Listing }
+import ./listing { Entry, Listing }
 import ./marks { Marks }
 import ./paths { is_path }
 import ./plan { Plan, treats_alike }
@@ -32,6 +32,7 @@ pub fn Workspace.starting(first: Listing) -> Workspace { Workspace { current: Fr
 // A type's mark ends with its exclusion.
 pub fn Workspace.set_type_excluded(edit self, file_type: Str, is_excluded: Bool) {
   require paths.is_type(file_type)
+  claim @marks.file_types.has(file_type) == (is_excluded and (old @marks).file_types.has(file_type))
 
   @plan.set_type_excluded(file_type, is_excluded)
   if not is_excluded { @marks.set_always(:file_type(file_type), false) }
@@ -39,6 +40,22 @@ pub fn Workspace.set_type_excluded(edit self, file_type: Str, is_excluded: Bool)
 
 // Returns every slip. The page works out the same in parts, so that a tick doesn't redo them all.
 pub fn Workspace.slips(self) -> List<Slip> {
+  claim every slip in result {
+    not @plan.is_ticked(slip.path()) and slip.verdict.is_exposed == @plan.is_vital(slip.path())
+  }
+
+  // Whatever is in the backlog is a slip while it's listed and unticked.
+  claim if @current is some(current) {
+    every path, _ in @backlog.notes {
+      every entry in current.entries {
+        if paths.is_same_place(path, current.place_of_root(@backlog.root), entry.path)
+            and not @plan.is_ticked(entry.path) {
+          any slip in result { slip.verdict.entry == entry }
+        }
+      }
+    }
+  }
+
   current = @current else return []
   verdicts = current.entries.map(entry => survey.judge(@plan, entry))
   comparison = @earlier.map(earlier => arrivals.compare(earlier.lined_up_with(current), current))
@@ -92,15 +109,58 @@ pub fn Workspace.move_on(edit self, later: Listing) {
     if is_path(path) and not paths.is_inside(path, top) { not @plan.is_ticked(path) }
   }
 
+  // Every slip goes into the backlog, and nothing else does.
+  claim if old @current is some(before) and (old self).slips() returns slipped {
+    @backlog.root == before.root and every path: Text {
+      @backlog.notes.has(path) == any slip in slipped { slip.path() == path }
+    }
+  }
+
+  // A slip's own mark goes into the backlog with it, so no fresh slip has one. The others stay with
+  // their folders and types.
+  claim if old @current is not none and (old self).slips() returns slipped {
+    @marks.file_types == old @marks.file_types and every path: Text {
+      every outer: Text {
+        if paths.is_same_place(path, top, outer) {
+          not @marks.fresh.has(outer)
+            and @marks.kept.has(outer)
+              == (any slip in slipped { slip.path() == path and (old @marks).names(slip) })
+            and @marks.is_in_marked_folder(outer) == (old @marks).is_in_marked_folder(path)
+        }
+      }
+    }
+  }
+
   claim @current == Frozen.of(later) and @earlier == old @current and @schedule == old @schedule
 
   if @current is some(before) {
-    folder = later.place_of(before)
     still_out = @slips()
-    @marks = @marks.kept_for(still_out).put_beneath(folder)
     @plan.forget_files_except(Set.of(before.paths()))
+    prove every path: Text {
+      @plan.is_vital(path) == (old @plan).is_vital(path)
+        and if before.paths().has(path) {
+          treats_alike(old @plan, path, @plan, path)
+        } else {
+          not @plan.names(path)
+            and @plan.is_ticked(path)
+              == ((old @plan).takes_new_files(path) and not @plan.has_excluded_type(path))
+        }
+    }
+
     @backlog = Frozen.of(Backlog.of(still_out, @plan, before.root))
-    if folder != paths.top { @plan = @plan.put_beneath(folder) }
+    @marks = @marks.kept_for(still_out)
+    spec kept_marks = @marks
+    folder = later.place_of(before)
+    if folder != paths.top {
+      @plan = @plan.put_beneath(folder)
+      @marks = @marks.put_beneath(folder)
+    }
+
+    prove every path: Text {
+      every outer: Text {
+        if paths.is_same_place(path, folder, outer) { kept_marks.treats_alike(path, @marks, outer) }
+      }
+    }
   }
 
   @earlier = @current
@@ -112,11 +172,27 @@ pub fn Workspace.correct(edit self, corrected: Listing) {
   spec top_before = (old self).top_in_current()
   spec top_after = (old self).top_in(corrected)
 
-  // The comparison is still with the same earlier listing.
-  claim identical(self, Workspace { ..old self, current: Frozen.of(corrected), plan: @plan })
+  // The comparison is still with the same earlier listing, and the backlog is the same.
+  claim identical(self, Workspace {
+    ..old self,
+    current: Frozen.of(corrected),
+    plan: @plan,
+    marks: @marks,
+  })
+
+  // Each mark stays with its file.
+  claim every before: Text {
+    every after: Text {
+      if paths.is_same_file(before, top_before, after, top_after) {
+        (old @marks).treats_alike(before, @marks, after)
+      }
+    }
+  }
 
   // No choice is lost if the two have the old top in the same place.
-  claim if top_before == top_after { identical(@plan, old @plan) }
+  claim if top_before == top_after {
+    identical(@plan, old @plan) and identical(@marks, old @marks)
+  }
 
   // Whatever the wrong listing was, each file in the old top is ticked and vital just as it was.
   claim plan.treats_folder_alike(old @plan, top_before, @plan, top_after)
@@ -171,11 +247,12 @@ pub proof fn corrections_leave_no_trace(start: Workspace, wrong: Listing, right:
   claim if moved_on(start, wrong) is some(mistaken)
       and corrected(mistaken, right) is some(mended)
       and moved_on(start, right) is some(direct) {
-    identical(mended, Workspace { ..direct, plan: mended.plan }) and every path: Text {
-      if is_path(path) and paths.fit_in_memory(mistaken.top_in_current(), path) {
-        treats_alike(direct.plan, path, mended.plan, path)
+    identical(mended, Workspace { ..direct, plan: mended.plan, marks: mended.marks })
+      and every path: Text {
+        if is_path(path) and paths.fit_in_memory(mistaken.top_in_current(), path) {
+          treats_alike(direct.plan, path, mended.plan, path)
+        }
       }
-    }
   }
 
   // If it started no higher, the plan is the very same.
@@ -192,6 +269,21 @@ pub proof fn corrections_leave_no_trace(start: Workspace, wrong: Listing, right:
   (from, to) = (mistaken.top_in_current(), mistaken.top_in(right))
   later_listings_agree(start, wrong, right)
   plan.agree_everywhere(mistaken.plan, from, mended.plan, direct.plan, to)
+}
+
+// A slip that a later listing still has, unticked, is still a slip. That holds of any workspace, so
+// it holds however many listings follow.
+pub proof fn slips_outlast_a_listing(start: Workspace, later: Listing, slip: Slip, entry: Entry) {
+  require later.entries.has(entry)
+  claim if start.current is some(before)
+      and start.slips() returns slipped
+      and slipped.has(slip)
+      and paths.is_same_place(slip.path(), later.place_of(before), entry.path)
+      and moved_on(start, later) is some(next)
+      and not next.plan.is_ticked(entry.path)
+      and next.slips() returns still {
+    any it in still { it.verdict.entry == entry }
+  }
 }
 
 // Whichever listing she moves on to, the files in the old top are treated alike.

@@ -44,7 +44,7 @@ proof fn same_type(path: Str, folder: Str, outer: Str) {
   claim type_of(outer) == type_of(path)
 }
 
-proof fn same_nesting(path: Str, folder: Str, outer: Str) {
+pub proof fn same_nesting(path: Str, folder: Str, outer: Str) {
   require is_same_place(path, folder, outer)
   claim every other: Text {
     every other_outer: Text {
