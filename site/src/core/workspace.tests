@@ -176,6 +176,7 @@ fn planned_on_disk(exists: [Bool], choices: [Bool]) -> Workspace {
   workspace.plan.set_file(kept, choices[2])
   workspace.plan.set_vital(kept.trim_suffix("kept.tmp"), choices[3])
   if choices[4] { workspace.plan.tick_folder("/A/") } else { workspace.plan.untick_folder("/A/") }
+  workspace.marks.set_always(:folder("/B/"), true)
   workspace
 }
 

@@ -138,3 +138,15 @@ test "slips and marks stay with their files when the start moves, and through co
   replace_listing(tab, "Oct 1, 2026", in_share(december))
   expect waiting(tab) == hr_alone and set_aside(tab) == "4 files, 98 B"
 }
+
+test "a group of many pages is set aside whole, and leaves the few that matter" {
+  photos = List.filled_by(2000, n => "1000 2026-11-02 Photos/Day {n % 7}/{n}.jpg").join("\n")
+  tab = planned_in(october)
+  move_on(tab, "{november}\n{photos}")
+  tab.click(css(".opener > strong", text: "Photos"))
+  expect tab.count(css(".omitted-files .file")) == 25
+  tab.click("Set aside Photos")
+  move_on(tab, "{december}\n{photos}")
+  expect waiting(tab) == "Since Oct 1, 2026, 6 files slipped, 128 B"
+  expect set_aside(tab) == "2,000 files, 2 MB"
+}
