@@ -70,10 +70,21 @@ These are proved, for every plan and every path:
   a file out.
 - If a choice for a folder is said to replace nothing, nothing in it had a choice of its own, apart
   from exceptions that still stand. The number that's given otherwise is only tested.
-- The slipped files are exactly the unticked ones that have arrived. A file has arrived if its path
-  is new, or if it has changed to the size and date of one that has gone. So a file that's moved out
-  of the backup is always seen at a new path. If it replaces another, it's seen as long as it hasn't
-  been edited, its old path is empty, and the two differ in size or date.
+- The slips are exactly the unticked files that have arrived, or were slips when the listing was
+  pasted. A file has arrived if its path is new, or if it has changed to the size and date of one that
+  has gone. So a file that's moved out of the backup is always seen at a new path. If it replaces
+  another, it's seen as long as it hasn't been edited, its old path is empty, and the two differ in
+  size or date.
+- **A slip that stays listed and unticked is still a slip after each later listing, and waits unless
+  one of her marks covers it.** A correction leaves the kept slips as they were.
+- **No slip beneath a vital folder is set aside.** Any other is if it has a mark of its own, and "Set
+  aside" marks no slip but those that it's given.
+- "Always" covers the slips of its type or folder, except one that's flagged as having moved out. A
+  move is flagged if it leaves the backup or a vital folder, or moves a flagged slip on. Seeing that a
+  file has moved, and that its flag lasts through the months, is only tested.
+- Marks stay with their files when the start moves, and a fresh slip begins with none of its own.
+- Every slip is in a group, and that's the one for its type or folder, as given below. Their order is
+  only tested.
 - The estimate is between one copy of what's ticked and a full copy each night, and the night on
   which space runs out is the first whose estimate doesn't fit.
 - A file counts as nightly just if it's no later than the listing, and no weekday lies between their
@@ -84,17 +95,22 @@ tested:
 
 - All that the page draws, including the warning on a closed branch, and that each control makes the
   right change. So are Undo, saving, what Start over forgets, and sharing a plan between tabs.
-- That `desk.stet` gives those functions the current listing, the earlier one lined up with it, and
-  the plan that's in force. After each event in a test, it's checked that no rule names a file that
-  isn't listed.
+- That `desk.stet` gives those functions the current listing, the earlier one and the kept slips lined
+  up with it, and the plan that's in force. After each event in a test, it's checked that no rule
+  names a file that isn't listed.
+- That setting aside changes no tick, rule, estimate or warning. The marks are kept apart from the
+  plan, and the functions that work those out aren't given them.
+- A slip's notes and date, what "Tick the folder" adds, and that a corrected listing shows the same
+  slips, with the same marks, as the right one would have.
 - Finding the size, the date and the path in a line, telling when that's in doubt, and that no path is
   listed twice.
 - Telling a moved file from a new one, the order of *Next month*, the totals for each type, the
   listing's date, the share of a month's changes that falls on each night, and the command that runs
   rsync.
 
-The tests also have two models of their own. `core/script.tests` runs the finished text through a
-second small rsync, and `core/workspace.tests` follows months of ticks and listings with no rules.
+The tests also have three models of their own. `core/script.tests` runs the finished text through a
+second small rsync, `core/workspace.tests` follows months of ticks and listings with no rules, and
+`core/marks.tests` follows files from folder to folder, with their slips and marks.
 
 These are checked at run time: a saved plan or a copy is refused if a path or a type in it couldn't
 be written as a rule, and a copy is refused if it lists a path twice.
@@ -130,6 +146,17 @@ type's mark ends with its exclusion. Any mark can be taken back, in the closed s
 Slips and marks are saved, copied, undone and forgotten with the ticks, and stay with their files when
 the start moves. Replacing a wrong listing leaves the slips that the right one would have. Data from
 before slips were kept opens with its present slips waiting.
+
+Where that left a question, it's settled like this:
+
+- The notes on the latest listing's slips follow today's ticks, until the next is pasted. But "Always"
+  also passes over a move that left the backup or a vital folder as they were at the paste. Otherwise,
+  ticking today's files again could hide a file that had been dragged out.
+- A file that's both moved and edited between two listings looks new, so "Always" can cover it.
+- A file's own mark is shown while it's a slip. If it's ticked and unticked before the next listing,
+  it's set aside again.
+- If a correction moves the start down to or into a folder that's always set aside, the mark stays
+  with its files, and so is shown on All files. It can be taken back like any other.
 
 ## Its other rules and limits
 
@@ -191,8 +218,10 @@ In `site/src`, `core/` has the rules and their proofs, with no vars or views. `s
 workspace, `desk.stet` has what follows from it, and `views/` draws it.
 
 The page uses Stet's look, tree_view, data_table, code_view, undo, uploads, icons, dialog, toasts,
-tabs, tooltips and shortcuts. It leaves three parts that might have fitted:
+tabs, tooltips and shortcuts. It leaves four parts that might have fitted:
 
 - **panes,** since the two halves have to become one scrolling column on a phone.
 - **diff_view,** since a diff of two listings would bury the few slips among the harmless changes.
 - **combobox's MultiSelect** for types, since choosing one needs its size beside it, as in a table.
+- **data_table's GroupedTable** for slips, since it needs one unpaged list in a box that scrolls, and a
+  group's buttons wouldn't fit under its narrow columns. Each group opens to a data_table of its own.
