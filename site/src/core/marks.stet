@@ -175,6 +175,10 @@ pub fn Marks.put_beneath(self, folder: Str) -> Marks {
     if is_same_place(path, folder, outer) { plan.same_nesting(path, folder, outer) }
   }
 
+  claim every outer in result.fresh {
+    any path in @fresh { is_same_place(path, folder, outer) }
+  }
+
   Marks {
     ..copy self,
     folders: plan.paths_beneath(@folders, folder),

@@ -116,14 +116,17 @@ pub fn Workspace.move_on(edit self, later: Listing) {
     }
   }
 
-  // A slip's own mark goes into the backlog with it, so no fresh slip has one. The others stay with
-  // their folders and types.
+  // No fresh slip has a mark of its own, even outside the old top.
+  claim if old @current is not none {
+    every path: Text { not @marks.fresh.has(path) }
+  }
+
+  // A slip's own mark goes into the backlog with it. The others stay with their folders and types.
   claim if old @current is not none and (old self).slips() returns slipped {
     @marks.file_types == old @marks.file_types and every path: Text {
       every outer: Text {
         if paths.is_same_place(path, top, outer) {
-          not @marks.fresh.has(outer)
-            and @marks.kept.has(outer)
+          @marks.kept.has(outer)
               == (any slip in slipped { slip.path() == path and (old @marks).names(slip) })
             and @marks.is_in_marked_folder(outer) == (old @marks).is_in_marked_folder(path)
         }
