@@ -20,7 +20,8 @@ Press **Try an example**, or:
 2. **Tick.** A box's mark tells of today's files, and its fill of tomorrow's. A solid box is a ticked
    folder, which new files join. A dashed one has ticked files, but new ones will be missed. The
    arrow keys move, Space ticks, and Ctrl+Z undoes.
-3. **Exclude types, and mark vital folders.** *Next month* lists where a new file would be missed.
+3. **Exclude types, and mark vital folders.** Pick a folder to keep an excluded type there. *Next
+   month* lists where a new file would be missed.
 4. **Check the space** for a run of nightly copies, and **download the rules**, which are for rsync.
 5. **Paste a later listing.** *Slipped* groups the new or moved files that are left out, each with
    its rule. Tick them, or set aside those that you meant to leave out. The rest wait for you.
@@ -32,7 +33,8 @@ Press **Try an example**, or:
 The first of these that applies decides a file:
 
 1. It was ticked as an exception, while its type was excluded.
-2. Its type is excluded. A type is what follows the last dot in a name, in either case.
+2. Its type is excluded, and no folder round it keeps that type. A type is what follows the last dot
+   in a name, in either case.
 3. It was ticked or unticked by name.
 4. The nearest folder round it that has a choice.
 5. Otherwise it's left out.
@@ -119,6 +121,29 @@ be written as a rule, and a copy is refused if it lists a path twice.
 its manual. So try them with `--dry-run` first. The listing commands for macOS and Windows haven't
 been run either, and nor have rsync and rclone, to see what they list.
 
+## Keeping a type in a folder
+
+Any folder but All files can keep an excluded type, even if it has no such file yet. Files of that
+type beneath it are then treated like its other files, now and later. These always hold:
+
+- Keeping a type changes the tick of no file of another type, and of none outside that folder.
+- Keeping a type and then stopping it leaves the plan as it was.
+
+The picked folder says which types it keeps, and which a folder above it keeps already. *Types* names
+the folders that keep each type, listed or not. It lasts until she stops it, in either place, or until
+the type is no longer excluded. A file that was ticked as an exception stays one. It's saved, copied,
+undone and forgotten with the ticks, and stays with its folder when the start moves.
+
+Where that left a question, it's settled like this:
+
+- Keeping ticks nothing by itself. A file in an unticked folder, or one that she unticked by name, is
+  still left out. If it's a slip, it's grouped under its folder, and its type's mark doesn't cover it.
+- Ticking or unticking a folder doesn't stop it, or any folder in it, from keeping a type.
+- A file that's ticked by name while its type is kept is no exception, so it's left out if that stops.
+- A folder can keep a type that's kept already from above, and goes on if the outer one stops.
+- If a correction moves the start down to or into a folder that keeps a type, the type stays kept for
+  those files, and so is shown on All files. It can be stopped like any other.
+
 ## Slips
 
 A slip is a new or moved file that's left out. These always hold:
@@ -133,8 +158,8 @@ listed, with its notes as they stood at that paste, and today's rule. One that's
 an ordinary file. Its date is that of the listing before it arrived. A file that arrives again, as by
 moving, is a fresh slip. The summary and the heading count those that wait, since their earliest date.
 
-**They're grouped** under their type if it's excluded. Any other goes under the highest folder round
-it, below All files, that has no ticked file, or else under its own. Groups with a vital or "was
+**They're grouped** under their type if it's excluded there. Any other goes under the highest folder
+round it, below All files, that has no ticked file, or else under its own. Groups with a vital or "was
 vital" slip come first, then those with one that moved out of the backup. In each lot, folders come by
 path, and then types by name. Search finds any slip, waiting or not.
 
@@ -142,6 +167,8 @@ path, and then types by name. Search finds any slip, waiting or not.
 the same path. "Always set aside" covers a type or a folder, now and later, but never a slip that
 moved out of the backup or a vital folder, in one step or several. All files doesn't offer it, and a
 type's mark ends with its exclusion. Any mark can be taken back, in the closed section of *Slipped*.
+"Set aside" isn't offered on a slip beneath a vital folder, or on a group that has only such slips. On
+a mixed group it marks them all, and the vital ones go on waiting.
 
 Slips and marks are saved, copied, undone and forgotten with the ticks, and stay with their files when
 the start moves. Replacing a wrong listing leaves the slips that the right one would have. Data from
