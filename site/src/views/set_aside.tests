@@ -1,7 +1,8 @@
 import test_tabs { BrowserTab, becomes_true, css, role }
 import ../page_helpers {
   click_row, december, figure, groups, in_november, move_on, november, october, open_groups,
-  open_set_aside, planned_in, replace_listing, set_aside, waiting, with_two_marks, written_rules,
+  open_set_aside, planned_in, replace_listing, set_aside, videos_in_november, videos_in_october,
+  waiting, with_two_marks, with_videos_excluded, written_rules,
 }
 
 with test_tabs
@@ -60,11 +61,12 @@ test "a group's slips are marked together, and are taken back together or singly
 }
 
 test "a slip beneath a vital folder waits whatever its marks, and says why" {
-  tab = with_two_marks(in_november())
+  tab = in_november()
   move_on(tab, "{december}\n8 2026-12-01 Finance/w.tmp")
+  tab.click("Set aside .tmp")
+  _ = with_two_marks(tab)
   expect groups(tab) == [".tmp: 1 file, 8 B", "HR: 2 files, 30 B"]
   expect figure(tab, "vital")[0] == "1 file left out"
-  tab.click("Set aside .tmp")
   open_groups(tab)
   expect tab.texts(css(".standing")) == ["Waits whatever its marks, since Finance is vital"]
   click_row(tab, "Scratch")
@@ -77,6 +79,19 @@ test "a slip beneath a vital folder waits whatever its marks, and says why" {
   // Its mark does nothing for now, but is there to be seen with the others.
   open_set_aside(tab)
   expect tab.texts(css(".set-aside .file")) == ["w.tmp"]
+}
+
+test "Set aside isn't offered where every slip would go on waiting" {
+  tab = with_videos_excluded(videos_in_october)
+  tab.click("Vital folder")
+  move_on(tab, videos_in_november)
+  open_groups(tab)
+  offered = ["Casework/Jones/d.mp4", "Casework/y.tmp", "Events/e.mp4", ".tmp", ".mp4"]
+  expect offered.filter(it => tab.is_visible("Set aside {it}")) == ["Events/e.mp4", ".mp4"]
+  expect tab.is_visible("Always set aside .tmp")
+  tab.click("Set aside .mp4")
+  expect waiting(tab) == "Since Oct 1, 2026, 2 files slipped, 26 B"
+  expect set_aside(tab) == "1 file, 30 B" and not tab.is_visible("Set aside .mp4")
 }
 
 test "Always doesn't cover a slip that left a vital folder, however far it goes" {

@@ -41,7 +41,7 @@ view Offer(path: Text) {
       >
         "Take back"
       </button>
-    } else if not desk.marks.sets_aside(slip) {
+    } else if not slip.is_vital() and not desk.marks.sets_aside(slip) {
       <button
         class="small"
         aria-label="Set aside {words.place(path)}"

@@ -83,7 +83,7 @@ view Offers(group: Group) {
   name = words.scope(group.scope)
 
   if group.scope is :folder(folder) { <TickFolder folder={folder}/> }
-  if not group.slips.all(it => desk.marks.names(it)) {
+  if group.slips.any(it => not it.is_vital()) {
     <button
       class="small"
       aria-label="Set aside {name}"
