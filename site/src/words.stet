@@ -1,6 +1,6 @@
 // How the page words things that several views mention.
 import ./core/paths
-import ./core/plan { Rule }
+import ./core/plan { Plan, Rule }
 import ./core/slip_groups { Scope }
 
 // A path as a person would write it, such as "Finance/2026".
@@ -54,10 +54,13 @@ pub fn percent(part: Int, whole: Int) -> F64 {
 }
 
 // Why a rule keeps a file in or out, as the end of a sentence.
-pub fn reason(rule: Rule) -> Text {
+pub fn reason(rule: Rule, plan: Plan) -> Text {
   match rule {
     :exception(_) | :file(_, true) => "it's ticked by name"
     :file(_, false) => "it's unticked by name"
+    :kept_type(folder, file_type, true) =>
+      "{reason(plan.folder_rule(folder), plan)} and .{file_type} files are kept here"
+    :kept_type(folder, _, false) => reason(plan.folder_rule(folder), plan)
     :excluded_type(file_type) => ".{file_type} files are excluded"
     :folder(folder, true) => "{name(folder)} is ticked"
     :folder(folder, false) => "{name(folder)} is unticked"

@@ -15,6 +15,7 @@ pub fn pattern_of(rule: Rule) -> List<u8> {
     prove every path: Text { catches(result, path.bytes) == rules.matches(rule, path) } by {
       match rule {
         :exception(named) | :file(named, _) => catches_file(named, path)
+        :kept_type(_, _, _) => {}
         :excluded_type(file_type) => catches_type(file_type, path)
         :folder(folder, _) => catches_contents(folder, path)
         :everything_else => catches_anything(path)
@@ -26,6 +27,8 @@ pub fn pattern_of(rule: Rule) -> List<u8> {
 
   match rule {
     :exception(path) | :file(path, _) => path.bytes.flat_map(escaped)
+    :kept_type(folder, file_type, _) =>
+      concat([folder.bytes.flat_map(escaped), "**.", file_type.bytes.flat_map(in_either_case)])
     :excluded_type(file_type) => concat(["*.", file_type.bytes.flat_map(in_either_case)])
     :folder(path, _) => concat([path.bytes.flat_map(escaped), "**"])
     :everything_else => ['*']

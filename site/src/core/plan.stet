@@ -8,6 +8,13 @@ part proofs/rooting
 part rooting
 part ticking
 
+// A folder beneath which an excluded type is treated like any other.
+pub data Keep { folder: Text, file_type: Text }
+
+pub fn Keep.covers(self, path: Str) -> Bool {
+  is_inside(path, @folder) and type_of(path) == @file_type
+}
+
 // `folders` and `files` hold explicit choices, where true is a tick. `exceptions` are the files
 // that were ticked although their type is excluded.
 pub type Plan {
@@ -16,20 +23,27 @@ pub type Plan {
   pub readonly excluded_types: Set<Text> = Set(),
   pub readonly exceptions: Set<Text> = Set(),
   pub readonly vital: Set<Text> = Set(),
+  pub readonly keeps: Set<Keep> = Set(),
 }
   claim every folder, _ in @folders { is_path(folder) and is_folder(folder) }
   claim every path, _ in @files { is_file(path) }
   claim every path in @exceptions { is_file(path) }
   claim every file_type in @excluded_types { is_type(file_type) }
   claim every folder in @vital { is_path(folder) and is_folder(folder) }
+  claim every keep in @keeps {
+    is_path(keep.folder) and is_folder(keep.folder) and @excluded_types.has(keep.file_type)
+  }
 
 pub Plan is Json
 
 pub fn Plan.new() -> Plan { Plan {} }
 
-// The reason why a file is in the backup or out of it. The cases go from strongest to weakest.
+// The reason why a file is in the backup or out of it. `kept_type` repeats what the folders say,
+// for the files of an excluded type that's kept there, since they have to be caught before that
+// type is.
 pub type Rule =
   | exception(path: Text)
+  | kept_type(folder: Text, file_type: Text, is_ticked: Bool)
   | excluded_type(file_type: Text)
   | file(path: Text, is_ticked: Bool)
   | folder(path: Text, is_ticked: Bool)
@@ -37,6 +51,7 @@ pub type Rule =
 
 pub table Rule.includes(self) -> Bool {
   :exception(_)                                => true
+  :kept_type(_, _, is_ticked)                  => is_ticked
   :file(_, is_ticked) or :folder(_, is_ticked) => is_ticked
   :excluded_type(_) or :everything_else        => false
 }
@@ -44,6 +59,7 @@ pub table Rule.includes(self) -> Bool {
 pub spec fn Rule.is_well_formed(self) -> Bool {
   match self {
     :exception(path) | :file(path, _) => is_file(path)
+    :kept_type(folder, file_type, _) => is_path(folder) and is_folder(folder) and is_type(file_type)
     :excluded_type(file_type) => is_type(file_type)
     :folder(path, _) => is_path(path) and is_folder(path)
     :everything_else => true
@@ -76,8 +92,22 @@ pub fn Plan.folder_rule(self, path: Str) -> Rule {
 // Whether a file that's added to this folder would be backed up, if its type isn't excluded.
 pub fn Plan.takes_new_files(self, folder: Str) -> Bool { @folder_rule(folder).includes() }
 
+// Whether a folder round this file keeps its type.
+pub fn Plan.has_kept_type(self, path: Str) -> Bool { @keeps.any(keep => keep.covers(path)) }
+
+// Whether its type is excluded where it is.
 pub fn Plan.has_excluded_type(self, path: Str) -> Bool {
-  type_of(path) is some(file_type) and @excluded_types.has(file_type)
+  type_of(path) is some(file_type) and @excluded_types.has(file_type) and not @has_kept_type(path)
+}
+
+// Returns the rule that folders give to a file whose type is kept. It's for the nearest one that
+// has a choice or keeps the type.
+pub fn Plan.kept_rule(self, path: Str, file_type: Str) -> Rule {
+  folder = paths.folders_of(path).last_where(folder => {
+    @folders.has(folder) or @keeps.has(Keep { folder, file_type })
+  }) else panic("a folder round it keeps its type")
+
+  :kept_type(folder, file_type, @takes_new_files(folder))
 }
 
 // Whether a choice was made for this very file.
@@ -86,7 +116,8 @@ pub fn Plan.names(self, path: Str) -> Bool { @files.has(path) or @exceptions.has
 pub fn Plan.rule_for(self, path: Str) -> Rule {
   if @exceptions.has(path) { return :exception(path) }
   if type_of(path) is some(file_type) and @excluded_types.has(file_type) {
-    return :excluded_type(file_type)
+    if not @has_kept_type(path) { return :excluded_type(file_type) }
+    if not @files.has(path) { return @kept_rule(path, file_type) }
   }
 
   if @files.get(path) is some(is_ticked) { return :file(path, is_ticked) }

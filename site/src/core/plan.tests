@@ -72,3 +72,54 @@ test "a choice that's taken back leaves no rule behind" {
   plan.tick_folder("/Cases/2026/")
   expect plan == start
 }
+
+const videos = Keep { folder: "/Cases/", file_type: "mp4" }
+
+fn without_videos() -> Plan {
+  var plan = Plan {}
+  plan.tick_folder("/")
+  for file_type in ["mp4", "tmp"] { plan.set_type_excluded(file_type, true) }
+  plan
+}
+
+test "a kept type is treated like its folder's other files, and only there" {
+  var plan = without_videos()
+  plan.untick_folder("/Cases/Drafts/")
+  plan.set_kept(videos, true)
+  plan.set_file("/Cases/no.mp4", false)
+  expect plan.is_ticked(each("/Cases/a.mp4", "/Cases/2027/Deep/b.MP4"))
+  expect plan.rule_for("/Cases/Drafts/a.mp4") == :kept_type("/Cases/Drafts/", "mp4", false)
+  expect plan.rule_for("/Cases/no.mp4") == :file("/Cases/no.mp4", false)
+  expect plan.rule_for("/Cases/a.tmp") == :excluded_type("tmp")
+  expect plan.rule_for("/Cases old/a.mp4") == :excluded_type("mp4")
+}
+
+test "keeping a type outlasts its folder's ticks, but not its exclusion" {
+  var plan = without_videos()
+  plan.set_kept(videos, true)
+  plan.untick_folder("/")
+  expect not plan.is_ticked("/Cases/a.mp4")
+  plan.tick_contents("/Cases/", ["/Cases/a.mp4"])
+  expect plan.is_ticked("/Cases/a.mp4") and not plan.is_ticked("/Cases/new.mp4")
+  plan.set_type_excluded("tmp", false)
+  expect plan.keeps.keys() == [videos]
+  for is_excluded in [false, true] { plan.set_type_excluded("mp4", is_excluded) }
+  expect plan.keeps.is_empty() and not plan.is_ticked("/Cases/a.mp4")
+}
+
+test "an exception outlasts the keeping of its type, and a tick made meanwhile isn't one" {
+  var plan = without_videos()
+  plan.set_file("/Cases/a.mp4", true)
+  plan.set_kept(videos, true)
+  for path in ["/Cases/a.mp4", "/Cases/b.mp4"] { plan.set_file(path, true) }
+  plan.set_kept(videos, false)
+  expect plan.is_ticked("/Cases/a.mp4") and not plan.is_ticked("/Cases/b.mp4")
+}
+
+test "a folder goes on keeping a type when the one round it stops" {
+  var plan = without_videos()
+  plan.set_kept(Keep { ..videos, folder: "/Cases/2026/" }, true)
+  start = copy plan
+  for is_kept in [true, false] { plan.set_kept(videos, is_kept) }
+  expect plan == start and plan.is_ticked("/Cases/2026/a.mp4")
+}

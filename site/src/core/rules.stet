@@ -1,10 +1,11 @@
 // A plan as an ordered list of rules, in which the first that matches a file decides it.
 import ./paths { depth_of, is_inside, type_of }
-import ./plan { Plan, Rule }
+import ./plan { Keep, Plan, Rule }
 
 pub fn matches(rule: Rule, path: Str) -> Bool {
   match rule {
     :exception(named) | :file(named, _) => named == path
+    :kept_type(folder, file_type, _) => is_inside(path, folder) and type_of(path) == file_type
     :excluded_type(file_type) => type_of(path) == file_type
     :folder(folder, _) => is_inside(path, folder)
     :everything_else => true
@@ -21,8 +22,10 @@ pub fn in_order(plan: Plan) -> List<Rule> {
   claim every rule in result { rule.is_well_formed() }
 
   exception_rules(plan)
+    + file_rules(plan, true)
+    + kept_rules(plan)
     + type_rules(plan)
-    + file_rules(plan)
+    + file_rules(plan, false)
     + folder_rules(plan)
     + [:everything_else]
 }
@@ -35,6 +38,23 @@ fn exception_rules(plan: Plan) -> List<Rule> {
   }
 
   plan.exceptions.keys().sorted().map(path => :exception(path))
+}
+
+// rsync can't skip a rule for one folder. So a kept type has a rule for the folder that keeps it,
+// and for each with a choice inside that, deepest first.
+fn kept_rules(plan: Plan) -> List<Rule> {
+  var places = Set<Keep>()
+  for keep in plan.keeps {
+    places.add(keep)
+    for folder, _ in plan.folders {
+      if is_inside(folder, keep.folder) { places.add(Keep { ..keep, folder }) }
+    }
+  }
+
+  by_name = places.keys().sorted_by(it => (it.file_type[..], it.folder[..]))
+  by_name
+    .sorted_by(it => -depth_of(it.folder))
+    .map(it => :kept_type(it.folder, it.file_type, plan.takes_new_files(it.folder)))
 }
 
 fn type_rules(plan: Plan) -> List<Rule> {
@@ -51,8 +71,9 @@ fn type_rules(plan: Plan) -> List<Rule> {
   plan.excluded_types.keys().sorted().map(file_type => :excluded_type(file_type))
 }
 
-// A choice for a file of an excluded type is kept in the plan, but its rule would never be reached.
-fn file_rules(plan: Plan) -> List<Rule> {
+// A choice for a file of an excluded type stays in the plan, but its rule would never be reached.
+// Those for files of a kept type are written apart from the rest, ahead of the types.
+fn file_rules(plan: Plan, of_kept_types: Bool) -> List<Rule> {
   claim every rule in result { rule.is_well_formed() }
   claim every path: Text {
     if not plan.has_excluded_type(path) {
@@ -65,7 +86,10 @@ fn file_rules(plan: Plan) -> List<Rule> {
     }
   }
 
-  named = plan.files.keys().filter(path => not plan.has_excluded_type(path))
+  named = plan.files.keys().filter(path => {
+    plan.has_kept_type(path) == of_kept_types and not plan.has_excluded_type(path)
+  })
+
   named.sorted().map(path => :file(path, plan.files[path]))
 }
 

@@ -1,4 +1,5 @@
 import ./paths
+import ./plan { Keep }
 
 test "a plan is written as rsync's filter rules" {
   var plan = Plan()
@@ -21,6 +22,27 @@ test "a plan is written as rsync's filter rules" {
   expect script.rule_count == 7
   expect script.number_of(:excluded_type("mp4")) == 3
   expect script.number_of(:everything_else) == 7
+}
+
+test "a kept type's rules come before its exclusion, and follow the choices in its folder" {
+  var plan = Plan()
+  plan.tick_folder("/")
+  for folder in ["/Cases/[old]/", "/Events/"] { plan.untick_folder(folder) }
+  plan.set_type_excluded("mp4", true)
+  plan.set_kept(Keep { folder: "/Cases/", file_type: "mp4" }, true)
+  for path in ["/Cases/a.mp4", "/Cases/a.txt"] { plan.set_file(path, false) }
+  expect Script(plan).text.lines() == [
+    "+ */",
+    "- /Cases/a.mp4",
+    "- /Cases/[[]old]/**.[mM][pP]4",
+    "+ /Cases/**.[mM][pP]4",
+    "- *.[mM][pP]4",
+    "- /Cases/a.txt",
+    "- /Cases/[[]old]/**",
+    "- /Events/**",
+    "+ /**",
+    "- *",
+  ]
 }
 
 test "the command names the listing's own folder, safely quoted" {
@@ -95,6 +117,7 @@ type Step =
   | tick_top
   | set_file(Place, Name, Bool)
   | set_type(Name, Bool)
+  | keep(Place, Name)
 
 fn Place.folder(self) -> Text {
   match self {
@@ -119,11 +142,17 @@ test "rsync copies exactly the ticked files, whatever they're called" (
       :set_file(place, name, is_ticked) => plan.set_file("{place.folder()}{names[name]}", is_ticked)
       :set_type(name, is_excluded) =>
         plan.set_type_excluded(paths.type_of(names[name]) else "tmp", is_excluded)
+      :keep(place, name) => {
+        file_type = paths.type_of(names[name]) else "tmp"
+        plan.set_type_excluded(file_type, true)
+        plan.set_kept(Keep { folder: place.folder(), file_type }, true)
+      }
     }
 
     if step is :tick_folder(place)
         | :untick_folder(place)
         | :tick_contents(place)
+        | :keep(place, _)
         | :set_file(place, _, _) {
       folders.push(place.folder())
     }

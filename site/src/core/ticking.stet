@@ -12,7 +12,9 @@ pub fn Plan.set_file(edit self, path: Str, is_ticked: Bool) {
   claim identical(@vital, old @vital)
 
   _ = @files.swap_remove(path)
-  _ = @exceptions.swap_remove(path)
+
+  // A kept type needs no exception, but one that's there has to outlast the keeping.
+  if not (is_ticked and @has_kept_type(path)) { _ = @exceptions.swap_remove(path) }
 
   // A file that agrees with its folder needs no rule of its own.
   if @folder_rule(path).includes() != is_ticked { @files[path] = is_ticked }
@@ -110,8 +112,15 @@ pub fn Plan.set_type_excluded(edit self, file_type: Str, is_excluded: Bool) {
   if is_excluded {
     @excluded_types.add(file_type)
   } else {
+    @keeps.retain(keep => keep.file_type != file_type)
     _ = @excluded_types.swap_remove(file_type)
   }
+}
+
+pub fn Plan.set_kept(edit self, keep: Keep, is_kept: Bool) {
+  require is_path(keep.folder) and is_folder(keep.folder) and @excluded_types.has(keep.file_type)
+
+  if is_kept { @keeps.add(keep) } else { _ = @keeps.swap_remove(keep) }
 }
 
 pub fn Plan.set_vital(edit self, folder: Str, is_vital: Bool) {

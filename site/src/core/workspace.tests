@@ -1,4 +1,6 @@
 import ./helpers { day, listing_of }
+import ./plan { Keep }
+import ./rules
 
 test "a new file isn't left out for having a deleted file's name" {
   var workspace = Workspace.starting(listing_of(["1 2026-10-01 a", "1 2026-10-01 draft"]))
@@ -49,6 +51,7 @@ type Step =
   | set_folder(FolderAt, Bool)
   | tick_contents(FolderAt)
   | toggle_type
+  | set_kept(FolderAt, Bool)
   | move_on([Bool; 5])
   | correct([Bool; 5])
 
@@ -59,10 +62,15 @@ data Model {
   is_chosen: Map<Text, Bool> = Map(),
   exceptions: Set<Text> = Set(),
   excludes_tmp: Bool = false,
+  keeps_tmp: List<Bool> = [false, false, false],
 }
 
 fn Model.is_excluded(self, path: Str) -> Bool {
-  @excludes_tmp and path.lower_ascii().ends_with(".tmp")
+  @excludes_tmp and path.lower_ascii().ends_with(".tmp") and not @is_kept(path)
+}
+
+fn Model.is_kept(self, path: Str) -> Bool {
+  path.lower_ascii().ends_with(".tmp") and @keeps_tmp[..path.count("/")].has(true)
 }
 
 fn Model.is_ticked(self, path: Str) -> Bool {
@@ -94,7 +102,11 @@ fn Model.follow(edit self, step: Step) {
       @set_folder(at, false)
       for path in @listed.filter(it => it.starts_with(folders[at])) { @is_chosen[path] = true }
     }
-    :toggle_type => @excludes_tmp = not @excludes_tmp
+    :toggle_type => {
+      @excludes_tmp = not @excludes_tmp
+      @keeps_tmp.fill(false)
+    }
+    :set_kept(at, is_kept) => @keeps_tmp[at] = is_kept
     :move_on(exists) => {
       @is_chosen.retain((path, _) => @listed.has(path))
       @exceptions.retain(path => @listed.has(path))
@@ -125,6 +137,9 @@ test "over the months, listed files keep their ticks and all others follow their
       :set_folder(at, false) => workspace.plan.untick_folder(folders[at])
       :tick_contents(at) => workspace.plan.tick_contents(folders[at], model.listed)
       :toggle_type => workspace.plan.set_type_excluded("tmp", not model.excludes_tmp)
+      :set_kept(_, _) if not model.excludes_tmp => continue
+      :set_kept(at, is_kept) =>
+        workspace.plan.set_kept(Keep { folder: folders[at], file_type: "tmp" }, is_kept)
       :move_on(exists) => workspace.move_on(listing_with(those_that(exists)))
       :correct(exists) => workspace.correct(listing_with(those_that(exists)))
     }
@@ -132,6 +147,10 @@ test "over the months, listed files keep their ticks and all others follow their
     model.follow(step)
     shown = workspace.plan.in_force(Set.of(workspace.current?.paths() else []))
     expect files.filter(it => shown.is_ticked(it)) == files.filter(it => model.is_ticked(it))
+    written = rules.in_order(shown)
+    for path in files {
+      expect written.first_where(rule => rules.matches(rule, path)) == shown.rule_for(path)
+    }
   }
 }
 

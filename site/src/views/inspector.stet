@@ -32,9 +32,9 @@ view AboutFolder(folder: Str) {
   </div>
   <p class="why">
     if @is_open_ended {
-      "A new file here joins the backup unless its type is excluded, since {words.reason(@rule)}. "
+      "A new file here joins the backup unless its type is excluded, since {words.reason(@rule, desk.plan)}. "
     } else {
-      "A new file here would be missed, since {words.reason(@rule)}. "
+      "A new file here would be missed, since {words.reason(@rule, desk.plan)}. "
     }
     <RuleLink rule={@rule} path={folder}/>
   </p>
@@ -81,7 +81,7 @@ view AboutFile(entry: Entry) {
     <span class="facts">"{sizes.show(entry.size)}, changed {locale.date(entry.modified)}"</span>
   </div>
   <p class="why">
-    "{if @is_ticked { "Backed up" } else { "Left out" }}, since {words.reason(@rule)}. "
+    "{if @is_ticked { "Backed up" } else { "Left out" }}, since {words.reason(@rule, desk.plan)}. "
     <RuleLink rule={@rule} path={entry.path}/>
   </p>
   <div class="choices">

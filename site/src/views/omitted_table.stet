@@ -102,6 +102,6 @@ view WhyCell(path: Str) {
   rule = desk.plan.rule_for(path)
 
   <div class="lines why-out">
-    <RuleLink rule={rule} path={path}/><small>{words.reason(rule)}</small>
+    <RuleLink rule={rule} path={path}/><small>{words.reason(rule, desk.plan)}</small>
   </div>
 }
