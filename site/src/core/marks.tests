@@ -1,5 +1,6 @@
 import ./helpers { day, listing_of }
 import ./listing { Listing }
+import ./plan { Keep }
 import ./workspace { Workspace }
 
 // The files are told apart by their names, so one that changes its folder has moved.
@@ -36,6 +37,14 @@ test "a type's mark ends with its exclusion, and not before" {
   expect waiting(desk).is_empty()
   for is_excluded in [false, true] { desk.set_type_excluded("tmp", is_excluded) }
   expect waiting(desk) == ["/New/a.TMP"]
+}
+
+test "a type's mark covers neither a slip where it's kept, nor one that moved out of there" {
+  var desk = starting_with(["Kept/a.tmp"])
+  for folder in ["/Kept/", "/New/"] { desk.plan.set_kept(Keep { folder, file_type: "tmp" }, true) }
+  desk.marks.set_always(:file_type("tmp"), true)
+  desk.move_on(listed(["Other/a.tmp", "New/bb.tmp", "Other/ccc.tmp"]))
+  expect waiting(desk) == ["/New/bb.tmp", "/Other/a.tmp"]
 }
 
 test "Always never covers what moved out, whatever she then does to where it came from" {
@@ -95,6 +104,7 @@ type Step =
   | set_folder(Folder, Bool)
   | set_vital(Folder, Bool)
   | set_type(Bool)
+  | set_kept(Folder, Bool)
   | mark_file(File, Bool)
   | mark_folder(Folder, Bool)
   | mark_type(Bool)
@@ -143,6 +153,7 @@ data Model {
   kept: List<Stray?> = [none, none, none],
   named: Set<(Int, Text, Int)> = Set(),
   always: Set<Text> = Set(),
+  keepers: Set<Text> = Set(),
 }
 
 fn Model.stray(self, file: File, desk: Workspace) -> Stray? {
@@ -168,7 +179,8 @@ fn goes_out(desk: Workspace, from: Str, to: Str) -> Bool {
 // What the page would say of a file's slip: its date, its two notes and whether it waits.
 fn Model.told(self, file: File, desk: Workspace) -> (Text, Bool, Bool, Bool)? {
   (stray, path) = (try @stray(file, desk), try @now.path(file))
-  is_always = @always.keys().any(it => path.starts_with(it) or path.ends_with(it))
+  is_kept = @keepers.keys().any(it => path.starts_with(it))
+  is_always = @always.keys().any(it => path.starts_with(it) or (path.ends_with(it) and not is_kept))
   is_covered = @named.has((file, path, stray.month)) or (is_always and not stray.is_risky)
   waits = not is_covered or not vital_round(desk, path).is_empty()
   (first_of(stray.month - 1), stray.was_vital, stray.left_backup, waits)
@@ -198,7 +210,14 @@ fn Model.follow(edit self, edit desk: Workspace, step: Step) {
     :set_vital(at, is_on) => desk.plan.set_vital(local(desk, folders[at]), is_on)
     :set_type(is_on) => {
       desk.set_type_excluded("tmp", is_on)
-      if not is_on { @set_always(".tmp", false) }
+      if is_on { return }
+      @set_always(".tmp", false)
+      @keepers.clear()
+    }
+    :set_kept(at, is_on) => {
+      if desk.plan.excluded_types.is_empty() { return }
+      desk.plan.set_kept(Keep { folder: local(desk, folders[at]), file_type: "tmp" }, is_on)
+      if is_on { @keepers.add(folders[at]) } else { _ = @keepers.swap_remove(folders[at]) }
     }
     :mark_file(file, is_on) => {
       slip = (Int(file), @now.path(file) else return, @stray(file, desk)?.month else return)

@@ -41,6 +41,7 @@ pub fn Plan.put_beneath(self, folder: Str) -> Plan {
     excluded_types: copy @excluded_types,
     exceptions: paths_beneath(@exceptions, folder),
     vital: paths_beneath(@vital, folder),
+    keeps: keeps_beneath(@keeps, folder),
   }
 }
 
@@ -91,6 +92,15 @@ pub fn paths_beneath(marked: Set<Text>, folder: Str) -> Set<Text> {
   carried
 }
 
+fn keeps_beneath(keeps: Set<Keep>, folder: Str) -> Set<Keep> {
+  var carried = Set<Keep>()
+  for keep in keeps {
+    carried.add(Keep { ..keep, folder: paths.put_beneath(keep.folder, folder) })
+  }
+
+  carried
+}
+
 // Returns the choices that bear on `folder`, for a tree that has it as its top.
 pub fn Plan.seen_from(self, folder: Str) -> Plan {
   require is_path(folder) and is_folder(folder)
@@ -111,6 +121,7 @@ pub fn Plan.seen_from(self, folder: Str) -> Plan {
     excluded_types: copy @excluded_types,
     exceptions: paths_inside(@exceptions, folder),
     vital: paths_inside(@vital, folder),
+    keeps: keeps_inside(@keeps, folder),
   }
 
   // The new top also stands for the folders round it.
@@ -149,4 +160,18 @@ pub fn paths_inside(marked: Set<Text>, folder: Str) -> Set<Text> {
   }
 
   kept
+}
+
+// A type that's kept in a folder round the new top is kept in that top.
+fn keeps_inside(keeps: Set<Keep>, folder: Str) -> Set<Keep> {
+  var inner = Set<Keep>()
+  for keep in keeps {
+    if paths.seen_from(keep.folder, folder) is some(path) {
+      inner.add(Keep { ..keep, folder: path })
+    } else if is_inside(folder, keep.folder) {
+      inner.add(Keep { ..keep, folder: paths.top })
+    }
+  }
+
+  inner
 }

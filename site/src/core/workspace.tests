@@ -195,13 +195,17 @@ fn planned_on_disk(exists: [Bool], choices: [Bool]) -> Workspace {
   workspace.plan.set_file(kept, choices[2])
   workspace.plan.set_vital(kept.trim_suffix("kept.tmp"), choices[3])
   if choices[4] { workspace.plan.tick_folder("/A/") } else { workspace.plan.untick_folder("/A/") }
+  if choices[1] {
+    workspace.plan.set_kept(Keep { folder: "/B/", file_type: "tmp" }, choices[5])
+  }
+
   workspace.marks.set_always(:folder("/B/"), true)
   workspace
 }
 
 test "no listing changes which files on the disk are ticked or vital" (
   first: [Bool; 4],
-  choices: [Bool; 5],
+  choices: [Bool; 6],
   pastes: [([Bool; 4], Bool); 3],
 ) {
   var workspace = planned_on_disk(first, choices)
@@ -214,7 +218,7 @@ test "no listing changes which files on the disk are ticked or vital" (
 
 test "a wrong listing leaves no trace, whatever folder it starts from" (
   first: [Bool; 4],
-  choices: [Bool; 5],
+  choices: [Bool; 6],
   wrong: [Bool; 4],
   right: [Bool; 4],
 ) {
@@ -226,13 +230,18 @@ test "a wrong listing leaves no trace, whatever folder it starts from" (
 }
 
 type DiskAt = Int where 0 <= it < 5
-type Choice = file(DiskAt, Bool) | folder(DiskAt, up: FolderAt, Bool) | vital(DiskAt, up: FolderAt)
+
+type Choice =
+  | file(DiskAt, Bool)
+  | folder(DiskAt, up: FolderAt, Bool)
+  | vital(DiskAt, up: FolderAt)
+  | keep(DiskAt, up: FolderAt)
 
 // Makes a choice for a file on the disk or a folder round it, if that's under the listing's top.
 fn Workspace.choose(edit self, choice: Choice) {
   (at, up) = match choice {
     :file(at, _) => (at, 0)
-    :folder(at, up, _) | :vital(at, up) => (at, up)
+    :folder(at, up, _) | :vital(at, up) | :keep(at, up) => (at, up)
   }
 
   path = paths.seen_from(on_disk[at], @current?.root else panic("there's a listing")) else return
@@ -242,12 +251,16 @@ fn Workspace.choose(edit self, choice: Choice) {
     :folder(_, _, true) => @plan.tick_folder(folder)
     :folder(_, _, false) => @plan.untick_folder(folder)
     :vital(_, _) => @plan.set_vital(folder, true)
+    :keep(_, _) => {
+      @plan.set_type_excluded("tmp", true)
+      @plan.set_kept(Keep { folder, file_type: "tmp" }, true)
+    }
   }
 }
 
 test "whatever was chosen under a wrong listing, its correction changes no file in the right folder" (
   first: [Bool; 4],
-  choices: [Bool; 5],
+  choices: [Bool; 6],
   wrong: [Bool; 4],
   later_choices: [Choice; 8],
   right: [Bool; 4],
@@ -273,6 +286,19 @@ test "choices made in a listing that started too high outlast its correction" {
   workspace.paste(share, true)
   expect workspace.plan.folders == Map.of_pairs([("/", true), ("/B/", false)])
   expect workspace.plan.vital.keys() == ["/"]
+}
+
+test "a type stays kept for its files when a correction moves the start to or into its folder" {
+  (share, too_high) = ([false, false, true, false], [false, false, true, true])
+  var workspace = Workspace.starting(read_disk(share, ""))
+  workspace.paste(too_high, false)
+  workspace.plan.set_type_excluded("tmp", true)
+  for folder in [each("/", "/share/"), "/share/B/", "/A/"] {
+    workspace.plan.set_kept(Keep { folder, file_type: "tmp" }, true)
+  }
+
+  workspace.paste(share, true)
+  expect workspace.plan.keeps.keys().map(it => it.folder) == ["/", "/B/"]
 }
 
 test "a wrong listing with nothing in the old top is taken for that folder, moved" {
