@@ -6,7 +6,7 @@ import ./core/example
 import ./core/gaps { find_gaps }
 import ./core/listing { Entry, Listing }
 import ./core/paths
-import ./core/plan { Plan }
+import ./core/plan { Keep, Plan }
 import ./core/script { Script }
 import ./core/slip_groups { Scope }
 import ./core/slips { Backlog, Slip }
@@ -158,6 +158,10 @@ pub fn set_vital(folder: Str, is_vital: Bool) { change(it => it.plan.set_vital(f
 
 pub fn set_type_excluded(file_type: Str, is_excluded: Bool) {
   change(it => it.set_type_excluded(file_type, is_excluded))
+}
+
+pub fn set_kept(folder: Str, file_type: Str, is_kept: Bool) {
+  change(it => it.plan.set_kept(Keep { folder, file_type }, is_kept))
 }
 
 pub fn set_named(chosen: [Slip], is_marked: Bool) {

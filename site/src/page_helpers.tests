@@ -153,3 +153,25 @@ pub fn with_videos_excluded(first: Str) -> BrowserTab {
   click_row(tab, "Casework")
   tab
 }
+
+// Puts /srv/share/ before each path.
+pub fn in_share(listing: Str) -> Text {
+  listing.lines()
+    .map(line => {
+      words = line.split(' ').list()
+      "{words[..2].join(" ")} /srv/share/{words[2..].join(" ")}"
+    })
+    .join("\n")
+}
+
+// The size of the backup and its number of files, as in "150 B in 2".
+pub fn backup(tab: BrowserTab) -> Text {
+  shown = figure(tab, "rules")
+  "{shown[0]} in {shown[1].cut(' ').0}"
+}
+
+pub fn keeping_videos() -> BrowserTab {
+  tab = with_videos_excluded(videos_in_october)
+  tab.click("Keep .mp4 here")
+  tab
+}

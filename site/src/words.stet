@@ -27,6 +27,8 @@ pub fn move(from: Str, to: Str) -> Text {
   }
 }
 
+pub fn types(names: [Text]) -> Text { names.map(it => ".{it}").join(", ") }
+
 pub fn files(count: Int) -> Text { count.with_noun("file", "files") }
 
 pub fn passed_over(lines: Int) -> Text {

@@ -95,6 +95,11 @@ pub fn Plan.takes_new_files(self, folder: Str) -> Bool { @folder_rule(folder).in
 // Whether a folder round this file keeps its type.
 pub fn Plan.has_kept_type(self, path: Str) -> Bool { @keeps.any(keep => keep.covers(path)) }
 
+// Returns the types that this very folder keeps.
+pub fn Plan.types_kept_by(self, folder: Str) -> List<Text> {
+  @keeps.keys().filter(it => it.folder == folder).map(it => it.file_type).sorted()
+}
+
 // Whether its type is excluded where it is.
 pub fn Plan.has_excluded_type(self, path: Str) -> Bool {
   type_of(path) is some(file_type) and @excluded_types.has(file_type) and not @has_kept_type(path)

@@ -6,6 +6,7 @@ import ../core/paths
 import ../core/sizes
 import ../desk
 import ../words
+import ./kept_types { KeptTypes }
 import ./rules_panel { RuleLink }
 import ./tick { Tick }
 
@@ -70,6 +71,7 @@ view AboutFolder(folder: Str) {
       "Vital folder"
     </label>
   </div>
+  <KeptTypes folder={folder}/>
 }
 
 view AboutFile(entry: Entry) {

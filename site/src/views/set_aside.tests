@@ -1,8 +1,8 @@
 import test_tabs { BrowserTab, becomes_true, css, role }
 import ../page_helpers {
-  click_row, december, figure, groups, in_november, move_on, november, october, open_groups,
-  open_set_aside, planned_in, replace_listing, set_aside, videos_in_november, videos_in_october,
-  waiting, with_two_marks, with_videos_excluded, written_rules,
+  click_row, december, figure, groups, in_november, in_share, move_on, november, october,
+  open_groups, open_set_aside, planned_in, replace_listing, set_aside, videos_in_november,
+  videos_in_october, waiting, with_two_marks, with_videos_excluded, written_rules,
 }
 
 with test_tabs
@@ -130,15 +130,6 @@ test "search finds a slip that's set aside" {
     2s,
     () => tab.texts(css(".omitted-files :is(.file, .standing)")) == ["t.txt", "Always set aside"],
   )
-}
-
-fn in_share(listing: Str) -> Text {
-  listing.lines()
-    .map(line => {
-      (start, path) = line.cut_last(' ')
-      "{start} /srv/share/{path else panic("each line has a path")}"
-    })
-    .join("\n")
 }
 
 test "slips and marks stay with their files when the start moves, and through corrections" {
