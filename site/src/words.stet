@@ -1,4 +1,5 @@
 // How the page words things that several views mention.
+import locale
 import ./core/paths
 import ./core/plan { Plan, Rule }
 import ./core/slip_groups { Scope }
@@ -27,7 +28,7 @@ pub fn move(from: Str, to: Str) -> Text {
   }
 }
 
-pub fn types(names: [Text]) -> Text { names.map(it => ".{it}").join(", ") }
+pub fn types(names: [Text]) -> Text { locale.list(names.map(it => ".{it}")) }
 
 pub fn files(count: Int) -> Text { count.with_noun("file", "files") }
 
@@ -35,7 +36,7 @@ pub fn passed_over(lines: Int) -> Text {
   "{lines.with_noun("line", "lines")} of the listing {if lines == 1 { "was" } else { "were" }} passed over"
 }
 
-fn some_of(names: [Text]) -> Text {
+pub fn some_of(names: [Text]) -> Text {
   shown = names.first_items(3).join(", ")
   if names.size > 3 { "{shown} and {(names.size - 3).with_commas()} more" } else { shown }
 }

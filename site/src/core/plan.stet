@@ -100,6 +100,10 @@ pub fn Plan.types_kept_by(self, folder: Str) -> List<Text> {
   @keeps.keys().filter(it => it.folder == folder).map(it => it.file_type).sorted()
 }
 
+pub fn Plan.folders_keeping(self, file_type: Str) -> List<Text> {
+  @keeps.keys().filter(it => it.file_type == file_type).map(it => it.folder).sorted()
+}
+
 // Whether its type is excluded where it is.
 pub fn Plan.has_excluded_type(self, path: Str) -> Bool {
   type_of(path) is some(file_type) and @excluded_types.has(file_type) and not @has_kept_type(path)

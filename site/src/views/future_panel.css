@@ -7,4 +7,4 @@ dl { display: grid; grid-template-columns: minmax(0, 1fr); gap: 10px; margin: 0 
 dl div { display: block }
 dt { margin-bottom: 4px; color: var(--muted-foreground); font-size: 0.8125rem; font-weight: 400 }
 dd { display: flex; flex-wrap: wrap; align-items: center; gap: 6px; margin: 0 }
-dd button { max-width: 100%; height: auto; white-space: normal; overflow-wrap: anywhere }
+dd button, .types .badge { max-width: 100%; height: auto; white-space: normal; overflow-wrap: anywhere }

@@ -10,6 +10,7 @@ import ./rules_panel { RuleLink }
 import ./slipped_panel { SkipAhead }
 import ./tick { Tick }
 import ./tick_folder { TickFolder }
+import ./unlisted { Unlisted }
 
 const shown_at_once = 12
 
@@ -40,7 +41,7 @@ pub view FuturePanel(as_of: Date) {
       <div>
         <dt>"New files of these types, even in vital folders"</dt>
         <dd class="types">
-          for name in @types { <span class="badge">".{name}"</span> }
+          for name in @types { <ExcludedType name={name}/> }
         </dd>
       </div>
     }
@@ -103,7 +104,11 @@ view Places(title: Str, gaps: [Gap]) {
   }
 }
 
-// Says why a folder can't be found in the tree.
-view Unlisted(folder: Str) {
-  if desk.found.tally(folder).files == 0 { <span class="badge">"empty or gone"</span> }
+view ExcludedType(name: Str) {
+  keepers = desk.plan.folders_keeping(name).map(words.place)
+
+  <span class="badge">
+    ".{name}"
+    if not keepers.is_empty() { ", except in {words.some_of(keepers)}" }
+  </span>
 }

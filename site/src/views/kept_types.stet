@@ -25,7 +25,7 @@ pub view KeptTypes(folder: Str) {
     </div>
   }
   if not @kept.is_empty() {
-    <p class="keeping">"It keeps {words.types(@kept)}, like its other files."</p>
+    <p class="keeping">"It keeps {words.types(@kept)}, and treats those like its other files."</p>
   }
   for outer in paths.folders_of(folder) {
     types = desk.plan.types_kept_by(outer)

@@ -16,7 +16,8 @@ test "keeping a type backs up its files beneath that folder, and no others" {
   expect backup(tab) == "150 B in 2" and said(tab) == []
   expect offered(tab) == ["Keep .mp4 here", "Keep .tmp here"]
   tab.click("Keep .mp4 here")
-  expect backup(tab) == "850 B in 4" and said(tab) == ["It keeps .mp4, like its other files."]
+  expect backup(tab) == "850 B in 4"
+    and said(tab) == ["It keeps .mp4, and treats those like its other files."]
   expect tab.is_visible("The rules need downloading again")
   expect written_rules(tab)
     == ["+ */", "+ /Casework/**.[mM][pP]4", "- *.[mM][pP]4", "- *.[tT][mM][pP]", "+ /**", "- *"]

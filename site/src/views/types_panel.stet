@@ -1,13 +1,16 @@
+import icons { Icon }
 import extra/data_table
 import ../core/file_types { TypeTotal }
 import ../core/sizes
 import ../desk
 import ../words
+import ./breakable { Breakable }
+import ./unlisted { Unlisted }
 
 pub view TypesPanel() {
   live totals = file_types.totals(desk.plan, desk.found.verdicts)
   live columns = [
-    data_table.column("name", "Type"),
+    data_table.column("name", "Type", cell_class: "wrap"),
     data_table.column("files", "Files"),
     data_table.column("bytes", "Size"),
     data_table.column("ticked_bytes", "Ticked"),
@@ -17,7 +20,7 @@ pub view TypesPanel() {
 
   <h2>"Types to leave out"</h2>
   <p class="muted">
-    "An excluded type is left out of every folder, now and later. To keep one such file, tick it in the tree."
+    "An excluded type is left out, now and later, of every folder that doesn't keep it. In the tree, pick a folder to keep it there, or tick a file to keep just that."
   </p>
   <ExcludeForm/>
   <data_table.Table
@@ -53,6 +56,23 @@ view TypeName(total: TypeTotal) {
   if total.exposed > 0 {
     <span class="badge danger">"{total.exposed.with_commas()} vital"</span>
   }
+  for folder in desk.plan.folders_keeping(total.name) {
+    <Keeper folder={folder} file_type={total.name}/>
+  }
+}
+
+view Keeper(folder: Str, file_type: Str) {
+  <div class="keeper">
+    <small><Breakable text="kept in {words.place(folder)} "/><Unlisted folder={folder}/></small>
+    <button
+      class="ghost icon small"
+      aria-label="Stop keeping .{file_type} in {words.place(folder)}"
+      data-tip="Stop keeping it there"
+      on.click={desk.set_kept(folder, file_type, false)}
+    >
+      <Icon name={icons.x}/>
+    </button>
+  </div>
 }
 
 view ExcludeForm() {

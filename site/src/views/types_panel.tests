@@ -1,5 +1,9 @@
 import test_tabs { BrowserTab, css, role }
-import ../page_helpers { click_row, figure, office, open_with, tick, tick_state, written_rules }
+import ../page_helpers {
+  backup, click_row, figure, in_share, keeping_videos, move_on, office, open_with, replace_listing,
+  tick, tick_state, videos_in_november, videos_in_october, waiting, with_videos_excluded,
+  written_rules,
+}
 
 with test_tabs
 
@@ -38,4 +42,64 @@ test "a type that no file has yet can be excluded, and allowed again" {
   expect tab.is_checked("Exclude .bak") and tab.value("Another type") == ""
   tab.click("Exclude .bak")
   expect written_rules(tab) == ["+ */", "- *"]
+}
+
+fn keepers(tab: BrowserTab) -> List<Text> {
+  tab.click(role(:tab, "Types"))
+  tab.texts(css(".keeper small"))
+}
+
+test "a kept type is still excluded, and says where it's kept" {
+  tab = keeping_videos()
+  expect keepers(tab) == ["kept in Casework"] and tab.is_checked("Exclude .mp4")
+  expect row(tab, 1)[0].contains("kept in Casework")
+    and row(tab, 1)[1..] == ["4", "1.67 kB", "700 B"]
+  tab.click(role(:tab, "Next month"))
+  expect tab.texts(css(".types .badge")) == [".mp4, except in Casework", ".tmp"]
+}
+
+test "keeping a type settles its slips, and stopping it here brings them back" {
+  tab = with_videos_excluded(videos_in_october)
+  move_on(tab, videos_in_november)
+  expect waiting(tab) == "Since Oct 1, 2026, 3 files slipped, 56 B"
+  tab.click("Keep .mp4 here")
+  expect waiting(tab) == "Since Oct 1, 2026, 2 files slipped, 36 B"
+  tab.click(role(:tab, "Types"))
+  tab.click("Stop keeping .mp4 in Casework")
+  expect waiting(tab) == "Since Oct 1, 2026, 3 files slipped, 56 B"
+  expect keepers(tab) == [] and not tab.is_checked("Keep .mp4 here")
+}
+
+test "a folder can keep several types, and several folders one" {
+  tab = with_videos_excluded(videos_in_october)
+  tab.click("Vital folder")
+  expect figure(tab, "vital")[0] == "3 files left out"
+  tab.click("Keep .mp4 here")
+  expect figure(tab, "vital")[0] == "1 file left out"
+  tab.click("Keep .tmp here")
+  expect figure(tab, "vital")[0] == "Nothing left out" and backup(tab) == "855 B in 5"
+  expect tab.is_visible("It keeps .mp4 and .tmp, and treats those like its other files.")
+  click_row(tab, "Events")
+  tab.click("Keep .mp4 here")
+  expect backup(tab) == "1.75 kB in 6"
+  expect keepers(tab) == ["kept in Casework", "kept in Events", "kept in Casework"]
+  tab.click("Stop keeping .mp4 in Casework")
+  expect keepers(tab) == ["kept in Events", "kept in Casework"] and backup(tab) == "1.05 kB in 4"
+}
+
+test "a folder that keeps a type is named when neither is listed any more" {
+  tab = keeping_videos()
+  move_on(tab, "50 2026-11-02 Events/plan.docx")
+  expect keepers(tab) == ["kept in Casework empty or gone"]
+  tab.click("Stop keeping .mp4 in Casework")
+  expect keepers(tab) == [] and tab.is_checked("Exclude .mp4")
+}
+
+test "a kept type stays with its folder when the start moves up, and back" {
+  tab = with_videos_excluded(in_share(videos_in_october))
+  tab.click("Keep .mp4 here")
+  move_on(tab, "{in_share(videos_in_november)}\n9 2026-11-02 /srv/note.mp4")
+  expect keepers(tab) == ["kept in share/Casework"] and backup(tab) == "870 B in 5"
+  replace_listing(tab, "Nov 2, 2026", in_share(videos_in_november))
+  expect keepers(tab) == ["kept in Casework"] and backup(tab) == "870 B in 5"
 }

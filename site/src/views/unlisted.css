@@ -1,0 +1,2 @@
+/* It may be drawn in a heading. */
+.badge { font-family: var(--font-sans) }
