@@ -1,7 +1,8 @@
 import test_tabs { BrowserTab, css, open_tab, role }
 import ./page_helpers {
-  click_row, december, in_november, move_on, open_groups, open_set_aside, set_aside, waiting,
-  with_two_marks, office, open_with, paste_later, tick, tick_state, written_rules,
+  backup, keeping_videos, videos_in_october, with_videos_excluded, click_row, december, in_november,
+  move_on, open_groups, open_set_aside, set_aside, waiting, with_two_marks, office, open_with,
+  paste_later, tick, tick_state, written_rules,
 }
 
 with test_tabs
@@ -302,4 +303,59 @@ test "data from before slips were kept opens with its slips waiting, and keeps t
   move_on(tab, "5 2026-10-01 HR/a\n6 2026-12-01 Finance/b")
   open_groups(tab)
   expect waiting(tab) == "Since Oct 1, 2026, 1 file slipped, 5 B" and tab.is_visible("was vital")
+}
+
+test "a kept type ends with its exclusion, and is undone, saved, copied and forgotten with the ticks" {
+  tab = keeping_videos()
+  for _ in 0..2 { tab.click("Exclude .mp4") }
+  expect backup(tab) == "150 B in 2" and tab.count(css(".keeper")) == 0
+  for _ in 0..2 { tab.click("Undo") }
+  expect backup(tab) == "850 B in 4"
+  tab.reload()
+  expect backup(tab) == "850 B in 4"
+  tab.click("Save a copy")
+  file = tab.downloads()[0]
+  expect tab.stored_file("plans/current")?.text().contains("Casework") == true
+  start_over(tab)
+  expect not everything_stored(tab).contains("Casework")
+  tab.add_file(file.name, "application/json", file.body)
+  tab.type("Open a saved copy…", file.name)
+  expect backup(tab) == "850 B in 4"
+}
+
+test "two tabs share the types that are kept" {
+  first = with_videos_excluded(videos_in_october)
+  second = open_tab("/")
+  click_row(second, "Events")
+  first.click("Keep .mp4 here")
+  second.click("Keep .mp4 here")
+  expect backup(first) == "1.75 kB in 5" and backup(second) == "1.75 kB in 5"
+  first.click("Exclude .mp4")
+  expect not second.is_visible("Keep .mp4 here") and first.count(css(".keeper")) == 0
+}
+
+// As the last version without kept types wrote them.
+const plan_before_keeps = `{"folders":{"/":true},"files":{"/C/b.txt":false},"excluded_types":["mp4"],"exceptions":["/C/a.mp4"],"vital":[]}`
+const backlog_before_keeps = `{"root":"","notes":{},"plan":` + plan_before_keeps + "}"
+const listing_before_keeps = `{"entries":[{"path":"/C/a.mp4","size":1,"modified":"2026-10-01"},{"path":"/C/b.txt","size":2,"modified":"2026-10-01"},{"path":"/C/c.mp4","size":4,"modified":"2026-11-02"},{"path":"/C/d.txt","size":8,"modified":"2026-11-02"}],"root":"","as_of":"2026-11-02","skipped_lines":0}`
+
+test "data from before types could be kept opens with the same ticks and rules" {
+  tab = open_tab("/")
+  parts = [
+    ("plans/current", "plan", plan_before_keeps),
+    ("backlogs/current", "backlog", backlog_before_keeps),
+    ("listings/current", "current", listing_before_keeps),
+  ]
+
+  if each(true, false) {
+    for (key, _, text) in parts { tab.store_file(key, text.bytes) }
+    tab.reload()
+  } else {
+    fields = parts.map(((_, name, text)) => "\"{name}\":{text}").join(",")
+    tab.add_file("old.json", "application/json", "\{{fields}}".bytes)
+    tab.type("Open a saved copy…", "old.json")
+  }
+
+  expect backup(tab) == "9 B in 2" and tab.count(css(".alert")) == 0
+  expect written_rules(tab) == ["+ */", "+ /C/a.mp4", "- *.[mM][pP]4", "- /C/b.txt", "+ /**", "- *"]
 }

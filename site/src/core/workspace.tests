@@ -40,6 +40,16 @@ test "a copy can't name a folder as a file, or a file as a vital folder" {
   expect Workspace.from_copy(text.replace("/Vital/", "/Vital")) is none
 }
 
+test "a copy can keep only an excluded type, and only in a folder that a rule could name" {
+  var workspace = Workspace.starting(listing_of(["1 2026-10-01 a"]))
+  workspace.plan.set_type_excluded("mp4", true)
+  workspace.plan.set_kept(Keep { folder: "/Cases/", file_type: "mp4" }, true)
+  text = json.encode(workspace)
+  expect Workspace.from_copy(text) == workspace
+  expect Workspace.from_copy(text.replace("/Cases/", each("/Cases", `/Cases\n- /`))) is none
+  expect Workspace.from_copy(text.replace(`["mp4"]`, "[]")) is none
+}
+
 const files: List<Text> = ["/a.txt", "/A/a.tmp", "/A/b.txt", "/A/B/a.txt", "/A/B/c.TMP"]
 const folders: List<Text> = ["/", "/A/", "/A/B/"]
 
