@@ -15,7 +15,7 @@ pub fn pattern_of(rule: Rule) -> List<u8> {
     prove every path: Text { catches(result, path.bytes) == rules.matches(rule, path) } by {
       match rule {
         :exception(named) | :file(named, _) => catches_file(named, path)
-        :kept_type(_, _, _) => {}
+        :kept_type(folder, file_type, _) => catches_type_inside(folder, file_type, path)
         :excluded_type(file_type) => catches_type(file_type, path)
         :folder(folder, _) => catches_contents(folder, path)
         :everything_else => catches_anything(path)

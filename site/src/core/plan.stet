@@ -15,6 +15,36 @@ pub fn Keep.covers(self, path: Str) -> Bool {
   is_inside(path, @folder) and type_of(path) == @file_type
 }
 
+// Narrows the rule that folders give a file to this type, and to this folder if that's the nearer.
+pub fn Keep.narrow(self, by_folders: Rule) -> Rule {
+  nearer = if by_folders is :folder(folder, _) and folder.size > @folder.size {
+    folder
+  } else {
+    @folder
+  }
+
+  :kept_type(nearer, @file_type, by_folders.includes())
+}
+
+pub fn nearest_keep(keeps: Set<Keep>, path: Str) -> Keep? {
+  claim if result is some(nearest) {
+    keeps.has(nearest) and nearest.covers(path) and every keep in keeps {
+      if keep.covers(path) { keep.folder.size <= nearest.folder.size }
+    }
+  } else {
+    every keep in keeps { not keep.covers(path) }
+  }
+
+  var nearest: Keep? = none
+  for keep in keeps {
+    if keep.covers(path) and not (nearest is some(it) and it.folder.size >= keep.folder.size) {
+      nearest = keep
+    }
+  }
+
+  nearest
+}
+
 // `folders` and `files` hold explicit choices, where true is a tick. `exceptions` are the files
 // that were ticked although their type is excluded.
 pub type Plan {
@@ -93,14 +123,28 @@ pub fn Plan.folder_rule(self, path: Str) -> Rule {
 pub fn Plan.takes_new_files(self, folder: Str) -> Bool { @folder_rule(folder).includes() }
 
 // Whether a folder round this file keeps its type.
-pub fn Plan.has_kept_type(self, path: Str) -> Bool { @keeps.any(keep => keep.covers(path)) }
+pub fn Plan.has_kept_type(self, path: Str) -> Bool {
+  claim result == any keep in @keeps {
+    is_inside(path, keep.folder) and type_of(path) == keep.file_type
+  }
+
+  nearest_keep(@keeps, path) is not none
+}
 
 // Returns the types that this very folder keeps.
 pub fn Plan.types_kept_by(self, folder: Str) -> List<Text> {
+  claim every keep: Keep {
+    if keep.folder == folder { result.has(keep.file_type) == @keeps.has(keep) }
+  }
+
   @keeps.keys().filter(it => it.folder == folder).map(it => it.file_type).sorted()
 }
 
 pub fn Plan.folders_keeping(self, file_type: Str) -> List<Text> {
+  claim every keep: Keep {
+    if keep.file_type == file_type { result.has(keep.folder) == @keeps.has(keep) }
+  }
+
   @keeps.keys().filter(it => it.file_type == file_type).map(it => it.folder).sorted()
 }
 
@@ -109,24 +153,14 @@ pub fn Plan.has_excluded_type(self, path: Str) -> Bool {
   type_of(path) is some(file_type) and @excluded_types.has(file_type) and not @has_kept_type(path)
 }
 
-// Returns the rule that folders give to a file whose type is kept. It's for the nearest one that
-// has a choice or keeps the type.
-pub fn Plan.kept_rule(self, path: Str, file_type: Str) -> Rule {
-  folder = paths.folders_of(path).last_where(folder => {
-    @folders.has(folder) or @keeps.has(Keep { folder, file_type })
-  }) else panic("a folder round it keeps its type")
-
-  :kept_type(folder, file_type, @takes_new_files(folder))
-}
-
 // Whether a choice was made for this very file.
 pub fn Plan.names(self, path: Str) -> Bool { @files.has(path) or @exceptions.has(path) }
 
 pub fn Plan.rule_for(self, path: Str) -> Rule {
   if @exceptions.has(path) { return :exception(path) }
   if type_of(path) is some(file_type) and @excluded_types.has(file_type) {
-    if not @has_kept_type(path) { return :excluded_type(file_type) }
-    if not @files.has(path) { return @kept_rule(path, file_type) }
+    keep = nearest_keep(@keeps, path) else return :excluded_type(file_type)
+    if not @files.has(path) { return keep.narrow(@folder_rule(path)) }
   }
 
   if @files.get(path) is some(is_ticked) { return :file(path, is_ticked) }
@@ -149,8 +183,8 @@ pub fn Plan.vital_folder_of(self, path: Str) -> Text? {
   paths.folders_of(path).first_where(folder => @vital.has(folder))
 }
 
-// Whether a file follows its nearest explicit folder choice, unless its type is excluded. If no
-// folder round it has a choice, it's left out.
+// Whether a file follows its nearest explicit folder choice, unless its type is excluded there. If
+// no folder round it has a choice, it's left out.
 pub spec fn Plan.follows_its_folder(self, path: Str) -> Bool {
   if every folder, _ in @folders { not is_inside(path, folder) } { return not @is_ticked(path) }
   every folder, is_ticked in @folders {
@@ -169,7 +203,13 @@ pub proof fn unnamed_files_follow_their_folder(plan: Plan, path: Str) {
 pub proof fn folders_foretell_new_files(plan: Plan, folder: Str, path: Str) {
   require is_inside(path, folder) and not path.bytes[folder.size..].has('/')
   require not plan.names(path) and not plan.has_excluded_type(path)
-  claim plan.rule_for(path) == plan.folder_rule(folder)
+  claim if plan.has_kept_type(path) {
+    plan.rule_for(path) is :kept_type(nearest, _, _)
+      and plan.folder_rule(nearest) == plan.folder_rule(folder)
+  } else {
+    plan.rule_for(path) == plan.folder_rule(folder)
+  }
+
   claim plan.is_ticked(path) == plan.takes_new_files(folder)
 }
 

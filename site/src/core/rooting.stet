@@ -34,6 +34,7 @@ pub fn Plan.put_beneath(self, folder: Str) -> Plan {
   }
 
   claim result.stays_inside(folder)
+  claim are_keeps_carried(@keeps, folder, result.keeps)
 
   Plan {
     folders: choices_beneath(@folders, folder),
@@ -47,6 +48,7 @@ pub fn Plan.put_beneath(self, folder: Str) -> Plan {
 
 pub spec fn treats_alike(plan: Plan, path: Str, other: Plan, other_path: Str) -> Bool {
   other.is_ticked(other_path) == plan.is_ticked(path)
+    and other.has_kept_type(other_path) == plan.has_kept_type(path)
     and other.names(other_path) == plan.names(path)
     and other.is_vital(other_path) == plan.is_vital(path)
 }
@@ -69,7 +71,8 @@ pub spec fn Plan.stays_inside(self, folder: Str) -> Bool {
   (every path, _ in @folders { is_inside(path, folder) })
     and (every path, _ in @files { is_inside(path, folder) })
     and (every path in @exceptions { is_inside(path, folder) })
-    and every path in @vital { is_inside(path, folder) }
+    and (every path in @vital { is_inside(path, folder) })
+    and every keep in @keeps { is_inside(keep.folder, folder) }
 }
 
 fn choices_beneath(choices: Map<Text, Bool>, folder: Str) -> Map<Text, Bool> {
@@ -93,6 +96,10 @@ pub fn paths_beneath(marked: Set<Text>, folder: Str) -> Set<Text> {
 }
 
 fn keeps_beneath(keeps: Set<Keep>, folder: Str) -> Set<Keep> {
+  proved require is_path(folder) and is_folder(folder)
+  proved require every keep in keeps { is_path(keep.folder) }
+  claim are_keeps_carried(keeps, folder, result)
+
   var carried = Set<Keep>()
   for keep in keeps {
     carried.add(Keep { ..keep, folder: paths.put_beneath(keep.folder, folder) })
@@ -164,6 +171,10 @@ pub fn paths_inside(marked: Set<Text>, folder: Str) -> Set<Text> {
 
 // A type that's kept in a folder round the new top is kept in that top.
 fn keeps_inside(keeps: Set<Keep>, folder: Str) -> Set<Keep> {
+  proved require is_path(folder) and is_folder(folder)
+  proved require every keep in keeps { is_path(keep.folder) and is_folder(keep.folder) }
+  claim are_keeps_carried_back(keeps, folder, result)
+
   var inner = Set<Keep>()
   for keep in keeps {
     if paths.seen_from(keep.folder, folder) is some(path) {

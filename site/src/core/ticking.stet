@@ -5,11 +5,15 @@ part of plan
 pub fn Plan.set_file(edit self, path: Str, is_ticked: Bool) {
   require is_file(path)
   claim @is_ticked(path) == is_ticked
+  claim if is_ticked and @has_kept_type(path) {
+    @exceptions.has(path) == (old @exceptions).has(path)
+  }
+
   claim every other: Text {
     other == path or @rule_for(other) == (old self).rule_for(other)
   }
 
-  claim identical(@vital, old @vital)
+  claim identical(@vital, old @vital) and identical(@keeps, old @keeps)
 
   _ = @files.swap_remove(path)
 
@@ -37,7 +41,7 @@ pub fn Plan.tick_folder(edit self, folder: Str) {
     if (old self).is_ticked(path) { @is_ticked(path) }
   }
 
-  claim identical(@vital, old @vital)
+  claim identical(@vital, old @vital) and identical(@keeps, old @keeps)
 
   @choose_folder(folder, true)
 }
@@ -52,7 +56,7 @@ pub fn Plan.untick_folder(edit self, folder: Str) {
     }
   }
 
-  claim identical(@vital, old @vital)
+  claim identical(@vital, old @vital) and identical(@keeps, old @keeps)
 
   @choose_folder(folder, false)
   @exceptions.retain(path => not is_inside(path, folder))
@@ -72,7 +76,7 @@ pub fn Plan.tick_contents(edit self, folder: Str, listed: [Text]) {
     }
   }
 
-  claim identical(@vital, old @vital)
+  claim identical(@vital, old @vital) and identical(@keeps, old @keeps)
 
   @choose_folder(folder, false)
   for path in listed {
@@ -105,8 +109,13 @@ pub fn Plan.set_type_excluded(edit self, file_type: Str, is_excluded: Bool) {
     if type_of(path) != file_type {
       @rule_for(path) == (old self).rule_for(path)
     } else {
-      @has_excluded_type(path) == is_excluded
+      @has_excluded_type(path) == (is_excluded and not (old self).has_kept_type(path))
     }
+  }
+
+  // A folder keeps a type for just as long as that's excluded.
+  claim every keep: Keep {
+    @keeps.has(keep) == ((old @keeps).has(keep) and (is_excluded or keep.file_type != file_type))
   }
 
   if is_excluded {
@@ -119,8 +128,46 @@ pub fn Plan.set_type_excluded(edit self, file_type: Str, is_excluded: Bool) {
 
 pub fn Plan.set_kept(edit self, keep: Keep, is_kept: Bool) {
   require is_path(keep.folder) and is_folder(keep.folder) and @excluded_types.has(keep.file_type)
+  claim every other: Keep {
+    @keeps.has(other) == if other == keep { is_kept } else { (old @keeps).has(other) }
+  }
+
+  // No choice is replaced, so an exception stays one.
+  claim identical(self, Plan { ..old self, keeps: @keeps })
+
+  // Nothing changes for another type, or outside the folder.
+  claim every path: Text {
+    if type_of(path) != keep.file_type or not is_inside(path, keep.folder) {
+      @rule_for(path) == (old self).rule_for(path)
+    }
+  }
+
+  // Inside, a file of that type goes by its own tick or its folder's, as any other does.
+  claim every path: Text {
+    if is_kept and type_of(path) == keep.file_type and is_inside(path, keep.folder) {
+      @is_ticked(path) == (@exceptions.has(path) or (@files.get(path) else @takes_new_files(path)))
+    }
+  }
+
+  // Keeping never takes a file out of the backup, and stopping never puts one in.
+  claim every path: Text {
+    @is_ticked(path) == (old self).is_ticked(path) or @is_ticked(path) == is_kept
+  }
 
   if is_kept { @keeps.add(keep) } else { _ = @keeps.swap_remove(keep) }
+}
+
+pub proof fn keeping_and_stopping_leaves_no_trace(start: Plan, keep: Keep) {
+  require is_path(keep.folder) and is_folder(keep.folder)
+  require start.excluded_types.has(keep.file_type) and not start.keeps.has(keep)
+  claim if kept_and_stopped(start, keep) returns after { after == start }
+}
+
+fn kept_and_stopped(start: Plan, keep: Keep) -> Plan {
+  var changed = copy start
+  changed.set_kept(keep, true)
+  changed.set_kept(keep, false)
+  changed
 }
 
 pub fn Plan.set_vital(edit self, folder: Str, is_vital: Bool) {

@@ -80,7 +80,9 @@ pub fn Workspace.move_on(edit self, later: Listing) {
 
   // Only choices for single files are ever forgotten.
   claim if top == paths.top {
-    @plan.folders == old @plan.folders and @plan.vital == old @plan.vital
+    @plan.folders == old @plan.folders
+      and @plan.vital == old @plan.vital
+      and @plan.keeps == old @plan.keeps
   }
 
   claim @plan.excluded_types == old @plan.excluded_types
@@ -91,12 +93,13 @@ pub fn Workspace.move_on(edit self, later: Listing) {
       every outer: Text {
         if paths.is_same_place(path, top, outer) {
           @plan.is_vital(outer) == (old @plan).is_vital(path)
+            and @plan.has_kept_type(outer) == (old @plan).has_kept_type(path)
             and if before.paths().has(path) {
               treats_alike(old @plan, path, @plan, outer)
             } else {
               not @plan.names(outer)
                 and @plan.is_ticked(outer)
-                  == ((old @plan).takes_new_files(path) and not @plan.has_excluded_type(path))
+                  == ((old @plan).takes_new_files(path) and not (old @plan).has_excluded_type(path))
             }
         }
       }
@@ -141,12 +144,13 @@ pub fn Workspace.move_on(edit self, later: Listing) {
     @plan.forget_files_except(Set.of(before.paths()))
     prove every path: Text {
       @plan.is_vital(path) == (old @plan).is_vital(path)
+        and @plan.has_kept_type(path) == (old @plan).has_kept_type(path)
         and if before.paths().has(path) {
           treats_alike(old @plan, path, @plan, path)
         } else {
           not @plan.names(path)
             and @plan.is_ticked(path)
-              == ((old @plan).takes_new_files(path) and not @plan.has_excluded_type(path))
+              == ((old @plan).takes_new_files(path) and not (old @plan).has_excluded_type(path))
         }
     }
 

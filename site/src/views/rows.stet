@@ -68,8 +68,9 @@ pub view FileRow(entry: Entry, on.tick) {
   <span class="notes">
     match @verdict.rule {
       :excluded_type(_) => <span class="future">"excluded type"</span>
-      :exception(path) if desk.plan.has_excluded_type(path) or desk.plan.has_kept_type(path) =>
-        <span class="future joins">"exception"</span>
+      :exception(path)
+        if desk.plan.has_excluded_type(path)
+          or desk.plan.has_kept_type(path) => <span class="future joins">"exception"</span>
       else => {}
     }
   </span>

@@ -28,6 +28,32 @@ proof fn catches_type(file_type: Str, path: Str) {
   ending_fits(file_type.bytes, name)
 }
 
+proof fn catches_type_inside(folder: Str, file_type: Str, path: Str) {
+  require paths.is_path(folder) and paths.is_folder(folder) and is_type(file_type)
+
+  spec rest = "**.".bytes + file_type.bytes.flat_map(in_either_case)
+  claim catches(folder.bytes.flat_map(escaped) + rest, path.bytes)
+    == (path.starts_with(folder) and type_of(path) == file_type)
+
+  name_fits(folder.bytes, rest, path.bytes)
+  keeps_first_slash(folder.bytes)
+  ending_gains_no_last_slash(file_type.bytes)
+  if path.starts_with(folder) {
+    ending_fits_at_any_depth(file_type.bytes, path.bytes[folder.size..])
+    type_is_the_ending(folder, file_type, path)
+  }
+}
+
+proof fn type_is_the_ending(folder: Str, file_type: Str, path: Str) {
+  require paths.is_inside(path, folder) and is_type(file_type)
+  claim has_ending(path.bytes[folder.size..], file_type.bytes) == (type_of(path) == file_type)
+}
+
+proof fn ending_gains_no_last_slash(ending: [u8]) {
+  require ending.last() != '/'
+  claim ending.flat_map(in_either_case).last() != '/'
+}
+
 proof fn keeps_first_slash(name: [u8]) {
   require name.first() == '/'
   claim name.flat_map(escaped).first() == '/'
@@ -88,5 +114,21 @@ proof fn ending_fits(ending: [u8], name: [u8]) {
   if has_ending(name, ending) {
     dot = name.size - ending.size - 1
     prove not name[..dot].has('/') and fits(pattern[1..], name[dot..])
+  }
+}
+
+proof fn ending_fits_at_any_depth(ending: [u8], text: [u8]) {
+  require every byte in ending { byte is not 'A'..='Z' }
+  claim fits("**.".bytes + ending.flat_map(in_either_case), text) == has_ending(text, ending)
+
+  pattern = "**.".bytes + ending.flat_map(in_either_case)
+  prove every n in 0..=text.size {
+    fits(pattern[2..], text[n..]) == (n == text.size - ending.size - 1 and has_ending(text, ending))
+  } by {
+    if n < text.size { letters_fit(ending, text[n..][1..]) }
+  }
+
+  if has_ending(text, ending) {
+    prove fits(pattern[2..], text[text.size - ending.size - 1..])
   }
 }

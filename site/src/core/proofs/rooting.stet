@@ -24,12 +24,27 @@ spec fn are_paths_carried(marked: Set<Text>, folder: Str, carried: Set<Text>) ->
   }
 }
 
+pub spec fn are_keeps_carried(keeps: Set<Keep>, folder: Str, carried: Set<Keep>) -> Bool {
+  spec has_all = every keep in keeps {
+    any outer in carried {
+      is_same_place(keep.folder, folder, outer.folder) and outer.file_type == keep.file_type
+    }
+  }
+
+  has_all and every outer in carried {
+    any keep in keeps {
+      is_same_place(keep.folder, folder, outer.folder) and outer.file_type == keep.file_type
+    }
+  }
+}
+
 proof fn carries_over(plan: Plan, larger: Plan, path: Str, folder: Str, outer: Str) {
   require is_same_place(path, folder, outer) and larger.excluded_types == plan.excluded_types
   require are_choices_carried(plan.folders, folder, larger.folders)
   require are_choices_carried(plan.files, folder, larger.files)
   require are_paths_carried(plan.exceptions, folder, larger.exceptions)
   require are_paths_carried(plan.vital, folder, larger.vital)
+  require are_keeps_carried(plan.keeps, folder, larger.keeps)
   claim treats_alike(plan, path, larger, outer)
 
   same_type(path, folder, outer)
@@ -37,6 +52,15 @@ proof fn carries_over(plan: Plan, larger: Plan, path: Str, folder: Str, outer: S
   same_choice(plan.files, larger.files, path, folder, outer)
   same_marks(plan.exceptions, larger.exceptions, path, folder, outer)
   same_marks(plan.vital, larger.vital, path, folder, outer)
+  same_keeps(plan, larger, path, folder, outer)
+}
+
+proof fn same_keeps(plan: Plan, larger: Plan, path: Str, folder: Str, outer: Str) {
+  require is_same_place(path, folder, outer) and are_keeps_carried(plan.keeps, folder, larger.keeps)
+  claim larger.has_kept_type(outer) == plan.has_kept_type(path)
+
+  same_type(path, folder, outer)
+  same_nesting(path, folder, outer)
 }
 
 proof fn same_type(path: Str, folder: Str, outer: Str) {
@@ -93,6 +117,7 @@ pub spec fn keeps_choices_inside(plan: Plan, folder: Str, inner: Plan) -> Bool {
     and are_choices_kept(plan.files, folder, inner.files)
     and are_paths_kept(plan.exceptions, folder, inner.exceptions)
     and are_paths_kept(plan.vital, folder, inner.vital)
+    and are_keeps_carried_back(plan.keeps, folder, inner.keeps)
     and (inner.folders.get(paths.top) == true) == plan.takes_new_files(folder)
     and inner.vital.has(paths.top) == plan.is_vital(folder)
 }
@@ -121,6 +146,25 @@ spec fn are_paths_kept(marked: Set<Text>, folder: Str, kept: Set<Text>) -> Bool 
   }
 }
 
+spec fn are_keeps_carried_back(keeps: Set<Keep>, folder: Str, inner: Set<Keep>) -> Bool {
+  spec has_all = every outer in keeps {
+    if is_inside(outer.folder, folder) or is_inside(folder, outer.folder) {
+      any keep in inner { stands_for(keep, folder, outer) }
+    }
+  }
+
+  has_all and every keep in inner {
+    any outer in keeps { stands_for(keep, folder, outer) }
+  }
+}
+
+// Whether `keep` is what `outer` becomes in a tree that has `folder` as its top.
+spec fn stands_for(keep: Keep, folder: Str, outer: Keep) -> Bool {
+  keep.file_type == outer.file_type
+    and (is_same_place(keep.folder, folder, outer.folder)
+      or (keep.folder == paths.top and is_inside(folder, outer.folder)))
+}
+
 proof fn carries_back(plan: Plan, inner: Plan, path: Str, folder: Str, outer: Str) {
   require is_same_place(path, folder, outer) and keeps_choices_inside(plan, folder, inner)
   claim treats_alike(plan, outer, inner, path)
@@ -129,6 +173,16 @@ proof fn carries_back(plan: Plan, inner: Plan, path: Str, folder: Str, outer: St
   same_folder_choice_back(plan, inner, path, folder, outer)
   same_names_back(plan, inner, path, folder, outer)
   same_vital_back(plan, inner, path, folder, outer)
+  same_keeps_back(plan, inner, path, folder, outer)
+}
+
+proof fn same_keeps_back(plan: Plan, inner: Plan, path: Str, folder: Str, outer: Str) {
+  require is_same_place(path, folder, outer)
+    and are_keeps_carried_back(plan.keeps, folder, inner.keeps)
+  claim inner.has_kept_type(path) == plan.has_kept_type(outer)
+
+  same_type(path, folder, outer)
+  same_nesting(path, folder, outer)
 }
 
 proof fn same_names_back(plan: Plan, inner: Plan, path: Str, folder: Str, outer: Str) {
