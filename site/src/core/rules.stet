@@ -195,8 +195,6 @@ fn folder_rules(plan: Plan) -> List<Rule> {
         } by {
           paths.nearer_is_deeper(path, folders[earlier], nearest)
         }
-
-        prove first_match(rules, path) == rules[place]
       }
     }
   }

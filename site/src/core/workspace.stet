@@ -274,6 +274,8 @@ pub proof fn corrections_leave_no_trace(start: Workspace, wrong: Listing, right:
   mended = corrected(mistaken, right) else return
   direct = moved_on(start, right) else return
   (from, to) = (mistaken.top_in_current(), mistaken.top_in(right))
+
+  // Both plans carry the old top's choices to the same place, and have no others.
   later_listings_agree(start, wrong, right)
   plan.agree_everywhere(mistaken.plan, from, mended.plan, direct.plan, to)
 }

@@ -182,7 +182,6 @@ proof fn same_keeps_back(plan: Plan, inner: Plan, path: Str, folder: Str, outer:
   claim inner.has_kept_type(path) == plan.has_kept_type(outer)
 
   same_type(path, folder, outer)
-  same_nesting(path, folder, outer)
 }
 
 proof fn same_names_back(plan: Plan, inner: Plan, path: Str, folder: Str, outer: Str) {

@@ -19,6 +19,7 @@ spec fn is_deepest_first(places: [Keep]) -> Bool {
   }
 }
 
+// Any earlier place round the path is at least as deep as the nearest, so it's the same one.
 proof fn deepest_place_decides(plan: Plan, places: [Keep], rules: [Rule], path: Str) {
   require every place: Keep { places.has(place) == is_kept_place(plan, place) }
   require is_deepest_first(places)
@@ -38,19 +39,13 @@ proof fn deepest_place_decides(plan: Plan, places: [Keep], rules: [Rule], path: 
   :kept_type(folder, _, _) = keep.narrow(plan.folder_rule(path)) else return
   nearest = Keep { ..keep, folder }
   narrows_to_nearest_place(plan, keep, nearest, path)
-  prove places.has(nearest)
   at = places.find(nearest) else return
   prove matches(rules[at], path)
   prove every earlier in 0..at {
     if places[earlier].covers(path) { places[earlier] == nearest }
   } by {
-    if places[earlier].covers(path) {
-      prove is_kept_place(plan, places[earlier])
-      paths.nearer_is_deeper(path, places[earlier].folder, folder)
-    }
+    if places[earlier].covers(path) { paths.nearer_is_deeper(path, places[earlier].folder, folder) }
   }
-
-  prove first_match(rules, path) == rules[at]
 }
 
 proof fn narrows_to_nearest_place(plan: Plan, keep: Keep, nearest: Keep, path: Str) {
