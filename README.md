@@ -44,9 +44,16 @@ These are proved, for every plan and every path:
 - **The written rules select exactly the ticked files,** however oddly they're named. That's of the
   finished text, as it's read by a short model of rsync that stays out of excluded folders. The
   proof stops at that model, in `core/rsync_model.stet`.
-- **A new file follows its nearest explicit folder choice, unless its type is excluded.** That holds
-  of every path that isn't in the current listing, and of a later listing's new files when it's
-  pasted. Neither inherits the choice for a deleted file of the same name.
+- **A new file follows its nearest explicit folder choice, unless its type is excluded** and no folder
+  round it keeps that type. That holds of every path that isn't in the current listing, and of a later
+  listing's new files when it's pasted. Neither inherits the choice for a deleted file of the same name.
+- **Keeping a type, or stopping, changes the tick of no file of another type, and of none outside that
+  folder.** Once it's kept, a file of that type there is ticked if it's an exception, and otherwise by
+  its own tick or its folder's. Keeping never takes a file out.
+- **Keeping a type that a folder didn't keep, and then stopping it, leaves the plan as it was.**
+- No tick ends the keeping of a type. Allowing the type again ends it in every folder, and leaves other
+  types kept. When the start moves, the type is kept for the same files, wherever the claims below say
+  that their ticks stay.
 - **An omitted file beneath a vital folder is counted on every folder above it.** The count doesn't
   depend on which branches are open.
 - ***Next month* is complete.** Each listed folder that would miss a new file is found, or lies in
@@ -102,6 +109,8 @@ tested:
   names a file that isn't listed.
 - That setting aside changes no tick, rule, estimate or warning. The marks are kept apart from the
   plan, and the functions that work those out aren't given them.
+- Which folder is named as keeping a type after a correction, and that data from before types could be
+  kept gives the same rules.
 - A slip's notes and date, what "Tick the folder" adds, and that a corrected listing shows the same
   slips, with the same marks, as the right one would have.
 - Finding the size, the date and the path in a line, telling when that's in doubt, and that no path is
@@ -115,7 +124,8 @@ second small rsync, `core/workspace.tests` follows months of ticks and listings 
 `core/marks.tests` follows files from folder to folder, with their slips and marks.
 
 These are checked at run time: a saved plan or a copy is refused if a path or a type in it couldn't
-be written as a rule, and a copy is refused if it lists a path twice.
+be written as a rule, or if it keeps a type that isn't excluded. A copy is refused if it lists a path
+twice.
 
 **The rules haven't been run through a real rsync,** and both models were written from knowledge of
 its manual. So try them with `--dry-run` first. The listing commands for macOS and Windows haven't
@@ -133,6 +143,9 @@ The picked folder says which types it keeps, and which a folder above it keeps a
 the folders that keep each type, listed or not. It lasts until she stops it, in either place, or until
 the type is no longer excluded. A file that was ticked as an exception stays one. It's saved, copied,
 undone and forgotten with the ticks, and stays with its folder when the start moves.
+
+It's written as a rule such as `+ /Casework/**.[mM][pP]4`, ahead of the type's own, with one more for
+each folder inside that has a choice. *Next month* says where each excluded type is kept.
 
 Where that left a question, it's settled like this:
 
@@ -249,6 +262,7 @@ tabs, tooltips and shortcuts. It leaves four parts that might have fitted:
 
 - **panes,** since the two halves have to become one scrolling column on a phone.
 - **diff_view,** since a diff of two listings would bury the few slips among the harmless changes.
-- **combobox's MultiSelect** for types, since choosing one needs its size beside it, as in a table.
+- **combobox's MultiSelect** for types, since choosing one needs its size beside it, as in a table. The
+  few that a folder could keep are switches, so that she sees them without opening a list.
 - **data_table's GroupedTable** for slips, since it needs one unpaged list in a box that scrolls, and a
   group's buttons wouldn't fit under its narrow columns. Each group opens to a data_table of its own.
