@@ -39,7 +39,16 @@ The first of these that applies decides a file:
 4. The nearest folder round it that has a choice.
 5. Otherwise it's left out.
 
-These are proved, for every plan and every path:
+The rules below are proved, for every plan and every path. Three things that they rest on are only
+tested:
+
+- **Reading each file's path, size and date from its line.** The proofs are about the files as they were
+  read. So if a path is misread, the page can show a tick that the real file doesn't get.
+- **Finding the old top in a later listing.** A listing's top, or start, is the folder that All files
+  stands for. The old top is that of the listing before.
+- **Telling that a file has moved, and from where.**
+
+These are proved:
 
 - **The written rules select exactly the ticked files,** however oddly they're named. That's of the
   finished text, as it's read by a short model of rsync that stays out of excluded folders. The
@@ -52,24 +61,24 @@ These are proved, for every plan and every path:
   its own tick or its folder's. Keeping never takes a file out.
 - **Keeping a type that a folder didn't keep, and then stopping it, leaves the plan as it was.**
 - No tick ends the keeping of a type. Allowing the type again ends it in every folder, and leaves other
-  types kept. When the start moves, the type is kept for the same files, wherever the claims below say
-  that their ticks stay.
+  types kept.
 - **An omitted file beneath a vital folder is counted on every folder above it.** The count doesn't
   depend on which branches are open.
-- ***Next month* is complete.** Each listed folder that would miss a new file is found, or lies in
-  one that stands for it, and so is each unticked or vital folder that's no longer listed. None is a
-  false alarm. One whose files are all ticked is in a blind spot. If the page may say that no new file
-  would be missed, none would be.
+- ***Next month* is complete.** It names each listed folder that would miss a new file, or a folder round
+  it, and does the same for an unticked or vital folder that's no longer listed. None is a false alarm.
+  If such a folder's files are all ticked, it's in a blind spot. "No new file would be missed" is said
+  only when that's so.
 - A file's rule number is the line of the text by which that rsync decides the file.
-- When a later listing starts from a higher folder, each tick and vital mark stays with its file,
-  and nothing outside the old top is ticked. Finding the old top is only tested.
-- **Correcting a listing doesn't change whether a file inside the right folder is ticked or vital.**
-  That's proved of each file in the old top, whatever the wrong listing was. If the two listings agree
-  on where the old top is on the disk, it's proved of every file that's under both their tops, and
-  tested of the rest. For when they don't agree, see the limits below.
-- Pasting a wrong later listing and then correcting it leaves every file ticked and vital as if the
-  right one had been pasted at first, wherever the wrong one started. If that was no higher, the plan
-  is the very same.
+- When a later listing starts from a higher folder, each tick, kept type and vital mark stays with its
+  files, and nothing outside the old top is ticked.
+- **Correcting a listing leaves ticks, kept types and vital marks with their files,** if the wrong and
+  the right listing agree on where the old top is on the disk. That's proved of every file that's under
+  both their tops, and tested of the rest. If they don't agree, as when just one has relative paths,
+  each choice in the old top keeps its place beneath it. So one that she made under the wrong listing
+  may end up on another path.
+- Pasting any wrong later listing and correcting it straight away leaves every file ticked and vital as
+  if the right one had been pasted at first. If the wrong one started no higher than the old top, the
+  plan is the very same.
 - Each line of a listing is read, or is reported by its number, or is taken for a folder, a blank, a
   header or a tool's note. Telling which is only tested, except that a header has no digit, slash,
   dot or colon, and that a line beginning `find: `, `stat: ` or `rsync: ` is never a blank, a header
@@ -77,20 +86,20 @@ These are proved, for every plan and every path:
 - A folder's totals are those of the files beneath it, and it's full, partial or empty accordingly.
 - Ticking or unticking changes nothing outside that file or folder, and ticking a folder never takes
   a file out.
-- If a choice for a folder is said to replace nothing, nothing in it had a choice of its own, apart
-  from exceptions that still stand. The number that's given otherwise is only tested.
+- If a choice for a folder replaces any inside it, that's noticed. How many is only tested.
 - The slips are exactly the unticked files that have arrived, or were slips when the listing was
   pasted. A file has arrived if its path is new, or if it has changed to the size and date of one that
-  has gone. So a file that's moved out of the backup is always seen at a new path. If it replaces
-  another, it's seen as long as it hasn't been edited, its old path is empty, and the two differ in
-  size or date.
+  has gone. So a file that's moved out of the backup to a new path is always a slip, though it may not
+  wait (see "Always", below). If it replaces another file, it's a slip as long as it hasn't been edited,
+  its old path is empty, and the two differ in size or date.
 - **A slip that stays listed and unticked is still a slip after each later listing, and waits unless
   one of her marks covers it.** A correction leaves the kept slips as they were.
 - **No slip beneath a vital folder is set aside.** Any other is if it has a mark of its own, and "Set
   aside" marks no slip but those that it's given.
-- "Always" covers the slips of its type or folder, except one that's flagged as having moved out. A
-  move is flagged if it leaves the backup or a vital folder, or moves a flagged slip on. Seeing that a
-  file has moved, and that its flag lasts through the months, is only tested.
+- "Always" covers the slips of its type or folder, but not one that the page has seen move out of the
+  backup or a vital folder, in one step or several. It can miss such a move if the file was edited, if
+  another has taken its old path, or if a copy of it went at the same time. "Always" then covers it.
+  That a move is remembered through the months is only tested.
 - Marks stay with their files when the start moves, and a fresh slip begins with none of its own.
 - Every slip is in a group, and that's the one for its type or folder, as given below. Their order is
   only tested.
@@ -113,11 +122,12 @@ tested:
   kept gives the same rules.
 - A slip's notes and date, what "Tick the folder" adds, and that a corrected listing shows the same
   slips, with the same marks, as the right one would have.
-- Finding the size, the date and the path in a line, telling when that's in doubt, and that no path is
-  listed twice.
-- Telling a moved file from a new one, the order of *Next month*, the totals for each type, the
-  listing's date, the share of a month's changes that falls on each night, and the command that runs
-  rsync.
+- Telling when a line is in doubt, and that no path is listed twice.
+- The order of *Next month*, the totals for each type, the listing's date, the share of a month's
+  changes that falls on each night, and the command that runs rsync.
+
+A save that fails for lack of room is neither proved nor tested, and can spoil what was saved before
+(see REVIEWS.md).
 
 The tests also have three models of their own. `core/script.tests` runs the finished text through a
 second small rsync, `core/workspace.tests` follows months of ticks and listings with no rules, and
