@@ -105,3 +105,99 @@ I saw each of these. README.md names the first four, but they could still hurt.
   folders that were never listed.
 - **A saved copy doesn't remember the last download.** Open it in a cleared browser and change a tick:
   nothing says that the rules need downloading again.
+
+## 2027-01-09, of df116fc
+
+The code is the same as in the review above, so its five bugs are still open. I drove the released page
+in Chromium, where that one hadn't looked. There's no rsync or Windows here. These held:
+
+- Byte order marks, UTF-16, lines that end in a lone CR, and names with invisible characters, markup or
+  either spelling of `é`. Each was read rightly, or was reported.
+- The tree by keyboard, across a sort, a later listing and Undo. Ctrl+Z in the dialog, searching slips,
+  bad numbers in *Space*, and every panel at a phone's width.
+- A reload straight after a tick, blocked storage, a frozen tab, Back after another tab's change, and a
+  later listing pasted in two tabs.
+- 400,000 files that all moved and slipped. A change took under 2 s, a later listing about 20 s, and
+  the 170 MB copy opened. Also 105 changes to a plan with 150,000 named files, 3,000 types, and a
+  path 1,500 folders deep.
+
+### Bugs, worst first
+
+October is the listing in TICKET.md.
+
+**1. A name that isn't UTF-8 is shown as backed up, but its rule names another file.** Old shares have
+such names. In an empty folder, run this, and then the page's own command for Linux:
+
+    mkdir Casework; echo x > Casework/notes.docx; echo x > Casework/$'Ren\xe9e.mp4'
+
+Open listing.txt in the page, which says "That file isn't UTF-8 text. Open it, and paste what's in it."
+Paste it as a UTF-8 viewer shows it, with `Ren�e.mp4` (U+FFFD). Tick All files, exclude .mp4, mark
+Casework vital, and press "Tick them all".
+
+- Right: the rules take the interview, or its line is reported as one that a rule can't name. SPEC.md
+  says that the rules select exactly what's ticked, and she did just what the page told her to.
+- Seen: no line is reported, 2 of 2 files are ticked, and Vital folders says "Nothing left out". The
+  downloaded rule has the bytes EF BF BD where the name has E9, so the real file falls to
+  `- *.[mM][pP]4`.
+
+**2. A first listing that started too high can't be corrected, so the rules copy files that aren't
+shown.** Paste October with /srv/share/ before each path, and `900000000000 2026-10-01 /srv/vm/disk.img`,
+as if it were made one folder too high. Paste it again without that line, as a replacement for the wrong
+one. Tick All files, and give 500 GB of space.
+
+- Right: the rules start from /srv/share/. README.md says that absolute paths lose the folder that they
+  all share. That's what happens if the same wrong listing is a later one, and is corrected.
+- Seen: there's no warning, and the start is still /srv/, then and after the next month's listing. The
+  rules have `+ /**` and the command's source is `'/srv/'`, so they take the 900 GB file. The page says
+  "7 of 7 files", 1.82 kB, and "Fits in 500 GB".
+- It's the same if a right first listing is replaced by the wrong one, and then put back.
+
+**3. A later listing with a file on a second drive parts every choice from its files.** Paste October
+with `D:\Share\` before each path, and backslashes. Tick Casework, and mark it vital: 805 B. Paste it
+again as a later listing, with `20 2026-11-02 E:\Scans\a.pdf`.
+
+- Right: 805 B, with a.pdf as the one slip. Or else that line is reported. README.md says that files
+  outside the start move it up, and that ticks stay with their files. It excepts a listing with relative
+  paths or with no file in the old top, and this is neither.
+- Seen: the dialog says "None of these files was listed before", though seven of the eight were. Then the
+  backup has 0 B, eight files have slipped, and "Casework may have moved".
+- If she had ticked All files and unticked Events, all eight are now ticked, with Events and drive E:,
+  and "Nothing slipped". The rules still have `- /Events/**`, and don't need downloading again. So her
+  backup leaves out Events, which the page shows as ticked.
+
+**4. If the first screen has been open for some days, the estimate leaves out the busiest files.** Open
+the page on 9 January 2027, and leave it until the 12th (I moved `Date.now` on). Paste this, and tick All
+files:
+
+    5000000000 2027-01-12 Casework/clients.db
+    100 2027-01-08 Casework/notes.docx
+
+- Right: "as of Jan 12", and 150 GB for 30 nights, as a tab that's opened on the 12th gives. README.md
+  leaves out only a date that's more than a day in the future.
+- Seen: "as of Jan 8", and 5 GB, with no warning. It's the same after a reload.
+
+**5. A spaced line with two commas can be read as CSV.** It takes a size with one comma, and a name that
+ends in a comma and a date, so it's rare.
+
+    48,213 2026-10-01 Board/Minutes, 2026-09-01
+    100 2026-10-01 Board/a.docx
+
+- Right: two files in Board, 48.3 kB. Or else the first line is reported.
+- Seen: nothing is reported. There's a 48 B file in a folder called `213 2026-10-01 Board`.
+
+The first bug of the review above also happens with spaces between the columns.
+`find . -type f -exec stat -c '%s %y %N' {} +` quotes every name. No line is reported, the tree has a
+folder `'.`, and "Tick only today's files" writes `+ /'./Casework/a.mp4'`, which copies nothing.
+
+### For the owner to decide
+
+I saw each of these.
+
+- **A later listing that's cut short gets no warning.** Take October in /srv/share/, with .mp4 excluded,
+  Casework vital and its videos ticked by hand. Paste only its first two lines, the second cut after
+  `Casework/a`. *Slipped* counts "5 deleted", but Vital folders says "Nothing left out". She's told to
+  download the rules again, and those drop both videos.
+- **Copying the rules doesn't count as downloading them.** Take them with Copy in *Rules*, and change a
+  tick: nothing says that the backup's rules are out of date.
+- **A refused number in *Space* gets only "This isn't valid."** That's so for 730 nights, or 62.5 GB.
+  Nothing tells her that the most is 366, or that gigabytes have to be whole.
