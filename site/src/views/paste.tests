@@ -1,5 +1,5 @@
-import test_tabs { css, open_tab }
-import ../page_helpers { click_row, office, open_with, row_names }
+import test_tabs { BrowserTab, css, open_tab, role }
+import ../page_helpers { backup, click_row, figure, office, open_with, row_names, tick }
 
 with test_tabs
 
@@ -119,4 +119,47 @@ test "a line whose name could be its size is passed over, until another shows th
   tab.click("Show the folders")
   expect row_names(tab) == ["All files", "Finance", "2024"]
   expect tab.texts(css(".weight")) == ["600 B", "100 B", "500 B"]
+}
+
+fn pasted_lines(lines: [Str]) -> BrowserTab {
+  tab = open_tab("/")
+  tab.paste("Listing", lines.join("\n"))
+  tab
+}
+
+test "a name that a spreadsheet put in quotes is its real file's, and raises the vital warning" {
+  tab = pasted_lines([
+    "Casework/notes.docx\t100\t2026-10-01",
+    "\"Casework/Smith, J.mp4\"\t400\t2026-10-01",
+    `"Events/The ""Hope"" gala.doc"` + "\t\"1,900\"\t2026-10-01",
+  ])
+
+  expect tab.count(css(".skipped")) == 0
+  tab.click("Show the folders")
+  expect row_names(tab) == ["All files", "Casework", "Events"]
+  click_row(tab, "Events")
+  expect row_names(tab).last() == `The "Hope" gala.doc`
+  tick(tab, "All files")
+  tab.click(role(:tab, "Types"))
+  tab.click("Exclude .mp4")
+  click_row(tab, "Casework")
+  tab.click("Vital folder")
+  expect backup(tab) == "2 kB in 2" and figure(tab, "vital") == ["1 file left out", "In Casework"]
+}
+
+test "any other path in quotes is passed over, and quotes elsewhere are part of a name" {
+  lines = [
+    `400 2026-10-01 './Casework/a.mp4'`,
+    `9 2026-10-01 "./Casework/Jo's.doc"`,
+    `7 2026-10-01 "Hope" fund/a.doc`,
+    "3\t2026-10-01\t./\"Hope\"",
+  ]
+
+  tab = pasted_lines(lines)
+  why = "has its path in quotes, which may or may not be part of the name (take them off, or put ./ before them if they are)"
+  expect tab.texts(css(".skipped li")) == ["Line 1 {why}: {lines[0]}", "Line 2 {why}: {lines[1]}"]
+  expect tab.texts(css(".preview")) == ["Found 2 files, 10 B in all."]
+  tab.click("Show the folders")
+  click_row(tab, `"Hope" fund`)
+  expect row_names(tab) == ["All files", `"Hope" fund`, "a.doc", `"Hope"`]
 }
