@@ -326,3 +326,51 @@ test "a line that's the same file either way is read, and settles only what it c
   expect summaries(listing_of(["500,2026-11-01,500", "2024,2026-11-01,7", "a,2026-11-01,1"]))
     == ["500|2026-11-01|/500", "7|2026-11-01|/2024", "1|2026-11-01|/a"]
 }
+
+// The paths that one line gives. It gives none only if it's reported.
+fn paths_in(line: Str) -> List<Text> {
+  found = listing_of([line])
+  expect found.entries.size + found.skipped_lines == 1
+  found.paths()
+}
+
+// A line with this path in each shape that has spaces between its columns.
+fn spaced_lines(path: Str) -> List<Text> {
+  [
+    "1500 2026-12-01 {path}",
+    "1.5 kB 2026-12-01 09:30 {path}",
+    "-rw-r--r--          1,500 2026/12/01 09:00:00 {path}",
+    "     1500 2026-12-01 09:00:00.000000000 {path}",
+    "1500 2026-12-01 09:00:00.000000000 -0330 {path}",
+  ]
+}
+
+fn as_csv_cell(text: Str) -> Text { `"` + text.replace(`"`, `""`) + `"` }
+
+test "a tool's quotes never join a name, and a name's own quotes never leave it" (
+  spelling: [Piece; 3],
+) {
+  pieces = [`"`, `'`, `""`, "a, b", "c/d", "e", `"f"`, "g h"]
+  name = spelling.map(at => pieces[at]).join("")
+  real: List<Text> = ["/{name}"]
+
+  // A spreadsheet may quote any cell.
+  for separator in ["\t", ",", ";"] {
+    expect paths_in([name[..], "1,500", "2026-12-01"].map(as_csv_cell).join(separator)) == real
+    expect paths_in("2026-12-01{separator}{as_csv_cell(name)}{separator}1500") == real
+  }
+
+  // Other tools have their own ways with a quote inside, so there's no telling what the name is.
+  for line in spaced_lines("'{name}'") + spaced_lines("\"{name}\"") {
+    expect paths_in(line).is_empty()
+  }
+
+  for path in ["'{name}'", "\"a\"b{name}\""] {
+    expect paths_in("1500\t2026-12-01\t{path}").is_empty()
+  }
+
+  is_like_quoted = name[0] is '"' | '\'' and name[0] == name[name.size - 1]
+  for path in if is_like_quoted { ["./{name}"] } else { [name] } {
+    for line in spaced_lines(path) + ["1500\t2026-12-01\t{path}"] { expect paths_in(line) == real }
+  }
+}
