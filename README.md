@@ -250,6 +250,9 @@ Where that left a question, it's settled like this:
   the column order that all the clear three-column lines share, wherever they come. It's reported if
   there are none, or they differ, or it doesn't fit their order. Only lines with tabs, commas or
   semicolons between the columns count, and a header doesn't.
+- Between tabs, a cell in double quotes is read as in CSV. With tabs or spaces, any other path that
+  begins and ends with the same quote mark, single or double, is reported. A name that really does is
+  read with `./` before it. Quotes elsewhere are part of the name, as single ones are in CSV.
 - A header has to name the size, the date and the path, in common English words. One in other
   words is reported as a line that was passed over.
 - In a path with no forward slash, a backslash is taken to end a folder's name, as on Windows,

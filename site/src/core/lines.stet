@@ -16,8 +16,9 @@ const column_orders = [(0, 1, 2), (1, 2, 0), (2, 1, 0), (0, 2, 1), (1, 0, 2), (2
 pub type Guess { order: Order, file: Line }
 
 // `cells` has a guess for each order that fits, until it's settled which file they stand for. With
-// `am_or_pm`, the line has a file, but there's no telling where its path begins.
-pub type Parsed = file(Line) | cells(List<Guess>) | am_or_pm | no_file
+// `am_or_pm`, the line has a file, but there's no telling where its path begins. With `quoted`,
+// there's no telling whether the quotes round it are part of the name.
+pub type Parsed = file(Line) | cells(List<Guess>) | am_or_pm | quoted | no_file
 
 // "2024,2026-11-01,500" could be either of two files, so it takes the order of the clear lines.
 pub fn read_all(written: [Str]) -> List<Parsed> {
@@ -52,10 +53,7 @@ fn is_clear(guesses: [Guess]) -> Bool {
 }
 
 fn read(line: Str) -> Parsed {
-  if line.has('\t') {
-    return read_columns(line.split('\t').list().map(cell => "{cell}")) else :no_file
-  }
-
+  if line.has('\t') { return read_tabbed(line) else :no_file }
   read_csv(line, ',') else read_csv(line, ';') else read_spaced(line) else :no_file
 }
 
@@ -121,6 +119,34 @@ fn read_csv(line: Str, separator: csv.Separator) -> Parsed? {
   read_columns(cells.map(cell => "{if is_padded { cell.trim() } else { cell }}"))
 }
 
+// A spreadsheet quotes a cell between tabs just as it does in CSV.
+fn read_tabbed(line: Str) -> Parsed? {
+  var cells = List<Text>(), has_other_quotes = false
+  for cell in line.split('\t') {
+    if not is_in_quotes(cell) {
+      cells.push(cell)
+    } else if read_quoted_cell(cell) is some(inside) {
+      cells.push(inside)
+    } else {
+      cells.push(cell)
+      has_other_quotes = true
+    }
+  }
+
+  parsed = try read_columns(cells)
+  if has_other_quotes { :quoted } else { parsed }
+}
+
+fn is_in_quotes(text: Str) -> Bool {
+  text.size >= 2 and text[0] is '"' | '\'' and text[text.size - 1] == text[0]
+}
+
+fn read_quoted_cell(cell: Str) -> Text? {
+  if not cell.starts_with("\"") { return none }
+  rows = csv.rows(cell, '\t') catch _ { return none }
+  (try rows.first()).first()
+}
+
 fn read_columns(cells: [Text]) -> Parsed? {
   if cells.size != 3 { return none }
   as_sizes = cells.map(cell => sizes.read(cell.trim()))
@@ -148,7 +174,8 @@ fn read_spaced(line: Str) -> Parsed? {
   is_from_rsync = has_permissions(line) and date.has('/')
   path = try path_after_date(rest.trim_end(), is_from_rsync)
   file = Line { path, size: try sizes.read(size), modified: try read_date(date) }
-  if has_am_or_pm(date, rest, is_from_rsync) { :am_or_pm } else { :file(file) }
+  if has_am_or_pm(date, rest, is_from_rsync) { return :am_or_pm }
+  if is_in_quotes(path) { :quoted } else { :file(file) }
 }
 
 // "9:30 PM reports/a" may be in "reports" or "PM reports", unless its tool keeps a 24-hour clock.
@@ -185,9 +212,10 @@ fn path_after_date(text: Str, is_from_rsync: Bool) -> Text? {
   if is_rclone_time(time) { with_a_slash(after_time) } else { after_time.trim() }
 }
 
-// Keeps a backslash in a name from being taken for the end of a Windows folder.
+// Keeps a backslash in a name from being taken for the end of a Windows folder. A path in quotes is
+// left as it is, so that it still gets reported.
 fn with_a_slash(path: Str) -> Text {
-  if path.has('\\') and not path.has('/') { "./{path}" } else { path }
+  if path.has('\\') and not path.has('/') and not is_in_quotes(path) { "./{path}" } else { path }
 }
 
 // rsync writes a byte that it won't print as `\#` and three octal digits.

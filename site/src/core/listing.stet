@@ -20,6 +20,7 @@ pub table Problem | explanation: Str {
   shape           | "needs a size, a date such as 2027-01-31, and a path"
   am_or_pm        | "has an AM or PM that could be part of the time or of the path (tabs or commas between the columns would settle it)"
   column_order    | "could be read as two different files, and the other lines don't settle which column is the path"
+  quoted          | "has its path in quotes, which may or may not be part of the name (take them off, or put ./ before them if they are)"
   path            | "has a path that a rule can't name"
   repeat          | "repeats an earlier path"
   size            | "takes the total past a petabyte"
@@ -143,6 +144,7 @@ fn read_lines(written: [Str], parsed: [Parsed]) -> (List<Line>, List<Skipped>) {
       :no_file if lines.is_filler(line) or (files.is_empty() and lines.is_header(line)) => continue
       :no_file => :shape
       :am_or_pm => :am_or_pm
+      :quoted => :quoted
       :cells(_) => :column_order
       :file(file) => match tidy(file.path) {
         none => :path

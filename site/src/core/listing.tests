@@ -374,3 +374,11 @@ test "a tool's quotes never join a name, and a name's own quotes never leave it"
     for line in spaced_lines(path) + ["1500\t2026-12-01\t{path}"] { expect paths_in(line) == real }
   }
 }
+
+test "a Windows path in quotes keeps its drive or is reported, and empty quotes name nothing" {
+  found = listing_of([`"D:\Share\a, b"` + "\t1\t2026-12-01", `D:\Share\c` + "\t1\t2026-12-01"])
+  expect (found.root, found.paths()) == ("D:/Share/", ["/a, b", "/c"])
+  for line in spaced_lines(`'D:\Share\a'`) + ["1\t2026-12-01\t\"\""] {
+    expect paths_in(line).is_empty()
+  }
+}
