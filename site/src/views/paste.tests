@@ -163,3 +163,22 @@ test "any other path in quotes is passed over, and quotes elsewhere are part of 
   click_row(tab, `"Hope" fund`)
   expect row_names(tab) == ["All files", `"Hope" fund`, "a.doc", `"Hope"`]
 }
+
+test "a garbled name is passed over, so the page isn't sure that nothing vital is left out" {
+  garbled = "4\t2026-10-01\t./Casework/Ren\u{fffd}e.mp4"
+  tab = pasted_lines([
+    "2\t2026-10-01\t./Casework/notes.docx",
+    garbled,
+    "8\t2026-10-01\t./Casework/Zoé.mp4",
+  ])
+
+  why = "has a garbled name, which needs changing on the disk before a rule can match it"
+  expect tab.texts(css(".skipped li code")) == [garbled]
+  expect tab.has_text(css(".skipped li"), "Line 2 {why}: ")
+  tab.click("Show the folders")
+  tick(tab, "All files")
+  click_row(tab, "Casework")
+  tab.click("Vital folder")
+  expect backup(tab) == "10 B in 2"
+  expect figure(tab, "vital") == ["Not sure", "1 line of the listing was passed over"]
+}
