@@ -382,3 +382,18 @@ test "a Windows path in quotes keeps its drive or is reported, and empty quotes 
     expect paths_in(line).is_empty()
   }
 }
+
+test "whatever bytes a name has, its line gives those very bytes or is reported" (
+  spelling: [Piece; 3],
+) {
+  // "é" comes whole, in its two halves and in Latin-1.
+  pieces: List<List<u8>> = [[0xc3, 0xa9], [0xc3], [0xa9], [0xe9], ['a'], ['?'], ['b', '/'], ['c']]
+  on_disk = spelling.flat_map(at => pieces[at]) + ".mp4".bytes
+  shown = on_disk.utf8_lossy()
+  real: List<Text> = if on_disk.utf8() is some(name) { ["/{name}"] } else { [] }
+  in_columns: List<Text> = ["1\t2026-12-01\t./{shown}", "{as_csv_cell(shown)},1,2026-12-01"]
+  for line in in_columns + spaced_lines(shown) { expect paths_in(line) == real }
+  for folder in ["drwxr-xr-x 4,096 2026/12/01 09:00:00 {shown}", "4096 2026-12-01 {shown}/"] {
+    expect listing_of([folder]).skipped_lines == 1 - real.size
+  }
+}
