@@ -253,6 +253,9 @@ Where that left a question, it's settled like this:
 - Between tabs, a cell in double quotes is read as in CSV. With tabs or spaces, any other path that
   begins and ends with the same quote mark, single or double, is reported. A name that really does is
   read with `./` before it. Quotes elsewhere are part of the name, as single ones are in CSV.
+- A line is reported if its path has U+FFFD (�), which a viewer shows for a name that isn't UTF-8. The
+  name needs changing on the disk. A viewer that guesses at another encoding can't be detected: the
+  file is then shown under a name that it doesn't have, and a rule with that name won't match it.
 - A header has to name the size, the date and the path, in common English words. One in other
   words is reported as a line that was passed over.
 - In a path with no forward slash, a backslash is taken to end a folder's name, as on Windows,

@@ -21,6 +21,7 @@ pub table Problem | explanation: Str {
   am_or_pm        | "has an AM or PM that could be part of the time or of the path (tabs or commas between the columns would settle it)"
   column_order    | "could be read as two different files, and the other lines don't settle which column is the path"
   quoted          | "has its path in quotes, which may or may not be part of the name (take them off, or put ./ before them if they are)"
+  garbled         | "has a garbled name, which needs changing on the disk before a rule can match it"
   path            | "has a path that a rule can't name"
   repeat          | "repeats an earlier path"
   size            | "takes the total past a petabyte"
@@ -141,12 +142,14 @@ fn read_lines(written: [Str], parsed: [Parsed]) -> (List<Line>, List<Skipped>) {
     }
 
     problem: Problem = match parsed[at] {
+      :no_file if lines.is_filler(line) and is_garbled(line) => :garbled
       :no_file if lines.is_filler(line) or (files.is_empty() and lines.is_header(line)) => continue
       :no_file => :shape
       :am_or_pm => :am_or_pm
       :quoted => :quoted
       :cells(_) => :column_order
       :file(file) => match tidy(file.path) {
+        none if is_garbled(file.path) => :garbled
         none => :path
         some(path) if path.is_empty() or is_folder(path) => continue
         some(path) if files.has(without_first_slashes(path)) => :repeat
@@ -170,11 +173,14 @@ fn tidy(written: Str) -> Text? {
   // Where there are forward slashes too, a backslash is part of a name.
   path: Text = if written.has('/') { written } else { written.replace(`\`, "/") }
   names = path.split('/').list().filter(name => name is not "" | ".")
-  if path.is_blank() or path.has_controls() or names.has("..") { return none }
+  if path.is_blank() or path.has_controls() or is_garbled(path) or names.has("..") { return none }
   start = if path.starts_with("//") { "//" } else if path.starts_with("/") { "/" } else { "" }
   end = if path.ends_with("/") { "/" } else { "" }
   "{start}{names.join("/")}{end}"
 }
+
+// A viewer shows this character for bytes that aren't UTF-8, so the real name has been lost.
+fn is_garbled(text: Str) -> Bool { text.contains("\u{fffd}") }
 
 fn without_first_slashes(path: Str) -> Str { path.trim_start_chars(ascii_set("/")) }
 

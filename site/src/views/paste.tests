@@ -165,16 +165,15 @@ test "any other path in quotes is passed over, and quotes elsewhere are part of 
 }
 
 test "a garbled name is passed over, so the page isn't sure that nothing vital is left out" {
-  garbled = "4\t2026-10-01\t./Casework/Ren\u{fffd}e.mp4"
+  garbled = "./Casework/Ren\u{fffd}e.mp4"
   tab = pasted_lines([
     "2\t2026-10-01\t./Casework/notes.docx",
-    garbled,
+    "4\t2026-10-01\t{garbled}",
     "8\t2026-10-01\t./Casework/Zoé.mp4",
   ])
 
   why = "has a garbled name, which needs changing on the disk before a rule can match it"
-  expect tab.texts(css(".skipped li code")) == [garbled]
-  expect tab.has_text(css(".skipped li"), "Line 2 {why}: ")
+  expect tab.texts(css(".skipped li")) == ["Line 2 {why}: 4 2026-10-01 {garbled}"]
   tab.click("Show the folders")
   tick(tab, "All files")
   click_row(tab, "Casework")
