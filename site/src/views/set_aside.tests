@@ -1,8 +1,9 @@
 import test_tabs { BrowserTab, becomes_true, css, role }
 import ../page_helpers {
   click_row, december, figure, groups, in_november, in_share, move_on, november, october,
-  open_groups, open_set_aside, planned_in, replace_listing, set_aside, videos_in_november,
-  videos_in_october, waiting, with_two_marks, with_videos_excluded, written_rules,
+  open_groups, open_set_aside, open_with, paste_later, planned_in, replace_listing, set_aside, tick,
+  videos_in_november, videos_in_october, waiting, with_two_marks, with_videos_excluded,
+  written_rules,
 }
 
 with test_tabs
@@ -155,4 +156,56 @@ test "a group of many pages is set aside whole, and leaves the few that matter" 
   move_on(tab, "{december}\n{photos}")
   expect waiting(tab) == "Since Oct 1, 2026, 6 files slipped, 128 B"
   expect set_aside(tab) == "2,000 files, 2 MB"
+}
+
+const downloaded = "100 2026-10-01 Downloads/ledger.xlsx"
+const filed = "100 2026-10-01 Finance/ledger.xlsx"
+const others = "1 2026-10-01 Finance/k\n300 2026-10-01 Scratch/s.txt"
+const dragged = "{others}\n3 2026-11-02 Scratch/t.txt\n100 2026-10-01 Scratch/ledger.xlsx"
+
+// Finance is ticked and vital, and Scratch is always set aside.
+fn with_ledgers(ledgers: Str) -> BrowserTab {
+  tab = open_with("{ledgers}\n{others}")
+  tick(tab, "Finance")
+  tab.click("Vital folder")
+  move_on(tab, "{ledgers}\n{others}\n3 2026-11-02 Scratch/t.txt")
+  tab.click("Always set aside Scratch")
+  tab
+}
+
+fn expect_the_ledger_to_wait(tab: BrowserTab) {
+  tab.click(role(:tab, "Slipped"))
+  expect groups(tab) == ["Scratch: 1 file, 100 B"] and set_aside(tab) == "1 file, 3 B"
+  open_groups(tab)
+  expect tab.texts(css(".history > *"))
+    == ["was vital", "moved from Finance, and out of the backup"]
+}
+
+test "Always doesn't cover a file that left a vital folder as its copy was deleted" {
+  tab = with_ledgers(each("{downloaded}\n{filed}", "{filed}\n{downloaded}"))
+  move_on(tab, dragged)
+  expect_the_ledger_to_wait(tab)
+}
+
+test "Always covers a copy of a vital file that has stayed as it was" {
+  tab = with_ledgers("{downloaded}\n{filed}")
+  move_on(tab, "{filed}\n{dragged}")
+  expect tab.is_visible("No slip is waiting, and 2 are set aside")
+}
+
+test "Always doesn't cover a file that left a vital folder, though another has its old path" {
+  last = "{dragged}\n0 2026-12-01 Finance/ledger.xlsx"
+  tab = with_ledgers(filed)
+  move_on(tab, last)
+  expect_the_ledger_to_wait(tab)
+  tab.reload()
+  expect_the_ledger_to_wait(tab)
+
+  // The very same listing is refused, so it's also pasted with one more file.
+  paste_later(tab, last)
+  expect tab.is_disabled("See what slipped")
+  tab.press("escape")
+  expect_the_ledger_to_wait(tab)
+  move_on(tab, "{last}\n2 2026-12-02 Finance/new")
+  expect_the_ledger_to_wait(tab)
 }
