@@ -89,6 +89,47 @@ test "a mark on the folder that a correction makes the top stays with its files"
   expect desk.marks.folders.keys() == ["/"] and waiting(desk).is_empty()
 }
 
+// Any of these may hold a copy of one file, or an empty file in its place.
+const copies: List<Text> = ["Downloads/a", "Kept/a", "Vital/a", "Out/a", "Out/Deep/a"]
+
+type Content = nothing | original | empty
+
+fn with_copies(contents: [Content], is_reversed: Bool) -> Listing {
+  var lines: List<Text> = ["99 2026-01-01 Kept/diary"]
+  for at, content in contents {
+    if content == :original { lines.push("5 2026-01-01 {copies[at]}") }
+    if content == :empty { lines.push("0 2026-02-01 {copies[at]}") }
+  }
+
+  if is_reversed { lines.reverse() }
+  listing_of([lines.join("\n")])
+}
+
+test "whatever becomes of a file's copies and its old path, it waits just if it may have moved out" (
+  months: [([Content; 5], Bool); 6],
+) {
+  var before = months[0].0, desk = starting_with([])
+  desk.correct(with_copies(before, months[0].1))
+
+  // These are the places where the file was ticked, was vital, or had moved out to.
+  var precious: List<Int> = [1, 2]
+  for (now, is_reversed) in months[1..] {
+    desk.move_on(with_copies(now, is_reversed))
+    changed = [0, 1, 2, 3, 4].filter(at => now[at] != before[at])
+    strays = [0, 3, 4].filter(to => {
+      if now[to] == :nothing { return false }
+      origins = changed.filter(from => before[from] == now[to])
+      has_arrived =
+        before[to] == :nothing or (changed.has(to) and origins.any(from => now[from] == :nothing))
+
+      if has_arrived { origins.any(from => precious.has(from)) } else { precious.has(to) }
+    })
+
+    for at in [3, 4] { expect waiting(desk).has("/{copies[at]}") == strays.has(at) }
+    (before, precious) = (now, [1, 2] + strays)
+  }
+}
+
 // The rest follows three files round a disk, month after month, and knows which is which.
 const names: List<Text> = ["a.txt", "bb.txt", "ccc.tmp"]
 const folders: List<Text> = ["/srv/share/A/", "/srv/share/A/B/", "/srv/share/C/"]

@@ -295,6 +295,29 @@ pub proof fn slips_outlast_a_listing(start: Workspace, later: Listing, slip: Sli
   }
 }
 
+// A file that's dragged to a new path, from the backup, a vital folder or wherever it had strayed
+// to, is set aside only by a mark of its own. That's so whatever else is in either listing.
+pub proof fn always_hides_no_dragged_file(now: Workspace, from: Entry, to: Entry, slip: Slip) {
+  require paths.name_of(to.path) == paths.name_of(from.path)
+  require to.size == from.size and to.modified == from.modified and slip.verdict.entry == to
+  claim if now.earlier is some(earlier)
+      and now.current is some(current)
+      and earlier.lined_up_with(current) returns before
+      and before.entries.has(from)
+      and not current.entries.has(from)
+      and not before.paths().has(to.path)
+      and now.backlog.lined_up_with(current) returns at_paste
+      and (now.plan.is_ticked(from.path)
+        or now.plan.is_vital(from.path)
+        or at_paste.plan.is_ticked(from.path)
+        or at_paste.plan.is_vital(from.path)
+        or (at_paste.notes.get(from.path) is some(notes) and notes.may_be_astray))
+      and now.slips() returns slipped
+      and slipped.has(slip) {
+    slip.notes.may_be_astray and (now.marks.names(slip) or not now.marks.sets_aside(slip))
+  }
+}
+
 // Whichever listing she moves on to, the files in the old top are treated alike.
 proof fn later_listings_agree(start: Workspace, one: Listing, other: Listing) {
   claim if start.current is some(before)
