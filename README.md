@@ -46,7 +46,7 @@ tested:
   read. So if a path is misread, the page can show a tick that the real file doesn't get.
 - **Finding the old top in a later listing.** A listing's top, or start, is the folder that All files
   stands for. The old top is that of the listing before.
-- **Telling that a file has moved, and from where.**
+- **Telling where a file has moved from, and that it has been renamed.**
 
 These are proved:
 
@@ -96,10 +96,12 @@ These are proved:
   one of her marks covers it.** A correction leaves the kept slips as they were.
 - **No slip beneath a vital folder is set aside.** Any other is if it has a mark of its own, and "Set
   aside" marks no slip but those that it's given.
-- "Always" covers the slips of its type or folder, but not one that the page has seen move out of the
-  backup or a vital folder, in one step or several. It can miss such a move if the file was edited, if
-  another has taken its old path, or if a copy of it went at the same time. "Always" then covers it.
-  That a move is remembered through the months is only tested.
+- **"Always" never covers a file that was dragged to a new path from the backup or a vital folder,**
+  with its name, size and date unchanged, whatever became of its copies or its old path. Nor does it
+  cover such a slip that's dragged on again. That's proved for the listing in which it arrives, and
+  that it's remembered through the months is only tested. A file that was edited too looks new, and
+  one whose old path has an identical file looks like a copy, so "Always" covers those.
+- "Always" covers the other slips of its type or folder, unless they're taken to have moved out.
 - Marks stay with their files when the start moves, and a fresh slip begins with none of its own.
 - Every slip is in a group, and that's the one for its type or folder, as given below. Their order is
   only tested.
@@ -174,12 +176,19 @@ A slip is a new or moved file that's left out. These always hold:
 - However many listings follow, a slip that stays listed and unticked is waiting, unless one of her
   marks covers it.
 - No slip beneath a vital folder is set aside.
+- "Always" never covers a file that was dragged out of the backup or a vital folder to a new path, with
+  its name, size and date unchanged, whatever became of its copies or its old path.
 - Setting aside changes no tick, written rule, estimate or vital warning.
 
 **They wait.** A slip that's unticked when another listing is pasted stays a slip while its path is
 listed, with its notes as they stood at that paste, and today's rule. One that's ticked then becomes
 an ordinary file. Its date is that of the listing before it arrived. A file that arrives again, as by
 moving, is a fresh slip. The summary and the heading count those that wait, since their earliest date.
+
+**A fresh slip is taken to have moved out** if it has the name, size and date of any file that has gone
+or changed since the listing before, and that was ticked, vital or itself a slip that had moved out.
+That can be a false alarm, as for a move within a vital folder. A slip that's seen to be renamed out of
+the backup or a vital folder has moved out too.
 
 **They're grouped** under their type if it's excluded there. Any other goes under the highest folder
 round it, below All files, that has no ticked file, or else under its own. Groups with a vital or "was
@@ -202,6 +211,9 @@ Where that left a question, it's settled like this:
 - The notes on the latest listing's slips follow today's ticks, until the next is pasted. But "Always"
   also passes over a move that left the backup or a vital folder as they were at the paste. Otherwise,
   ticking today's files again could hide a file that had been dragged out.
+- If a slip is like several such files, its notes name one that was vital, or else one that was ticked.
+  The tree and the count of changes still match each file that has gone with just one that arrives. So
+  they can call a file new, while its slip says where it may have come from.
 - A file that's both moved and edited between two listings looks new, so "Always" can cover it.
 - A file's own mark is shown while it's a slip. If it's ticked and unticked before the next listing,
   it's set aside again.

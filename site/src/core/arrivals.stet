@@ -19,8 +19,37 @@ pub fn slipped(arrived: Set<Text>, verdicts: [Verdict]) -> List<Verdict> {
   verdicts.filter(it => not it.is_ticked() and arrived.has(it.entry.path))
 }
 
-// `moves` gives the old path of each file that seems to have moved, by its new one.
-pub data Comparison { since: Date, arrived: Set<Text>, moves: Map<Text, Text>, deleted: Int }
+// What a file keeps when it's dragged to another folder.
+pub data Likeness { name: Text, size: Int, modified: Date }
+
+pub fn likeness(entry: Entry) -> Likeness {
+  Likeness { name: name_of(entry.path), size: entry.size, modified: entry.modified }
+}
+
+// `moves` gives the old path of each file that seems to have moved, by its new one. That's one
+// guess for each, so `departed` has every file that has gone or changed, as it was before.
+pub data Comparison {
+  since: Date,
+  arrived: Set<Text>,
+  moves: Map<Text, Text>,
+  departed: Map<Likeness, List<Entry>>,
+  deleted: Int,
+}
+
+spec fn are_departures(
+  departed: Map<Likeness, List<Entry>>,
+  earlier: Listing,
+  later: Listing,
+) -> Bool {
+  (every entry in earlier.entries {
+    later.entries.has(entry) or (departed.get(likeness(entry)) is some(alike) and alike.has(entry))
+  })
+    and every shared, alike in departed {
+      every entry in alike {
+        likeness(entry) == shared and earlier.entries.has(entry) and not later.entries.has(entry)
+      }
+    }
+}
 
 // A file has arrived if its path is new, or if it has changed to match one that has gone.
 spec fn has_arrived(entry: Entry, earlier: Listing, later: Listing) -> Bool {
@@ -36,6 +65,8 @@ pub fn compare(earlier: Listing, later: Listing) -> Comparison {
       == any entry in later.entries { entry.path == path and has_arrived(entry, earlier, later) }
   }
 
+  claim are_departures(result.departed, earlier, later)
+
   (gone, arrived) = gone_and_arrived(earlier, later)
   moves = find_moves(gone, arrived)
   added = arrived.size - moves.size
@@ -43,8 +74,16 @@ pub fn compare(earlier: Listing, later: Listing) -> Comparison {
     since: earlier.as_of,
     arrived: Set.of(arrived.map(entry => entry.path)),
     moves,
+    departed: departures(earlier, later),
     deleted: earlier.entries.size + added - later.entries.size,
   }
+}
+
+fn departures(earlier: Listing, later: Listing) -> Map<Likeness, List<Entry>> {
+  claim are_departures(result, earlier, later)
+
+  later_entries = Set.of(later.entries)
+  earlier.entries.filter(entry => not later_entries.has(entry)).group_by(likeness)
 }
 
 fn gone_and_arrived(earlier: Listing, later: Listing) -> (List<Entry>, List<Entry>) {
@@ -85,9 +124,9 @@ pub proof fn moves_out_are_seen(earlier: Listing, later: Listing, from: Entry, t
 // Moving a file keeps its size and its date, and usually its name.
 fn find_moves(gone: [Entry], arrived: [Entry]) -> Map<Text, Text> {
   var moves = Map<Text, Text>()
-  var namesakes = gone.reversed().group_by(entry => (signature(entry), "{name_of(entry.path)}"))
+  var namesakes = gone.reversed().group_by(likeness)
   for entry in arrived {
-    if edit namesakes.get((signature(entry), "{name_of(entry.path)}")) is some(group) {
+    if edit namesakes.get(likeness(entry)) is some(group) {
       if group.pop() is some(origin) { moves[entry.path] = origin.path }
     }
   }

@@ -60,13 +60,20 @@ test "Always never covers what moved out, whatever she then does to where it cam
   expect waiting(desk).is_empty()
 }
 
-test "a move inside a vital folder isn't a move out of it" {
+test "a vital file is taken to have moved out even within its folder, unless it's renamed there" {
+  (place, is_covered) = each(("Out/Deep/a", false), ("Out/Deep/b", true))
   var desk = starting_with(["Out/a"])
   desk.plan.set_vital("/Out/", true)
-  for _ in 0..2 { desk.move_on(listed(["Out/Deep/a"])) }
-  expect waiting(desk) == ["/Out/Deep/a"]
+  for _ in 0..2 { desk.move_on(listed([place])) }
+  expect waiting(desk) == ["/{place}"]
   desk.plan.set_vital("/Out/", false)
-  expect waiting(desk).is_empty()
+  expect waiting(desk) == if is_covered { [] } else { ["/{place}"] }
+}
+
+test "a file that's renamed as it moves out isn't covered either" {
+  var desk = starting_with([each("Kept/a", "Vital/a")])
+  desk.move_on(listed(["Out/b"]))
+  expect waiting(desk) == ["/Out/b"]
 }
 
 test "a file that replaces a marked slip waits, unless that listing was wrong" {
@@ -208,13 +215,12 @@ fn Model.stray(self, file: File, desk: Workspace) -> Stray? {
     was_vital: vital_round(desk, path).is_empty()
       and (earlier.was_vital or not vital_round(desk, from).is_empty()),
     left_backup: earlier.left_backup or is_in(desk, from),
-    is_risky: earlier.is_risky or goes_out(desk, from, path) or goes_out(@at_paste, from, path),
+    is_risky: earlier.is_risky or is_cared_for(desk, from) or is_cared_for(@at_paste, from),
   }
 }
 
-fn goes_out(desk: Workspace, from: Str, to: Str) -> Bool {
-  (is_in(desk, from) and not is_in(desk, to))
-    or vital_round(desk, from).any(it => not to.starts_with(it))
+fn is_cared_for(desk: Workspace, path: Str) -> Bool {
+  is_in(desk, path) or not vital_round(desk, path).is_empty()
 }
 
 // What the page would say of a file's slip: its date, its two notes and whether it waits.

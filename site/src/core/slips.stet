@@ -1,15 +1,16 @@
 // The files that arrived outside the selection, in this listing or in any before it.
 import json { Json }
 import time { Date }
-import ./arrivals { Comparison }
+import ./arrivals { Comparison, Likeness, likeness }
 import ./listing { Listing }
 import ./paths { is_file, is_inside, is_same_place }
 import ./plan { Plan }
 import ./survey { Verdict }
 
 // How a file came to slip. `since` is the date of the listing before it arrived, and `origin` is
-// where it last moved from. `may_be_astray` means that it has moved out of the backup or a vital
-// folder. The notes can't stand in for that, since they follow the plan until the next listing.
+// where it last moved from. `may_be_astray` means that it's taken to have moved out of the backup
+// or a vital folder. The notes can't stand in for that, since they follow the plan until the next
+// listing.
 pub data Notes {
   since: Date,
   origin: Text? = none,
@@ -112,16 +113,17 @@ pub fn find(
       }
   }
 
-  // One that was seen to move is flagged if this step or an earlier one took it out of the backup
-  // or out of a vital folder, by today's plan or by the one at the paste.
+  // A fresh one is flagged just if it's like any precious file that has gone or changed, or if it
+  // was seen to move, and this step or an earlier one took it out of the backup or out of a vital
+  // folder. That's by today's plan or by the one at the paste.
   claim every slip in result {
-    if slip.is_fresh
-        and comparison is some(latest)
-        and latest.moves.get(slip.path()) is some(origin) {
+    if slip.is_fresh and comparison is some(latest) {
       slip.notes.may_be_astray
-        == ((backlog.notes.get(origin) is some(before) and before.may_be_astray)
-          or is_way_out(plan, origin, slip.path())
-          or is_way_out(backlog.plan, origin, slip.path()))
+        == (has_precious_namesake(likeness(slip.verdict.entry), plan, latest, backlog)
+          or (latest.moves.get(slip.path()) is some(origin)
+            and ((backlog.notes.get(origin) is some(before) and before.may_be_astray)
+              or is_way_out(plan, origin, slip.path())
+              or is_way_out(backlog.plan, origin, slip.path()))))
     }
   }
 
@@ -131,10 +133,12 @@ pub fn find(
   })
 
   latest = comparison else return kept
-  kept + arrivals.slipped(latest.arrived, verdicts).map(verdict => Slip {
-    verdict,
-    notes: fresh_notes(verdict.entry.path, plan, latest, backlog),
-    is_fresh: true,
+  fresh = arrivals.slipped(latest.arrived, verdicts)
+  namesakes = precious_namesakes(fresh, plan, latest, backlog)
+  kept + fresh.map(verdict => {
+    namesake = namesakes.get(likeness(verdict.entry))
+    notes = fresh_notes(verdict.entry.path, namesake, plan, latest, backlog)
+    Slip { verdict, notes, is_fresh: true }
   })
 }
 
@@ -142,16 +146,95 @@ fn has_arrived(path: Str, comparison: Comparison?) -> Bool {
   comparison is some(latest) and latest.arrived.has(path)
 }
 
-// A slip that moves on is a fresh one, but where it first came from isn't forgotten.
-fn fresh_notes(path: Str, plan: Plan, latest: Comparison, backlog: Backlog) -> Notes {
-  origin = latest.moves.get(path) else return Notes { since: latest.since }
-  before = backlog.notes.get(origin) else Notes { since: latest.since }
+// Whether a file was ticked, vital or itself a slip that had moved out.
+pub fn was_precious(path: Str, plan: Plan, backlog: Backlog) -> Bool {
+  plan.is_ticked(path)
+    or plan.is_vital(path)
+    or backlog.plan.is_ticked(path)
+    or backlog.plan.is_vital(path)
+    or (backlog.notes.get(path) is some(notes) and notes.may_be_astray)
+}
+
+spec fn has_precious_namesake(
+  shared: Likeness,
+  plan: Plan,
+  latest: Comparison,
+  backlog: Backlog,
+) -> Bool {
+  latest.departed.get(shared) is some(alike)
+    and any it in alike { was_precious(it.path, plan, backlog) }
+}
+
+// Returns the gravest place that a slip may have come from, among the precious files like it that
+// have gone or changed. Thousands of files can be alike, so each lot is searched only once.
+fn precious_namesakes(
+  fresh: [Verdict],
+  plan: Plan,
+  latest: Comparison,
+  backlog: Backlog,
+) -> Map<Likeness, Text> {
+  claim every verdict in fresh {
+    result.has(likeness(verdict.entry))
+      == has_precious_namesake(likeness(verdict.entry), plan, latest, backlog)
+  }
+
+  var namesakes = Map<Likeness, Text>()
+  wanted = Set.of(fresh.map(it => likeness(it.entry)))
+  for shared in wanted {
+    invariant every done, _ in namesakes { has_precious_namesake(done, plan, latest, backlog) }
+    invariant every done in wanted {
+      _rest.has(done)
+        or namesakes.has(done)
+        or not has_precious_namesake(done, plan, latest, backlog)
+    }
+
+    alike = latest.departed.get(shared) else continue
+    precious = alike.filter(it => was_precious(it.path, plan, backlog))
+    gravest = precious.max_by(it => losses(it.path, plan, backlog)) else continue
+    namesakes[shared] = gravest.path
+  }
+
+  namesakes
+}
+
+// Whether a file from `origin` has been vital, and whether it has been in the backup. A slip that
+// moves on is a fresh one, but where it first came from isn't forgotten.
+fn losses(origin: Str, plan: Plan, backlog: Backlog) -> (Bool, Bool) {
+  before = backlog.notes.get(origin)
+  (
+    (before?.was_vital else false) or plan.is_vital(origin),
+    (before?.left_backup else false) or plan.is_ticked(origin),
+  )
+}
+
+// The guess at a slip's origin stands, unless a precious namesake's place is graver.
+fn graver(guess: Text?, namesake: Text?, plan: Plan, backlog: Backlog) -> Text? {
+  guessed = guess else return namesake
+  other = namesake else return guess
+  stands = guessed == other
+    or (was_precious(guessed, plan, backlog)
+      and losses(guessed, plan, backlog) >= losses(other, plan, backlog))
+
+  if stands { guessed } else { other }
+}
+
+fn fresh_notes(
+  path: Str,
+  namesake: Text?,
+  plan: Plan,
+  latest: Comparison,
+  backlog: Backlog,
+) -> Notes {
+  origin = graver(latest.moves.get(path), namesake, plan, backlog)
+    else return Notes { since: latest.since }
+  (was_vital, left_backup) = losses(origin, plan, backlog)
   Notes {
     since: latest.since,
     origin,
-    was_vital: (before.was_vital or plan.is_vital(origin)) and not plan.is_vital(path),
-    left_backup: before.left_backup or plan.is_ticked(origin),
-    may_be_astray: before.may_be_astray
+    was_vital: was_vital and not plan.is_vital(path),
+    left_backup,
+    may_be_astray: namesake is not none
+      or (backlog.notes.get(origin) is some(before) and before.may_be_astray)
       or is_way_out(plan, origin, path)
       or is_way_out(backlog.plan, origin, path),
   }

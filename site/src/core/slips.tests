@@ -60,6 +60,34 @@ test "a slip keeps its notes as they stood, through changes of plan and further 
   expect notes_of(desk) == [Notes { ..first, since: day("2026-03-01"), origin: "/Out/x" }]
 }
 
+test "of the files that a slip is like, the gravest is given as its origin, in any order" {
+  (places, origin) = each(
+    (["Other/x", "Kept/x", "Vital/x"][..], "/Vital/x"),
+    (["Vital/x", "Kept/x", "Other/x"][..], "/Vital/x"),
+    (["Other/x", "Kept/x"][..], "/Kept/x"),
+  )
+
+  var desk = starting_in("Kept")
+  desk.correct(month(1, places))
+  desk.move_on(month(2, ["Out/x", "Out/Old/x"]))
+  notes = Notes {
+    since: day("2026-01-01"),
+    origin,
+    was_vital: origin == "/Vital/x",
+    left_backup: true,
+    may_be_astray: true,
+  }
+
+  expect notes_of(desk) == [notes, notes]
+}
+
+test "alike files that move out together each keep their own origin" {
+  var desk = starting_in("Kept")
+  desk.correct(month(1, ["Kept/A/x", "Kept/B/x"]))
+  desk.move_on(month(2, ["Out/A/x", "Out/B/x"]))
+  expect notes_of(desk).filter_map(it => it.origin) == ["/Kept/A/x", "/Kept/B/x"]
+}
+
 test "a slip and its origin stay with their files when the start moves" {
   (kept, moved) = ("1 2026-01-01 /srv/share/k", "5 2025-01-01 /srv/share/B/x")
   var desk = Workspace.starting(listing_of([kept, "5 2025-01-01 /srv/share/A/x"]))

@@ -56,6 +56,23 @@ pub fn Workspace.slips(self) -> List<Slip> {
     }
   }
 
+  // A slip at a new path is flagged if it's like any precious file that has gone or changed.
+  claim if @earlier is some(earlier)
+      and @current is some(current)
+      and earlier.lined_up_with(current) returns before
+      and @backlog.lined_up_with(current) returns at_paste {
+    every slip in result {
+      every from in before.entries {
+        if not before.paths().has(slip.path())
+            and arrivals.likeness(from) == arrivals.likeness(slip.verdict.entry)
+            and not current.entries.has(from)
+            and slips.was_precious(from.path, @plan, at_paste) {
+          slip.notes.may_be_astray
+        }
+      }
+    }
+  }
+
   current = @current else return []
   verdicts = current.entries.map(entry => survey.judge(@plan, entry))
   comparison = @earlier.map(earlier => arrivals.compare(earlier.lined_up_with(current), current))
