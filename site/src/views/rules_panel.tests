@@ -1,5 +1,8 @@
 import test_tabs { BrowserTab, css, open_tab, role }
-import ../page_helpers { click_row, office, open_with, paste_later, tick, written_rules }
+import ../page_helpers {
+  backup, click_row, in_share, office, open_with, paste_later, tick, tick_state, videos_in_october,
+  written_rules,
+}
 
 with test_tabs
 
@@ -107,4 +110,36 @@ test "whatever folder the rules start from is named, and so is any change to it"
   tab.click("See what slipped")
   tab.click(role(:tab, "Rules"))
   expect tab.texts(css(".source code")) == [after]
+}
+
+fn start_of(tab: BrowserTab) -> List<Text> {
+  tab.click(role(:tab, "Rules"))
+  tab.texts(css(".source code"))
+}
+
+fn on_drive_d() -> Text {
+  in_share(videos_in_october).replace("/srv/share/", "D:/Share/").replace("/", `\`)
+}
+
+const scan = `20 2026-11-02 E:\Scans\a.pdf`
+const on_another_drive = "isn't on this listing's drive or server, so it needs a plan of its own"
+
+test "a later listing's line on a second drive is passed over, and moves no tick" {
+  tab = open_with(on_drive_d())
+  for place in ["All files", "Events"] { tick(tab, place) }
+  rules = written_rules(tab)
+  paste_later(tab, "{scan}\n{on_drive_d()}")
+  expect tab.texts(css(".skipped li")) == ["Line 1 {on_another_drive}: {scan}"]
+  tab.click("See what slipped")
+  expect backup(tab) == "875 B in 5" and tick_state(tab, "Events") == "false"
+  expect tab.is_visible("1 line passed over")
+  expect start_of(tab) == ["D:/Share/"] and written_rules(tab) == rules
+}
+
+test "a first listing is on its first file's drive" {
+  tab = open_tab("/")
+  tab.paste("Listing", "{on_drive_d()}\n{scan}")
+  expect tab.texts(css(".skipped li")) == ["Line 8 {on_another_drive}: {scan}"]
+  tab.click("Show the folders")
+  expect start_of(tab) == ["D:/Share/"]
 }
