@@ -323,3 +323,58 @@ test "a wrong listing with nothing in the old top is taken for that folder, move
   workspace.paste([false, false, true, true], true)
   expect workspace.plan.folders.keys() == ["/share/B/"]
 }
+
+// Folders as Windows and Linux spell them, each with a name for the drive or server that it's on.
+const spellings: List<(Text, Text)> = [
+  (`D:\Share\`, "D"),
+  (`d:\Share\`, "D"),
+  (`D:\`, "D"),
+  (`E:\Share\`, "E"),
+  (`\\office\share\`, "office"),
+  (`\\OFFICE\other\`, "office"),
+  (`\\office2\share\`, "office2"),
+  (`\\?\F:\Share\`, "F"),
+  (`\\?\G:\Share\`, "G"),
+  (`\\?\UNC\north\share\`, "north"),
+  (`\\?\UNC\south\share\`, "south"),
+  (`\srv\share\`, "Linux"),
+]
+
+type Spelling = Int where 0 <= it < 12
+
+fn as_one_name(path: Str) -> Text { path.replace(`\`, "/").lower_ascii() }
+
+test "whatever drives a listing has, each line is its real file with its real tick, or is reported" (
+  first: Spelling,
+  places: [(Spelling, Bool); 4],
+) {
+  (old_top, old_drive) = spellings[first]
+  before = listing_of(["1 2026-10-01 {old_top}In\\k", "1 2026-10-01 {old_top}Out\\k"])
+  var workspace = Workspace.starting(before)
+  workspace.plan.tick_folder("/")
+  workspace.plan.untick_folder("/Out/")
+
+  drives = places.map(it => spellings[it.0].1)
+  written = List.filled_by(4, at => {
+    "{spellings[places[at].0].0}{if places[at].1 { "In" } else { "Out" }}\\{at}"
+  })
+
+  text = written.map(path => "1 2026-11-02 {path}").join("\n")
+  alone = listing.read(text, day("2027-01-09"))
+  later = listing.read(text, day("2027-01-09"), known_root: before.root)
+  later_drive = if drives.has(old_drive) { old_drive } else { drives[0] }
+  for (reading, drive) in [(alone, drives[0]), (later, later_drive)] {
+    read = [0, 1, 2, 3].filter(at => drives[at] == drive)
+    expect reading.skipped.map(it => it.number - 1) == [0, 1, 2, 3].filter(at => not read.has(at))
+    expect reading.listing.paths().map(path => as_one_name(reading.listing.root + path[1..]))
+      == read.map(at => as_one_name(written[at]))
+  }
+
+  // If no file is in the old top, the listing's own top is taken for it.
+  if not written.any(path => as_one_name(path).starts_with(as_one_name(old_top))) { return }
+  workspace.move_on(later.listing)
+  for path in later.listing.paths() {
+    inside = as_one_name(later.listing.root + path[1..]).strip_prefix(as_one_name(old_top))
+    expect workspace.plan.is_ticked(path) == (inside is some(it) and not it.starts_with("out/"))
+  }
+}
