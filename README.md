@@ -236,7 +236,8 @@ Where that left a question, it's settled like this:
 - A file has moved if one of the same name, size and date has gone. It has been renamed if it's the
   only match by size and date. One that replaces another takes over its tick, and the other counts
   as deleted.
-- A later listing is compared with the one before it, under the ticks as they are now.
+- A later listing is compared with the one before it, under the ticks as they are now. One with the
+  very same files is refused as a repeat, unless more of its lines are passed over.
 - When a file goes from the listing, its own rule goes too, whether it was ticked or unticked. That's
   also so if it's only missing because its folder couldn't be listed. Correcting the listing brings
   the rule back, and moving on to another forgets it.
@@ -246,6 +247,10 @@ Where that left a question, it's settled like this:
   says. A later listing with files outside that folder moves the start up, after a warning. If that
   listing is corrected, the start moves to the right folder, and only choices outside that are
   dropped.
+- The rules have one source, so a listing has one drive. That's the old start's if any file is on it,
+  and otherwise the first file's. Each line on another is reported, as needing a plan of its own. A
+  network server counts as a drive, and `d:` is the same as `D:`. Paths that name no drive, such as
+  relative ones, count as being on one of their own.
 - If a listing has relative paths, or no file where the old top was, its own top is taken for the old
   one, which may have moved. A correction then keeps each choice with its place under that top, and
   not with its place on the disk. That's what gives the old ticks back to their own files. But if

@@ -1,6 +1,7 @@
 // The files that existed on one day, read from what the administrator pasted.
 import json { Json }
 import time { Date }
+import ./drives
 import ./lines { Line, Parsed }
 import ./paths { is_folder, is_path }
 import ./sizes { ByteCount }
@@ -23,6 +24,7 @@ pub table Problem | explanation: Str {
   quoted          | "has its path in quotes, which may or may not be part of the name (take them off, or put ./ before them if they are)"
   garbled         | "has a garbled name, which needs changing on the disk before a rule can match it"
   path            | "has a path that a rule can't name"
+  drive           | "isn't on this listing's drive or server, so it needs a plan of its own"
   repeat          | "repeats an earlier path"
   size            | "takes the total past a petabyte"
 }
@@ -67,18 +69,18 @@ pub fn Listing.lined_up_with(self, later: Listing) -> Listing {
   Listing { ..self, entries, root: later.root }
 }
 
-pub spec fn is_listed(parsed: Parsed, found: Listing) -> Bool {
+pub spec fn is_listed(parsed: Parsed, drive: Str, found: Listing) -> Bool {
   parsed is :file(file)
-    and tidy(file.path) is some(path)
+    and path_on(drive, file.path) is some(path)
     and has_entry(found, Line { ..file, path })
 }
 
 // Whether a line is blank, a header or a tool's note, or is for a folder. Some tools give a folder
 // away only by listing files inside it.
-pub spec fn has_no_file(line: Str, parsed: Parsed, found: Listing) -> Bool {
+pub spec fn has_no_file(line: Str, parsed: Parsed, drive: Str, found: Listing) -> Bool {
   if parsed is :no_file { return lines.is_filler(line) or lines.is_header(line) }
   :file(file) = parsed else return false
-  path = tidy(file.path) else return false
+  path = path_on(drive, file.path) else return false
   path.is_empty() or is_folder(path) or has_entry_beneath(found, path)
 }
 
@@ -99,21 +101,24 @@ spec fn is_beneath(path: Str, outer: Str) -> Bool {
 }
 
 // A later listing is given the `known_root` of the one before, so that their paths line up.
-pub fn read(text: Str, today: Date, known_root: Str = "") -> Reading {
+pub fn read(text: Str, today: Date, known_root: Str? = none) -> Reading {
   spec parsed = lines.read_all(lines_in(text))
+  spec its_drive = drive_for(parsed, known_root)
 
   // Each line is read, or is reported by its number, or has no file in it.
   claim every at, line in lines_in(text) {
-    is_listed(parsed[at], result.listing)
+    is_listed(parsed[at], its_drive, result.listing)
       or (any it in result.skipped { it.number == at + 1 and it.text == line })
-      or has_no_file(line, parsed[at], result.listing)
+      or has_no_file(line, parsed[at], its_drive, result.listing)
   }
 
   claim result.listing.skipped_lines == result.skipped.size
 
   written = lines_in(text)
-  (files, skipped) = read_lines(written, lines.read_all(written))
-  root = root_of(files, known_root)
+  all_parsed = lines.read_all(written)
+  drive = drive_for(all_parsed, known_root)
+  (files, skipped) = read_lines(written, all_parsed, drive)
+  root = root_of(files, known_root else "")
   candidates = files.map(file => entry_for(file, root))
   entries = without_folders(candidates)
   as_of = newest_date(entries, today)
@@ -129,16 +134,46 @@ pub fn read(text: Str, today: Date, known_root: Str = "") -> Reading {
 
 fn lines_in(text: Str) -> List<Str> { text.trim_suffix("\r").lines() }
 
-fn read_lines(written: [Str], parsed: [Parsed]) -> (List<Line>, List<Skipped>) {
+// The rules have one source, so a listing has one drive. That's the old start's if any file is on
+// it, and otherwise the first file's.
+fn drive_for(parsed: [Parsed], known_root: Str?) -> Text {
+  var first: Text? = none
+  for line in parsed {
+    :file(file) = line else continue
+    path = tidy(file.path) else continue
+    if path.is_empty() or is_folder(path) { continue }
+    own = drive_of(file.path, path)
+    known = drives.of(known_root else return own)
+    if drives.are_same(own, known) { return known }
+    if first is none { first = own }
+  }
+
+  first else ""
+}
+
+// On Linux, "./C:/a" is just a file in a folder called "C:".
+fn drive_of(written: Str, tidied: Str) -> Text {
+  if written.starts_with(".") { "" } else { drives.of(tidied) }
+}
+
+// Returns a tidy path that spells its drive as `drive` does, if it's on that one.
+fn path_on(drive: Str, written: Str) -> Text? {
+  path = try tidy(written)
+  own = drive_of(written, path)
+  if own == drive { return path }
+  if drives.are_same(own, drive) { "{drive}{path.trim_prefix(own)}" } else { none }
+}
+
+fn read_lines(written: [Str], parsed: [Parsed], drive: Str) -> (List<Line>, List<Skipped>) {
   require parsed.size == written.size
   claim every at, line in written {
-    is_accounted_for(line, parsed[at], at + 1, result.0, result.1)
+    is_accounted_for(line, parsed[at], drive, at + 1, result.0, result.1)
   }
 
   var files = Map<Text, Line>(), skipped = List<Skipped>(), total = 0
   for at, line in written {
     invariant every done in 0..at {
-      is_accounted_for(written[done], parsed[done], done + 1, files.values(), skipped)
+      is_accounted_for(written[done], parsed[done], drive, done + 1, files.values(), skipped)
     }
 
     problem: Problem = match parsed[at] {
@@ -148,9 +183,10 @@ fn read_lines(written: [Str], parsed: [Parsed]) -> (List<Line>, List<Skipped>) {
       :am_or_pm => :am_or_pm
       :quoted => :quoted
       :cells(_) => :column_order
-      :file(file) => match tidy(file.path) {
+      :file(file) => match path_on(drive, file.path) {
         none if is_garbled(file.path) => :garbled
-        none => :path
+        none if tidy(file.path) is none => :path
+        none => :drive
         some(path) if path.is_empty() or is_folder(path) => continue
         some(path) if files.has(without_first_slashes(path)) => :repeat
         some(_) if total + file.size > sizes.max_bytes => :size
@@ -192,7 +228,8 @@ fn root_of(files: [Line], known_root: Str) -> Text {
   if not files.all(file => is_absolute(file.path)) { return "" }
   var shared: Str = first.path
   for file in files { shared = shared.common_prefix(file.path) }
-  if is_folder(known_root) and shared.starts_with(known_root) { return known_root }
+  is_on_drive = drives.of(known_root) == drives.of(shared)
+  if is_on_drive and is_folder(known_root) and shared.starts_with(known_root) { return known_root }
   (folder, some(_)) = shared.cut_last('/') else return ""
   "{folder}/"
 }

@@ -17,9 +17,29 @@ test "a listing from Windows loses its header and its drive" {
   expect (found.root, found.skipped_lines) == ("D:/Share/", 0)
 }
 
-test "paths on two drives keep their drives" {
-  found = listing_of([`1 2026-12-01 C:\a.txt`, `2 2026-12-01 D:\a.txt`])
-  expect (found.root, found.paths()) == ("", ["/C:/a.txt", "/D:/a.txt"])
+test "a path on a second drive is reported, and so is a relative one that may be" {
+  other = each(`D:\a.txt`, `D:\Empty\`, `Scans\a.txt`)
+  reading = read(`1 2026-12-01 C:\a.txt` + "\n2 2026-12-01 {other}", day("2027-01-09"))
+  expect (reading.listing.root, reading.listing.paths()) == ("C:/", ["/a.txt"])
+  expect reading.skipped.map(it => (it.number, it.problem)) == [(2, :drive)]
+}
+
+test "a line that gives no file doesn't choose the drive" {
+  line = each(`1 2026-12-01 E:\Empty\`, `1 2026-12-01 E:\..\a`, `1 2026-12-01 'E:\a'`)
+  found = listing_of([line, `2 2026-12-01 D:\a.txt`])
+  expect (found.root, found.paths(), found.skipped_lines) == ("D:/", ["/a.txt"], 1)
+}
+
+test "after a listing with relative paths, it's the line with a drive that's reported" {
+  text = `1 2026-12-01 E:\a.txt` + "\n2 2026-12-01 Cases/a.txt\n3 2026-12-01 ./C:/a.txt"
+  reading = read(text, day("2027-01-09"), known_root: "")
+  expect reading.listing.paths() == ["/Cases/a.txt", "/C:/a.txt"]
+  expect reading.skipped.map(it => (it.number, it.problem)) == [(1, :drive)]
+}
+
+test "a server isn't taken to be beneath the top of a Linux disk" {
+  later = read("1 2026-12-01 //office/share/a.txt", day("2027-01-09"), known_root: "/").listing
+  expect (later.root, later.paths()) == ("//office/share/", ["/a.txt"])
 }
 
 test "a later listing keeps the earlier root when only one folder is left" {

@@ -62,9 +62,11 @@ view LaterDialog(current: Listing, on.close) {
 }
 
 // Moving on to the same files would wipe out the comparison, but a correction may only mend the
-// folder that they're in or a line that was passed over.
+// folder that they're in or a line that was passed over. If more lines are passed over than before,
+// they may be the month's only new files.
 fn is_repeat(pasted: Listing, current: Listing, is_correction: Bool) -> Bool {
-  if is_correction { pasted == current } else { pasted.entries == current.entries }
+  if is_correction { return pasted == current }
+  pasted.entries == current.entries and pasted.skipped_lines <= current.skipped_lines
 }
 
 view Doubts(base: Listing, later: Listing) {

@@ -14,7 +14,7 @@ const most_bytes_shown = 200_000
 
 // `finish` draws the end of the form, given the listing if there's one to use.
 pub view PasteForm(
-  known_root: Str = "",
+  known_root: Text? = none,
   takes_focus: Bool = false,
   finish: view(Listing?),
   on.use: Listing,

@@ -134,6 +134,8 @@ test "a later listing's line on a second drive is passed over, and moves no tick
   expect backup(tab) == "875 B in 5" and tick_state(tab, "Events") == "false"
   expect tab.is_visible("1 line passed over")
   expect start_of(tab) == ["D:/Share/"] and written_rules(tab) == rules
+  paste_later(tab, "{scan}\n{on_drive_d()}")
+  expect tab.is_visible("This is the listing that you already have.")
 }
 
 test "a first listing is on its first file's drive" {

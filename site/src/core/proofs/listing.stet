@@ -3,6 +3,7 @@ part of listing
 spec fn is_accounted_for(
   line: Str,
   parsed: Parsed,
+  drive: Str,
   number: Int,
   files: [Line],
   skipped: [Skipped],
@@ -10,7 +11,7 @@ spec fn is_accounted_for(
   if any it in skipped { it.number == number and it.text == line } { return true }
   if parsed is :no_file { return lines.is_filler(line) or lines.is_header(line) }
   :file(file) = parsed else return false
-  path = tidy(file.path) else return false
+  path = path_on(drive, file.path) else return false
   path.is_empty() or is_folder(path) or files.has(Line { ..file, path })
 }
 
