@@ -1,7 +1,7 @@
 import test_tabs { BrowserTab, css, open_tab, role }
 import ../page_helpers {
-  backup, click_row, in_share, office, open_with, paste_later, tick, tick_state, videos_in_october,
-  written_rules,
+  backup, click_row, figure, in_share, office, open_with, paste_later, replace_listing, tick,
+  tick_state, videos_in_october, written_rules,
 }
 
 with test_tabs
@@ -144,4 +144,36 @@ test "a first listing is on its first file's drive" {
   expect tab.texts(css(".skipped li")) == ["Line 8 {on_another_drive}: {scan}"]
   tab.click("Show the folders")
   expect start_of(tab) == ["D:/Share/"]
+}
+
+fn too_high() -> Text {
+  "{in_share(videos_in_october)}\n900000000000 2026-10-01 /srv/vm/disk.img"
+}
+
+test "replacing a first listing that started too high moves the start down, with its choices" {
+  tab = open_with(too_high())
+  tick(tab, "vm")
+  click_row(tab, "share")
+  tick(tab, "share/Casework")
+  tab.click("Vital folder")
+  paste_later(tab, in_share(videos_in_october))
+  tab.click("It replaces the listing of Oct 1, 2026, which was wrong")
+  expect tab.count(css(".doubt")) == 1 and tab.texts(css(".doubt code")) == ["/srv/share/", "/srv/"]
+  tab.click("Replace it")
+  expect start_of(tab) == ["/srv/share/"]
+  expect tab.has_text(css(".command"), "'/srv/share/' DESTINATION/")
+  expect written_rules(tab) == ["+ */", "+ /Casework/**", "- *"]
+  expect backup(tab) == "805 B in 4" and figure(tab, "vital") == ["Nothing left out", "In Casework"]
+  tab.click("Undo")
+  expect start_of(tab) == ["/srv/"] and tick_state(tab, "vm") == "true"
+}
+
+test "a right first listing that's replaced and then put back has the start and rules that it had" {
+  tab = open_with(in_share(videos_in_october))
+  tick(tab, "Casework")
+  rules = written_rules(tab)
+  replace_listing(tab, "Oct 1, 2026", too_high())
+  expect start_of(tab) == ["/srv/"]
+  replace_listing(tab, "Oct 1, 2026", in_share(videos_in_october))
+  expect start_of(tab) == ["/srv/share/"] and written_rules(tab) == rules
 }
