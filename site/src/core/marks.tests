@@ -162,7 +162,7 @@ type Step =
 
 fn Disk.path(self, file: File) -> Text? { "{folders[try @places[file]]}{names[file]}" }
 
-fn Disk.listing(self, month: Int, known_root: Str) -> Listing {
+fn Disk.listing(self, month: Int, known_root: Str?) -> Listing {
   var lines: List<Text> = ["99 {first_of(month)} /srv/share/diary"]
   if @is_high { lines.push("98 2020-01-01 /srv/note") }
   for file in 0..3 {
@@ -238,7 +238,7 @@ fn Model.move_on(edit self, edit desk: Workspace, disk: Disk) {
   @at_paste = copy desk
   @at_paste.plan.forget_files_except(Set.of(desk.current?.paths() else []))
   (@month, @before, @now) = (@month + 1, copy @now, disk)
-  desk.move_on(disk.listing(@month, desk.current?.root else ""))
+  desk.move_on(disk.listing(@month, desk.known_root(false)))
 }
 
 fn Model.set_always(edit self, name: Str, is_marked: Bool) {
@@ -287,7 +287,7 @@ fn Model.follow(edit self, edit desk: Workspace, step: Step) {
     }
     :move_on(disk) => @move_on(edit desk, disk)
     :correct(disk) => {
-      desk.correct(disk.listing(@month, (desk.earlier else desk.current)?.root else ""))
+      desk.correct(disk.listing(@month, desk.known_root(true)))
       @now = disk
     }
   }
@@ -297,7 +297,7 @@ test "over the months, the slips and those that wait are the plain model's" (
   first: Disk,
   steps: [Step; 30],
 ) {
-  var desk = Workspace.starting(first.listing(0, ""))
+  var desk = Workspace.starting(first.listing(0, none))
   var model = Model { before: first, now: first, at_paste: copy desk }
   for step in steps {
     model.follow(edit desk, step)

@@ -79,6 +79,11 @@ pub fn Workspace.slips(self) -> List<Slip> {
   slips.find(@plan, verdicts, comparison, @backlog.lined_up_with(current))
 }
 
+// Returns the start that a pasted listing has to line up with.
+pub fn Workspace.known_root(self, is_correction: Bool) -> Text? {
+  if is_correction and @earlier is some(earlier) { earlier.root } else { @current?.root }
+}
+
 // Moves on to a later listing, which is compared with the one that was current.
 pub fn Workspace.move_on(edit self, later: Listing) {
   spec top = if old @current is some(before) { later.place_of(before) } else { paths.top }
@@ -225,6 +230,24 @@ pub fn Workspace.correct(edit self, corrected: Listing) {
   // unless the two disagree on where the old top is.
   claim if old @current is some(wrong)
       and wrong.on_disk(top_before) == corrected.on_disk(top_after) {
+    every before: Text {
+      every after: Text {
+        if is_path(before)
+            and is_path(after)
+            and wrong.on_disk(before) == corrected.on_disk(after) {
+          treats_alike(old @plan, before, @plan, after)
+        }
+      }
+    }
+  }
+
+  // If a first listing started too high, each file in the right folder is ticked and vital as it
+  // was.
+  claim if old @earlier is none
+      and old @current is some(wrong)
+      and paths.is_inside(corrected.root, wrong.root)
+      and paths.is_folder(corrected.root)
+      and paths.is_one_line(corrected.root) {
     every before: Text {
       every after: Text {
         if is_path(before)

@@ -173,7 +173,7 @@ const on_disk: List<Text> = [
   "/srv/A/d",
 ]
 
-fn read_disk(exists: [Bool], known_root: Str) -> Listing {
+fn read_disk(exists: [Bool], known_root: Str? = none) -> Listing {
   listed = [on_disk[0]] + on_disk[1..].filter(path => exists[(on_disk.find(path) else 0) - 1])
   text = listed.map(path => "1 2026-10-01 {path}").join("\n")
   listing.read(text, day("2027-01-09"), known_root: known_root).listing
@@ -181,8 +181,7 @@ fn read_disk(exists: [Bool], known_root: Str) -> Listing {
 
 // Pastes a listing as the page does.
 fn Workspace.paste(edit self, exists: [Bool], is_correction: Bool) {
-  base = (if is_correction and @earlier is not none { @earlier } else { @current })?.root else ""
-  pasted = read_disk(exists, base)
+  pasted = read_disk(exists, known_root: @known_root(is_correction))
   if is_correction { @correct(pasted) } else { @move_on(pasted) }
 }
 
@@ -197,7 +196,7 @@ fn fates(workspace: Workspace) -> List<(Bool, Bool)> {
 }
 
 fn planned_on_disk(exists: [Bool], choices: [Bool]) -> Workspace {
-  first = read_disk(exists, "")
+  first = read_disk(exists)
   var workspace = Workspace.starting(first)
   kept = first.entries[0].path
   if choices[0] { workspace.plan.tick_folder("/") }
@@ -286,9 +285,27 @@ test "whatever was chosen under a wrong listing, its correction changes no file 
   }
 }
 
+test "a first listing's replacement starts where it would alone, and keeps the choices under it" (
+  first: [Bool; 4],
+  choices: [Bool; 6],
+  rounds: [([Choice; 4], [Bool; 4]); 3],
+) {
+  var workspace = planned_on_disk(first, choices)
+  for (more_choices, right) in rounds {
+    for choice in more_choices { workspace.choose(choice) }
+    before = fates(workspace)
+    workspace.paste(right, true)
+    alone = read_disk(right)
+    expect workspace.current == Frozen.of(alone)
+    for at, path in on_disk {
+      if path.starts_with(alone.root) { expect fates(workspace)[at] == before[at] }
+    }
+  }
+}
+
 test "choices made in a listing that started too high outlast its correction" {
   (share, too_high) = ([false, false, true, false], [false, false, true, true])
-  var workspace = Workspace.starting(read_disk(share, ""))
+  var workspace = Workspace.starting(read_disk(share))
   workspace.paste(too_high, false)
   workspace.plan.tick_folder("/")
   workspace.plan.untick_folder("/share/B/")
@@ -300,7 +317,7 @@ test "choices made in a listing that started too high outlast its correction" {
 
 test "a type stays kept for its files when a correction moves the start to or into its folder" {
   (share, too_high) = ([false, false, true, false], [false, false, true, true])
-  var workspace = Workspace.starting(read_disk(share, ""))
+  var workspace = Workspace.starting(read_disk(share))
   workspace.paste(too_high, false)
   workspace.plan.set_type_excluded("tmp", true)
   for folder in [each("/", "/share/"), "/share/B/", "/A/"] {
@@ -313,7 +330,7 @@ test "a type stays kept for its files when a correction moves the start to or in
 
 test "a wrong listing with nothing in the old top is taken for that folder, moved" {
   share = [false, false, true, false]
-  var workspace = Workspace.starting(read_disk(share, ""))
+  var workspace = Workspace.starting(read_disk(share))
   workspace.plan.tick_folder("/B/")
   workspace.move_on(listing_of(["1 2026-10-01 /srv/A/d", "1 2026-10-01 /srv/B/e"]))
   expect workspace.plan.is_ticked("/B/e")

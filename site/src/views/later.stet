@@ -28,6 +28,8 @@ view LaterDialog(current: Listing, on.close) {
     current
   }
 
+  live known_root = saved.workspace().known_root(@is_correction)
+
   fn use(later: Listing) {
     if is_repeat(later, current, @is_correction) { return }
     if @is_correction { desk.correct(later) } else { desk.move_on(later) }
@@ -38,7 +40,7 @@ view LaterDialog(current: Listing, on.close) {
   <dialog.AlertDialog class="later" aria-labelledby="later-title" on.close={on.close()}>
     <h2 id="later-title">"Paste a later listing"</h2>
     <p class="muted">"Make it in the same folder as before. Your ticks stay as they are."</p>
-    <PasteForm known_root={@base.root} takes_focus on.use={use(value)}>
+    <PasteForm known_root={@known_root} takes_focus on.use={use(value)}>
       view finish(found) {
         is_same = found is some(pasted) and is_repeat(pasted, current, @is_correction)
         if is_same {
