@@ -76,6 +76,8 @@ These are proved:
   both their tops, and tested of the rest. If they don't agree, as when just one has relative paths,
   each choice in the old top keeps its place beneath it. So one that she made under the wrong listing
   may end up on another path.
+- If a first listing is replaced by one that starts in a folder beneath its own, each file there is
+  ticked and vital as it was. That the start is where that listing alone would put it is only tested.
 - Pasting any wrong later listing and correcting it straight away leaves every file ticked and vital as
   if the right one had been pasted at first. If the wrong one started no higher than the old top, the
   plan is the very same.
@@ -247,6 +249,9 @@ Where that left a question, it's settled like this:
   says. A later listing with files outside that folder moves the start up, after a warning. If that
   listing is corrected, the start moves to the right folder, and only choices outside that are
   dropped.
+- Replacing a first listing leaves the start where the right one alone would have put it, on its own
+  first file's drive. Choices stay with their files, and only those outside are dropped. They don't
+  come back if it's replaced again, but Undo has them.
 - The rules have one source, so a listing has one drive. That's the old start's if any file is on it,
   and otherwise the first file's. Each line on another is reported, as needing a plan of its own. A
   network server counts as a drive, and `d:` is the same as `D:`. Paths that name no drive, such as

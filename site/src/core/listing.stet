@@ -56,10 +56,15 @@ pub fn Listing.place_of(self, before: Listing) -> Text {
 pub fn Listing.place_of_root(self, old_root: Str) -> Text {
   claim is_path(result) and is_folder(result)
 
+  folder = @folder_at(old_root)
+  if @entries.any(entry => paths.is_inside(entry.path, folder)) { folder } else { paths.top }
+}
+
+// Returns what another listing's `root` is called here, or the top if it isn't beneath this one's.
+pub fn Listing.folder_at(self, other_root: Str) -> Text {
   if not is_folder(@root) { return paths.top }
-  folder = paths.seen_from(old_root, @root) else return paths.top
-  has_files = @entries.any(entry => paths.is_inside(entry.path, folder))
-  if has_files and is_path(folder) { folder } else { paths.top }
+  folder = paths.seen_from(other_root, @root) else return paths.top
+  if is_path(folder) and is_folder(folder) { folder } else { paths.top }
 }
 
 // Returns this listing with its paths spelled as they are in `later`.

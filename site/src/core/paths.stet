@@ -6,7 +6,7 @@ pub const top = "/"
 pub fn is_path(text: Str) -> Bool { text.size > 0 and text[0] == '/' and is_one_line(text) }
 
 // A line break in a name would begin another rule.
-pub fn is_one_line(text: Str) -> Bool { not text.has('\n') and not text.has('\r') }
+fn is_one_line(text: Str) -> Bool { not text.has('\n') and not text.has('\r') }
 
 pub fn is_folder(path: Str) -> Bool { path.size > 0 and path[path.size - 1] == '/' }
 

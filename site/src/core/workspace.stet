@@ -79,9 +79,14 @@ pub fn Workspace.slips(self) -> List<Slip> {
   slips.find(@plan, verdicts, comparison, @backlog.lined_up_with(current))
 }
 
-// Returns the start that a pasted listing has to line up with.
+// Returns the start that a pasted listing has to line up with. One that replaces the first has
+// none.
 pub fn Workspace.known_root(self, is_correction: Bool) -> Text? {
-  if is_correction and @earlier is some(earlier) { earlier.root } else { @current?.root }
+  if not is_correction { return @current?.root }
+  if @earlier is some(earlier) { return earlier.root }
+
+  // The backlog outlasts an earlier listing that can't be read, and still has its start.
+  if @backlog.root.is_empty() { none } else { @backlog.root }
 }
 
 // Moves on to a later listing, which is compared with the one that was current.
@@ -198,7 +203,7 @@ pub fn Workspace.move_on(edit self, later: Listing) {
 
 // Puts a corrected listing in place of the current one.
 pub fn Workspace.correct(edit self, corrected: Listing) {
-  spec top_before = (old self).top_in_current()
+  spec top_before = (old self).top_in_current(corrected)
   spec top_after = (old self).top_in(corrected)
 
   // The comparison is still with the same earlier listing, and the backlog is the same.
@@ -247,7 +252,7 @@ pub fn Workspace.correct(edit self, corrected: Listing) {
       and old @current is some(wrong)
       and paths.is_inside(corrected.root, wrong.root)
       and paths.is_folder(corrected.root)
-      and paths.is_one_line(corrected.root) {
+      and not (corrected.root.has('\n') or corrected.root.has('\r')) {
     every before: Text {
       every after: Text {
         if is_path(before)
@@ -262,7 +267,7 @@ pub fn Workspace.correct(edit self, corrected: Listing) {
   // If there was no choice outside the old top, there's none now.
   claim if (old @plan).stays_inside(top_before) { @plan.stays_inside(top_after) }
 
-  (from, to) = (@top_in_current(), @top_in(corrected))
+  (from, to) = (@top_in_current(corrected), @top_in(corrected))
   if from != to {
     @plan = @plan.carried(from, to)
     @marks = @marks.carried(from, to)
@@ -271,18 +276,17 @@ pub fn Workspace.correct(edit self, corrected: Listing) {
   @current = Frozen.of(corrected)
 }
 
-// Returns the folder in a listing that was the top of the oldest one here.
+// Returns the folder in a correction that was the old top. That's the earlier listing's top. With
+// none, it's the lower of the tops of the current listing and its correction.
 fn Workspace.top_in(self, other: Listing) -> Text {
   if @earlier is some(earlier) { return other.place_of(earlier) }
   if @current is some(current) { other.place_of(current) } else { paths.top }
 }
 
-fn Workspace.top_in_current(self) -> Text {
-  if @earlier is some(earlier) and @current is some(current) {
-    current.place_of(earlier)
-  } else {
-    paths.top
-  }
+// Returns the same folder in the current listing.
+fn Workspace.top_in_current(self, other: Listing) -> Text {
+  current = @current else return paths.top
+  if @earlier is some(earlier) { current.place_of(earlier) } else { current.folder_at(other.root) }
 }
 
 // A wrong listing leaves no trace once it's corrected. So what `move_on` claims of new files holds
@@ -296,7 +300,7 @@ pub proof fn corrections_leave_no_trace(start: Workspace, wrong: Listing, right:
       and moved_on(start, right) is some(direct) {
     identical(mended, Workspace { ..direct, plan: mended.plan, marks: mended.marks })
       and every path: Text {
-        if is_path(path) and paths.fit_in_memory(mistaken.top_in_current(), path) {
+        if is_path(path) and paths.fit_in_memory(mistaken.top_in_current(right), path) {
           treats_alike(direct.plan, path, mended.plan, path)
         }
       }
@@ -304,7 +308,7 @@ pub proof fn corrections_leave_no_trace(start: Workspace, wrong: Listing, right:
 
   // If it started no higher, the plan is the very same.
   claim if moved_on(start, wrong) is some(mistaken)
-      and mistaken.top_in_current() == paths.top
+      and mistaken.top_in_current(right) == paths.top
       and corrected(mistaken, right) is some(mended)
       and moved_on(start, right) is some(direct) {
     identical(mended, direct)
@@ -313,7 +317,7 @@ pub proof fn corrections_leave_no_trace(start: Workspace, wrong: Listing, right:
   mistaken = moved_on(start, wrong) else return
   mended = corrected(mistaken, right) else return
   direct = moved_on(start, right) else return
-  (from, to) = (mistaken.top_in_current(), mistaken.top_in(right))
+  (from, to) = (mistaken.top_in_current(right), mistaken.top_in(right))
 
   // Both plans carry the old top's choices to the same place, and have no others.
   later_listings_agree(start, wrong, right)

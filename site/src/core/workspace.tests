@@ -212,14 +212,21 @@ fn planned_on_disk(exists: [Bool], choices: [Bool]) -> Workspace {
   workspace
 }
 
-test "no listing changes which files on the disk are ticked or vital" (
+test "no listing changes which files on the disk are ticked or vital, unless it leaves them outside" (
   first: [Bool; 4],
   choices: [Bool; 6],
   pastes: [([Bool; 4], Bool); 3],
 ) {
   var workspace = planned_on_disk(first, choices)
-  before = fates(workspace)
+  var before = fates(workspace)
   for (exists, is_correction) in pastes {
+    // Only a first listing's replacement can move the start below the old top.
+    if is_correction and workspace.earlier is none {
+      for at, path in on_disk {
+        if not path.starts_with(read_disk(exists).root) { before[at] = (false, false) }
+      }
+    }
+
     workspace.paste(exists, is_correction)
     expect fates(workspace) == before
   }
@@ -301,6 +308,24 @@ test "a first listing's replacement starts where it would alone, and keeps the c
       if path.starts_with(alone.root) { expect fates(workspace)[at] == before[at] }
     }
   }
+}
+
+test "a first listing's replacement is on its own drive, and takes no tick from a folder beside it" {
+  var workspace = Workspace.starting(listing_of(["1 2026-10-01 E:/a", "1 2026-10-01 E:/A/b"]))
+  workspace.plan.tick_folder("/A/")
+  known_root = workspace.known_root(true)
+  both = "1 2026-10-01 D:/Share/a\n1 2026-10-01 E:/a"
+  expect listing.read(both, day("2027-01-09"), known_root: known_root).listing.root == "D:/Share/"
+  workspace.correct(listing_of(["1 2026-10-01 E:/Share/a", "1 2026-10-01 E:/Share/A/b"]))
+  expect workspace.plan.folders.is_empty()
+}
+
+test "a later listing isn't taken for the first when the one before it can't be read" {
+  var workspace = Workspace.starting(read_disk([false, false, true, false]))
+  workspace.paste([false, true, true, false], false)
+  workspace.earlier = none
+  workspace.paste([false, false, false, false], true)
+  expect workspace.current?.root == "/srv/share/"
 }
 
 test "choices made in a listing that started too high outlast its correction" {

@@ -3,6 +3,7 @@ import icons { Icon }
 import locale
 import widgets/dialog
 import ../core/listing { Listing }
+import ../core/paths
 import ../desk
 import ../saved
 import ./paste { PasteForm }
@@ -74,7 +75,10 @@ fn is_repeat(pasted: Listing, current: Listing, is_correction: Bool) -> Bool {
 view Doubts(base: Listing, later: Listing) {
   live known = Set.of(base.lined_up_with(later).paths())
 
-  if not later.entries.any(entry => @known.has(entry.path)) {
+  // A first listing's replacement can start lower than it did.
+  live top = base.folder_at(later.root)
+
+  if not later.entries.any(entry => @known.has(paths.put_beneath(entry.path, @top))) {
     <p class="doubt" role="alert">
       "None of these files was listed before. Was this made in a different folder?"
     </p>
