@@ -359,3 +359,14 @@ test "data from before types could be kept opens with the same ticks and rules" 
   expect backup(tab) == "9 B in 2" and tab.count(css(".alert")) == 0
   expect written_rules(tab) == ["+ */", "+ /C/a.mp4", "- *.[mM][pP]4", "- /C/b.txt", "+ /**", "- *"]
 }
+
+const misread_listing = `{"entries":[{"path":"/\"C/a.mp4\"","size":1,"modified":"2026-10-01"},{"path":"/D:/Ren\ufffde.mp4","size":2,"modified":"2026-10-01"},{"path":"/E:/a.pdf","size":4,"modified":"2026-10-01"}],"root":"","as_of":"2026-10-01","skipped_lines":0}`
+
+test "data with paths that would now be reported opens as it did" {
+  tab = open_tab("/")
+  tab.store_file("listings/current", misread_listing.bytes)
+  tab.store_file("plans/current", plan_before_keeps.bytes)
+  tab.reload()
+  expect tab.texts(css(".tree .name")) == ["All files", `"C`, "D:", "E:"]
+  expect backup(tab) == "5 B in 2"
+}
