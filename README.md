@@ -43,7 +43,8 @@ The rules below are proved, for every plan and every path. Three things that the
 tested:
 
 - **Reading each file's path, size and date from its line.** The proofs are about the files as they were
-  read. So if a path is misread, the page can show a tick that the real file doesn't get.
+  read. So if a path is misread, the page can show a tick that the real file doesn't get. It's tested
+  that a quoted or garbled path, or one on a second drive, is read as its real file or is reported.
 - **Finding the old top in a later listing.** A listing's top, or start, is the folder that All files
   stands for. The old top is that of the listing before.
 - **Telling where a file has moved from, and that it has been renamed.**
@@ -288,7 +289,31 @@ Where that left a question, it's settled like this:
   downloaded, so the reminder goes on, from their SHA-256 hash. That could confirm a guess at the
   whole of the rules, but can't be read. Rules that an older version stored are replaced by their
   hash as the page opens.
+- A listing that was saved with a quoted or garbled path, or with two drives, opens as it was read then.
+  Replace it to have those lines read again.
 - If the browser's copy of the listing can't be read, the plan is kept for the next that's pasted.
+
+### Known faults
+
+REVIEWS.md has the input for each of these.
+
+- A save that fails for lack of room can part the saved ticks from their files, with no notice of damage.
+- With spaces between the columns, a time zone such as `+01:00` or `UTC` becomes part of the path, and a
+  path that begins like a time, as `10:30 service/rota` does, loses its start.
+- A number before the size, such as the count of links from `ls -go`, is joined on to it.
+- A spaced line with a comma in its size, and a name that ends in a comma and a date, is read as CSV.
+- A line for an empty folder, as from `du -ab`, is taken for a file. One for the top folder itself makes
+  the rules start a folder too high.
+- A later listing that's cut short gets no warning. Its missing files count as deleted, and lose their
+  own ticks.
+- If the first screen has been open for some days, the newest files are taken for future ones, so the
+  estimate can be far too low. Reload it before pasting.
+- Ticking an excluded file and then unticking it leaves it unticked by name. That shows only when its
+  type is kept or allowed, and it's still left out.
+- Only Download counts as taking the rules, and Copy doesn't. A saved copy doesn't remember the last
+  download. Either way, nothing then says that the backup's rules are out of date.
+- A number that *Space* refuses gets only "This isn't valid." Nights go up to 366, and gigabytes have to
+  be whole.
 
 ## The code
 
