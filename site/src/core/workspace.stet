@@ -337,6 +337,15 @@ pub proof fn slips_outlast_a_listing(start: Workspace, later: Listing, slip: Sli
       and next.slips() returns still {
     any it in still { it.verdict.entry == entry }
   }
+
+  // The slip is in the backlog, which is lined up just as the listing before is.
+  before = start.current else return
+  next = moved_on(start, later) else return
+  prove next.current == Frozen.of(later) and next.backlog.root == before.root
+  prove later.place_of_root(next.backlog.root) == later.place_of(before)
+  prove if start.slips() returns slipped and slipped.has(slip) {
+    next.backlog.notes.has(slip.path())
+  }
 }
 
 // A file that's dragged to a new path, from the backup, a vital folder or wherever it had strayed
