@@ -250,6 +250,8 @@ Where that left a question, it's settled like this:
   says. A later listing with files outside that folder moves the start up, after a warning. If that
   listing is corrected, the start moves to the right folder, and only choices outside that are
   dropped.
+- If the start moves but the rules' text doesn't, as with only All files ticked, only the paste dialog
+  warns. Nothing then says that the rules need downloading again.
 - Replacing a first listing leaves the start where the right one alone would have put it, on its own
   first file's drive. Choices stay with their files, and only those outside are dropped. They don't
   come back if it's replaced again, but Undo has them.
