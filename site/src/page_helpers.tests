@@ -52,45 +52,9 @@ pub fn figure(tab: BrowserTab, panel: Str) -> List<Text> {
   tab.texts(css(".of-{panel} :is(strong, small)"))
 }
 
-pub const october = """
-  100 2026-10-01 Finance/a.xlsx
-  1 2026-10-01 Finance/k
-  200 2026-10-01 Casework/c.docx
-  300 2026-10-01 Scratch/s.txt
-  """
-
-pub const november = """
-  {october}
-  10 2026-11-02 HR/pay.xlsx
-  20 2026-11-02 HR/Staff/rota.docx
-  35 2026-11-02 Scratch/t.txt
-  40 2026-11-02 Casework/d.docx
-  6 2026-11-02 Casework/y.tmp
-  """
-
-pub const december = "{november}\n50 2026-12-01 Scratch/Old/u.txt\n7 2026-12-01 Casework/z.tmp"
-
-// Ticks Finance and Casework, marks Finance vital and excludes .tmp.
-pub fn planned_in(first: Str) -> BrowserTab {
-  tab = open_with(first)
-  tick(tab, "Finance")
-  tab.click("Vital folder")
-  tick(tab, "Casework")
-  tab.click(role(:tab, "Types"))
-  tab.type("Another type", "tmp")
-  tab.click("Exclude it")
-  tab
-}
-
 pub fn move_on(tab: BrowserTab, listing: Str) {
   paste_later(tab, listing)
   tab.click("See what slipped")
-}
-
-pub fn in_november() -> BrowserTab {
-  tab = planned_in(october)
-  move_on(tab, november)
-  tab
 }
 
 // What the summary says of the slips that wait: since when, how many and how large.
@@ -115,44 +79,12 @@ pub fn replace_listing(tab: BrowserTab, date: Str, listing: Str) {
   tab.click("Replace it")
 }
 
-pub fn with_two_marks(tab: BrowserTab) -> BrowserTab {
-  for name in ["Scratch", ".tmp"] { tab.click("Always set aside {name}") }
-  tab
-}
-
 // The count and the size on the closed section, or nothing if there's no such section.
 pub fn set_aside(tab: BrowserTab) -> Text {
   tab.texts(css(".set-aside > summary")).join("").trim_prefix("Set aside: ")
 }
 
 pub fn open_set_aside(tab: BrowserTab) { tab.click(css(".set-aside > summary")) }
-
-pub const videos_in_october = """
-  100 2026-10-01 Casework/notes.docx
-  400 2026-10-01 Casework/a.mp4
-  300 2026-10-01 Casework/Smith/b.MP4
-  5 2026-10-01 Casework/x.tmp
-  70 2026-10-01 Casework old/c.mp4
-  900 2026-10-01 Events/gala.mp4
-  50 2026-10-01 Events/plan.docx
-  """
-
-pub const videos_in_november = """
-  {videos_in_october}
-  20 2026-11-02 Casework/Jones/d.mp4
-  30 2026-11-02 Events/e.mp4
-  6 2026-11-02 Casework/y.tmp
-  """
-
-// Ticks All files, excludes .mp4 and .tmp, and picks Casework.
-pub fn with_videos_excluded(first: Str) -> BrowserTab {
-  tab = open_with(first)
-  tick(tab, "All files")
-  tab.click(role(:tab, "Types"))
-  for name in [".mp4", ".tmp"] { tab.click("Exclude {name}") }
-  click_row(tab, "Casework")
-  tab
-}
 
 // Puts /srv/share/ before each path.
 pub fn in_share(listing: Str) -> Text {
@@ -168,10 +100,4 @@ pub fn in_share(listing: Str) -> Text {
 pub fn backup(tab: BrowserTab) -> Text {
   shown = figure(tab, "rules")
   "{shown[0]} in {shown[1].cut(' ').0}"
-}
-
-pub fn keeping_videos() -> BrowserTab {
-  tab = with_videos_excluded(videos_in_october)
-  tab.click("Keep .mp4 here")
-  tab
 }

@@ -1,9 +1,10 @@
 import test_tabs { BrowserTab, css, open_tab, role }
 import ./page_helpers {
-  backup, keeping_videos, videos_in_october, with_videos_excluded, click_row, december, in_november,
-  move_on, open_groups, open_set_aside, set_aside, waiting, with_two_marks, office, open_with,
-  paste_later, tick, tick_state, written_rules,
+  backup, click_row, move_on, office, open_groups, open_set_aside, open_with, paste_later,
+  set_aside, tick, tick_state, waiting, written_rules,
 }
+import ./stories/slipping
+import ./stories/videos
 
 with test_tabs
 
@@ -230,8 +231,8 @@ test "the reminder goes by the last download, old or new, through Start over and
 const two_wait = "Since Oct 1, 2026, 2 files slipped, 30 B"
 
 test "slips and marks are saved, copied, forgotten and undone with the ticks" {
-  tab = with_two_marks(in_november())
-  move_on(tab, december)
+  tab = slipping.with_two_marks(slipping.in_november())
+  move_on(tab, slipping.december)
   tab.reload()
   tab.click(role(:tab, "Slipped"))
   expect waiting(tab) == two_wait and set_aside(tab) == "4 files, 98 B"
@@ -255,7 +256,7 @@ test "slips and marks are saved, copied, forgotten and undone with the ticks" {
 }
 
 test "two tabs share their marks, and neither can undo the other's" {
-  first = in_november()
+  first = slipping.in_november()
   second = open_tab("/")
   second.click(role(:tab, "Slipped"))
   first.click("Always set aside Scratch")
@@ -266,12 +267,12 @@ test "two tabs share their marks, and neither can undo the other's" {
 
 test "the slips that were kept outlast a listing that can't be read" {
   damaged = each("listings/current", "listings/earlier")
-  tab = with_two_marks(in_november())
-  move_on(tab, december)
+  tab = slipping.with_two_marks(slipping.in_november())
+  move_on(tab, slipping.december)
   tab.store_file(damaged, "[".bytes)
   tab.reload()
   if damaged == "listings/current" {
-    tab.paste("Listing", december)
+    tab.paste("Listing", slipping.december)
     tab.click("Show the folders")
   }
 
@@ -306,7 +307,7 @@ test "data from before slips were kept opens with its slips waiting, and keeps t
 }
 
 test "a kept type ends with its exclusion, and is undone, saved, copied and forgotten with the ticks" {
-  tab = keeping_videos()
+  tab = videos.kept_in_casework()
   for _ in 0..2 { tab.click("Exclude .mp4") }
   expect backup(tab) == "150 B in 2" and tab.count(css(".keeper")) == 0
   for _ in 0..2 { tab.click("Undo") }
@@ -324,7 +325,7 @@ test "a kept type ends with its exclusion, and is undone, saved, copied and forg
 }
 
 test "two tabs share the types that are kept" {
-  first = with_videos_excluded(videos_in_october)
+  first = videos.excluded_in(videos.october)
   second = open_tab("/")
   click_row(second, "Events")
   first.click("Keep .mp4 here")

@@ -1,9 +1,9 @@
 import test_tabs { BrowserTab, css, role }
 import ../page_helpers {
-  backup, click_row, figure, groups, in_share, keeping_videos, move_on, open_groups,
-  replace_listing, tick, tick_state, videos_in_november, videos_in_october, waiting,
-  with_videos_excluded, written_rules,
+  backup, click_row, figure, groups, in_share, move_on, open_groups, replace_listing, tick,
+  tick_state, waiting, written_rules,
 }
+import ../stories/videos
 
 with test_tabs
 
@@ -11,7 +11,7 @@ fn said(tab: BrowserTab) -> List<Text> { tab.texts(css(".keeping")) }
 fn offered(tab: BrowserTab) -> List<Text> { tab.texts(css(".keep-switches label")) }
 
 test "keeping a type backs up its files beneath that folder, and no others" {
-  tab = with_videos_excluded(videos_in_october)
+  tab = videos.excluded_in(videos.october)
   _ = written_rules(tab)
   expect backup(tab) == "150 B in 2" and said(tab) == []
   expect offered(tab) == ["Keep .mp4 here", "Keep .tmp here"]
@@ -38,8 +38,8 @@ test "keeping a type backs up its files beneath that folder, and no others" {
 }
 
 test "a later file of a kept type joins the backup, and those elsewhere slip" {
-  tab = keeping_videos()
-  move_on(tab, videos_in_november)
+  tab = videos.kept_in_casework()
+  move_on(tab, videos.november)
   click_row(tab, "Jones")
   expect tick_state(tab, "Casework/Jones/d.mp4") == "true"
   expect waiting(tab) == "Since Oct 1, 2026, 2 files slipped, 36 B"
@@ -49,9 +49,9 @@ test "a later file of a kept type joins the backup, and those elsewhere slip" {
 }
 
 test "a kept type's slip in an unticked folder is that folder's, with the rule that leaves it out" {
-  tab = keeping_videos()
+  tab = videos.kept_in_casework()
   tick(tab, "Casework/Smith")
-  move_on(tab, "{videos_in_october}\n8 2026-11-02 Casework/Smith/f.mp4")
+  move_on(tab, "{videos.october}\n8 2026-11-02 Casework/Smith/f.mp4")
   expect groups(tab) == ["Casework/Smith: 1 file, 8 B"]
   open_groups(tab)
   expect tab.texts(css(".why-out > *")) == ["Rule 2", "Smith is unticked"]
@@ -59,7 +59,7 @@ test "a kept type's slip in an unticked folder is that folder's, with the rule t
 }
 
 test "an exception stays one while its type is kept, and after" {
-  tab = with_videos_excluded(videos_in_october)
+  tab = videos.excluded_in(videos.october)
   tick(tab, "Casework/a.mp4")
   rules = written_rules(tab)
   for name in ["Smith", "Casework"] { click_row(tab, name) }
@@ -73,21 +73,21 @@ test "an exception stays one while its type is kept, and after" {
 }
 
 test "a folder with no such file can keep a type, and All files can't" {
-  tab = with_videos_excluded(videos_in_october)
+  tab = videos.excluded_in(videos.october)
   click_row(tab, "Events")
   tab.click("Keep .tmp here")
-  move_on(tab, "{videos_in_october}\n4 2026-11-02 Events/z.tmp")
+  move_on(tab, "{videos.october}\n4 2026-11-02 Events/z.tmp")
   expect backup(tab) == "154 B in 3"
   click_row(tab, "All files")
   expect offered(tab) == [] and said(tab) == []
 }
 
 test "All files can stop keeping a type that a correction left there" {
-  tab = with_videos_excluded(in_share(videos_in_october))
-  move_on(tab, "{in_share(videos_in_november)}\n9 2026-11-02 /srv/note.mp4")
+  tab = videos.excluded_in(in_share(videos.october))
+  move_on(tab, "{in_share(videos.november)}\n9 2026-11-02 /srv/note.mp4")
   click_row(tab, "share")
   tab.click("Keep .mp4 here")
-  replace_listing(tab, "Nov 2, 2026", in_share(videos_in_november))
+  replace_listing(tab, "Nov 2, 2026", in_share(videos.november))
   click_row(tab, "All files")
   expect backup(tab) == "1.87 kB in 8" and offered(tab) == ["Keep .mp4 here"]
   tab.click("Keep .mp4 here")

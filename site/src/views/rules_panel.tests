@@ -1,8 +1,9 @@
 import test_tabs { BrowserTab, css, open_tab, role }
 import ../page_helpers {
   backup, click_row, figure, in_share, office, open_with, paste_later, replace_listing, tick,
-  tick_state, videos_in_october, written_rules,
+  tick_state, written_rules,
 }
+import ../stories/videos
 
 with test_tabs
 
@@ -118,7 +119,7 @@ fn start_of(tab: BrowserTab) -> List<Text> {
 }
 
 fn on_drive_d() -> Text {
-  in_share(videos_in_october).replace("/srv/share/", "D:/Share/").replace("/", `\`)
+  in_share(videos.october).replace("/srv/share/", "D:/Share/").replace("/", `\`)
 }
 
 const scan = `20 2026-11-02 E:\Scans\a.pdf`
@@ -147,7 +148,7 @@ test "a first listing is on its first file's drive" {
 }
 
 fn too_high() -> Text {
-  "{in_share(videos_in_october)}\n900000000000 2026-10-01 /srv/vm/disk.img"
+  "{in_share(videos.october)}\n900000000000 2026-10-01 /srv/vm/disk.img"
 }
 
 test "replacing a first listing that started too high moves the start down, with its choices" {
@@ -156,7 +157,7 @@ test "replacing a first listing that started too high moves the start down, with
   click_row(tab, "share")
   tick(tab, "share/Casework")
   tab.click("Vital folder")
-  paste_later(tab, in_share(videos_in_october))
+  paste_later(tab, in_share(videos.october))
   tab.click("It replaces the listing of Oct 1, 2026, which was wrong")
   expect tab.count(css(".doubt")) == 1 and tab.texts(css(".doubt code")) == ["/srv/share/", "/srv/"]
   tab.click("Replace it")
@@ -169,11 +170,11 @@ test "replacing a first listing that started too high moves the start down, with
 }
 
 test "a right first listing that's replaced and then put back has the start and rules that it had" {
-  tab = open_with(in_share(videos_in_october))
+  tab = open_with(in_share(videos.october))
   tick(tab, "Casework")
   rules = written_rules(tab)
   replace_listing(tab, "Oct 1, 2026", too_high())
   expect start_of(tab) == ["/srv/"]
-  replace_listing(tab, "Oct 1, 2026", in_share(videos_in_october))
+  replace_listing(tab, "Oct 1, 2026", in_share(videos.october))
   expect start_of(tab) == ["/srv/share/"] and written_rules(tab) == rules
 }

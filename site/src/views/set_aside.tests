@@ -1,17 +1,17 @@
 import test_tabs { BrowserTab, becomes_true, css, role }
 import ../page_helpers {
-  click_row, december, figure, groups, in_november, in_share, move_on, november, october,
-  open_groups, open_set_aside, open_with, paste_later, planned_in, replace_listing, set_aside, tick,
-  videos_in_november, videos_in_october, waiting, with_two_marks, with_videos_excluded,
-  written_rules,
+  click_row, figure, groups, in_share, move_on, open_groups, open_set_aside, open_with, paste_later,
+  replace_listing, set_aside, tick, waiting, written_rules,
 }
+import ../stories/slipping
+import ../stories/videos
 
 with test_tabs
 
 const hr_alone = "Since Oct 1, 2026, 2 files slipped, 30 B"
 
 test "Always covers later slips and changes no rule, and taking it back brings back every month's" {
-  tab = in_november()
+  tab = slipping.in_november()
   rules = written_rules(tab)
   figures = ["rules", "space", "vital"].map(it => figure(tab, it))
   tab.click(role(:tab, "Slipped"))
@@ -20,7 +20,7 @@ test "Always covers later slips and changes no rule, and taking it back brings b
   expect written_rules(tab) == rules
   expect ["rules", "space", "vital"].map(it => figure(tab, it)) == figures
 
-  move_on(tab, december)
+  move_on(tab, slipping.december)
   expect waiting(tab) == hr_alone and set_aside(tab) == "4 files, 98 B"
   expect not tab.is_visible("Take back the mark on Scratch")
   tab.click("Tick the folder HR")
@@ -34,14 +34,14 @@ test "Always covers later slips and changes no rule, and taking it back brings b
 }
 
 test "Set aside marks one slip, and not a fresh one at its path" {
-  tab = in_november()
+  tab = slipping.in_november()
   open_groups(tab)
   tab.click("Set aside Scratch/t.txt")
-  move_on(tab, december)
+  move_on(tab, slipping.december)
   expect waiting(tab) == "Since Oct 1, 2026, 5 files slipped, 93 B"
   expect groups(tab)[1] == "Scratch: 1 file, 50 B" and set_aside(tab) == "1 file, 35 B"
-  move_on(tab, december.replace("35 2026-11-02 Scratch/t.txt\n", ""))
-  move_on(tab, december)
+  move_on(tab, slipping.december.replace("35 2026-11-02 Scratch/t.txt\n", ""))
+  move_on(tab, slipping.december)
   expect groups(tab)[1] == "Scratch: 2 files, 85 B" and set_aside(tab) == ""
   open_groups(tab)
   expect tab.texts(css("tr:has([aria-label='Show Scratch/t.txt']) .since"))
@@ -49,9 +49,9 @@ test "Set aside marks one slip, and not a fresh one at its path" {
 }
 
 test "a group's slips are marked together, and are taken back together or singly" {
-  tab = in_november()
+  tab = slipping.in_november()
   tab.click("Set aside HR")
-  move_on(tab, "{november}\n3 2026-12-01 HR/later")
+  move_on(tab, "{slipping.november}\n3 2026-12-01 HR/later")
   expect groups(tab)[0] == "HR: 1 file, 3 B" and set_aside(tab) == "2 files, 30 B"
   open_set_aside(tab)
   tab.click(css(".set-aside .opener"))
@@ -62,10 +62,10 @@ test "a group's slips are marked together, and are taken back together or singly
 }
 
 test "a slip beneath a vital folder waits whatever its marks, and says why" {
-  tab = in_november()
-  move_on(tab, "{december}\n8 2026-12-01 Finance/w.tmp")
+  tab = slipping.in_november()
+  move_on(tab, "{slipping.december}\n8 2026-12-01 Finance/w.tmp")
   tab.click("Set aside .tmp")
-  _ = with_two_marks(tab)
+  _ = slipping.with_two_marks(tab)
   expect groups(tab) == [".tmp: 1 file, 8 B", "HR: 2 files, 30 B"]
   expect figure(tab, "vital")[0] == "1 file left out"
   open_groups(tab)
@@ -83,9 +83,9 @@ test "a slip beneath a vital folder waits whatever its marks, and says why" {
 }
 
 test "Set aside isn't offered where every slip would go on waiting" {
-  tab = with_videos_excluded(videos_in_october)
+  tab = videos.excluded_in(videos.october)
   tab.click("Vital folder")
-  move_on(tab, videos_in_november)
+  move_on(tab, videos.november)
   open_groups(tab)
   offered = ["Casework/Jones/d.mp4", "Casework/y.tmp", "Events/e.mp4", ".tmp", ".mp4"]
   expect offered.filter(it => tab.is_visible("Set aside {it}")) == ["Events/e.mp4", ".mp4"]
@@ -96,9 +96,9 @@ test "Set aside isn't offered where every slip would go on waiting" {
 }
 
 test "Always doesn't cover a slip that left a vital folder, however far it goes" {
-  tab = with_two_marks(in_november())
+  tab = slipping.with_two_marks(slipping.in_november())
   for folder in ["Scratch", "Scratch/Old"] {
-    move_on(tab, december.replace("Finance/a.xlsx", "{folder}/a.xlsx"))
+    move_on(tab, slipping.december.replace("Finance/a.xlsx", "{folder}/a.xlsx"))
     expect groups(tab) == ["Scratch: 1 file, 100 B", "HR: 2 files, 30 B"]
     open_groups(tab)
     expect tab.texts(css(".history .badge")) == ["was vital", "new", "new"]
@@ -111,21 +111,21 @@ test "Always doesn't cover a slip that left a vital folder, however far it goes"
 }
 
 test "All files can be ticked or set aside, but not always" {
-  tab = in_november()
-  move_on(tab, "{november}\n9 2026-11-02 top.txt")
+  tab = slipping.in_november()
+  move_on(tab, "{slipping.november}\n9 2026-11-02 top.txt")
   expect tab.is_visible("Tick the folder All files") and tab.is_visible("Set aside All files")
   expect tab.is_visible("Always set aside HR") and not tab.is_visible("Always set aside All files")
 }
 
 test "allowing a type again ends its mark" {
-  tab = with_two_marks(in_november())
+  tab = slipping.with_two_marks(slipping.in_november())
   tab.click(role(:tab, "Types"))
   for _ in 0..2 { tab.click("Exclude .tmp") }
   expect waiting(tab) == "Since Oct 1, 2026, 3 files slipped, 36 B"
 }
 
 test "search finds a slip that's set aside" {
-  tab = with_two_marks(in_november())
+  tab = slipping.with_two_marks(slipping.in_november())
   tab.type("Search every slip", "t.txt")
   expect becomes_true(
     2s,
@@ -134,26 +134,26 @@ test "search finds a slip that's set aside" {
 }
 
 test "slips and marks stay with their files when the start moves, and through corrections" {
-  tab = planned_in(in_share(october))
-  move_on(tab, in_share(november))
-  _ = with_two_marks(tab)
-  move_on(tab, "{in_share(december)}\n5 2026-12-01 /srv/note.txt")
+  tab = slipping.planned_in(in_share(slipping.october))
+  move_on(tab, in_share(slipping.november))
+  _ = slipping.with_two_marks(tab)
+  move_on(tab, "{in_share(slipping.december)}\n5 2026-12-01 /srv/note.txt")
   expect groups(tab) == ["All files: 1 file, 5 B", "share/HR: 2 files, 30 B"]
   expect set_aside(tab) == "4 files, 98 B"
-  replace_listing(tab, "Dec 1, 2026", in_share(october))
+  replace_listing(tab, "Dec 1, 2026", in_share(slipping.october))
   expect waiting(tab) == "" and set_aside(tab) == "0 files, 0 B"
-  replace_listing(tab, "Oct 1, 2026", in_share(december))
+  replace_listing(tab, "Oct 1, 2026", in_share(slipping.december))
   expect waiting(tab) == hr_alone and set_aside(tab) == "4 files, 98 B"
 }
 
 test "a group of many pages is set aside whole, and leaves the few that matter" {
   photos = List.filled_by(2000, n => "1000 2026-11-02 Photos/Day {n % 7}/{n}.jpg").join("\n")
-  tab = planned_in(october)
-  move_on(tab, "{november}\n{photos}")
+  tab = slipping.planned_in(slipping.october)
+  move_on(tab, "{slipping.november}\n{photos}")
   tab.click(css(".opener > strong", text: "Photos"))
   expect tab.count(css(".omitted-files .file")) == 25
   tab.click("Set aside Photos")
-  move_on(tab, "{december}\n{photos}")
+  move_on(tab, "{slipping.december}\n{photos}")
   expect waiting(tab) == "Since Oct 1, 2026, 6 files slipped, 128 B"
   expect set_aside(tab) == "2,000 files, 2 MB"
 }

@@ -1,9 +1,9 @@
 import test_tabs { BrowserTab, becomes_true, css, role }
 import ../page_helpers {
-  click_row, december, groups, november, october, open_groups, planned_in, replace_listing, figure,
-  in_november, move_on, waiting, office, open_example, open_with, paste_later, tick, tick_state,
-  written_rules,
+  click_row, figure, groups, in_share, move_on, office, open_example, open_groups, open_with,
+  paste_later, replace_listing, tick, tick_state, waiting, written_rules,
 }
+import ../stories/slipping
 
 with test_tabs
 
@@ -209,13 +209,11 @@ test "a correction is refused only if it would change nothing" {
   expect tab.is_disabled("Replace it") == (corrected == first)
 }
 
-fn in_share(names: [Str]) -> Text {
-  names.map(name => "100 2026-11-02 /srv/share/{name}").join("\n")
-}
+fn with_files(names: [Str]) -> Text { in_share(names.map(it => "100 2026-11-02 {it}").join("\n")) }
 
 test "correcting a listing that started too high keeps every tick, exception and vital folder" {
   kept = ["Finance/a.xlsx", "Casework/one.mp4", "Casework/two.mp4", "Photos/p.jpg", "Photos/q.jpg"]
-  six = in_share(kept[..] + ["Photos/r.jpg"])
+  six = with_files(kept[..] + ["Photos/r.jpg"])
   tab = open_with(six)
   for folder in ["Finance", "Casework"] {
     tick(tab, folder)
@@ -249,8 +247,8 @@ test "correcting a listing that started too high keeps every tick, exception and
 }
 
 test "a correction keeps what was chosen beside the old top, inside the right folder" {
-  right = in_share(["Office/a.xlsx", "Casework/b.docx"])
-  tab = open_with(in_share(["Office/a.xlsx"]))
+  right = with_files(["Office/a.xlsx", "Casework/b.docx"])
+  tab = open_with(with_files(["Office/a.xlsx"]))
   tick(tab, "All files")
   paste_later(tab, "{right}\n5 2026-12-01 /srv/note.txt")
   tab.click("See what slipped")
@@ -264,9 +262,9 @@ test "a correction keeps what was chosen beside the old top, inside the right fo
 }
 
 test "slips wait through a later listing, each with its own date" {
-  tab = in_november()
+  tab = slipping.in_november()
   expect waiting(tab) == "Since Oct 1, 2026, 4 files slipped, 71 B"
-  move_on(tab, december)
+  move_on(tab, slipping.december)
   tab.reload()
   tab.click(role(:tab, "Slipped"))
   expect waiting(tab) == "Since Oct 1, 2026, 6 files slipped, 128 B"
@@ -282,7 +280,7 @@ test "slips wait through a later listing, each with its own date" {
 }
 
 test "a group is one line, and a folder's says what ticking it would add" {
-  tab = in_november()
+  tab = slipping.in_november()
   expect groups(tab) == ["HR: 2 files, 30 B", "Scratch: 1 file, 35 B", ".tmp: 1 file, 6 B"]
   expect tab.count(css(".omitted-files")) == 0
   expect tab.texts(css(".cost")) == ["Adds 30 B", "Adds 335 B"]
@@ -293,9 +291,9 @@ test "a group is one line, and a folder's says what ticking it would add" {
 }
 
 test "groups follow today's ticks, and a slip that was ticked at a paste is an ordinary file" {
-  tab = planned_in(october)
+  tab = slipping.planned_in(slipping.october)
   tab.click("Tick only today's files")
-  move_on(tab, "{november}\n9 2026-11-02 top.txt")
+  move_on(tab, "{slipping.november}\n9 2026-11-02 top.txt")
   open_groups(tab)
   tab.click("Tick HR/pay.xlsx")
   expect groups(tab) == [
@@ -305,7 +303,7 @@ test "groups follow today's ticks, and a slip that was ticked at a paste is an o
     "Scratch: 1 file, 35 B",
     ".tmp: 1 file, 6 B",
   ]
-  move_on(tab, december)
+  move_on(tab, slipping.december)
   click_row(tab, "HR")
   tick(tab, "HR/pay.xlsx")
   expect waiting(tab) == "Since Oct 1, 2026, 6 files slipped, 158 B"

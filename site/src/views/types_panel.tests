@@ -1,9 +1,9 @@
 import test_tabs { BrowserTab, css, role }
 import ../page_helpers {
-  backup, click_row, figure, in_share, keeping_videos, move_on, office, open_with, replace_listing,
-  tick, tick_state, videos_in_november, videos_in_october, waiting, with_videos_excluded,
-  written_rules,
+  backup, click_row, figure, in_share, move_on, office, open_with, replace_listing, tick,
+  tick_state, waiting, written_rules,
 }
+import ../stories/videos
 
 with test_tabs
 
@@ -50,7 +50,7 @@ fn keepers(tab: BrowserTab) -> List<Text> {
 }
 
 test "a kept type is still excluded, and says where it's kept" {
-  tab = keeping_videos()
+  tab = videos.kept_in_casework()
   expect keepers(tab) == ["kept in Casework"] and tab.is_checked("Exclude .mp4")
   expect row(tab, 1)[0].contains("kept in Casework")
     and row(tab, 1)[1..] == ["4", "1.67 kB", "700 B"]
@@ -59,8 +59,8 @@ test "a kept type is still excluded, and says where it's kept" {
 }
 
 test "keeping a type settles its slips, and stopping it here brings them back" {
-  tab = with_videos_excluded(videos_in_october)
-  move_on(tab, videos_in_november)
+  tab = videos.excluded_in(videos.october)
+  move_on(tab, videos.november)
   expect waiting(tab) == "Since Oct 1, 2026, 3 files slipped, 56 B"
   tab.click("Keep .mp4 here")
   expect waiting(tab) == "Since Oct 1, 2026, 2 files slipped, 36 B"
@@ -71,7 +71,7 @@ test "keeping a type settles its slips, and stopping it here brings them back" {
 }
 
 test "a folder can keep several types, and several folders one" {
-  tab = with_videos_excluded(videos_in_october)
+  tab = videos.excluded_in(videos.october)
   tab.click("Vital folder")
   expect figure(tab, "vital")[0] == "3 files left out"
   tab.click("Keep .mp4 here")
@@ -88,7 +88,7 @@ test "a folder can keep several types, and several folders one" {
 }
 
 test "a folder that keeps a type is named when neither is listed any more" {
-  tab = keeping_videos()
+  tab = videos.kept_in_casework()
   move_on(tab, "50 2026-11-02 Events/plan.docx")
   expect keepers(tab) == ["kept in Casework empty or gone"]
   tab.click("Stop keeping .mp4 in Casework")
@@ -96,10 +96,10 @@ test "a folder that keeps a type is named when neither is listed any more" {
 }
 
 test "a kept type stays with its folder when the start moves up, and back" {
-  tab = with_videos_excluded(in_share(videos_in_october))
+  tab = videos.excluded_in(in_share(videos.october))
   tab.click("Keep .mp4 here")
-  move_on(tab, "{in_share(videos_in_november)}\n9 2026-11-02 /srv/note.mp4")
+  move_on(tab, "{in_share(videos.november)}\n9 2026-11-02 /srv/note.mp4")
   expect keepers(tab) == ["kept in share/Casework"] and backup(tab) == "870 B in 5"
-  replace_listing(tab, "Nov 2, 2026", in_share(videos_in_november))
+  replace_listing(tab, "Nov 2, 2026", in_share(videos.november))
   expect keepers(tab) == ["kept in Casework"] and backup(tab) == "870 B in 5"
 }
