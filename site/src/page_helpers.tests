@@ -34,9 +34,25 @@ pub fn open_with(listing: Str) -> BrowserTab {
   tab
 }
 
+// Leaves the dialog open, as `paste_replacement` does.
 pub fn paste_later(tab: BrowserTab, listing: Str) {
   tab.click(role(:button, "Paste a later listing"))
   tab.paste("Listing", listing)
+}
+
+pub fn move_on(tab: BrowserTab, listing: Str) {
+  paste_later(tab, listing)
+  tab.click("See what slipped")
+}
+
+pub fn paste_replacement(tab: BrowserTab, date: Str, listing: Str) {
+  paste_later(tab, listing)
+  tab.click("It replaces the listing of {date}, which was wrong")
+}
+
+pub fn replace_listing(tab: BrowserTab, date: Str, listing: Str) {
+  paste_replacement(tab, date, listing)
+  tab.click("Replace it")
 }
 
 pub fn written_rules(tab: BrowserTab) -> List<Text> {
@@ -50,11 +66,6 @@ pub fn written_rules(tab: BrowserTab) -> List<Text> {
 // One of the figures along the top, and the words under it.
 pub fn figure(tab: BrowserTab, panel: Str) -> List<Text> {
   tab.texts(css(".of-{panel} :is(strong, small)"))
-}
-
-pub fn move_on(tab: BrowserTab, listing: Str) {
-  paste_later(tab, listing)
-  tab.click("See what slipped")
 }
 
 // What the summary says of the slips that wait: since when, how many and how large.
@@ -71,12 +82,6 @@ pub fn open_groups(tab: BrowserTab) {
   for name in tab.texts(css(".opener[aria-expanded=false] > strong")) {
     tab.click(css(".opener[aria-expanded=false] > strong", text: name))
   }
-}
-
-pub fn replace_listing(tab: BrowserTab, date: Str, listing: Str) {
-  paste_later(tab, listing)
-  tab.click("It replaces the listing of {date}, which was wrong")
-  tab.click("Replace it")
 }
 
 // The count and the size on the closed section, or nothing if there's no such section.

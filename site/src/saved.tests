@@ -1,7 +1,7 @@
 import test_tabs { BrowserTab, css, open_tab, role }
 import ./page_helpers {
-  backup, click_row, move_on, office, open_groups, open_set_aside, open_with, paste_later,
-  set_aside, tick, tick_state, waiting, written_rules,
+  backup, click_row, move_on, office, open_groups, open_set_aside, open_with, set_aside, tick,
+  tick_state, waiting, written_rules,
 }
 import ./stories/slipping
 import ./stories/videos
@@ -177,8 +177,7 @@ test "however a name came to be stored, none is left after starting over" {
   click_row(tab, "Casework")
   tab.click("Vital folder")
   tick(tab, "Casework/Smith.docx")
-  paste_later(tab, "2 2026-12-01 /Charity/Casework/Smith.docx")
-  tab.click("See what slipped")
+  move_on(tab, "2 2026-12-01 /Charity/Casework/Smith.docx")
   match each(Trace.all) {
     :download => _ = written_rules(tab)
     :old_download => {

@@ -1,5 +1,5 @@
 import test_tabs { css, role }
-import ../page_helpers { click_row, figure, office, open_example, open_with, paste_later, tick }
+import ../page_helpers { click_row, figure, move_on, office, open_example, open_with, tick }
 
 with test_tabs
 
@@ -43,8 +43,7 @@ test "an unticked folder that has gone is still named, and can be ticked" {
   tick(tab, "All files")
   click_row(tab, "Finance")
   tick(tab, "Finance/Old")
-  paste_later(tab, "2 2027-01-01 Finance/k")
-  tab.click("See what slipped")
+  move_on(tab, "2 2027-01-01 Finance/k")
   tab.click(role(:tab, "Next month"))
   expect not tab.is_visible(all_clear)
   expect tab.texts(css(".places .badge")) == ["empty or gone"]

@@ -1,5 +1,5 @@
 import test_tabs { BrowserTab, css, role }
-import ../page_helpers { click_row, office, open_with, paste_later, tick, tick_state }
+import ../page_helpers { click_row, move_on, office, open_with, tick, tick_state }
 
 with test_tabs
 
@@ -48,8 +48,7 @@ fn showing_a_gone_folder() -> BrowserTab {
   tick(tab, "All files")
   click_row(tab, "Finance")
   tick(tab, "Finance/Old")
-  paste_later(tab, "2 2027-01-01 Finance/k")
-  tab.click("See what slipped")
+  move_on(tab, "2 2027-01-01 Finance/k")
   click_row(tab, "k")
   tab.click(role(:tab, "Next month"))
   tab.click("Show Finance/Old")

@@ -1,7 +1,7 @@
 import test_tabs { BrowserTab, css, open_tab, role }
 import ../page_helpers {
-  backup, click_row, figure, in_share, office, open_with, paste_later, replace_listing, tick,
-  tick_state, written_rules,
+  backup, click_row, figure, in_share, move_on, office, open_with, paste_later, paste_replacement,
+  replace_listing, tick, tick_state, written_rules,
 }
 import ../stories/videos
 
@@ -63,8 +63,7 @@ fn with_one_file_unticked() -> BrowserTab {
 test "a deleted file's rule goes with it, so a new file of that name isn't missed" {
   tab = with_one_file_unticked()
   other = open_tab("/")
-  paste_later(tab, "2 2027-01-01 Finance/k")
-  tab.click("See what slipped")
+  move_on(tab, "2 2027-01-01 Finance/k")
   tab.click(role(:tab, "Next month"))
   expect tab.is_visible("No new file would be missed, wherever it's put.")
   expect tab.is_visible("The rules need downloading again")
@@ -76,12 +75,9 @@ test "a deleted file's rule goes with it, so a new file of that name isn't misse
 
 test "a file's rule comes back if it was only missing from a wrong listing" {
   tab = with_one_file_unticked()
-  paste_later(tab, "2 2027-01-01 Finance/k\n3 2027-01-01 Photos/p")
-  tab.click("See what slipped")
+  move_on(tab, "2 2027-01-01 Finance/k\n3 2027-01-01 Photos/p")
   tick(tab, "Photos")
-  paste_later(tab, "1 2027-01-01 Finance/a.xlsx\n3 2027-01-01 Photos/p")
-  tab.click("It replaces the listing of Jan 1, 2027, which was wrong")
-  tab.click("Replace it")
+  replace_listing(tab, "Jan 1, 2027", "1 2027-01-01 Finance/a.xlsx\n3 2027-01-01 Photos/p")
   expect written_rules(tab) == ["+ */", "- /Finance/a.xlsx", "- /Photos/**", "+ /**", "- *"]
 }
 
@@ -157,8 +153,7 @@ test "replacing a first listing that started too high moves the start down, with
   click_row(tab, "share")
   tick(tab, "share/Casework")
   tab.click("Vital folder")
-  paste_later(tab, in_share(videos.october))
-  tab.click("It replaces the listing of Oct 1, 2026, which was wrong")
+  paste_replacement(tab, "Oct 1, 2026", in_share(videos.october))
   expect tab.count(css(".doubt")) == 1 and tab.texts(css(".doubt code")) == ["/srv/share/", "/srv/"]
   tab.click("Replace it")
   expect start_of(tab) == ["/srv/share/"]

@@ -1,7 +1,7 @@
 import test_tabs { BrowserTab, becomes_true, css, role }
 import ../page_helpers {
   click_row, figure, groups, in_share, move_on, office, open_example, open_groups, open_with,
-  paste_later, replace_listing, tick, tick_state, waiting, written_rules,
+  paste_later, paste_replacement, replace_listing, tick, tick_state, waiting, written_rules,
 }
 import ../stories/slipping
 
@@ -40,8 +40,7 @@ fn slipped_names(tab: BrowserTab) -> List<Text> {
 
 test "a later listing reveals each new or moved file that slipped, with its rule" {
   tab = planned()
-  paste_later(tab, a_month_on)
-  tab.click("See what slipped")
+  move_on(tab, a_month_on)
   expect tab.is_visible("3 files slipped since Feb 20, 2027")
   expect tab.texts(css(".changes"))
     == ["4 new, 1 moved and 1 deleted. Your ticks cover 2 of the 5 new or moved."]
@@ -71,8 +70,7 @@ test "a later listing reveals each new or moved file that slipped, with its rule
 
 test "a slip goes once it's covered, and the comparison outlasts a reload" {
   tab = planned()
-  paste_later(tab, a_month_on)
-  tab.click("See what slipped")
+  move_on(tab, a_month_on)
   expect tab.texts(css(".tree .arrival")) == ["new"]
   tick(tab, "Money")
   open_groups(tab)
@@ -84,8 +82,7 @@ test "a slip goes once it's covered, and the comparison outlasts a reload" {
 
 test "pasting the same listing twice doesn't wipe out the comparison" {
   tab = planned()
-  paste_later(tab, a_month_on)
-  tab.click("See what slipped")
+  move_on(tab, a_month_on)
   paste_later(tab, a_month_on)
   expect tab.is_visible("This is the listing that you already have.")
     and tab.is_disabled("See what slipped")
@@ -104,8 +101,7 @@ test "a listing from the wrong folder is doubted, and can be undone or replaced"
     and tab.is_visible("What slipped past the rules")
   tab.click("Redo")
 
-  paste_later(tab, a_month_on)
-  tab.click("It replaces the listing of Feb 28, 2027, which was wrong")
+  paste_replacement(tab, "Feb 28, 2027", a_month_on)
   expect tab.count(css(".doubt")) == 0
   tab.click("Replace it")
   expect slipped_names(tab) == ["notes.docx", "call.MP4", "budget.xlsx"]
@@ -129,16 +125,14 @@ test "a vital folder that has gone is mentioned beside one that has lost a file"
   tab = planned()
   click_row(tab, "Photos")
   tab.click("Vital folder")
-  paste_later(tab, "4000000000 2027-02-25 Photos/fair.MP4")
-  tab.click("See what slipped")
+  move_on(tab, "4000000000 2027-02-25 Photos/fair.MP4")
   expect figure(tab, "vital") == ["1 file left out", "In Photos, and Cases may have moved"]
   expect tab.is_visible("Nothing slipped since Feb 20, 2027")
 }
 
 test "absolute paths line up when only one folder is left, and a rename is told as one" {
   tab = open_with("5 2027-01-01 /srv/share/A/old.txt\n6 2027-01-01 /srv/share/B/b.txt")
-  paste_later(tab, "5 2027-01-01 /srv/share/A/new.txt")
-  tab.click("See what slipped")
+  move_on(tab, "5 2027-01-01 /srv/share/A/new.txt")
   open_groups(tab)
   expect tab.is_visible("in A") and tab.texts(css(".origin")) == ["renamed from A/old.txt"]
   tab.click(role(:tab, "Rules"))
@@ -149,8 +143,7 @@ test "a file that was ticked by name is known to have moved out of the backup" {
   tab = open_with("5 2027-01-01 A/ticked\n6 2027-01-01 A/also moved")
   click_row(tab, "A")
   tick(tab, "A/ticked")
-  paste_later(tab, "5 2027-01-01 B/ticked\n6 2027-01-01 B/also moved")
-  tab.click("See what slipped")
+  move_on(tab, "5 2027-01-01 B/ticked\n6 2027-01-01 B/also moved")
   expect slipped_names(tab) == ["ticked", "also moved"]
   expect tab.texts(css(".origin")) == ["moved from A, and out of the backup", "moved from A"]
 }
@@ -159,8 +152,7 @@ test "a file that's moved over an older one of its name has slipped" {
   tab = open_with("5 2027-01-01 Money/ledger\n1 2027-01-01 Money/k\n3 2025-01-01 Scratch/ledger")
   tick(tab, "Money")
   tab.click("Vital folder")
-  paste_later(tab, "1 2027-01-01 Money/k\n5 2027-01-01 Scratch/ledger")
-  tab.click("See what slipped")
+  move_on(tab, "1 2027-01-01 Money/k\n5 2027-01-01 Scratch/ledger")
   expect slipped_names(tab) == ["ledger"]
   expect tab.texts(css(".history > *")) == ["was vital", "moved from Money, and out of the backup"]
   expect tab.texts(css(".changes"))
@@ -186,8 +178,7 @@ test "a new file above the folder that held all the others slips, and moves no t
 
 test "a listing can be corrected by taking out a line that wasn't a file's" {
   tab = open_with("receiving file list\n{office}")
-  paste_later(tab, office)
-  tab.click("It replaces the listing of Feb 20, 2027, which was wrong")
+  paste_replacement(tab, "Feb 20, 2027", office)
   expect not tab.is_disabled("Replace it")
   tab.click("Replace it")
   expect not tab.is_visible("1 line passed over")
@@ -204,8 +195,7 @@ test "a correction is refused only if it would change nothing" {
   )
 
   tab = open_with(first)
-  paste_later(tab, corrected)
-  tab.click("It replaces the listing of Jan 1, 2027, which was wrong")
+  paste_replacement(tab, "Jan 1, 2027", corrected)
   expect tab.is_disabled("Replace it") == (corrected == first)
 }
 
@@ -238,8 +228,7 @@ test "correcting a listing that started too high keeps every tick, exception and
     "- *",
   ]
 
-  paste_later(tab, "{six}\n5 2026-12-01 /srv/note.txt")
-  tab.click("See what slipped")
+  move_on(tab, "{six}\n5 2026-12-01 /srv/note.txt")
   replace_listing(tab, "Dec 1, 2026", six)
   expect figure(tab, "vital") == ["Nothing left out", "In Casework, Finance"]
   expect figure(tab, "rules") == ["500 B", "5 of 6 files, leaving out 100 B"]
@@ -250,8 +239,7 @@ test "a correction keeps what was chosen beside the old top, inside the right fo
   right = with_files(["Office/a.xlsx", "Casework/b.docx"])
   tab = open_with(with_files(["Office/a.xlsx"]))
   tick(tab, "All files")
-  paste_later(tab, "{right}\n5 2026-12-01 /srv/note.txt")
-  tab.click("See what slipped")
+  move_on(tab, "{right}\n5 2026-12-01 /srv/note.txt")
   click_row(tab, "share")
   tick(tab, "share/Casework")
   click_row(tab, "Casework")

@@ -1,6 +1,6 @@
 import test_tabs { BrowserTab, css, role }
 import ../page_helpers {
-  click_row, figure, office, open_with, paste_later, row_names, tick, tick_state,
+  click_row, figure, move_on, office, open_with, row_names, tick, tick_state,
 }
 
 with test_tabs
@@ -60,8 +60,7 @@ test "a vital folder that has gone isn't called safe, and is a blind spot if it'
   click_row(tab, "Money")
   tab.click("Vital folder")
   tab.click("Tick only today's files")
-  paste_later(tab, "1000000000 2027-02-25 Cases/clients.db")
-  tab.click("See what slipped")
+  move_on(tab, "1000000000 2027-02-25 Cases/clients.db")
   tab.click(css(".of-vital"))
   expect tab.texts(css(".status")) == ["Not in this listing. Was it moved or renamed?"]
   tab.click(css(".of-future"))
@@ -85,8 +84,7 @@ test "whatever made a line unreadable, each answer that could be wrong says so" 
   tab.click(css(".of-vital"))
   expect tab.count(css(".status.success")) == 1 and tab.count(css(".passed-over")) == 0
 
-  paste_later(tab, "{listing}\n2 2027-01-02 Cases/new.txt\n{unread}")
-  tab.click("See what slipped")
+  move_on(tab, "{listing}\n2 2027-01-02 Cases/new.txt\n{unread}")
   expect tab.count(css(".of-vital.caution")) == 1
   for panel in ["Slipped", "Vital"] {
     tab.click(role(:tab, panel))
@@ -109,8 +107,7 @@ test "the summary tells two folders of one name apart" {
   expect figure(tab, "vital") == ["Nothing left out", "In North/Finance, South/Finance, Legal"]
   expect figure(tab, "future")[1] == "New files in North/Finance, South/Finance, Legal"
   tab.click("Leave it out")
-  paste_later(tab, others)
-  tab.click("See what slipped")
+  move_on(tab, others)
   expect figure(tab, "vital") == ["1 file left out", "In Legal, and North/Finance may have moved"]
 }
 
