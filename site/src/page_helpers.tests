@@ -63,6 +63,12 @@ pub fn written_rules(tab: BrowserTab) -> List<Text> {
   file.text().lines().map(line => "{line}")
 }
 
+// The folder that the rules start from, if the listing names one.
+pub fn start_of(tab: BrowserTab) -> List<Text> {
+  tab.click(role(:tab, "Rules"))
+  tab.texts(css(".source code"))
+}
+
 // One of the figures along the top, and the words under it.
 pub fn figure(tab: BrowserTab, panel: Str) -> List<Text> {
   tab.texts(css(".of-{panel} :is(strong, small)"))
@@ -82,6 +88,11 @@ pub fn open_groups(tab: BrowserTab) {
   for name in tab.texts(css(".opener[aria-expanded=false] > strong")) {
     tab.click(css(".opener[aria-expanded=false] > strong", text: name))
   }
+}
+
+pub fn slipped_names(tab: BrowserTab) -> List<Text> {
+  open_groups(tab)
+  tab.texts(css(".omitted-files .file"))
 }
 
 // The count and the size on the closed section, or nothing if there's no such section.
