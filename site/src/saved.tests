@@ -1,8 +1,9 @@
 import test_tabs { BrowserTab, css, open_tab, role }
 import ./page_helpers {
-  backup, click_row, move_on, office, open_groups, open_set_aside, open_with, set_aside, tick,
-  tick_state, waiting, written_rules,
+  backup, click_row, groups, move_on, office, open_groups, open_set_aside, open_with, set_aside,
+  slipped_names, tick, tick_state, waiting, written_rules,
 }
+import ./stories/scattered
 import ./stories/slipping
 import ./stories/videos
 
@@ -369,4 +370,80 @@ test "data with paths that would now be reported opens as it did" {
   tab.reload()
   expect tab.texts(css(".tree .name")) == ["All files", `"C`, "D:", "E:"]
   expect backup(tab) == "5 B in 2"
+}
+
+// Has marks on a folder, an older slip and a fresh one, slips with every note, and a kept type.
+fn with_every_part_in_use() -> BrowserTab {
+  tab = scattered.in_november()
+  tab.click("Always set aside Scratch")
+  tab.click("Set aside Archive")
+  move_on(tab, "{scattered.november}\n256 2026-12-01 Post/e.doc")
+  tab.click("Set aside Post")
+  tab.click(role(:tab, "Types"))
+  tab.click("Exclude .doc")
+  click_row(tab, "Board")
+  tab.click("Keep .doc here")
+  tab
+}
+
+const november_entries = [
+  `{"path":"/Finance/k","size":1,"modified":"2026-10-01"}`,
+  `{"path":"/Scratch/z.doc","size":2,"modified":"2026-10-01"}`,
+  `{"path":"/Board/k","size":4,"modified":"2026-10-01"}`,
+  `{"path":"/Scratch/m.doc","size":8,"modified":"2026-10-01"}`,
+  `{"path":"/Inbox/n.doc","size":16,"modified":"2026-10-01"}`,
+  `{"path":"/Scratch/b.doc","size":32,"modified":"2026-10-01"}`,
+  `{"path":"/Scratch/a.doc","size":64,"modified":"2026-11-02"}`,
+  `{"path":"/Archive/c.doc","size":128,"modified":"2026-11-02"}`,
+].join(",")
+
+// The copy that the page saved of that in January 2027. Its names are those in people's files.
+const full_copy = [
+  `{"plan":{"folders":{"/Finance/":true,"/Board/":true},"files":{},"excluded_types":["doc"],`,
+  `"exceptions":[],"vital":["/Finance/"],"keeps":[{"folder":"/Board/","file_type":"doc"}]},`,
+  `"schedule":{"nights":30,"method":"changes"},"current":{"entries":[`,
+  november_entries,
+  `,{"path":"/Post/e.doc","size":256,"modified":"2026-12-01"}],`,
+  `"root":"","as_of":"2026-12-01","skipped_lines":0},"earlier":{"entries":[`,
+  november_entries,
+  `],"root":"","as_of":"2026-11-02","skipped_lines":0},"backlog":{"root":"","notes":{`,
+  `"/Scratch/z.doc":{"since":"2026-10-01","origin":"/Finance/z.doc","was_vital":true,"left_backup":true,"may_be_astray":true},`,
+  `"/Scratch/m.doc":{"since":"2026-10-01","origin":"/Board/m.doc","was_vital":false,"left_backup":true,"may_be_astray":true},`,
+  `"/Inbox/n.doc":{"since":"2026-10-01","origin":"/Board/n.doc","was_vital":false,"left_backup":true,"may_be_astray":true},`,
+  `"/Scratch/b.doc":{"since":"2026-10-01","origin":"/Old/b.doc","was_vital":false,"left_backup":false,"may_be_astray":false},`,
+  `"/Scratch/a.doc":{"since":"2026-10-01","was_vital":false,"left_backup":false,"may_be_astray":false},`,
+  `"/Archive/c.doc":{"since":"2026-10-01","was_vital":false,"left_backup":false,"may_be_astray":false}},`,
+  `"plan":{"folders":{"/Finance/":true,"/Board/":true},"files":{},"excluded_types":[],`,
+  `"exceptions":[],"vital":["/Finance/"],"keeps":[]}},`,
+  `"marks":{"folders":["/Scratch/"],"file_types":[],"kept":["/Archive/c.doc"],"fresh":["/Post/e.doc"]}}`,
+].join("")
+
+fn expect_every_part(tab: BrowserTab) {
+  tab.click(role(:tab, "Slipped"))
+  expect groups(tab) == [".doc: 3 files, 26 B"] and set_aside(tab) == "4 files, 480 B"
+  expect slipped_names(tab) == ["z.doc", "n.doc", "m.doc"]
+  open_set_aside(tab)
+  expect tab.texts(css(".set-aside .offers")) == ["Take back 2 marks"]
+  expect written_rules(tab) == [
+    "+ */",
+    "+ /Board/**.[dD][oO][cC]",
+    "- *.[dD][oO][cC]",
+    "+ /Board/**",
+    "+ /Finance/**",
+    "- *",
+  ]
+}
+
+test "a copy is written with the names that it has always had" {
+  tab = with_every_part_in_use()
+  tab.click("Save a copy")
+  expect tab.downloads()[0].text() == full_copy
+  expect_every_part(tab)
+}
+
+test "a copy that was saved with those names opens with every part" {
+  tab = open_tab("/")
+  tab.add_file("old.json", "application/json", full_copy.bytes)
+  tab.type("Open a saved copy…", "old.json")
+  expect_every_part(tab)
 }

@@ -1,7 +1,7 @@
-import test_tabs { css, open_tab, role }
+import test_tabs { BrowserTab, css, open_tab, role }
 import ../page_helpers {
   backup, click_row, figure, in_share, move_on, office, open_with, paste_later, paste_replacement,
-  replace_listing, slipped_names, start_of, tick, tick_state, written_rules,
+  replace_listing, slipped_names, start_of, tick, tick_state, waiting, written_rules,
 }
 import ../stories/office_month
 import ../stories/videos
@@ -206,4 +206,49 @@ test "a right first listing that's replaced and then put back has the start and 
   expect start_of(tab) == ["/srv/"]
   replace_listing(tab, "Oct 1, 2026", in_share(videos.october))
   expect start_of(tab) == ["/srv/share/"] and written_rules(tab) == rules
+}
+
+// Picks a folder, and says whether it's ticked and whether it's vital.
+fn standing(tab: BrowserTab, folder: Str) -> (Bool, Bool) {
+  click_row(tab, folder)
+  (tick_state(tab, folder) == "true", tab.is_checked("Vital folder"))
+}
+
+test "choices outside a first listing's replacement don't come back with it, but do with Undo" {
+  whole = in_share(videos.october)
+  tab = open_with(whole)
+  for folder in ["Casework", "Events"] {
+    tick(tab, folder)
+    tab.click("Vital folder")
+  }
+
+  replace_listing(tab, "Oct 1, 2026", whole.lines()[..4].join("\n"))
+  expect start_of(tab) == ["/srv/share/Casework/"] and backup(tab) == "805 B in 4"
+  expect standing(tab, "All files") == (true, true)
+  click_row(tab, "All files")
+  replace_listing(tab, "Oct 1, 2026", whole)
+  expect start_of(tab) == ["/srv/share/"]
+  expect standing(tab, "Casework") == (true, true) and standing(tab, "Events") == (false, false)
+  for _ in 0..2 { tab.click("Undo") }
+  expect standing(tab, "Casework") == (true, true) and standing(tab, "Events") == (true, true)
+  expect backup(tab) == "1.75 kB in 6"
+}
+
+fn expect_only_the_note_to_wait(tab: BrowserTab) {
+  expect waiting(tab) == "Since Oct 1, 2026, 1 file slipped, 9 B"
+  expect slipped_names(tab) == ["note.txt"]
+  expect written_rules(tab) == ["+ */", "+ /Casework/**", "- *"]
+}
+
+test "ticks and slips outlast a listing with relative paths between two with absolute ones" {
+  november = "{videos.october}\n9 2026-11-02 note.txt"
+  tab = open_with(in_share(videos.october))
+  tick(tab, "Casework")
+  move_on(tab, november)
+  expect_only_the_note_to_wait(tab)
+  expect tab.has_text(css(".source"), "the folder in which the listing was made")
+  expect tab.has_text(css(".command"), "SOURCE/")
+  move_on(tab, in_share("{november}\n20 2026-12-01 Casework/d.docx"))
+  expect_only_the_note_to_wait(tab)
+  expect start_of(tab) == ["/srv/share/"] and backup(tab) == "825 B in 5"
 }

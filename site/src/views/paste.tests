@@ -181,3 +181,31 @@ test "a garbled name is passed over, so the page isn't sure that nothing vital i
   expect backup(tab) == "10 B in 2"
   expect figure(tab, "vital") == ["Not sure", "1 line of the listing was passed over"]
 }
+
+test "a line with several faults is reported for just one" {
+  tab = pasted_lines([
+    `1 2026-10-01 D:\Share\a.doc`,
+    "2 2026-10-01 E:\\Ren\u{fffd}e.doc",
+    `4 2026-10-01 E:\Scans\..\b.doc`,
+    `8 2026-10-01 9:30 AM 'E:\c.doc'`,
+    `16 2026-10-01 'E:\c.doc'`,
+    `32 2026-10-01 d:\Share\a.doc`,
+    `64 2026-10-01 Share\b.doc`,
+    `128 2026-10-01 d:\Share\b.doc`,
+  ])
+
+  expect tab.texts(css(".preview")) == ["Found 2 files, 129 B in all, in D:/Share/."]
+  tab.click("and 2 more")
+  reasons = [
+    "Line 2 has a garbled name",
+    "Line 3 has a path that a rule can't name",
+    "Line 4 has an AM or PM",
+    "Line 5 has its path in quotes",
+    "Line 6 repeats an earlier path",
+    "Line 7 isn't on this listing's drive",
+  ]
+
+  reported = tab.texts(css(".skipped li"))
+  expect reported.size == reasons.size
+  for at, reason in reasons { expect reported[at].starts_with(reason) }
+}

@@ -1,9 +1,10 @@
 import test_tabs { BrowserTab, becomes_true, css, role }
 import ../page_helpers {
-  click_row, figure, groups, move_on, open_example, open_groups, open_with, slipped_names, tick,
-  tick_state, waiting, written_rules,
+  click_row, figure, groups, move_on, open_example, open_groups, open_with, set_aside,
+  slipped_names, tick, tick_state, waiting, written_rules,
 }
 import ../stories/office_month
+import ../stories/scattered
 import ../stories/slipping
 
 with test_tabs
@@ -158,4 +159,47 @@ test "every group in a long list can be reached, and search finds a slip in any 
   expect becomes_true(2s, () => groups(tab).size == 25)
   tab.click("and 5 more")
   expect groups(tab)[29] == "F29: 1 file, 2 B"
+}
+
+test "a slip names the vital file that it's like, however the tree and the count pair it" {
+  (other, arrival, counts) = each(
+    ("", "new", "1 new, 0 moved and 0 deleted."),
+    ("100 2026-10-01 Downloads/old.xlsx", "moved", "0 new, 1 moved and 0 deleted."),
+  )
+
+  scratch = "300 2026-10-01 Scratch/s.txt"
+  tab = open_with("100 2026-10-01 Finance/ledger.xlsx\n{scratch}\n{other}")
+  tick(tab, "Finance")
+  tab.click("Vital folder")
+  move_on(tab, "0 2026-11-02 Finance/ledger.xlsx\n{scratch}\n100 2026-10-01 Scratch/ledger.xlsx")
+  open_groups(tab)
+  expect tab.texts(css(".history > *"))
+    == ["was vital", "moved from Finance, and out of the backup"]
+  expect tab.has_text(css(".changes"), counts)
+  click_row(tab, "Scratch")
+  expect tab.texts(css(".tree .arrival")) == [arrival]
+}
+
+// The name of each group that waits, and its badge if it has one.
+fn names_and_badges(tab: BrowserTab) -> List<Text> {
+  tab.texts(css(".waiting .opener > :is(strong, .badge)"))
+}
+
+test "groups and rows come worst first, and a group's badge says why" {
+  tab = scattered.in_november()
+  expect groups(tab)[0] == "Scratch: 4 files, 106 B"
+  expect names_and_badges(tab) == ["Scratch", "was vital", "Inbox", "moved out", "Archive"]
+  expect slipped_names(tab) == ["z.doc", "m.doc", "a.doc", "b.doc", "n.doc", "c.doc"]
+}
+
+test "notes and their order follow today's ticks, but Always also goes by those at the paste" {
+  tab = scattered.in_november()
+  tick(tab, "Board")
+  expect names_and_badges(tab) == ["Scratch", "was vital", "Archive", "Inbox"]
+  expect slipped_names(tab) == ["z.doc", "a.doc", "b.doc", "m.doc", "c.doc", "n.doc"]
+  expect tab.texts(css("tr:has([aria-label='Show Scratch/m.doc']) .history > *"))
+    == ["moved from Board"]
+  tab.click("Always set aside Scratch")
+  expect slipped_names(tab) == ["z.doc", "m.doc", "c.doc", "n.doc"]
+  expect set_aside(tab) == "2 files, 96 B"
 }
