@@ -1,108 +1,105 @@
-import ./helpers { day, listing_of }
+import ./helpers { day, listing_of, listing_with }
 import ./listing { Listing }
 import ./plan { Keep }
 import ./workspace { Workspace }
 
-// The files are told apart by their names, so one that changes its folder has moved.
-fn listed(places: [Str]) -> Listing {
-  lines = places.map(place => "{paths.name_of(place).size} 2026-01-01 {place}")
-  listing_of(["99 2026-01-01 Kept/diary\n{lines.join("\n")}"])
+// Ticked and Vital are as they're named, .tmp is excluded, and Out is always set aside.
+fn starting_with(places: [Text]) -> Workspace {
+  var workspace = Workspace.starting(listing_with(places, month: 1))
+  workspace.plan.tick_folder("/Ticked/")
+  workspace.plan.set_vital("/Vital/", true)
+  workspace.set_type_excluded("tmp", true)
+  workspace.marks.set_always(:folder("/Out/"), true)
+  workspace
 }
 
-// Kept is ticked, Vital is vital, .tmp is excluded, and Out is always set aside.
-fn starting_with(places: [Str]) -> Workspace {
-  var desk = Workspace.starting(listed(places))
-  desk.plan.tick_folder("/Kept/")
-  desk.plan.set_vital("/Vital/", true)
-  desk.set_type_excluded("tmp", true)
-  desk.marks.set_always(:folder("/Out/"), true)
-  desk
-}
-
-fn waiting(desk: Workspace) -> List<Text> {
-  desk.marks.triage(desk.slips()).waiting.map(it => "{it.path()}").sorted()
+fn waiting(workspace: Workspace) -> List<Text> {
+  workspace.marks.triage(workspace.slips()).waiting.map(it => "{it.path()}").sorted()
 }
 
 test "a folder's mark covers every type beneath it, and no folder that only begins like it" {
-  var desk = starting_with([])
-  desk.move_on(listed(["Out/a", "Out/Deep/b.tmp", "Outer/c"]))
-  expect waiting(desk) == ["/Outer/c"]
+  var workspace = starting_with([])
+  workspace.move_on(listing_with(["Out/a", "Out/Deep/b.tmp", "Outer/c"], month: 1))
+  expect waiting(workspace) == ["/Outer/c"]
 }
 
 test "a type's mark ends with its exclusion, and not before" {
-  var desk = starting_with([])
-  desk.move_on(listed(["New/a.TMP"]))
-  desk.marks.set_always(:file_type("tmp"), true)
-  desk.set_type_excluded("tmp", true)
-  expect waiting(desk).is_empty()
-  for is_excluded in [false, true] { desk.set_type_excluded("tmp", is_excluded) }
-  expect waiting(desk) == ["/New/a.TMP"]
+  var workspace = starting_with([])
+  workspace.move_on(listing_with(["New/a.TMP"], month: 1))
+  workspace.marks.set_always(:file_type("tmp"), true)
+  workspace.set_type_excluded("tmp", true)
+  expect waiting(workspace).is_empty()
+  for is_excluded in [false, true] { workspace.set_type_excluded("tmp", is_excluded) }
+  expect waiting(workspace) == ["/New/a.TMP"]
 }
 
 test "a type's mark covers neither a slip where it's kept, nor one that moved out of there" {
-  var desk = starting_with(["Kept/a.tmp"])
-  for folder in ["/Kept/", "/New/"] { desk.plan.set_kept(Keep { folder, file_type: "tmp" }, true) }
-  desk.marks.set_always(:file_type("tmp"), true)
-  desk.move_on(listed(["Other/a.tmp", "New/bb.tmp", "Other/ccc.tmp"]))
-  expect waiting(desk) == ["/New/bb.tmp", "/Other/a.tmp"]
+  var workspace = starting_with(["Ticked/a.tmp"])
+  for folder in ["/Ticked/", "/New/"] {
+    workspace.plan.set_kept(Keep { folder, file_type: "tmp" }, true)
+  }
+
+  workspace.marks.set_always(:file_type("tmp"), true)
+  workspace.move_on(listing_with(["Other/a.tmp", "New/bb.tmp", "Other/ccc.tmp"], month: 1))
+  expect waiting(workspace) == ["/New/bb.tmp", "/Other/a.tmp"]
 }
 
 test "Always never covers what moved out, whatever she then does to where it came from" {
-  origin = each("Kept/a", "Vital/a")
-  var desk = starting_with([origin])
-  desk.move_on(listed(["Out/a"]))
-  desk.plan.tick_contents("/Kept/", ["/Kept/diary"])
-  desk.plan.set_vital("/Vital/", false)
-  expect waiting(desk) == ["/Out/a"]
-  desk.move_on(listed(["Out/Deep/a"]))
-  expect waiting(desk) == ["/Out/Deep/a"]
-  desk.marks.set_named(desk.slips(), true)
-  expect waiting(desk).is_empty()
+  origin = each("Ticked/a", "Vital/a")
+  var workspace = starting_with([origin])
+  workspace.move_on(listing_with(["Out/a"], month: 1))
+  workspace.plan.tick_contents("/Ticked/", ["/Ticked/diary"])
+  workspace.plan.set_vital("/Vital/", false)
+  expect waiting(workspace) == ["/Out/a"]
+  workspace.move_on(listing_with(["Out/Deep/a"], month: 1))
+  expect waiting(workspace) == ["/Out/Deep/a"]
+  workspace.marks.set_named(workspace.slips(), true)
+  expect waiting(workspace).is_empty()
 }
 
 test "a vital file is taken to have moved out even within its folder, unless it's renamed there" {
   (place, is_covered) = each(("Out/Deep/a", false), ("Out/Deep/b", true))
-  var desk = starting_with(["Out/a"])
-  desk.plan.set_vital("/Out/", true)
-  for _ in 0..2 { desk.move_on(listed([place])) }
-  expect waiting(desk) == ["/{place}"]
-  desk.plan.set_vital("/Out/", false)
-  expect waiting(desk) == if is_covered { [] } else { ["/{place}"] }
+  var workspace = starting_with(["Out/a"])
+  workspace.plan.set_vital("/Out/", true)
+  for _ in 0..2 { workspace.move_on(listing_with([place], month: 1)) }
+  expect waiting(workspace) == ["/{place}"]
+  workspace.plan.set_vital("/Out/", false)
+  expect waiting(workspace) == if is_covered { [] } else { ["/{place}"] }
 }
 
 test "a file that's renamed as it moves out isn't covered either" {
-  var desk = starting_with([each("Kept/a", "Vital/a")])
-  desk.move_on(listed(["Out/b"]))
-  expect waiting(desk) == ["/Out/b"]
+  var workspace = starting_with([each("Ticked/a", "Vital/a")])
+  workspace.move_on(listing_with(["Out/b"], month: 1))
+  expect waiting(workspace) == ["/Out/b"]
 }
 
 test "a file that replaces a marked slip waits, unless that listing was wrong" {
-  var desk = starting_with([])
+  var workspace = starting_with([])
   (before, other) = ("1 2026-02-01 New/a", "2 2026-02-01 Out/a")
-  desk.move_on(listing_of([before, other]))
-  desk.marks.set_named(desk.slips(), true)
-  desk.move_on(listing_of(["2 2026-02-01 New/a"]))
-  expect waiting(desk) == ["/New/a"]
-  desk.correct(listing_of([before]))
-  expect waiting(desk).is_empty() and desk.slips().size == 1
+  workspace.move_on(listing_of([before, other]))
+  workspace.marks.set_named(workspace.slips(), true)
+  workspace.move_on(listing_of(["2 2026-02-01 New/a"]))
+  expect waiting(workspace) == ["/New/a"]
+  workspace.correct(listing_of([before]))
+  expect waiting(workspace).is_empty() and workspace.slips().size == 1
 }
 
 test "a mark on the folder that a correction makes the top stays with its files" {
   right = "1 2026-01-01 /srv/share/k\n2 2026-02-01 /srv/share/new"
-  var desk = Workspace.starting(listing_of(["1 2026-01-01 /srv/share/k"]))
-  desk.move_on(listing_of([right, "3 2026-02-01 /note"]))
-  desk.marks.set_always(:folder(each("/srv/", "/srv/share/")), true)
-  desk.correct(listing_of([right]))
-  expect desk.marks.folders.keys() == ["/"] and waiting(desk).is_empty()
+  var workspace = Workspace.starting(listing_of(["1 2026-01-01 /srv/share/k"]))
+  workspace.move_on(listing_of([right, "3 2026-02-01 /note"]))
+  workspace.marks.set_always(:folder(each("/srv/", "/srv/share/")), true)
+  workspace.correct(listing_of([right]))
+  expect workspace.marks.folders.keys() == ["/"] and waiting(workspace).is_empty()
 }
 
 // Any of these may hold a copy of one file, or an empty file in its place.
-const copies: List<Text> = ["Downloads/a", "Kept/a", "Vital/a", "Out/a", "Out/Deep/a"]
+const copies: List<Text> = ["Downloads/a", "Ticked/a", "Vital/a", "Out/a", "Out/Deep/a"]
 
 type Content = nothing | original | empty
 
 fn with_copies(contents: [Content], is_reversed: Bool) -> Listing {
-  var lines: List<Text> = ["99 2026-01-01 Kept/diary"]
+  var lines: List<Text> = ["99 2026-01-01 Ticked/diary"]
   for at, content in contents {
     if content == :original { lines.push("5 2026-01-01 {copies[at]}") }
     if content == :empty { lines.push("0 2026-02-01 {copies[at]}") }
@@ -115,13 +112,13 @@ fn with_copies(contents: [Content], is_reversed: Bool) -> Listing {
 test "whatever becomes of a file's copies and its old path, it waits just if it may have moved out" (
   months: [([Content; 5], Bool); 6],
 ) {
-  var before = months[0].0, desk = starting_with([])
-  desk.correct(with_copies(before, months[0].1))
+  var before = months[0].0, workspace = starting_with([])
+  workspace.correct(with_copies(before, months[0].1))
 
   // These are the places where the file was ticked, was vital, or had moved out to.
   var precious: List<Int> = [1, 2]
   for (now, is_reversed) in months[1..] {
-    desk.move_on(with_copies(now, is_reversed))
+    workspace.move_on(with_copies(now, is_reversed))
     changed = [0, 1, 2, 3, 4].filter(at => now[at] != before[at])
     strays = [0, 3, 4].filter(to => {
       if now[to] == :nothing { return false }
@@ -132,7 +129,10 @@ test "whatever becomes of a file's copies and its old path, it waits just if it 
       if has_arrived { origins.any(from => precious.has(from)) } else { precious.has(to) }
     })
 
-    for at in [3, 4] { expect waiting(desk).has("/{copies[at]}") == strays.has(at) }
+    for at in [3, 4] {
+      expect waiting(workspace).has("/{copies[at]}") == strays.has(at)
+    }
+
     (before, precious) = (now, [1, 2] + strays)
   }
 }
@@ -175,14 +175,16 @@ fn Disk.listing(self, month: Int, known_root: Str?) -> Listing {
 fn first_of(month: Int) -> Text { "{2021 + month / 12}-{(month % 12 + 1).zero_pad(2)}-01" }
 
 // The ticks have a model of their own, so this one asks the plan.
-fn local(desk: Workspace, path: Str) -> Text {
-  paths.seen_from(path, desk.current?.root else "") else panic("every listing has the share")
+fn local(workspace: Workspace, path: Str) -> Text {
+  paths.seen_from(path, workspace.current?.root else "") else panic("every listing has the share")
 }
 
-fn is_in(desk: Workspace, path: Str) -> Bool { desk.plan.is_ticked(local(desk, path)) }
+fn is_in(workspace: Workspace, path: Str) -> Bool {
+  workspace.plan.is_ticked(local(workspace, path))
+}
 
-fn vital_round(desk: Workspace, path: Str) -> List<Text> {
-  folders.filter(it => path.starts_with(it) and desk.plan.vital.has(local(desk, it)))
+fn vital_round(workspace: Workspace, path: Str) -> List<Text> {
+  folders.filter(it => path.starts_with(it) and workspace.plan.vital.has(local(workspace, it)))
 }
 
 data Stray {
@@ -204,90 +206,94 @@ data Model {
   keepers: Set<Text> = Set(),
 }
 
-fn Model.stray(self, file: File, desk: Workspace) -> Stray? {
+fn Model.stray(self, file: File, workspace: Workspace) -> Stray? {
   path = try @now.path(file)
-  if is_in(desk, path) { return none }
+  if is_in(workspace, path) { return none }
   if @month == 0 or @before.path(file) == path { return @kept[file] }
   from = @before.path(file) else return Stray { month: @month }
   earlier = @kept[file] else Stray { month: @month }
   Stray {
     month: @month,
-    was_vital: vital_round(desk, path).is_empty()
-      and (earlier.was_vital or not vital_round(desk, from).is_empty()),
-    left_backup: earlier.left_backup or is_in(desk, from),
-    is_risky: earlier.is_risky or is_cared_for(desk, from) or is_cared_for(@at_paste, from),
+    was_vital: vital_round(workspace, path).is_empty()
+      and (earlier.was_vital or not vital_round(workspace, from).is_empty()),
+    left_backup: earlier.left_backup or is_in(workspace, from),
+    is_risky: earlier.is_risky or is_cared_for(workspace, from) or is_cared_for(@at_paste, from),
   }
 }
 
-fn is_cared_for(desk: Workspace, path: Str) -> Bool {
-  is_in(desk, path) or not vital_round(desk, path).is_empty()
+fn is_cared_for(workspace: Workspace, path: Str) -> Bool {
+  is_in(workspace, path) or not vital_round(workspace, path).is_empty()
 }
 
 // What the page would say of a file's slip: its date, its two notes and whether it waits.
-fn Model.told(self, file: File, desk: Workspace) -> (Text, Bool, Bool, Bool)? {
-  (stray, path) = (try @stray(file, desk), try @now.path(file))
+fn Model.told(self, file: File, workspace: Workspace) -> (Text, Bool, Bool, Bool)? {
+  (stray, path) = (try @stray(file, workspace), try @now.path(file))
   is_kept = @keepers.keys().any(it => path.starts_with(it))
   is_always = @always.keys().any(it => path.starts_with(it) or (path.ends_with(it) and not is_kept))
   is_covered = @named.has((file, path, stray.month)) or (is_always and not stray.is_risky)
-  waits = not is_covered or not vital_round(desk, path).is_empty()
+  waits = not is_covered or not vital_round(workspace, path).is_empty()
   (first_of(stray.month - 1), stray.was_vital, stray.left_backup, waits)
 }
 
-fn Model.move_on(edit self, edit desk: Workspace, disk: Disk) {
-  @kept = List.filled_by(3, file => @stray(file, desk))
-  @at_paste = copy desk
-  @at_paste.plan.forget_files_except(Set.of(desk.current?.paths() else []))
+fn Model.move_on(edit self, edit workspace: Workspace, disk: Disk) {
+  @kept = List.filled_by(3, file => @stray(file, workspace))
+  @at_paste = copy workspace
+  @at_paste.plan.forget_files_except(Set.of(workspace.current?.paths() else []))
   (@month, @before, @now) = (@month + 1, copy @now, disk)
-  desk.move_on(disk.listing(@month, desk.known_root(false)))
+  workspace.move_on(disk.listing(@month, workspace.known_root(false)))
 }
 
 fn Model.set_always(edit self, name: Str, is_marked: Bool) {
   if is_marked { @always.add(name) } else { _ = @always.swap_remove(name) }
 }
 
-fn slips_of(desk: Workspace, file: File) -> List<Slip> {
-  desk.slips().filter(it => paths.name_of(it.path()) == names[file])
+fn slips_of(workspace: Workspace, file: File) -> List<Slip> {
+  workspace.slips().filter(it => paths.name_of(it.path()) == names[file])
 }
 
-fn Model.follow(edit self, edit desk: Workspace, step: Step) {
+fn Model.follow(edit self, edit workspace: Workspace, step: Step) {
   match step {
-    :set_file(file, is_on) => desk.plan.set_file(local(desk, @now.path(file) else return), is_on)
-    :set_folder(at, true) => desk.plan.tick_folder(local(desk, folders[at]))
-    :set_folder(at, false) => desk.plan.untick_folder(local(desk, folders[at]))
-    :set_vital(at, is_on) => desk.plan.set_vital(local(desk, folders[at]), is_on)
+    :set_file(file, is_on) =>
+      workspace.plan.set_file(local(workspace, @now.path(file) else return), is_on)
+    :set_folder(at, true) => workspace.plan.tick_folder(local(workspace, folders[at]))
+    :set_folder(at, false) => workspace.plan.untick_folder(local(workspace, folders[at]))
+    :set_vital(at, is_on) => workspace.plan.set_vital(local(workspace, folders[at]), is_on)
     :set_type(is_on) => {
-      desk.set_type_excluded("tmp", is_on)
+      workspace.set_type_excluded("tmp", is_on)
       if is_on { return }
       @set_always(".tmp", false)
       @keepers.clear()
     }
     :set_kept(at, is_on) => {
-      if desk.plan.excluded_types.is_empty() { return }
-      desk.plan.set_kept(Keep { folder: local(desk, folders[at]), file_type: "tmp" }, is_on)
+      if workspace.plan.excluded_types.is_empty() { return }
+      workspace.plan.set_kept(
+        Keep { folder: local(workspace, folders[at]), file_type: "tmp" },
+        is_on,
+      )
       if is_on { @keepers.add(folders[at]) } else { _ = @keepers.swap_remove(folders[at]) }
     }
     :mark_file(file, is_on) => {
-      slip = (Int(file), @now.path(file) else return, @stray(file, desk)?.month else return)
+      slip = (Int(file), @now.path(file) else return, @stray(file, workspace)?.month else return)
       if is_on { @named.add(slip) } else { _ = @named.swap_remove(slip) }
-      desk.marks.set_named(slips_of(desk, file), is_on)
+      workspace.marks.set_named(slips_of(workspace, file), is_on)
     }
     :mark_folder(at, is_on) => {
-      desk.marks.set_always(:folder(local(desk, folders[at])), is_on)
+      workspace.marks.set_always(:folder(local(workspace, folders[at])), is_on)
       @set_always(folders[at], is_on)
     }
     :mark_type(is_on) => {
-      if desk.plan.excluded_types.is_empty() { return }
-      desk.marks.set_always(:file_type("tmp"), is_on)
+      if workspace.plan.excluded_types.is_empty() { return }
+      workspace.marks.set_always(:file_type("tmp"), is_on)
       @set_always(".tmp", is_on)
     }
     :move(file, place) => {
       var disk = copy @now
       disk.places[file] = place
-      @move_on(edit desk, disk)
+      @move_on(edit workspace, disk)
     }
-    :move_on(disk) => @move_on(edit desk, disk)
+    :move_on(disk) => @move_on(edit workspace, disk)
     :correct(disk) => {
-      desk.correct(disk.listing(@month, desk.known_root(true)))
+      workspace.correct(disk.listing(@month, workspace.known_root(true)))
       @now = disk
     }
   }
@@ -297,21 +303,21 @@ test "over the months, the slips and those that wait are the plain model's" (
   first: Disk,
   steps: [Step; 30],
 ) {
-  var desk = Workspace.starting(first.listing(0, none))
-  var model = Model { before: first, now: first, at_paste: copy desk }
+  var workspace = Workspace.starting(first.listing(0, none))
+  var model = Model { before: first, now: first, at_paste: copy workspace }
   for step in steps {
-    model.follow(edit desk, step)
+    model.follow(edit workspace, step)
     for file in 0..3 {
-      told = slips_of(desk, file).map(it => {
+      told = slips_of(workspace, file).map(it => {
         (
           "{it.notes.since}",
           it.notes.was_vital,
           it.notes.left_backup,
-          desk.marks.triage([it]).set_aside.is_empty(),
+          workspace.marks.triage([it]).set_aside.is_empty(),
         )
       })
 
-      expect told.size <= 1 and told.first() == model.told(file, desk)
+      expect told.size <= 1 and told.first() == model.told(file, workspace)
     }
   }
 }

@@ -1,52 +1,49 @@
-import ./helpers { day, listing_of }
+import ./helpers { day, listing_of, listing_with }
 import ./workspace { Workspace }
 
-// Vital is ticked and vital, Kept is only ticked, and the one file begins in `folder`.
+// Ticked and Vital are both ticked, Vital is vital too, and the one file begins in `folder`.
 fn starting_in(folder: Str) -> Workspace {
-  var desk = Workspace.starting(month(1, ["{folder}/x"]))
-  for ticked in ["/Vital/", "/Kept/"] { desk.plan.tick_folder(ticked) }
-  desk.plan.set_vital("/Vital/", true)
-  desk
+  var workspace = Workspace.starting(listing_with(["{folder}/x"], month: 1))
+  for ticked in ["/Vital/", "/Ticked/"] { workspace.plan.tick_folder(ticked) }
+  workspace.plan.set_vital("/Vital/", true)
+  workspace
 }
 
-// A listing whose date is the first of the month. Its files are all alike but for their paths.
-fn month(number: Int, places: [Str]) -> Listing {
-  lines = places.map(place => "5 2025-01-01 {place}")
-  listing_of(["1 2026-{number.zero_pad(2)}-01 Kept/diary\n{lines.join("\n")}"])
-}
-
-fn notes_of(desk: Workspace) -> List<Notes> { desk.slips().map(it => it.notes) }
+fn notes_of(workspace: Workspace) -> List<Notes> { workspace.slips().map(it => it.notes) }
 
 test "a slip stays while its path is listed, with the date of the listing before it" {
-  var desk = starting_in("Kept")
+  var workspace = starting_in("Ticked")
   for number in 2..=6 {
-    desk.move_on(month(number, ["Kept/x", "Out/y"]))
-    expect notes_of(desk) == [Notes { since: day("2026-01-01") }]
+    workspace.move_on(listing_with(["Ticked/x", "Out/y"], month: number))
+    expect notes_of(workspace) == [Notes { since: day("2026-01-01") }]
   }
 
-  desk.move_on(month(7, ["Kept/x"]))
-  expect desk.slips().is_empty()
-  desk.move_on(month(8, ["Kept/x", "Out/y"]))
-  expect notes_of(desk) == [Notes { since: day("2026-07-01") }]
+  workspace.move_on(listing_with(["Ticked/x"], month: 7))
+  expect workspace.slips().is_empty()
+  workspace.move_on(listing_with(["Ticked/x", "Out/y"], month: 8))
+  expect notes_of(workspace) == [Notes { since: day("2026-07-01") }]
 }
 
 test "only a slip that's ticked as a listing is pasted becomes an ordinary file" {
   is_ticked_then = each(true, false)
-  var desk = starting_in("Kept")
-  for number in 2..=3 { desk.move_on(month(number, ["Kept/x", "Out/y"])) }
-  desk.plan.set_file("/Out/y", true)
-  expect desk.slips().is_empty()
-  desk.plan.set_file("/Out/y", is_ticked_then)
-  desk.move_on(month(4, ["Kept/x", "Out/y"]))
-  desk.plan.set_file("/Out/y", false)
-  expect desk.slips().is_empty() == is_ticked_then
+  var workspace = starting_in("Ticked")
+  for number in 2..=3 {
+    workspace.move_on(listing_with(["Ticked/x", "Out/y"], month: number))
+  }
+
+  workspace.plan.set_file("/Out/y", true)
+  expect workspace.slips().is_empty()
+  workspace.plan.set_file("/Out/y", is_ticked_then)
+  workspace.move_on(listing_with(["Ticked/x", "Out/y"], month: 4))
+  workspace.plan.set_file("/Out/y", false)
+  expect workspace.slips().is_empty() == is_ticked_then
 }
 
 test "a slip keeps its notes as they stood, through changes of plan and further moves" {
-  var desk = starting_in("Vital")
-  for number in 2..=3 { desk.move_on(month(number, ["Out/x"])) }
-  desk.plan.set_vital("/Vital/", false)
-  desk.plan.untick_folder("/")
+  var workspace = starting_in("Vital")
+  for number in 2..=3 { workspace.move_on(listing_with(["Out/x"], month: number)) }
+  workspace.plan.set_vital("/Vital/", false)
+  workspace.plan.untick_folder("/")
   first = Notes {
     since: day("2026-01-01"),
     origin: "/Vital/x",
@@ -55,21 +52,21 @@ test "a slip keeps its notes as they stood, through changes of plan and further 
     may_be_astray: true,
   }
 
-  expect notes_of(desk) == [first]
-  desk.move_on(month(4, ["Out/Old/x"]))
-  expect notes_of(desk) == [Notes { ..first, since: day("2026-03-01"), origin: "/Out/x" }]
+  expect notes_of(workspace) == [first]
+  workspace.move_on(listing_with(["Out/Old/x"], month: 4))
+  expect notes_of(workspace) == [Notes { ..first, since: day("2026-03-01"), origin: "/Out/x" }]
 }
 
 test "of the files that a slip is like, the gravest is given as its origin, in any order" {
-  (places, origin) = each(
-    (["Other/x", "Kept/x", "Vital/x"][..], "/Vital/x"),
-    (["Vital/x", "Kept/x", "Other/x"][..], "/Vital/x"),
-    (["Other/x", "Kept/x"][..], "/Kept/x"),
+  (places, origin): (List<Text>, Text) = each(
+    (["Other/x", "Ticked/x", "Vital/x"], "/Vital/x"),
+    (["Vital/x", "Ticked/x", "Other/x"], "/Vital/x"),
+    (["Other/x", "Ticked/x"], "/Ticked/x"),
   )
 
-  var desk = starting_in("Kept")
-  desk.correct(month(1, places))
-  desk.move_on(month(2, ["Out/x", "Out/Old/x"]))
+  var workspace = starting_in("Ticked")
+  workspace.correct(listing_with(places, month: 1))
+  workspace.move_on(listing_with(["Out/x", "Out/Old/x"], month: 2))
   notes = Notes {
     since: day("2026-01-01"),
     origin,
@@ -78,24 +75,24 @@ test "of the files that a slip is like, the gravest is given as its origin, in a
     may_be_astray: true,
   }
 
-  expect notes_of(desk) == [notes, notes]
+  expect notes_of(workspace) == [notes, notes]
 }
 
 test "alike files that move out together each keep their own origin" {
-  var desk = starting_in("Kept")
-  desk.correct(month(1, ["Kept/A/x", "Kept/B/x"]))
-  desk.move_on(month(2, ["Out/A/x", "Out/B/x"]))
-  expect notes_of(desk).filter_map(it => it.origin) == ["/Kept/A/x", "/Kept/B/x"]
+  var workspace = starting_in("Ticked")
+  workspace.correct(listing_with(["Ticked/A/x", "Ticked/B/x"], month: 1))
+  workspace.move_on(listing_with(["Out/A/x", "Out/B/x"], month: 2))
+  expect notes_of(workspace).filter_map(it => it.origin) == ["/Ticked/A/x", "/Ticked/B/x"]
 }
 
 test "a slip and its origin stay with their files when the start moves" {
   (kept, moved) = ("1 2026-01-01 /srv/share/k", "5 2025-01-01 /srv/share/B/x")
-  var desk = Workspace.starting(listing_of([kept, "5 2025-01-01 /srv/share/A/x"]))
-  desk.move_on(listing_of([kept, moved]))
-  desk.move_on(listing_of([kept, moved, "9 2026-03-01 /srv/B/x"]))
-  expect desk.slips().map(it => ("{it.path()}", it.is_fresh))
+  var workspace = Workspace.starting(listing_of([kept, "5 2025-01-01 /srv/share/A/x"]))
+  workspace.move_on(listing_of([kept, moved]))
+  workspace.move_on(listing_of([kept, moved, "9 2026-03-01 /srv/B/x"]))
+  expect workspace.slips().map(it => ("{it.path()}", it.is_fresh))
     == [("/share/B/x", false), ("/B/x", true)]
-  expect notes_of(desk)[0].origin == "/share/A/x"
-  desk.correct(listing_of([kept, moved]))
-  expect notes_of(desk) == [Notes { since: day("2026-01-01"), origin: "/A/x" }]
+  expect notes_of(workspace)[0].origin == "/share/A/x"
+  workspace.correct(listing_of([kept, moved]))
+  expect notes_of(workspace) == [Notes { since: day("2026-01-01"), origin: "/A/x" }]
 }

@@ -1,4 +1,4 @@
-import ./helpers { day, listing_of }
+import ./helpers { day, listing_of, listing_with }
 import ./plan { Keep }
 import ./rules
 
@@ -128,11 +128,6 @@ fn Model.follow(edit self, step: Step) {
 
 fn those_that(exists: [Bool]) -> List<Text> {
   files.filter(path => exists[files.find(path) else panic("it's one of them")])
-}
-
-fn listing_with(paths: [Text]) -> Listing {
-  lines = paths.map(path => "1 2026-10-01 .{path}")
-  listing_of(lines.map(line => line[..]))
 }
 
 test "over the months, listed files keep their ticks and all others follow their folders" (
