@@ -120,14 +120,14 @@ fn Model.follow(edit self, step: Step) {
     :move_on(exists) => {
       @is_chosen.retain((path, _) => @listed.has(path))
       @exceptions.retain(path => @listed.has(path))
-      @listed = those_that(exists)
+      @listed = those_that(files, exists)
     }
-    :correct(exists) => @listed = those_that(exists)
+    :correct(exists) => @listed = those_that(files, exists)
   }
 }
 
-fn those_that(exists: [Bool]) -> List<Text> {
-  files.filter(path => exists[files.find(path) else panic("it's one of them")])
+fn those_that(among: [Text], exists: [Bool]) -> List<Text> {
+  among.filter(path => exists[among.find(path) else panic("it's one of them")])
 }
 
 test "over the months, listed files keep their ticks and all others follow their folders" (
@@ -145,8 +145,8 @@ test "over the months, listed files keep their ticks and all others follow their
       :set_kept(_, _) if not model.excludes_tmp => continue
       :set_kept(at, is_kept) =>
         workspace.plan.set_kept(Keep { folder: folders[at], file_type: "tmp" }, is_kept)
-      :move_on(exists) => workspace.move_on(listing_with(those_that(exists)))
-      :correct(exists) => workspace.correct(listing_with(those_that(exists)))
+      :move_on(exists) => workspace.move_on(listing_with(those_that(files, exists)))
+      :correct(exists) => workspace.correct(listing_with(those_that(files, exists)))
     }
 
     model.follow(step)
@@ -161,22 +161,34 @@ test "over the months, listed files keep their ticks and all others follow their
 
 // Every listing has the first of these. The others make it start from one folder or another.
 const on_disk: List<Text> = [
-  "/srv/share/A/B/kept.tmp",
+  "/srv/share/A/B/draft.tmp",
   "/srv/share/A/B/A/b",
   "/srv/share/A/c",
-  "/srv/share/B/kept.tmp",
+  "/srv/share/B/draft.tmp",
   "/srv/A/d",
 ]
 
-fn read_disk(exists: [Bool], known_root: Str? = none) -> Listing {
-  listed = [on_disk[0]] + on_disk[1..].filter(path => exists[(on_disk.find(path) else 0) - 1])
-  text = listed.map(path => "1 2026-10-01 {path}").join("\n")
+// Which of those others exist.
+data Disk {
+  has_one_deeper: Bool = false,
+  has_one_in_a: Bool = false,
+  has_one_in_b: Bool = false,
+  has_one_above_share: Bool = false,
+}
+
+// Alone, these start from /srv/share/ and from /srv/.
+const share = Disk { has_one_in_b: true }
+const too_high = Disk { ..share, has_one_above_share: true }
+
+fn Disk.listing(self, known_root: Str? = none) -> Listing {
+  exists = [true, @has_one_deeper, @has_one_in_a, @has_one_in_b, @has_one_above_share]
+  text = those_that(on_disk, exists).map(path => "1 2026-10-01 {path}").join("\n")
   listing.read(text, day("2027-01-09"), known_root: known_root).listing
 }
 
 // Pastes a listing as the page does.
-fn Workspace.paste(edit self, exists: [Bool], is_correction: Bool) {
-  pasted = read_disk(exists, known_root: @known_root(is_correction))
+fn Workspace.paste(edit self, disk: Disk, is_correction: Bool = false) {
+  pasted = disk.listing(known_root: @known_root(is_correction))
   if is_correction { @correct(pasted) } else { @move_on(pasted) }
 }
 
@@ -190,17 +202,31 @@ fn fates(workspace: Workspace) -> List<(Bool, Bool)> {
   })
 }
 
-fn planned_on_disk(exists: [Bool], choices: [Bool]) -> Workspace {
-  first = read_disk(exists)
+data FirstChoices {
+  ticks_all_files: Bool,
+  excludes_tmp: Bool,
+  ticks_the_draft: Bool,
+  is_the_draft_vital: Bool,
+  ticks_a: Bool,
+  keeps_tmp_in_b: Bool,
+}
+
+fn planned_on_disk(disk: Disk, choices: FirstChoices) -> Workspace {
+  first = disk.listing()
   var workspace = Workspace.starting(first)
-  kept = first.entries[0].path
-  if choices[0] { workspace.plan.tick_folder("/") }
-  workspace.plan.set_type_excluded("tmp", choices[1])
-  workspace.plan.set_file(kept, choices[2])
-  workspace.plan.set_vital(kept.trim_suffix("kept.tmp"), choices[3])
-  if choices[4] { workspace.plan.tick_folder("/A/") } else { workspace.plan.untick_folder("/A/") }
-  if choices[1] {
-    workspace.plan.set_kept(Keep { folder: "/B/", file_type: "tmp" }, choices[5])
+  draft = first.entries[0].path
+  if choices.ticks_all_files { workspace.plan.tick_folder("/") }
+  workspace.plan.set_type_excluded("tmp", choices.excludes_tmp)
+  workspace.plan.set_file(draft, choices.ticks_the_draft)
+  workspace.plan.set_vital(draft.trim_suffix("draft.tmp"), choices.is_the_draft_vital)
+  if choices.ticks_a {
+    workspace.plan.tick_folder("/A/")
+  } else {
+    workspace.plan.untick_folder("/A/")
+  }
+
+  if choices.excludes_tmp {
+    workspace.plan.set_kept(Keep { folder: "/B/", file_type: "tmp" }, choices.keeps_tmp_in_b)
   }
 
   workspace.marks.set_always(:folder("/B/"), true)
@@ -208,35 +234,35 @@ fn planned_on_disk(exists: [Bool], choices: [Bool]) -> Workspace {
 }
 
 test "no listing changes which files on the disk are ticked or vital, unless it leaves them outside" (
-  first: [Bool; 4],
-  choices: [Bool; 6],
-  pastes: [([Bool; 4], Bool); 3],
+  first: Disk,
+  choices: FirstChoices,
+  pastes: [(Disk, Bool); 3],
 ) {
   var workspace = planned_on_disk(first, choices)
   var before = fates(workspace)
-  for (exists, is_correction) in pastes {
+  for (disk, is_correction) in pastes {
     // Only a first listing's replacement can move the start below the old top.
     if is_correction and workspace.earlier is none {
       for at, path in on_disk {
-        if not path.starts_with(read_disk(exists).root) { before[at] = (false, false) }
+        if not path.starts_with(disk.listing().root) { before[at] = (false, false) }
       }
     }
 
-    workspace.paste(exists, is_correction)
+    workspace.paste(disk, is_correction: is_correction)
     expect fates(workspace) == before
   }
 }
 
 test "a wrong listing leaves no trace, whatever folder it starts from" (
-  first: [Bool; 4],
-  choices: [Bool; 6],
-  wrong: [Bool; 4],
-  right: [Bool; 4],
+  first: Disk,
+  choices: FirstChoices,
+  wrong: Disk,
+  right: Disk,
 ) {
   var mistaken = planned_on_disk(first, choices), direct = planned_on_disk(first, choices)
-  mistaken.paste(wrong, false)
-  mistaken.paste(right, true)
-  direct.paste(right, false)
+  mistaken.paste(wrong)
+  mistaken.paste(right, is_correction: true)
+  direct.paste(right)
   expect mistaken == direct
 }
 
@@ -270,17 +296,17 @@ fn Workspace.choose(edit self, choice: Choice) {
 }
 
 test "whatever was chosen under a wrong listing, its correction changes no file in the right folder" (
-  first: [Bool; 4],
-  choices: [Bool; 6],
-  wrong: [Bool; 4],
+  first: Disk,
+  choices: FirstChoices,
+  wrong: Disk,
   later_choices: [Choice; 8],
-  right: [Bool; 4],
+  right: Disk,
 ) {
   var workspace = planned_on_disk(first, choices)
-  workspace.paste(wrong, false)
+  workspace.paste(wrong)
   for choice in later_choices { workspace.choose(choice) }
   before = fates(workspace)
-  workspace.paste(right, true)
+  workspace.paste(right, is_correction: true)
   root = workspace.current?.root else panic("there's a listing")
   for at, path in on_disk {
     if path.starts_with(root) { expect fates(workspace)[at] == before[at] }
@@ -288,16 +314,16 @@ test "whatever was chosen under a wrong listing, its correction changes no file 
 }
 
 test "a first listing's replacement starts where it would alone, and keeps the choices under it" (
-  first: [Bool; 4],
-  choices: [Bool; 6],
-  rounds: [([Choice; 4], [Bool; 4]); 3],
+  first: Disk,
+  choices: FirstChoices,
+  rounds: [([Choice; 4], Disk); 3],
 ) {
   var workspace = planned_on_disk(first, choices)
   for (more_choices, right) in rounds {
     for choice in more_choices { workspace.choose(choice) }
     before = fates(workspace)
-    workspace.paste(right, true)
-    alone = read_disk(right)
+    workspace.paste(right, is_correction: true)
+    alone = right.listing()
     expect workspace.current == Frozen.of(alone)
     for at, path in on_disk {
       if path.starts_with(alone.root) { expect fates(workspace)[at] == before[at] }
@@ -316,48 +342,45 @@ test "a first listing's replacement is on its own drive, and takes no tick from 
 }
 
 test "a later listing isn't taken for the first when the one before it can't be read" {
-  var workspace = Workspace.starting(read_disk([false, false, true, false]))
-  workspace.paste([false, true, true, false], false)
+  var workspace = Workspace.starting(share.listing())
+  workspace.paste(Disk { ..share, has_one_in_a: true })
   workspace.earlier = none
-  workspace.paste([false, false, false, false], true)
+  workspace.paste(Disk {}, is_correction: true)
   expect workspace.current?.root == "/srv/share/"
 }
 
 test "choices made in a listing that started too high outlast its correction" {
-  (share, too_high) = ([false, false, true, false], [false, false, true, true])
-  var workspace = Workspace.starting(read_disk(share))
-  workspace.paste(too_high, false)
+  var workspace = Workspace.starting(share.listing())
+  workspace.paste(too_high)
   workspace.plan.tick_folder("/")
   workspace.plan.untick_folder("/share/B/")
   workspace.plan.set_vital("/", true)
-  workspace.paste(share, true)
+  workspace.paste(share, is_correction: true)
   expect workspace.plan.folders == Map.of_pairs([("/", true), ("/B/", false)])
   expect workspace.plan.vital.keys() == ["/"]
 }
 
 test "a type stays kept for its files when a correction moves the start to or into its folder" {
-  (share, too_high) = ([false, false, true, false], [false, false, true, true])
-  var workspace = Workspace.starting(read_disk(share))
-  workspace.paste(too_high, false)
+  var workspace = Workspace.starting(share.listing())
+  workspace.paste(too_high)
   workspace.plan.set_type_excluded("tmp", true)
   for folder in [each("/", "/share/"), "/share/B/", "/A/"] {
     workspace.plan.set_kept(Keep { folder, file_type: "tmp" }, true)
   }
 
-  workspace.paste(share, true)
+  workspace.paste(share, is_correction: true)
   expect workspace.plan.keeps.keys().map(it => it.folder) == ["/", "/B/"]
 }
 
 test "a wrong listing with nothing in the old top is taken for that folder, moved" {
-  share = [false, false, true, false]
-  var workspace = Workspace.starting(read_disk(share))
+  var workspace = Workspace.starting(share.listing())
   workspace.plan.tick_folder("/B/")
   workspace.move_on(listing_of(["1 2026-10-01 /srv/A/d", "1 2026-10-01 /srv/B/e"]))
   expect workspace.plan.is_ticked("/B/e")
 
   // The right listing shows that it hadn't moved, so the tick goes back to the folder it was made
   // for.
-  workspace.paste([false, false, true, true], true)
+  workspace.paste(too_high, is_correction: true)
   expect workspace.plan.folders.keys() == ["/share/B/"]
 }
 
