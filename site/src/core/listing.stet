@@ -3,13 +3,12 @@ import json { Json }
 import time { Date }
 import ./drives
 import ./lines { Line, Parsed }
-import ./paths { is_folder, is_path }
+import ./paths { is_file, is_folder, is_folder_path }
 import ./sizes { ByteCount }
 
 part proofs/listing
 
-pub data Entry { key path: Text, size: ByteCount, modified: Date }
-  where is_path(path) and not is_folder(path)
+pub data Entry { key path: Text, size: ByteCount, modified: Date } where is_file(path)
 
 // `root` is the folder that was cut off the front of absolute paths. `as_of` is the newest date
 // that could be real. `skipped_lines` is kept since a file that wasn't read can't raise a warning.
@@ -45,7 +44,7 @@ pub spec fn Listing.on_disk(self, path: Str) -> [u8] { @root.bytes + path.bytes[
 // Returns the folder here that was the top of `before`. That's still the top, unless this listing
 // has absolute paths that start higher up.
 pub fn Listing.place_of(self, before: Listing) -> Text {
-  claim is_path(result) and is_folder(result)
+  claim is_folder_path(result)
   claim result == paths.top or (is_folder(@root) and @on_disk(result) == before.root.bytes)
   claim result == paths.top or before.root.ends_with(result)
 
@@ -54,7 +53,7 @@ pub fn Listing.place_of(self, before: Listing) -> Text {
 
 // The same, given only the `root` of the listing before.
 pub fn Listing.place_of_root(self, old_root: Str) -> Text {
-  claim is_path(result) and is_folder(result)
+  claim is_folder_path(result)
 
   folder = @folder_at(old_root)
   if @entries.any(entry => paths.is_inside(entry.path, folder)) { folder } else { paths.top }
@@ -64,7 +63,7 @@ pub fn Listing.place_of_root(self, old_root: Str) -> Text {
 pub fn Listing.folder_at(self, other_root: Str) -> Text {
   if not is_folder(@root) { return paths.top }
   folder = paths.seen_from(other_root, @root) else return paths.top
-  if is_path(folder) and is_folder(folder) { folder } else { paths.top }
+  if is_folder_path(folder) { folder } else { paths.top }
 }
 
 // Returns this listing with its paths spelled as they are in `later`.

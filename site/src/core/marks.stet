@@ -1,7 +1,7 @@
 // What she has said that she meant to leave out. Marks are kept apart from the plan, so no tick,
 // rule, estimate or warning can depend on them.
 import json { Json }
-import ./paths { is_file, is_folder, is_inside, is_path, is_same_place, is_type }
+import ./paths { is_file, is_folder_path, is_inside, is_same_place, is_type }
 import ./plan
 import ./slip_groups { Scope }
 import ./slips { Slip }
@@ -14,7 +14,7 @@ pub type Marks {
   pub readonly kept: Set<Text> = Set(),
   pub readonly fresh: Set<Text> = Set(),
 }
-  claim every folder in @folders { is_path(folder) and is_folder(folder) }
+  claim every folder in @folders { is_folder_path(folder) }
   claim every file_type in @file_types { is_type(file_type) }
   claim every path in @kept { is_file(path) }
   claim every path in @fresh { is_file(path) }
@@ -106,7 +106,7 @@ pub fn Marks.scopes(self) -> List<Scope> {
 
 pub fn Marks.set_always(edit self, scope: Scope, is_marked: Bool) {
   require match scope {
-    :folder(folder) => is_path(folder) and is_folder(folder)
+    :folder(folder) => is_folder_path(folder)
     :file_type(file_type) => is_type(file_type)
   }
 
@@ -149,7 +149,7 @@ pub spec fn Marks.treats_alike(self, path: Str, other: Marks, other_path: Str) -
 
 // Returns the same marks for a tree with another top, in which the folder `from` is called `to`.
 pub fn Marks.carried(self, from: Str, to: Str) -> Marks {
-  proved require is_path(from) and is_folder(from) and is_path(to) and is_folder(to)
+  proved require is_folder_path(from) and is_folder_path(to)
   proved require from.ends_with(to) or to.ends_with(from)
   claim every before: Text {
     every after: Text {
@@ -166,7 +166,7 @@ pub fn Marks.carried(self, from: Str, to: Str) -> Marks {
 
 // Returns the same marks for a larger tree, in which the old top is `folder`.
 pub fn Marks.put_beneath(self, folder: Str) -> Marks {
-  require is_path(folder) and is_folder(folder)
+  require is_folder_path(folder)
   claim every path: Text {
     every outer: Text {
       if is_same_place(path, folder, outer) { @treats_alike(path, result, outer) }
@@ -189,7 +189,7 @@ pub fn Marks.put_beneath(self, folder: Str) -> Marks {
 
 // Returns the marks that bear on `folder`, for a tree that has it as its top.
 fn Marks.seen_from(self, folder: Str) -> Marks {
-  require is_path(folder) and is_folder(folder)
+  require is_folder_path(folder)
   claim every path: Text {
     every outer: Text {
       if is_same_place(path, folder, outer) { @treats_alike(outer, result, path) }

@@ -8,9 +8,12 @@ pub fn is_path(text: Str) -> Bool { text.size > 0 and text[0] == '/' and is_one_
 // A line break in a name would begin another rule.
 fn is_one_line(text: Str) -> Bool { not text.has('\n') and not text.has('\r') }
 
+// This looks only at the end, so it's for text that's known to be a path.
 pub fn is_folder(path: Str) -> Bool { path.size > 0 and path[path.size - 1] == '/' }
 
 pub fn is_file(text: Str) -> Bool { is_path(text) and not is_folder(text) }
+
+pub fn is_folder_path(text: Str) -> Bool { is_path(text) and is_folder(text) }
 
 // A folder counts as inside itself.
 pub fn is_inside(path: Str, folder: Str) -> Bool { is_folder(folder) and path.starts_with(folder) }
@@ -35,7 +38,7 @@ pub spec fn is_same_file(before: Str, from: Str, after: Str, to: Str) -> Bool {
 pub spec fn fit_in_memory(one: Str, other: Str) -> Bool { one.size + other.size < 1 << 48 }
 
 pub fn put_beneath(path: Str, folder: Str) -> Text {
-  claim if is_path(path) and is_path(folder) and is_folder(folder) {
+  claim if is_path(path) and is_folder_path(folder) {
     is_same_place(path, folder, result) and is_path(result) and is_folder(result) == is_folder(path)
   }
 

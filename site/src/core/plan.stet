@@ -1,7 +1,7 @@
 // What the administrator has chosen, and what that means for any file, now or in the future.
 import json { Json }
 import ./paths {
-  is_file, is_folder, is_inside, is_path, is_same_file, is_same_place, is_type, type_of,
+  is_file, is_folder_path, is_inside, is_path, is_same_file, is_same_place, is_type, type_of,
 }
 
 part proofs/rooting
@@ -55,13 +55,13 @@ pub type Plan {
   pub readonly vital: Set<Text> = Set(),
   pub readonly keeps: Set<Keep> = Set(),
 }
-  claim every folder, _ in @folders { is_path(folder) and is_folder(folder) }
+  claim every folder, _ in @folders { is_folder_path(folder) }
   claim every path, _ in @files { is_file(path) }
   claim every path in @exceptions { is_file(path) }
   claim every file_type in @excluded_types { is_type(file_type) }
-  claim every folder in @vital { is_path(folder) and is_folder(folder) }
+  claim every folder in @vital { is_folder_path(folder) }
   claim every keep in @keeps {
-    is_path(keep.folder) and is_folder(keep.folder) and @excluded_types.has(keep.file_type)
+    is_folder_path(keep.folder) and @excluded_types.has(keep.file_type)
   }
 
 pub Plan is Json
@@ -89,9 +89,9 @@ pub table Rule.includes(self) -> Bool {
 pub spec fn Rule.is_well_formed(self) -> Bool {
   match self {
     :exception(path) | :file(path, _) => is_file(path)
-    :kept_type(folder, file_type, _) => is_path(folder) and is_folder(folder) and is_type(file_type)
+    :kept_type(folder, file_type, _) => is_folder_path(folder) and is_type(file_type)
     :excluded_type(file_type) => is_type(file_type)
-    :folder(path, _) => is_path(path) and is_folder(path)
+    :folder(path, _) => is_folder_path(path)
     :everything_else => true
   }
 }

@@ -4,7 +4,7 @@ part of plan
 // Returns the same choices for a tree with another top, in which the folder `from` is called `to`.
 // They go straight there, since a way through that folder would drop the choices beside it.
 pub fn Plan.carried(self, from: Str, to: Str) -> Plan {
-  proved require is_path(from) and is_folder(from) and is_path(to) and is_folder(to)
+  proved require is_folder_path(from) and is_folder_path(to)
   proved require from.ends_with(to) or to.ends_with(from)
   claim every before: Text {
     every after: Text {
@@ -24,7 +24,7 @@ pub fn Plan.carried(self, from: Str, to: Str) -> Plan {
 
 // Returns the same choices for a larger tree, in which the old top is `folder`.
 pub fn Plan.put_beneath(self, folder: Str) -> Plan {
-  require is_path(folder) and is_folder(folder)
+  require is_folder_path(folder)
   claim every path: Text {
     every outer: Text {
       if is_same_place(path, folder, outer) { treats_alike(self, path, result, outer) }
@@ -76,7 +76,7 @@ pub spec fn Plan.stays_inside(self, folder: Str) -> Bool {
 }
 
 fn choices_beneath(choices: Map<Text, Bool>, folder: Str) -> Map<Text, Bool> {
-  proved require is_path(folder) and is_folder(folder)
+  proved require is_folder_path(folder)
   proved require every path, _ in choices { is_path(path) }
   claim are_choices_carried(choices, folder, result)
 
@@ -86,7 +86,7 @@ fn choices_beneath(choices: Map<Text, Bool>, folder: Str) -> Map<Text, Bool> {
 }
 
 pub fn paths_beneath(marked: Set<Text>, folder: Str) -> Set<Text> {
-  proved require is_path(folder) and is_folder(folder)
+  proved require is_folder_path(folder)
   proved require every path in marked { is_path(path) }
   claim are_paths_carried(marked, folder, result)
 
@@ -96,7 +96,7 @@ pub fn paths_beneath(marked: Set<Text>, folder: Str) -> Set<Text> {
 }
 
 fn keeps_beneath(keeps: Set<Keep>, folder: Str) -> Set<Keep> {
-  proved require is_path(folder) and is_folder(folder)
+  proved require is_folder_path(folder)
   proved require every keep in keeps { is_path(keep.folder) }
   claim are_keeps_carried(keeps, folder, result)
 
@@ -110,7 +110,7 @@ fn keeps_beneath(keeps: Set<Keep>, folder: Str) -> Set<Keep> {
 
 // Returns the choices that bear on `folder`, for a tree that has it as its top.
 pub fn Plan.seen_from(self, folder: Str) -> Plan {
-  require is_path(folder) and is_folder(folder)
+  require is_folder_path(folder)
   claim every path: Text {
     every outer: Text {
       if is_same_place(path, folder, outer) { treats_alike(self, outer, result, path) }
@@ -138,7 +138,7 @@ pub fn Plan.seen_from(self, folder: Str) -> Plan {
 }
 
 fn choices_inside(choices: Map<Text, Bool>, folder: Str) -> Map<Text, Bool> {
-  proved require is_path(folder) and is_folder(folder)
+  proved require is_folder_path(folder)
   proved require every path, _ in choices { is_path(path) }
   claim are_choices_kept(choices, folder, result)
   claim every path, _ in result {
@@ -154,7 +154,7 @@ fn choices_inside(choices: Map<Text, Bool>, folder: Str) -> Map<Text, Bool> {
 }
 
 pub fn paths_inside(marked: Set<Text>, folder: Str) -> Set<Text> {
-  proved require is_path(folder) and is_folder(folder)
+  proved require is_folder_path(folder)
   proved require every path in marked { is_path(path) }
   claim are_paths_kept(marked, folder, result)
   claim every path in result {
@@ -171,8 +171,8 @@ pub fn paths_inside(marked: Set<Text>, folder: Str) -> Set<Text> {
 
 // A type that's kept in a folder round the new top is kept in that top.
 fn keeps_inside(keeps: Set<Keep>, folder: Str) -> Set<Keep> {
-  proved require is_path(folder) and is_folder(folder)
-  proved require every keep in keeps { is_path(keep.folder) and is_folder(keep.folder) }
+  proved require is_folder_path(folder)
+  proved require every keep in keeps { is_folder_path(keep.folder) }
   claim are_keeps_carried_back(keeps, folder, result)
 
   var inner = Set<Keep>()

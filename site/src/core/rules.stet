@@ -89,7 +89,7 @@ fn rule_at(plan: Plan, place: Keep) -> Rule {
 fn kept_places(plan: Plan) -> List<Keep> {
   claim every place: Keep { result.has(place) == is_kept_place(plan, place) }
   claim every place in result {
-    paths.is_path(place.folder) and paths.is_folder(place.folder) and paths.is_type(place.file_type)
+    paths.is_folder_path(place.folder) and paths.is_type(place.file_type)
   }
 
   claim is_deepest_first(result)

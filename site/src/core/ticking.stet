@@ -27,7 +27,7 @@ pub fn Plan.set_file(edit self, path: Str, is_ticked: Bool) {
 
 // Ticks the folder itself, so that what's added to it later is backed up too.
 pub fn Plan.tick_folder(edit self, folder: Str) {
-  require is_path(folder) and is_folder(folder)
+  require is_folder_path(folder)
   claim every path: Text {
     if is_inside(path, folder) {
       @is_ticked(path) == (not @has_excluded_type(path) or (old self).exceptions.has(path))
@@ -47,7 +47,7 @@ pub fn Plan.tick_folder(edit self, folder: Str) {
 }
 
 pub fn Plan.untick_folder(edit self, folder: Str) {
-  require is_path(folder) and is_folder(folder)
+  require is_folder_path(folder)
   claim every path: Text {
     if is_inside(path, folder) {
       not @is_ticked(path)
@@ -65,7 +65,7 @@ pub fn Plan.untick_folder(edit self, folder: Str) {
 // Ticks each of the `listed` files that's in the folder, but not the folder. Today's backup is the
 // same as with `tick_folder`, and next month's isn't.
 pub fn Plan.tick_contents(edit self, folder: Str, listed: [Text]) {
-  require is_path(folder) and is_folder(folder)
+  require is_folder_path(folder)
   require every path in listed { is_file(path) }
   claim every path: Text {
     if is_inside(path, folder) {
@@ -86,7 +86,7 @@ pub fn Plan.tick_contents(edit self, folder: Str, listed: [Text]) {
 
 // Makes one choice for a whole folder, in place of those that were made inside it.
 fn Plan.choose_folder(edit self, folder: Str, is_ticked: Bool) {
-  require is_path(folder) and is_folder(folder)
+  require is_folder_path(folder)
   claim every path: Text {
     if is_inside(path, folder) {
       @folder_rule(path).includes() == is_ticked and not @files.has(path)
@@ -127,7 +127,7 @@ pub fn Plan.set_type_excluded(edit self, file_type: Str, is_excluded: Bool) {
 }
 
 pub fn Plan.set_kept(edit self, keep: Keep, is_kept: Bool) {
-  require is_path(keep.folder) and is_folder(keep.folder) and @excluded_types.has(keep.file_type)
+  require is_folder_path(keep.folder) and @excluded_types.has(keep.file_type)
   claim every other: Keep {
     @keeps.has(other) == if other == keep { is_kept } else { (old @keeps).has(other) }
   }
@@ -158,7 +158,7 @@ pub fn Plan.set_kept(edit self, keep: Keep, is_kept: Bool) {
 }
 
 pub proof fn keeping_and_stopping_leaves_no_trace(start: Plan, keep: Keep) {
-  require is_path(keep.folder) and is_folder(keep.folder)
+  require is_folder_path(keep.folder)
   require start.excluded_types.has(keep.file_type) and not start.keeps.has(keep)
   claim if kept_and_stopped(start, keep) returns after { after == start }
 }
@@ -171,7 +171,7 @@ fn kept_and_stopped(start: Plan, keep: Keep) -> Plan {
 }
 
 pub fn Plan.set_vital(edit self, folder: Str, is_vital: Bool) {
-  require is_path(folder) and is_folder(folder)
+  require is_folder_path(folder)
   claim @vital.has(folder) == is_vital
   claim every other: Text {
     other == folder or @vital.has(other) == (old @vital).has(other)

@@ -29,7 +29,7 @@ proof fn catches_type(file_type: Str, path: Str) {
 }
 
 proof fn catches_type_inside(folder: Str, file_type: Str, path: Str) {
-  require paths.is_path(folder) and paths.is_folder(folder) and is_type(file_type)
+  require paths.is_folder_path(folder) and is_type(file_type)
 
   spec rest = "**.".bytes + file_type.bytes.flat_map(in_either_case)
   claim catches(folder.bytes.flat_map(escaped) + rest, path.bytes)

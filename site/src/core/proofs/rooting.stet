@@ -213,7 +213,7 @@ proof fn same_folder_choice_back(plan: Plan, inner: Plan, path: Str, folder: Str
 
 // Two plans that both carry one folder's choices to the same place, and have no others, agree.
 pub proof fn agree_everywhere(plan: Plan, from: Str, one: Plan, other: Plan, to: Str) {
-  require is_path(from) and is_folder(from) and is_path(to) and is_folder(to)
+  require is_folder_path(from) and is_folder_path(to)
   require treats_folder_alike(plan, from, one, to) and treats_folder_alike(plan, from, other, to)
   require one.stays_inside(to) and other.stays_inside(to)
   claim every after: Text {
