@@ -2,7 +2,6 @@
 // rule, estimate or warning can depend on them.
 import json { Json }
 import ./paths { is_file, is_folder_path, is_inside, is_same_place, is_type }
-import ./plan
 import ./slip_groups { Scope }
 import ./slips { Slip }
 
@@ -172,7 +171,7 @@ pub fn Marks.put_beneath(self, folder: Str) -> Marks {
       if is_same_place(path, folder, outer) { @treats_alike(path, result, outer) }
     }
   } by {
-    if is_same_place(path, folder, outer) { plan.same_nesting(path, folder, outer) }
+    if is_same_place(path, folder, outer) { paths.same_nesting(path, folder, outer) }
   }
 
   claim every outer in result.fresh {
@@ -181,9 +180,9 @@ pub fn Marks.put_beneath(self, folder: Str) -> Marks {
 
   Marks {
     ..copy self,
-    folders: plan.paths_beneath(@folders, folder),
-    kept: plan.paths_beneath(@kept, folder),
-    fresh: plan.paths_beneath(@fresh, folder),
+    folders: paths.put_all_beneath(@folders, folder),
+    kept: paths.put_all_beneath(@kept, folder),
+    fresh: paths.put_all_beneath(@fresh, folder),
   }
 }
 
@@ -195,14 +194,14 @@ fn Marks.seen_from(self, folder: Str) -> Marks {
       if is_same_place(path, folder, outer) { @treats_alike(outer, result, path) }
     }
   } by {
-    if is_same_place(path, folder, outer) { plan.same_nesting(path, folder, outer) }
+    if is_same_place(path, folder, outer) { paths.same_nesting(path, folder, outer) }
   }
 
   var inner = Marks {
     ..copy self,
-    folders: plan.paths_inside(@folders, folder),
-    kept: plan.paths_inside(@kept, folder),
-    fresh: plan.paths_inside(@fresh, folder),
+    folders: paths.all_seen_from(@folders, folder),
+    kept: paths.all_seen_from(@kept, folder),
+    fresh: paths.all_seen_from(@fresh, folder),
   }
 
   // The new top also stands for the folders round it.

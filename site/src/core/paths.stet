@@ -1,6 +1,8 @@
 // A path begins with a slash, and a folder's also ends with one: "/Finance/payroll.xlsx" is in
 // "/Finance/". The last slash is what keeps "/Finance old/" from counting as part of "/Finance/".
 
+part proofs/paths
+
 pub const top = "/"
 
 pub fn is_path(text: Str) -> Bool { text.size > 0 and text[0] == '/' and is_one_line(text) }
@@ -54,6 +56,32 @@ pub fn seen_from(path: Str, folder: Str) -> Text? {
   claim if is_folder(folder) { (result is none) == not is_inside(path, folder) }
 
   "/{try path.strip_prefix(folder)}"
+}
+
+pub fn put_all_beneath(marked: Set<Text>, folder: Str) -> Set<Text> {
+  proved require is_folder_path(folder)
+  proved require every path in marked { is_path(path) }
+  claim are_carried(marked, folder, result)
+
+  var carried = Set<Text>()
+  for path in marked { carried.add(put_beneath(path, folder)) }
+  carried
+}
+
+pub fn all_seen_from(marked: Set<Text>, folder: Str) -> Set<Text> {
+  proved require is_folder_path(folder)
+  proved require every path in marked { is_path(path) }
+  claim are_carried_back(marked, folder, result)
+  claim every path in result {
+    any outer in marked { is_same_place(path, folder, outer) }
+  }
+
+  var inner = Set<Text>()
+  for outer in marked {
+    if seen_from(outer, folder) is some(path) { inner.add(path) }
+  }
+
+  inner
 }
 
 // Given what one folder is called in a larger tree and in a smaller, returns the smaller one's top.

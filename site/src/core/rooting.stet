@@ -40,8 +40,8 @@ pub fn Plan.put_beneath(self, folder: Str) -> Plan {
     folders: choices_beneath(@folders, folder),
     files: choices_beneath(@files, folder),
     excluded_types: copy @excluded_types,
-    exceptions: paths_beneath(@exceptions, folder),
-    vital: paths_beneath(@vital, folder),
+    exceptions: paths.put_all_beneath(@exceptions, folder),
+    vital: paths.put_all_beneath(@vital, folder),
     keeps: keeps_beneath(@keeps, folder),
   }
 }
@@ -85,16 +85,6 @@ fn choices_beneath(choices: Map<Text, Bool>, folder: Str) -> Map<Text, Bool> {
   carried
 }
 
-pub fn paths_beneath(marked: Set<Text>, folder: Str) -> Set<Text> {
-  proved require is_folder_path(folder)
-  proved require every path in marked { is_path(path) }
-  claim are_paths_carried(marked, folder, result)
-
-  var carried = Set<Text>()
-  for path in marked { carried.add(paths.put_beneath(path, folder)) }
-  carried
-}
-
 fn keeps_beneath(keeps: Set<Keep>, folder: Str) -> Set<Keep> {
   proved require is_folder_path(folder)
   proved require every keep in keeps { is_path(keep.folder) }
@@ -126,8 +116,8 @@ pub fn Plan.seen_from(self, folder: Str) -> Plan {
     folders: choices_inside(@folders, folder),
     files: choices_inside(@files, folder),
     excluded_types: copy @excluded_types,
-    exceptions: paths_inside(@exceptions, folder),
-    vital: paths_inside(@vital, folder),
+    exceptions: paths.all_seen_from(@exceptions, folder),
+    vital: paths.all_seen_from(@vital, folder),
     keeps: keeps_inside(@keeps, folder),
   }
 
@@ -148,22 +138,6 @@ fn choices_inside(choices: Map<Text, Bool>, folder: Str) -> Map<Text, Bool> {
   var kept = Map<Text, Bool>()
   for outer, is_ticked in choices {
     if paths.seen_from(outer, folder) is some(path) { kept[path] = is_ticked }
-  }
-
-  kept
-}
-
-pub fn paths_inside(marked: Set<Text>, folder: Str) -> Set<Text> {
-  proved require is_folder_path(folder)
-  proved require every path in marked { is_path(path) }
-  claim are_paths_kept(marked, folder, result)
-  claim every path in result {
-    any outer in marked { is_same_place(path, folder, outer) }
-  }
-
-  var kept = Set<Text>()
-  for outer in marked {
-    if paths.seen_from(outer, folder) is some(path) { kept.add(path) }
   }
 
   kept

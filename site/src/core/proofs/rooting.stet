@@ -14,16 +14,6 @@ spec fn are_choices_carried(
   }
 }
 
-spec fn are_paths_carried(marked: Set<Text>, folder: Str, carried: Set<Text>) -> Bool {
-  spec keeps_all = every path in marked {
-    any outer in carried { is_same_place(path, folder, outer) }
-  }
-
-  keeps_all and every outer in carried {
-    any path in marked { is_same_place(path, folder, outer) }
-  }
-}
-
 pub spec fn are_keeps_carried(keeps: Set<Keep>, folder: Str, carried: Set<Keep>) -> Bool {
   spec has_all = every keep in keeps {
     any outer in carried {
@@ -42,16 +32,16 @@ proof fn carries_over(plan: Plan, larger: Plan, path: Str, folder: Str, outer: S
   require is_same_place(path, folder, outer) and larger.excluded_types == plan.excluded_types
   require are_choices_carried(plan.folders, folder, larger.folders)
   require are_choices_carried(plan.files, folder, larger.files)
-  require are_paths_carried(plan.exceptions, folder, larger.exceptions)
-  require are_paths_carried(plan.vital, folder, larger.vital)
+  require paths.are_carried(plan.exceptions, folder, larger.exceptions)
+  require paths.are_carried(plan.vital, folder, larger.vital)
   require are_keeps_carried(plan.keeps, folder, larger.keeps)
   claim treats_alike(plan, path, larger, outer)
 
-  same_type(path, folder, outer)
+  paths.same_type(path, folder, outer)
   same_folder_choice(plan, larger, path, folder, outer)
   same_choice(plan.files, larger.files, path, folder, outer)
-  same_marks(plan.exceptions, larger.exceptions, path, folder, outer)
-  same_marks(plan.vital, larger.vital, path, folder, outer)
+  paths.same_members(plan.exceptions, larger.exceptions, path, folder, outer)
+  paths.same_members(plan.vital, larger.vital, path, folder, outer)
   same_keeps(plan, larger, path, folder, outer)
 }
 
@@ -59,25 +49,8 @@ proof fn same_keeps(plan: Plan, larger: Plan, path: Str, folder: Str, outer: Str
   require is_same_place(path, folder, outer) and are_keeps_carried(plan.keeps, folder, larger.keeps)
   claim larger.has_kept_type(outer) == plan.has_kept_type(path)
 
-  same_type(path, folder, outer)
-  same_nesting(path, folder, outer)
-}
-
-proof fn same_type(path: Str, folder: Str, outer: Str) {
-  require is_same_place(path, folder, outer)
-  claim type_of(outer) == type_of(path)
-}
-
-pub proof fn same_nesting(path: Str, folder: Str, outer: Str) {
-  require is_same_place(path, folder, outer)
-  claim every other: Text {
-    every other_outer: Text {
-      if is_same_place(other, folder, other_outer) {
-        is_inside(outer, other_outer) == is_inside(path, other)
-          and (outer == other_outer) == (path == other)
-      }
-    }
-  }
+  paths.same_type(path, folder, outer)
+  paths.same_nesting(path, folder, outer)
 }
 
 proof fn same_choice(
@@ -90,15 +63,7 @@ proof fn same_choice(
   require is_same_place(path, folder, outer) and are_choices_carried(choices, folder, carried)
   claim carried.get(outer) == choices.get(path)
 
-  same_nesting(path, folder, outer)
-}
-
-proof fn same_marks(marked: Set<Text>, carried: Set<Text>, path: Str, folder: Str, outer: Str) {
-  require is_same_place(path, folder, outer) and are_paths_carried(marked, folder, carried)
-  claim carried.has(outer) == marked.has(path)
-  claim (any it in carried { is_inside(outer, it) }) == any it in marked { is_inside(path, it) }
-
-  same_nesting(path, folder, outer)
+  paths.same_nesting(path, folder, outer)
 }
 
 proof fn same_folder_choice(plan: Plan, larger: Plan, path: Str, folder: Str, outer: Str) {
@@ -106,7 +71,7 @@ proof fn same_folder_choice(plan: Plan, larger: Plan, path: Str, folder: Str, ou
   require are_choices_carried(plan.folders, folder, larger.folders)
   claim larger.folder_rule(outer).includes() == plan.folder_rule(path).includes()
 
-  same_nesting(path, folder, outer)
+  paths.same_nesting(path, folder, outer)
 }
 
 // Whether `inner` has all the choices that `plan` has inside `folder`, and no others but for its
@@ -115,8 +80,8 @@ pub spec fn keeps_choices_inside(plan: Plan, folder: Str, inner: Plan) -> Bool {
   inner.excluded_types == plan.excluded_types
     and are_choices_kept(plan.folders, folder, inner.folders)
     and are_choices_kept(plan.files, folder, inner.files)
-    and are_paths_kept(plan.exceptions, folder, inner.exceptions)
-    and are_paths_kept(plan.vital, folder, inner.vital)
+    and paths.are_carried_back(plan.exceptions, folder, inner.exceptions)
+    and paths.are_carried_back(plan.vital, folder, inner.vital)
     and are_keeps_carried_back(plan.keeps, folder, inner.keeps)
     and (inner.folders.get(paths.top) == true) == plan.takes_new_files(folder)
     and inner.vital.has(paths.top) == plan.is_vital(folder)
@@ -131,18 +96,6 @@ spec fn are_choices_kept(choices: Map<Text, Bool>, folder: Str, kept: Map<Text, 
 
   keeps_all and every path, _ in kept {
     path == paths.top or any outer, _ in choices { is_same_place(path, folder, outer) }
-  }
-}
-
-spec fn are_paths_kept(marked: Set<Text>, folder: Str, kept: Set<Text>) -> Bool {
-  spec keeps_all = every outer in marked {
-    if is_inside(outer, folder) {
-      any path in kept { is_same_place(path, folder, outer) }
-    }
-  }
-
-  keeps_all and every path in kept {
-    path == paths.top or any outer in marked { is_same_place(path, folder, outer) }
   }
 }
 
@@ -169,7 +122,7 @@ proof fn carries_back(plan: Plan, inner: Plan, path: Str, folder: Str, outer: St
   require is_same_place(path, folder, outer) and keeps_choices_inside(plan, folder, inner)
   claim treats_alike(plan, outer, inner, path)
 
-  same_type(path, folder, outer)
+  paths.same_type(path, folder, outer)
   same_folder_choice_back(plan, inner, path, folder, outer)
   same_names_back(plan, inner, path, folder, outer)
   same_vital_back(plan, inner, path, folder, outer)
@@ -181,25 +134,26 @@ proof fn same_keeps_back(plan: Plan, inner: Plan, path: Str, folder: Str, outer:
     and are_keeps_carried_back(plan.keeps, folder, inner.keeps)
   claim inner.has_kept_type(path) == plan.has_kept_type(outer)
 
-  same_type(path, folder, outer)
+  paths.same_type(path, folder, outer)
 }
 
 proof fn same_names_back(plan: Plan, inner: Plan, path: Str, folder: Str, outer: Str) {
   require is_same_place(path, folder, outer)
   require are_choices_kept(plan.files, folder, inner.files)
-  require are_paths_kept(plan.exceptions, folder, inner.exceptions)
+  require paths.are_carried_back(plan.exceptions, folder, inner.exceptions)
   claim inner.files.get(path) == plan.files.get(outer)
   claim inner.exceptions.has(path) == plan.exceptions.has(outer)
 
-  same_nesting(path, folder, outer)
+  paths.same_nesting(path, folder, outer)
 }
 
 proof fn same_vital_back(plan: Plan, inner: Plan, path: Str, folder: Str, outer: Str) {
-  require is_same_place(path, folder, outer) and are_paths_kept(plan.vital, folder, inner.vital)
+  require is_same_place(path, folder, outer)
+    and paths.are_carried_back(plan.vital, folder, inner.vital)
   require inner.vital.has(paths.top) == plan.is_vital(folder)
   claim inner.is_vital(path) == plan.is_vital(outer)
 
-  same_nesting(path, folder, outer)
+  paths.same_nesting(path, folder, outer)
 }
 
 proof fn same_folder_choice_back(plan: Plan, inner: Plan, path: Str, folder: Str, outer: Str) {
@@ -208,7 +162,7 @@ proof fn same_folder_choice_back(plan: Plan, inner: Plan, path: Str, folder: Str
   require (inner.folders.get(paths.top) == true) == plan.takes_new_files(folder)
   claim inner.folder_rule(path).includes() == plan.folder_rule(outer).includes()
 
-  same_nesting(path, folder, outer)
+  paths.same_nesting(path, folder, outer)
 }
 
 // Two plans that both carry one folder's choices to the same place, and have no others, agree.
