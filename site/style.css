@@ -7,9 +7,9 @@
   --background: var(--card);
   --font-heading: Charter, "Bitstream Charter", "Iowan Old Style", Georgia, serif;
 
-  /* Each color has one meaning: kept, kept for today only, and at risk. */
-  --kept: light-dark(#0f766e, #3fc1b0);
-  --on-kept: light-dark(#fff, #06231f);
+  /* Each color has one meaning: ticked, ticked for today only, and at risk. */
+  --ticked: light-dark(#0f766e, #3fc1b0);
+  --on-ticked: light-dark(#fff, #06231f);
   --for-now: light-dark(#9a5b00, #f0b54c);
   --for-now-wash: light-dark(#fdf1d6, #3a2c10);
   --risk: light-dark(#b4231c, #ff948a);

@@ -28,7 +28,9 @@ test "a parent is partly ticked until all its files are, and even then takes no 
 }
 
 fn bar_widths(tab: BrowserTab) -> List<F64> {
-  [".scale", ".all", ".kept"].map(part => tab.bounding_box(css(".picked {part}")).width.round())
+  [".scale", ".all", ".backed-up"].map(
+    part => tab.bounding_box(css(".picked {part}")).width.round()
+  )
 }
 
 test "a row's bar shows its share of the listing, and how much of it is ticked" {

@@ -1,4 +1,4 @@
-// Keeps the workspace in the browser, with a history of it for Undo.
+// Stores the workspace in the browser, with a history of it for Undo.
 import codec
 import sha256
 import storage

@@ -120,7 +120,7 @@ test "damage to one saved part loses no other, and starting over clears it" {
 const reminder = "The rules need downloading again"
 const clients = "100 2026-11-01 Casework/Smith.docx\n7 2026-11-01 Photos/p.jpg"
 
-// A test can't list a browser's files, so these have to be all that saved.stet keeps.
+// A test can't list a browser's files, so these have to be all that saved.stet stores.
 const records: List<Text> = [
   "plans/current",
   "schedules/current",
@@ -265,7 +265,7 @@ test "two tabs share their marks, and neither can undo the other's" {
   expect first.is_disabled("Undo")
 }
 
-test "the slips that were kept outlast a listing that can't be read" {
+test "older slips outlast a listing that can't be read" {
   damaged = each("listings/current", "listings/earlier")
   tab = slipping.with_two_marks(slipping.in_november())
   move_on(tab, slipping.december)
@@ -280,14 +280,14 @@ test "the slips that were kept outlast a listing that can't be read" {
   expect waiting(tab) == two_wait and set_aside(tab) == "2 files, 41 B"
 }
 
-// As the page wrote them before it kept slips.
+// As the page wrote them before it had a backlog.
 const old_plan = `{"folders":{"/Finance/":true},"files":{},"excluded_types":[],"exceptions":[],"vital":["/Finance/"]}`
 const old_earlier = `{"entries":[{"path":"/Finance/a","size":5,"modified":"2026-10-01"}],"root":"","as_of":"2026-10-01","skipped_lines":0}`
 
 const old_current =
   old_earlier.replace("/Finance/", "/HR/").replace(`"as_of":"2026-10`, `"as_of":"2026-11`)
 
-test "data from before slips were kept opens with its slips waiting, and keeps them" {
+test "data from before the backlog opens with its slips waiting, and they go on waiting" {
   tab = open_tab("/")
   if each(true, false) {
     tab.store_file("plans/current", old_plan.bytes)

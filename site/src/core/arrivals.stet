@@ -19,7 +19,7 @@ pub fn slipped(arrived: Set<Text>, verdicts: [Verdict]) -> List<Verdict> {
   verdicts.filter(it => not it.is_ticked() and arrived.has(it.entry.path))
 }
 
-// What a file keeps when it's dragged to another folder.
+// What stays the same when a file is dragged to another folder.
 pub data Likeness { name: Text, size: Int, modified: Date }
 
 pub fn likeness(entry: Entry) -> Likeness {
@@ -121,7 +121,7 @@ pub proof fn moves_out_are_seen(earlier: Listing, later: Listing, from: Entry, t
   }
 }
 
-// Moving a file keeps its size and its date, and usually its name.
+// A file that moves has the same size and date, and usually the same name.
 fn find_moves(gone: [Entry], arrived: [Entry]) -> Map<Text, Text> {
   var moves = Map<Text, Text>()
   var namesakes = gone.reversed().group_by(likeness)

@@ -5,8 +5,8 @@ fn moves_between(earlier: [Str], later: [Str]) -> List<(Text, Text)> {
 }
 
 test "a file with the same name, size and date has moved, and one that's still there was copied" {
-  earlier = ["5 2026-01-01 A/x", "5 2026-01-01 A/y", "7 2026-01-01 A/kept"]
-  later = ["5 2026-01-01 B/y", "5 2026-01-01 B/x", "7 2026-01-01 A/kept", "7 2026-01-01 B/kept"]
+  earlier = ["5 2026-01-01 A/x", "5 2026-01-01 A/y", "7 2026-01-01 A/copied"]
+  later = ["5 2026-01-01 B/y", "5 2026-01-01 B/x", "7 2026-01-01 A/copied", "7 2026-01-01 B/copied"]
   expect moves_between(earlier, later) == [("/A/y", "/B/y"), ("/A/x", "/B/x")]
 }
 

@@ -11,7 +11,7 @@ part proofs/listing
 pub data Entry { key path: Text, size: ByteCount, modified: Date } where is_file(path)
 
 // `root` is the folder that was cut off the front of absolute paths. `as_of` is the newest date
-// that could be real. `skipped_lines` is kept since a file that wasn't read can't raise a warning.
+// that could be real. `skipped_lines` is saved since a file that wasn't read can't raise a warning.
 pub data Listing { entries: List<Entry>, root: Text = "", as_of: Date, skipped_lines: Int = 0 }
 
 pub Listing is Json

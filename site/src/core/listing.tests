@@ -1,6 +1,6 @@
 import ./helpers { day, listing_of }
 
-test "relative paths are kept whole, even when they all start in one folder" {
+test "relative paths stay whole, even when they all start in one folder" {
   found = listing_of(["10 2026-12-01 ./Docs/a.txt", "", "20 2026-12-03 Docs//b.txt\r"])
   expect found.paths() == ["/Docs/a.txt", "/Docs/b.txt"]
   expect (found.root, found.bytes(), found.as_of) == ("", 30, day("2026-12-03"))
@@ -42,7 +42,7 @@ test "a server isn't taken to be beneath the top of a Linux disk" {
   expect (later.root, later.paths()) == ("//office/share/", ["/a.txt"])
 }
 
-test "a later listing keeps the earlier root when only one folder is left" {
+test "a later listing has the earlier root when only one folder is left" {
   later = read("1 2026-12-01 /srv/share/Cases/a.txt", day("2027-01-09"), known_root: "/srv/share/")
   expect later.listing.paths() == ["/Cases/a.txt"]
 }
@@ -244,7 +244,7 @@ test "a 12-hour time is reported between spaces, and tabs or commas settle it" (
   }
 }
 
-test "a name that begins like AM or PM is kept whole, unless it could end the time" (
+test "a name that begins like AM or PM stays whole, unless it could end the time" (
   hour: Hour,
   has_seconds: Bool,
 ) {
@@ -395,7 +395,7 @@ test "a tool's quotes never join a name, and a name's own quotes never leave it"
   }
 }
 
-test "a Windows path in quotes keeps its drive or is reported, and empty quotes name nothing" {
+test "a Windows path in quotes is on its drive or is reported, and empty quotes name nothing" {
   found = listing_of([`"D:\Share\a, b"` + "\t1\t2026-12-01", `D:\Share\c` + "\t1\t2026-12-01"])
   expect (found.root, found.paths()) == ("D:/Share/", ["/a, b", "/c"])
   for line in spaced_lines(`'D:\Share\a'`) + ["1\t2026-12-01\t\"\""] {

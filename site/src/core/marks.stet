@@ -1,4 +1,4 @@
-// What she has said that she meant to leave out. Marks are kept apart from the plan, so no tick,
+// What she has said that she meant to leave out. Marks are no part of the plan, so no tick,
 // rule, estimate or warning can depend on them.
 import json { Json }
 import ./paths { is_file, is_folder_path, is_inside, is_same_place, is_type }
@@ -6,25 +6,26 @@ import ./slip_groups { Scope }
 import ./slips { Slip }
 
 // `folders` and `file_types` are always set aside. The others are single slips, in two sets since a
-// fresh slip can have the path of one that was kept, and a correction can bring that one back.
+// fresh slip can have the path of an older one, and a correction can bring that one back.
 pub type Marks {
   pub readonly folders: Set<Text> = Set(),
   pub readonly file_types: Set<Text> = Set(),
-  pub readonly kept: Set<Text> = Set(),
+  pub readonly older: Set<Text> = Set(),
   pub readonly fresh: Set<Text> = Set(),
 }
   claim every folder in @folders { is_folder_path(folder) }
   claim every file_type in @file_types { is_type(file_type) }
-  claim every path in @kept { is_file(path) }
+  claim every path in @older { is_file(path) }
   claim every path in @fresh { is_file(path) }
 
-pub Marks is Json
+// Saved data calls the marks on older slips "kept", which has nothing to do with kept types.
+pub Marks is Json { older as "kept" }
 
 pub fn Marks.new() -> Marks { Marks {} }
 
 // Whether this very slip was marked.
 pub fn Marks.names(self, slip: Slip) -> Bool {
-  if slip.is_fresh { @fresh.has(slip.path()) } else { @kept.has(slip.path()) }
+  if slip.is_fresh { @fresh.has(slip.path()) } else { @older.has(slip.path()) }
 }
 
 // Whether a slip is of a type, or beneath a folder, that's always set aside.
@@ -49,7 +50,7 @@ pub fn Marks.triage(self, slips: [Slip]) -> Triage {
   // Each slip either waits or is set aside.
   claim every slip in slips { result.waiting.has(slip) != result.set_aside.has(slip) }
 
-  // Only a mark of hers keeps a slip from waiting, and nothing keeps a vital one from it.
+  // Only a mark of hers stops a slip from waiting, and nothing stops a vital one.
   claim every slip in result.set_aside {
     slips.has(slip) and not slip.verdict.is_exposed and (@names(slip) or @reaches(slip))
   }
@@ -73,19 +74,19 @@ pub fn Marks.triage(self, slips: [Slip]) -> Triage {
 }
 
 pub fn Marks.set_named(edit self, slips: [Slip], is_marked: Bool) {
-  // It changes just these slips, and not a fresh one at a kept one's path.
+  // It changes just these slips, and not a fresh one at an older one's path.
   claim every other: Slip {
     is_chosen = any it in slips { it.path() == other.path() and it.is_fresh == other.is_fresh }
     @names(other) == if is_chosen { is_marked } else { (old self).names(other) }
   }
 
-  claim identical(self, Marks { ..old self, kept: @kept, fresh: @fresh })
+  claim identical(self, Marks { ..old self, older: @older, fresh: @fresh })
 
   for slip in slips {
     if slip.is_fresh {
       put(edit @fresh, slip.path(), is_marked)
     } else {
-      put(edit @kept, slip.path(), is_marked)
+      put(edit @older, slip.path(), is_marked)
     }
   }
 }
@@ -113,7 +114,7 @@ pub fn Marks.set_always(edit self, scope: Scope, is_marked: Bool) {
     @is_always(other) == if other == scope { is_marked } else { (old self).is_always(other) }
   }
 
-  claim identical(@kept, old @kept) and identical(@fresh, old @fresh)
+  claim identical(@older, old @older) and identical(@fresh, old @fresh)
 
   match scope {
     :folder(folder) => put(edit @folders, folder, is_marked)
@@ -126,21 +127,21 @@ fn put(edit marked: Set<Text>, name: Str, is_marked: Bool) {
 }
 
 // Returns the marks for when these slips go into the backlog. Those on any other file end.
-pub fn Marks.kept_for(self, slips: [Slip]) -> Marks {
+pub fn Marks.for_backlog(self, slips: [Slip]) -> Marks {
   claim every path: Text {
-    result.kept.has(path) == any it in slips { it.path() == path and @names(it) }
+    result.older.has(path) == any it in slips { it.path() == path and @names(it) }
   }
 
   claim result.fresh.is_empty()
-  claim identical(result, Marks { ..self, kept: result.kept, fresh: result.fresh })
+  claim identical(result, Marks { ..self, older: result.older, fresh: result.fresh })
 
-  kept = Set.of(slips.filter(it => @names(it)).map(it => it.verdict.entry.path))
-  Marks { ..copy self, kept, fresh: Set() }
+  older = Set.of(slips.filter(it => @names(it)).map(it => it.verdict.entry.path))
+  Marks { ..copy self, older, fresh: Set() }
 }
 
 // Whether a path has the marks that `other_path` has among some others.
 pub spec fn Marks.treats_alike(self, path: Str, other: Marks, other_path: Str) -> Bool {
-  other.kept.has(other_path) == @kept.has(path)
+  other.older.has(other_path) == @older.has(path)
     and other.fresh.has(other_path) == @fresh.has(path)
     and other.file_types == @file_types
     and other.is_in_marked_folder(other_path) == @is_in_marked_folder(path)
@@ -181,7 +182,7 @@ pub fn Marks.put_beneath(self, folder: Str) -> Marks {
   Marks {
     ..copy self,
     folders: paths.put_all_beneath(@folders, folder),
-    kept: paths.put_all_beneath(@kept, folder),
+    older: paths.put_all_beneath(@older, folder),
     fresh: paths.put_all_beneath(@fresh, folder),
   }
 }
@@ -200,7 +201,7 @@ fn Marks.seen_from(self, folder: Str) -> Marks {
   var inner = Marks {
     ..copy self,
     folders: paths.all_seen_from(@folders, folder),
-    kept: paths.all_seen_from(@kept, folder),
+    older: paths.all_seen_from(@older, folder),
     fresh: paths.all_seen_from(@fresh, folder),
   }
 

@@ -200,7 +200,7 @@ data Model {
   before: Disk,
   now: Disk,
   at_paste: Workspace,
-  kept: List<Stray?> = [none, none, none],
+  older: List<Stray?> = [none, none, none],
   named: Set<(Int, Text, Int)> = Set(),
   always: Set<Text> = Set(),
   keepers: Set<Text> = Set(),
@@ -209,9 +209,9 @@ data Model {
 fn Model.stray(self, file: File, workspace: Workspace) -> Stray? {
   path = try @now.path(file)
   if is_in(workspace, path) { return none }
-  if @month == 0 or @before.path(file) == path { return @kept[file] }
+  if @month == 0 or @before.path(file) == path { return @older[file] }
   from = @before.path(file) else return Stray { month: @month }
-  earlier = @kept[file] else Stray { month: @month }
+  earlier = @older[file] else Stray { month: @month }
   Stray {
     month: @month,
     was_vital: vital_round(workspace, path).is_empty()
@@ -236,7 +236,7 @@ fn Model.told(self, file: File, workspace: Workspace) -> (Text, Bool, Bool, Bool
 }
 
 fn Model.move_on(edit self, edit workspace: Workspace, disk: Disk) {
-  @kept = List.filled_by(3, file => @stray(file, workspace))
+  @older = List.filled_by(3, file => @stray(file, workspace))
   @at_paste = copy workspace
   @at_paste.plan.forget_files_except(Set.of(workspace.current?.paths() else []))
   (@month, @before, @now) = (@month + 1, copy @now, disk)

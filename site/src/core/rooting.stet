@@ -109,16 +109,16 @@ pub fn Plan.seen_from(self, folder: Str) -> Plan {
     if is_same_place(path, folder, outer) { carries_back(self, result, path, folder, outer) }
   }
 
-  // A choice is kept even while another hides it, as one vital folder does inside another.
-  claim keeps_choices_inside(self, folder, result)
+  // A choice is carried even while another hides it, as one vital folder does inside another.
+  claim is_carried_back(self, folder, result)
 
   var inner = Plan {
-    folders: choices_inside(@folders, folder),
-    files: choices_inside(@files, folder),
+    folders: choices_seen_from(@folders, folder),
+    files: choices_seen_from(@files, folder),
     excluded_types: copy @excluded_types,
     exceptions: paths.all_seen_from(@exceptions, folder),
     vital: paths.all_seen_from(@vital, folder),
-    keeps: keeps_inside(@keeps, folder),
+    keeps: keeps_seen_from(@keeps, folder),
   }
 
   // The new top also stands for the folders round it.
@@ -127,24 +127,24 @@ pub fn Plan.seen_from(self, folder: Str) -> Plan {
   inner
 }
 
-fn choices_inside(choices: Map<Text, Bool>, folder: Str) -> Map<Text, Bool> {
+fn choices_seen_from(choices: Map<Text, Bool>, folder: Str) -> Map<Text, Bool> {
   proved require is_folder_path(folder)
   proved require every path, _ in choices { is_path(path) }
-  claim are_choices_kept(choices, folder, result)
+  claim are_choices_carried_back(choices, folder, result)
   claim every path, _ in result {
     any outer, _ in choices { is_same_place(path, folder, outer) }
   }
 
-  var kept = Map<Text, Bool>()
+  var inner = Map<Text, Bool>()
   for outer, is_ticked in choices {
-    if paths.seen_from(outer, folder) is some(path) { kept[path] = is_ticked }
+    if paths.seen_from(outer, folder) is some(path) { inner[path] = is_ticked }
   }
 
-  kept
+  inner
 }
 
 // A type that's kept in a folder round the new top is kept in that top.
-fn keeps_inside(keeps: Set<Keep>, folder: Str) -> Set<Keep> {
+fn keeps_seen_from(keeps: Set<Keep>, folder: Str) -> Set<Keep> {
   proved require is_folder_path(folder)
   proved require every keep in keeps { is_folder_path(keep.folder) }
   claim are_keeps_carried_back(keeps, folder, result)

@@ -24,7 +24,7 @@ pub spec fn Notes.says_as(self, other: Notes) -> Bool {
   self == Notes { ..other, origin: @origin } and (@origin is none) == (other.origin is none)
 }
 
-// A fresh slip arrived with the current listing, and any other was kept from before.
+// A fresh slip arrived with the current listing, and an older one comes from the backlog.
 pub data Slip { verdict: Verdict, notes: Notes, is_fresh: Bool }
 
 pub fn Slip.path(self) -> Str { @verdict.entry.path }
@@ -73,14 +73,14 @@ pub fn Backlog.lined_up_with(self, later: Listing) -> Backlog {
   }
 
   claim every outer, notes in result.notes {
-    any path, kept in @notes { is_same_place(path, top, outer) and notes.says_as(kept) }
+    any path, older in @notes { is_same_place(path, top, outer) and notes.says_as(older) }
   }
 
   folder = later.place_of_root(@root)
   var notes = Map<Text, Notes>()
-  for path, kept in @notes {
-    origin = kept.origin.map(it => paths.put_beneath(it, folder))
-    notes[paths.put_beneath(path, folder)] = Notes { ..kept, origin }
+  for path, older in @notes {
+    origin = older.origin.map(it => paths.put_beneath(it, folder))
+    notes[paths.put_beneath(path, folder)] = Notes { ..older, origin }
   }
 
   Backlog { root: later.root, notes, plan: @plan.put_beneath(folder) }
@@ -127,15 +127,15 @@ pub fn find(
     }
   }
 
-  kept = verdicts.filter_map(verdict => {
+  older = verdicts.filter_map(verdict => {
     if verdict.is_ticked() or has_arrived(verdict.entry.path, comparison) { return none }
     Slip { verdict, notes: try backlog.notes.get(verdict.entry.path), is_fresh: false }
   })
 
-  latest = comparison else return kept
+  latest = comparison else return older
   fresh = arrivals.slipped(latest.arrived, verdicts)
   namesakes = precious_namesakes(fresh, plan, latest, backlog)
-  kept + fresh.map(verdict => {
+  older + fresh.map(verdict => {
     namesake = namesakes.get(likeness(verdict.entry))
     notes = fresh_notes(verdict.entry.path, namesake, plan, latest, backlog)
     Slip { verdict, notes, is_fresh: true }

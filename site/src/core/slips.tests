@@ -39,7 +39,7 @@ test "only a slip that's ticked as a listing is pasted becomes an ordinary file"
   expect workspace.slips().is_empty() == is_ticked_then
 }
 
-test "a slip keeps its notes as they stood, through changes of plan and further moves" {
+test "a slip's notes stay as they stood, through changes of plan and further moves" {
   var workspace = starting_in("Vital")
   for number in 2..=3 { workspace.move_on(listing_with(["Out/x"], month: number)) }
   workspace.plan.set_vital("/Vital/", false)
@@ -78,7 +78,7 @@ test "of the files that a slip is like, the gravest is given as its origin, in a
   expect notes_of(workspace) == [notes, notes]
 }
 
-test "alike files that move out together each keep their own origin" {
+test "alike files that move out together each have their own origin" {
   var workspace = starting_in("Ticked")
   workspace.correct(listing_with(["Ticked/A/x", "Ticked/B/x"], month: 1))
   workspace.move_on(listing_with(["Out/A/x", "Out/B/x"], month: 2))
@@ -86,13 +86,13 @@ test "alike files that move out together each keep their own origin" {
 }
 
 test "a slip and its origin stay with their files when the start moves" {
-  (kept, moved) = ("1 2026-01-01 /srv/share/k", "5 2025-01-01 /srv/share/B/x")
-  var workspace = Workspace.starting(listing_of([kept, "5 2025-01-01 /srv/share/A/x"]))
-  workspace.move_on(listing_of([kept, moved]))
-  workspace.move_on(listing_of([kept, moved, "9 2026-03-01 /srv/B/x"]))
+  (unmoved, moved) = ("1 2026-01-01 /srv/share/k", "5 2025-01-01 /srv/share/B/x")
+  var workspace = Workspace.starting(listing_of([unmoved, "5 2025-01-01 /srv/share/A/x"]))
+  workspace.move_on(listing_of([unmoved, moved]))
+  workspace.move_on(listing_of([unmoved, moved, "9 2026-03-01 /srv/B/x"]))
   expect workspace.slips().map(it => ("{it.path()}", it.is_fresh))
     == [("/share/B/x", false), ("/B/x", true)]
   expect notes_of(workspace)[0].origin == "/share/A/x"
-  workspace.correct(listing_of([kept, moved]))
+  workspace.correct(listing_of([unmoved, moved]))
   expect notes_of(workspace) == [Notes { since: day("2026-01-01"), origin: "/A/x" }]
 }

@@ -183,12 +183,12 @@ pub fn Plan.set_vital(edit self, folder: Str, is_vital: Bool) {
   if is_vital { @vital.add(folder) } else { _ = @vital.swap_remove(folder) }
 }
 
-pub fn Plan.forget_files_except(edit self, kept: Set<Text>) {
+pub fn Plan.forget_files_except(edit self, listed: Set<Text>) {
   claim identical(self, Plan { ..old self, files: @files, exceptions: @exceptions })
   claim every path: Text {
-    if kept.has(path) { @rule_for(path) == (old self).rule_for(path) } else { not @names(path) }
+    if listed.has(path) { @rule_for(path) == (old self).rule_for(path) } else { not @names(path) }
   }
 
-  @files.retain((path, _) => kept.has(path))
-  @exceptions.retain(path => kept.has(path))
+  @files.retain((path, _) => listed.has(path))
+  @exceptions.retain(path => listed.has(path))
 }

@@ -94,7 +94,7 @@ pub fn Workspace.move_on(edit self, later: Listing) {
   spec top = if old @current is some(before) { later.place_of(before) } else { paths.top }
 
   // A new file doesn't inherit the choice for a deleted one of the same name, so it follows its
-  // folder. A file that was already listed keeps its rule.
+  // folder. A file that was already listed has the same rule.
   claim if old @current is some(before) and top == paths.top {
     every path: Text {
       if before.paths().has(path) {
@@ -156,7 +156,7 @@ pub fn Workspace.move_on(edit self, later: Listing) {
     @marks.file_types == old @marks.file_types and every path: Text {
       every outer: Text {
         if paths.is_same_place(path, top, outer) {
-          @marks.kept.has(outer)
+          @marks.older.has(outer)
               == (any slip in slipped { slip.path() == path and (old @marks).names(slip) })
             and @marks.is_in_marked_folder(outer) == (old @marks).is_in_marked_folder(path)
         }
@@ -182,8 +182,8 @@ pub fn Workspace.move_on(edit self, later: Listing) {
     }
 
     @backlog = Frozen.of(Backlog.of(still_out, @plan, before.root))
-    @marks = @marks.kept_for(still_out)
-    spec kept_marks = @marks
+    @marks = @marks.for_backlog(still_out)
+    spec backlog_marks = @marks
     folder = later.place_of(before)
     if folder != paths.top {
       @plan = @plan.put_beneath(folder)
@@ -192,7 +192,9 @@ pub fn Workspace.move_on(edit self, later: Listing) {
 
     prove every path: Text {
       every outer: Text {
-        if paths.is_same_place(path, folder, outer) { kept_marks.treats_alike(path, @marks, outer) }
+        if paths.is_same_place(path, folder, outer) {
+          backlog_marks.treats_alike(path, @marks, outer)
+        }
       }
     }
   }

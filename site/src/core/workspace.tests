@@ -65,7 +65,7 @@ type Step =
   | move_on([Bool; 5])
   | correct([Bool; 5])
 
-// What README.md says of ticks, kept as an answer for each file and folder, with no rules at all.
+// What README.md says of ticks, held as an answer for each file and folder, with no rules at all.
 data Model {
   listed: List<Text>,
   takes_new_files: List<Bool> = [false, false, false],
@@ -130,7 +130,7 @@ fn those_that(among: [Text], exists: [Bool]) -> List<Text> {
   among.filter(path => exists[among.find(path) else panic("it's one of them")])
 }
 
-test "over the months, listed files keep their ticks and all others follow their folders" (
+test "over the months, listed files' ticks stay and all others follow their folders" (
   steps: [Step; 12],
 ) {
   var workspace = Workspace.starting(listing_with(files)), model = Model { listed: files }
@@ -313,7 +313,7 @@ test "whatever was chosen under a wrong listing, its correction changes no file 
   }
 }
 
-test "a first listing's replacement starts where it would alone, and keeps the choices under it" (
+test "a first listing's replacement starts where it would alone, with the choices under it" (
   first: Disk,
   choices: FirstChoices,
   rounds: [([Choice; 4], Disk); 3],

@@ -1,4 +1,4 @@
-// A browser may clear its storage before next month, so the workspace can be kept in a file too.
+// A browser may clear its storage before next month, so the workspace can be saved in a file too.
 import browser
 import json
 import uploads

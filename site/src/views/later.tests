@@ -100,9 +100,11 @@ test "a correction is refused only if it would change nothing" {
 
 fn with_files(names: [Str]) -> Text { in_share(names.map(it => "100 2026-11-02 {it}").join("\n")) }
 
-test "correcting a listing that started too high keeps every tick, exception and vital folder" {
-  kept = ["Finance/a.xlsx", "Casework/one.mp4", "Casework/two.mp4", "Photos/p.jpg", "Photos/q.jpg"]
-  six = with_files(kept[..] + ["Photos/r.jpg"])
+test "correcting a listing that started too high loses no tick, exception or vital folder" {
+  ticked = [
+    "Finance/a.xlsx", "Casework/one.mp4", "Casework/two.mp4", "Photos/p.jpg", "Photos/q.jpg",
+  ]
+  six = with_files(ticked[..] + ["Photos/r.jpg"])
   tab = open_with(six)
   for folder in ["Finance", "Casework"] {
     tick(tab, folder)
@@ -113,7 +115,7 @@ test "correcting a listing that started too high keeps every tick, exception and
   click_row(tab, "Photos")
   tab.click(role(:tab, "Types"))
   tab.click("Exclude .mp4")
-  for path in kept[1..] { tick(tab, path) }
+  for path in ticked[1..] { tick(tab, path) }
   rules = written_rules(tab)
   expect rules == [
     "+ */",
@@ -134,7 +136,7 @@ test "correcting a listing that started too high keeps every tick, exception and
   expect written_rules(tab) == rules
 }
 
-test "a correction keeps what was chosen beside the old top, inside the right folder" {
+test "what was chosen beside the old top, inside the right folder, outlasts a correction" {
   right = with_files(["Office/a.xlsx", "Casework/b.docx"])
   tab = open_with(with_files(["Office/a.xlsx"]))
   tick(tab, "All files")

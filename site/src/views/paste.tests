@@ -84,13 +84,13 @@ test "a long listing that's pasted after a short one is added to it" {
 }
 
 test "a paste replaces just what's selected, however long it is" {
-  (keys, kept) = each(("ctrl+end", 1), ("ctrl+home", 1), ("ctrl+a", 0))
+  (keys, left) = each(("ctrl+end", 1), ("ctrl+home", 1), ("ctrl+a", 0))
   (pasted, count) = each(("1000 2027-01-01 b.txt\n", 1), (long_listing("Photos"), 3000))
   tab = open_tab("/")
   tab.paste("Listing", "1000 2027-01-01 Café/a.txt\n")
   tab.press(keys)
   tab.paste("Listing", pasted)
-  expect tab.has_text(css(".preview"), "Found {words.files(kept + count)},")
+  expect tab.has_text(css(".preview"), "Found {words.files(left + count)},")
   expect tab.count(css(".skipped")) == 0
 }
 

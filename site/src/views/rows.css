@@ -1,5 +1,5 @@
 .target { display: grid; flex: none; place-items: center; width: 28px; height: 32px; cursor: pointer }
-.target:hover :global(.tick) { box-shadow: 0 0 0 3px color-mix(in srgb, var(--kept) 25%, transparent) }
+.target:hover :global(.tick) { box-shadow: 0 0 0 3px color-mix(in srgb, var(--ticked) 25%, transparent) }
 .kind { flex: none; margin-right: 2px; color: var(--muted-foreground) }
 .name { min-width: 3ch; overflow: hidden; text-overflow: ellipsis; white-space: pre }
 .folder { font-weight: 550 }
@@ -29,7 +29,7 @@
 .arrival { flex: none; margin-left: 4px; padding: 1px 8px; border-radius: 99px; background: var(--muted); font-size: 0.75rem; line-height: 1.5 }
 .notes { flex: none; margin-left: auto; padding-left: 8px }
 .future { color: var(--muted-foreground); font-size: 0.75rem }
-.joins { color: var(--kept) }
+.joins { color: var(--ticked) }
 .missed { padding: 2px 8px; border-radius: 99px; background: var(--for-now-wash); color: var(--for-now) }
 
 .weight {
@@ -43,7 +43,7 @@
 .weight small { color: var(--muted-foreground); font-size: inherit }
 .scale { flex: none; width: 80px; margin-left: 8px }
 .all { display: block; min-width: 3px; height: 8px; overflow: hidden; border-radius: 2px; background: var(--track) }
-.kept { display: block; height: 100%; background: var(--kept); transition: width 200ms }
+.backed-up { display: block; height: 100%; background: var(--ticked); transition: width 200ms }
 
 @container (max-width: 620px) {
   .scale, .weight small { display: none }

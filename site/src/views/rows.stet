@@ -107,7 +107,7 @@ view Weight(bytes: Int, ticked_bytes: Int) {
   </span>
   <span class="scale" aria-hidden="true">
     <span class="all" style.width="{words.percent(bytes, desk.total.bytes)}%">
-      <span class="kept" style.width="{words.percent(ticked_bytes, bytes)}%"></span>
+      <span class="backed-up" style.width="{words.percent(ticked_bytes, bytes)}%"></span>
     </span>
   </span>
 }

@@ -24,7 +24,7 @@ pub view RulesPanel() {
     }
   )
 
-  task keep_in_sight {
+  task scroll_into_sight {
     restart on @deciding
 
     if @deciding is some(number) { Window.scroll_to_row("rules", "{number}", -96.0) }

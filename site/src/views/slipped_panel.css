@@ -5,7 +5,7 @@
   justify-content: space-between;
   gap: 8px;
   padding: 12px 14px;
-  border: 1px dashed var(--kept);
+  border: 1px dashed var(--ticked);
   border-radius: 10px;
 }
 

@@ -5,8 +5,8 @@ figcaption { display: flex; justify-content: space-between; margin-top: 4px; col
 .plot { position: relative; display: flex; align-items: end; gap: 2px; height: 11rem; border-bottom: 1px solid var(--border) }
 .crowded { gap: 0 }
 .night { display: flex; flex: 1; align-items: end; min-width: 0; border-radius: 2px 2px 0 0; transition: height 200ms }
-.night, .later { background: color-mix(in srgb, var(--kept) 38%, var(--card)) }
-.first { width: 100%; background: var(--kept) }
+.night, .later { background: color-mix(in srgb, var(--ticked) 38%, var(--card)) }
+.first { width: 100%; background: var(--ticked) }
 .over { background: color-mix(in srgb, var(--risk) 45%, var(--card)) }
 .over .first { background: var(--risk) }
 .limit { position: absolute; inset-inline: 0; border-top: 1.5px dashed var(--foreground); pointer-events: none }

@@ -12,8 +12,8 @@
 }
 
 .tick :global(svg) { width: 13px; height: 13px; stroke-width: 3.5 }
-.ticked_folder { border-color: var(--kept); background: var(--kept); color: var(--on-kept) }
-.file.tick-full { border-color: var(--kept); color: var(--kept) }
+.ticked_folder { border-color: var(--ticked); background: var(--ticked); color: var(--on-ticked) }
+.file.tick-full { border-color: var(--ticked); color: var(--ticked) }
 
 .unticked_folder:not(.tick-empty) {
   border: 1.5px dashed var(--for-now);

@@ -12,4 +12,4 @@ header {
 .rows { flex: 1; min-height: 0; container-type: inline-size }
 .tree { box-sizing: border-box; height: 100%; padding: 6px 8px; border: 0; background: none; font-size: 0.9375rem }
 .tree-line { height: 32px; border-radius: 6px }
-.picked { background: color-mix(in srgb, var(--kept) 11%, transparent) }
+.picked { background: color-mix(in srgb, var(--ticked) 11%, transparent) }

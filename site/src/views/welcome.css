@@ -10,7 +10,7 @@
 
 .pitch { display: grid; justify-items: start; gap: 20px }
 h1 { display: flex; align-items: center; gap: 12px; margin: 0; font-size: clamp(1.7rem, 4vw, 2.7rem) }
-h1 :global(svg) { color: var(--kept) }
+h1 :global(svg) { color: var(--ticked) }
 h2, p { margin: 0 }
 .lead { font-family: var(--font-heading); font-size: 1.4rem; line-height: 1.35 }
 .start { display: grid; grid-template-columns: minmax(0, 1fr); gap: 8px; padding: 24px }
@@ -20,8 +20,8 @@ figure { display: grid; gap: 8px; margin: 0; padding: 14px }
 figcaption { margin: 0; color: var(--muted-foreground); font-size: 0.8125rem }
 figure div { display: flex; align-items: center; gap: 8px }
 .child { padding-left: 22px }
-.later { margin: -4px -6px; padding: 4px 8px 4px 28px; border-radius: 6px; background: color-mix(in srgb, var(--kept) 11%, transparent) }
-.later small { margin-left: auto; color: var(--kept); font-weight: 600 }
+.later { margin: -4px -6px; padding: 4px 8px 4px 28px; border-radius: 6px; background: color-mix(in srgb, var(--ticked) 11%, transparent) }
+.later small { margin-left: auto; color: var(--ticked); font-weight: 600 }
 .lost { background: var(--risk-wash) }
 .lost small { color: var(--risk) }
 

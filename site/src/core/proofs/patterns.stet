@@ -5,7 +5,7 @@ proof fn catches_file(named: Str, path: Str) {
   claim catches(named.bytes.flat_map(escaped), path.bytes) == (named == path)
 
   name_fits(named.bytes, [], path.bytes)
-  keeps_first_slash(named.bytes)
+  first_slash_stays(named.bytes)
   gains_no_last_slash(named.bytes)
 }
 
@@ -14,7 +14,7 @@ proof fn catches_contents(folder: Str, path: Str) {
   claim catches(folder.bytes.flat_map(escaped) + "**".bytes, path.bytes) == path.starts_with(folder)
 
   name_fits(folder.bytes, "**".bytes, path.bytes)
-  keeps_first_slash(folder.bytes)
+  first_slash_stays(folder.bytes)
 }
 
 proof fn catches_anything(path: Str) { claim catches(['*'], path.bytes) }
@@ -36,7 +36,7 @@ proof fn catches_type_inside(folder: Str, file_type: Str, path: Str) {
     == (path.starts_with(folder) and type_of(path) == file_type)
 
   name_fits(folder.bytes, rest, path.bytes)
-  keeps_first_slash(folder.bytes)
+  first_slash_stays(folder.bytes)
   ending_gains_no_last_slash(file_type.bytes)
   if path.starts_with(folder) {
     ending_fits_at_any_depth(file_type.bytes, path.bytes[folder.size..])
@@ -54,7 +54,7 @@ proof fn ending_gains_no_last_slash(ending: [u8]) {
   claim ending.flat_map(in_either_case).last() != '/'
 }
 
-proof fn keeps_first_slash(name: [u8]) {
+proof fn first_slash_stays(name: [u8]) {
   require name.first() == '/'
   claim name.flat_map(escaped).first() == '/'
 }

@@ -5,11 +5,11 @@ spec fn are_choices_carried(
   folder: Str,
   carried: Map<Text, Bool>,
 ) -> Bool {
-  spec keeps_all = every path, is_ticked in choices {
+  spec has_all = every path, is_ticked in choices {
     any outer, it in carried { is_same_place(path, folder, outer) and it == is_ticked }
   }
 
-  keeps_all and every outer, _ in carried {
+  has_all and every outer, _ in carried {
     any path, _ in choices { is_same_place(path, folder, outer) }
   }
 }
@@ -76,10 +76,10 @@ proof fn same_folder_choice(plan: Plan, larger: Plan, path: Str, folder: Str, ou
 
 // Whether `inner` has all the choices that `plan` has inside `folder`, and no others but for its
 // top.
-pub spec fn keeps_choices_inside(plan: Plan, folder: Str, inner: Plan) -> Bool {
+pub spec fn is_carried_back(plan: Plan, folder: Str, inner: Plan) -> Bool {
   inner.excluded_types == plan.excluded_types
-    and are_choices_kept(plan.folders, folder, inner.folders)
-    and are_choices_kept(plan.files, folder, inner.files)
+    and are_choices_carried_back(plan.folders, folder, inner.folders)
+    and are_choices_carried_back(plan.files, folder, inner.files)
     and paths.are_carried_back(plan.exceptions, folder, inner.exceptions)
     and paths.are_carried_back(plan.vital, folder, inner.vital)
     and are_keeps_carried_back(plan.keeps, folder, inner.keeps)
@@ -87,14 +87,18 @@ pub spec fn keeps_choices_inside(plan: Plan, folder: Str, inner: Plan) -> Bool {
     and inner.vital.has(paths.top) == plan.is_vital(folder)
 }
 
-spec fn are_choices_kept(choices: Map<Text, Bool>, folder: Str, kept: Map<Text, Bool>) -> Bool {
-  spec keeps_all = every outer, is_ticked in choices {
+spec fn are_choices_carried_back(
+  choices: Map<Text, Bool>,
+  folder: Str,
+  inner: Map<Text, Bool>,
+) -> Bool {
+  spec has_all = every outer, is_ticked in choices {
     if is_inside(outer, folder) {
-      any path, it in kept { is_same_place(path, folder, outer) and it == is_ticked }
+      any path, it in inner { is_same_place(path, folder, outer) and it == is_ticked }
     }
   }
 
-  keeps_all and every path, _ in kept {
+  has_all and every path, _ in inner {
     path == paths.top or any outer, _ in choices { is_same_place(path, folder, outer) }
   }
 }
@@ -119,7 +123,7 @@ spec fn stands_for(keep: Keep, folder: Str, outer: Keep) -> Bool {
 }
 
 proof fn carries_back(plan: Plan, inner: Plan, path: Str, folder: Str, outer: Str) {
-  require is_same_place(path, folder, outer) and keeps_choices_inside(plan, folder, inner)
+  require is_same_place(path, folder, outer) and is_carried_back(plan, folder, inner)
   claim treats_alike(plan, outer, inner, path)
 
   paths.same_type(path, folder, outer)
@@ -139,7 +143,7 @@ proof fn same_keeps_back(plan: Plan, inner: Plan, path: Str, folder: Str, outer:
 
 proof fn same_names_back(plan: Plan, inner: Plan, path: Str, folder: Str, outer: Str) {
   require is_same_place(path, folder, outer)
-  require are_choices_kept(plan.files, folder, inner.files)
+  require are_choices_carried_back(plan.files, folder, inner.files)
   require paths.are_carried_back(plan.exceptions, folder, inner.exceptions)
   claim inner.files.get(path) == plan.files.get(outer)
   claim inner.exceptions.has(path) == plan.exceptions.has(outer)
@@ -158,7 +162,7 @@ proof fn same_vital_back(plan: Plan, inner: Plan, path: Str, folder: Str, outer:
 
 proof fn same_folder_choice_back(plan: Plan, inner: Plan, path: Str, folder: Str, outer: Str) {
   require is_same_place(path, folder, outer)
-  require are_choices_kept(plan.folders, folder, inner.folders)
+  require are_choices_carried_back(plan.folders, folder, inner.folders)
   require (inner.folders.get(paths.top) == true) == plan.takes_new_files(folder)
   claim inner.folder_rule(path).includes() == plan.folder_rule(outer).includes()
 
