@@ -2,6 +2,7 @@
 import time { Date }
 import ./listing { Listing }
 import ./plan { Plan }
+import ./reader
 import ./space { Schedule }
 import ./workspace { Workspace }
 
@@ -77,7 +78,7 @@ fn line(size: Int, modified: Date, path: Str) -> Text { "{size}\t{modified}\t{pa
 pub fn first_listing() -> Listing {
   files = december.flat_map(batch => batch.files())
   text = files.map(((size, modified, path)) => line(size, modified, path)).join("")
-  listing.read(text, day("2026-12-04")).listing
+  reader.read(text, day("2026-12-04")).listing
 }
 
 pub fn later_listing() -> Listing {
@@ -88,7 +89,7 @@ pub fn later_listing() -> Listing {
     line(size, if is_in_daily_use { today } else { modified }, moved_in_january(path) else path)
   })
 
-  listing.read(lines.join(""), today).listing
+  reader.read(lines.join(""), today).listing
 }
 
 pub fn workspace() -> Workspace {

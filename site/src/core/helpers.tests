@@ -1,11 +1,12 @@
 import time { Date }
 import ./listing { Listing }
 import ./paths
+import ./reader
 
 pub fn day(text: Str) -> Date { Date.parse(text) else panic("not a date") }
 
 pub fn listing_of(lines: [Str]) -> Listing {
-  listing.read(lines.join("\n"), day("2027-01-09")).listing
+  reader.read(lines.join("\n"), day("2027-01-09")).listing
 }
 
 // Lists a file at each place. They share one old date, and each is as large as its name is long. So

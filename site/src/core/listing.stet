@@ -1,12 +1,10 @@
-// The files that existed on one day, read from what the administrator pasted.
+// The files that existed on one day.
 import json { Json }
 import time { Date }
-import ./drives
-import ./lines { Line, Parsed }
 import ./paths { is_file, is_folder, is_folder_path }
 import ./sizes { ByteCount }
 
-part proofs/listing
+part lining_up
 
 pub data Entry { key path: Text, size: ByteCount, modified: Date } where is_file(path)
 
@@ -16,258 +14,9 @@ pub data Listing { entries: List<Entry>, root: Text = "", as_of: Date, skipped_l
 
 pub Listing is Json
 
-pub table Problem | explanation: Str {
-  shape           | "needs a size, a date such as 2027-01-31, and a path"
-  am_or_pm        | "has an AM or PM that could be part of the time or of the path (tabs or commas between the columns would settle it)"
-  column_order    | "could be read as two different files, and the other lines don't settle which column is the path"
-  quoted          | "has its path in quotes, which may or may not be part of the name (take them off, or put ./ before them if they are)"
-  garbled         | "has a garbled name, which needs changing on the disk before a rule can match it"
-  path            | "has a path that a rule can't name"
-  drive           | "isn't on this listing's drive or server, so it needs a plan of its own"
-  repeat          | "repeats an earlier path"
-  size            | "takes the total past a petabyte"
-}
-
-pub data Skipped { key number: Int, text: Text, problem: Problem }
-pub data Reading { listing: Listing, skipped: List<Skipped> }
-
 pub fn Listing.paths(self) -> List<Text> { @entries.map(entry => entry.path) }
 pub fn Listing.bytes(self) -> Int { @entries.sum(entry => entry.size) }
 
 pub fn Listing.is_usable(self) -> Bool {
   not @entries.is_empty() and Set.of(@paths()).size == @entries.size
-}
-
-// What a path here is called on the disk.
-pub spec fn Listing.on_disk(self, path: Str) -> [u8] { @root.bytes + path.bytes[1..] }
-
-// Returns the folder here that was the top of `before`. That's still the top, unless this listing
-// has absolute paths that start higher up.
-pub fn Listing.place_of(self, before: Listing) -> Text {
-  claim is_folder_path(result)
-  claim result == paths.top or (is_folder(@root) and @on_disk(result) == before.root.bytes)
-  claim result == paths.top or before.root.ends_with(result)
-
-  @place_of_root(before.root)
-}
-
-// The same, given only the `root` of the listing before.
-pub fn Listing.place_of_root(self, old_root: Str) -> Text {
-  claim is_folder_path(result)
-
-  folder = @folder_at(old_root)
-  if @entries.any(entry => paths.is_inside(entry.path, folder)) { folder } else { paths.top }
-}
-
-// Returns what another listing's `root` is called here, or the top if it isn't beneath this one's.
-pub fn Listing.folder_at(self, other_root: Str) -> Text {
-  if not is_folder(@root) { return paths.top }
-  folder = paths.seen_from(other_root, @root) else return paths.top
-  if is_folder_path(folder) { folder } else { paths.top }
-}
-
-// Returns this listing with its paths spelled as they are in `later`.
-pub fn Listing.lined_up_with(self, later: Listing) -> Listing {
-  folder = later.place_of(self)
-  entries = @entries.map(entry => Entry { ..entry, path: paths.put_beneath(entry.path, folder) })
-  Listing { ..self, entries, root: later.root }
-}
-
-pub spec fn is_listed(parsed: Parsed, drive: Str, found: Listing) -> Bool {
-  parsed is :file(file)
-    and path_on(drive, file.path) is some(path)
-    and has_entry(found, Line { ..file, path })
-}
-
-// Whether a line is blank, a header or a tool's note, or is for a folder. Some tools give a folder
-// away only by listing files inside it.
-pub spec fn has_no_file(line: Str, parsed: Parsed, drive: Str, found: Listing) -> Bool {
-  if parsed is :no_file { return lines.is_filler(line) or lines.is_header(line) }
-  :file(file) = parsed else return false
-  path = path_on(drive, file.path) else return false
-  path.is_empty() or is_folder(path) or has_entry_beneath(found, path)
-}
-
-spec fn has_entry(found: Listing, file: Line) -> Bool {
-  any entry in found.entries {
-    entry.path == path_from(found.root, file.path)
-      and entry.size == file.size
-      and entry.modified == file.modified
-  }
-}
-
-spec fn has_entry_beneath(found: Listing, path: Str) -> Bool {
-  any entry in found.entries { is_beneath(entry.path, path_from(found.root, path)) }
-}
-
-spec fn is_beneath(path: Str, outer: Str) -> Bool {
-  path.size > outer.size and path.starts_with(outer) and path[outer.size] == '/'
-}
-
-// A later listing is given the `known_root` of the one before, so that their paths line up.
-pub fn read(text: Str, today: Date, known_root: Str? = none) -> Reading {
-  spec parsed = lines.read_all(lines_in(text))
-  spec its_drive = drive_for(parsed, known_root)
-
-  // Each line is read, or is reported by its number, or has no file in it.
-  claim every at, line in lines_in(text) {
-    is_listed(parsed[at], its_drive, result.listing)
-      or (any it in result.skipped { it.number == at + 1 and it.text == line })
-      or has_no_file(line, parsed[at], its_drive, result.listing)
-  }
-
-  claim result.listing.skipped_lines == result.skipped.size
-
-  written = lines_in(text)
-  all_parsed = lines.read_all(written)
-  drive = drive_for(all_parsed, known_root)
-  (files, skipped) = read_lines(written, all_parsed, drive)
-  root = root_of(files, known_root else "")
-  candidates = files.map(file => entry_for(file, root))
-  entries = without_folders(candidates)
-  as_of = newest_date(entries, today)
-  found = Listing { entries, root, as_of, skipped_lines: skipped.size }
-  prove every at, file in files {
-    has_entry(found, file) or has_entry_beneath(found, file.path)
-  } by {
-    prove candidates[at].path == path_from(found.root, file.path)
-  }
-
-  Reading { listing: found, skipped }
-}
-
-fn lines_in(text: Str) -> List<Str> { text.trim_suffix("\r").lines() }
-
-// The rules have one source, so a listing has one drive. That's the old start's if any file is on
-// it, and otherwise the first file's.
-fn drive_for(parsed: [Parsed], known_root: Str?) -> Text {
-  var first: Text? = none
-  for line in parsed {
-    :file(file) = line else continue
-    path = tidy(file.path) else continue
-    if path.is_empty() or is_folder(path) { continue }
-    own = drive_of(file.path, path)
-    known = drives.of(known_root else return own)
-    if drives.are_same(own, known) { return known }
-    if first is none { first = own }
-  }
-
-  first else ""
-}
-
-// On Linux, "./C:/a" is just a file in a folder called "C:".
-fn drive_of(written: Str, tidied: Str) -> Text {
-  if written.starts_with(".") { "" } else { drives.of(tidied) }
-}
-
-// Returns a tidy path that spells its drive as `drive` does, if it's on that one.
-fn path_on(drive: Str, written: Str) -> Text? {
-  path = try tidy(written)
-  own = drive_of(written, path)
-  if own == drive { return path }
-  if drives.are_same(own, drive) { "{drive}{path.trim_prefix(own)}" } else { none }
-}
-
-fn read_lines(written: [Str], parsed: [Parsed], drive: Str) -> (List<Line>, List<Skipped>) {
-  require parsed.size == written.size
-  claim every at, line in written {
-    is_accounted_for(line, parsed[at], drive, at + 1, result.0, result.1)
-  }
-
-  var files = Map<Text, Line>(), skipped = List<Skipped>(), total = 0
-  for at, line in written {
-    invariant every done in 0..at {
-      is_accounted_for(written[done], parsed[done], drive, done + 1, files.values(), skipped)
-    }
-
-    problem: Problem = match parsed[at] {
-      :no_file if lines.is_filler(line) and is_garbled(line) => :garbled
-      :no_file if lines.is_filler(line) or (files.is_empty() and lines.is_header(line)) => continue
-      :no_file => :shape
-      :am_or_pm => :am_or_pm
-      :quoted => :quoted
-      :cells(_) => :column_order
-      :file(file) => match path_on(drive, file.path) {
-        none if is_garbled(file.path) => :garbled
-        none if tidy(file.path) is none => :path
-        none => :drive
-        some(path) if path.is_empty() or is_folder(path) => continue
-        some(path) if files.has(without_first_slashes(path)) => :repeat
-        some(_) if total + file.size > sizes.max_bytes => :size
-        some(path) => {
-          files[without_first_slashes(path)] = Line { ..file, path }
-          total += file.size
-          continue
-        }
-      }
-    }
-
-    skipped.push(Skipped { number: at + 1, text: line, problem })
-  }
-
-  (files.values(), skipped)
-}
-
-// Gives a path forward slashes, and drops the "./" that find puts before it.
-fn tidy(written: Str) -> Text? {
-  // Where there are forward slashes too, a backslash is part of a name.
-  path: Text = if written.has('/') { written } else { written.replace(`\`, "/") }
-  names = path.split('/').list().filter(name => name is not "" | ".")
-  if path.is_blank() or path.has_controls() or is_garbled(path) or names.has("..") { return none }
-  start = if path.starts_with("//") { "//" } else if path.starts_with("/") { "/" } else { "" }
-  end = if path.ends_with("/") { "/" } else { "" }
-  "{start}{names.join("/")}{end}"
-}
-
-// A viewer shows this character for bytes that aren't UTF-8, so the real name has been lost.
-fn is_garbled(text: Str) -> Bool { text.contains("\u{fffd}") }
-
-fn without_first_slashes(path: Str) -> Str { path.trim_start_chars(ascii_set("/")) }
-
-fn is_absolute(path: Str) -> Bool { path.starts_with("/") or path.slice(1, 3) == ":/" }
-
-// A backup's rules start from the folder that's backed up, and not from the top of the disk.
-fn root_of(files: [Line], known_root: Str) -> Text {
-  first = files.first() else return ""
-  if not files.all(file => is_absolute(file.path)) { return "" }
-  var shared: Str = first.path
-  for file in files { shared = shared.common_prefix(file.path) }
-  is_on_drive = drives.of(known_root) == drives.of(shared)
-  if is_on_drive and is_folder(known_root) and shared.starts_with(known_root) { return known_root }
-  (folder, some(_)) = shared.cut_last('/') else return ""
-  "{folder}/"
-}
-
-fn entry_for(file: Line, root: Str) -> Entry {
-  Entry { path: path_from(root, file.path), size: file.size, modified: file.modified }
-}
-
-fn path_from(root: Str, path: Str) -> Text { "/{without_first_slashes(path.trim_prefix(root))}" }
-
-// Some tools list a folder just as they do a file. It gives itself away by having files inside.
-fn without_folders(entries: [Entry]) -> List<Entry> {
-  claim every entry in entries {
-    result.has(entry) or any inner in result { is_beneath(inner.path, entry.path) }
-  }
-
-  folders = Set.of(entries.flat_map(entry => paths.folders_of(entry.path)))
-  files = entries.filter(entry => not folders.has("{entry.path}/"))
-  prove every entry in entries {
-    files.has(entry) or any inner in entries { is_beneath(inner.path, entry.path) }
-  }
-
-  prove every entry in entries {
-    files.has(entry) or any inner in files { is_beneath(inner.path, entry.path) }
-  } by {
-    leads_to_a_file(entry, entries, files)
-  }
-
-  files
-}
-
-// One file from a camera with a wrong clock mustn't make all the others look years old. Tomorrow is
-// allowed, for a server in another time zone.
-fn newest_date(entries: [Entry], today: Date) -> Date {
-  dates = entries.map(entry => entry.modified)
-  dates.filter(date => time.days_between(today, date) <= 1).max() else today
 }

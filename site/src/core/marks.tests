@@ -1,6 +1,7 @@
 import ./helpers { day, listing_of, listing_with }
 import ./listing { Listing }
 import ./plan { Keep }
+import ./reader
 import ./workspace { Workspace }
 
 // Ticked and Vital are as they're named, .tmp is excluded, and Out is always set aside.
@@ -169,7 +170,7 @@ fn Disk.listing(self, month: Int, known_root: Str?) -> Listing {
     if @path(file) is some(path) { lines.push("{file + 1} 2020-01-01 {path}") }
   }
 
-  listing.read(lines.join("\n"), day("2027-01-09"), known_root: known_root).listing
+  reader.read(lines.join("\n"), day("2027-01-09"), known_root: known_root).listing
 }
 
 fn first_of(month: Int) -> Text { "{2021 + month / 12}-{(month % 12 + 1).zero_pad(2)}-01" }

@@ -1,5 +1,6 @@
 import ./helpers { day, listing_of, listing_with }
 import ./plan { Keep }
+import ./reader
 import ./rules
 
 test "a new file isn't left out for having a deleted file's name" {
@@ -183,7 +184,7 @@ const too_high = Disk { ..share, has_one_above_share: true }
 fn Disk.listing(self, known_root: Str? = none) -> Listing {
   exists = [true, @has_one_deeper, @has_one_in_a, @has_one_in_b, @has_one_above_share]
   text = those_that(on_disk, exists).map(path => "1 2026-10-01 {path}").join("\n")
-  listing.read(text, day("2027-01-09"), known_root: known_root).listing
+  reader.read(text, day("2027-01-09"), known_root: known_root).listing
 }
 
 // Pastes a listing as the page does.
@@ -336,7 +337,7 @@ test "a first listing's replacement is on its own drive, and takes no tick from 
   workspace.plan.tick_folder("/A/")
   known_root = workspace.known_root(true)
   both = "1 2026-10-01 D:/Share/a\n1 2026-10-01 E:/a"
-  expect listing.read(both, day("2027-01-09"), known_root: known_root).listing.root == "D:/Share/"
+  expect reader.read(both, day("2027-01-09"), known_root: known_root).listing.root == "D:/Share/"
   workspace.correct(listing_of(["1 2026-10-01 E:/Share/a", "1 2026-10-01 E:/Share/A/b"]))
   expect workspace.plan.folders.is_empty()
 }
@@ -420,8 +421,8 @@ test "whatever drives a listing has, each line is its real file with its real ti
   })
 
   text = written.map(path => "1 2026-11-02 {path}").join("\n")
-  alone = listing.read(text, day("2027-01-09"))
-  later = listing.read(text, day("2027-01-09"), known_root: before.root)
+  alone = reader.read(text, day("2027-01-09"))
+  later = reader.read(text, day("2027-01-09"), known_root: before.root)
   later_drive = if drives.has(old_drive) { old_drive } else { drives[0] }
   for (reading, drive) in [(alone, drives[0]), (later, later_drive)] {
     read = [0, 1, 2, 3].filter(at => drives[at] == drive)

@@ -1,7 +1,8 @@
 // Takes a listing, and says what was understood of it before anything is changed.
 import time
 import uploads
-import ../core/listing { Listing, Reading }
+import ../core/listing { Listing }
+import ../core/reader { Reading }
 import ../core/sizes
 import ../words
 import ./listing_help { ListingHelp }
@@ -22,7 +23,7 @@ pub view PasteForm(
   var text = ""
   var file_problem = ""
   var today = time.date(Clock.now())
-  live reading = listing.read(@text, @today, known_root: known_root)
+  live reading = reader.read(@text, @today, known_root: known_root)
   live usable: Listing? = if @reading.listing.entries.is_empty() { none } else { @reading.listing }
 
   action open(files: List<File>) {

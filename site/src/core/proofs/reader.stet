@@ -1,4 +1,35 @@
-part of listing
+part of reader
+
+pub spec fn is_listed(parsed: Parsed, drive: Str, found: Listing) -> Bool {
+  parsed is :file(file)
+    and path_on(drive, file.path) is some(path)
+    and has_entry(found, Line { ..file, path })
+}
+
+// Whether a line is blank, a header or a tool's note, or is for a folder. Some tools give a folder
+// away only by listing files inside it.
+pub spec fn has_no_file(line: Str, parsed: Parsed, drive: Str, found: Listing) -> Bool {
+  if parsed is :no_file { return lines.is_filler(line) or lines.is_header(line) }
+  :file(file) = parsed else return false
+  path = path_on(drive, file.path) else return false
+  path.is_empty() or is_folder(path) or has_entry_beneath(found, path)
+}
+
+spec fn has_entry(found: Listing, file: Line) -> Bool {
+  any entry in found.entries {
+    entry.path == path_from(found.root, file.path)
+      and entry.size == file.size
+      and entry.modified == file.modified
+  }
+}
+
+spec fn has_entry_beneath(found: Listing, path: Str) -> Bool {
+  any entry in found.entries { is_beneath(entry.path, path_from(found.root, path)) }
+}
+
+spec fn is_beneath(path: Str, outer: Str) -> Bool {
+  path.size > outer.size and path.starts_with(outer) and path[outer.size] == '/'
+}
 
 spec fn is_accounted_for(
   line: Str,
