@@ -23,6 +23,9 @@ pub table Problem | explanation: Str {
 pub data Skipped { key number: Int, text: Text, problem: Problem }
 pub data Reading { listing: Listing, skipped: List<Skipped> }
 
+// A path that's fit for a listing, or the reason why it isn't.
+pub type Tidied = path(Text) | refused(Problem)
+
 // A later listing is given the `known_root` of the one before, so that their paths line up.
 pub fn read(text: Str, today: Date, known_root: Str? = none) -> Reading {
   spec parsed = lines.read_all(lines_in(text))
@@ -63,7 +66,7 @@ fn drive_for(parsed: [Parsed], known_root: Str?) -> Text {
   var first: Text? = none
   for line in parsed {
     :file(file) = line else continue
-    path = tidy(file.path) else continue
+    :path(path) = tidy(file.path) else continue
     if path.is_empty() or is_folder(path) { continue }
     own = drive_of(file.path, path)
     known = drives.of(known_root else return own)
@@ -79,12 +82,17 @@ fn drive_of(written: Str, tidied: Str) -> Text {
   if written.starts_with(".") { "" } else { drives.of(tidied) }
 }
 
-// Returns a tidy path that spells its drive as `drive` does, if it's on that one.
-fn path_on(drive: Str, written: Str) -> Text? {
-  path = try tidy(written)
+// Returns a tidy path that spells its drive as `drive` does.
+fn path_on(drive: Str, written: Str) -> Tidied {
+  tidied = tidy(written)
+  :path(path) = tidied else return tidied
   own = drive_of(written, path)
-  if own == drive { return path }
-  if drives.are_same(own, drive) { "{drive}{path.trim_prefix(own)}" } else { none }
+  if own == drive { return tidied }
+  if drives.are_same(own, drive) {
+    :path("{drive}{path.trim_prefix(own)}")
+  } else {
+    :refused(:drive)
+  }
 }
 
 fn read_lines(written: [Str], parsed: [Parsed], drive: Str) -> (List<Line>, List<Skipped>) {
@@ -107,13 +115,11 @@ fn read_lines(written: [Str], parsed: [Parsed], drive: Str) -> (List<Line>, List
       :quoted => :quoted
       :cells(_) => :column_order
       :file(file) => match path_on(drive, file.path) {
-        none if is_garbled(file.path) => :garbled
-        none if tidy(file.path) is none => :path
-        none => :drive
-        some(path) if path.is_empty() or is_folder(path) => continue
-        some(path) if files.has(without_first_slashes(path)) => :repeat
-        some(_) if total + file.size > sizes.max_bytes => :size
-        some(path) => {
+        :refused(why) => why
+        :path(path) if path.is_empty() or is_folder(path) => continue
+        :path(path) if files.has(without_first_slashes(path)) => :repeat
+        :path(_) if total + file.size > sizes.max_bytes => :size
+        :path(path) => {
           files[without_first_slashes(path)] = Line { ..file, path }
           total += file.size
           continue
@@ -128,14 +134,16 @@ fn read_lines(written: [Str], parsed: [Parsed], drive: Str) -> (List<Line>, List
 }
 
 // Gives a path forward slashes, and drops the "./" that find puts before it.
-fn tidy(written: Str) -> Text? {
+fn tidy(written: Str) -> Tidied {
+  if is_garbled(written) { return :refused(:garbled) }
+
   // Where there are forward slashes too, a backslash is part of a name.
   path: Text = if written.has('/') { written } else { written.replace(`\`, "/") }
   names = path.split('/').list().filter(name => name is not "" | ".")
-  if path.is_blank() or path.has_controls() or is_garbled(path) or names.has("..") { return none }
-  start = if path.starts_with("//") { "//" } else if path.starts_with("/") { "/" } else { "" }
+  if path.is_blank() or path.has_controls() or names.has("..") { return :refused(:path) }
+  opening = if path.starts_with("//") { "//" } else if path.starts_with("/") { "/" } else { "" }
   end = if path.ends_with("/") { "/" } else { "" }
-  "{start}{names.join("/")}{end}"
+  :path("{opening}{names.join("/")}{end}")
 }
 
 // A viewer shows this character for bytes that aren't UTF-8, so the real name has been lost.

@@ -2,7 +2,7 @@ part of reader
 
 pub spec fn is_listed(parsed: Parsed, drive: Str, found: Listing) -> Bool {
   parsed is :file(file)
-    and path_on(drive, file.path) is some(path)
+    and path_on(drive, file.path) is :path(path)
     and has_entry(found, Line { ..file, path })
 }
 
@@ -11,7 +11,7 @@ pub spec fn is_listed(parsed: Parsed, drive: Str, found: Listing) -> Bool {
 pub spec fn has_no_file(line: Str, parsed: Parsed, drive: Str, found: Listing) -> Bool {
   if parsed is :no_file { return lines.is_filler(line) or lines.is_header(line) }
   :file(file) = parsed else return false
-  path = path_on(drive, file.path) else return false
+  :path(path) = path_on(drive, file.path) else return false
   path.is_empty() or is_folder(path) or has_entry_beneath(found, path)
 }
 
@@ -42,7 +42,7 @@ spec fn is_accounted_for(
   if any it in skipped { it.number == number and it.text == line } { return true }
   if parsed is :no_file { return lines.is_filler(line) or lines.is_header(line) }
   :file(file) = parsed else return false
-  path = path_on(drive, file.path) else return false
+  :path(path) = path_on(drive, file.path) else return false
   path.is_empty() or is_folder(path) or files.has(Line { ..file, path })
 }
 
