@@ -29,7 +29,7 @@ pub type Tidied = path(Text) | refused(Problem)
 // A later listing is given the `known_root` of the one before, so that their paths line up.
 pub fn read(text: Str, today: Date, known_root: Str? = none) -> Reading {
   spec parsed = lines.read_all(lines_in(text))
-  spec its_drive = drive_for(parsed, known_root)
+  spec its_drive = drives.choose(parsed, drive_of, known_root)
 
   // Each line is read, or is reported by its number, or has no file in it.
   claim every at, line in lines_in(text) {
@@ -42,7 +42,7 @@ pub fn read(text: Str, today: Date, known_root: Str? = none) -> Reading {
 
   written = lines_in(text)
   all_parsed = lines.read_all(written)
-  drive = drive_for(all_parsed, known_root)
+  drive = drives.choose(all_parsed, drive_of, known_root)
   (files, skipped) = read_lines(written, all_parsed, drive)
   root = root_of(files, known_root else "")
   candidates = files.map(file => entry_for(file, root))
@@ -60,38 +60,18 @@ pub fn read(text: Str, today: Date, known_root: Str? = none) -> Reading {
 
 fn lines_in(text: Str) -> List<Str> { text.trim_suffix("\r").lines() }
 
-// The rules have one source, so a listing has one drive. That's the old start's if any file is on
-// it, and otherwise the first file's.
-fn drive_for(parsed: [Parsed], known_root: Str?) -> Text {
-  var first: Text? = none
-  for line in parsed {
-    :file(file) = line else continue
-    :path(path) = tidy(file.path) else continue
-    if path.is_empty() or is_folder(path) { continue }
-    own = drive_of(file.path, path)
-    known = drives.of(known_root else return own)
-    if drives.are_same(own, known) { return known }
-    if first is none { first = own }
-  }
-
-  first else ""
-}
-
-// On Linux, "./C:/a" is just a file in a folder called "C:".
-fn drive_of(written: Str, tidied: Str) -> Text {
-  if written.starts_with(".") { "" } else { drives.of(tidied) }
+// Returns the drive of a line's file. A folder's line has no say in the listing's drive.
+fn drive_of(line: Parsed) -> Text? {
+  :file(file) = line else return none
+  :path(path) = tidy(file.path) else return none
+  if path.is_empty() or is_folder(path) { none } else { drives.of_listed(file.path, path) }
 }
 
 // Returns a tidy path that spells its drive as `drive` does.
 fn path_on(drive: Str, written: Str) -> Tidied {
-  tidied = tidy(written)
-  :path(path) = tidied else return tidied
-  own = drive_of(written, path)
-  if own == drive { return tidied }
-  if drives.are_same(own, drive) {
-    :path("{drive}{path.trim_prefix(own)}")
-  } else {
-    :refused(:drive)
+  match take tidy(written) {
+    :path(path) => :path(drives.spelled_as(drive, written, path) else return :refused(:drive))
+    :refused(why) => :refused(why)
   }
 }
 
@@ -151,16 +131,13 @@ fn is_garbled(text: Str) -> Bool { text.contains("\u{fffd}") }
 
 fn without_first_slashes(path: Str) -> Str { path.trim_start_chars(ascii_set("/")) }
 
-fn is_absolute(path: Str) -> Bool { path.starts_with("/") or path.slice(1, 3) == ":/" }
-
 // A backup's rules start from the folder that's backed up, and not from the top of the disk.
 fn root_of(files: [Line], known_root: Str) -> Text {
   first = files.first() else return ""
-  if not files.all(file => is_absolute(file.path)) { return "" }
+  if not files.all(file => drives.is_absolute(file.path)) { return "" }
   var shared: Str = first.path
   for file in files { shared = shared.common_prefix(file.path) }
-  is_on_drive = drives.of(known_root) == drives.of(shared)
-  if is_on_drive and is_folder(known_root) and shared.starts_with(known_root) { return known_root }
+  if drives.is_inside(shared, known_root) { return known_root }
   (folder, some(_)) = shared.cut_last('/') else return ""
   "{folder}/"
 }
