@@ -172,10 +172,11 @@ fn read_spaced(line: Str) -> Parsed? {
 
   if rest.is_blank() { return none }
   is_from_rsync = has_permissions(line) and date.has('/')
-  path = try path_after_date(rest.trim_end(), is_from_rsync)
-  file = Line { path, size: try sizes.read(size), modified: try read_date(date) }
+  Printed { path, is_exact } = try path_after_date(rest.trim_end(), is_from_rsync)
+  (bytes, modified) = (try sizes.read(size), try read_date(date))
   if has_am_or_pm(date, rest, is_from_rsync) { return :am_or_pm }
-  if is_in_quotes(path) { :quoted } else { :file(file) }
+  if is_in_quotes(path) { return :quoted }
+  :file(Line { path: if is_exact { with_a_slash(path) } else { path }, size: bytes, modified })
 }
 
 // "9:30 PM reports/a" may be in "reports" or "PM reports", unless its tool keeps a 24-hour clock.
@@ -200,22 +201,30 @@ fn starts_with_twelve_hour_time(text: Str) -> Bool {
 
 fn is_am_or_pm(word: Str) -> Bool { word.lower_ascii().replace(".", "") is "am" | "pm" }
 
-// rsync and rclone put just one space before a path, so any other is part of a name.
-fn path_after_date(text: Str, is_from_rsync: Bool) -> Text? {
+// rsync and rclone print a path exactly: they put just one space before it, so any other is part of
+// a name, and so is a backslash.
+data Printed { path: Text, is_exact: Bool = false }
+
+fn path_after_date(text: Str, is_from_rsync: Bool) -> Printed? {
   var after_time = text
   time = next_word(edit after_time)
-  if not is_time(time) or after_time.is_empty() { return text.trim() }
-  if is_from_rsync { return with_a_slash(try unescaped(after_time)) }
+  if not is_time(time) or after_time.is_empty() { return Printed { path: text.trim() } }
+  if is_from_rsync {
+    return Printed { path: try unescaped(after_time), is_exact: true }
+  }
 
   var after_zone = after_time
-  if is_zone(next_word(edit after_zone)) and not after_zone.is_empty() { return after_zone.trim() }
-  if is_rclone_time(time) { with_a_slash(after_time) } else { after_time.trim() }
+  if is_zone(next_word(edit after_zone)) and not after_zone.is_empty() {
+    return Printed { path: after_zone.trim() }
+  }
+
+  if is_rclone_time(time) { return Printed { path: after_time, is_exact: true } }
+  Printed { path: after_time.trim() }
 }
 
-// Keeps a backslash in a name from being taken for the end of a Windows folder. A path in quotes is
-// left as it is, so that it still gets reported.
+// Stops a backslash in a name from being taken for the end of a Windows folder.
 fn with_a_slash(path: Str) -> Text {
-  if path.has('\\') and not path.has('/') and not is_in_quotes(path) { "./{path}" } else { path }
+  if path.has('\\') and not path.has('/') { "./{path}" } else { path }
 }
 
 // rsync writes a byte that it won't print as `\#` and three octal digits.
