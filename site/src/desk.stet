@@ -23,7 +23,7 @@ pub live by_path = Map.of(@entries, entry => (entry.path, entry))
 live listed = Set.of(@by_path.keys())
 pub live plan = saved.plan.in_force(@listed)
 pub live found = survey(@plan, @entries)
-pub live total = @found.tally(paths.top)
+pub live total = @found.tally(paths.all_files)
 pub live gaps = find_gaps(@plan, @found)
 pub live script = Script(@plan)
 pub live is_download_stale = saved.has_downloaded_other_than(@script.text)
@@ -58,7 +58,7 @@ tested claim (every path, _ in @plan.files { @by_path.has(path) })
   and every path in @plan.exceptions { @by_path.has(path) }
 
 // The path of the row that's picked in the tree.
-pub var picked: Text = paths.top
+pub var picked: Text = paths.all_files
 
 pub fn pick(path: Str) { @picked = path }
 
@@ -86,7 +86,7 @@ pub fn undo() {
 }
 
 // There's already a plan only if its listing couldn't be read.
-pub fn start(first: Listing) {
+pub fn use_first(first: Listing) {
   change(it => it = Workspace { ..it, current: Frozen.of(first), earlier: none })
 }
 
@@ -111,7 +111,7 @@ pub action start_over() {
     is_destructive: true,
   ) {
     restore(Workspace {})
-    @picked = paths.top
+    @picked = paths.all_files
     offer_undo("Everything was cleared.")
   }
 }

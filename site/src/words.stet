@@ -6,11 +6,11 @@ import ./core/slip_groups { Scope }
 
 // A path as a person would write it, such as "Finance/2026".
 pub fn place(path: Str) -> Text {
-  if path == paths.top { "All files" } else { path.trim_prefix("/").trim_suffix("/") }
+  if path == paths.all_files { "All files" } else { path.trim_prefix("/").trim_suffix("/") }
 }
 
 pub fn name(path: Str) -> Text {
-  if path == paths.top { "All files" } else { paths.name_of(path) }
+  if path == paths.all_files { "All files" } else { paths.name_of(path) }
 }
 
 pub fn scope(of: Scope) -> Text {
@@ -22,7 +22,7 @@ pub fn scope(of: Scope) -> Text {
 
 pub fn move(from: Str, to: Str) -> Text {
   if paths.name_of(from) == paths.name_of(to) {
-    "moved from {place(paths.parent_of(from) else paths.top)}"
+    "moved from {place(paths.parent_of(from) else paths.all_files)}"
   } else {
     "renamed from {place(from)}"
   }

@@ -29,11 +29,11 @@ pub fn is_inside(path: Str, folder: Str) -> Bool {
 
 // The rules have one source, so a listing has one drive. That's the old start's if any file is on
 // it, and otherwise the first file's.
-pub fn choose<T>(lines: [T], drive_of: fn(T) -> Text?, known_root: Str?) -> Text {
+pub fn choose<T>(lines: [T], drive_of: fn(T) -> Text?, old_start: Str?) -> Text {
   var first: Text? = none
   for line in lines {
     own = drive_of(line) else continue
-    known = of(known_root else return own)
+    known = of(old_start else return own)
     if are_same(own, known) { return known }
     if first is none { first = own }
   }

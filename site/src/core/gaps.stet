@@ -20,7 +20,7 @@ pub spec fn Gap.covers(self, folder: Str) -> Bool {
 }
 
 pub spec fn is_known(folder: Str, plan: Plan, found: Survey) -> Bool {
-  folder == paths.top
+  folder == paths.all_files
     or found.tallies.has(folder)
     or plan.folders.has(folder)
     or plan.vital.has(folder)
@@ -132,7 +132,7 @@ pub proof fn no_miss_goes_unwarned(saved: Plan, listed: Set<Text>, found: Survey
 fn known_folders(plan: Plan, found: Survey) -> List<Text> {
   claim every folder: Text { result.has(folder) == is_known(folder, plan, found) }
 
-  [paths.top] + found.tallies.keys() + plan.folders.keys() + plan.vital.keys()
+  [paths.all_files] + found.tallies.keys() + plan.folders.keys() + plan.vital.keys()
 }
 
 fn kinds_of(plan: Plan, found: Survey) -> Map<Text, Kind> {

@@ -275,7 +275,7 @@ const in_clock = ascii_set("0123456789:.,+- ")
 const narrow_space = "\u{202f}"
 
 // Whether this is all that follows a date, as " 9:30 AM" or "T09:30:00Z" is. Anything more, and the
-// date is only the start of a name such as "2025-01-01 Minutes.docx".
+// date is only the front of a name such as "2025-01-01 Minutes.docx".
 fn is_time_of_day(text: Str) -> Bool {
   if text.get(0) is not some(' ' | 'T' | '+') { return false }
   ending = text[1..].trim_start_chars(in_clock)

@@ -8,11 +8,14 @@ part lining_up
 
 pub data Entry { key path: Text, size: ByteCount, modified: Date } where is_file(path)
 
-// `root` is the folder that was cut off the front of absolute paths. `as_of` is the newest date
-// that could be real. `skipped_lines` is saved since a file that wasn't read can't raise a warning.
-pub data Listing { entries: List<Entry>, root: Text = "", as_of: Date, skipped_lines: Int = 0 }
+// `start` is the folder on the disk that All files stands for, and that the rules start from. It
+// was cut off the front of absolute paths, and is empty if they were relative. `as_of` is the
+// newest date that could be real. `skipped_lines` is saved since a file that wasn't read can't
+// raise a warning.
+pub data Listing { entries: List<Entry>, start: Text = "", as_of: Date, skipped_lines: Int = 0 }
 
-pub Listing is Json
+// Saved data calls the start "root".
+pub Listing is Json { start as "root" }
 
 pub fn Listing.paths(self) -> List<Text> { @entries.map(entry => entry.path) }
 pub fn Listing.bytes(self) -> Int { @entries.sum(entry => entry.size) }

@@ -147,7 +147,7 @@ pub spec fn Marks.treats_alike(self, path: Str, other: Marks, other_path: Str) -
     and other.is_in_marked_folder(other_path) == @is_in_marked_folder(path)
 }
 
-// Returns the same marks for a tree with another top, in which the folder `from` is called `to`.
+// Returns the same marks for a tree with another start, in which the folder `from` is called `to`.
 pub fn Marks.carried(self, from: Str, to: Str) -> Marks {
   proved require is_folder_path(from) and is_folder_path(to)
   proved require from.ends_with(to) or to.ends_with(from)
@@ -158,13 +158,13 @@ pub fn Marks.carried(self, from: Str, to: Str) -> Marks {
   }
 
   if from.size > to.size {
-    @seen_from(paths.inner_top(from, to))
+    @seen_from(paths.inner_start(from, to))
   } else {
-    @put_beneath(paths.inner_top(to, from))
+    @put_beneath(paths.inner_start(to, from))
   }
 }
 
-// Returns the same marks for a larger tree, in which the old top is `folder`.
+// Returns the same marks for a larger tree, in which the old start is `folder`.
 pub fn Marks.put_beneath(self, folder: Str) -> Marks {
   require is_folder_path(folder)
   claim every path: Text {
@@ -187,7 +187,7 @@ pub fn Marks.put_beneath(self, folder: Str) -> Marks {
   }
 }
 
-// Returns the marks that bear on `folder`, for a tree that has it as its top.
+// Returns the marks that bear on `folder`, for a tree that has it as its start.
 fn Marks.seen_from(self, folder: Str) -> Marks {
   require is_folder_path(folder)
   claim every path: Text {
@@ -205,7 +205,7 @@ fn Marks.seen_from(self, folder: Str) -> Marks {
     fresh: paths.all_seen_from(@fresh, folder),
   }
 
-  // The new top also stands for the folders round it.
-  if @is_in_marked_folder(folder) { inner.folders.add(paths.top) }
+  // The new start also stands for the folders round it.
+  if @is_in_marked_folder(folder) { inner.folders.add(paths.all_files) }
   inner
 }

@@ -85,7 +85,7 @@ test "a file that replaces a marked slip waits, unless that listing was wrong" {
   expect waiting(workspace).is_empty() and workspace.slips().size == 1
 }
 
-test "a mark on the folder that a correction makes the top stays with its files" {
+test "a mark on the folder that a correction makes the start stays with its files" {
   right = "1 2026-01-01 /srv/share/k\n2 2026-02-01 /srv/share/new"
   var workspace = Workspace.starting(listing_of(["1 2026-01-01 /srv/share/k"]))
   workspace.move_on(listing_of([right, "3 2026-02-01 /note"]))
@@ -163,21 +163,21 @@ type Step =
 
 fn Disk.path(self, file: File) -> Text? { "{folders[try @places[file]]}{names[file]}" }
 
-fn Disk.listing(self, month: Int, known_root: Str?) -> Listing {
+fn Disk.listing(self, month: Int, old_start: Str?) -> Listing {
   var lines: List<Text> = ["99 {first_of(month)} /srv/share/diary"]
   if @is_high { lines.push("98 2020-01-01 /srv/note") }
   for file in 0..3 {
     if @path(file) is some(path) { lines.push("{file + 1} 2020-01-01 {path}") }
   }
 
-  reader.read(lines.join("\n"), day("2027-01-09"), known_root: known_root).listing
+  reader.read(lines.join("\n"), day("2027-01-09"), old_start: old_start).listing
 }
 
 fn first_of(month: Int) -> Text { "{2021 + month / 12}-{(month % 12 + 1).zero_pad(2)}-01" }
 
 // The ticks have a model of their own, so this one asks the plan.
 fn local(workspace: Workspace, path: Str) -> Text {
-  paths.seen_from(path, workspace.current?.root else "") else panic("every listing has the share")
+  paths.seen_from(path, workspace.current?.start else "") else panic("every listing has the share")
 }
 
 fn is_in(workspace: Workspace, path: Str) -> Bool {
@@ -241,7 +241,7 @@ fn Model.move_on(edit self, edit workspace: Workspace, disk: Disk) {
   @at_paste = copy workspace
   @at_paste.plan.forget_files_except(Set.of(workspace.current?.paths() else []))
   (@month, @before, @now) = (@month + 1, copy @now, disk)
-  workspace.move_on(disk.listing(@month, workspace.known_root(false)))
+  workspace.move_on(disk.listing(@month, workspace.old_start(false)))
 }
 
 fn Model.set_always(edit self, name: Str, is_marked: Bool) {
@@ -294,7 +294,7 @@ fn Model.follow(edit self, edit workspace: Workspace, step: Step) {
     }
     :move_on(disk) => @move_on(edit workspace, disk)
     :correct(disk) => {
-      workspace.correct(disk.listing(@month, workspace.known_root(true)))
+      workspace.correct(disk.listing(@month, workspace.old_start(true)))
       @now = disk
     }
   }

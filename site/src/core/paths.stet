@@ -3,7 +3,8 @@
 
 part proofs/paths
 
-pub const top = "/"
+// What a listing's start is called in its own tree.
+pub const all_files = "/"
 
 pub fn is_path(text: Str) -> Bool { text.size > 0 and text[0] == '/' and is_one_line(text) }
 
@@ -20,7 +21,7 @@ pub fn is_folder_path(text: Str) -> Bool { is_path(text) and is_folder(text) }
 // A folder counts as inside itself.
 pub fn is_inside(path: Str, folder: Str) -> Bool { is_folder(folder) and path.starts_with(folder) }
 
-// Whether `outer` is what a path is called in a larger tree, in which its top is `folder`.
+// Whether `outer` is what a path is called in a larger tree, in which its start is `folder`.
 pub spec fn is_same_place(path: Str, folder: Str, outer: Str) -> Bool {
   is_path(path) and is_inside(outer, folder) and outer.bytes[folder.size..] == path.bytes[1..]
 }
@@ -47,7 +48,7 @@ pub fn put_beneath(path: Str, folder: Str) -> Text {
   "{folder}{path.trim_prefix("/")}"
 }
 
-// Returns a path as it would be if `folder` were the top, unless it's outside.
+// Returns a path as it would be if `folder` were the start, unless it's outside.
 pub fn seen_from(path: Str, folder: Str) -> Text? {
   claim if is_path(path) and is_folder(folder) and result is some(inner) {
     is_same_place(inner, folder, path) and is_folder(inner) == is_folder(path)
@@ -84,8 +85,9 @@ pub fn all_seen_from(marked: Set<Text>, folder: Str) -> Set<Text> {
   inner
 }
 
-// Given what one folder is called in a larger tree and in a smaller, returns the smaller one's top.
-pub fn inner_top(outer: Str, inner: Str) -> Text {
+// Given what one folder is called in a larger tree and in a smaller, returns the smaller one's
+// start.
+pub fn inner_start(outer: Str, inner: Str) -> Text {
   proved require is_path(outer) and is_path(inner) and outer.ends_with(inner)
   claim is_path(result) and is_same_place(inner, result, outer)
 
@@ -100,7 +102,7 @@ pub proof fn nearer_is_deeper(path: Str, outer: Str, inner: Str) {
   claim outer == inner or depth_of(outer) < depth_of(inner)
 }
 
-// Returns every folder that `path` is inside, from the top down.
+// Returns every folder that `path` is inside, from All files down.
 pub fn folders_of(path: Str) -> List<Text> {
   claim every folder in result { is_inside(path, folder) }
   claim every folder: Text {
@@ -119,7 +121,7 @@ pub fn folders_of(path: Str) -> List<Text> {
   folders
 }
 
-// Returns the folder that holds a file or a folder. Nothing holds the top.
+// Returns the folder that holds a file or a folder. Nothing holds All files.
 pub fn parent_of(path: Str) -> Text? {
   claim if result is some(parent) { is_inside(path, parent) and parent.size < path.size }
 

@@ -4,8 +4,8 @@ import ./paths {
   is_file, is_folder_path, is_inside, is_path, is_same_file, is_same_place, is_type, type_of,
 }
 
-part proofs/rooting
-part rooting
+part proofs/carrying
+part carrying
 part ticking
 
 // A folder beneath which an excluded type is treated like any other.

@@ -65,12 +65,12 @@ test "a file of an excluded type can be ticked, and stays so until its folder is
 test "a choice that's taken back leaves no rule behind" {
   var plan = Plan {}
   plan.tick_folder("/Cases/")
-  start = copy plan
+  before = copy plan
   plan.set_file("/Cases/a.pdf", false)
   plan.set_file("/Cases/a.pdf", true)
   plan.untick_folder("/Cases/2026/")
   plan.tick_folder("/Cases/2026/")
-  expect plan == start
+  expect plan == before
 }
 
 const videos = Keep { folder: "/Cases/", file_type: "mp4" }
@@ -119,7 +119,7 @@ test "an exception outlasts the keeping of its type, and a tick made meanwhile i
 test "a folder goes on keeping a type when the one round it stops" {
   var plan = without_videos()
   plan.set_kept(Keep { ..videos, folder: "/Cases/2026/" }, true)
-  start = copy plan
+  before = copy plan
   for is_kept in [true, false] { plan.set_kept(videos, is_kept) }
-  expect plan == start and plan.is_ticked("/Cases/2026/a.mp4")
+  expect plan == before and plan.is_ticked("/Cases/2026/a.mp4")
 }

@@ -26,10 +26,12 @@ pub data Reading { listing: Listing, skipped: List<Skipped> }
 // A path that's fit for a listing, or the reason why it isn't.
 pub type Tidied = path(Text) | refused(Problem)
 
-// A later listing is given the `known_root` of the one before, so that their paths line up.
-pub fn read(text: Str, today: Date, known_root: Str? = none) -> Reading {
+// `old_start` is the start of the listing before, so that their paths line up. It's none if there's
+// no such listing, and then the first file chooses the drive. It's empty if that listing had
+// relative paths, and then those are chosen over any that name a drive.
+pub fn read(text: Str, today: Date, old_start: Str? = none) -> Reading {
   spec parsed = lines.read_all(lines_in(text))
-  spec its_drive = drives.choose(parsed, drive_of, known_root)
+  spec its_drive = drives.choose(parsed, drive_of, old_start)
 
   // Each line is read, or is reported by its number, or has no file in it.
   claim every at, line in lines_in(text) {
@@ -42,17 +44,17 @@ pub fn read(text: Str, today: Date, known_root: Str? = none) -> Reading {
 
   written = lines_in(text)
   all_parsed = lines.read_all(written)
-  drive = drives.choose(all_parsed, drive_of, known_root)
+  drive = drives.choose(all_parsed, drive_of, old_start)
   (files, skipped) = read_lines(written, all_parsed, drive)
-  root = root_of(files, known_root else "")
-  candidates = files.map(file => entry_for(file, root))
+  start = start_of(files, old_start else "")
+  candidates = files.map(file => entry_for(file, start))
   entries = without_folders(candidates)
   as_of = newest_date(entries, today)
-  found = Listing { entries, root, as_of, skipped_lines: skipped.size }
+  found = Listing { entries, start, as_of, skipped_lines: skipped.size }
   prove every at, file in files {
     has_entry(found, file) or has_entry_beneath(found, file.path)
   } by {
-    prove candidates[at].path == path_from(found.root, file.path)
+    prove candidates[at].path == path_from(found.start, file.path)
   }
 
   Reading { listing: found, skipped }
@@ -132,21 +134,21 @@ fn is_garbled(text: Str) -> Bool { text.contains("\u{fffd}") }
 fn without_first_slashes(path: Str) -> Str { path.trim_start_chars(ascii_set("/")) }
 
 // A backup's rules start from the folder that's backed up, and not from the top of the disk.
-fn root_of(files: [Line], known_root: Str) -> Text {
+fn start_of(files: [Line], old_start: Str) -> Text {
   first = files.first() else return ""
   if not files.all(file => drives.is_absolute(file.path)) { return "" }
   var shared: Str = first.path
   for file in files { shared = shared.common_prefix(file.path) }
-  if drives.is_inside(shared, known_root) { return known_root }
+  if drives.is_inside(shared, old_start) { return old_start }
   (folder, some(_)) = shared.cut_last('/') else return ""
   "{folder}/"
 }
 
-fn entry_for(file: Line, root: Str) -> Entry {
-  Entry { path: path_from(root, file.path), size: file.size, modified: file.modified }
+fn entry_for(file: Line, start: Str) -> Entry {
+  Entry { path: path_from(start, file.path), size: file.size, modified: file.modified }
 }
 
-fn path_from(root: Str, path: Str) -> Text { "/{without_first_slashes(path.trim_prefix(root))}" }
+fn path_from(start: Str, path: Str) -> Text { "/{without_first_slashes(path.trim_prefix(start))}" }
 
 // Some tools list a folder just as they do a file. It gives itself away by having files inside.
 fn without_folders(entries: [Entry]) -> List<Entry> {

@@ -3,7 +3,7 @@ import ./helpers { day, listing_of }
 test "relative paths stay whole, even when they all start in one folder" {
   found = listing_of(["10 2026-12-01 ./Docs/a.txt", "", "20 2026-12-03 Docs//b.txt\r"])
   expect found.paths() == ["/Docs/a.txt", "/Docs/b.txt"]
-  expect (found.root, found.bytes(), found.as_of) == ("", 30, day("2026-12-03"))
+  expect (found.start, found.bytes(), found.as_of) == ("", 30, day("2026-12-03"))
 }
 
 test "a listing from Windows loses its header and its drive" {
@@ -14,49 +14,49 @@ test "a listing from Windows loses its header and its drive" {
   ])
 
   expect found.paths() == ["/Cases/a.txt", "/Cash/b.txt"]
-  expect (found.root, found.skipped_lines) == ("D:/Share/", 0)
+  expect (found.start, found.skipped_lines) == ("D:/Share/", 0)
 }
 
 test "a path on a second drive is reported, and so is a relative one that may be" {
   other = each(`D:\a.txt`, `D:\Empty\`, `Scans\a.txt`)
   reading = read(`1 2026-12-01 C:\a.txt` + "\n2 2026-12-01 {other}", day("2027-01-09"))
-  expect (reading.listing.root, reading.listing.paths()) == ("C:/", ["/a.txt"])
+  expect (reading.listing.start, reading.listing.paths()) == ("C:/", ["/a.txt"])
   expect reading.skipped.map(it => (it.number, it.problem)) == [(2, :drive)]
 }
 
 test "a line that gives no file doesn't choose the drive" {
   line = each(`1 2026-12-01 E:\Empty\`, `1 2026-12-01 E:\..\a`, `1 2026-12-01 'E:\a'`)
   found = listing_of([line, `2 2026-12-01 D:\a.txt`])
-  expect (found.root, found.paths(), found.skipped_lines) == ("D:/", ["/a.txt"], 1)
+  expect (found.start, found.paths(), found.skipped_lines) == ("D:/", ["/a.txt"], 1)
 }
 
 test "after a listing with relative paths, it's the line with a drive that's reported" {
   text = `1 2026-12-01 E:\a.txt` + "\n2 2026-12-01 Cases/a.txt\n3 2026-12-01 ./C:/a.txt"
-  reading = read(text, day("2027-01-09"), known_root: "")
+  reading = read(text, day("2027-01-09"), old_start: "")
   expect reading.listing.paths() == ["/Cases/a.txt", "/C:/a.txt"]
   expect reading.skipped.map(it => (it.number, it.problem)) == [(1, :drive)]
 }
 
 test "a server isn't taken to be beneath the top of a Linux disk" {
-  later = read("1 2026-12-01 //office/share/a.txt", day("2027-01-09"), known_root: "/").listing
-  expect (later.root, later.paths()) == ("//office/share/", ["/a.txt"])
+  later = read("1 2026-12-01 //office/share/a.txt", day("2027-01-09"), old_start: "/").listing
+  expect (later.start, later.paths()) == ("//office/share/", ["/a.txt"])
 }
 
-test "a later listing has the earlier root when only one folder is left" {
-  later = read("1 2026-12-01 /srv/share/Cases/a.txt", day("2027-01-09"), known_root: "/srv/share/")
+test "a later listing has the old start when only one folder is left" {
+  later = read("1 2026-12-01 /srv/share/Cases/a.txt", day("2027-01-09"), old_start: "/srv/share/")
   expect later.listing.paths() == ["/Cases/a.txt"]
 }
 
-test "an earlier root that's a file's path, from a damaged copy, is ignored" {
-  later = read("1 2026-12-01 /srv/a.txt", day("2027-01-09"), known_root: "/srv/a.txt")
+test "an old start that's a file's path, from a damaged copy, is ignored" {
+  later = read("1 2026-12-01 /srv/a.txt", day("2027-01-09"), old_start: "/srv/a.txt")
   expect later.listing.paths() == ["/a.txt"]
 }
 
-test "whatever the earlier root was, the root and a path make up the file's whole name" {
+test "whatever the old start was, the start and a path make up the file's whole name" {
   whole = "/srv/share/a.txt"
-  known_root = whole[..each(0..=whole.size)]
-  found = read("1 2026-12-01 {whole}", day("2027-01-09"), known_root: known_root).listing
-  expect found.paths().map(path => "{found.root.trim_suffix("/")}{path}") == [whole]
+  old_start = whole[..each(0..=whole.size)]
+  found = read("1 2026-12-01 {whole}", day("2027-01-09"), old_start: old_start).listing
+  expect found.paths().map(path => "{found.start.trim_suffix("/")}{path}") == [whole]
 }
 
 test "folders aren't taken for files" {
@@ -397,7 +397,7 @@ test "a tool's quotes never join a name, and a name's own quotes never leave it"
 
 test "a Windows path in quotes is on its drive or is reported, and empty quotes name nothing" {
   found = listing_of([`"D:\Share\a, b"` + "\t1\t2026-12-01", `D:\Share\c` + "\t1\t2026-12-01"])
-  expect (found.root, found.paths()) == ("D:/Share/", ["/a, b", "/c"])
+  expect (found.start, found.paths()) == ("D:/Share/", ["/a, b", "/c"])
   for line in spaced_lines(`'D:\Share\a'`) + ["1\t2026-12-01\t\"\""] {
     expect paths_in(line).is_empty()
   }

@@ -92,11 +92,11 @@ fn line_of(rule: Rule) -> List<u8> {
   concat([if rule.includes() { "+ " } else { "- " }, pattern_of(rule)])
 }
 
-// `root` is the folder that the listing's paths start from, or "" if it didn't say. A lone slash is
-// likelier to be a way of writing paths than a wish to copy the whole disk.
-pub fn command(root: Str) -> Text {
-  source = if root.starts_with("/") and root != "/" {
-    "'{root.replace("'", `'\''`)}'"
+// `start` is the listing's, which is empty if it had relative paths. A lone slash is likelier to
+// be a way of writing paths than a wish to copy the whole disk.
+pub fn command(start: Str) -> Text {
+  source = if start.starts_with("/") and start != "/" {
+    "'{start.replace("'", `'\''`)}'"
   } else {
     "SOURCE/"
   }

@@ -114,7 +114,7 @@ type Step =
   | tick_folder(Place)
   | untick_folder(Place)
   | tick_contents(Place)
-  | tick_top
+  | tick_all_files
   | set_file(Place, Name, Bool)
   | set_type(Name, Bool)
   | keep(Place, Name)
@@ -138,7 +138,7 @@ test "rsync copies exactly the ticked files, whatever they're called" (
       :tick_folder(place) => plan.tick_folder(place.folder())
       :untick_folder(place) => plan.untick_folder(place.folder())
       :tick_contents(place) => plan.tick_contents(place.folder(), files_in(place.folder())[4..8])
-      :tick_top => plan.tick_folder("/")
+      :tick_all_files => plan.tick_folder("/")
       :set_file(place, name, is_ticked) => plan.set_file("{place.folder()}{names[name]}", is_ticked)
       :set_type(name, is_excluded) =>
         plan.set_type_excluded(paths.type_of(names[name]) else "tmp", is_excluded)

@@ -32,11 +32,11 @@ pub fn scope_of(slip: Slip, found: Survey) -> Scope {
   if slip.verdict.rule is :excluded_type(file_type) { return :file_type(file_type) }
   folders = paths.folders_of(slip.path())
   highest = folders.first_where(it => is_bare(it, found))
-  :folder(highest else folders.last() else panic("every file is in the top folder"))
+  :folder(highest else folders.last() else panic("every file is in All files"))
 }
 
 fn is_bare(folder: Str, found: Survey) -> Bool {
-  folder != paths.top and found.tally(folder).ticked_files == 0
+  folder != paths.all_files and found.tally(folder).ticked_files == 0
 }
 
 // Returns the worst first.

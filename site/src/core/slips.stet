@@ -42,48 +42,51 @@ pub fn earliest(slips: [Slip]) -> Date? { slips.map(it => it.notes.since).min() 
 pub fn bytes_in(slips: [Slip]) -> Int { slips.sum(it => it.verdict.entry.size) }
 
 // The slips that there were when the current listing was pasted, and the plan. Their paths are
-// spelled as they were then, from `root`, so correcting that listing changes nothing here.
+// spelled as they were then, from `start`, so correcting that listing changes nothing here.
 pub type Backlog {
-  pub readonly root: Text = "",
+  pub readonly start: Text = "",
   pub readonly notes: Map<Text, Notes> = Map(),
   pub readonly plan: Plan = Plan(),
 }
   claim every path, _ in @notes { is_file(path) }
 
-pub Backlog is Json
+// Saved data calls the start "root".
+pub Backlog is Json { start as "root" }
 
 pub fn Backlog.new() -> Backlog { Backlog {} }
 
-pub fn Backlog.of(slips: [Slip], plan: Plan, root: Str) -> Backlog {
+pub fn Backlog.of(slips: [Slip], plan: Plan, start: Str) -> Backlog {
   claim every slip in slips { result.notes.has(slip.path()) }
   claim every path, notes in result.notes {
     any slip in slips { slip.path() == path and slip.notes == notes }
   }
 
-  claim result.root == root and identical(result.plan, plan)
+  claim result.start == start and identical(result.plan, plan)
 
-  Backlog { root, plan, notes: Map.of(slips, it => (it.verdict.entry.path, it.notes)) }
+  Backlog { start, plan, notes: Map.of(slips, it => (it.verdict.entry.path, it.notes)) }
 }
 
 // Returns this backlog with its paths spelled as they are in `later`.
 pub fn Backlog.lined_up_with(self, later: Listing) -> Backlog {
-  spec top = later.place_of_root(@root)
+  spec old_start = later.place_of_root(@start)
   claim every path, _ in @notes {
-    any outer, _ in result.notes { is_same_place(path, top, outer) }
+    any outer, _ in result.notes { is_same_place(path, old_start, outer) }
   }
 
   claim every outer, notes in result.notes {
-    any path, older in @notes { is_same_place(path, top, outer) and notes.says_as(older) }
+    any path, older in @notes {
+      is_same_place(path, old_start, outer) and notes.says_as(older)
+    }
   }
 
-  folder = later.place_of_root(@root)
+  folder = later.place_of_root(@start)
   var notes = Map<Text, Notes>()
   for path, older in @notes {
     origin = older.origin.map(it => paths.put_beneath(it, folder))
     notes[paths.put_beneath(path, folder)] = Notes { ..older, origin }
   }
 
-  Backlog { root: later.root, notes, plan: @plan.put_beneath(folder) }
+  Backlog { start: later.start, notes, plan: @plan.put_beneath(folder) }
 }
 
 // Returns the slips among the current listing's files. The plan has to remember the files that have

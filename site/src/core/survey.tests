@@ -21,7 +21,7 @@ test "a folder's totals cover all that's beneath it" {
   expect found.tally("/Cases/").is_complete() and not found.tally("/").is_complete()
 }
 
-test "an omitted vital file is counted all the way to the top" {
+test "an omitted vital file is counted all the way to All files" {
   var plan = Plan()
   plan.tick_folder("/Cases/")
   plan.set_vital("/Cases/2026/", true)

@@ -157,14 +157,14 @@ pub fn Plan.set_kept(edit self, keep: Keep, is_kept: Bool) {
   if is_kept { @keeps.add(keep) } else { _ = @keeps.swap_remove(keep) }
 }
 
-pub proof fn keeping_and_stopping_leaves_no_trace(start: Plan, keep: Keep) {
+pub proof fn keeping_and_stopping_leaves_no_trace(before: Plan, keep: Keep) {
   require is_folder_path(keep.folder)
-  require start.excluded_types.has(keep.file_type) and not start.keeps.has(keep)
-  claim if kept_and_stopped(start, keep) returns after { after == start }
+  require before.excluded_types.has(keep.file_type) and not before.keeps.has(keep)
+  claim if kept_and_stopped(before, keep) returns after { after == before }
 }
 
-fn kept_and_stopped(start: Plan, keep: Keep) -> Plan {
-  var changed = copy start
+fn kept_and_stopped(before: Plan, keep: Keep) -> Plan {
+  var changed = copy before
   changed.set_kept(keep, true)
   changed.set_kept(keep, false)
   changed

@@ -48,7 +48,7 @@ pub fn Workspace.slips(self) -> List<Slip> {
   claim if @current is some(current) {
     every path, _ in @backlog.notes {
       every entry in current.entries {
-        if paths.is_same_place(path, current.place_of_root(@backlog.root), entry.path)
+        if paths.is_same_place(path, current.place_of_root(@backlog.start), entry.path)
             and not @plan.is_ticked(entry.path) {
           any slip in result { slip.verdict.entry == entry }
         }
@@ -81,21 +81,25 @@ pub fn Workspace.slips(self) -> List<Slip> {
 
 // Returns the start that a pasted listing has to line up with. One that replaces the first has
 // none.
-pub fn Workspace.known_root(self, is_correction: Bool) -> Text? {
-  if not is_correction { return @current?.root }
-  if @earlier is some(earlier) { return earlier.root }
+pub fn Workspace.old_start(self, is_correction: Bool) -> Text? {
+  if not is_correction { return @current?.start }
+  if @earlier is some(earlier) { return earlier.start }
 
   // The backlog outlasts an earlier listing that can't be read, and still has its start.
-  if @backlog.root.is_empty() { none } else { @backlog.root }
+  if @backlog.start.is_empty() { none } else { @backlog.start }
 }
 
 // Moves on to a later listing, which is compared with the one that was current.
 pub fn Workspace.move_on(edit self, later: Listing) {
-  spec top = if old @current is some(before) { later.place_of(before) } else { paths.top }
+  spec old_start = if old @current is some(before) {
+    later.place_of(before)
+  } else {
+    paths.all_files
+  }
 
   // A new file doesn't inherit the choice for a deleted one of the same name, so it follows its
   // folder. A file that was already listed has the same rule.
-  claim if old @current is some(before) and top == paths.top {
+  claim if old @current is some(before) and old_start == paths.all_files {
     every path: Text {
       if before.paths().has(path) {
         @plan.rule_for(path) == (old @plan).rule_for(path)
@@ -106,7 +110,7 @@ pub fn Workspace.move_on(edit self, later: Listing) {
   }
 
   // Only choices for single files are ever forgotten.
-  claim if top == paths.top {
+  claim if old_start == paths.all_files {
     @plan.folders == old @plan.folders
       and @plan.vital == old @plan.vital
       and @plan.keeps == old @plan.keeps
@@ -114,11 +118,11 @@ pub fn Workspace.move_on(edit self, later: Listing) {
 
   claim @plan.excluded_types == old @plan.excluded_types
 
-  // Wherever the old top is in the later listing, ticks and marks stay with their files.
+  // Wherever the old start is in the later listing, ticks and marks stay with their files.
   claim if old @current is some(before) {
     every path: Text {
       every outer: Text {
-        if paths.is_same_place(path, top, outer) {
+        if paths.is_same_place(path, old_start, outer) {
           @plan.is_vital(outer) == (old @plan).is_vital(path)
             and @plan.has_kept_type(outer) == (old @plan).has_kept_type(path)
             and if before.paths().has(path) {
@@ -133,20 +137,20 @@ pub fn Workspace.move_on(edit self, later: Listing) {
     }
   }
 
-  // What's outside the old top wasn't being backed up, and still isn't.
-  claim @plan.stays_inside(top)
+  // What's outside the old start wasn't being backed up, and still isn't.
+  claim @plan.stays_inside(old_start)
   claim every path: Text {
-    if is_path(path) and not paths.is_inside(path, top) { not @plan.is_ticked(path) }
+    if is_path(path) and not paths.is_inside(path, old_start) { not @plan.is_ticked(path) }
   }
 
   // Every slip goes into the backlog, and nothing else does.
   claim if old @current is some(before) and (old self).slips() returns slipped {
-    @backlog.root == before.root and every path: Text {
+    @backlog.start == before.start and every path: Text {
       @backlog.notes.has(path) == any slip in slipped { slip.path() == path }
     }
   }
 
-  // No fresh slip has a mark of its own, even outside the old top.
+  // No fresh slip has a mark of its own, even outside the old start.
   claim if old @current is not none {
     every path: Text { not @marks.fresh.has(path) }
   }
@@ -155,7 +159,7 @@ pub fn Workspace.move_on(edit self, later: Listing) {
   claim if old @current is not none and (old self).slips() returns slipped {
     @marks.file_types == old @marks.file_types and every path: Text {
       every outer: Text {
-        if paths.is_same_place(path, top, outer) {
+        if paths.is_same_place(path, old_start, outer) {
           @marks.older.has(outer)
               == (any slip in slipped { slip.path() == path and (old @marks).names(slip) })
             and @marks.is_in_marked_folder(outer) == (old @marks).is_in_marked_folder(path)
@@ -181,11 +185,11 @@ pub fn Workspace.move_on(edit self, later: Listing) {
         }
     }
 
-    @backlog = Frozen.of(Backlog.of(still_out, @plan, before.root))
+    @backlog = Frozen.of(Backlog.of(still_out, @plan, before.start))
     @marks = @marks.for_backlog(still_out)
     spec backlog_marks = @marks
     folder = later.place_of(before)
-    if folder != paths.top {
+    if folder != paths.all_files {
       @plan = @plan.put_beneath(folder)
       @marks = @marks.put_beneath(folder)
     }
@@ -205,8 +209,8 @@ pub fn Workspace.move_on(edit self, later: Listing) {
 
 // Puts a corrected listing in place of the current one.
 pub fn Workspace.correct(edit self, corrected: Listing) {
-  spec top_before = (old self).top_in_current(corrected)
-  spec top_after = (old self).top_in(corrected)
+  spec start_before = (old self).top_in_current(corrected)
+  spec start_after = (old self).top_in(corrected)
 
   // The comparison is still with the same earlier listing, and the backlog is the same.
   claim identical(self, Workspace {
@@ -219,24 +223,24 @@ pub fn Workspace.correct(edit self, corrected: Listing) {
   // Each mark stays with its file.
   claim every before: Text {
     every after: Text {
-      if paths.is_same_file(before, top_before, after, top_after) {
+      if paths.is_same_file(before, start_before, after, start_after) {
         (old @marks).treats_alike(before, @marks, after)
       }
     }
   }
 
-  // No choice is lost if the two have the old top in the same place.
-  claim if top_before == top_after {
+  // No choice is lost if the two have the old start in the same place.
+  claim if start_before == start_after {
     identical(@plan, old @plan) and identical(@marks, old @marks)
   }
 
-  // Whatever the wrong listing was, each file in the old top is ticked and vital just as it was.
-  claim plan.treats_folder_alike(old @plan, top_before, @plan, top_after)
+  // Whatever the wrong listing was, each file in the old start is ticked and vital just as it was.
+  claim plan.treats_folder_alike(old @plan, start_before, @plan, start_after)
 
   // So is every other file on the disk that's inside the right folder and was inside the wrong one,
-  // unless the two disagree on where the old top is.
+  // unless the two disagree on where the old start is.
   claim if old @current is some(wrong)
-      and wrong.on_disk(top_before) == corrected.on_disk(top_after) {
+      and wrong.on_disk(start_before) == corrected.on_disk(start_after) {
     every before: Text {
       every after: Text {
         if is_path(before)
@@ -252,9 +256,9 @@ pub fn Workspace.correct(edit self, corrected: Listing) {
   // was.
   claim if old @earlier is none
       and old @current is some(wrong)
-      and paths.is_inside(corrected.root, wrong.root)
-      and paths.is_folder(corrected.root)
-      and not (corrected.root.has('\n') or corrected.root.has('\r')) {
+      and paths.is_inside(corrected.start, wrong.start)
+      and paths.is_folder(corrected.start)
+      and not (corrected.start.has('\n') or corrected.start.has('\r')) {
     every before: Text {
       every after: Text {
         if is_path(before)
@@ -266,8 +270,8 @@ pub fn Workspace.correct(edit self, corrected: Listing) {
     }
   }
 
-  // If there was no choice outside the old top, there's none now.
-  claim if (old @plan).stays_inside(top_before) { @plan.stays_inside(top_after) }
+  // If there was no choice outside the old start, there's none now.
+  claim if (old @plan).stays_inside(start_before) { @plan.stays_inside(start_after) }
 
   (from, to) = (@top_in_current(corrected), @top_in(corrected))
   if from != to {
@@ -278,28 +282,28 @@ pub fn Workspace.correct(edit self, corrected: Listing) {
   @current = Frozen.of(corrected)
 }
 
-// Returns the folder in a correction that was the old top. That's the earlier listing's top. With
-// none, it's the lower of the tops of the current listing and its correction.
+// Returns the folder in a correction that was the old start. That's the earlier listing's start.
+// With none, it's the lower of the starts of the current listing and its correction.
 fn Workspace.top_in(self, other: Listing) -> Text {
   if @earlier is some(earlier) { return other.place_of(earlier) }
-  if @current is some(current) { other.place_of(current) } else { paths.top }
+  if @current is some(current) { other.place_of(current) } else { paths.all_files }
 }
 
 // Returns the same folder in the current listing.
 fn Workspace.top_in_current(self, other: Listing) -> Text {
-  current = @current else return paths.top
-  if @earlier is some(earlier) { current.place_of(earlier) } else { current.folder_at(other.root) }
+  current = @current else return paths.all_files
+  if @earlier is some(earlier) { current.place_of(earlier) } else { current.folder_at(other.start) }
 }
 
 // A wrong listing leaves no trace once it's corrected. So what `move_on` claims of new files holds
 // for those of the corrected listing too.
-pub proof fn corrections_leave_no_trace(start: Workspace, wrong: Listing, right: Listing) {
-  require start.current is not none
+pub proof fn corrections_leave_no_trace(now: Workspace, wrong: Listing, right: Listing) {
+  require now.current is not none
 
   // Whatever the wrong listing was, every file is ticked and vital as if it had never been pasted.
-  claim if moved_on(start, wrong) is some(mistaken)
+  claim if moved_on(now, wrong) is some(mistaken)
       and corrected(mistaken, right) is some(mended)
-      and moved_on(start, right) is some(direct) {
+      and moved_on(now, right) is some(direct) {
     identical(mended, Workspace { ..direct, plan: mended.plan, marks: mended.marks })
       and every path: Text {
         if is_path(path) and paths.fit_in_memory(mistaken.top_in_current(right), path) {
@@ -309,45 +313,43 @@ pub proof fn corrections_leave_no_trace(start: Workspace, wrong: Listing, right:
   }
 
   // If it started no higher, the plan is the very same.
-  claim if moved_on(start, wrong) is some(mistaken)
-      and mistaken.top_in_current(right) == paths.top
+  claim if moved_on(now, wrong) is some(mistaken)
+      and mistaken.top_in_current(right) == paths.all_files
       and corrected(mistaken, right) is some(mended)
-      and moved_on(start, right) is some(direct) {
+      and moved_on(now, right) is some(direct) {
     identical(mended, direct)
   }
 
-  mistaken = moved_on(start, wrong) else return
+  mistaken = moved_on(now, wrong) else return
   mended = corrected(mistaken, right) else return
-  direct = moved_on(start, right) else return
+  direct = moved_on(now, right) else return
   (from, to) = (mistaken.top_in_current(right), mistaken.top_in(right))
 
-  // Both plans carry the old top's choices to the same place, and have no others.
-  later_listings_agree(start, wrong, right)
+  // Both plans carry the old start's choices to the same place, and have no others.
+  later_listings_agree(now, wrong, right)
   plan.agree_everywhere(mistaken.plan, from, mended.plan, direct.plan, to)
 }
 
 // A slip that a later listing still has, unticked, is still a slip. That holds of any workspace, so
 // it holds however many listings follow.
-pub proof fn slips_outlast_a_listing(start: Workspace, later: Listing, slip: Slip, entry: Entry) {
+pub proof fn slips_outlast_a_listing(now: Workspace, later: Listing, slip: Slip, entry: Entry) {
   require later.entries.has(entry)
-  claim if start.current is some(before)
-      and start.slips() returns slipped
+  claim if now.current is some(before)
+      and now.slips() returns slipped
       and slipped.has(slip)
       and paths.is_same_place(slip.path(), later.place_of(before), entry.path)
-      and moved_on(start, later) is some(next)
+      and moved_on(now, later) is some(next)
       and not next.plan.is_ticked(entry.path)
       and next.slips() returns still {
     any it in still { it.verdict.entry == entry }
   }
 
   // The slip is in the backlog, which is lined up just as the listing before is.
-  before = start.current else return
-  next = moved_on(start, later) else return
-  prove next.current == Frozen.of(later) and next.backlog.root == before.root
-  prove later.place_of_root(next.backlog.root) == later.place_of(before)
-  prove if start.slips() returns slipped and slipped.has(slip) {
-    next.backlog.notes.has(slip.path())
-  }
+  before = now.current else return
+  next = moved_on(now, later) else return
+  prove next.current == Frozen.of(later) and next.backlog.start == before.start
+  prove later.place_of_root(next.backlog.start) == later.place_of(before)
+  prove if now.slips() returns slipped and slipped.has(slip) { next.backlog.notes.has(slip.path()) }
 }
 
 // A file that's dragged to a new path, from the backup, a vital folder or wherever it had strayed
@@ -373,24 +375,24 @@ pub proof fn always_hides_no_dragged_file(now: Workspace, from: Entry, to: Entry
   }
 }
 
-// Whichever listing she moves on to, the files in the old top are treated alike.
-proof fn later_listings_agree(start: Workspace, one: Listing, other: Listing) {
-  claim if start.current is some(before)
-      and moved_on(start, one) is some(first)
-      and moved_on(start, other) is some(second) {
+// Whichever listing she moves on to, the files in the old start are treated alike.
+proof fn later_listings_agree(now: Workspace, one: Listing, other: Listing) {
+  claim if now.current is some(before)
+      and moved_on(now, one) is some(first)
+      and moved_on(now, other) is some(second) {
     plan.treats_folder_alike(first.plan, one.place_of(before), second.plan, other.place_of(before))
   }
 }
 
 // To a proof, these two are none only if the call runs out of memory.
-fn moved_on(start: Workspace, later: Listing) -> Workspace? {
-  var changed = copy start
+fn moved_on(now: Workspace, later: Listing) -> Workspace? {
+  var changed = copy now
   changed.move_on(later)
   changed
 }
 
-fn corrected(start: Workspace, right: Listing) -> Workspace? {
-  var changed = copy start
+fn corrected(now: Workspace, right: Listing) -> Workspace? {
+  var changed = copy now
   changed.correct(right)
   changed
 }

@@ -181,22 +181,22 @@ data Disk {
 const share = Disk { has_one_in_b: true }
 const too_high = Disk { ..share, has_one_above_share: true }
 
-fn Disk.listing(self, known_root: Str? = none) -> Listing {
+fn Disk.listing(self, old_start: Str? = none) -> Listing {
   exists = [true, @has_one_deeper, @has_one_in_a, @has_one_in_b, @has_one_above_share]
   text = those_that(on_disk, exists).map(path => "1 2026-10-01 {path}").join("\n")
-  reader.read(text, day("2027-01-09"), known_root: known_root).listing
+  reader.read(text, day("2027-01-09"), old_start: old_start).listing
 }
 
 // Pastes a listing as the page does.
 fn Workspace.paste(edit self, disk: Disk, is_correction: Bool = false) {
-  pasted = disk.listing(known_root: @known_root(is_correction))
+  pasted = disk.listing(old_start: @old_start(is_correction))
   if is_correction { @correct(pasted) } else { @move_on(pasted) }
 }
 
 // Whether each file on the disk is ticked, and whether it's vital.
 fn fates(workspace: Workspace) -> List<(Bool, Bool)> {
-  root = workspace.current?.root else panic("there's a listing")
-  on_disk.map(path => if path.strip_prefix(root) is some(rest) {
+  start = workspace.current?.start else panic("there's a listing")
+  on_disk.map(path => if path.strip_prefix(start) is some(rest) {
     (workspace.plan.is_ticked("/{rest}"), workspace.plan.is_vital("/{rest}"))
   } else {
     (false, false)
@@ -242,10 +242,10 @@ test "no listing changes which files on the disk are ticked or vital, unless it 
   var workspace = planned_on_disk(first, choices)
   var before = fates(workspace)
   for (disk, is_correction) in pastes {
-    // Only a first listing's replacement can move the start below the old top.
+    // Only a first listing's replacement can move the start below the old start.
     if is_correction and workspace.earlier is none {
       for at, path in on_disk {
-        if not path.starts_with(disk.listing().root) { before[at] = (false, false) }
+        if not path.starts_with(disk.listing().start) { before[at] = (false, false) }
       }
     }
 
@@ -275,15 +275,15 @@ type Choice =
   | vital(DiskAt, up: FolderAt)
   | keep(DiskAt, up: FolderAt)
 
-// Makes a choice for a file on the disk or a folder round it, if that's under the listing's top.
+// Makes a choice for a file on the disk or a folder round it, if that's under the listing's start.
 fn Workspace.choose(edit self, choice: Choice) {
   (at, up) = match choice {
     :file(at, _) => (at, 0)
     :folder(at, up, _) | :vital(at, up) | :keep(at, up) => (at, up)
   }
 
-  path = paths.seen_from(on_disk[at], @current?.root else panic("there's a listing")) else return
-  folder = paths.folders_of(path).reversed().get(up) else paths.top
+  path = paths.seen_from(on_disk[at], @current?.start else panic("there's a listing")) else return
+  folder = paths.folders_of(path).reversed().get(up) else paths.all_files
   match choice {
     :file(_, is_ticked) => @plan.set_file(path, is_ticked)
     :folder(_, _, true) => @plan.tick_folder(folder)
@@ -308,9 +308,9 @@ test "whatever was chosen under a wrong listing, its correction changes no file 
   for choice in later_choices { workspace.choose(choice) }
   before = fates(workspace)
   workspace.paste(right, is_correction: true)
-  root = workspace.current?.root else panic("there's a listing")
+  start = workspace.current?.start else panic("there's a listing")
   for at, path in on_disk {
-    if path.starts_with(root) { expect fates(workspace)[at] == before[at] }
+    if path.starts_with(start) { expect fates(workspace)[at] == before[at] }
   }
 }
 
@@ -327,7 +327,7 @@ test "a first listing's replacement starts where it would alone, with the choice
     alone = right.listing()
     expect workspace.current == Frozen.of(alone)
     for at, path in on_disk {
-      if path.starts_with(alone.root) { expect fates(workspace)[at] == before[at] }
+      if path.starts_with(alone.start) { expect fates(workspace)[at] == before[at] }
     }
   }
 }
@@ -335,9 +335,9 @@ test "a first listing's replacement starts where it would alone, with the choice
 test "a first listing's replacement is on its own drive, and takes no tick from a folder beside it" {
   var workspace = Workspace.starting(listing_of(["1 2026-10-01 E:/a", "1 2026-10-01 E:/A/b"]))
   workspace.plan.tick_folder("/A/")
-  known_root = workspace.known_root(true)
+  old_start = workspace.old_start(true)
   both = "1 2026-10-01 D:/Share/a\n1 2026-10-01 E:/a"
-  expect reader.read(both, day("2027-01-09"), known_root: known_root).listing.root == "D:/Share/"
+  expect reader.read(both, day("2027-01-09"), old_start: old_start).listing.start == "D:/Share/"
   workspace.correct(listing_of(["1 2026-10-01 E:/Share/a", "1 2026-10-01 E:/Share/A/b"]))
   expect workspace.plan.folders.is_empty()
 }
@@ -347,7 +347,7 @@ test "a later listing isn't taken for the first when the one before it can't be 
   workspace.paste(Disk { ..share, has_one_in_a: true })
   workspace.earlier = none
   workspace.paste(Disk {}, is_correction: true)
-  expect workspace.current?.root == "/srv/share/"
+  expect workspace.current?.start == "/srv/share/"
 }
 
 test "choices made in a listing that started too high outlast its correction" {
@@ -373,7 +373,7 @@ test "a type stays kept for its files when a correction moves the start to or in
   expect workspace.plan.keeps.keys().map(it => it.folder) == ["/", "/B/"]
 }
 
-test "a wrong listing with nothing in the old top is taken for that folder, moved" {
+test "a wrong listing with nothing in the old start is taken for that folder, moved" {
   var workspace = Workspace.starting(share.listing())
   workspace.plan.tick_folder("/B/")
   workspace.move_on(listing_of(["1 2026-10-01 /srv/A/d", "1 2026-10-01 /srv/B/e"]))
@@ -409,8 +409,8 @@ test "whatever drives a listing has, each line is its real file with its real ti
   first: Spelling,
   places: [(Spelling, Bool); 4],
 ) {
-  (old_top, old_drive) = spellings[first]
-  before = listing_of(["1 2026-10-01 {old_top}In\\k", "1 2026-10-01 {old_top}Out\\k"])
+  (old_start, old_drive) = spellings[first]
+  before = listing_of(["1 2026-10-01 {old_start}In\\k", "1 2026-10-01 {old_start}Out\\k"])
   var workspace = Workspace.starting(before)
   workspace.plan.tick_folder("/")
   workspace.plan.untick_folder("/Out/")
@@ -422,20 +422,20 @@ test "whatever drives a listing has, each line is its real file with its real ti
 
   text = written.map(path => "1 2026-11-02 {path}").join("\n")
   alone = reader.read(text, day("2027-01-09"))
-  later = reader.read(text, day("2027-01-09"), known_root: before.root)
+  later = reader.read(text, day("2027-01-09"), old_start: before.start)
   later_drive = if drives.has(old_drive) { old_drive } else { drives[0] }
   for (reading, drive) in [(alone, drives[0]), (later, later_drive)] {
     read = [0, 1, 2, 3].filter(at => drives[at] == drive)
     expect reading.skipped.map(it => it.number - 1) == [0, 1, 2, 3].filter(at => not read.has(at))
-    expect reading.listing.paths().map(path => as_one_name(reading.listing.root + path[1..]))
+    expect reading.listing.paths().map(path => as_one_name(reading.listing.start + path[1..]))
       == read.map(at => as_one_name(written[at]))
   }
 
-  // If no file is in the old top, the listing's own top is taken for it.
-  if not written.any(path => as_one_name(path).starts_with(as_one_name(old_top))) { return }
+  // If no file is in the old start, the listing's own start is taken for it.
+  if not written.any(path => as_one_name(path).starts_with(as_one_name(old_start))) { return }
   workspace.move_on(later.listing)
   for path in later.listing.paths() {
-    inside = as_one_name(later.listing.root + path[1..]).strip_prefix(as_one_name(old_top))
+    inside = as_one_name(later.listing.start + path[1..]).strip_prefix(as_one_name(old_start))
     expect workspace.plan.is_ticked(path) == (inside is some(it) and not it.starts_with("out/"))
   }
 }

@@ -7,7 +7,11 @@ pub view KeptTypes(folder: Str) {
   live kept = desk.plan.types_kept_by(folder)
 
   // All files keeps a type only after a correction, and can then only stop.
-  live offered = if folder == paths.top { @kept } else { desk.plan.excluded_types.keys().sorted() }
+  live offered = if folder == paths.all_files {
+    @kept
+  } else {
+    desk.plan.excluded_types.keys().sorted()
+  }
 
   if not @offered.is_empty() {
     <div class="keep-switches" role="group" aria-label="Excluded types">

@@ -29,7 +29,7 @@ view LaterDialog(current: Listing, on.close) {
     current
   }
 
-  live known_root = saved.workspace().known_root(@is_correction)
+  live old_start = saved.workspace().old_start(@is_correction)
 
   fn use(later: Listing) {
     if is_repeat(later, current, @is_correction) { return }
@@ -41,7 +41,7 @@ view LaterDialog(current: Listing, on.close) {
   <dialog.AlertDialog class="later" aria-labelledby="later-title" on.close={on.close()}>
     <h2 id="later-title">"Paste a later listing"</h2>
     <p class="muted">"Make it in the same folder as before. Your ticks stay as they are."</p>
-    <PasteForm known_root={@known_root} takes_focus on.use={use(value)}>
+    <PasteForm old_start={@old_start} takes_focus on.use={use(value)}>
       view finish(found) {
         is_same = found is some(pasted) and is_repeat(pasted, current, @is_correction)
         if is_same {
@@ -76,7 +76,7 @@ view Doubts(base: Listing, later: Listing) {
   live known = Set.of(base.lined_up_with(later).paths())
 
   // A first listing's replacement can start lower than it did.
-  live top = base.folder_at(later.root)
+  live top = base.folder_at(later.start)
 
   if not later.entries.any(entry => @known.has(paths.put_beneath(entry.path, @top))) {
     <p class="doubt" role="alert">
@@ -87,9 +87,12 @@ view Doubts(base: Listing, later: Listing) {
       "Its newest file is from {locale.date(later.as_of)}, so it may be an older listing."
     </p>
   }
-  if later.root != base.root and not later.root.is_empty() and not base.root.is_empty() {
+  if later.start != base.start and not later.start.is_empty() and not base.start.is_empty() {
     <p class="doubt" role="alert">
-      "The rules will start from "<code>{later.root}</code>" and not from "<code>{base.root}</code>
+      "The rules will start from "
+      <code>{later.start}</code>
+      " and not from "
+      <code>{base.start}</code>
       ". If that's right, give your backup that folder and the rules for it."
     </p>
   }

@@ -60,7 +60,7 @@ test "whatever folder the rules start from is named, and so is any change to it"
   expect tab.texts(css(".source code")) == [after]
 }
 
-// Everything is in Office, so that's taken for the top.
+// Everything is in Office, so that's taken for the start.
 const one_folder = "5 2027-01-01 D:/Share/Office/Cases/a\n6 2027-01-01 D:/Share/Office/Money/b"
 
 test "a new file above the folder that held all the others slips, and moves no ticks" {
@@ -136,7 +136,7 @@ test "correcting a listing that started too high loses no tick, exception or vit
   expect written_rules(tab) == rules
 }
 
-test "what was chosen beside the old top, inside the right folder, outlasts a correction" {
+test "what was chosen beside the old start, inside the right folder, outlasts a correction" {
   right = with_files(["Office/a.xlsx", "Casework/b.docx"])
   tab = open_with(with_files(["Office/a.xlsx"]))
   tick(tab, "All files")

@@ -93,7 +93,7 @@ view FileCell(path: Str, children: view()) {
     >
       {words.name(path)}
     </button>
-    <small><Breakable text="in {words.place(paths.parent_of(path) else paths.top)}"/></small>
+    <small><Breakable text="in {words.place(paths.parent_of(path) else paths.all_files)}"/></small>
     children()
   </div>
 }

@@ -15,7 +15,7 @@ const most_bytes_shown = 200_000
 
 // `finish` draws the end of the form, given the listing if there's one to use.
 pub view PasteForm(
-  known_root: Text? = none,
+  old_start: Text? = none,
   takes_focus: Bool = false,
   finish: view(Listing?),
   on.use: Listing,
@@ -23,7 +23,7 @@ pub view PasteForm(
   var text = ""
   var file_problem = ""
   var today = time.date(Clock.now())
-  live reading = reader.read(@text, @today, known_root: known_root)
+  live reading = reader.read(@text, @today, old_start: old_start)
   live usable: Listing? = if @reading.listing.entries.is_empty() { none } else { @reading.listing }
 
   action open(files: List<File>) {
@@ -84,7 +84,7 @@ view Preview(reading: Reading) {
       "No files were found in this."
     } else {
       "Found {words.files(found.entries.size)}, {sizes.show(found.bytes())} in all"
-      if not found.root.is_empty() { ", in {found.root}" }
+      if not found.start.is_empty() { ", in {found.start}" }
       "."
     }
   </p>

@@ -15,7 +15,7 @@ fn download() {
 }
 
 pub view RulesPanel() {
-  live root: Text = saved.current?.root else ""
+  live start: Text = saved.current?.start else ""
   live deciding = desk.script.number_of(
     if paths.is_folder(desk.picked) {
       desk.plan.folder_rule(desk.picked)
@@ -56,11 +56,15 @@ pub view RulesPanel() {
   </div>
   <p class="source">
     "The rules start from "
-    if @root.is_empty() { "the folder in which the listing was made" } else { <code>{@root}</code> }
+    if @start.is_empty() {
+      "the folder in which the listing was made"
+    } else {
+      <code>{@start}</code>
+    }
     ", so that has to be the source."
   </p>
   <div class="command">
-    <code_view.Code text={script.command(@root)} title="To run it" line_numbers={false} wrap/>
+    <code_view.Code text={script.command(@start)} title="To run it" line_numbers={false} wrap/>
   </div>
   <p class="muted">
     "Add --dry-run -v to see what it would copy. To keep a run of nights, give each its own destination, " "and point --link-dest at the night before to store only what changed."

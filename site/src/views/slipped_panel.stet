@@ -92,7 +92,7 @@ view Offers(group: Group) {
       "Set aside"
     </button>
   }
-  if group.scope != :folder(paths.top) and not desk.marks.is_always(group.scope) {
+  if group.scope != :folder(paths.all_files) and not desk.marks.is_always(group.scope) {
     <button
       class="small"
       aria-label="Always set aside {name}"

@@ -101,5 +101,5 @@ fn by_name(take items: List<(Text, Int)>) -> List<(Text, Int)> {
 }
 
 fn item_for(path: Str) -> trees.Item {
-  trees.Item { id: path, label: words.name(path), starts_open: path == paths.top }
+  trees.Item { id: path, label: words.name(path), starts_open: path == paths.all_files }
 }

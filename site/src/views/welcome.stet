@@ -30,7 +30,7 @@ pub view Welcome() {
     <section class="sheet start" aria-labelledby="start">
       <h2 id="start">"Start with a list of your files"</h2>
       <p class="muted">"Paste a size, a date and a path for each. Nothing leaves this browser."</p>
-      <PasteForm on.use={desk.start(value)}>
+      <PasteForm on.use={desk.use_first(value)}>
         view finish(found) {
           <button class="primary" disabled={found is none}>"Show the folders"</button>
         }

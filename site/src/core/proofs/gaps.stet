@@ -24,7 +24,7 @@ proof fn missed_by_a_folder(plan: Plan, path: Str) {
   require paths.is_file(path)
   claim match plan.folder_rule(path) {
     :folder(folder, is_ticked) => plan.takes_new_files(folder) == is_ticked
-    else => not plan.takes_new_files(paths.top)
+    else => not plan.takes_new_files(paths.all_files)
   }
 }
 

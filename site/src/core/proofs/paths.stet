@@ -18,7 +18,7 @@ pub spec fn are_carried_back(marked: Set<Text>, folder: Str, inner: Set<Text>) -
   }
 
   has_all and every path in inner {
-    path == top or any outer in marked { is_same_place(path, folder, outer) }
+    path == all_files or any outer in marked { is_same_place(path, folder, outer) }
   }
 }
 

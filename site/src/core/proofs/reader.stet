@@ -17,14 +17,14 @@ pub spec fn has_no_file(line: Str, parsed: Parsed, drive: Str, found: Listing) -
 
 spec fn has_entry(found: Listing, file: Line) -> Bool {
   any entry in found.entries {
-    entry.path == path_from(found.root, file.path)
+    entry.path == path_from(found.start, file.path)
       and entry.size == file.size
       and entry.modified == file.modified
   }
 }
 
 spec fn has_entry_beneath(found: Listing, path: Str) -> Bool {
-  any entry in found.entries { is_beneath(entry.path, path_from(found.root, path)) }
+  any entry in found.entries { is_beneath(entry.path, path_from(found.start, path)) }
 }
 
 spec fn is_beneath(path: Str, outer: Str) -> Bool {

@@ -1,8 +1,8 @@
-// Carries a plan to a tree with a higher or lower top, so that each choice stays with its file.
+// Carries a plan to a tree with a higher or lower start, so that each choice stays with its file.
 part of plan
 
-// Returns the same choices for a tree with another top, in which the folder `from` is called `to`.
-// They go straight there, since a way through that folder would drop the choices beside it.
+// Returns the same choices for a tree with another start, in which the folder `from` is called
+// `to`. They go straight there, since a way through that folder would drop the choices beside it.
 pub fn Plan.carried(self, from: Str, to: Str) -> Plan {
   proved require is_folder_path(from) and is_folder_path(to)
   proved require from.ends_with(to) or to.ends_with(from)
@@ -16,13 +16,13 @@ pub fn Plan.carried(self, from: Str, to: Str) -> Plan {
   claim if @stays_inside(from) { result.stays_inside(to) }
 
   if from.size > to.size {
-    @seen_from(paths.inner_top(from, to))
+    @seen_from(paths.inner_start(from, to))
   } else {
-    @put_beneath(paths.inner_top(to, from))
+    @put_beneath(paths.inner_start(to, from))
   }
 }
 
-// Returns the same choices for a larger tree, in which the old top is `folder`.
+// Returns the same choices for a larger tree, in which the old start is `folder`.
 pub fn Plan.put_beneath(self, folder: Str) -> Plan {
   require is_folder_path(folder)
   claim every path: Text {
@@ -98,7 +98,7 @@ fn keeps_beneath(keeps: Set<Keep>, folder: Str) -> Set<Keep> {
   carried
 }
 
-// Returns the choices that bear on `folder`, for a tree that has it as its top.
+// Returns the choices that bear on `folder`, for a tree that has it as its start.
 pub fn Plan.seen_from(self, folder: Str) -> Plan {
   require is_folder_path(folder)
   claim every path: Text {
@@ -121,9 +121,9 @@ pub fn Plan.seen_from(self, folder: Str) -> Plan {
     keeps: keeps_seen_from(@keeps, folder),
   }
 
-  // The new top also stands for the folders round it.
-  if @takes_new_files(folder) { inner.folders[paths.top] = true }
-  if @is_vital(folder) { inner.vital.add(paths.top) }
+  // The new start also stands for the folders round it.
+  if @takes_new_files(folder) { inner.folders[paths.all_files] = true }
+  if @is_vital(folder) { inner.vital.add(paths.all_files) }
   inner
 }
 
@@ -143,7 +143,7 @@ fn choices_seen_from(choices: Map<Text, Bool>, folder: Str) -> Map<Text, Bool> {
   inner
 }
 
-// A type that's kept in a folder round the new top is kept in that top.
+// A type that's kept in a folder round the new start is kept in that start.
 fn keeps_seen_from(keeps: Set<Keep>, folder: Str) -> Set<Keep> {
   proved require is_folder_path(folder)
   proved require every keep in keeps { is_folder_path(keep.folder) }
@@ -154,7 +154,7 @@ fn keeps_seen_from(keeps: Set<Keep>, folder: Str) -> Set<Keep> {
     if paths.seen_from(keep.folder, folder) is some(path) {
       inner.add(Keep { ..keep, folder: path })
     } else if is_inside(folder, keep.folder) {
-      inner.add(Keep { ..keep, folder: paths.top })
+      inner.add(Keep { ..keep, folder: paths.all_files })
     }
   }
 

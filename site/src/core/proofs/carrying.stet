@@ -75,7 +75,7 @@ proof fn same_folder_choice(plan: Plan, larger: Plan, path: Str, folder: Str, ou
 }
 
 // Whether `inner` has all the choices that `plan` has inside `folder`, and no others but for its
-// top.
+// start.
 pub spec fn is_carried_back(plan: Plan, folder: Str, inner: Plan) -> Bool {
   inner.excluded_types == plan.excluded_types
     and are_choices_carried_back(plan.folders, folder, inner.folders)
@@ -83,8 +83,8 @@ pub spec fn is_carried_back(plan: Plan, folder: Str, inner: Plan) -> Bool {
     and paths.are_carried_back(plan.exceptions, folder, inner.exceptions)
     and paths.are_carried_back(plan.vital, folder, inner.vital)
     and are_keeps_carried_back(plan.keeps, folder, inner.keeps)
-    and (inner.folders.get(paths.top) == true) == plan.takes_new_files(folder)
-    and inner.vital.has(paths.top) == plan.is_vital(folder)
+    and (inner.folders.get(paths.all_files) == true) == plan.takes_new_files(folder)
+    and inner.vital.has(paths.all_files) == plan.is_vital(folder)
 }
 
 spec fn are_choices_carried_back(
@@ -99,7 +99,7 @@ spec fn are_choices_carried_back(
   }
 
   has_all and every path, _ in inner {
-    path == paths.top or any outer, _ in choices { is_same_place(path, folder, outer) }
+    path == paths.all_files or any outer, _ in choices { is_same_place(path, folder, outer) }
   }
 }
 
@@ -115,11 +115,11 @@ spec fn are_keeps_carried_back(keeps: Set<Keep>, folder: Str, inner: Set<Keep>) 
   }
 }
 
-// Whether `keep` is what `outer` becomes in a tree that has `folder` as its top.
+// Whether `keep` is what `outer` becomes in a tree that has `folder` as its start.
 spec fn stands_for(keep: Keep, folder: Str, outer: Keep) -> Bool {
   keep.file_type == outer.file_type
     and (is_same_place(keep.folder, folder, outer.folder)
-      or (keep.folder == paths.top and is_inside(folder, outer.folder)))
+      or (keep.folder == paths.all_files and is_inside(folder, outer.folder)))
 }
 
 proof fn carries_back(plan: Plan, inner: Plan, path: Str, folder: Str, outer: Str) {
@@ -154,7 +154,7 @@ proof fn same_names_back(plan: Plan, inner: Plan, path: Str, folder: Str, outer:
 proof fn same_vital_back(plan: Plan, inner: Plan, path: Str, folder: Str, outer: Str) {
   require is_same_place(path, folder, outer)
     and paths.are_carried_back(plan.vital, folder, inner.vital)
-  require inner.vital.has(paths.top) == plan.is_vital(folder)
+  require inner.vital.has(paths.all_files) == plan.is_vital(folder)
   claim inner.is_vital(path) == plan.is_vital(outer)
 
   paths.same_nesting(path, folder, outer)
@@ -163,7 +163,7 @@ proof fn same_vital_back(plan: Plan, inner: Plan, path: Str, folder: Str, outer:
 proof fn same_folder_choice_back(plan: Plan, inner: Plan, path: Str, folder: Str, outer: Str) {
   require is_same_place(path, folder, outer)
   require are_choices_carried_back(plan.folders, folder, inner.folders)
-  require (inner.folders.get(paths.top) == true) == plan.takes_new_files(folder)
+  require (inner.folders.get(paths.all_files) == true) == plan.takes_new_files(folder)
   claim inner.folder_rule(path).includes() == plan.folder_rule(outer).includes()
 
   paths.same_nesting(path, folder, outer)
