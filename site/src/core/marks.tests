@@ -241,7 +241,7 @@ fn Model.move_on(edit self, edit workspace: Workspace, disk: Disk) {
   @at_paste = copy workspace
   @at_paste.plan.forget_files_except(Set.of(workspace.current?.paths() else []))
   (@month, @before, @now) = (@month + 1, copy @now, disk)
-  workspace.move_on(disk.listing(@month, workspace.old_start(false)))
+  workspace.move_on(disk.listing(@month, workspace.basis(false)?.old_start))
 }
 
 fn Model.set_always(edit self, name: Str, is_marked: Bool) {
@@ -294,7 +294,7 @@ fn Model.follow(edit self, edit workspace: Workspace, step: Step) {
     }
     :move_on(disk) => @move_on(edit workspace, disk)
     :correct(disk) => {
-      workspace.correct(disk.listing(@month, workspace.old_start(true)))
+      workspace.correct(disk.listing(@month, workspace.basis(true)?.old_start))
       @now = disk
     }
   }

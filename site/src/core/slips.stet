@@ -68,7 +68,7 @@ pub fn Backlog.of(slips: [Slip], plan: Plan, start: Str) -> Backlog {
 
 // Returns this backlog with its paths spelled as they are in `later`.
 pub fn Backlog.lined_up_with(self, later: Listing) -> Backlog {
-  spec old_start = later.place_of_root(@start)
+  spec old_start = later.find_old_start(@start)
   claim every path, _ in @notes {
     any outer, _ in result.notes { is_same_place(path, old_start, outer) }
   }
@@ -79,7 +79,7 @@ pub fn Backlog.lined_up_with(self, later: Listing) -> Backlog {
     }
   }
 
-  folder = later.place_of_root(@start)
+  folder = later.find_old_start(@start)
   var notes = Map<Text, Notes>()
   for path, older in @notes {
     origin = older.origin.map(it => paths.put_beneath(it, folder))

@@ -48,7 +48,7 @@ pub fn Workspace.slips(self) -> List<Slip> {
   claim if @current is some(current) {
     every path, _ in @backlog.notes {
       every entry in current.entries {
-        if paths.is_same_place(path, current.place_of_root(@backlog.start), entry.path)
+        if paths.is_same_place(path, current.find_old_start(@backlog.start), entry.path)
             and not @plan.is_ticked(entry.path) {
           any slip in result { slip.verdict.entry == entry }
         }
@@ -79,20 +79,26 @@ pub fn Workspace.slips(self) -> List<Slip> {
   slips.find(@plan, verdicts, comparison, @backlog.lined_up_with(current))
 }
 
-// Returns the start that a pasted listing has to line up with. One that replaces the first has
-// none.
-pub fn Workspace.old_start(self, is_correction: Bool) -> Text? {
-  if not is_correction { return @current?.start }
-  if @earlier is some(earlier) { return earlier.start }
+// The listing that a pasted one is lined up with, and the start that it's read with. That's the
+// listing before it. A first listing's replacement has none before it, so it's lined up with the
+// wrong one, which `is_replaced`, but is free to start elsewhere.
+pub data Basis { listing: Frozen<Listing>, old_start: Text?, is_replaced: Bool = false }
+
+// This is none only until there's a listing.
+pub fn Workspace.basis(self, is_correction: Bool) -> Basis? {
+  current = try @current
+  preceding = if is_correction { @earlier } else { @current }
+  if preceding is some(before) { return Basis { listing: before, old_start: before.start } }
 
   // The backlog outlasts an earlier listing that can't be read, and still has its start.
-  if @backlog.start.is_empty() { none } else { @backlog.start }
+  old_start: Text? = if @backlog.start.is_empty() { none } else { @backlog.start }
+  Basis { listing: current, old_start, is_replaced: true }
 }
 
 // Moves on to a later listing, which is compared with the one that was current.
 pub fn Workspace.move_on(edit self, later: Listing) {
   spec old_start = if old @current is some(before) {
-    later.place_of(before)
+    later.find_old_start(before.start)
   } else {
     paths.all_files
   }
@@ -188,7 +194,7 @@ pub fn Workspace.move_on(edit self, later: Listing) {
     @backlog = Frozen.of(Backlog.of(still_out, @plan, before.start))
     @marks = @marks.for_backlog(still_out)
     spec backlog_marks = @marks
-    folder = later.place_of(before)
+    folder = later.find_old_start(before.start)
     if folder != paths.all_files {
       @plan = @plan.put_beneath(folder)
       @marks = @marks.put_beneath(folder)
@@ -209,8 +215,8 @@ pub fn Workspace.move_on(edit self, later: Listing) {
 
 // Puts a corrected listing in place of the current one.
 pub fn Workspace.correct(edit self, corrected: Listing) {
-  spec start_before = (old self).top_in_current(corrected)
-  spec start_after = (old self).top_in(corrected)
+  spec start_before = (old self).shift_to(corrected).from
+  spec start_after = (old self).shift_to(corrected).to
 
   // The comparison is still with the same earlier listing, and the backlog is the same.
   claim identical(self, Workspace {
@@ -273,7 +279,7 @@ pub fn Workspace.correct(edit self, corrected: Listing) {
   // If there was no choice outside the old start, there's none now.
   claim if (old @plan).stays_inside(start_before) { @plan.stays_inside(start_after) }
 
-  (from, to) = (@top_in_current(corrected), @top_in(corrected))
+  Shift { from, to } = @shift_to(corrected)
   if from != to {
     @plan = @plan.carried(from, to)
     @marks = @marks.carried(from, to)
@@ -282,17 +288,20 @@ pub fn Workspace.correct(edit self, corrected: Listing) {
   @current = Frozen.of(corrected)
 }
 
-// Returns the folder in a correction that was the old start. That's the earlier listing's start.
-// With none, it's the lower of the starts of the current listing and its correction.
-fn Workspace.top_in(self, other: Listing) -> Text {
-  if @earlier is some(earlier) { return other.place_of(earlier) }
-  if @current is some(current) { other.place_of(current) } else { paths.all_files }
-}
+// What one folder is called in a wrong listing, and in its correction.
+data Shift { from: Text, to: Text }
 
-// Returns the same folder in the current listing.
-fn Workspace.top_in_current(self, other: Listing) -> Text {
-  current = @current else return paths.all_files
-  if @earlier is some(earlier) { current.place_of(earlier) } else { current.folder_at(other.start) }
+// That folder is the old start. For a first listing, it's the lower of the two listings' starts.
+fn Workspace.shift_to(self, corrected: Listing) -> Shift {
+  (some(wrong), some(basis)) = (@current, @basis(true))
+    else return Shift { from: paths.all_files, to: paths.all_files }
+  from = if basis.is_replaced {
+    wrong.folder_named(corrected.start)
+  } else {
+    wrong.find_old_start(basis.listing.start)
+  }
+
+  Shift { from, to: corrected.find_old_start(basis.listing.start) }
 }
 
 // A wrong listing leaves no trace once it's corrected. So what `move_on` claims of new files holds
@@ -306,7 +315,7 @@ pub proof fn corrections_leave_no_trace(now: Workspace, wrong: Listing, right: L
       and moved_on(now, right) is some(direct) {
     identical(mended, Workspace { ..direct, plan: mended.plan, marks: mended.marks })
       and every path: Text {
-        if is_path(path) and paths.fit_in_memory(mistaken.top_in_current(right), path) {
+        if is_path(path) and paths.fit_in_memory(mistaken.shift_to(right).from, path) {
           treats_alike(direct.plan, path, mended.plan, path)
         }
       }
@@ -314,7 +323,7 @@ pub proof fn corrections_leave_no_trace(now: Workspace, wrong: Listing, right: L
 
   // If it started no higher, the plan is the very same.
   claim if moved_on(now, wrong) is some(mistaken)
-      and mistaken.top_in_current(right) == paths.all_files
+      and mistaken.shift_to(right).from == paths.all_files
       and corrected(mistaken, right) is some(mended)
       and moved_on(now, right) is some(direct) {
     identical(mended, direct)
@@ -323,7 +332,7 @@ pub proof fn corrections_leave_no_trace(now: Workspace, wrong: Listing, right: L
   mistaken = moved_on(now, wrong) else return
   mended = corrected(mistaken, right) else return
   direct = moved_on(now, right) else return
-  (from, to) = (mistaken.top_in_current(right), mistaken.top_in(right))
+  Shift { from, to } = mistaken.shift_to(right)
 
   // Both plans carry the old start's choices to the same place, and have no others.
   later_listings_agree(now, wrong, right)
@@ -337,7 +346,7 @@ pub proof fn slips_outlast_a_listing(now: Workspace, later: Listing, slip: Slip,
   claim if now.current is some(before)
       and now.slips() returns slipped
       and slipped.has(slip)
-      and paths.is_same_place(slip.path(), later.place_of(before), entry.path)
+      and paths.is_same_place(slip.path(), later.find_old_start(before.start), entry.path)
       and moved_on(now, later) is some(next)
       and not next.plan.is_ticked(entry.path)
       and next.slips() returns still {
@@ -348,7 +357,7 @@ pub proof fn slips_outlast_a_listing(now: Workspace, later: Listing, slip: Slip,
   before = now.current else return
   next = moved_on(now, later) else return
   prove next.current == Frozen.of(later) and next.backlog.start == before.start
-  prove later.place_of_root(next.backlog.start) == later.place_of(before)
+  prove later.find_old_start(next.backlog.start) == later.find_old_start(before.start)
   prove if now.slips() returns slipped and slipped.has(slip) { next.backlog.notes.has(slip.path()) }
 }
 
@@ -380,7 +389,12 @@ proof fn later_listings_agree(now: Workspace, one: Listing, other: Listing) {
   claim if now.current is some(before)
       and moved_on(now, one) is some(first)
       and moved_on(now, other) is some(second) {
-    plan.treats_folder_alike(first.plan, one.place_of(before), second.plan, other.place_of(before))
+    plan.treats_folder_alike(
+      first.plan,
+      one.find_old_start(before.start),
+      second.plan,
+      other.find_old_start(before.start),
+    )
   }
 }
 

@@ -189,7 +189,7 @@ fn Disk.listing(self, old_start: Str? = none) -> Listing {
 
 // Pastes a listing as the page does.
 fn Workspace.paste(edit self, disk: Disk, is_correction: Bool = false) {
-  pasted = disk.listing(old_start: @old_start(is_correction))
+  pasted = disk.listing(old_start: @basis(is_correction)?.old_start)
   if is_correction { @correct(pasted) } else { @move_on(pasted) }
 }
 
@@ -335,7 +335,7 @@ test "a first listing's replacement starts where it would alone, with the choice
 test "a first listing's replacement is on its own drive, and takes no tick from a folder beside it" {
   var workspace = Workspace.starting(listing_of(["1 2026-10-01 E:/a", "1 2026-10-01 E:/A/b"]))
   workspace.plan.tick_folder("/A/")
-  old_start = workspace.old_start(true)
+  old_start = workspace.basis(true)?.old_start
   both = "1 2026-10-01 D:/Share/a\n1 2026-10-01 E:/a"
   expect reader.read(both, day("2027-01-09"), old_start: old_start).listing.start == "D:/Share/"
   workspace.correct(listing_of(["1 2026-10-01 E:/Share/a", "1 2026-10-01 E:/Share/A/b"]))

@@ -3,7 +3,6 @@ import icons { Icon }
 import locale
 import widgets/dialog
 import ../core/listing { Listing }
-import ../core/paths
 import ../desk
 import ../saved
 import ./paste { PasteForm }
@@ -23,13 +22,8 @@ pub view LaterButton(current: Listing) {
 // A stray click outside mustn't throw a pasted listing away, so this is an AlertDialog.
 view LaterDialog(current: Listing, on.close) {
   var is_correction = false
-  live base: Listing = if @is_correction and saved.earlier is some(earlier) {
-    earlier
-  } else {
-    current
-  }
-
-  live old_start = saved.workspace().old_start(@is_correction)
+  live basis = saved.workspace().basis(@is_correction)
+  live old_start = @basis?.old_start
 
   fn use(later: Listing) {
     if is_repeat(later, current, @is_correction) { return }
@@ -46,8 +40,8 @@ view LaterDialog(current: Listing, on.close) {
         is_same = found is some(pasted) and is_repeat(pasted, current, @is_correction)
         if is_same {
           <p class="doubt" role="alert">"This is the listing that you already have."</p>
-        } else if found is some(later) {
-          <Doubts base={@base} later={later}/>
+        } else if found is some(later) and @basis is some(basis) {
+          <Doubts base={basis.listing} later={later}/>
         }
         <label>
           <input type="checkbox" checked={edit @is_correction}/>
@@ -73,12 +67,9 @@ fn is_repeat(pasted: Listing, current: Listing, is_correction: Bool) -> Bool {
 }
 
 view Doubts(base: Listing, later: Listing) {
-  live known = Set.of(base.lined_up_with(later).paths())
+  live is_familiar = base.shares_a_file_with(later)
 
-  // A first listing's replacement can start lower than it did.
-  live top = base.folder_at(later.start)
-
-  if not later.entries.any(entry => @known.has(paths.put_beneath(entry.path, @top))) {
+  if not @is_familiar {
     <p class="doubt" role="alert">
       "None of these files was listed before. Was this made in a different folder?"
     </p>
