@@ -2,22 +2,6 @@
 import time { Date }
 import ./listing { Entry, Listing }
 import ./paths { name_of }
-import ./plan { Plan }
-import ./survey { Verdict }
-
-// Returns the files that have arrived outside the selection. That doesn't depend on pairing each
-// move with its origin, which is only a guess.
-pub fn slipped(arrived: Set<Text>, verdicts: [Verdict]) -> List<Verdict> {
-  claim every it in verdicts {
-    if arrived.has(it.entry.path) and not it.is_ticked() { result.has(it) }
-  }
-
-  claim every it in result {
-    verdicts.has(it) and arrived.has(it.entry.path) and not it.is_ticked()
-  }
-
-  verdicts.filter(it => not it.is_ticked() and arrived.has(it.entry.path))
-}
 
 // What stays the same when a file is dragged to another folder.
 pub data Likeness { name: Text, size: Int, modified: Date }
@@ -106,19 +90,6 @@ fn gone_and_arrived(earlier: Listing, later: Listing) -> (List<Entry>, List<Entr
   })
 
   (gone, arrived)
-}
-
-// A file that's moved to where it isn't ticked has slipped, whatever was there before, unless that
-// can't be told from it.
-pub proof fn moves_out_are_seen(earlier: Listing, later: Listing, from: Entry, to: Verdict) {
-  require earlier.entries.has(from) and not later.paths().has(from.path)
-  require later.entries.has(to.entry) and not earlier.entries.has(to.entry)
-  require to.entry.size == from.size and to.entry.modified == from.modified and not to.is_ticked()
-  claim if compare(earlier, later) returns found {
-    every verdicts: List<Verdict> {
-      if verdicts.has(to) and slipped(found.arrived, verdicts) returns slips { slips.has(to) }
-    }
-  }
 }
 
 // A file that moves has the same size and date, and usually the same name.

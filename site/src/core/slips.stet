@@ -2,10 +2,12 @@
 import json { Json }
 import time { Date }
 import ./arrivals { Comparison, Likeness, likeness }
-import ./listing { Listing }
+import ./listing { Entry, Listing }
 import ./paths { is_file, is_inside, is_same_place }
 import ./plan { Plan }
 import ./survey { Verdict }
+
+part origins
 
 // How a file came to slip. `since` is the date of the listing before it arrived, and `origin` is
 // where it last moved from. `may_be_astray` means that it's taken to have moved out of the backup
@@ -100,7 +102,7 @@ pub fn find(
   // The slips are just the unticked files that have arrived, or were slips already.
   claim every it in verdicts {
     if not it.is_ticked()
-        and (has_arrived(it.entry.path, comparison) or backlog.notes.has(it.entry.path)) {
+        and (is_among_arrivals(it.entry.path, comparison) or backlog.notes.has(it.entry.path)) {
       any slip in result { slip.verdict == it }
     }
   }
@@ -108,7 +110,7 @@ pub fn find(
   claim every slip in result {
     verdicts.has(slip.verdict)
       and not slip.verdict.is_ticked()
-      and slip.is_fresh == has_arrived(slip.path(), comparison)
+      and slip.is_fresh == is_among_arrivals(slip.path(), comparison)
       and if slip.is_fresh {
         slip.notes.since == comparison?.since
       } else {
@@ -131,12 +133,14 @@ pub fn find(
   }
 
   older = verdicts.filter_map(verdict => {
-    if verdict.is_ticked() or has_arrived(verdict.entry.path, comparison) { return none }
+    if verdict.is_ticked() or is_among_arrivals(verdict.entry.path, comparison) { return none }
     Slip { verdict, notes: try backlog.notes.get(verdict.entry.path), is_fresh: false }
   })
 
   latest = comparison else return older
-  fresh = arrivals.slipped(latest.arrived, verdicts)
+
+  // This doesn't depend on pairing each move with its origin, which is only a guess.
+  fresh = verdicts.filter(it => not it.is_ticked() and latest.arrived.has(it.entry.path))
   namesakes = precious_namesakes(fresh, plan, latest, backlog)
   older + fresh.map(verdict => {
     namesake = namesakes.get(likeness(verdict.entry))
@@ -145,110 +149,28 @@ pub fn find(
   })
 }
 
-fn has_arrived(path: Str, comparison: Comparison?) -> Bool {
+fn is_among_arrivals(path: Str, comparison: Comparison?) -> Bool {
   comparison is some(latest) and latest.arrived.has(path)
 }
 
-// Whether a file was ticked, vital or itself a slip that had moved out.
-pub fn was_precious(path: Str, plan: Plan, backlog: Backlog) -> Bool {
-  plan.is_ticked(path)
-    or plan.is_vital(path)
-    or backlog.plan.is_ticked(path)
-    or backlog.plan.is_vital(path)
-    or (backlog.notes.get(path) is some(notes) and notes.may_be_astray)
-}
-
-spec fn has_precious_namesake(
-  shared: Likeness,
+// A file that's moved to where it isn't ticked has slipped, whatever was there before, unless that
+// can't be told from it.
+pub proof fn moves_to_unticked_paths_slip(
+  earlier: Listing,
+  later: Listing,
+  from: Entry,
+  to: Verdict,
   plan: Plan,
-  latest: Comparison,
   backlog: Backlog,
-) -> Bool {
-  latest.departed.get(shared) is some(alike)
-    and any it in alike { was_precious(it.path, plan, backlog) }
-}
-
-// Returns the gravest place that a slip may have come from, among the precious files like it that
-// have gone or changed. Thousands of files can be alike, so each lot is searched only once.
-fn precious_namesakes(
-  fresh: [Verdict],
-  plan: Plan,
-  latest: Comparison,
-  backlog: Backlog,
-) -> Map<Likeness, Text> {
-  claim every verdict in fresh {
-    result.has(likeness(verdict.entry))
-      == has_precious_namesake(likeness(verdict.entry), plan, latest, backlog)
-  }
-
-  var namesakes = Map<Likeness, Text>()
-  wanted = Set.of(fresh.map(it => likeness(it.entry)))
-  for shared in wanted {
-    invariant every done, _ in namesakes { has_precious_namesake(done, plan, latest, backlog) }
-    invariant every done in wanted {
-      _rest.has(done)
-        or namesakes.has(done)
-        or not has_precious_namesake(done, plan, latest, backlog)
+) {
+  require earlier.entries.has(from) and not later.paths().has(from.path)
+  require later.entries.has(to.entry) and not earlier.entries.has(to.entry)
+  require to.entry.size == from.size and to.entry.modified == from.modified and not to.is_ticked()
+  claim if arrivals.compare(earlier, later) returns found {
+    every verdicts: List<Verdict> {
+      if verdicts.has(to) and find(plan, verdicts, found, backlog) returns slipped {
+        any slip in slipped { slip.verdict == to }
+      }
     }
-
-    alike = latest.departed.get(shared) else continue
-    precious = alike.filter(it => was_precious(it.path, plan, backlog))
-    gravest = precious.max_by(it => losses(it.path, plan, backlog)) else continue
-    namesakes[shared] = gravest.path
   }
-
-  namesakes
-}
-
-// Whether a file from `origin` has been vital, and whether it has been in the backup. A slip that
-// moves on is a fresh one, but where it first came from isn't forgotten.
-fn losses(origin: Str, plan: Plan, backlog: Backlog) -> (Bool, Bool) {
-  before = backlog.notes.get(origin)
-  (
-    (before?.was_vital else false) or plan.is_vital(origin),
-    (before?.left_backup else false) or plan.is_ticked(origin),
-  )
-}
-
-// The guess at a slip's origin stands, unless a precious namesake's place is graver.
-fn graver(guess: Text?, namesake: Text?, plan: Plan, backlog: Backlog) -> Text? {
-  guessed = guess else return namesake
-  other = namesake else return guess
-  stands = guessed == other
-    or (was_precious(guessed, plan, backlog)
-      and losses(guessed, plan, backlog) >= losses(other, plan, backlog))
-
-  if stands { guessed } else { other }
-}
-
-fn fresh_notes(
-  path: Str,
-  namesake: Text?,
-  plan: Plan,
-  latest: Comparison,
-  backlog: Backlog,
-) -> Notes {
-  origin = graver(latest.moves.get(path), namesake, plan, backlog)
-    else return Notes { since: latest.since }
-  (was_vital, left_backup) = losses(origin, plan, backlog)
-  Notes {
-    since: latest.since,
-    origin,
-    was_vital: was_vital and not plan.is_vital(path),
-    left_backup,
-    may_be_astray: namesake is not none
-      or (backlog.notes.get(origin) is some(before) and before.may_be_astray)
-      or is_way_out(plan, origin, path)
-      or is_way_out(backlog.plan, origin, path),
-  }
-}
-
-// Whether a move takes a file out of the backup, or out of a vital folder.
-fn is_way_out(plan: Plan, from: Str, to: Str) -> Bool {
-  claim if plan.is_ticked(from) and not plan.is_ticked(to) { result }
-  claim if plan.is_vital(from) and not plan.is_vital(to) { result }
-  claim if result { plan.is_ticked(from) or plan.is_vital(from) }
-
-  (plan.is_ticked(from) and not plan.is_ticked(to))
-    or plan.vital.any(folder => is_inside(from, folder) and not is_inside(to, folder))
 }
