@@ -34,7 +34,7 @@ test "a type's mark ends with its exclusion, and not before" {
   expect waiting(workspace) == ["/New/a.TMP"]
 }
 
-test "a type's mark covers neither a slip where it's kept, nor one that moved out of there" {
+test "a type's mark covers neither a slip where it's kept, nor one that was dragged from there" {
   var workspace = starting_with(["Ticked/a.tmp"])
   for folder in ["/Ticked/", "/New/"] {
     workspace.plan.set_kept(Keep { folder, file_type: "tmp" }, true)
@@ -45,7 +45,7 @@ test "a type's mark covers neither a slip where it's kept, nor one that moved ou
   expect waiting(workspace) == ["/New/bb.tmp", "/Other/a.tmp"]
 }
 
-test "Always never covers what moved out, whatever she then does to where it came from" {
+test "Always never covers what may be astray, whatever she then does to where it came from" {
   origin = each("Ticked/a", "Vital/a")
   var workspace = starting_with([origin])
   workspace.move_on(listing_with(["Out/a"], month: 1))
@@ -58,7 +58,7 @@ test "Always never covers what moved out, whatever she then does to where it cam
   expect waiting(workspace).is_empty()
 }
 
-test "a vital file is taken to have moved out even within its folder, unless it's renamed there" {
+test "a vital file may be astray even within its folder, unless it's renamed there" {
   (place, is_covered) = each(("Out/Deep/a", false), ("Out/Deep/b", true))
   var workspace = starting_with(["Out/a"])
   workspace.plan.set_vital("/Out/", true)
@@ -110,13 +110,13 @@ fn with_copies(contents: [Content], is_reversed: Bool) -> Listing {
   listing_of([lines.join("\n")])
 }
 
-test "whatever becomes of a file's copies and its old path, it waits just if it may have moved out" (
+test "whatever becomes of a file's copies and its old path, it waits just if it may be astray" (
   months: [([Content; 5], Bool); 6],
 ) {
   var before = months[0].0, workspace = starting_with([])
   workspace.correct(with_copies(before, months[0].1))
 
-  // These are the places where the file was ticked, was vital, or had moved out to.
+  // These are the places where the file was ticked, was vital, or had strayed to.
   var precious: List<Int> = [1, 2]
   for (now, is_reversed) in months[1..] {
     workspace.move_on(with_copies(now, is_reversed))
@@ -191,8 +191,8 @@ fn vital_round(workspace: Workspace, path: Str) -> List<Text> {
 data Stray {
   month: Int,
   was_vital: Bool = false,
-  left_backup: Bool = false,
-  is_risky: Bool = false,
+  moved_out: Bool = false,
+  may_be_astray: Bool = false,
 }
 
 // A slip is known by its file, its path and the month in which it arrived.
@@ -217,8 +217,10 @@ fn Model.stray(self, file: File, workspace: Workspace) -> Stray? {
     month: @month,
     was_vital: vital_round(workspace, path).is_empty()
       and (earlier.was_vital or not vital_round(workspace, from).is_empty()),
-    left_backup: earlier.left_backup or is_in(workspace, from),
-    is_risky: earlier.is_risky or is_cared_for(workspace, from) or is_cared_for(@at_paste, from),
+    moved_out: earlier.moved_out or is_in(workspace, from),
+    may_be_astray: earlier.may_be_astray
+      or is_cared_for(workspace, from)
+      or is_cared_for(@at_paste, from),
   }
 }
 
@@ -231,9 +233,9 @@ fn Model.told(self, file: File, workspace: Workspace) -> (Text, Bool, Bool, Bool
   (stray, path) = (try @stray(file, workspace), try @now.path(file))
   is_kept = @keepers.keys().any(it => path.starts_with(it))
   is_always = @always.keys().any(it => path.starts_with(it) or (path.ends_with(it) and not is_kept))
-  is_covered = @named.has((file, path, stray.month)) or (is_always and not stray.is_risky)
+  is_covered = @named.has((file, path, stray.month)) or (is_always and not stray.may_be_astray)
   waits = not is_covered or not vital_round(workspace, path).is_empty()
-  (first_of(stray.month - 1), stray.was_vital, stray.left_backup, waits)
+  (first_of(stray.month - 1), stray.was_vital, stray.moved_out, waits)
 }
 
 fn Model.move_on(edit self, edit workspace: Workspace, disk: Disk) {
@@ -313,7 +315,7 @@ test "over the months, the slips and those that wait are the plain model's" (
         (
           "{it.notes.since}",
           it.notes.was_vital,
-          it.notes.left_backup,
+          it.notes.moved_out,
           workspace.marks.triage([it]).set_aside.is_empty(),
         )
       })

@@ -26,7 +26,7 @@ fn fresh_notes(
     since: latest.since,
     origin,
     was_vital: loss.was_vital and not plan.is_vital(path),
-    left_backup: loss.left_backup,
+    moved_out: loss.moved_out,
     may_be_astray,
   }
 }
@@ -84,7 +84,7 @@ fn precious_namesakes(
 
 // What a file had before it slipped. One loss is graver than another if it alone was vital, or else
 // if it alone was in the backup, so the order of these fields matters.
-data Loss { was_vital: Bool, left_backup: Bool }
+data Loss { was_vital: Bool, moved_out: Bool }
 
 Loss is Ordered
 
@@ -93,7 +93,7 @@ fn loss_from(origin: Str, plan: Plan, backlog: Backlog) -> Loss {
   before = backlog.notes.get(origin)
   Loss {
     was_vital: (before?.was_vital else false) or plan.is_vital(origin),
-    left_backup: (before?.left_backup else false) or plan.is_ticked(origin),
+    moved_out: (before?.moved_out else false) or plan.is_ticked(origin),
   }
 }
 

@@ -1,13 +1,13 @@
 // Gathers slips under the folder or the type that she'd deal with to settle them all at once.
 import extra/text_order
 import ./paths { is_inside }
-import ./slips { Slip }
+import ./slips { Slip, Urgency }
 import ./survey { Survey }
 
 pub type Scope = folder(Text) | file_type(Text)
 
-// `lot` is that of its most urgent slip.
-pub data Group { key scope: Scope, slips: List<Slip>, lot: Int }
+// `urgency` is that of its worst slip.
+pub data Group { key scope: Scope, slips: List<Slip>, urgency: Urgency }
 
 pub fn scope_of(slip: Slip, found: Survey) -> Scope {
   claim match result {
@@ -48,20 +48,23 @@ pub fn group(slips: [Slip], found: Survey) -> List<Group> {
 
   claim every it in result {
     every slip in it.slips {
-      slips.has(slip) and scope_of(slip, found) == it.scope and it.lot <= slip.lot()
+      slips.has(slip)
+        and scope_of(slip, found) == it.scope
+        and it.urgency.rank() <= slip.urgency().rank()
     }
   }
 
-  claim every at in 1..result.size { result[at - 1].lot <= result[at].lot }
+  claim every at in 1..result.size { result[at - 1].urgency.rank() <= result[at].urgency.rank() }
 
   groups = slips.group_by(it => scope_of(it, found)).map((scope, members) => Group {
     scope,
     slips: members,
-    lot: members.map(it => it.lot()).min() else panic("no group is empty"),
+    urgency: members.map(it => it.urgency()).min_by(it => it.rank())
+      else panic("no group is empty"),
   })
 
   by_name = groups.sorted_by(it => (it.scope is :file_type(_), it.scope.sort_key()))
-  by_name.sorted_by(it => it.lot)
+  by_name.sorted_by(it => it.urgency.rank())
 }
 
 // Folders come in the order that the tree has them in.

@@ -32,7 +32,7 @@ test "All files doesn't gather every slip when nothing is ticked" {
   expect groups_in(workspace) == [(:folder("/"), 1), (:folder("/HR/"), 1)]
 }
 
-test "vital groups come first, then those that left the backup, and folders before types" {
+test "vital groups come first, then those that moved out, and folders before types" {
   workspace = after_arrivals([
     "B 10/x", "B 9/x", "B/x", "a/x", "B/x.tmp", "B/x.bak", "Y/minutes", "Y/x", "Vital/x.zip", "Z/x",
     "Z/ledger",

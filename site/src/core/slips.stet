@@ -10,16 +10,21 @@ import ./survey { Verdict }
 part origins
 
 // How a file came to slip. `since` is the date of the listing before it arrived, and `origin` is
-// where it last moved from. `may_be_astray` means that it's taken to have moved out of the backup
-// or a vital folder. The notes can't stand in for that, since they follow the plan until the next
-// listing.
+// where it last moved from.
+// - `moved_out` means that it moved out of the backup, and gives the badge of that name. Like
+//   `was_vital`, it follows the plan until the next listing.
+// - `may_be_astray` is wider, and is what stops "Always" from covering it. It's for a move from the
+//   backup or a vital folder, by today's plan or by the one at the paste.
 pub data Notes {
   since: Date,
   origin: Text? = none,
   was_vital: Bool = false,
-  left_backup: Bool = false,
+  moved_out: Bool = false,
   may_be_astray: Bool = false,
 }
+
+// Saved data calls `moved_out` "left_backup".
+pub Notes is Json { moved_out as "left_backup" }
 
 // Whether two sets of notes are the same, apart from how the origin is spelled.
 pub spec fn Notes.says_as(self, other: Notes) -> Bool {
@@ -34,9 +39,20 @@ pub fn Slip.path(self) -> Str { @verdict.entry.path }
 // Whether it's beneath a vital folder today.
 pub fn Slip.is_vital(self) -> Bool { @verdict.is_exposed }
 
-// What is or was vital comes first, and then what was being backed up until it moved.
-pub fn Slip.lot(self) -> Int {
-  if @is_vital() or @notes.was_vital { 0 } else if @notes.left_backup { 1 } else { 2 }
+// `vital` is for a slip that is or was beneath a vital folder.
+pub type Urgency = vital | moved_out | ordinary
+
+// The worst comes first, as they're declared.
+pub fn Urgency.rank(self) -> Int { Int(self) }
+
+pub fn Slip.urgency(self) -> Urgency {
+  if @is_vital() or @notes.was_vital { return :vital }
+  if @notes.moved_out { :moved_out } else { :ordinary }
+}
+
+// Among the vital slips too, those that moved out come first.
+pub fn worst_first(slips: [Slip]) -> List<Slip> {
+  slips.sorted_by(it => (it.urgency().rank(), not it.notes.moved_out, it.path()))
 }
 
 pub fn earliest(slips: [Slip]) -> Date? { slips.map(it => it.notes.since).min() }

@@ -48,7 +48,7 @@ test "a slip's notes stay as they stood, through changes of plan and further mov
     since: day("2026-01-01"),
     origin: "/Vital/x",
     was_vital: true,
-    left_backup: true,
+    moved_out: true,
     may_be_astray: true,
   }
 
@@ -71,7 +71,7 @@ test "of the files that a slip is like, the gravest is given as its origin, in a
     since: day("2026-01-01"),
     origin,
     was_vital: origin == "/Vital/x",
-    left_backup: true,
+    moved_out: true,
     may_be_astray: true,
   }
 

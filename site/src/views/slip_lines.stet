@@ -34,7 +34,7 @@ view Line(group: Group, children: view()) {
         <Icon name={if @is_open { icons.chevron_down } else { icons.chevron_right }}/>
         <strong><Breakable text={name}/></strong>
         <small>"{words.files(group.slips.size)}, {sizes.show(slips.bytes_in(group.slips))}"</small>
-        <Worst members={group.slips}/>
+        <Worst group={group}/>
       </button>
       <div class="offers">children()</div>
     </div>
@@ -45,12 +45,12 @@ view Line(group: Group, children: view()) {
 }
 
 // Says why a group comes early, without its having to be opened.
-view Worst(members: [Slip]) {
-  if members.any(it => it.is_vital()) {
-    <span class="badge danger">"vital"</span>
-  } else if members.any(it => it.notes.was_vital) {
-    <span class="badge danger">"was vital"</span>
-  } else if members.any(it => it.notes.left_backup) {
-    <span class="badge warning">"moved out"</span>
+view Worst(group: Group) {
+  match group.urgency {
+    :vital => <span class="badge danger">
+      if group.slips.any(it => it.is_vital()) { "vital" } else { "was vital" }
+    </span>
+    :moved_out => <span class="badge warning">"moved out"</span>
+    :ordinary => {}
   }
 }

@@ -7,7 +7,7 @@ import ./breakable { Breakable }
 import ./omitted_table { OmittedSearch, OmittedTable }
 
 pub view SlipTable(members: List<Slip>, label: Str) {
-  live worst_first = members.sorted_by(it => (it.lot(), not it.notes.left_backup, it.path()))
+  live worst_first = slips.worst_first(members)
 
   <OmittedTable
     verdicts={@worst_first.map(it => it.verdict)}
@@ -75,7 +75,7 @@ view History(slip: Slip) {
     if slip.notes.origin is some(origin) {
       <span class="origin">
         <Breakable text={words.move(origin, slip.path())}/>
-        if slip.notes.left_backup { ", and out of the backup" }
+        if slip.notes.moved_out { ", and out of the backup" }
       </span>
     } else {
       <span class="badge">"new"</span>
