@@ -31,7 +31,7 @@ pub type Tidied = path(Text) | refused(Problem)
 // relative paths, and then those are chosen over any that name a drive.
 pub fn read(text: Str, today: Date, old_start: Str? = none) -> Reading {
   spec parsed = lines.read_all(lines_in(text))
-  spec its_drive = drives.choose(parsed, drive_of, old_start)
+  spec its_drive = drive_for(parsed, old_start)
 
   // Each line is read, or is reported by its number, or has no file in it.
   claim every at, line in lines_in(text) {
@@ -44,7 +44,7 @@ pub fn read(text: Str, today: Date, old_start: Str? = none) -> Reading {
 
   written = lines_in(text)
   all_parsed = lines.read_all(written)
-  drive = drives.choose(all_parsed, drive_of, old_start)
+  drive = drive_for(all_parsed, old_start)
   (files, skipped) = read_lines(written, all_parsed, drive)
   start = start_of(files, old_start else "")
   candidates = files.map(file => entry_for(file, start))
@@ -61,6 +61,10 @@ pub fn read(text: Str, today: Date, old_start: Str? = none) -> Reading {
 }
 
 fn lines_in(text: Str) -> List<Str> { text.trim_suffix("\r").lines() }
+
+fn drive_for(parsed: [Parsed], old_start: Str?) -> Text {
+  drives.choose(parsed, drive_of, old_start)
+}
 
 // Returns the drive of a line's file. A folder's line has no say in the listing's drive.
 fn drive_of(line: Parsed) -> Text? {
@@ -102,7 +106,11 @@ fn read_lines(written: [Str], parsed: [Parsed], drive: Str) -> (List<Line>, List
         :path(path) if files.has(without_first_slashes(path)) => :repeat
         :path(_) if total + file.size > sizes.max_bytes => :size
         :path(path) => {
+          spec before = files.values()
           files[without_first_slashes(path)] = Line { ..file, path }
+          prove every it in before { files.values().has(it) }
+          prove files.values().has(Line { ..file, path })
+          prove is_accounted_for(line, parsed[at], drive, at + 1, files.values(), skipped)
           total += file.size
           continue
         }

@@ -56,15 +56,26 @@ pub fn group(slips: [Slip], found: Survey) -> List<Group> {
 
   claim every at in 1..result.size { result[at - 1].urgency.rank() <= result[at].urgency.rank() }
 
-  groups = slips.group_by(it => scope_of(it, found)).map((scope, members) => Group {
-    scope,
-    slips: members,
-    urgency: members.map(it => it.urgency()).min_by(it => it.rank())
-      else panic("no group is empty"),
-  })
+  groups = slips
+    .group_by(it => scope_of(it, found))
+    .map((scope, members) => Group { scope, slips: members, urgency: most_urgent(members) })
+
+  prove every slip in slips {
+    any it in groups { it.slips.has(slip) }
+  }
+
+  prove every it in groups {
+    every slip in it.slips { slips.has(slip) and scope_of(slip, found) == it.scope }
+  }
 
   by_name = groups.sorted_by(it => (it.scope is :file_type(_), it.scope.sort_key()))
   by_name.sorted_by(it => it.urgency.rank())
+}
+
+fn most_urgent(slips: [Slip]) -> Urgency {
+  claim every slip in slips { result.rank() <= slip.urgency().rank() }
+
+  slips.map(it => it.urgency()).min_by(it => it.rank()) else panic("no group is empty")
 }
 
 // Folders come in the order that the tree has them in.
