@@ -106,11 +106,10 @@ fn read_lines(written: [Str], parsed: [Parsed], drive: Str) -> (List<Line>, List
         :path(path) if files.has(without_first_slashes(path)) => :repeat
         :path(_) if total + file.size > sizes.max_bytes => :size
         :path(path) => {
+          // The path is new, so no file that was read is replaced.
           spec before = files.values()
           files[without_first_slashes(path)] = Line { ..file, path }
           prove every it in before { files.values().has(it) }
-          prove files.values().has(Line { ..file, path })
-          prove is_accounted_for(line, parsed[at], drive, at + 1, files.values(), skipped)
           total += file.size
           continue
         }

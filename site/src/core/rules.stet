@@ -187,7 +187,6 @@ fn folder_rules(plan: Plan) -> List<Rule> {
     (first_match(rules, path) else :everything_else) == plan.folder_rule(path)
   } by {
     if plan.folder_rule(path) is :folder(nearest, _) {
-      prove folders.has(nearest)
       if folders.find(nearest) is some(place) {
         prove matches(rules[place], path)
         prove every earlier in 0..place {

@@ -50,7 +50,6 @@ proof fn same_keeps(plan: Plan, larger: Plan, path: Str, folder: Str, outer: Str
   claim larger.has_kept_type(outer) == plan.has_kept_type(path)
 
   paths.same_type(path, folder, outer)
-  paths.same_nesting(path, folder, outer)
 }
 
 proof fn same_choice(

@@ -37,7 +37,6 @@ proof fn catches_type_inside(folder: Str, file_type: Str, path: Str) {
 
   name_fits(folder.bytes, rest, path.bytes)
   first_slash_stays(folder.bytes)
-  ending_gains_no_last_slash(file_type.bytes)
   if path.starts_with(folder) {
     ending_fits_at_any_depth(file_type.bytes, path.bytes[folder.size..])
     type_is_the_ending(folder, file_type, path)
@@ -47,11 +46,6 @@ proof fn catches_type_inside(folder: Str, file_type: Str, path: Str) {
 proof fn type_is_the_ending(folder: Str, file_type: Str, path: Str) {
   require paths.is_inside(path, folder) and is_type(file_type)
   claim has_ending(path.bytes[folder.size..], file_type.bytes) == (type_of(path) == file_type)
-}
-
-proof fn ending_gains_no_last_slash(ending: [u8]) {
-  require ending.last() != '/'
-  claim ending.flat_map(in_either_case).last() != '/'
 }
 
 proof fn first_slash_stays(name: [u8]) {
