@@ -190,6 +190,9 @@ test "groups and rows come worst first, and a group's badge says why" {
   expect groups(tab)[0] == "Scratch: 4 files, 106 B"
   expect names_and_badges(tab) == ["Scratch", "was vital", "Inbox", "moved out", "Archive"]
   expect slipped_names(tab) == ["z.doc", "m.doc", "a.doc", "b.doc", "n.doc", "c.doc"]
+  click_row(tab, "Archive")
+  tab.click("Vital folder")
+  expect names_and_badges(tab) == ["Archive", "vital", "Scratch", "was vital", "Inbox", "moved out"]
 }
 
 test "notes and their order follow today's ticks, but Always also goes by those at the paste" {
