@@ -1,10 +1,52 @@
 import test_tabs { BrowserTab, becomes_true, css, open_tab, role, wait }
 import ./page_helpers {
-  click_row, figure, office, open_example, open_groups, open_with, row_names, tick, tick_state,
-  written_rules,
+  backup, click_row, figure, groups, move_on, office, open_example, open_groups, open_with,
+  row_names, slipped_names, start_of, tick, tick_state, written_rules,
 }
 
 with test_tabs
+
+test "the example in README.md runs as it's shown" {
+  tab = open_with("""
+    100 2026-10-01 /srv/share/Casework/notes.docx
+    400 2026-10-01 /srv/share/Casework/interview.mp4
+    200 2026-10-01 /srv/share/Finance/ledger.xlsx
+    900 2026-10-01 /srv/share/Photos/gala.jpg
+    """)
+  tick(tab, "Casework")
+  tab.click("Vital folder")
+  click_row(tab, "Finance")
+  tab.click("Tick only today's files")
+  expect figure(tab, "future")[1] == "New files in Finance"
+  tab.click(role(:tab, "Types"))
+  tab.click("Exclude .mp4")
+  expect figure(tab, "vital") == ["1 file left out", "In Casework"]
+  click_row(tab, "Casework")
+  tick(tab, "Casework/interview.mp4")
+  expect tab.is_visible("exception") and backup(tab) == "700 B in 3"
+  expect start_of(tab) == ["/srv/share/"]
+  expect written_rules(tab) == [
+    "+ */",
+    "+ /Casework/interview.mp4",
+    "- *.[mM][pP]4",
+    "+ /Finance/ledger.xlsx",
+    "+ /Casework/**",
+    "- *",
+  ]
+
+  november = """
+    100 2026-10-01 /srv/share/Casework/notes.docx
+    400 2026-10-01 /srv/share/Casework/interview.mp4
+    30 2026-11-02 /srv/share/Casework/letter.docx
+    200 2026-10-01 /srv/share/Finance/ledger.xlsx
+    50 2026-11-02 /srv/share/Finance/budget.xlsx
+    900 2026-10-01 /srv/share/Photos/gala.jpg
+    """
+  move_on(tab, november)
+  expect tick_state(tab, "Casework/letter.docx") == "true"
+  expect groups(tab) == ["Finance: 1 file, 50 B"] and slipped_names(tab) == ["budget.xlsx"]
+  expect tab.texts(css(".why-out .rule-link")) == ["Rule 6"]
+}
 
 test "a parent is partly ticked until all its files are, and even then takes no new ones" {
   tab = open_with(office)
