@@ -78,6 +78,7 @@ fn gone_and_arrived(earlier: Listing, later: Listing) -> (List<Entry>, List<Entr
   (earlier_paths, later_paths) = (Set.of(earlier.paths()), Set.of(later.paths()))
   gone = earlier.entries.filter(entry => not later_paths.has(entry.path))
   (earlier_entries, gone_signatures) = (Set.of(earlier.entries), Set.of(gone.map(signature)))
+  prove every it in gone { earlier.entries.has(it) and not later.paths().has(it.path) }
   prove every entry: Entry {
     gone_signatures.has(signature(entry)) == any it in earlier.entries {
       not later.paths().has(it.path) and it.size == entry.size and it.modified == entry.modified
